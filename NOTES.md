@@ -1,0 +1,40 @@
+# Notes
+
+## Open questions
+- **When does another set open?** The brief says "whenever viewers have claimed every character in it". We take that to be when the box is unsealed, which is when the host confirms it. A second claim on a character goes into set 2 straight away, even while set 1 has gaps.
+- **How do people pay?** The brief doesn't say, so the app takes no money. It shows what each viewer owes, and a host records that it was paid.
+- **Should the screens be in Chinese?** They're in English, as the brief is. Prices are in yuan, and names, notes and addresses can be in any script.
+
+## Rules that must always hold
+### Who may do what
+- **A visitor** can only join or sign in.
+- **A viewer** sees every listing but the drafts, and the display name of each taker. They claim figures, and withdraw their own claims. They see only their own orders and their own address.
+- **A host** can do that too. She also lists sets, prices and promotes figures, has the studio take one, releases claims, confirms sets and handles orders. Every host looks after every listing.
+- **An admin** is a host who also gives out the roles.
+
+### Claims and sets
+1. Claims on a character fill sets in the order that the server received them. Nobody jumps the line, not even the studio.
+2. A set is confirmed only when every figure in it has a taker, and each figure goes to whoever is first in its line.
+3. When a claim is withdrawn, each later claim on that character moves forward one set, and no other claim moves.
+4. Nobody can withdraw from a confirmed set. It never changes again, even for a host.
+5. No claim gets two figures.
+6. Nobody claims in someone else's name, and only a host claims for the studio.
+7. Only I or a host can take my claim away.
+8. I pay the price that the figure had when I claimed it, which is never more than I was shown.
+9. No figure is claimed more times than there are sets in stock.
+10. Once a listing is on sale, its characters can't be added to, removed or renamed, and it can't be deleted.
+11. Only a host changes a listing, confirms a set or marks an order.
+12. Only I can change my address, and only I and the hosts can read it.
+
+## Other rules
+- A listing begins as a draft, and has from 2 to 24 characters with different names, and up to 999 sets in stock.
+- The host says how many waiting claims a viewer may have on one character. Lowering that takes no claim away.
+- The stock can't be lowered below the last set that has a claim in it.
+- A paused listing takes no claims from viewers. They can still withdraw, and the host can still fill and confirm sets.
+- Ending a sale releases every claim that isn't confirmed. The sale can be opened again, with empty lines.
+- A viewer is told when a host has released their claim.
+- If someone else gets in first, my claim goes into the next set, and I'm told which.
+- The studio only takes a figure to fill a gap in a set that has other claims. If a viewer has just filled that gap, it takes nothing.
+- If a set's takers change while the host is deciding, it isn't confirmed until she has looked again.
+- A promotion has a message and may lower the price. It lasts until the host ends it or ends the sale, and doesn't change the price of earlier claims.
+- An order is what one viewer gets from one confirmed set. It's to pay, then to send, then sent, and a host can move it back. It can't be marked as sent until the viewer has given an address.
