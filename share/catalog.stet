@@ -1,0 +1,54 @@
+// What a host says about a boxed set. A form shows the message that follows each `where`.
+import unicode
+
+pub type Yuan = Decimal(2)
+pub type Price = Yuan where 0.01 <= it <= 99_999, "Enter a price from ¥0.01 to ¥99,999."
+
+pub type Title = Text
+  where not it.is_blank() and it.char_count() <= 60, "Enter a title of up to 60 characters."
+
+pub type Note = Text where it.char_count() <= 300, "Keep the note to 300 characters."
+
+pub type FigureName = Text
+  where not it.is_blank() and it.char_count() <= 30, "Enter a name of up to 30 characters."
+
+pub type Count = Int where 1 <= it <= 999, "Enter a number from 1 to 999."
+
+// The color that a figure is drawn in while it has no photo.
+pub type Color =
+  | pink
+  | yellow
+  | mint
+  | blue
+  | purple
+  | orange
+  | green
+  | red
+  | cream
+  | brown
+  | gray
+  | black
+
+pub data Figure { key id: Int, name: FigureName, price: Price, color: Color }
+
+pub const min_figures = 2
+pub const max_figures = 24
+
+pub type Lineup = List<Figure>
+  where min_figures <= it.size <= max_figures, "A set has from 2 to 24 characters."
+
+// `stock` counts every sealed set, including those that have been confirmed. `limit` is how many
+// waiting claims a viewer may have on one character.
+pub data Details { title: Title, note: Note, stock: Count, limit: Count, figures: Lineup }
+
+pub type Status = draft | open | paused | ended
+
+// Returns a character that has the name or the id of an earlier one.
+pub fn first_repeat(figures: [Figure]) -> Figure? {
+  var names = Set<Text>(), ids = Set<Int>()
+  for figure in figures {
+    if not names.add(unicode.name_key(figure.name)) or not ids.add(figure.id) { return figure }
+  }
+
+  none
+}
