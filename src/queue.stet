@@ -1,0 +1,109 @@
+// The claims that are waiting for one listing's figures. Each character has a line, and is known
+// here by its position in the set. A claim's set isn't saved, since it follows from its place: the
+// first claim in each line is in the next set to be confirmed, the second in the one after, and so
+// on.
+import ../share/catalog { Price }
+
+pub type Taker = viewer(id: Text) | studio
+
+// A listing's tickets count up as the server receives its claims.
+pub data Claim { ticket: Int, taker: Taker, price: Price }
+
+// `confirmed` is how many sets have left the lines.
+pub data Queue { lines: List<List<Claim>>, confirmed: Int = 0, next_ticket: Int = 1 }
+
+pub fn empty(figure_count: Size) -> Queue {
+  Queue { lines: List.filled(figure_count, List<Claim>()) }
+}
+
+// ## Where things stand
+
+// Sets are numbered from 1, and places in a line from 0.
+pub fn Queue.set_at(self, place: Int) -> Int { @confirmed + place + 1 }
+
+pub fn Queue.next_to_confirm(self) -> Int { @set_at(0) }
+
+// The set that a new claim on this figure would fall into.
+pub fn Queue.set_for_new_claim(self, figure: Int) -> Int { @set_at(@lines[figure].size) }
+
+// Returns none if the figure has no taker in that set, or the set has been confirmed.
+pub fn Queue.claim_in(self, set: Int, figure: Int) -> Claim? {
+  @lines[figure].get(set - @next_to_confirm())
+}
+
+// The figures that have no taker in a set that isn't confirmed yet.
+pub fn Queue.lacking(self, set: Int) -> List<Int> {
+  claim every figure in 0..@lines.size {
+    result.has(figure) == (@confirmed + @lines[figure].size < set)
+  }
+
+  var figures = List<Int>()
+  for figure, line in @lines {
+    if @set_at(line.size) <= set { figures.push(figure) }
+  }
+
+  figures
+}
+
+// How many sets have a claim in them and aren't confirmed.
+pub fn Queue.open_sets(self) -> Int { @lines.map(line => line.size).max() else 0 }
+
+// How many of those have a taker for every figure.
+pub fn Queue.full_sets(self) -> Int { @lines.map(line => line.size).min() else 0 }
+
+// Returns the claim's place in the figure's line.
+pub fn Queue.place_of(self, figure: Int, ticket: Int) -> Int? {
+  @lines[figure].find_where(waiting => waiting.ticket == ticket)
+}
+
+// ## Changes
+
+// Puts a claim at the back of the figure's line, and returns the set that it falls into.
+pub fn Queue.join(edit self, figure: Int, taker: Taker, price: Price) -> Int {
+  claim @lines[figure] == old @lines[figure] + [Claim { ticket: old @next_ticket, taker, price }]
+  claim result == @confirmed + @lines[figure].size
+  claim @only_line_changed(old self, figure)
+
+  set = @set_for_new_claim(figure)
+  @lines[figure].push(Claim { ticket: @next_ticket, taker, price })
+  @next_ticket += 1
+  set
+}
+
+pub fn Queue.leave(edit self, figure: Int, place: Int) {
+  // Earlier claims stay where they are, and each later one moves forward by one set.
+  claim @lines[figure] == (old @lines[figure])[..place] + (old @lines[figure])[place + 1..]
+  claim @only_line_changed(old self, figure)
+
+  _ = @lines[figure].remove(place)
+}
+
+// Takes the first claim from each line, and returns those. If a figure has no taker, this returns
+// none and changes nothing.
+pub fn Queue.confirm(edit self) -> List<Claim>? {
+  claim (result is not none) == (every line in old @lines { line.size > 0 })
+  claim if result is some(claims) {
+    claims.size == @lines.size
+      and @confirmed == old @confirmed + 1
+      and every figure, line in old @lines {
+        claims[figure] == line[0] and @lines[figure] == line[1..]
+      }
+  } else {
+    self == old self
+  }
+
+  if @lines.any(line => line.is_empty()) { return none }
+  firsts = @lines.map(line => copy line[0])
+  @lines = @lines.map(line => line[1..].list())
+  @confirmed += 1
+  firsts
+}
+
+// Empties every line.
+pub fn Queue.clear(edit self) { @lines = List.filled(@lines.size, List<Claim>()) }
+
+spec fn Queue.only_line_changed(self, before: Queue, figure: Int) -> Bool {
+  @confirmed == before.confirmed
+    and @lines.size == before.lines.size
+    and every other, line in before.lines { other == figure or @lines[other] == line }
+}
