@@ -1,5 +1,6 @@
 // Who may see and do what. Queries and mutations get their rows from these functions, and don't
 // test the user themselves. An export that takes `Staff` is only for hosts and admins.
+import calls
 import server/backend { Staff, User }
 import ./roles { Role }
 import ./state { Listing, State }
@@ -10,3 +11,9 @@ pub fn is_host(user: User) -> Bool { user.role >= Role.host.rank() }
 pub fn managed_listings(db: State, _host: Staff) -> List<(Text, Listing)> {
   db.listings.all().reversed().to_list()
 }
+
+pub fn managed_listing(db: State, _host: Staff, id: Str) -> Listing {
+  db.listings.get(id) else fail no_listing()
+}
+
+fn no_listing() -> calls.CallError { calls.not_found("There's no such listing.") }

@@ -1,5 +1,5 @@
 import test_tabs { css }
-import server/scenarios { anonymous }
+import server/scenarios { TestClient, anonymous }
 import ../share/catalog { Figure }
 import ./account { joined, signed_in }
 import ./main { play }
@@ -23,6 +23,24 @@ pub fn forest() -> Details {
   }
 }
 
+pub fn seen(host: TestClient, id: Str) -> Seen<Listed> {
+  Seen.of(host.send(Server.listings.one(id)))
+}
+
+// Returns the listing's id.
+pub fn put_on_sale(host: TestClient, details: Details = forest()) -> Text {
+  id = host.send(Server.listings.add(details))
+  host.send(Server.listings.open(seen(host, id)))
+  id
+}
+
+pub fn revise(host: TestClient, id: Str, make_edit: fn(edit Details)) {
+  before = host.send(Server.listings.one(id)).details
+  var after = copy before
+  make_edit(edit after)
+  _ = host.send(Server.listings.update(id, Edit.of(before, after)))
+}
+
 test "only a host can list a set" with scenarios, test_tabs {
   play(() => {
     adding = Server.listings.add(forest())
@@ -44,5 +62,46 @@ test "a set has one of each character" with scenarios {
     )
     expect signed_in("admin").send(Server.listings.add(details)) fails e
       and e.message.contains("is listed twice")
+  })
+}
+
+test "a draft's characters can change until it goes on sale, and its prices after that"
+    with scenarios {
+  play(() => {
+    host = signed_in("admin")
+    id = host.send(Server.listings.add(forest()))
+    revise(host, id, it => { _ = it.figures.pop() })
+    host.send(Server.listings.open(seen(host, id)))
+
+    revise(host, id, it => { it.figures[0].price = 99 })
+    refusal = "The characters can't change once the listing has been on sale."
+    expect revise(host, id, it => { it.figures[0].name = "Wolf" }) fails e and e.message == refusal
+    expect revise(host, id, it => it.figures.swap(0, 1)) fails e and e.message == refusal
+    expect revise(host, id, it => { it.figures = forest().figures }) fails e
+      and e.message == refusal
+    figures = seen(host, id).value.details.figures
+    expect figures.map(it => "{it.name} {it.price}") == ["Fox 99.00", "Owl 59.50"]
+  })
+}
+
+test "a draft can be deleted but not paused, and a sale paused but not deleted" with scenarios {
+  play(() => {
+    host = signed_in("admin")
+    (draft, sale) = (host.send(Server.listings.add(forest())), put_on_sale(host))
+    expect host.send(Server.listings.pause(seen(host, draft))) fails e and e.kind is :invalid
+    expect host.send(Server.listings.delete(seen(host, sale))) fails e and e.kind is :invalid
+    host.send(Server.listings.delete(seen(host, draft)))
+    host.send(Server.listings.pause(seen(host, sale)))
+    expect host.send(Server.listings.all()).map(it => it.status) == [:paused]
+  })
+}
+
+test "a draft doesn't go on sale with a price that the host hasn't seen" with scenarios {
+  play(() => {
+    host = signed_in("admin")
+    id = host.send(Server.listings.add(forest()))
+    as_it_was = seen(host, id)
+    revise(host, id, it => { it.figures[0].price = 8.9 })
+    expect host.send(Server.listings.open(as_it_was)) fails e and e.code == "changed_elsewhere"
   })
 }

@@ -51,6 +51,11 @@ pub fn Queue.open_sets(self) -> Int { @lines.map(line => line.size).max() else 0
 // How many of those have a taker for every figure.
 pub fn Queue.full_sets(self) -> Int { @lines.map(line => line.size).min() else 0 }
 
+// Whether every claim is in one of the first `stock` sets.
+pub fn Queue.fits_in(self, stock: Int) -> Bool {
+  @lines.all(line => @confirmed + line.size <= stock)
+}
+
 // Returns the claim's place in the figure's line.
 pub fn Queue.place_of(self, figure: Int, ticket: Int) -> Int? {
   @lines[figure].find_where(waiting => waiting.ticket == ticket)

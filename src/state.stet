@@ -4,14 +4,21 @@ import server/members
 import server/saved_state
 import server/store
 import ../share/catalog { Details, Status }
+import ./queue { Queue }
 import ./roles { Role }
+import ./rules
 
 // A form shows the message that follows each `where`.
 pub type UserName = Text
   where not it.is_blank() and it.char_count() <= 100, "Enter a name of up to 100 characters."
 
 // One kind of boxed set that the studio sells.
-pub data Listing { details: Details, status: Status = :draft }
+pub data Listing { details: Details, status: Status = :draft, queue: Queue }
+  where queue.lines.size == details.figures.size and queue.fits_in(details.stock)
+
+pub fn Listing.draft(details: Details) -> Listing {
+  Listing { details, queue: queue.empty(details.figures.size) }
+}
 
 pub type State {
   // By user id. Other viewers are shown these, and never an email address.
@@ -47,8 +54,16 @@ pub State is saved_state.Stored {
     only_own_name = names.all_changes(before.names, (member_id, _, _) => member_id == tx.user_id)
     tx.guard_rule("only a host can set someone else's name", only_own_name or is_host)
 
-    hosts_list = listings.all_changes(before.listings, (_, _, _) => is_host)
+    hosts_list = listings.all_changes(
+      before.listings,
+      (_, was, now) => is_host or rules.only_claims_differ(was, now),
+    )
     kept_hosts_list = tx.keeps_rule("only a host changes a listing", hosts_list)
     proved require kept_hosts_list
+
+    same_lineup =
+      listings.all_changes(before.listings, (_, was, now) => rules.keeps_lineup(was, now))
+    kept_lineup = tx.keeps_rule("a listing that has been on sale keeps its characters", same_lineup)
+    proved require kept_lineup
   }
 }
