@@ -1,4 +1,4 @@
-import test_tabs { css }
+import test_tabs { BrowserTab, css }
 import server/scenarios { TestClient, anonymous }
 import ../share/catalog { Figure }
 import ./account { joined, signed_in }
@@ -103,5 +103,77 @@ test "a draft doesn't go on sale with a price that the host hasn't seen" with sc
     as_it_was = seen(host, id)
     revise(host, id, it => { it.figures[0].price = 8.9 })
     expect host.send(Server.listings.open(as_it_was)) fails e and e.code == "changed_elsewhere"
+  })
+}
+
+// ## Through the page
+
+fn fill_in_two_characters(tab: BrowserTab, second_name: Str, second_price: Str) {
+  tab.type("Title", "Pond Pals")
+  tab.type("Sealed sets in stock", "8")
+  for number in reverse 3..=6 { tab.click("Remove character {number}") }
+  tab.type("Name 1", "Newt")
+  tab.type("Price 1", "49.9")
+  tab.type("Name 2", second_name)
+  tab.type("Price 2", second_price)
+}
+
+test "a host lists a set, puts it on sale, reprices it and pauses it" with scenarios, test_tabs {
+  play(() => {
+    host = signed_in("admin")
+    tab = host.open_tab("/studio")
+    tab.click("List a set")
+    fill_in_two_characters(tab, "青蛙", "20")
+    expect not tab.is_visible("Remove character 1")
+    tab.click("Add a character")
+    tab.type("Name 3", "Duck")
+    tab.type("Price 3", "1000")
+    expect tab.texts(css("output")) == ["A whole set sells for ¥1,069.90"]
+    tab.click("Save draft")
+    expect tab.is_visible("Draft")
+
+    tab.click("Put on sale")
+    tab.click("Start the sale")
+    tab.click("Edit")
+    expect not tab.is_visible("Add a character") and not tab.is_visible("Remove character 1")
+    tab.type("Price 2", "25")
+    tab.click("Save")
+    tab.click("Pause claims")
+    expect tab.is_visible("Paused")
+    figures = host.send(Server.listings.all())[0].details.figures
+    expect figures.map(it => "{it.name} {it.price} {it.color.name}")
+      == ["Newt 49.90 pink", "青蛙 25.00 yellow", "Duck 1000.00 mint"]
+  })
+}
+
+test "a mistake in a listing is explained, and what was typed stays" with scenarios, test_tabs {
+  play(() => {
+    tab = signed_in("admin").open_tab("/studio/new")
+    fill_in_two_characters(tab, "newt", "0")
+    tab.click("Save draft")
+    expect tab.is_visible("Enter a price from ¥0.01 to ¥99,999.")
+    tab.type("Price 2", "5")
+    tab.click("Save draft")
+    expect tab.is_visible("newt is listed twice. A set has one of each character.")
+    expect tab.value("Title") == "Pond Pals"
+  })
+}
+
+test "a host deletes a draft, and a viewer gets none of the studio's screens"
+    with scenarios, test_tabs {
+  play(() => {
+    host = signed_in("admin")
+    id = host.send(Server.listings.add(forest()))
+    viewer = joined("ann").open_tab("/")
+    expect not viewer.is_visible("Studio")
+    for path in ["", "/new", "/listings/{id}", "/listings/{id}/edit"] {
+      viewer.visit("/studio{path}")
+      expect viewer.is_visible("Go to the shop")
+    }
+
+    tab = host.open_tab("/studio/listings/{id}")
+    tab.click("Delete")
+    tab.click("Delete it")
+    expect tab.address() == "/studio" and host.send(Server.listings.all()).is_empty()
   })
 }

@@ -3,6 +3,8 @@ import calls { CallError }
 import site
 import ./layout { Plain }
 import ./account_screen
+import ./desk_screen
+import ./listing_editor
 import ./people_screen
 import ./reset_screens
 import ./shop_screen
