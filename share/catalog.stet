@@ -1,8 +1,6 @@
 // What a host says about a boxed set. A form shows the message that follows each `where`.
 import unicode
-
-pub type Yuan = Decimal(2)
-pub type Price = Yuan where 0.01 <= it <= 99_999, "Enter a price from ¥0.01 to ¥99,999."
+import ./money { Price }
 
 pub type Title = Text
   where not it.is_blank() and it.char_count() <= 60, "Enter a title of up to 60 characters."

@@ -2,10 +2,26 @@
 // test the user themselves. An export that takes `Staff` is only for hosts and admins.
 import calls
 import server/backend { Staff, User }
+import ./queue { Taker }
 import ./roles { Role }
 import ./state { Listing, State }
 
 pub fn is_host(user: User) -> Bool { user.role >= Role.host.rank() }
+
+// To a viewer, a draft doesn't exist.
+pub fn listing(db: State, user: User, id: Str) -> Listing {
+  claim if succeeds and result.status is :draft { user.role >= Role.host.rank() }
+
+  found = db.listings.get(id) else fail no_listing()
+  if found.status is :draft and not is_host(user) { fail no_listing() }
+  found
+}
+
+pub fn is_own(user: User, taker: Taker) -> Bool { taker == :viewer(user.id) }
+
+pub fn check_own(user: User, taker: Taker) {
+  if not is_own(user, taker) { fail calls.forbidden("That isn't your claim.") }
+}
 
 // Every listing with its id, newest first.
 pub fn managed_listings(db: State, _host: Staff) -> List<(Text, Listing)> {

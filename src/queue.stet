@@ -2,7 +2,7 @@
 // here by its position in the set. A claim's set isn't saved, since it follows from its place: the
 // first claim in each line is in the next set to be confirmed, the second in the one after, and so
 // on.
-import ../share/catalog { Price }
+import ../share/money { Price }
 
 pub type Taker = viewer(id: Text) | studio
 
@@ -11,6 +11,13 @@ pub data Claim { ticket: Int, taker: Taker, price: Price }
 
 // `confirmed` is how many sets have left the lines.
 pub data Queue { lines: List<List<Claim>>, confirmed: Int = 0, next_ticket: Int = 1 }
+  where every line in lines { is_in_order(line, next_ticket) }
+
+fn is_in_order(line: [Claim], next_ticket: Int) -> Bool {
+  every place, waiting in line {
+    waiting.ticket < next_ticket and (place == 0 or line[place - 1].ticket < waiting.ticket)
+  }
+}
 
 pub fn empty(figure_count: Size) -> Queue {
   Queue { lines: List.filled(figure_count, List<Claim>()) }
@@ -51,14 +58,31 @@ pub fn Queue.open_sets(self) -> Int { @lines.map(line => line.size).max() else 0
 // How many of those have a taker for every figure.
 pub fn Queue.full_sets(self) -> Int { @lines.map(line => line.size).min() else 0 }
 
+pub fn Queue.is_unused(self) -> Bool {
+  @confirmed == 0 and @next_ticket == 1 and @lines.all(line => line.is_empty())
+}
+
 // Whether every claim is in one of the first `stock` sets.
 pub fn Queue.fits_in(self, stock: Int) -> Bool {
   @lines.all(line => @confirmed + line.size <= stock)
 }
 
-// Returns the claim's place in the figure's line.
-pub fn Queue.place_of(self, figure: Int, ticket: Int) -> Int? {
-  @lines[figure].find_where(waiting => waiting.ticket == ticket)
+// Returns the figure that a waiting claim is on, and its place in that line.
+pub fn Queue.find(self, ticket: Int) -> (Int, Int)? {
+  claim match result {
+    some((figure, place)) => @lines.get(figure)?.get(place)?.ticket == ticket
+    none => every line in @lines {
+      every waiting in line { waiting.ticket != ticket }
+    }
+  }
+
+  for figure, line in @lines {
+    if line.find_where(waiting => waiting.ticket == ticket) is some(place) {
+      return (figure, place)
+    }
+  }
+
+  none
 }
 
 // ## Changes
@@ -70,8 +94,9 @@ pub fn Queue.join(edit self, figure: Int, taker: Taker, price: Price) -> Int {
   claim @only_line_changed(old self, figure)
 
   set = @set_for_new_claim(figure)
-  @lines[figure].push(Claim { ticket: @next_ticket, taker, price })
+  ticket = @next_ticket
   @next_ticket += 1
+  @lines[figure].push(Claim { ticket, taker, price })
   set
 }
 

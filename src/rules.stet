@@ -1,6 +1,8 @@
 // The tests that `State.rules` makes of each row that changes. `was` is none for a row that's being
 // added, and `now` for one that's being removed. These call none of the code that makes the
 // changes, so that a mistake there can't be repeated here.
+import ../share/catalog { Status }
+import ./queue { Claim, Queue, Taker }
 import ./state { Listing }
 
 pub fn only_claims_differ(was: Listing?, now: Listing?) -> Bool {
@@ -8,8 +10,9 @@ pub fn only_claims_differ(was: Listing?, now: Listing?) -> Bool {
   after.details == before.details and after.status == before.status
 }
 
+// A draft has no claims, so the rules below needn't look at a listing that's added or removed.
 pub fn keeps_lineup(was: Listing?, now: Listing?) -> Bool {
-  before = was else return true
+  before = was else return now?.status == :draft
   if before.status is :draft { return true }
   after = now else return false
   (old_figures, new_figures) = (before.details.figures, after.details.figures)
@@ -18,4 +21,49 @@ pub fn keeps_lineup(was: Listing?, now: Listing?) -> Bool {
     and every i, figure in old_figures {
       new_figures[i].id == figure.id and new_figures[i].name == figure.name
     }
+}
+
+// A Queue's lines are always in the order of their tickets. So it's enough that a claim never
+// changes, and that a new one has a later ticket than any that was given out before.
+pub fn keeps_order(was: Listing?, now: Listing?) -> Bool {
+  (some(before), some(after)) = (was?.queue, now?.queue) else return true
+  after.next_ticket >= before.next_ticket and every figure, line in after.lines {
+    before.lines.get(figure) == line
+      or line.all(
+        waiting => waiting.ticket >= before.next_ticket or is_in_line(before, figure, waiting)
+      )
+  }
+}
+
+pub fn adds_own_claims(was: Listing?, now: Listing?, user_id: Str, is_host: Bool) -> Bool {
+  (some(before), some(after)) = (was, now) else return true
+  every figure, line in after.queue.lines {
+    line.all(waiting => {
+      waiting.ticket < before.queue.next_ticket
+        or (may_claim_as(waiting.taker, before.status, user_id, is_host)
+          and figure < before.details.figures.size
+          and waiting.price == before.asking_price(figure))
+    })
+  }
+}
+
+fn may_claim_as(taker: Taker, status: Status, user_id: Str, is_host: Bool) -> Bool {
+  match taker {
+    :viewer(id) => id == user_id and status is :open
+    :studio => is_host and status is :open | :paused
+  }
+}
+
+pub fn keeps_others_claims(was: Listing?, now: Listing?, user_id: Str) -> Bool {
+  (some(before), some(after)) = (was?.queue, now?.queue) else return true
+  every figure, line in before.lines {
+    after.lines.get(figure) == line
+      or line.all(
+        waiting => waiting.taker == :viewer(user_id) or is_in_line(after, figure, waiting)
+      )
+  }
+}
+
+fn is_in_line(queue: Queue, figure: Int, waiting: Claim) -> Bool {
+  queue.lines.get(figure) is some(line) and line.has(waiting)
 }

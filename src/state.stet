@@ -1,9 +1,11 @@
 // What the server saves, and the rules that it follows. Rows are held in memory, and each change is
 // synced to a log on disk before the reply is sent.
+import calls
 import server/members
 import server/saved_state
 import server/store
 import ../share/catalog { Details, Status }
+import ../share/money { Price }
 import ./queue { Queue }
 import ./roles { Role }
 import ./rules
@@ -14,11 +16,21 @@ pub type UserName = Text
 
 // One kind of boxed set that the studio sells.
 pub data Listing { details: Details, status: Status = :draft, queue: Queue }
-  where queue.lines.size == details.figures.size and queue.fits_in(details.stock)
+  where queue.lines.size == details.figures.size
+    and queue.fits_in(details.stock)
+    and (status is not :draft or queue.is_unused())
 
 pub fn Listing.draft(details: Details) -> Listing {
   Listing { details, queue: queue.empty(details.figures.size) }
 }
+
+// The page names a figure by its id, and the queue by its position.
+pub fn Listing.position_of(self, figure_id: Int) -> Int {
+  @details.figures.find_where(figure => figure.id == figure_id)
+    else fail calls.not_found("That character isn't in this set.")
+}
+
+pub fn Listing.asking_price(self, position: Int) -> Price { @details.figures[position].price }
 
 pub type State {
   // By user id. Other viewers are shown these, and never an email address.
@@ -65,5 +77,24 @@ pub State is saved_state.Stored {
       listings.all_changes(before.listings, (_, was, now) => rules.keeps_lineup(was, now))
     kept_lineup = tx.keeps_rule("a listing that has been on sale keeps its characters", same_lineup)
     proved require kept_lineup
+
+    in_order = listings.all_changes(before.listings, (_, was, now) => rules.keeps_order(was, now))
+    kept_order = tx.keeps_rule("nobody jumps the line", in_order)
+    proved require kept_order
+
+    own_claims = listings.all_changes(
+      before.listings,
+      (_, was, now) => rules.adds_own_claims(was, now, tx.user_id, is_host),
+    )
+    kept_own_claims =
+      tx.keeps_rule("a claim is made in its maker's name, at the asking price", own_claims)
+    proved require kept_own_claims
+
+    others_stay = listings.all_changes(
+      before.listings,
+      (_, was, now) => is_host or rules.keeps_others_claims(was, now, tx.user_id),
+    )
+    kept_others = tx.keeps_rule("only its maker or a host can take a claim away", others_stay)
+    proved require kept_others
   }
 }

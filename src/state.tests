@@ -2,10 +2,15 @@
 // would notice if a rule were weakened or removed.
 import ./listings { forest }
 
+// Ann and then Bo have claimed the fox, and Bo the owl. Nobody wants the toad.
 fn sample_state() -> State {
   var db = State {}
   db.listings.insert("draft", Listing.draft(forest()))
-  db.listings.insert("forest", Listing { ..Listing.draft(forest()), status: :open })
+  var listing = Listing { ..Listing.draft(forest()), status: :open }
+  _ = listing.queue.join(0, :viewer("ann"), 89)
+  _ = listing.queue.join(0, :viewer("bo"), 89)
+  _ = listing.queue.join(1, :viewer("bo"), 59.5)
+  db.listings.insert("forest", listing)
   db
 }
 
@@ -51,5 +56,36 @@ test "a listing that has been on sale keeps its characters" {
   expect broken_by("host", db => db.listings.remove("forest")) == rule
   expect broken_in_listing("host", it => { it.details.figures[2].name = "Newt" }) == rule
   expect broken_in_listing("host", it => it.details.figures.swap(0, 1)) == rule
-  expect broken_in_listing("host", it => { it.status = :draft }) == rule
+  expect broken_in_listing("host", it => { it = Listing.draft(forest()) }) == rule
+  expect broken_by("host", db => db.listings.put("new", Listing {
+    ..Listing.draft(forest()),
+    status: :open,
+  })) == rule
+}
+
+test "nobody jumps the line" {
+  expect broken_in_listing("cy", it => { _ = it.queue.join(0, :viewer("cy"), 89) }) is none
+
+  rule = "nobody jumps the line"
+  early = queue.Claim { ticket: 0, taker: :studio, price: 89 }
+  expect broken_in_listing("host", it => it.queue.lines[0].insert(0, early)) == rule
+  expect broken_in_listing("host", it => { it.queue.lines[0][0].taker = :studio }) == rule
+  expect broken_in_listing("bo", it => { it.queue.lines[0][1].price = 1 }) == rule
+  expect broken_in_listing("bo", it => it.queue.lines.swap(1, 2)) == rule
+}
+
+test "a claim is made in its maker's name, at the asking price" {
+  expect broken_in_listing("host", it => { _ = it.queue.join(2, :studio, 30) }) is none
+
+  rule = "a claim is made in its maker's name, at the asking price"
+  other: queue.Taker = each(:viewer("ann"), :studio)
+  expect broken_in_listing("cy", it => { _ = it.queue.join(2, other, 30) }) == rule
+  expect broken_in_listing("host", it => { _ = it.queue.join(2, :viewer("ann"), 30) }) == rule
+  expect broken_in_listing("cy", it => { _ = it.queue.join(2, :viewer("cy"), 29) }) == rule
+}
+
+test "only its maker or a host can take a claim away" {
+  expect broken_in_listing(each("ann", "host"), it => it.queue.leave(0, 0)) is none
+  expect broken_in_listing("bo", it => it.queue.leave(0, 0))
+    == "only its maker or a host can take a claim away"
 }

@@ -3,10 +3,10 @@ import editing { Draft }
 import icons { Icon }
 import router
 import ../../share/catalog { Color, Details, Figure, max_figures, min_figures }
+import ../../share/money { yuan }
 import ../../src/listings
 import ./layout { Field, Shell }
 import ./toy { Toy }
-import ./words
 
 const usual_figure_count = 6
 
@@ -114,7 +114,7 @@ view ListingFields(edit draft: Draft<Details>, is_draft: Bool) {
           <Icon name={icons.plus}/>"Add a character"
         </button>
       }
-      <output class="end">"A whole set sells for " <b>{words.yuan(@total)}</b></output>
+      <output class="end">"A whole set sells for " <b>{yuan(@total)}</b></output>
     </div>
   </div>
 }

@@ -1,5 +1,7 @@
-// Wording that several screens share.
-import ../../share/catalog { Yuan }
+// Amounts of money, which are all in yuan.
+
+pub type Yuan = Decimal(2)
+pub type Price = Yuan where 0.01 <= it <= 99_999, "Enter a price from ¥0.01 to ¥99,999."
 
 // Leaves off the fen when there are none, as a price tag does.
 pub fn yuan(amount: Yuan) -> Text {

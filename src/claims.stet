@@ -1,0 +1,67 @@
+// How a viewer claims a figure, and withdraws. Each mutation is one transaction, and they take
+// effect one at a time, so that's the order in which the server received the claims.
+import calls
+import server/backend { User }
+import ../share/money { Price, yuan }
+import ./access
+import ./state { Listing, State }
+
+pub type Refusal = not_open | sold_out | at_limit
+
+// Returns why this user can't claim a figure, if they can't. The page's buttons go by this too.
+pub fn refusal(listing: Listing, position: Int, user: User) -> Refusal? {
+  // The rules would all hold if every claim were refused, so this says exactly when one isn't.
+  spec line = listing.queue.lines[position]
+  claim (result is none)
+    == (listing.status is :open
+      and listing.queue.confirmed + line.size < listing.details.stock
+      and line.count(waiting => waiting.taker == :viewer(user.id)) < listing.details.limit)
+
+  if listing.status is not :open { return :not_open }
+  if listing.queue.set_for_new_claim(position) > listing.details.stock { return :sold_out }
+  own = listing.queue.lines[position].count(waiting => access.is_own(user, waiting.taker))
+  if own >= listing.details.limit { :at_limit } else { none }
+}
+
+fn explain(refused: Refusal, listing: Listing, name: Str) -> Text {
+  match refused {
+    :not_open => "{listing.details.title} isn't taking claims right now."
+    :sold_out => "{name} has been claimed in every set that's in stock."
+    :at_limit =>
+      "You can have only {listing.details.limit.with_noun("claim", "claims")} waiting on {name}."
+  }
+}
+
+// Returns the set that the claim falls into. `shown_price` is the most that it may cost.
+export mutation make(
+  user: User,
+  edit db: State,
+  id: Text,
+  figure_id: Int,
+  shown_price: Price,
+) -> Int {
+  var listing = access.listing(db, user, id)
+  position = listing.position_of(figure_id)
+  name = listing.details.figures[position].name
+  if refusal(listing, position, user) is some(refused) {
+    fail calls.invalid(explain(refused, listing, name))
+  }
+
+  price = listing.asking_price(position)
+  if price > shown_price {
+    fail calls.invalid("{name} now costs {yuan(price)}. Claim it again if you still want it.")
+  }
+
+  set = listing.queue.join(position, :viewer(user.id), price)
+  db.listings.put(id, listing)
+  set
+}
+
+export mutation withdraw(user: User, edit db: State, id: Text, ticket: Int) {
+  var listing = access.listing(db, user, id)
+  (position, place) =
+    listing.queue.find(ticket) else fail calls.not_found("That claim has already gone.")
+  access.check_own(user, listing.queue.lines[position][place].taker)
+  listing.queue.leave(position, place)
+  db.listings.put(id, listing)
+}
