@@ -4,7 +4,7 @@ import calls
 import server/backend { Staff, User }
 import ./queue { Taker }
 import ./roles { Role }
-import ./state { Listing, State }
+import ./state { ConfirmedSet, Listing, SetKey, State }
 
 pub fn is_host(user: User) -> Bool { user.role >= Role.host.rank() }
 
@@ -15,6 +15,11 @@ pub fn listing(db: State, user: User, id: Str) -> Listing {
   found = db.listings.get(id) else fail no_listing()
   if found.status is :draft and not is_host(user) { fail no_listing() }
   found
+}
+
+// A listing's confirmed sets, newest first. A draft has none.
+pub fn confirmed_sets(db: State, _user: User, id: Str) -> List<(SetKey, ConfirmedSet)> {
+  db.sets.all().under(id).reversed().to_list()
 }
 
 pub fn is_own(user: User, taker: Taker) -> Bool { taker == :viewer(user.id) }

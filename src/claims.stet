@@ -59,9 +59,19 @@ export mutation make(
 
 export mutation withdraw(user: User, edit db: State, id: Text, ticket: Int) {
   var listing = access.listing(db, user, id)
-  (position, place) =
-    listing.queue.find(ticket) else fail calls.not_found("That claim has already gone.")
+  (position, place) = listing.queue.find(ticket) else fail not_waiting(db, user, id, ticket)
   access.check_own(user, listing.queue.lines[position][place].taker)
   listing.queue.leave(position, place)
   db.listings.put(id, listing)
+}
+
+// Says what became of a claim that's in no line.
+fn not_waiting(db: State, user: User, id: Str, ticket: Int) -> calls.CallError {
+  for ((_, number), set) in access.confirmed_sets(db, user, id) {
+    if set.claims.any(taken => taken.ticket == ticket) {
+      return calls.invalid("Set {number} has been confirmed, so nobody can withdraw from it.")
+    }
+  }
+
+  calls.not_found("That claim has already gone.")
 }

@@ -3,7 +3,7 @@
 // changes, so that a mistake there can't be repeated here.
 import ../share/catalog { Status }
 import ./queue { Claim, Queue, Taker }
-import ./state { Listing }
+import ./state { ConfirmedSet, Listing }
 
 pub fn only_claims_differ(was: Listing?, now: Listing?) -> Bool {
   (some(before), some(after)) = (was, now) else return false
@@ -62,6 +62,20 @@ pub fn keeps_others_claims(was: Listing?, now: Listing?, user_id: Str) -> Bool {
         waiting => waiting.taker == :viewer(user_id) or is_in_line(after, figure, waiting)
       )
   }
+}
+
+// A claim that goes into a set also leaves its line, and `keeps_order` stops it from coming back.
+// So no claim gets two figures.
+pub fn takes_first_claims(was: Listing?, now: Listing?, number: Int, set: ConfirmedSet?) -> Bool {
+  (some(before), some(after), some(claims)) =
+    (was?.queue, now?.queue, set?.claims) else return false
+  number == before.confirmed + 1
+    and number == after.confirmed
+    and claims.size == before.lines.size
+    and claims.size == after.lines.size
+    and every figure, line in before.lines {
+      line.size > 0 and claims[figure] == line[0] and after.lines[figure] == line[1..]
+    }
 }
 
 fn is_in_line(queue: Queue, figure: Int, waiting: Claim) -> Bool {

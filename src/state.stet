@@ -6,7 +6,7 @@ import server/saved_state
 import server/store
 import ../share/catalog { Details, Status }
 import ../share/money { Price }
-import ./queue { Queue }
+import ./queue { Claim, Queue }
 import ./roles { Role }
 import ./rules
 
@@ -32,10 +32,17 @@ pub fn Listing.position_of(self, figure_id: Int) -> Int {
 
 pub fn Listing.asking_price(self, position: Int) -> Price { @details.figures[position].price }
 
+// `claims` has one for each figure, in the order of the listing's.
+pub data ConfirmedSet { claims: List<Claim>, at: Moment }
+
+// A listing's id, and a set's number.
+pub type SetKey = (Text, Int)
+
 pub type State {
   // By user id. Other viewers are shown these, and never an email address.
   pub names: store.Table<Text, UserName> = store.Table(),
   pub listings: store.Table<Text, Listing> = store.Table(),  // by id
+  pub sets: store.Table<SetKey, ConfirmedSet> = store.Table(),
 }
 
 pub State is store.Tables
@@ -60,7 +67,7 @@ pub State is saved_state.Stored {
   // This runs after every change, whichever mutation, job or sign-up made it. If a rule is broken,
   // nothing is saved. `stet prove` shows that no mutation breaks one that has a `proved require`.
   fn rules(before: State, after: State, edit tx: saved_state.Tx) {
-    State { names, listings } = after
+    State { names, listings, sets } = after
     is_host = tx.role >= Role.host.rank()
 
     only_own_name = names.all_changes(before.names, (member_id, _, _) => member_id == tx.user_id)
@@ -96,5 +103,25 @@ pub State is saved_state.Stored {
     )
     kept_others = tx.keeps_rule("only its maker or a host can take a claim away", others_stay)
     proved require kept_others
+
+    are_final = sets.all_old_rows(before.sets, _ => false)
+    kept_final = tx.keeps_rule("a confirmed set never changes", are_final)
+    proved require kept_final
+
+    are_full = sets.all_changes(before.sets, ((id, number), _, set) => {
+      is_host and rules.takes_first_claims(before.listings.get(id), listings.get(id), number, set)
+    })
+
+    kept_full =
+      tx.keeps_rule("a host confirms a set with the first claim on every figure", are_full)
+    proved require kept_full
+
+    are_counted = listings.all_changes(before.listings, (id, was, now) => {
+      (old_count, count) = (was?.queue.confirmed else 0, now?.queue.confirmed else 0)
+      count == old_count or (sets.has((id, count)) and not before.sets.has((id, count)))
+    })
+
+    kept_count = tx.keeps_rule("a set only counts as confirmed once it's recorded", are_counted)
+    proved require kept_count
   }
 }

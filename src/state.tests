@@ -2,16 +2,24 @@
 // would notice if a rule were weakened or removed.
 import ./listings { forest }
 
-// Ann and then Bo have claimed the fox, and Bo the owl. Nobody wants the toad.
+// Ann and then Bo have claimed the fox, and Bo the owl. The studio has taken the toad.
+// That's set 2, since Cy bought all of set 1.
 fn sample_state() -> State {
   var db = State {}
   db.listings.insert("draft", Listing.draft(forest()))
   var listing = Listing { ..Listing.draft(forest()), status: :open }
+  for figure in 0..3 { _ = listing.queue.join(figure, :viewer("cy"), 1) }
+  db.sets.insert(("forest", 1), set_of(listing.queue.confirm()))
   _ = listing.queue.join(0, :viewer("ann"), 89)
   _ = listing.queue.join(0, :viewer("bo"), 89)
   _ = listing.queue.join(1, :viewer("bo"), 59.5)
+  _ = listing.queue.join(2, :studio, 30)
   db.listings.insert("forest", listing)
   db
+}
+
+fn set_of(claims: List<Claim>?) -> ConfirmedSet {
+  ConfirmedSet { claims: claims else panic("the set is full"), at: Moment.epoch() }
 }
 
 // Returns the rule that stops `user_id` from making this edit. Only "host" is a host.
@@ -67,11 +75,11 @@ test "nobody jumps the line" {
   expect broken_in_listing("cy", it => { _ = it.queue.join(0, :viewer("cy"), 89) }) is none
 
   rule = "nobody jumps the line"
-  early = queue.Claim { ticket: 0, taker: :studio, price: 89 }
+  early = Claim { ticket: 0, taker: :studio, price: 89 }
   expect broken_in_listing("host", it => it.queue.lines[0].insert(0, early)) == rule
   expect broken_in_listing("host", it => { it.queue.lines[0][0].taker = :studio }) == rule
   expect broken_in_listing("bo", it => { it.queue.lines[0][1].price = 1 }) == rule
-  expect broken_in_listing("bo", it => it.queue.lines.swap(1, 2)) == rule
+  expect broken_in_listing("host", it => it.queue.lines.swap(0, 1)) == rule
 }
 
 test "a claim is made in its maker's name, at the asking price" {
@@ -88,4 +96,39 @@ test "only its maker or a host can take a claim away" {
   expect broken_in_listing(each("ann", "host"), it => it.queue.leave(0, 0)) is none
   expect broken_in_listing("bo", it => it.queue.leave(0, 0))
     == "only its maker or a host can take a claim away"
+}
+
+test "a confirmed set never changes" {
+  rule = "a confirmed set never changes"
+  expect broken_by("host", db => db.sets.remove(("forest", 1))) == rule
+  expect broken_by(each("cy", "host"), db => {
+    _ = db.sets.update(("forest", 1), set => { set.claims[0].taker = :studio })
+  }) == rule
+}
+
+// Confirms set 2 as a host, but lets `tamper` change the listing and the set before they're saved.
+fn broken_by_confirming(tamper: fn(edit Listing, edit ConfirmedSet)) -> Text? {
+  broken_by("host", db => {
+    var listing = db.listings.get("forest") else panic("it's in the sample")
+    var set = set_of(listing.queue.confirm())
+    tamper(edit listing, edit set)
+    db.sets.insert(("forest", listing.queue.confirmed), set)
+    db.listings.put("forest", listing)
+  })
+}
+
+test "a host confirms a set with the first claim on every figure" {
+  expect broken_by_confirming((_, _) => {}) is none
+
+  rule = "a host confirms a set with the first claim on every figure"
+  expect broken_by_confirming((_, set) => { _ = set.claims.pop() }) == rule
+  expect broken_by_confirming((listing, set) => { set.claims[0] = listing.queue.lines[0][0] })
+    == rule
+  expect broken_by_confirming((listing, set) => listing.queue.lines[1].push(set.claims[1])) == rule
+  expect broken_by_confirming((listing, _) => { listing.queue.confirmed = 3 }) == rule
+}
+
+test "a set only counts as confirmed once it's recorded" {
+  expect broken_in_listing("ann", it => { it.queue.confirmed = each(0, 2) })
+    == "a set only counts as confirmed once it's recorded"
 }
