@@ -17,6 +17,11 @@ pub fn listing(db: State, user: User, id: Str) -> Listing {
   found
 }
 
+// The listings that are open or paused, newest first. Only these have claims waiting.
+pub fn listings_on_sale(db: State, _user: User) -> List<(Text, Listing)> {
+  db.listings.all().reversed().to_list().filter(((_, it)) => it.status is :open | :paused)
+}
+
 // A listing's confirmed sets, newest first. A draft has none.
 pub fn confirmed_sets(db: State, _user: User, id: Str) -> List<(SetKey, ConfirmedSet)> {
   db.sets.all().under(id).reversed().to_list()

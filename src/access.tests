@@ -1,9 +1,13 @@
 import server/access_test { Customer }
-import server/scenarios { anonymous }
+import server/scenarios { TestClient, anonymous }
 import server/two_worlds
+import ../share/catalog { Details, Title }
 import ./account { joined, signed_in }
+import ./claims { claim_figure }
+import ./listings { forest, fox, owl, put_on_sale, toad }
 import ./main { play }
 import ./people { invited }
+import ./sets { confirming }
 
 // This fails if a user can see or change what's another's, or use what's only for hosts. It finds
 // each export by itself.
@@ -12,6 +16,8 @@ test "each route keeps users apart" with scenarios {
   access_test.run(play, set_up_users, [
     :shared("/_calls/account/join"),
     :shared("/_calls/reset/*"),
+    :shared("/_calls/shop/*"),
+    :shared("/_calls/claims/make"),
   ])
 }
 
@@ -43,11 +49,21 @@ fn set_up_users(name: Str) -> Customer {
   expect signed_out.post("/_calls/sign_out", "").status() == 204
   ((clerk, _), (leaver, leaver_id)) =
     (invited("clerk-{name}", :host), invited("left-{name}", :host))
+  play_a_sale(admin, user, name)
   Customer {
     people: [user],
     staff: [copy admin, copy clerk],  // They may see every user's data.
-    staff_only: ["/_calls/people/*", "/_calls/listings/*"],
+    staff_only: ["/_calls/people/*", "/_calls/listings/*", "/_calls/sets/*"],
     refused: [(signed_out, "/_calls/account/my_name"), (clerk, only_for_admins)],
     leavers: [(leaver, admin.new_call(Server.people.set_disabled(leaver_id, true)))],
   }
+}
+
+// Uses each route that the test can't work out arguments for.
+fn play_a_sale(host: TestClient, viewer: TestClient, name: Str) {
+  id = put_on_sale(host, Details { ..forest(), title: Title.of(name) else panic("it's short") })
+  for figure in [fox, owl, fox, owl] { _ = claim_figure(viewer, id, figure) }
+  viewer.send(Server.claims.withdraw(id, 4))
+  host.send(Server.sets.fill_gap(id, toad, 1))
+  host.send(confirming(id, 1, [1, 2, 5]))
 }

@@ -4,9 +4,47 @@ import calls
 import server/backend { User }
 import ../share/money { Price, yuan }
 import ./access
+import ./characters { Character }
 import ./state { Listing, State }
 
 pub type Refusal = not_open | sold_out | at_limit
+
+// `lacking` is what the claim's set still needs.
+pub data WaitingClaim {
+  listing_id: Text,
+  title: Text,
+  ticket: Int,
+  character: Character,
+  price: Price,
+  set: Int,
+  lacking: List<Text>,
+}
+
+// The user's claims that aren't confirmed yet.
+export query mine(user: User, db: State) -> List<WaitingClaim> {
+  access.listings_on_sale(db, user).flat_map(((id, listing)) => own_claims(user, id, listing))
+}
+
+fn own_claims(user: User, id: Str, listing: Listing) -> List<WaitingClaim> {
+  var found = List<WaitingClaim>()
+  for position, line in listing.queue.lines {
+    for place, waiting in line {
+      if not access.is_own(user, waiting.taker) { continue }
+      set = listing.queue.set_at(place)
+      found.push(WaitingClaim {
+        listing_id: id,
+        title: listing.details.title,
+        ticket: waiting.ticket,
+        character: Character(listing, position),
+        price: waiting.price,
+        set,
+        lacking: characters.lacking(listing, set),
+      })
+    }
+  }
+
+  found.sorted_by(it => it.set)
+}
 
 // Returns why this user can't claim a figure, if they can't. The page's buttons go by this too.
 pub fn refusal(listing: Listing, position: Int, user: User) -> Refusal? {

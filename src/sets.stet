@@ -2,6 +2,7 @@
 import calls { Seen }
 import server/backend { Staff, Tx }
 import ./access
+import ./characters
 import ./state { ConfirmedSet, Listing, State }
 
 // The claims that are first in their lines, which is what a host decides on when she confirms.
@@ -24,8 +25,7 @@ export mutation confirm(host: Staff, edit db: State, edit tx: Tx, seen: Seen<Nex
   }
 
   claims = listing.queue.confirm() else {
-    names =
-      listing.queue.lacking(next.number).map(figure => copy listing.details.figures[figure].name)
+    names = characters.lacking(listing, next.number)
     fail calls.invalid("Set {next.number} has no taker for {names.join(", ")}.")
   }
 

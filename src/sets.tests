@@ -5,7 +5,7 @@ import ./claims { claim_figure }
 import ./listings { fox, owl, put_on_sale, revise, seen, toad }
 import ./main { play }
 
-fn confirming(id: Str, number: Int, tickets: List<Int>) -> calls.ExportCall<()> {
+pub fn confirming(id: Str, number: Int, tickets: List<Int>) -> calls.ExportCall<()> {
   Server.sets.confirm(Seen.of(NextSet { listing_id: id, number, tickets }))
 }
 

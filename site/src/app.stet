@@ -5,6 +5,7 @@ import ./layout { Plain }
 import ./account_screen
 import ./desk_screen
 import ./listing_editor
+import ./listing_screen
 import ./people_screen
 import ./reset_screens
 import ./shop_screen

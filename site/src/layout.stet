@@ -36,6 +36,9 @@ pub view Shell(children: view()) in Layout {
     <header>
       <a class="brand" href="/"><Icon name={icons.package_open}/>"Boxmates"</a>
       <nav>
+        <a href="/" aria-current={if @section is "" | "listings" { "page" }}>
+          <Icon name={icons.store}/>"Shop"
+        </a>
         if @is_host {
           <a href="/studio" aria-current={if @section == "studio" { "page" }}>
             <Icon name={icons.radio}/>"Studio"

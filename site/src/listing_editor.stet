@@ -141,7 +141,7 @@ view FigureFields(
     </div>
     <div>
       <div class="input">
-        "¥"
+        <span>"¥"</span>
         <input
           aria-label="Price {@number}"
           placeholder="Price"

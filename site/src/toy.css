@@ -1,3 +1,5 @@
+.portrait { display: block; aspect-ratio: 1; overflow: hidden; border-radius: 18%; background: color-mix(in srgb, var(--coat) 24%, var(--card)) }
+.portrait > .toy { padding: 8% }
 .toy { display: block; width: 100%; height: 100% }
 .shadow { fill: #00000018 }
 .coat { fill: var(--coat); stroke: color-mix(in srgb, var(--coat) 70%, #3b2230); stroke-width: 1.5; stroke-linejoin: round }

@@ -1,5 +1,13 @@
-// A drawing of a figure, for a character that has no photo.
+// Pictures of the figures.
 import ../../share/catalog { Color }
+import ../../src/characters { Character }
+
+// A square that's as wide as its parent lets it be. The name is always written beside it.
+pub view Portrait(character: Character) {
+  <span class="portrait toy-{character.color.name}">
+    <Toy color={character.color} position={character.position}/>
+  </span>
+}
 
 // `position` is the character's place in its set. It picks the ears, so that neighbors differ in
 // more than their color.

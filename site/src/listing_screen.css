@@ -1,0 +1,16 @@
+.offers { display: grid; grid-template-columns: repeat(auto-fill, minmax(9.5rem, 1fr)); gap: 0.75rem; margin: 0; padding: 0; list-style: none }
+.offer { position: relative; display: grid; grid-template-rows: auto 1fr auto; gap: 0.6rem; margin: 0; padding: 0.6rem }
+.offer > :global(.portrait) { border-radius: var(--radius) }
+.offer.needed { border-color: var(--primary) }
+.offer button { width: 100%; padding-inline: 0.25rem }
+.ribbon { position: absolute; inset: 1rem auto auto 0; padding: 0.1rem 0.6rem; border-radius: 0 1rem 1rem 0; background: var(--primary); color: var(--primary-foreground); font-size: 0.75rem; font-weight: 600 }
+.tag { padding-inline: 0.2rem }
+.tag h3 { font-size: 0.95rem; overflow-wrap: anywhere }
+.price { color: var(--primary-text); font-size: 1.1rem; font-weight: 700 }
+
+@media (max-width: 40rem) {
+  .offers { grid-template-columns: repeat(3, minmax(0, 1fr)); gap: 0.4rem }
+  .offer { gap: 0.35rem; padding: 0.35rem }
+  .offer button { font-size: 0.78rem }
+  .tag h3 { font-size: 0.85rem }
+}

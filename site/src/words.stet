@@ -1,0 +1,11 @@
+// Wording that several screens share.
+
+// Lists names as a sentence does. A long list is cut short.
+pub fn names(all: [Text]) -> Text {
+  if all.size > 5 { return "{all[..4].join(", ")} and {all.size - 4} more" }
+  if all.size < 2 { return all.join("") }
+  "{all[..all.size - 1].join(", ")} and {all[all.size - 1]}"
+}
+
+expect names(["Fox"]) == "Fox" and names(["Fox", "Owl", "Toad"]) == "Fox, Owl and Toad"
+expect names(["A", "B", "C", "D", "E", "F"]) == "A, B, C, D and 2 more"
