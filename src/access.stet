@@ -27,6 +27,10 @@ pub fn confirmed_sets(db: State, _user: User, id: Str) -> List<(SetKey, Confirme
   db.sets.all().under(id).reversed().to_list()
 }
 
+pub fn confirmed_set(db: State, _user: User, id: Str, number: Int) -> ConfirmedSet {
+  db.sets.get((id, number)) else fail calls.not_found("There's no such set.")
+}
+
 pub fn is_own(user: User, taker: Taker) -> Bool { taker == :viewer(user.id) }
 
 pub fn check_own(user: User, taker: Taker) {

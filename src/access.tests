@@ -17,6 +17,7 @@ test "each route keeps users apart" with scenarios {
     :shared("/_calls/account/join"),
     :shared("/_calls/reset/*"),
     :shared("/_calls/shop/*"),
+    :shared("/_calls/board/trays"),
     :shared("/_calls/claims/make"),
   ])
 }

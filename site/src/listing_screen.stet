@@ -6,6 +6,7 @@ import ../../src/shop { Offer }
 import ./layout { Shell }
 import ./progress { Progress }
 import ./sale_controls { StatusBadge }
+import ./set_board { SetBoard }
 import ./toy { Portrait }
 import ./waiting_claims { WaitingClaims }
 
@@ -45,6 +46,7 @@ view ListingScreen(id: Text) at "/listings/{id}" in Shell {
         }
       </aside>
     </div>
+    <SetBoard sale={@sale}/>
   </main>
 }
 

@@ -1,0 +1,21 @@
+.board { min-height: 18rem }
+.tray { display: grid; grid-template-columns: 6rem minmax(0, 1fr); gap: 0.75rem; align-items: center; padding: 0.8rem 1rem }
+.heading { display: grid; justify-items: start; gap: 0.3rem }
+.slots { display: grid; grid-template-columns: repeat(auto-fill, minmax(4.2rem, 1fr)); gap: 0.6rem 0.4rem; margin: 0; padding: 0; list-style: none }
+.slot { margin: 0; text-align: center; font-size: 0.75rem; line-height: 1.3 }
+.slot :global(.portrait) { width: 3.25rem; margin: 0 auto 0.25rem }
+.name, .taker { display: block; overflow: hidden; text-overflow: ellipsis; white-space: nowrap }
+.name { color: var(--muted-foreground) }
+.taker { font-weight: 600 }
+.studio { border-radius: 1rem; background: var(--foreground); color: var(--background) }
+
+.own :global(.portrait) { outline: 2px solid var(--primary); outline-offset: 1px }
+.own .taker { color: var(--primary-text) }
+.gap :global(.portrait) { background: none; outline: 1.5px dashed var(--input); outline-offset: -1.5px }
+.gap :global(.portrait > *) { filter: grayscale(1); opacity: 0.25 }
+.gap .taker { color: var(--muted-foreground); font-weight: 400 }
+
+@media (max-width: 40rem) {
+  .tray { grid-template-columns: minmax(0, 1fr) }
+  .heading { display: flex; align-items: center; gap: 0.5rem }
+}

@@ -1,0 +1,47 @@
+import test_tabs { css }
+import server/scenarios { becomes_true }
+import ./account { joined, signed_in }
+import ./claims { claim_figure }
+import ./listings { forest, fox, put_on_sale, toad }
+import ./main { play }
+import ./shop { Crowd, crowd }
+import ./sets
+import ../share/catalog
+
+test "each set shows who has each figure, and what's free" with scenarios, test_tabs {
+  play(() => {
+    Crowd { host, ann, id, .. } = crowd()
+    host.send(Server.sets.fill_gap(id, toad, 2))
+    tab = ann.open_tab("/listings/{id}")
+    expect tab.texts(css(".tray h3")) == ["Set 2", "Set 3", "Set 4"]
+    expect tab.texts(css(".tray .badge")) == ["Full", "Needs 1", "Needs 2"]
+    expect tab.texts(css("#set-2 .name")) == ["Fox", "Owl", "Toad"]
+    expect tab.texts(css(".taker"))
+      == ["You", "bo", "Studio", "bo", "You", "Free", "You", "Free", "Free"]
+    expect tab.texts(css(".gap .name")) == ["Toad", "Owl", "Toad"]
+
+    ann.send(Server.claims.withdraw(id, 4))
+    expect becomes_true(5s, () => tab.is_visible("Open sets (2)"))
+    expect tab.texts(css(".taker")) == ["bo", "bo", "Studio", "You", "You", "Free"]
+
+    tab.click("Confirmed (1)")
+    expect tab.texts(css(".tray h3")) == ["Set 1"]
+      and tab.texts(css(".taker")) == ["cy", "cy", "bo"]
+  })
+}
+
+test "a long board comes in pages, and an empty one says so" with scenarios, test_tabs {
+  play(() => {
+    ann = joined("ann")
+    id = put_on_sale(signed_in("admin"), catalog.Details { ..forest(), stock: 9, limit: 9 })
+    tab = ann.open_tab("/listings/{id}")
+    expect tab.is_visible("No claims are waiting.")
+
+    for _ in 0..8 { _ = claim_figure(ann, id, fox) }
+    expect becomes_true(5s, () => tab.is_visible("Open sets (8)"))
+    tab.click(css(".board nav button", text: "2"))
+    expect tab.texts(css(".tray h3")) == ["Set 7", "Set 8"]
+    expect ann.send(Server.board.trays(id, :open, Int.max_value())).page == 2
+    expect ann.send(Server.board.trays(id, :open, -1)).page == 1
+  })
+}
