@@ -11,10 +11,6 @@ fn Listed.new(id: Str, listing: Listing) -> Listed {
   Listed { id, details: listing.details, status: listing.status }
 }
 
-export query all(host: Staff, db: State) -> List<Listed> {
-  access.managed_listings(db, host).map(((id, listing)) => Listed(id, listing))
-}
-
 export query one(host: Staff, db: State, id: Text) -> Listed {
   Listed(id, access.managed_listing(db, host, id))
 }

@@ -3,6 +3,7 @@ import server/scenarios { TestClient, anonymous }
 import ../share/catalog { Figure }
 import ./account { joined, signed_in }
 import ./main { play }
+import ./desk
 
 pub const fox = 11
 pub const owl = 22
@@ -92,7 +93,7 @@ test "a draft can be deleted but not paused, and a sale paused but not deleted" 
     expect host.send(Server.listings.delete(seen(host, sale))) fails e and e.kind is :invalid
     host.send(Server.listings.delete(seen(host, draft)))
     host.send(Server.listings.pause(seen(host, sale)))
-    expect host.send(Server.listings.all()).map(it => it.status) == [:paused]
+    expect host.send(Server.desk.sales()).map(it => it.status) == [:paused]
   })
 }
 
@@ -140,7 +141,7 @@ test "a host lists a set, puts it on sale, reprices it and pauses it" with scena
     tab.click("Save")
     tab.click("Pause claims")
     expect tab.is_visible("Paused")
-    figures = host.send(Server.listings.all())[0].details.figures
+    figures = seen(host, host.send(Server.desk.sales())[0].id).value.details.figures
     expect figures.map(it => "{it.name} {it.price} {it.color.name}")
       == ["Newt 49.90 pink", "青蛙 25.00 yellow", "Duck 1000.00 mint"]
   })
@@ -174,6 +175,6 @@ test "a host deletes a draft, and a viewer gets none of the studio's screens"
     tab = host.open_tab("/studio/listings/{id}")
     tab.click("Delete")
     tab.click("Delete it")
-    expect tab.address() == "/studio" and host.send(Server.listings.all()).is_empty()
+    expect tab.address() == "/studio" and host.send(Server.desk.sales()).is_empty()
   })
 }

@@ -5,6 +5,7 @@ import ./account
 import ./account_mail
 import ./board
 import ./claims
+import ./desk
 import ./listings
 import ./people
 import ./reset
@@ -24,6 +25,7 @@ pub fn add(edit router: backend.Router) {
   account.add_routes(edit router)
   board.add_routes(edit router)
   claims.add_routes(edit router)
+  desk.add_routes(edit router)
   listings.add_routes(edit router)
   people.add_routes(edit router)
   reset.add_routes(edit router)

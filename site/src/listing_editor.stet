@@ -7,12 +7,13 @@ import ../../share/money { yuan }
 import ../../src/listings
 import ./layout { Field, Shell }
 import ./toy { Toy }
+import ../../src/desk
 
 const usual_figure_count = 6
 
 view NewListingScreen() at "/studio/new" in Shell {
   // This refuses a viewer, who then isn't shown a form that they couldn't save.
-  live _listings = await Server.listings.all()
+  live _sales = await Server.desk.sales()
 
   var draft = Draft<Details>.blank().preset((edit new) => {
     new.limit.set(3)

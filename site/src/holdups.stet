@@ -1,0 +1,72 @@
+// The figures that are keeping sets from being confirmed, and what the host can do about each.
+import widgets/dialog
+import ../../share/money { yuan }
+import ../../src/shop { Offer, Sale }
+import ./toy { Portrait }
+import ../../src/sets
+
+// The figures that are missing from an open set, with the least wanted first.
+pub fn worst_first(sale: Sale) -> List<Offer> {
+  sale.offers.filter(offer => offer.gaps > 0).sorted_by(offer => -offer.gaps)
+}
+
+pub view Holdups(sale: Sale) {
+  live holdups = worst_first(sale)
+
+  <section class="stack">
+    <h2>"Holding things up"</h2>
+    if @holdups.is_empty() {
+      <p class="empty">
+        "Nothing is. A figure shows up here when a set has claims and lacks that one."
+      </p>
+    }
+    <ul class="holdups">
+      for offer in @holdups key offer.character.id { <Holdup sale={sale} offer={offer}/> }
+    </ul>
+  </section>
+}
+
+view Holdup(sale: Sale, offer: Offer) {
+  live name = offer.character.name
+  live last_set = offer.set + offer.gaps - 1
+
+  // Claims keep coming while she decides, so this holds on to the set that she was asked about.
+  fn take_for_studio() {
+    set = offer.set
+    detail = "The studio keeps it, and goes without its {yuan(offer.price)}."
+    if await dialog.confirm(
+      "Have the studio take {@name} in set {set}?",
+      detail,
+      accept: "Take it",
+    ) {
+      await Server.sets.fill_gap(sale.id, offer.character.id, set)
+    }
+  }
+
+  <li class="card holdup" class.worst={offer.set == sale.filling?.number}>
+    <span class="thumb"><Portrait character={offer.character}/></span>
+    <div class="about">
+      <h3>{@name}</h3>
+      <p class="missing">
+        if offer.gaps == 1 {
+          "Missing from set {offer.set}"
+        } else {
+          "Missing from sets {offer.set}–{@last_set}"
+        }
+      </p>
+    </div>
+    <div class="demand">
+      <div class="bar">
+        <span style.width="{100 * offer.waiting / max(1, sale.open_sets)}%"></span>
+      </div>
+      <small class="muted">
+        "{offer.waiting} of {sale.open_sets} claimed · now {yuan(offer.price)}"
+      </small>
+    </div>
+    <div class="row actions">
+      <button class="small" aria-label="Studio takes {@name}" on.click={await take_for_studio()}>
+        "Studio takes one"
+      </button>
+    </div>
+  </li>
+}

@@ -1,0 +1,106 @@
+import test_tabs { css }
+import server/scenarios { becomes_true, wait }
+import ../share/catalog { Details }
+import ./claims { claim_figure }
+import ./listings { forest, fox, owl, put_on_sale, toad }
+import ./main { play }
+import ./people { invited }
+import ./shop { Crowd, crowd }
+
+test "the host sees what's holding things up, with the least wanted first"
+    with scenarios, test_tabs {
+  play(() => {
+    Crowd { host, id, .. } = crowd()
+    tab = host.open_tab("/studio/listings/{id}")
+    expect tab.texts(css(".holdup h3")) == ["Toad", "Owl"]
+      and tab.texts(css(".worst h3")) == ["Toad"]
+    expect tab.texts(css(".missing")) == ["Missing from sets 2–4", "Missing from set 4"]
+    expect tab.texts(css(".demand small"))
+      == ["0 of 3 claimed · now ¥30", "2 of 3 claimed · now ¥59.50"]
+    expect tab.attribute(css(".holdup:not(.worst) .bar span"), "style") is some(style)
+      and style.contains("66%")
+    expect tab.texts(css(".stats dd"))
+      == ["¥178.50", "3 figures", "¥386", "5 figures", "¥0", "0 figures"]
+    expect not tab.is_visible("Confirm set 2")
+  })
+}
+
+test "the host has the studio take the last figure, and confirms the set"
+    with scenarios, test_tabs {
+  play(() => {
+    Crowd { host, id, .. } = crowd()
+    tab = host.open_tab("/studio/listings/{id}")
+    tab.click("Studio takes Toad")
+    tab.click("Take it")
+    expect tab.texts(css(".ready .taker")) == ["ann", "bo", "Studio"]
+      and tab.is_visible("¥148.50 from viewers")
+    expect tab.texts(css(".stats dd"))[2..] == ["¥386", "5 figures", "¥0", "0 figures"]
+
+    tab.click("Confirm set 2")
+    tab.click("Confirm and open it")
+    expect tab.is_visible("Set 2 is confirmed. Open the box!") and tab.count(css(".ready")) == 0
+    expect tab.texts(css(".stats dd"))
+      == ["¥327", "5 figures", "¥237.50", "3 figures", "¥30", "1 figure"]
+    expect tab.texts(css(".missing")) == ["Missing from sets 3–4", "Missing from set 4"]
+    tab.click("Confirmed (2)")
+    expect tab.texts(css(".tray h3")) == ["Set 2", "Set 1"]
+  })
+}
+
+test "the studio takes nothing if a viewer fills the gap while the host decides"
+    with scenarios, test_tabs {
+  play(() => {
+    Crowd { host, cy, id, .. } = crowd()
+    tab = host.open_tab("/studio/listings/{id}")
+    tab.click("Studio takes Toad")
+    _ = claim_figure(cy, id, toad)
+    wait(5s)
+    tab.click("Take it")
+    expect tab.has_text(css("body"), "Toad has just found a taker in set 2.")
+    expect not tab.texts(css(".taker")).has("Studio")
+  })
+}
+
+test "a set isn't confirmed if a taker changes while the host decides" with scenarios, test_tabs {
+  play(() => {
+    Crowd { host, ann, cy, id, .. } = crowd()
+    _ = claim_figure(cy, id, toad)
+    tab = host.open_tab("/studio/listings/{id}")
+    tab.click("Confirm set 2")
+    ann.send(Server.claims.withdraw(id, 4))
+    wait(5s)
+    tab.click("Confirm and open it")
+    expect tab.has_text(css("body"), "The takers in set 2 have changed.")
+    expect tab.texts(css(".ready .taker")) == ["bo", "bo", "cy"]
+  })
+}
+
+test "two hosts who confirm at once open just one set" with scenarios, test_tabs {
+  play(() => {
+    Crowd { host, cy, id, .. } = crowd()
+    _ = (claim_figure(cy, id, toad), claim_figure(cy, id, toad))
+    desk = "/studio/listings/{id}"
+    (first, second) = (host.open_tab(desk), invited("hua", :host).0.open_tab(desk))
+    for tab in [copy first, copy second] { tab.click("Confirm set 2") }
+    first.click("Confirm and open it")
+    wait(5s)
+    second.click("Confirm and open it")
+    expect second.has_text(css("body"), "Set 2 has already been confirmed.")
+    expect second.is_visible("Confirm set 3") and second.is_visible("Confirmed (2)")
+  })
+}
+
+test "the studio's list has the sets to confirm first, and drafts after the sales"
+    with scenarios, test_tabs {
+  play(() => {
+    Crowd { host, cy, id, .. } = crowd()
+    _ = put_on_sale(host, Details { ..forest(), title: "Pond Pals" })
+    _ = host.send(Server.listings.add(Details { ..forest(), title: "Secret" }))
+    tab = host.open_tab("/studio")
+    expect tab.texts(css(".sale h2")) == ["Pond Pals", "Forest Friends", "Secret"]
+
+    _ = claim_figure(cy, id, toad)
+    expect becomes_true(5s, () => tab.is_visible("1 set to confirm"))
+    expect tab.texts(css(".sale h2")) == ["Forest Friends", "Pond Pals", "Secret"]
+  })
+}
