@@ -50,3 +50,9 @@ pub fn first_repeat(figures: [Figure]) -> Figure? {
 
   none
 }
+
+pub type Pitch = Text
+  where not it.is_blank() and it.char_count() <= 100, "Enter a message of up to 100 characters."
+
+// With no `price`, the figure keeps its usual one.
+pub data Promotion { figure_id: Int, pitch: Pitch, price: Price? }

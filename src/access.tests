@@ -8,6 +8,7 @@ import ./listings { forest, fox, owl, put_on_sale, toad }
 import ./main { play }
 import ./people { invited }
 import ./sets { confirming }
+import ./promotions
 
 // This fails if a user can see or change what's another's, or use what's only for hosts. It finds
 // each export by itself.
@@ -54,7 +55,10 @@ fn set_up_users(name: Str) -> Customer {
   Customer {
     people: [user],
     staff: [copy admin, copy clerk],  // They may see every user's data.
-    staff_only: ["/_calls/people/*", "/_calls/listings/*", "/_calls/sets/*", "/_calls/desk/*"],
+    staff_only: [
+      "/_calls/people/*", "/_calls/listings/*", "/_calls/sets/*", "/_calls/desk/*",
+      "/_calls/promotions/*",
+    ],
     refused: [(signed_out, "/_calls/account/my_name"), (clerk, only_for_admins)],
     leavers: [(leaver, admin.new_call(Server.people.set_disabled(leaver_id, true)))],
   }
@@ -65,6 +69,7 @@ fn play_a_sale(host: TestClient, viewer: TestClient, name: Str) {
   id = put_on_sale(host, Details { ..forest(), title: Title.of(name) else panic("it's short") })
   for figure in [fox, owl, fox, owl] { _ = claim_figure(viewer, id, figure) }
   viewer.send(Server.claims.withdraw(id, 4))
+  host.send(Server.promotions.start(id, toad, "Last one!", 19))
   host.send(Server.sets.fill_gap(id, toad, 1))
   host.send(confirming(id, 1, [1, 2, 5]))
 }

@@ -8,7 +8,7 @@ import ./shop { Crowd, crowd }
 import ./sets
 import ../share/catalog
 
-test "each set shows who has each figure, and what's free" with scenarios, test_tabs {
+test "each set shows who has each figure, and the gaps" with scenarios, test_tabs {
   play(() => {
     Crowd { host, ann, id, .. } = crowd()
     host.send(Server.sets.fill_gap(id, toad, 2))
@@ -17,12 +17,12 @@ test "each set shows who has each figure, and what's free" with scenarios, test_
     expect tab.texts(css(".tray .badge")) == ["Full", "Needs 1", "Needs 2"]
     expect tab.texts(css("#set-2 .name")) == ["Fox", "Owl", "Toad"]
     expect tab.texts(css(".taker"))
-      == ["You", "bo", "Studio", "bo", "You", "Free", "You", "Free", "Free"]
+      == ["You", "bo", "Studio", "bo", "You", "No taker", "You", "No taker", "No taker"]
     expect tab.texts(css(".gap .name")) == ["Toad", "Owl", "Toad"]
 
     ann.send(Server.claims.withdraw(id, 4))
     expect becomes_true(5s, () => tab.is_visible("Open sets (2)"))
-    expect tab.texts(css(".taker")) == ["bo", "bo", "Studio", "You", "You", "Free"]
+    expect tab.texts(css(".taker")) == ["bo", "bo", "Studio", "You", "You", "No taker"]
 
     tab.click("Confirmed (1)")
     expect tab.texts(css(".tray h3")) == ["Set 1"]

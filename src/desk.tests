@@ -12,6 +12,7 @@ test "the host sees what's holding things up, with the least wanted first"
   play(() => {
     Crowd { host, id, .. } = crowd()
     tab = host.open_tab("/studio/listings/{id}")
+    tab.click("1 more missing from later sets")
     expect tab.texts(css(".holdup h3")) == ["Toad", "Owl"]
       and tab.texts(css(".worst h3")) == ["Toad"]
     expect tab.texts(css(".missing")) == ["Missing from sets 2–4", "Missing from set 4"]
@@ -41,6 +42,7 @@ test "the host has the studio take the last figure, and confirms the set"
     expect tab.is_visible("Set 2 is confirmed. Open the box!") and tab.count(css(".ready")) == 0
     expect tab.texts(css(".stats dd"))
       == ["¥327", "5 figures", "¥237.50", "3 figures", "¥30", "1 figure"]
+    tab.click("1 more missing from later sets")
     expect tab.texts(css(".missing")) == ["Missing from sets 3–4", "Missing from set 4"]
     tab.click("Confirmed (2)")
     expect tab.texts(css(".tray h3")) == ["Set 2", "Set 1"]

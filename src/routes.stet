@@ -8,6 +8,7 @@ import ./claims
 import ./desk
 import ./listings
 import ./people
+import ./promotions
 import ./reset
 import ./sets
 import ./shop
@@ -28,6 +29,7 @@ pub fn add(edit router: backend.Router) {
   desk.add_routes(edit router)
   listings.add_routes(edit router)
   people.add_routes(edit router)
+  promotions.add_routes(edit router)
   reset.add_routes(edit router)
   sets.add_routes(edit router)
   shop.add_routes(edit router)

@@ -7,7 +7,9 @@ import ./state { ConfirmedSet, Listing }
 
 pub fn only_claims_differ(was: Listing?, now: Listing?) -> Bool {
   (some(before), some(after)) = (was, now) else return false
-  after.details == before.details and after.status == before.status
+  after.details == before.details
+    and after.status == before.status
+    and after.promotions == before.promotions
 }
 
 // A draft has no claims, so the rules below needn't look at a listing that's added or removed.

@@ -1,6 +1,6 @@
 // What's on sale, and how each sale stands.
 import server/backend { User }
-import ../share/catalog { Status }
+import ../share/catalog { Promotion, Status }
 import ../share/money { Price }
 import ./access
 import ./characters { Character }
@@ -11,6 +11,8 @@ import ./state { Listing, State }
 pub data Offer {
   character: Character,
   price: Price,
+  usual_price: Price,
+  promotion: Promotion?,
   waiting: Int,
   set: Int,
   gaps: Int,
@@ -61,6 +63,8 @@ fn Offer.new(user: User, listing: Listing, position: Int) -> Offer {
   Offer {
     character: Character(listing, position),
     price: listing.asking_price(position),
+    usual_price: listing.details.figures[position].price,
+    promotion: listing.promotion(position),
     waiting,
     set: listing.queue.set_for_new_claim(position),
     gaps: listing.queue.open_sets() - waiting,

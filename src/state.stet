@@ -4,7 +4,7 @@ import calls
 import server/members
 import server/saved_state
 import server/store
-import ../share/catalog { Details, Status }
+import ../share/catalog { Details, Promotion, Status }
 import ../share/money { Price }
 import ./queue { Claim, Queue }
 import ./roles { Role }
@@ -15,7 +15,12 @@ pub type UserName = Text
   where not it.is_blank() and it.char_count() <= 100, "Enter a name of up to 100 characters."
 
 // One kind of boxed set that the studio sells.
-pub data Listing { details: Details, status: Status = :draft, queue: Queue }
+pub data Listing {
+  details: Details,
+  status: Status = :draft,
+  queue: Queue,
+  promotions: List<Promotion> = [],
+}
   where queue.lines.size == details.figures.size
     and queue.fits_in(details.stock)
     and (status is not :draft or queue.is_unused())
@@ -30,7 +35,21 @@ pub fn Listing.position_of(self, figure_id: Int) -> Int {
     else fail calls.not_found("That character isn't in this set.")
 }
 
-pub fn Listing.asking_price(self, position: Int) -> Price { @details.figures[position].price }
+pub fn Listing.promotion(self, position: Int) -> Promotion? {
+  @promotions.first_where(it => it.figure_id == @details.figures[position].id)
+}
+
+// A promotion never raises a price, even if the usual one has since been cut below it.
+pub fn Listing.asking_price(self, position: Int) -> Price {
+  // The rules and the mutations both call this, so only these claims would notice a mistake in it.
+  spec figure = @details.figures[position]
+  claim result <= figure.price
+  claim result == figure.price
+    or any it in @promotions { it.figure_id == figure.id and it.price == result }
+
+  usual = @details.figures[position].price
+  if @promotion(position)?.price is some(lower) and lower < usual { lower } else { usual }
+}
 
 // `claims` has one for each figure, in the order of the listing's.
 pub data ConfirmedSet { claims: List<Claim>, at: Moment }

@@ -54,6 +54,8 @@ test "only a host changes a listing" {
   expect broken_by("ann", db => db.listings.remove("draft")) == rule
   expect broken_in_listing("ann", it => { it.details.figures[0].price = 1 }) == rule
   expect broken_in_listing("ann", it => { it.status = :paused }) == rule
+  bargain = Promotion { figure_id: listings.fox, pitch: "Cheap!", price: 1 }
+  expect broken_in_listing("ann", it => it.promotions.push(bargain)) == rule
 }
 
 test "a listing that has been on sale keeps its characters" {

@@ -9,6 +9,7 @@ import ../../src/shop
 import ./holdups { Holdups }
 import ./layout { Shell }
 import ./progress { Progress }
+import ./promotion_controls { RunningPromotions }
 import ./sale_controls { SaleControls, StatusBadge }
 import ./set_board { SetBoard, Slots }
 import ../../src/sets
@@ -34,6 +35,7 @@ view DeskScreen(id: Text) at "/studio/listings/{id}" in Shell {
       <div class="banner"><Progress sale={@sale}/></div>
       <Totals desk={@desk}/>
       if @sale.status is not :ended { <Holdups sale={@sale}/> }
+      <RunningPromotions sale={@sale}/>
       <SetBoard sale={@sale}/>
     }
   </main>

@@ -1,7 +1,9 @@
 // The figures that are keeping sets from being confirmed, and what the host can do about each.
+import icons { Icon }
 import widgets/dialog
 import ../../share/money { yuan }
 import ../../src/shop { Offer, Sale }
+import ./promotion_controls { PromoteDialog }
 import ./toy { Portrait }
 import ../../src/sets
 
@@ -12,6 +14,11 @@ pub fn worst_first(sale: Sale) -> List<Offer> {
 
 pub view Holdups(sale: Sale) {
   live holdups = worst_first(sale)
+  live urgent = @holdups.filter(offer => offer.set == sale.filling?.number)
+  live later = @holdups[@urgent.size..].list()
+
+  // The dialog is drawn here, so that it stays open if its figure's row moves or goes.
+  var promoting: Offer? = none
 
   <section class="stack">
     <h2>"Holding things up"</h2>
@@ -21,12 +28,27 @@ pub view Holdups(sale: Sale) {
       </p>
     }
     <ul class="holdups">
-      for offer in @holdups key offer.character.id { <Holdup sale={sale} offer={offer}/> }
+      for offer in @urgent key offer.character.id {
+        <Holdup sale={sale} offer={offer} on.promote={@promoting = offer}/>
+      }
     </ul>
+    if not @later.is_empty() {
+      <details>
+        <summary>"{@later.size} more missing from later sets"</summary>
+        <ul class="holdups">
+          for offer in @later key offer.character.id {
+            <Holdup sale={sale} offer={offer} on.promote={@promoting = offer}/>
+          }
+        </ul>
+      </details>
+    }
+    if @promoting is some(offer) {
+      <PromoteDialog id={sale.id} offer={offer} on.close={@promoting = none}/>
+    }
   </section>
 }
 
-view Holdup(sale: Sale, offer: Offer) {
+view Holdup(sale: Sale, offer: Offer, on.promote) {
   live name = offer.character.name
   live last_set = offer.set + offer.gaps - 1
 
@@ -64,6 +86,13 @@ view Holdup(sale: Sale, offer: Offer) {
       </small>
     </div>
     <div class="row actions">
+      if offer.promotion is none {
+        <button class="small" aria-label="Promote {@name}" on.click={on.promote()}>
+          <Icon name={icons.megaphone}/>"Promote"
+        </button>
+      } else {
+        <span class="badge primary">"Promoted"</span>
+      }
       <button class="small" aria-label="Studio takes {@name}" on.click={await take_for_studio()}>
         "Studio takes one"
       </button>

@@ -1,11 +1,11 @@
 .board { min-height: 18rem }
 .tray { display: grid; grid-template-columns: 6rem minmax(0, 1fr); gap: 0.75rem; align-items: center; padding: 0.8rem 1rem }
 .heading { display: grid; justify-items: start; gap: 0.3rem }
-.slots { display: grid; grid-template-columns: repeat(auto-fill, minmax(4.2rem, 1fr)); gap: 0.6rem 0.4rem; margin: 0; padding: 0; list-style: none }
-.slot { margin: 0; text-align: center; font-size: 0.75rem; line-height: 1.3 }
+.slots { display: grid; grid-template-columns: repeat(auto-fit, minmax(4.2rem, 1fr)); gap: 0.6rem 0.4rem; margin: 0; padding: 0; list-style: none }
+.slot { display: grid; grid-template: auto 1fr auto / minmax(0, 1fr); margin: 0; text-align: center; font-size: 0.75rem; line-height: 1.3 }
 .slot :global(.portrait) { width: 3.25rem; margin: 0 auto 0.25rem }
-.name, .taker { display: block; overflow: hidden; text-overflow: ellipsis; white-space: nowrap }
-.name { color: var(--muted-foreground) }
+.taker { overflow: hidden; text-overflow: ellipsis; white-space: nowrap }
+.name { overflow-wrap: anywhere; color: var(--muted-foreground) }
 .taker { font-weight: 600 }
 .studio { border-radius: 1rem; background: var(--foreground); color: var(--background) }
 

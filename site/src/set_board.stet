@@ -67,7 +67,7 @@ view TrayCard(tray: Tray) {
 }
 
 pub view Slots(tray: Tray) {
-  <ul class="slots">
+  <ul class="slots" style.max-width="{tray.slots.size * 6}rem">
     for slot in tray.slots key slot.character.id {
       <li class="slot" class.gap={slot.held is none} class.own={slot.held?.holder == :you}>
         <SlotContents slot={slot}/>
@@ -77,10 +77,10 @@ pub view Slots(tray: Tray) {
 }
 
 view SlotContents(slot: Slot) {
-  live taker = slot.held.map(held => holder_name(held.holder)) else "Free"
+  live taker = slot.held.map(held => holder_name(held.holder)) else "No taker"
 
   <Portrait character={slot.character}/>
-  <span class="name" title={slot.character.name}>{slot.character.name}</span>
+  <span class="name">{slot.character.name}</span>
   <span class="taker" class.studio={slot.held?.holder == :studio} title={@taker}>{@taker}</span>
 }
 

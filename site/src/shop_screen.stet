@@ -35,6 +35,9 @@ view SaleCard(sale: Sale) {
       <p class="from muted">
         "{sale.offers.size} characters, from {yuan(sale.offers.map(offer => offer.price).min() else 0)}"
       </p>
+      for offer in sale.offers if offer.promotion is not none key offer.character.id {
+        <span class="badge primary deal">"{offer.character.name} for {yuan(offer.price)}"</span>" "
+      }
     </div>
     <Progress sale={sale}/>
   </a>

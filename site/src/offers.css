@@ -7,8 +7,15 @@
 .tag { padding-inline: 0.2rem }
 .tag h3 { font-size: 0.95rem; overflow-wrap: anywhere }
 .price { color: var(--primary-text); font-size: 1.1rem; font-weight: 700 }
+.price del { color: var(--muted-foreground); font-size: 0.85rem; font-weight: 400 }
+
+.spotlight { display: grid; grid-template-columns: 5.5rem minmax(0, 1fr) auto; gap: 0.75rem 1.1rem; align-items: center; padding: 0.75rem 1.25rem 0.75rem 0.75rem; border: 2px solid var(--primary) }
+.kicker { display: flex; gap: 0.4rem; align-items: center; color: var(--primary-text); font-size: 0.85rem; font-weight: 600 }
+.pitch { font-size: 1.1rem; font-weight: 600; overflow-wrap: anywhere }
 
 @media (max-width: 40rem) {
+  .spotlight { grid-template-columns: 4.5rem minmax(0, 1fr); padding: 0.75rem }
+  .spotlight button { grid-column: 1 / -1 }
   .offers { grid-template-columns: repeat(3, minmax(0, 1fr)); gap: 0.4rem }
   .offer { gap: 0.35rem; padding: 0.35rem }
   .offer button { font-size: 0.78rem }

@@ -1,0 +1,75 @@
+// The figures that a viewer can claim.
+import icons { Icon }
+import widgets/toasts
+import ../../share/money { yuan }
+import ../../src/claims
+import ../../src/shop { Offer, Sale }
+import ./toy { Portrait }
+
+pub view Offers(sale: Sale) {
+  <ul class="offers">
+    for offer in sale.offers key offer.character.id {
+      is_needed = offer.gaps > 0 and offer.set == sale.filling?.number
+      <li class="card offer" class.needed={is_needed}>
+        <Portrait character={offer.character}/>
+        if is_needed { <span class="ribbon">"Needed"</span> }
+        <div class="tag"><h3>{offer.character.name}</h3><PriceTag offer={offer}/></div>
+        <ClaimButton
+          id={sale.id}
+          offer={offer}
+          class.primary={is_needed}
+          aria-label="Claim {offer.character.name}"
+        />
+      </li>
+    }
+  </ul>
+}
+
+// A figure that the host is promoting.
+pub view Spotlight(id: Str, offer: Offer, pitch: Str) {
+  <div class="card spotlight">
+    <Portrait character={offer.character}/>
+    <div>
+      <p class="kicker"><Icon name={icons.megaphone}/>"Host's pick: {offer.character.name}"</p>
+      <p class="pitch">{pitch}</p>
+      <PriceTag offer={offer}/>
+    </div>
+    <ClaimButton
+      id={id}
+      offer={offer}
+      class="primary"
+      aria-label="Claim the host's pick, {offer.character.name}"
+    />
+  </div>
+}
+
+view PriceTag(offer: Offer) {
+  <p class="price">
+    {yuan(offer.price)}
+    if offer.price < offer.usual_price { " "<del>{yuan(offer.usual_price)}</del> }
+  </p>
+}
+
+view ClaimButton(id: Str, offer: Offer, ...button) {
+  // Someone else may get in first, so the server says which set the claim fell into.
+  fn make_claim() {
+    set = await Server.claims.make(id, offer.character.id, offer.price)
+    toasts.show("Your claim on {offer.character.name} is in set {set}.", kind: :success)
+  }
+
+  live words = match offer.refusal {
+    none => "Claim in set {offer.set}"
+    some(:not_open) => "Closed"
+    some(:sold_out) => "All claimed"
+    some(:at_limit) => "At your limit"
+  }
+
+  <button
+    aria-description={@words}
+    disabled={offer.refusal is not none}
+    on.click={await make_claim()}
+    ...
+  >
+    {@words}
+  </button>
+}
