@@ -4,7 +4,7 @@ import calls
 import server/backend { Staff, User }
 import ./queue { Taker }
 import ./roles { Role }
-import ./state { ConfirmedSet, Listing, SetKey, State }
+import ./state { ConfirmedSet, Listing, Release, SetKey, State }
 
 pub fn is_host(user: User) -> Bool { user.role >= Role.host.rank() }
 
@@ -19,7 +19,7 @@ pub fn listing(db: State, user: User, id: Str) -> Listing {
 
 // The listings that are open or paused, newest first. Only these have claims waiting.
 pub fn listings_on_sale(db: State, _user: User) -> List<(Text, Listing)> {
-  db.listings.all().reversed().to_list().filter(((_, it)) => it.status is :open | :paused)
+  db.listings.all().reversed().to_list().filter(((_, it)) => it.is_on_sale())
 }
 
 // A listing's confirmed sets, newest first. A draft has none.
@@ -29,6 +29,10 @@ pub fn confirmed_sets(db: State, _user: User, id: Str) -> List<(SetKey, Confirme
 
 pub fn confirmed_set(db: State, _user: User, id: Str, number: Int) -> ConfirmedSet {
   db.sets.get((id, number)) else fail calls.not_found("There's no such set.")
+}
+
+pub fn own_releases(db: State, user: User) -> List<((Text, Text), Release)> {
+  db.releases.all().under(user.id).to_list()
 }
 
 pub fn is_own(user: User, taker: Taker) -> Bool { taker == :viewer(user.id) }

@@ -9,6 +9,7 @@ import ./main { play }
 import ./people { invited }
 import ./sets { confirming }
 import ./promotions
+import ./releases
 
 // This fails if a user can see or change what's another's, or use what's only for hosts. It finds
 // each export by itself.
@@ -57,7 +58,7 @@ fn set_up_users(name: Str) -> Customer {
     staff: [copy admin, copy clerk],  // They may see every user's data.
     staff_only: [
       "/_calls/people/*", "/_calls/listings/*", "/_calls/sets/*", "/_calls/desk/*",
-      "/_calls/promotions/*",
+      "/_calls/promotions/*", "/_calls/releases/release", "/_calls/releases/end_sale",
     ],
     refused: [(signed_out, "/_calls/account/my_name"), (clerk, only_for_admins)],
     leavers: [(leaver, admin.new_call(Server.people.set_disabled(leaver_id, true)))],
@@ -72,4 +73,5 @@ fn play_a_sale(host: TestClient, viewer: TestClient, name: Str) {
   host.send(Server.promotions.start(id, toad, "Last one!", 19))
   host.send(Server.sets.fill_gap(id, toad, 1))
   host.send(confirming(id, 1, [1, 2, 5]))
+  host.send(Server.releases.release(id, 3))
 }

@@ -104,7 +104,7 @@ export mutation withdraw(user: User, edit db: State, id: Text, ticket: Int) {
 }
 
 // Says what became of a claim that's in no line.
-fn not_waiting(db: State, user: User, id: Str, ticket: Int) -> calls.CallError {
+pub fn not_waiting(db: State, user: User, id: Str, ticket: Int) -> calls.CallError {
   for ((_, number), set) in access.confirmed_sets(db, user, id) {
     if set.claims.any(taken => taken.ticket == ticket) {
       return calls.invalid("Set {number} has been confirmed, so nobody can withdraw from it.")

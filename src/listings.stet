@@ -57,7 +57,7 @@ export mutation pause(host: Staff, edit db: State, seen: Seen<Listed>) {
 }
 
 // Returns the listing, unless another host has changed it since it was shown.
-fn unchanged(db: State, host: Staff, seen: Seen<Listed>) -> Listing {
+pub fn unchanged(db: State, host: Staff, seen: Seen<Listed>) -> Listing {
   listing = access.managed_listing(db, host, seen.value.id)
   seen.check_unchanged(Listed(seen.value.id, listing))
   listing

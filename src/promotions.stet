@@ -17,7 +17,7 @@ export mutation start(
   var listing = access.managed_listing(db, host, id)
   position = listing.position_of(figure_id)
   figure = listing.details.figures[position]
-  if listing.status is not (:open | :paused) { fail calls.invalid("This listing isn't on sale.") }
+  listing.check_on_sale()
   if listing.promotion(position) is not none {
     fail calls.invalid("{figure.name} is already being promoted.")
   }

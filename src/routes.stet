@@ -9,6 +9,7 @@ import ./desk
 import ./listings
 import ./people
 import ./promotions
+import ./releases
 import ./reset
 import ./sets
 import ./shop
@@ -30,6 +31,7 @@ pub fn add(edit router: backend.Router) {
   listings.add_routes(edit router)
   people.add_routes(edit router)
   promotions.add_routes(edit router)
+  releases.add_routes(edit router)
   reset.add_routes(edit router)
   sets.add_routes(edit router)
   shop.add_routes(edit router)

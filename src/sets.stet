@@ -44,7 +44,7 @@ export mutation fill_gap(host: Staff, edit db: State, id: Text, figure_id: Int, 
   position = listing.position_of(figure_id)
   name = listing.details.figures[position].name
   first_gap = listing.queue.set_for_new_claim(position)
-  if listing.status is not (:open | :paused) { fail calls.invalid("This listing isn't on sale.") }
+  listing.check_on_sale()
   if set < first_gap {
     fail calls.invalid("{name} has just found a taker in set {set}.")
   }

@@ -24,9 +24,16 @@ pub data Listing {
   where queue.lines.size == details.figures.size
     and queue.fits_in(details.stock)
     and (status is not :draft or queue.is_unused())
+    and (status is not :ended or queue.lines.all(line => line.is_empty()))
 
 pub fn Listing.draft(details: Details) -> Listing {
   Listing { details, queue: queue.empty(details.figures.size) }
+}
+
+pub fn Listing.is_on_sale(self) -> Bool { @status is :open | :paused }
+
+pub fn Listing.check_on_sale(self) {
+  if not @is_on_sale() { fail calls.invalid("This listing isn't on sale.") }
 }
 
 // The page names a figure by its id, and the queue by its position.
@@ -54,6 +61,11 @@ pub fn Listing.asking_price(self, position: Int) -> Price {
 // `claims` has one for each figure, in the order of the listing's.
 pub data ConfirmedSet { claims: List<Claim>, at: Moment }
 
+pub type ReleaseReason = by_host | sale_ended
+
+// News for a viewer whose claims on these characters were taken out of their lines.
+pub data Release { title: Text, names: List<Text>, reason: ReleaseReason }
+
 // A listing's id, and a set's number.
 pub type SetKey = (Text, Int)
 
@@ -62,6 +74,7 @@ pub type State {
   pub names: store.Table<Text, UserName> = store.Table(),
   pub listings: store.Table<Text, Listing> = store.Table(),  // by id
   pub sets: store.Table<SetKey, ConfirmedSet> = store.Table(),
+  pub releases: store.Table<(Text, Text), Release> = store.Table(),  // by user id, and their own
 }
 
 pub State is store.Tables
@@ -86,7 +99,7 @@ pub State is saved_state.Stored {
   // This runs after every change, whichever mutation, job or sign-up made it. If a rule is broken,
   // nothing is saved. `stet prove` shows that no mutation breaks one that has a `proved require`.
   fn rules(before: State, after: State, edit tx: saved_state.Tx) {
-    State { names, listings, sets } = after
+    State { names, listings, sets, releases } = after
     is_host = tx.role >= Role.host.rank()
 
     only_own_name = names.all_changes(before.names, (member_id, _, _) => member_id == tx.user_id)
@@ -142,5 +155,13 @@ pub State is saved_state.Stored {
 
     kept_count = tx.keeps_rule("a set only counts as confirmed once it's recorded", are_counted)
     proved require kept_count
+
+    own_news = releases.all_changes(before.releases, ((viewer_id, _), was, now) => {
+      if was is none { is_host } else { now is none and viewer_id == tx.user_id }
+    })
+
+    kept_news =
+      tx.keeps_rule("only a host announces a release, and only its viewer dismisses it", own_news)
+    proved require kept_news
   }
 }

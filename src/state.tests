@@ -2,6 +2,8 @@
 // would notice if a rule were weakened or removed.
 import ./listings { forest }
 
+const news = Release { title: "Pond Pals", names: ["Newt"], reason: :by_host }
+
 // Ann and then Bo have claimed the fox, and Bo the owl. The studio has taken the toad.
 // That's set 2, since Cy bought all of set 1.
 fn sample_state() -> State {
@@ -15,6 +17,7 @@ fn sample_state() -> State {
   _ = listing.queue.join(1, :viewer("bo"), 59.5)
   _ = listing.queue.join(2, :studio, 30)
   db.listings.insert("forest", listing)
+  db.releases.insert(("ann", "1"), news)
   db
 }
 
@@ -133,4 +136,13 @@ test "a host confirms a set with the first claim on every figure" {
 test "a set only counts as confirmed once it's recorded" {
   expect broken_in_listing("ann", it => { it.queue.confirmed = each(0, 2) })
     == "a set only counts as confirmed once it's recorded"
+}
+
+test "only a host announces a release, and only its viewer dismisses it" {
+  expect broken_by("host", db => db.releases.insert(("bo", "2"), news)) is none
+  expect broken_by("ann", db => db.releases.remove(("ann", "1"))) is none
+
+  rule = "only a host announces a release, and only its viewer dismisses it"
+  expect broken_by("ann", db => db.releases.insert(("bo", "2"), news)) == rule
+  expect broken_by(each("bo", "host"), db => db.releases.remove(("ann", "1"))) == rule
 }

@@ -28,22 +28,22 @@ view DeskScreen(id: Text) at "/studio/listings/{id}" in Shell {
           <StatusBadge status={@sale.status}/>" "<a href="/listings/{id}">"See it as viewers do"</a>
         </p>
       </hgroup>
-      <SaleControls listing={@listing}/>
+      <SaleControls listing={@listing} full_sets={@sale.full_sets}/>
     </header>
     if @sale.status is not :draft {
       if @desk.ready is some(ready) { <ReadySet ready={ready}/> }
       <div class="banner"><Progress sale={@sale}/></div>
-      <Totals desk={@desk}/>
       if @sale.status is not :ended { <Holdups sale={@sale}/> }
       <RunningPromotions sale={@sale}/>
-      <SetBoard sale={@sale}/>
+      <section><h2>"Takings"</h2><Totals desk={@desk}/></section>
+      <SetBoard sale={@sale} may_release={true}/>
     }
   </main>
 }
 
 view ReadySet(ready: Ready) {
-  // This sends the takers that she saw when she pressed, in case one withdraws while she's asked.
   fn confirm() {
+    // allow(unchecked-edit): The set fills as she watches, so this keeps the takers as she pressed.
     (seen, number) = (Seen.of(ready.next), ready.next.number)
     detail = "Its takers will owe {yuan(ready.takings)}, and can't withdraw. This can't be undone."
     if await dialog.confirm("Confirm set {number}?", detail, accept: "Confirm and open it") {

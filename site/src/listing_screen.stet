@@ -4,13 +4,16 @@ import ../../src/shop
 import ./layout { Shell }
 import ./offers { Offers, Spotlight }
 import ./progress { Progress }
+import ./release_notices { ReleaseNotices }
 import ./sale_controls { StatusBadge }
 import ./set_board { SetBoard }
 import ./waiting_claims { WaitingClaims }
+import ../../src/releases
 
 view ListingScreen(id: Text) at "/listings/{id}" in Shell {
   live sale = await Server.shop.sale(id)
   live all_mine = await Server.claims.mine()
+  live notices = await Server.releases.mine()
   live mine = @all_mine.filter(waiting => waiting.listing_id == id)
 
   <title>{@sale.title}</title>
@@ -22,6 +25,7 @@ view ListingScreen(id: Text) at "/listings/{id}" in Shell {
       </hgroup>
       <StatusBadge status={@sale.status}/>
     </header>
+    <ReleaseNotices notices={@notices}/>
     <div class="banner" role="status"><Progress sale={@sale}/></div>
     for offer in @sale.offers key offer.character.id {
       promotion = offer.promotion else continue

@@ -12,6 +12,7 @@ pub view PromoteDialog(id: Str, offer: Offer, on.close) {
   live name = offer.character.name
 
   <dialog.Dialog aria-label="Promote {@name}" on.close={on.close()}>
+    // allow(unchecked-edit): The message is only a suggestion, and this replaces no promotion.
     <form
       key={offer.character.id}
       on.submit={

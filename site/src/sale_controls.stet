@@ -5,6 +5,7 @@ import router
 import widgets/dialog
 import ../../share/catalog { Status }
 import ../../src/listings { Listed }
+import ../../src/releases
 
 pub view StatusBadge(status: Status) {
   match status {
@@ -15,7 +16,7 @@ pub view StatusBadge(status: Status) {
   }
 }
 
-pub view SaleControls(listing: Listed) {
+pub view SaleControls(listing: Listed, full_sets: Int) {
   live decision = calls.deciding_on(listing)
 
   fn start_sale() {
@@ -26,6 +27,26 @@ pub view SaleControls(listing: Listed) {
       accept: "Start the sale",
     ) {
       await Server.listings.open(@decision.seen)
+    }
+  }
+
+  fn end_sale() {
+    warned_of = full_sets
+    warning = if warned_of > 0 {
+      ", including {warned_of.with_noun("full set", "full sets")}"
+    } else {
+      ""
+    }
+
+    detail =
+      "Every claim that isn't confirmed will be released{warning}. Their viewers will be told."
+    if await dialog.confirm(
+      "End this sale?",
+      detail,
+      accept: "Release and end",
+      is_destructive: true,
+    ) {
+      await Server.releases.end_sale(@decision.seen, warned_of)
     }
   }
 
@@ -40,6 +61,11 @@ pub view SaleControls(listing: Listed) {
     <a class="button ghost" href="/studio/listings/{listing.id}/edit">
       <Icon name={icons.pencil}/>"Edit"
     </a>
+    if listing.status is :open | :paused {
+      <button class="ghost" on.click={await end_sale()}>
+        <Icon name={icons.circle_stop}/>"End sale"
+      </button>
+    }
     match listing.status {
       :draft => {
         <button class="ghost" on.click={await delete()}><Icon name={icons.trash}/>"Delete"</button>

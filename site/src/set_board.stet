@@ -1,15 +1,28 @@
 // The numbered sets, each drawn as a tray with a slot for every figure.
+import icons { Icon }
 import extra/data_table/pagination { Pagination }
+import widgets/dialog
 import widgets/relative_time { RelativeTime }
 import widgets/tabs
 import ../../src/board { Holder, Shelf, Slot, Tray }
 import ../../src/shop { Sale }
 import ./toy { Portrait }
+import ../../src/releases
 
-pub view SetBoard(sale: Sale) {
+pub view SetBoard(sale: Sale, may_release: Bool = false) {
   var shelf = Shelf.open
   var page = 1
   live shown = Server.board.trays(sale.id, @shelf, @page)
+
+  // `slot` is as it was when she pressed, though another claim may move into its place meanwhile.
+  fn release(take slot: Slot) {
+    held = slot.held else return
+    question = "Release this claim on {slot.character.name}?"
+    detail = "It's held by: {holder_name(held.holder)}. The claims behind it will move forward."
+    if await dialog.confirm(question, detail, accept: "Release it", is_destructive: true) {
+      await Server.releases.release(sale.id, held.ticket)
+    }
+  }
 
   <section class="board stack">
     <h2>"Who has what"</h2>
@@ -38,7 +51,13 @@ pub view SetBoard(sale: Sale) {
             }
           </p>
         }
-        for tray in shown.trays { <TrayCard tray={tray}/> }
+        for tray in shown.trays {
+          <TrayCard
+            tray={tray}
+            may_release={may_release and tray.confirmed_at is none}
+            on.release={await release(value)}
+          />
+        }
         if shown.page_count > 1 {
           <Pagination page={shown.page} page_count={shown.page_count} on.change={@page = value}/>
         }
@@ -47,7 +66,7 @@ pub view SetBoard(sale: Sale) {
   </section>
 }
 
-view TrayCard(tray: Tray) {
+view TrayCard(tray: Tray, may_release: Bool, on.release: Slot) {
   live gaps = tray.slots.count(slot => slot.held is none)
 
   <article class="card tray" id="set-{tray.number}">
@@ -62,15 +81,24 @@ view TrayCard(tray: Tray) {
         <span class="badge warning">"Needs {@gaps}"</span>
       }
     </div>
-    <Slots tray={tray}/>
+    <Slots tray={tray} may_release={may_release} on.release={await on.release(value)}/>
   </article>
 }
 
-pub view Slots(tray: Tray) {
+pub view Slots(tray: Tray, may_release: Bool = false, on.release: Slot) {
   <ul class="slots" style.max-width="{tray.slots.size * 6}rem">
     for slot in tray.slots key slot.character.id {
       <li class="slot" class.gap={slot.held is none} class.own={slot.held?.holder == :you}>
         <SlotContents slot={slot}/>
+        if may_release and slot.held is not none {
+          <button
+            class="plain release"
+            aria-label="Release {slot.character.name} from set {tray.number}"
+            on.click={await on.release(slot)}
+          >
+            <Icon name={icons.x}/>
+          </button>
+        }
       </li>
     }
   </ul>

@@ -3,17 +3,21 @@ import ../../share/money { yuan }
 import ../../src/shop { Sale }
 import ./layout { Shell }
 import ./progress { Progress }
+import ./release_notices { ReleaseNotices }
 import ./sale_controls { StatusBadge }
 import ./toy { Portrait }
+import ../../src/releases
 
 view ShopScreen() at "/" in Shell {
   live sales = await Server.shop.on_sale()
+  live notices = await Server.releases.mine()
 
   <main class="flow">
     <hgroup>
       <h1>"Pick your favorites"</h1>
       <p>"Claim just the characters that you want. We open a set once they all have a taker."</p>
     </hgroup>
+    <ReleaseNotices notices={@notices}/>
     if @sales.is_empty() {
       <p class="empty">
         "Nothing is on sale right now. New sets show up here as the host lists them."

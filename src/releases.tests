@@ -1,0 +1,95 @@
+import test_tabs { css }
+import server/scenarios { becomes_true, wait }
+import ./claims { claim_figure }
+import ./listings { fox, seen, toad }
+import ./main { play }
+import ./shop { Crowd, crowd }
+import ./sets
+import ./promotions
+
+test "a host releases a claim, and only its viewer is told" with scenarios, test_tabs {
+  play(() => {
+    Crowd { host, ann, bo, id, .. } = crowd()
+    (desk, tab) = (host.open_tab("/studio/listings/{id}"), ann.open_tab("/listings/{id}"))
+    expect not tab.is_visible("Release Fox from set 2")
+    expect bo.send(Server.releases.release(id, 4)) fails e and e.kind is :forbidden
+    desk.click("Release Fox from set 2")
+    desk.click("Release it")
+    expect desk.texts(css("#set-2 .taker")) == ["bo", "bo", "No taker"]
+
+    news = "The host released your claim on Fox, from Forest Friends. You owe nothing for that."
+    expect becomes_true(5s, () => tab.is_visible(news))
+    expect bo.send(Server.releases.mine()).is_empty()
+    tab.click("Got it")
+    expect not tab.is_visible(news)
+  })
+}
+
+test "a release doesn't hit the claim that has moved into its place" with scenarios, test_tabs {
+  play(() => {
+    Crowd { host, ann, id, .. } = crowd()
+    desk = host.open_tab("/studio/listings/{id}")
+    desk.click("Release Fox from set 2")
+    ann.send(Server.claims.withdraw(id, 4))
+    wait(5s)
+    desk.click("Release it")
+    expect desk.has_text(css("body"), "That claim has already gone.")
+    expect desk.texts(css("#set-2 .taker"))[0] == "bo"
+  })
+}
+
+test "the studio can give way to a viewer, but not in a confirmed set" with scenarios, test_tabs {
+  play(() => {
+    Crowd { host, cy, id, .. } = crowd()
+    host.send(Server.sets.fill_gap(id, toad, 2))
+    expect claim_figure(cy, id, toad) == 3
+    host.send(Server.releases.release(id, 9))
+    expect cy.send(Server.claims.mine()).map(it => it.set) == [2]
+
+    expect host.send(Server.releases.release(id, 1)) fails e
+      and e.message.starts_with("Set 1 has been confirmed")
+    desk = host.open_tab("/studio/listings/{id}")
+    desk.click("Confirmed (1)")
+    expect desk.is_visible("Set 1") and not desk.is_visible("Release Fox from set 1")
+  })
+}
+
+test "ending a sale releases what's waiting, and keeps what's confirmed" with scenarios, test_tabs {
+  play(() => {
+    Crowd { host, ann, cy, id, .. } = crowd()
+    host.send(Server.promotions.start(id, toad, "Last one!", 20))
+    expect ann.send(Server.releases.end_sale(seen(host, id), 0)) fails e and e.kind is :forbidden
+    desk = host.open_tab("/studio/listings/{id}")
+    desk.click("End sale")
+    desk.click("Release and end")
+    expect desk.is_visible("Open sets (0)") and desk.is_visible("Confirmed (1)")
+
+    tab = ann.open_tab("/")
+    expect tab.count(css(".sale")) == 0
+    expect tab.texts(css(".release p"))
+      == ["The sale of Forest Friends ended before you got Fox and Owl. You owe nothing for that."]
+    expect cy.send(Server.releases.mine()).is_empty()
+    expect claim_figure(ann, id, fox) fails e and e.message.contains("isn't taking claims")
+    expect host.send(Server.sets.fill_gap(id, toad, 2)) fails e
+      and e.message == "This listing isn't on sale."
+
+    desk.click("Take claims again")
+    expect claim_figure(cy, id, fox) == 2 and cy.send(Server.shop.sale(id)).offers[2].price == 30
+  })
+}
+
+test "a sale doesn't end on a full set that the host wasn't warned of" with scenarios, test_tabs {
+  play(() => {
+    Crowd { host, cy, id, .. } = crowd()
+    desk = host.open_tab("/studio/listings/{id}")
+    desk.click("End sale")
+    _ = claim_figure(cy, id, toad)
+    wait(5s)
+    desk.click("Release and end")
+    expect desk.has_text(css("body"), "Another set has just filled.")
+    desk.click("End sale")
+    expect desk.has_text(css("dialog"), "including 1 full set.")
+    desk.click("Release and end")
+    expect desk.is_visible("This sale has ended")
+  })
+}
