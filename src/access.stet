@@ -2,9 +2,10 @@
 // test the user themselves. An export that takes `Staff` is only for hosts and admins.
 import calls
 import server/backend { Staff, User }
+import server/private_rows
 import ./queue { Taker }
 import ./roles { Role }
-import ./state { ConfirmedSet, Listing, Release, SetKey, State }
+import ./state { Address, ConfirmedSet, Listing, Release, SetKey, State }
 
 pub fn is_host(user: User) -> Bool { user.role >= Role.host.rank() }
 
@@ -33,6 +34,17 @@ pub fn confirmed_set(db: State, _user: User, id: Str, number: Int) -> ConfirmedS
 
 pub fn own_releases(db: State, user: User) -> List<((Text, Text), Release)> {
   db.releases.all().under(user.id).to_list()
+}
+
+// Returns none unless the user is the address's owner or a host.
+pub fn address(db: State, user: User, owner_id: Str) -> Address? {
+  claim if result is not none {
+    db.addresses.row(owner_id)?.owner == user.id or user.role >= Role.host.rank()
+  }
+
+  stored = try db.addresses.get(owner_id)
+  reader = private_rows.read_as(if is_host(user) { owner_id } else { user.id })
+  stored.read(reader)?.address
 }
 
 pub fn is_own(user: User, taker: Taker) -> Bool { taker == :viewer(user.id) }

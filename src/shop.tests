@@ -135,3 +135,18 @@ test "a claim keeps its price, and the buttons follow the stock and a pause"
     expect becomes_true(5s, () => tab.texts(css(".offer button")) == ["Closed", "Closed", "Closed"])
   })
 }
+
+test "My claims has a viewer's own, under each listing, with their total"
+    with scenarios, test_tabs {
+  play(() => {
+    Crowd { host, bo, cy, .. } = crowd()
+    pond = put_on_sale(host, catalog.Details { ..forest(), title: "Pond Pals" })
+    _ = claim_figure(bo, pond, toad)
+    tab = bo.open_tab("/claims")
+    expect tab.texts(css("main h3")) == ["Pond Pals", "Forest Friends"]
+    expect tab.texts(css(".waiting p"))
+      == ["Toad · set 1 · ¥30", "Owl · set 2 · ¥59.50", "Fox · set 3 · ¥89"]
+    expect tab.has_text(css("main"), "These come to ¥178.50,")
+    expect cy.open_tab("/claims").has_text(css("main"), "You have no claims waiting.")
+  })
+}

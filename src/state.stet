@@ -2,6 +2,7 @@
 // synced to a log on disk before the reply is sent.
 import calls
 import server/members
+import server/private_rows { Private }
 import server/saved_state
 import server/store
 import ../share/catalog { Details, Promotion, Status }
@@ -66,6 +67,15 @@ pub type ReleaseReason = by_host | sale_ended
 // News for a viewer whose claims on these characters were taken out of their lines.
 pub data Release { title: Text, names: List<Text>, reason: ReleaseReason }
 
+pub type Phone = Text
+  where it.size <= 30 and it.bytes.count(byte => byte.is_digit()) >= 7, "Enter a phone number."
+
+pub type Street = Text
+  where not it.is_blank() and it.char_count() <= 300, "Enter an address of up to 300 characters."
+
+pub data Address { recipient: UserName, phone: Phone, street: Street }
+pub data Delivery { address: Address }
+
 // A listing's id, and a set's number.
 pub type SetKey = (Text, Int)
 
@@ -74,7 +84,8 @@ pub type State {
   pub names: store.Table<Text, UserName> = store.Table(),
   pub listings: store.Table<Text, Listing> = store.Table(),  // by id
   pub sets: store.Table<SetKey, ConfirmedSet> = store.Table(),
-  pub releases: store.Table<(Text, Text), Release> = store.Table(),  // by user id, and their own
+  pub releases: store.Table<(Text, Text), Release> = store.Table(),     // by user id, and their own
+  pub addresses: store.Table<Text, Private<Delivery>> = store.Table(),  // by user id
 }
 
 pub State is store.Tables
@@ -99,7 +110,7 @@ pub State is saved_state.Stored {
   // This runs after every change, whichever mutation, job or sign-up made it. If a rule is broken,
   // nothing is saved. `stet prove` shows that no mutation breaks one that has a `proved require`.
   fn rules(before: State, after: State, edit tx: saved_state.Tx) {
-    State { names, listings, sets, releases } = after
+    State { names, listings, sets, releases, addresses } = after
     is_host = tx.role >= Role.host.rank()
 
     only_own_name = names.all_changes(before.names, (member_id, _, _) => member_id == tx.user_id)
@@ -163,5 +174,12 @@ pub State is saved_state.Stored {
     kept_news =
       tx.keeps_rule("only a host announces a release, and only its viewer dismisses it", own_news)
     proved require kept_news
+
+    own_address = addresses.all_changes(before.addresses, (id, _, now) => {
+      id == tx.user_id and (now is none or now?.owner == id)
+    })
+
+    kept_address = tx.keeps_rule("only its owner changes an address", own_address)
+    proved require kept_address
   }
 }

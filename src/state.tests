@@ -1,5 +1,6 @@
 // These tests break each rule in `State.rules` on purpose. The mutations never do, so nothing else
 // would notice if a rule were weakened or removed.
+import ./addresses { home }
 import ./listings { forest }
 
 const news = Release { title: "Pond Pals", names: ["Newt"], reason: :by_host }
@@ -145,4 +146,12 @@ test "only a host announces a release, and only its viewer dismisses it" {
   rule = "only a host announces a release, and only its viewer dismisses it"
   expect broken_by("ann", db => db.releases.insert(("bo", "2"), news)) == rule
   expect broken_by(each("bo", "host"), db => db.releases.remove(("ann", "1"))) == rule
+}
+
+test "only its owner changes an address" {
+  (rule, delivery) = ("only its owner changes an address", Delivery { address: home })
+  expect broken_by("ann", db => db.addresses.put("ann", Private("ann", delivery))) is none
+  expect broken_by(each("bo", "host"), db => db.addresses.put("ann", Private("ann", delivery)))
+    == rule
+  expect broken_by("ann", db => db.addresses.put("ann", Private("bo", delivery))) == rule
 }

@@ -39,6 +39,9 @@ pub view Shell(children: view()) in Layout {
         <a href="/" aria-current={if @section is "" | "listings" { "page" }}>
           <Icon name={icons.store}/>"Shop"
         </a>
+        <a href="/claims" aria-current={if @section == "claims" { "page" }}>
+          <Icon name={icons.heart}/>"My claims"
+        </a>
         if @is_host {
           <a href="/studio" aria-current={if @section == "studio" { "page" }}>
             <Icon name={icons.radio}/>"Studio"

@@ -1,0 +1,1 @@
+address { display: grid; font-style: normal; overflow-wrap: anywhere; white-space: pre-line }

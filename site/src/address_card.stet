@@ -1,0 +1,52 @@
+// A viewer's delivery address, and the form that changes it.
+import editing { Draft }
+import ../../src/addresses
+import ../../src/state { Address }
+import ./layout { Field }
+
+pub view AddressCard(address: Address?) {
+  var is_editing = false
+
+  <aside class="card stack">
+    <h2>"Delivery address"</h2>
+    if @is_editing {
+      <AddressForm address={address} on.close={@is_editing = false}/>
+    } else if address is some(saved) {
+      <address>
+        <b>{saved.recipient}</b><span>{saved.phone}</span><span>{saved.street}</span>
+      </address>
+      <button on.click={@is_editing = true}>"Change address"</button>
+    } else {
+      <p class="muted">"The studio can't send your figures until you give one."</p>
+      <button class="primary" on.click={@is_editing = true}>"Add an address"</button>
+    }
+    <small class="muted">"Only you and the hosts can see this."</small>
+  </aside>
+}
+
+view AddressForm(address: Address?, on.close) {
+  var draft = Draft.of(address)
+
+  <form
+    edits={edit @draft}
+    key={1}
+    data-never-store=""
+    on.submit={
+      await Server.addresses.save(form)
+      on.close()
+    }
+  >
+    <Field label="Recipient" value={edit @draft.recipient} autocomplete="name" required autofocus/>
+    <Field label="Phone" type="tel" value={edit @draft.phone} autocomplete="tel" required/>
+    <div>
+      <label>
+        "Address"
+        <textarea value={edit @draft.street} autocomplete="street-address" required></textarea>
+      </label>
+    </div>
+    <footer>
+      <button class="primary">"Save"</button>
+      <button type="button" on.click={on.close()}>"Cancel"</button>
+    </footer>
+  </form>
+}

@@ -1,0 +1,51 @@
+// Everything that a viewer has claimed.
+import ../../share/money { yuan }
+import ../../src/addresses
+import ../../src/claims { WaitingClaim }
+import ../../src/releases
+import ./address_card { AddressCard }
+import ./layout { Shell }
+import ./release_notices { ReleaseNotices }
+import ./waiting_claims { WaitingClaims }
+
+view MyClaimsScreen() at "/claims" in Shell {
+  live waiting = await Server.claims.mine()
+  live notices = await Server.releases.mine()
+  live address = await Server.addresses.mine()
+
+  <title>"My claims"</title>
+  <main class="flow">
+    <h1>"My claims"</h1>
+    <ReleaseNotices notices={@notices}/>
+    <div class="with-aside">
+      <div class="stack">
+        <Waiting claims={@waiting}/>
+      </div>
+      <AddressCard address={@address}/>
+    </div>
+  </main>
+}
+
+view Waiting(claims: List<WaitingClaim>) {
+  live titles = Map.of(claims, it => (copy it.listing_id, copy it.title))
+
+  <hgroup>
+    <h2>"Waiting for a set"</h2>
+    if not claims.is_empty() {
+      <p>
+        "These come to {yuan(claims.sum(it => it.price))}, which you'd owe if they were all confirmed."
+      </p>
+    }
+  </hgroup>
+  if claims.is_empty() {
+    <p class="empty">
+      <span>"You have no claims waiting. "<a href="/">"See what's on sale."</a></span>
+    </p>
+  }
+  for id, title in @titles key id {
+    <div class="card">
+      <h3><a href="/listings/{id}">{title}</a></h3>
+      <WaitingClaims claims={claims.filter(it => it.listing_id == id)}/>
+    </div>
+  }
+}
