@@ -5,7 +5,7 @@ import server/backend { Staff, User }
 import server/private_rows
 import ./queue { Taker }
 import ./roles { Role }
-import ./state { Address, ConfirmedSet, Listing, Release, SetKey, State }
+import ./state { Address, ConfirmedSet, Listing, OrderKey, Release, SetKey, Stage, State }
 
 pub fn is_host(user: User) -> Bool { user.role >= Role.host.rank() }
 
@@ -30,6 +30,20 @@ pub fn confirmed_sets(db: State, _user: User, id: Str) -> List<(SetKey, Confirme
 
 pub fn confirmed_set(db: State, _user: User, id: Str, number: Int) -> ConfirmedSet {
   db.sets.get((id, number)) else fail calls.not_found("There's no such set.")
+}
+
+pub fn own_orders(db: State, user: User) -> List<OrderKey> {
+  db.sets
+    .all_with_key(it => it.buyer, user.id)
+    .keys()
+    .map(((id, number)) => (id, number, copy user.id))
+}
+
+pub fn order_stage(db: State, user: User, key: OrderKey) -> Stage {
+  claim succeeds == (key.2 == user.id or user.role >= Role.host.rank())
+
+  if key.2 != user.id and not is_host(user) { fail calls.forbidden("That isn't your order.") }
+  db.stages.get(key) else :to_pay
 }
 
 pub fn own_releases(db: State, user: User) -> List<((Text, Text), Release)> {

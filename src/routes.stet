@@ -8,6 +8,7 @@ import ./board
 import ./claims
 import ./desk
 import ./listings
+import ./orders
 import ./people
 import ./promotions
 import ./releases
@@ -31,6 +32,7 @@ pub fn add(edit router: backend.Router) {
   claims.add_routes(edit router)
   desk.add_routes(edit router)
   listings.add_routes(edit router)
+  orders.add_routes(edit router)
   people.add_routes(edit router)
   promotions.add_routes(edit router)
   releases.add_routes(edit router)

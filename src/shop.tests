@@ -143,7 +143,7 @@ test "My claims has a viewer's own, under each listing, with their total"
     pond = put_on_sale(host, catalog.Details { ..forest(), title: "Pond Pals" })
     _ = claim_figure(bo, pond, toad)
     tab = bo.open_tab("/claims")
-    expect tab.texts(css("main h3")) == ["Pond Pals", "Forest Friends"]
+    expect tab.texts(css("main h3 a")) == ["Pond Pals", "Forest Friends"]
     expect tab.texts(css(".waiting p"))
       == ["Toad · set 1 · ¥30", "Owl · set 2 · ¥59.50", "Fox · set 3 · ¥89"]
     expect tab.has_text(css("main"), "These come to ¥178.50,")

@@ -62,6 +62,16 @@ pub fn Listing.asking_price(self, position: Int) -> Price {
 // `claims` has one for each figure, in the order of the listing's.
 pub data ConfirmedSet { claims: List<Claim>, at: Moment }
 
+// The ids of the viewers who have a figure in the set.
+pub fn ConfirmedSet.buyers(self) -> Set<Text> {
+  var ids = Set<Text>()
+  for taken in @claims {
+    if taken.taker is :viewer(id) { _ = ids.add(id) }
+  }
+
+  ids
+}
+
 pub type ReleaseReason = by_host | sale_ended
 
 // News for a viewer whose claims on these characters were taken out of their lines.
@@ -79,12 +89,25 @@ pub data Delivery { address: Address }
 // A listing's id, and a set's number.
 pub type SetKey = (Text, Int)
 
+pub data SetIndexes { buyer: store.Index<Text> }
+
+pub SetIndexes is store.Indexes<SetKey, ConfirmedSet> {
+  fn add_keys(edit self, _key: SetKey, set: ConfirmedSet) {
+    for viewer_id in set.buyers() { @buyer.add(viewer_id) }
+  }
+}
+
+// A set's key, and the id of a viewer who has a figure in it.
+pub type OrderKey = (Text, Int, Text)
+pub type Stage = to_pay | to_send | sent
+
 pub type State {
   // By user id. Other viewers are shown these, and never an email address.
   pub names: store.Table<Text, UserName> = store.Table(),
   pub listings: store.Table<Text, Listing> = store.Table(),  // by id
-  pub sets: store.Table<SetKey, ConfirmedSet> = store.Table(),
-  pub releases: store.Table<(Text, Text), Release> = store.Table(),     // by user id, and their own
+  pub sets: store.Table<SetKey, ConfirmedSet, store.InMemory, SetIndexes> = store.Table(),
+  pub stages: store.Table<OrderKey, Stage> = store.Table(),  // An order with no row is to pay.
+  pub releases: store.Table<(Text, Text), Release> = store.Table(),  // by user id, and their own
   pub addresses: store.Table<Text, Private<Delivery>> = store.Table(),  // by user id
 }
 
@@ -110,7 +133,7 @@ pub State is saved_state.Stored {
   // This runs after every change, whichever mutation, job or sign-up made it. If a rule is broken,
   // nothing is saved. `stet prove` shows that no mutation breaks one that has a `proved require`.
   fn rules(before: State, after: State, edit tx: saved_state.Tx) {
-    State { names, listings, sets, releases, addresses } = after
+    State { names, listings, sets, stages, releases, addresses } = after
     is_host = tx.role >= Role.host.rank()
 
     only_own_name = names.all_changes(before.names, (member_id, _, _) => member_id == tx.user_id)
@@ -166,6 +189,10 @@ pub State is saved_state.Stored {
 
     kept_count = tx.keeps_rule("a set only counts as confirmed once it's recorded", are_counted)
     proved require kept_count
+
+    hosts_mark = stages.all_changes(before.stages, (_, _, _) => is_host)
+    kept_stages = tx.keeps_rule("only a host marks an order", hosts_mark)
+    proved require kept_stages
 
     own_news = releases.all_changes(before.releases, ((viewer_id, _), was, now) => {
       if was is none { is_host } else { now is none and viewer_id == tx.user_id }

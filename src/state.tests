@@ -155,3 +155,9 @@ test "only its owner changes an address" {
     == rule
   expect broken_by("ann", db => db.addresses.put("ann", Private("bo", delivery))) == rule
 }
+
+test "only a host marks an order" {
+  expect broken_by("host", db => db.stages.put(("forest", 1, "cy"), :to_send)) is none
+  expect broken_by("cy", db => db.stages.put(("forest", 1, "cy"), :to_send))
+    == "only a host marks an order"
+}

@@ -2,14 +2,17 @@
 import ../../share/money { yuan }
 import ../../src/addresses
 import ../../src/claims { WaitingClaim }
+import ../../src/orders
 import ../../src/releases
 import ./address_card { AddressCard }
 import ./layout { Shell }
+import ./own_orders { OwnOrders }
 import ./release_notices { ReleaseNotices }
 import ./waiting_claims { WaitingClaims }
 
 view MyClaimsScreen() at "/claims" in Shell {
   live waiting = await Server.claims.mine()
+  live purchases = await Server.orders.mine()
   live notices = await Server.releases.mine()
   live address = await Server.addresses.mine()
 
@@ -19,6 +22,7 @@ view MyClaimsScreen() at "/claims" in Shell {
     <ReleaseNotices notices={@notices}/>
     <div class="with-aside">
       <div class="stack">
+        <OwnOrders purchases={@purchases}/>
         <Waiting claims={@waiting}/>
       </div>
       <AddressCard address={@address}/>

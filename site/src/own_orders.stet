@@ -1,0 +1,41 @@
+// The figures that a viewer has got from confirmed sets, and what they owe for them.
+import widgets/relative_time { RelativeTime }
+import ../../share/money { yuan }
+import ../../src/orders { Order, Purchases }
+import ./toy { Portrait }
+
+pub view OwnOrders(purchases: Purchases) {
+  if purchases.owed > 0 {
+    <div class="banner owed">
+      <h2>"You owe {yuan(purchases.owed)}"</h2>
+      <p>
+        "Pay as the host says on the stream, and quote your buyer code, "
+        <b>{purchases.buyer_code}</b>"."
+      </p>
+    </div>
+  }
+  if not purchases.orders.is_empty() { <h2>"Confirmed"</h2> }
+  for order in purchases.orders key (order.listing_id, order.set) { <OrderCard order={order}/> }
+}
+
+view OrderCard(order: Order) {
+  <div class="card order">
+    <div class="row">
+      <h3>"{order.title}, set {order.set}"</h3>
+      <small class="muted"><RelativeTime at={order.confirmed_at} is_past={true}/></small>
+      match order.stage {
+        :to_pay => <span class="badge warning end">"{yuan(order.total)} to pay"</span>
+        :to_send => <span class="badge primary end">"Paid, and being packed"</span>
+        :sent => <span class="badge success end">"Sent"</span>
+      }
+    </div>
+    <ul>
+      for bought in order.figures key bought.character.id {
+        <li>
+          <span class="thumb"><Portrait character={bought.character}/></span>
+          <p><b>{bought.character.name}</b>" · {yuan(bought.price)}"</p>
+        </li>
+      }
+    </ul>
+  </div>
+}

@@ -1,0 +1,48 @@
+import test_tabs { css }
+import server/scenarios { wait }
+import ./claims { claim_figure }
+import ./listings { revise, toad }
+import ./main { play }
+import ./promotions
+import ./sets { confirming }
+import ./shop { Crowd, crowd }
+
+// The crowd, an hour later. Cy has taken a toad on promotion, and set 2 has been confirmed.
+//
+//            Fox        Owl          Toad
+//     set 1  cy ¥89     cy ¥59.50    bo ¥30
+//     set 2  ann ¥89    bo ¥59.50    cy ¥20
+pub fn two_sets_sold() -> Crowd {
+  sale = crowd()
+  wait(1h)
+  sale.host.send(Server.promotions.start(sale.id, toad, "Last one!", 20))
+  _ = claim_figure(sale.cy, sale.id, toad)
+  sale.host.send(confirming(sale.id, 2, [4, 5, 9]))
+  sale
+}
+
+test "a viewer owes for their own confirmed figures, at the prices that they claimed"
+    with scenarios, test_tabs {
+  play(() => {
+    Crowd { host, ann, cy, id, .. } = two_sets_sold()
+    revise(host, id, it => { it.figures[0].price = 500 })
+    tab = cy.open_tab("/claims")
+    expect tab.is_visible("You owe ¥168.50")
+    expect tab.texts(css(".order h3")) == ["Forest Friends, set 2", "Forest Friends, set 1"]
+    expect tab.texts(css(".order p")) == ["Toad · ¥20", "Fox · ¥89", "Owl · ¥59.50"]
+    expect tab.texts(css(".order .badge")) == ["¥20 to pay", "¥148.50 to pay"]
+    expect not tab.has_text(css("main"), "Withdraw")
+
+    // Ann's two claims that are still waiting cost her nothing yet.
+    expect ann.open_tab("/claims").is_visible("You owe ¥89")
+  })
+}
+
+test "nobody owes for a figure that the studio took" with scenarios {
+  play(() => {
+    Crowd { host, id, .. } = crowd()
+    host.send(Server.sets.fill_gap(id, toad, 2))
+    host.send(confirming(id, 2, [4, 5, 9]))
+    expect host.send(Server.orders.mine()).orders.is_empty()
+  })
+}
