@@ -76,4 +76,17 @@ pub fn managed_listing(db: State, _host: Staff, id: Str) -> Listing {
   db.listings.get(id) else fail no_listing()
 }
 
+pub fn orders_at(db: State, _host: Staff, stage: Stage) -> List<OrderKey> {
+  var keys = List<OrderKey>()
+  for row in db.sets.all() {
+    (id, number) = row.key()
+    for viewer_id in row.value().buyers() {
+      key: OrderKey = (copy id, number, viewer_id)
+      if (db.stages.get(key) else :to_pay) == stage { keys.push(key) }
+    }
+  }
+
+  keys
+}
+
 fn no_listing() -> calls.CallError { calls.not_found("There's no such listing.") }

@@ -3,13 +3,16 @@ import server/scenarios { TestClient, anonymous }
 import server/two_worlds
 import ../share/catalog { Details, Title }
 import ./account { joined, signed_in }
+import ./addresses { home, moving_in }
 import ./claims { claim_figure }
 import ./listings { forest, fox, owl, put_on_sale, toad }
 import ./main { play }
+import ./packing { marking, rows_at }
 import ./people { invited }
-import ./sets { confirming }
 import ./promotions
 import ./releases
+import ./sets { confirming }
+import ./state { Address, Street }
 
 // This fails if a user can see or change what's another's, or use what's only for hosts. It finds
 // each export by itself.
@@ -58,7 +61,8 @@ fn set_up_users(name: Str) -> Customer {
     staff: [copy admin, copy clerk],  // They may see every user's data.
     staff_only: [
       "/_calls/people/*", "/_calls/listings/*", "/_calls/sets/*", "/_calls/desk/*",
-      "/_calls/promotions/*", "/_calls/releases/release", "/_calls/releases/end_sale",
+      "/_calls/promotions/*", "/_calls/packing/*", "/_calls/releases/release",
+      "/_calls/releases/end_sale",
     ],
     refused: [(signed_out, "/_calls/account/my_name"), (clerk, only_for_admins)],
     leavers: [(leaver, admin.new_call(Server.people.set_disabled(leaver_id, true)))],
@@ -74,4 +78,11 @@ fn play_a_sale(host: TestClient, viewer: TestClient, name: Str) {
   host.send(Server.sets.fill_gap(id, toad, 1))
   host.send(confirming(id, 1, [1, 2, 5]))
   host.send(Server.releases.release(id, 3))
+  _ = claim_figure(viewer, id, toad)
+  _ = viewer.send(moving_in(Address {
+    ..home,
+    street: Street.of("{name} road") else panic("it's short"),
+  }))
+
+  host.send(marking(rows_at(host, :to_pay), :to_send))
 }

@@ -9,6 +9,7 @@ import ./claims
 import ./desk
 import ./listings
 import ./orders
+import ./packing
 import ./people
 import ./promotions
 import ./releases
@@ -33,6 +34,7 @@ pub fn add(edit router: backend.Router) {
   desk.add_routes(edit router)
   listings.add_routes(edit router)
   orders.add_routes(edit router)
+  packing.add_routes(edit router)
   people.add_routes(edit router)
   promotions.add_routes(edit router)
   releases.add_routes(edit router)

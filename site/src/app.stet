@@ -7,6 +7,7 @@ import ./desk_screen
 import ./listing_editor
 import ./listing_screen
 import ./my_claims_screen
+import ./orders_screen
 import ./people_screen
 import ./reset_screens
 import ./shop_screen

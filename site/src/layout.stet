@@ -46,6 +46,9 @@ pub view Shell(children: view()) in Layout {
           <a href="/studio" aria-current={if @section == "studio" { "page" }}>
             <Icon name={icons.radio}/>"Studio"
           </a>
+          <a href="/orders" aria-current={if @section == "orders" { "page" }}>
+            <Icon name={icons.truck}/>"Orders"
+          </a>
           <a href="/people" aria-current={if @section == "people" { "page" }}>
             <Icon name={icons.users}/>"People"
           </a>

@@ -1,0 +1,2 @@
+.figures p, .address { margin: 0; overflow-wrap: anywhere }
+.address { white-space: pre-line }

@@ -1,0 +1,133 @@
+// The host's table of orders, with a tab for each stage.
+import calls { Seen }
+import locale
+import extra/data_table { Query }
+import widgets/tabs
+import widgets/toasts
+import ../../share/money { yuan }
+import ../../src/packing { OrderRow }
+import ../../src/state { Stage }
+import ./layout { Shell }
+
+view OrdersScreen(edit stage: Stage = :to_pay) at "/orders" in Shell {
+  live counts = await Server.packing.counts()
+
+  <title>"Orders"</title>
+  <main class="flow">
+    <hgroup><h1>"Orders"</h1><p>"Each is what one viewer gets from one confirmed set."</p></hgroup>
+    <tabs.Tabs
+      id="stages"
+      aria-label="Stages"
+      items={Stage.all}
+      selected={@stage}
+      on.select={@stage = value}
+    >
+      view label(tab) {
+        "{stage_name(tab)} ({@counts.first_where(it => it.stage == tab)?.count else 0})"
+      }
+    </tabs.Tabs>
+    <tabs.Panel id="stages"><OrderTable stage={@stage} key={@stage}/></tabs.Panel>
+  </main>
+}
+
+table stage_name(stage: Stage) -> Str {
+  :to_pay  => "To pay"
+  :to_send => "To send"
+  :sent    => "Sent"
+}
+
+// The buttons for the orders at a stage, and where each takes them.
+fn moves(stage: Stage) -> List<(Text, Stage)> {
+  match stage {
+    :to_pay => [("Mark paid", :to_send)]
+    :to_send => [("Mark sent", :sent), ("Mark unpaid", :to_pay)]
+    :sent => [("Mark unsent", :to_send)]
+  }
+}
+
+fn columns(stage: Stage) -> List<data_table.Column> {
+  [
+    data_table.column("buyer", "Buyer"),
+    data_table.column("figures", "Figures", sortable: false, cell_class: "wrap"),
+    if stage is :to_send {
+      data_table.column("address", "Address", sortable: false, cell_class: "wrap")
+    } else {
+      data_table.column("confirmed_at", "Confirmed")
+    },
+    data_table.column("total", "Total", numeric: true),
+  ]
+}
+
+view OrderTable(stage: Stage) {
+  var query = Query {}
+  live found = Server.packing.list(stage, @query)
+  live table = data_table.table(
+    @found?.rows,
+    row => "{row.listing_id}/{row.set}/{row.viewer_id}",
+    columns(stage),
+    @query,
+    default_sort: "buyer",
+    selectable: true,
+    server_total: @found?.total else 0,
+    on.query: @query = value,
+  )
+
+  // The selection is cleared first, so that a refused order is ticked afresh as it is now.
+  fn mark(next: Stage) {
+    rows = @table.rows_when_selected()
+    @table.clear_selection()
+
+    // allow(unchecked-edit): These are the rows as they were when she ticked them.
+    await Server.packing.mark(Seen.of(rows), next)
+    toasts.show(
+      "Moved {rows.size.with_noun("order", "orders")} to “{stage_name(next)}”.",
+      kind: :success,
+    )
+  }
+
+  live ticked = @table.selected_rows()
+
+  <div class="stack">
+    <div class="row">
+      <data_table.Search table={@table} label="Search by buyer, code or figure"/>
+      <output class="end muted">
+        if @ticked.is_empty() {
+          "Tick orders to mark them"
+        } else {
+          "{@ticked.size} ticked, for {yuan(@ticked.sum(row => row.total))}"
+        }
+      </output>
+      for i, (label, next) in moves(stage) key i {
+        <button
+          class.primary={Int(next) > Int(stage)}
+          disabled={@ticked.is_empty()}
+          on.click={await mark(next)}
+        >
+          {label}
+        </button>
+      }
+    </div>
+    <data_table.Table table={@table} label="Orders" empty="There are no orders here.">
+      view cell(row, field) { <Cell row={row} field={field}/> }
+    </data_table.Table>
+    <data_table.Footer table={@table}/>
+  </div>
+}
+
+view Cell(row: OrderRow, field: Str) {
+  match field {
+    "buyer" => <span class="buyer">
+      <b>{row.buyer}</b>" "<small class="muted">{row.buyer_code}</small>
+    </span>
+    "figures" => <div class="figures">
+      <p>{row.figures}</p><small class="muted">"{row.title}, set {row.set}"</small>
+    </div>
+    "address" => if row.address is some(address) {
+      <p class="address">{address}</p>
+    } else {
+      <span class="badge warning">"No address yet"</span>
+    }
+    "confirmed_at" => "{locale.date_time(row.confirmed_at)}"
+    else => <b class="total">{yuan(row.total)}</b>
+  }
+}

@@ -1,0 +1,92 @@
+// How a host takes each order from confirmed to paid, and then to sent.
+import calls { Seen }
+import fields
+import text_search
+import extra/data_table { Query, ServerPage }
+import server/backend { Staff, User }
+import ../share/money { Yuan }
+import ./access
+import ./account
+import ./orders { Order }
+import ./state { OrderKey, Stage, State }
+
+// `address` is only given for an order that's to be sent, since it may have changed afterward.
+pub data OrderRow {
+  listing_id: Text,
+  set: Int,
+  viewer_id: Text,
+  buyer: Text,
+  buyer_code: Text,
+  title: Text,
+  figures: Text,
+  total: Yuan,
+  address: Text?,
+  confirmed_at: Moment,
+  stage: Stage,
+}
+
+pub OrderRow is fields.Fields
+
+fn OrderRow.new(db: State, host: Staff, key: OrderKey) -> OrderRow {
+  (user, viewer_id) = (User.of_staff(host), key.2)
+  order = Order(db, user, key)
+  address = if order.stage is :to_send { access.address(db, user, viewer_id) } else { none }
+  OrderRow {
+    listing_id: order.listing_id,
+    set: order.set,
+    viewer_id,
+    buyer: account.name_of(db, viewer_id),
+    buyer_code: orders.buyer_code(viewer_id),
+    title: order.title,
+    figures: order.figures.map(bought => copy bought.character.name).join(", "),
+    total: order.total,
+    address: address.map(it => "{it.recipient}, {it.phone}\n{it.street}"),
+    confirmed_at: order.confirmed_at,
+    stage: order.stage,
+  }
+}
+
+pub data StageCount { stage: Stage, count: Int }
+
+export query counts(host: Staff, db: State) -> List<StageCount> {
+  Stage.all.map(stage => StageCount { stage, count: access.orders_at(db, host, stage).size })
+}
+
+export query list(host: Staff, db: State, stage: Stage, query: Query) -> ServerPage<OrderRow> {
+  words = query.search_words()
+  var rows = access.orders_at(db, host, stage).map(key => OrderRow(db, host, key))
+  rows.retain(row => {
+    text = "{row.buyer} {row.buyer_code} {row.title} {row.figures} {row.address else ""}"
+    words.all(word => text_search.contains(text, word))
+  })
+
+  order = query.order("buyer")
+  match order.field {
+    "total" => rows.sort_by(row => row.total)
+    "confirmed_at" => rows.sort_by(row => row.confirmed_at)
+    else => rows.sort_by(row => (text_search.fold(row.buyer), row.buyer_code[..]))
+  }
+
+  if order.is_descending { rows.reverse() }
+  query.page_of(rows)
+}
+
+// Moves all of these orders one stage on or back, or else none of them.
+export mutation mark(host: Staff, edit db: State, seen: Seen<List<OrderRow>>, stage: Stage) {
+  keys = seen.value.map(row => (copy row.listing_id, row.set, copy row.viewer_id))
+  rows = keys.map(key => OrderRow(db, host, key))
+  seen.check_unchanged(rows, "An order or its address has changed. Check it, and try again.")
+  for row in rows { check_move(row, stage) }
+  for key in keys { db.stages.put(key, stage) }
+}
+
+fn check_move(row: OrderRow, stage: Stage) {
+  if row.figures.is_empty() { fail calls.not_found("There's no such order.") }
+  if (Int(stage) - Int(row.stage)).abs() != 1 {
+    fail calls.invalid("An order moves one stage at a time.")
+  }
+
+  if stage is :sent and row.address is none {
+    fail calls.invalid("{row.buyer} hasn't given an address yet.")
+  }
+}

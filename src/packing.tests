@@ -1,0 +1,95 @@
+import test_tabs { BrowserTab, css }
+import server/scenarios { TestClient, becomes_true, wait }
+import ./addresses { home, moving_in }
+import ./main { play }
+import ./orders { two_sets_sold }
+import ./shop { Crowd }
+
+pub fn rows_at(host: TestClient, stage: Stage) -> List<OrderRow> {
+  host.send(Server.packing.list(stage, Query {})).rows
+}
+
+pub fn marking(rows: [OrderRow], stage: Stage) -> calls.ExportCall<()> {
+  Server.packing.mark(Seen.of(rows.list()), stage)
+}
+
+fn tick_all(tab: BrowserTab) { tab.click(css("thead input[type=checkbox]")) }
+
+test "the host sees each buyer's share of each set, and can sort them" with scenarios, test_tabs {
+  play(() => {
+    tab = two_sets_sold().host.open_tab("/orders")
+    expect tab.texts(css("[role=tab]")) == ["To pay (5)", "To send (0)", "Sent (0)"]
+    expect tab.texts(css(".buyer b")) == ["ann", "bo", "bo", "cy", "cy"]
+    expect tab.texts(css(".figures p")) == ["Fox", "Toad", "Owl", "Fox, Owl", "Toad"]
+    expect tab.texts(css(".figures small"))[..2]
+      == ["Forest Friends, set 2", "Forest Friends, set 1"]
+    expect tab.texts(css(".total")) == ["¥89", "¥30", "¥59.50", "¥148.50", "¥20"]
+    tab.click(css("th button", text: "Total"))
+    expect tab.texts(css(".total")) == ["¥20", "¥30", "¥59.50", "¥89", "¥148.50"]
+  })
+}
+
+test "the host finds a buyer by their code, and marks them paid and then sent"
+    with scenarios, test_tabs {
+  play(() => {
+    Crowd { host, cy, .. } = two_sets_sold()
+    (tab, cys) = (host.open_tab("/orders"), cy.open_tab("/claims"))
+    tab.type("Search by buyer, code or figure", cys.texts(css(".owed b"))[0])
+    wait(2s)
+    tick_all(tab)
+    expect tab.texts(css("output")) == ["2 ticked, for ¥168.50"]
+    tab.click("Mark paid")
+    expect becomes_true(5s, () => cys.count(css(".owed")) == 0)
+
+    tab.click("To send (2)")
+    tick_all(tab)
+    tab.click("Mark sent")
+    expect tab.has_text(css("body"), "cy hasn't given an address yet.")
+    _ = cy.send(moving_in())
+    expect becomes_true(5s, () => tab.has_text(css("tbody"), home.street))
+    tick_all(tab)
+    tab.click("Mark sent")
+    expect tab.texts(css("[role=tab]")) == ["To pay (3)", "To send (0)", "Sent (2)"]
+    expect becomes_true(5s, () => cys.texts(css(".order .badge")) == ["Sent", "Sent"])
+  })
+}
+
+test "a viewer owes only for what's unpaid, and a mistake can be undone" with scenarios {
+  play(() => {
+    Crowd { host, bo, .. } = two_sets_sold()
+    host.send(marking(rows_at(host, :to_pay)[1..2], :to_send))
+    expect bo.send(Server.orders.mine()).owed == 59.5
+    host.send(marking(rows_at(host, :to_send), :to_pay))
+    expect bo.send(Server.orders.mine()).owed == 89.5
+  })
+}
+
+test "an order isn't marked sent to an address that has since changed" with scenarios {
+  play(() => {
+    Crowd { host, ann, .. } = two_sets_sold()
+    _ = ann.send(moving_in())
+    host.send(marking(rows_at(host, :to_pay)[..1], :to_send))
+    as_it_was = rows_at(host, :to_send)
+    _ = ann.send(
+      Server.addresses.save(
+        calls.Edit.of(some(home), some(state.Address { ..home, street: "Elsewhere" }))
+      )
+    )
+    expect host.send(marking(as_it_was, :sent)) fails e and e.code == "changed_elsewhere"
+  })
+}
+
+test "an order can't be marked by its buyer, skip a stage or be marked twice" with scenarios {
+  play(() => {
+    Crowd { host, ann, .. } = two_sets_sold()
+    unpaid = rows_at(host, :to_pay)
+    expect rows_at(ann, :to_pay) fails e and e.kind is :forbidden
+    expect ann.send(marking(unpaid[..1], :to_send)) fails e and e.kind is :forbidden
+    expect host.send(marking(unpaid[..1], :sent)) fails e
+      and e.message == "An order moves one stage at a time."
+
+    host.send(marking(unpaid[..1], :to_send))
+    expect host.send(marking(unpaid, :to_send)) fails e and e.code == "changed_elsewhere"
+    expect rows_at(host, :to_pay).size == 4
+  })
+}
