@@ -9,6 +9,7 @@ import ./listings { forest, fox, owl, put_on_sale, toad }
 import ./main { play }
 import ./packing { marking, rows_at }
 import ./people { invited }
+import ./photos { picture }
 import ./promotions
 import ./releases
 import ./sets { confirming }
@@ -23,6 +24,7 @@ test "each route keeps users apart" with scenarios {
     :shared("/_calls/reset/*"),
     :shared("/_calls/shop/*"),
     :shared("/_calls/board/trays"),
+    :shared("/photos/*"),
     :shared("/_calls/claims/make"),
   ])
 }
@@ -61,7 +63,7 @@ fn set_up_users(name: Str) -> Customer {
     staff: [copy admin, copy clerk],  // They may see every user's data.
     staff_only: [
       "/_calls/people/*", "/_calls/listings/*", "/_calls/sets/*", "/_calls/desk/*",
-      "/_calls/promotions/*", "/_calls/packing/*", "/_calls/releases/release",
+      "/_calls/promotions/*", "/_calls/packing/*", "/_calls/photos/*", "/_calls/releases/release",
       "/_calls/releases/end_sale",
     ],
     refused: [(signed_out, "/_calls/account/my_name"), (clerk, only_for_admins)],
@@ -72,6 +74,7 @@ fn set_up_users(name: Str) -> Customer {
 // Uses each route that the test can't work out arguments for.
 fn play_a_sale(host: TestClient, viewer: TestClient, name: Str) {
   id = put_on_sale(host, Details { ..forest(), title: Title.of(name) else panic("it's short") })
+  host.send(Server.photos.set(id, fox, picture()))
   for figure in [fox, owl, fox, owl] { _ = claim_figure(viewer, id, figure) }
   viewer.send(Server.claims.withdraw(id, 4))
   host.send(Server.promotions.start(id, toad, "Last one!", 19))

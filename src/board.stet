@@ -27,16 +27,16 @@ export query trays(user: User, db: State, id: Text, shelf: Shelf, page: Int) -> 
   shown = page.clamp(1, page_count)
   skipped = (shown - 1) * page_size
   found = List.filled_by(min(page_size, count - skipped), i => match shelf {
-    :open => open_tray(db, user, listing, listing.queue.set_at(skipped + i))
+    :open => open_tray(db, user, id, listing, listing.queue.set_at(skipped + i))
     :confirmed => confirmed_tray(db, user, id, listing, count - skipped - i)
   })
 
   TrayPage { trays: found, page: shown, page_count }
 }
 
-pub fn open_tray(db: State, user: User, listing: Listing, number: Int) -> Tray {
+pub fn open_tray(db: State, user: User, id: Str, listing: Listing, number: Int) -> Tray {
   slots = List.filled_by(listing.details.figures.size, position => Slot {
-    character: Character(listing, position),
+    character: Character(id, listing, position),
     held: listing.queue.claim_in(number, position).map(taken => Held(db, user, taken)),
   })
 
@@ -46,7 +46,7 @@ pub fn open_tray(db: State, user: User, listing: Listing, number: Int) -> Tray {
 fn confirmed_tray(db: State, user: User, id: Str, listing: Listing, number: Int) -> Tray {
   set = access.confirmed_set(db, user, id, number)
   slots = List.filled_by(set.claims.size, position => Slot {
-    character: Character(listing, position),
+    character: Character(id, listing, position),
     held: Held(db, user, set.claims[position]),
   })
 

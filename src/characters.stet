@@ -2,11 +2,26 @@
 import ../share/catalog { Color }
 import ./state { Listing }
 
-pub data Character { key id: Int, name: Text, color: Color, position: Int }
+pub data Character {
+  key id: Int,
+  name: Text,
+  color: Color,
+  position: Int,
+  listing_id: Text,
+  photo_id: Text?,
+}
 
-pub fn Character.new(listing: Listing, position: Int) -> Character {
+pub fn Character.new(listing_id: Str, listing: Listing, position: Int) -> Character {
   figure = listing.details.figures[position]
-  Character { id: figure.id, name: figure.name, color: figure.color, position }
+  photo_id = listing.photos.first_where(photo => photo.figure_id == figure.id)?.id
+  Character {
+    id: figure.id,
+    name: figure.name,
+    color: figure.color,
+    position,
+    listing_id,
+    photo_id,
+  }
 }
 
 // The names of the characters that have no taker in an open set.

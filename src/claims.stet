@@ -35,7 +35,7 @@ fn own_claims(user: User, id: Str, listing: Listing) -> List<WaitingClaim> {
         listing_id: id,
         title: listing.details.title,
         ticket: waiting.ticket,
-        character: Character(listing, position),
+        character: Character(id, listing, position),
         price: waiting.price,
         set,
         lacking: characters.lacking(listing, set),

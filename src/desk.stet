@@ -34,7 +34,7 @@ export query one(host: Staff, db: State, id: Text) -> Desk {
 
   if listing.queue.full_sets() > 0 {
     next = NextSet(id, listing)
-    tray = board.open_tray(db, user, listing, next.number)
+    tray = board.open_tray(db, user, id, listing, next.number)
     takings = viewers_share(listing.queue.lines.map(line => copy line[0])).value
     desk.ready = Ready { next, tray, takings }
   }

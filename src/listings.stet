@@ -28,7 +28,8 @@ export mutation update(host: Staff, edit db: State, id: Text, change: Edit<Detai
   details = change.over(listing.details)
   check_no_repeats(details)
   if listing.status is :draft {
-    db.listings.put(id, Listing.draft(details))
+    photos = listing.photos.filter(photo => details.figures.any(it => it.id == photo.figure_id))
+    db.listings.put(id, Listing { ..Listing.draft(details), photos })
   } else {
     check_keeps_claims(listing, details)
     db.listings.put(id, Listing { ..listing, details })

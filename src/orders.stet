@@ -26,7 +26,7 @@ pub fn Order.new(db: State, user: User, key: OrderKey) -> Order {
   var figures = List<Bought>()
   for position, taken in set.claims {
     if taken.taker != :viewer(viewer_id) { continue }
-    figures.push(Bought { character: Character(listing, position), price: taken.price })
+    figures.push(Bought { character: Character(id, listing, position), price: taken.price })
   }
 
   Order {

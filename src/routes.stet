@@ -1,6 +1,7 @@
 // The server's routes.
 import server/backend
 import server/http
+import server/verbs { Verbs }
 import ./account
 import ./account_mail
 import ./addresses
@@ -11,6 +12,7 @@ import ./listings
 import ./orders
 import ./packing
 import ./people
+import ./photos
 import ./promotions
 import ./releases
 import ./reset
@@ -36,11 +38,13 @@ pub fn add(edit router: backend.Router) {
   orders.add_routes(edit router)
   packing.add_routes(edit router)
   people.add_routes(edit router)
+  photos.add_routes(edit router)
   promotions.add_routes(edit router)
   releases.add_routes(edit router)
   reset.add_routes(edit router)
   sets.add_routes(edit router)
   shop.add_routes(edit router)
+  router.stream("GET /photos/:id/:photo_id", photos.send)
   backend.add_sign_out(edit router, database)
   router.background(() => account_mail.send_codes(database))
   router.background(() => account_mail.send_links(database))

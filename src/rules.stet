@@ -10,6 +10,7 @@ pub fn only_claims_differ(was: Listing?, now: Listing?) -> Bool {
   after.details == before.details
     and after.status == before.status
     and after.promotions == before.promotions
+    and after.photos == before.photos
 }
 
 // A draft has no claims, so the rules below needn't look at a listing that's added or removed.

@@ -54,14 +54,14 @@ pub fn Sale.new(user: User, id: Str, listing: Listing) -> Sale {
     } else {
       none
     },
-    offers: List.filled_by(details.figures.size, position => Offer(user, listing, position)),
+    offers: List.filled_by(details.figures.size, position => Offer(user, id, listing, position)),
   }
 }
 
-fn Offer.new(user: User, listing: Listing, position: Int) -> Offer {
+fn Offer.new(user: User, id: Str, listing: Listing, position: Int) -> Offer {
   waiting = listing.queue.lines[position].size
   Offer {
-    character: Character(listing, position),
+    character: Character(id, listing, position),
     price: listing.asking_price(position),
     usual_price: listing.details.figures[position].price,
     promotion: listing.promotion(position),

@@ -1,6 +1,7 @@
 // What the server saves, and the rules that it follows. Rows are held in memory, and each change is
 // synced to a log on disk before the reply is sent.
 import calls
+import server/backend_uploads { SavedFile }
 import server/members
 import server/private_rows { Private }
 import server/saved_state
@@ -15,12 +16,16 @@ import ./rules
 pub type UserName = Text
   where not it.is_blank() and it.char_count() <= 100, "Enter a name of up to 100 characters."
 
+// A new photo gets a new id, and so a new address, which makes open screens load it.
+pub data Photo { id: Text, figure_id: Int, file: SavedFile }
+
 // One kind of boxed set that the studio sells.
 pub data Listing {
   details: Details,
   status: Status = :draft,
   queue: Queue,
   promotions: List<Promotion> = [],
+  photos: List<Photo> = [],
 }
   where queue.lines.size == details.figures.size
     and queue.fits_in(details.stock)
@@ -128,6 +133,7 @@ pub const store_options: saved_state.Options = saved_state.Options {
 pub State is saved_state.Stored {
   keeps_members = true
   keeps_jobs = true
+  keeps_files = true
   staff_role = Role.host.rank()  // The lowest rank for an export that takes `Staff`.
 
   // This runs after every change, whichever mutation, job or sign-up made it. If a rule is broken,

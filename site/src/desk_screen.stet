@@ -8,6 +8,7 @@ import ../../src/listings
 import ../../src/shop
 import ./holdups { Holdups }
 import ./layout { Shell }
+import ./lineup { Lineup }
 import ./progress { Progress }
 import ./promotion_controls { RunningPromotions }
 import ./sale_controls { SaleControls, StatusBadge }
@@ -38,6 +39,7 @@ view DeskScreen(id: Text) at "/studio/listings/{id}" in Shell {
       <section><h2>"Takings"</h2><Totals desk={@desk}/></section>
       <SetBoard sale={@sale} may_release={true}/>
     }
+    <Lineup sale={@sale}/>
   </main>
 }
 

@@ -1,4 +1,5 @@
 .portrait { display: block; aspect-ratio: 1; overflow: hidden; border-radius: 18%; background: color-mix(in srgb, var(--coat) 24%, var(--card)) }
+.portrait > img { display: block; width: 100%; height: 100%; object-fit: cover }
 .portrait > .toy { padding: 8% }
 .toy { display: block; width: 100%; height: 100% }
 .shadow { fill: #00000018 }

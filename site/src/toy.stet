@@ -5,7 +5,11 @@ import ../../src/characters { Character }
 // A square that's as wide as its parent lets it be. The name is always written beside it.
 pub view Portrait(character: Character) {
   <span class="portrait toy-{character.color.name}">
-    <Toy color={character.color} position={character.position}/>
+    if character.photo_id is some(photo_id) {
+      <img src="/photos/{character.listing_id}/{photo_id}" alt="" loading="lazy"/>
+    } else {
+      <Toy color={character.color} position={character.position}/>
+    }
   </span>
 }
 

@@ -1,0 +1,65 @@
+import codec
+import test_tabs { css }
+import server/scenarios { TestClient, anonymous, becomes_true }
+import ./account { joined, signed_in }
+import ./listings { forest, fox, owl, put_on_sale, revise, seen }
+import ./main { play }
+import ./shop
+
+fn one_pixel() -> List<u8> {
+  codec.from_base64(
+    "iVBORw0KGgoAAAANSUhEUgAAAAEAAAABCAYAAAAfFcSJAAAADUlEQVR42mP8z8BQDwAEhQGAhKmMIQAAAABJRU5ErkJggg=="
+  ) else panic("that's base 64")
+}
+
+pub fn picture(bytes: List<u8> = one_pixel()) -> Upload {
+  Upload { client_file_name: "a.png", client_content_type: "image/png", bytes }
+}
+
+fn photo_ids(user: TestClient, id: Str) -> List<Text?> {
+  user.send(Server.shop.sale(id)).offers.map(offer => copy offer.character.photo_id)
+}
+
+test "a host's photo takes the drawing's place for viewers, until she removes it"
+    with scenarios, test_tabs {
+  play(() => {
+    host = signed_in("admin")
+    id = put_on_sale(host)
+    (desk, tab) = (host.open_tab("/studio/listings/{id}"), joined("ann").open_tab("/listings/{id}"))
+    desk.add_file("owl.png", "image/png", one_pixel())
+    desk.type("Add a photo of Owl", "owl.png")
+    expect becomes_true(5s, () => tab.texts(css(".offer:has(img) h3")) == ["Owl"])
+    expect tab.attribute(css(".offer img"), "src") is some(path) and host.get(path).status() == 200
+
+    desk.click("Remove the photo of Owl")
+    expect becomes_true(5s, () => tab.count(css(".offer img")) == 0)
+  })
+}
+
+test "only a host adds a photo, and it has to be a picture" with scenarios {
+  play(() => {
+    host = signed_in("admin")
+    id = put_on_sale(host)
+    expect joined("ann").send(Server.photos.set(id, fox, picture())) fails e
+      and e.kind is :forbidden
+    expect host.send(Server.photos.set(id, fox, picture(concat(["<script>"])))) fails e
+      and e.message == "Choose a PNG, JPEG, GIF or WebP picture."
+  })
+}
+
+test "a draft's photo follows its figure, and viewers can't fetch it yet" with scenarios {
+  play(() => {
+    (host, ann) = (signed_in("admin"), joined("ann"))
+    id = host.send(Server.listings.add(forest()))
+    for figure in [fox, owl] { host.send(Server.photos.set(id, figure, picture())) }
+    [some(foxes), some(owls), none] = photo_ids(host, id) else panic("two have photos")
+    revise(host, id, it => { _ = it.figures.remove(0) })
+    expect photo_ids(host, id) == [some(owls), none]
+    expect host.get("/photos/{id}/{foxes}").status() == 404
+
+    path: Text = "/photos/{id}/{owls}"
+    expect ann.get(path).status() == 404
+    host.send(Server.listings.open(seen(host, id)))
+    expect ann.get(path).status() == 200 and anonymous().get(path).status() == 401
+  })
+}
