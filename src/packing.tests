@@ -34,7 +34,7 @@ test "the host finds a buyer by their code, and marks them paid and then sent"
   play(() => {
     Crowd { host, cy, .. } = two_sets_sold()
     (tab, cys) = (host.open_tab("/orders"), cy.open_tab("/claims"))
-    tab.type("Search by buyer, code or figure", cys.texts(css(".owed b"))[0])
+    tab.type("Search orders", cys.texts(css(".owed b"))[0])
     wait(2s)
     tick_all(tab)
     expect tab.texts(css("output")) == ["2 ticked, for ¥168.50"]

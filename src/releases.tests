@@ -14,6 +14,7 @@ test "a host releases a claim, and only its viewer is told" with scenarios, test
     expect not tab.is_visible("Release Fox from set 2")
     expect bo.send(Server.releases.release(id, 4)) fails e and e.kind is :forbidden
     desk.click("Release Fox from set 2")
+    expect desk.is_visible("Release ann's claim on Fox?")
     desk.click("Release it")
     expect desk.texts(css("#set-2 .taker")) == ["bo", "bo", "No taker"]
 

@@ -9,6 +9,6 @@
 .actions { --gap: 0.4rem; justify-content: end }
 
 @media (max-width: 40rem) {
-  .holdup { grid-template-columns: auto 1fr 1fr; column-gap: 0.6rem }
-  .actions { grid-column: 1 / -1 }
+  .holdup { grid-template-columns: auto 1fr; gap: 0.3rem 0.6rem }
+  .demand, .actions { grid-column: 1 / -1 }
 }

@@ -22,7 +22,7 @@ pub view Layout(children: view()) {
 }
 
 // Goes around the screens that need no account.
-pub view Plain(children: view()) in Layout { <main class="flow narrow">children()</main> }
+pub view Plain(children: view()) in Layout { <main class="flow narrow alone">children()</main> }
 
 // Goes around the screens that need an account.
 pub view Shell(children: view()) in Layout {

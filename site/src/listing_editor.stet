@@ -52,7 +52,9 @@ view EditListingScreen(id: Text) at "/studio/listings/{id}/edit" in Shell {
     <hgroup>
       <h1>"Edit {@listing.details.title}"</h1>
       if @listing.status is not :draft {
-        <p>"The characters are fixed now. A new price applies only to new claims."</p>
+        <p>
+          "The characters are fixed now. A new price applies only to new claims, and the stock counts the sets that you've confirmed too."
+        </p>
       }
     </hgroup>
     <form

@@ -89,7 +89,7 @@ view OrderTable(stage: Stage) {
 
   <div class="stack">
     <div class="row">
-      <data_table.Search table={@table} label="Search by buyer, code or figure"/>
+      <data_table.Search table={@table} label="Search orders"/>
       <output class="end muted">
         if @ticked.is_empty() {
           "Tick orders to mark them"

@@ -17,8 +17,8 @@ pub view SetBoard(sale: Sale, may_release: Bool = false) {
   // `slot` is as it was when she pressed, though another claim may move into its place meanwhile.
   fn release(take slot: Slot) {
     held = slot.held else return
-    question = "Release this claim on {slot.character.name}?"
-    detail = "It's held by: {holder_name(held.holder)}. The claims behind it will move forward."
+    question = "Release {whose(held.holder)} claim on {slot.character.name}?"
+    detail = "The claims behind it will move forward, and it can't be put back."
     if await dialog.confirm(question, detail, accept: "Release it", is_destructive: true) {
       await Server.releases.release(sale.id, held.ticket)
     }
@@ -110,6 +110,14 @@ view SlotContents(slot: Slot) {
   <Portrait character={slot.character}/>
   <span class="name">{slot.character.name}</span>
   <span class="taker" class.studio={slot.held?.holder == :studio} title={@taker}>{@taker}</span>
+}
+
+fn whose(holder: Holder) -> Text {
+  match holder {
+    :you => "your"
+    :studio => "the studio's"
+    :viewer(name) => "{name}'s"
+  }
 }
 
 fn holder_name(holder: Holder) -> Text {
