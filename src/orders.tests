@@ -1,7 +1,7 @@
 import test_tabs { css }
 import server/scenarios { wait }
 import ./claims { claim_figure }
-import ./listings { revise, toad }
+import ./listings { put_on_sale, revise, toad }
 import ./main { play }
 import ./promotions
 import ./sets { confirming }
@@ -44,5 +44,19 @@ test "nobody owes for a figure that the studio took" with scenarios {
     host.send(Server.sets.fill_gap(id, toad, 2))
     host.send(confirming(id, 2, [4, 5, 9]))
     expect host.send(Server.orders.mine()).orders.is_empty()
+  })
+}
+
+test "a viewer who is watching sees their claim turn into a confirmed figure"
+    with scenarios, test_tabs {
+  play(() => {
+    Crowd { host, ann, id, .. } = crowd()
+    (tab, other) = (ann.open_tab("/listings/{id}"), ann.open_tab("/listings/{put_on_sale(host)}"))
+    host.send(Server.sets.fill_gap(id, toad, 2))
+    host.send(confirming(id, 2, [4, 5, 9]))
+    wait(5s)
+    expect tab.texts(css(".confirmed p")) == ["Fox · set 2 · ¥89"]
+    expect tab.texts(css(".waiting p")) == ["Owl · set 3 · ¥59.50", "Fox · set 4 · ¥89"]
+    expect other.count(css("aside li")) == 0
   })
 }

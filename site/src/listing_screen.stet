@@ -3,17 +3,21 @@ import ../../src/claims
 import ../../src/shop
 import ./layout { Shell }
 import ./offers { Offers, Spotlight }
+import ./own_orders { ConfirmedClaims }
 import ./progress { Progress }
 import ./release_notices { ReleaseNotices }
 import ./sale_controls { StatusBadge }
 import ./set_board { SetBoard }
 import ./waiting_claims { WaitingClaims }
 import ../../src/releases
+import ../../src/orders
 
 view ListingScreen(id: Text) at "/listings/{id}" in Shell {
   live sale = await Server.shop.sale(id)
   live all_mine = await Server.claims.mine()
   live notices = await Server.releases.mine()
+  live purchases = await Server.orders.mine()
+  live bought = @purchases.orders.filter(order => order.listing_id == id)
   live mine = @all_mine.filter(waiting => waiting.listing_id == id)
 
   <title>{@sale.title}</title>
@@ -42,6 +46,7 @@ view ListingScreen(id: Text) at "/listings/{id}" in Shell {
         } else {
           <WaitingClaims claims={@mine}/>
         }
+        if not @bought.is_empty() { <ConfirmedClaims orders={@bought}/> }
       </aside>
     </div>
     <SetBoard sale={@sale}/>

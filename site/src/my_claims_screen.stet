@@ -6,7 +6,7 @@ import ../../src/orders
 import ../../src/releases
 import ./address_card { AddressCard }
 import ./layout { Shell }
-import ./own_orders { OwnOrders }
+import ./own_orders { AmountOwed, OwnOrders }
 import ./release_notices { ReleaseNotices }
 import ./waiting_claims { WaitingClaims }
 
@@ -22,8 +22,9 @@ view MyClaimsScreen() at "/claims" in Shell {
     <ReleaseNotices notices={@notices}/>
     <div class="with-aside">
       <div class="stack">
-        <OwnOrders purchases={@purchases}/>
+        <AmountOwed purchases={@purchases}/>
         <Waiting claims={@waiting}/>
+        <OwnOrders orders={@purchases.orders}/>
       </div>
       <AddressCard address={@address}/>
     </div>

@@ -4,7 +4,7 @@ import ../../share/money { yuan }
 import ../../src/orders { Order, Purchases }
 import ./toy { Portrait }
 
-pub view OwnOrders(purchases: Purchases) {
+pub view AmountOwed(purchases: Purchases) {
   if purchases.owed > 0 {
     <div class="banner owed">
       <h2>"You owe {yuan(purchases.owed)}"</h2>
@@ -14,8 +14,29 @@ pub view OwnOrders(purchases: Purchases) {
       </p>
     </div>
   }
-  if not purchases.orders.is_empty() { <h2>"Confirmed"</h2> }
-  for order in purchases.orders key (order.listing_id, order.set) { <OrderCard order={order}/> }
+}
+
+pub view OwnOrders(orders: List<Order>) {
+  if not orders.is_empty() { <h2>"Confirmed"</h2> }
+  for order in orders key (order.listing_id, order.set) { <OrderCard order={order}/> }
+}
+
+// Goes beside a listing, so that a claim doesn't just vanish when its set is confirmed.
+pub view ConfirmedClaims(orders: List<Order>) {
+  <ul class="list confirmed">
+    for order in orders key order.set {
+      for bought in order.figures key bought.character.id {
+        <li>
+          <span class="thumb"><Portrait character={bought.character}/></span>
+          <div>
+            <p><b>{bought.character.name}</b>" · set {order.set} · {yuan(bought.price)}"</p>
+            <small class="success">"Confirmed. It's yours!"</small>
+          </div>
+        </li>
+      }
+    }
+  </ul>
+  <a href="/claims">"See payment and delivery"</a>
 }
 
 view OrderCard(order: Order) {
