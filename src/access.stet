@@ -5,7 +5,8 @@ import server/backend { Staff, User }
 import server/private_rows
 import ./queue { Taker }
 import ./roles { Role }
-import ./state { Address, ConfirmedSet, Listing, OrderKey, Release, SetKey, Stage, State }
+import ./saved_listing { Listing }
+import ./state { Address, ConfirmedSet, OrderKey, Release, SetKey, Stage, State }
 
 pub fn is_host(user: User) -> Bool { user.role >= Role.host.rank() }
 

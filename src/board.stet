@@ -4,7 +4,8 @@ import ./access
 import ./account
 import ./characters { Character }
 import ./queue { Claim }
-import ./state { Listing, State }
+import ./saved_listing { Listing }
+import ./state { State }
 
 // Other viewers are only ever given by their display names.
 pub type Holder = you | studio | viewer(name: Text)

@@ -1,12 +1,12 @@
 import test_tabs { css }
 import server/scenarios { becomes_true }
+import ../share/catalog
 import ./account { joined, signed_in }
 import ./claims { claim_figure }
 import ./listings { forest, fox, put_on_sale, toad }
 import ./main { play }
-import ./shop { Crowd, crowd }
 import ./sets
-import ../share/catalog
+import ./shop { Crowd, crowd }
 
 test "each set shows who has each figure, and the gaps" with scenarios, test_tabs {
   play(() => {

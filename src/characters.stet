@@ -1,6 +1,6 @@
 // What a screen needs to name a figure and draw it.
 import ../share/catalog { Color }
-import ./state { Listing }
+import ./saved_listing { Listing }
 
 pub data Character {
   key id: Int,

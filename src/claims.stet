@@ -5,7 +5,8 @@ import server/backend { User }
 import ../share/money { Price, yuan }
 import ./access
 import ./characters { Character }
-import ./state { Listing, State }
+import ./saved_listing { Listing }
+import ./state { State }
 
 pub type Refusal = not_open | sold_out | at_limit
 

@@ -3,7 +3,8 @@ import calls { Edit, Seen }
 import server/backend { Staff, Tx }
 import ../share/catalog { Details, Status }
 import ./access
-import ./state { Listing, State }
+import ./saved_listing { Listing }
+import ./state { State }
 
 pub data Listed { key id: Text, details: Details, status: Status }
 

@@ -2,8 +2,8 @@ import test_tabs { BrowserTab, css }
 import server/scenarios { TestClient, anonymous }
 import ../share/catalog { Figure }
 import ./account { joined, signed_in }
-import ./main { play }
 import ./desk
+import ./main { play }
 
 pub const fox = 11
 pub const owl = 22

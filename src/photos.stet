@@ -4,7 +4,8 @@ import server/backend { After, Request, Staff, Tx }
 import server/backend_uploads { SavedFile }
 import server/http
 import ./access
-import ./state { database, Photo, State }
+import ./saved_listing { Photo }
+import ./state { database, State }
 
 // Every viewer downloads each photo as it is, often on a phone.
 type Upload = calls.Upload<2_000_000>

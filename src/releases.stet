@@ -4,7 +4,8 @@ import server/backend { Staff, Tx, User }
 import ./access
 import ./claims
 import ./listings { Listed }
-import ./state { Listing, Release, ReleaseReason, State }
+import ./saved_listing { Listing }
+import ./state { Release, ReleaseReason, State }
 
 // Releases one claim, which may be the studio's.
 export mutation release(host: Staff, edit db: State, edit tx: Tx, id: Text, ticket: Int) {

@@ -3,9 +3,9 @@ import server/scenarios { becomes_true, wait }
 import ./claims { claim_figure }
 import ./listings { fox, seen, toad }
 import ./main { play }
-import ./shop { Crowd, crowd }
-import ./sets
 import ./promotions
+import ./sets
+import ./shop { Crowd, crowd }
 
 test "a host releases a claim, and only its viewer is told" with scenarios, test_tabs {
   play(() => {

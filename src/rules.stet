@@ -3,7 +3,8 @@
 // changes, so that a mistake there can't be repeated here.
 import ../share/catalog { Status }
 import ./queue { Claim, Queue, Taker }
-import ./state { ConfirmedSet, Listing }
+import ./saved_listing { Listing }
+import ./state { ConfirmedSet }
 
 pub fn only_claims_differ(was: Listing?, now: Listing?) -> Bool {
   (some(before), some(after)) = (was, now) else return false

@@ -3,7 +3,8 @@ import calls { Seen }
 import server/backend { Staff, Tx }
 import ./access
 import ./characters
-import ./state { ConfirmedSet, Listing, State }
+import ./saved_listing { Listing }
+import ./state { ConfirmedSet, State }
 
 // The claims that are first in their lines, which is what a host decides on when she confirms.
 pub data NextSet { listing_id: Text, number: Int, tickets: List<Int> }

@@ -5,7 +5,8 @@ import ../share/money { Price }
 import ./access
 import ./characters { Character }
 import ./claims { Refusal }
-import ./state { Listing, State }
+import ./saved_listing { Listing }
+import ./state { State }
 
 // `set` is where a new claim would fall, and `gaps` is how many open sets lack the figure.
 pub data Offer {

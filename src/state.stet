@@ -1,68 +1,17 @@
 // What the server saves, and the rules that it follows. Rows are held in memory, and each change is
 // synced to a log on disk before the reply is sent.
-import calls
-import server/backend_uploads { SavedFile }
 import server/members
 import server/private_rows { Private }
 import server/saved_state
 import server/store
-import ../share/catalog { Details, Promotion, Status }
-import ../share/money { Price }
-import ./queue { Claim, Queue }
+import ./queue { Claim }
 import ./roles { Role }
 import ./rules
+import ./saved_listing { Listing }
 
 // A form shows the message that follows each `where`.
 pub type UserName = Text
   where not it.is_blank() and it.char_count() <= 100, "Enter a name of up to 100 characters."
-
-// A new photo gets a new id, and so a new address, which makes open screens load it.
-pub data Photo { id: Text, figure_id: Int, file: SavedFile }
-
-// One kind of boxed set that the studio sells.
-pub data Listing {
-  details: Details,
-  status: Status = :draft,
-  queue: Queue,
-  promotions: List<Promotion> = [],
-  photos: List<Photo> = [],
-}
-  where queue.lines.size == details.figures.size
-    and queue.fits_in(details.stock)
-    and (status is not :draft or queue.is_unused())
-    and (status is not :ended or queue.lines.all(line => line.is_empty()))
-
-pub fn Listing.draft(details: Details) -> Listing {
-  Listing { details, queue: queue.empty(details.figures.size) }
-}
-
-pub fn Listing.is_on_sale(self) -> Bool { @status is :open | :paused }
-
-pub fn Listing.check_on_sale(self) {
-  if not @is_on_sale() { fail calls.invalid("This listing isn't on sale.") }
-}
-
-// The page names a figure by its id, and the queue by its position.
-pub fn Listing.position_of(self, figure_id: Int) -> Int {
-  @details.figures.find_where(figure => figure.id == figure_id)
-    else fail calls.not_found("That character isn't in this set.")
-}
-
-pub fn Listing.promotion(self, position: Int) -> Promotion? {
-  @promotions.first_where(it => it.figure_id == @details.figures[position].id)
-}
-
-// A promotion never raises a price, even if the usual one has since been cut below it.
-pub fn Listing.asking_price(self, position: Int) -> Price {
-  // The rules and the mutations both call this, so only these claims would notice a mistake in it.
-  spec figure = @details.figures[position]
-  claim result <= figure.price
-  claim result == figure.price
-    or any it in @promotions { it.figure_id == figure.id and it.price == result }
-
-  usual = @details.figures[position].price
-  if @promotion(position)?.price is some(lower) and lower < usual { lower } else { usual }
-}
 
 // `claims` has one for each figure, in the order of the listing's.
 pub data ConfirmedSet { claims: List<Claim>, at: Moment }
@@ -112,7 +61,7 @@ pub type State {
   pub listings: store.Table<Text, Listing> = store.Table(),  // by id
   pub sets: store.Table<SetKey, ConfirmedSet, store.InMemory, SetIndexes> = store.Table(),
   pub stages: store.Table<OrderKey, Stage> = store.Table(),  // An order with no row is to pay.
-  pub releases: store.Table<(Text, Text), Release> = store.Table(),  // by user id, and their own
+  pub releases: store.Table<(Text, Text), Release> = store.Table(),  // by user id, then in order
   pub addresses: store.Table<Text, Private<Delivery>> = store.Table(),  // by user id
 }
 

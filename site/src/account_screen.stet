@@ -1,6 +1,6 @@
 // A user's own account.
-import ./layout { Field, Shell }
 import ../../src/account
+import ./layout { Field, Shell }
 
 view AccountScreen() at "/account" in Shell {
   live name = await Server.account.my_name()

@@ -5,6 +5,7 @@ import widgets/toasts
 import ../../share/money { yuan }
 import ../../src/desk { Desk, Ready, Tally }
 import ../../src/listings
+import ../../src/sets
 import ../../src/shop
 import ./holdups { Holdups }
 import ./layout { Shell }
@@ -13,7 +14,6 @@ import ./progress { Progress }
 import ./promotion_controls { RunningPromotions }
 import ./sale_controls { SaleControls, StatusBadge }
 import ./set_board { SetBoard, Slots }
-import ../../src/sets
 
 view DeskScreen(id: Text) at "/studio/listings/{id}" in Shell {
   live listing = await Server.listings.one(id)

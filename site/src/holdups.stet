@@ -2,10 +2,10 @@
 import icons { Icon }
 import widgets/dialog
 import ../../share/money { yuan }
+import ../../src/sets
 import ../../src/shop { Offer, Sale }
 import ./promotion_controls { PromoteDialog }
 import ./toy { Portrait }
-import ../../src/sets
 
 // The figures that are missing from an open set, with the least wanted first.
 pub fn worst_first(sale: Sale) -> List<Offer> {

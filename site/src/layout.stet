@@ -4,8 +4,8 @@ import icons { Icon }
 import router
 import widgets/dialog
 import widgets/toasts
-import ./sign_in { SignInAgain }
 import ../../src/account
+import ./sign_in { SignInAgain }
 
 // Goes around every screen, including the sign-in form.
 pub view Layout(children: view()) {

@@ -4,10 +4,10 @@ import icons { Icon }
 import router
 import ../../share/catalog { Color, Details, Figure, max_figures, min_figures }
 import ../../share/money { yuan }
+import ../../src/desk
 import ../../src/listings
 import ./layout { Field, Shell }
 import ./toy { Toy }
-import ../../src/desk
 
 const usual_figure_count = 6
 

@@ -1,5 +1,7 @@
 // One listing, where a viewer claims figures and watches the sets fill.
 import ../../src/claims
+import ../../src/orders
+import ../../src/releases
 import ../../src/shop
 import ./layout { Shell }
 import ./offers { Offers, Spotlight }
@@ -9,8 +11,6 @@ import ./release_notices { ReleaseNotices }
 import ./sale_controls { StatusBadge }
 import ./set_board { SetBoard }
 import ./waiting_claims { WaitingClaims }
-import ../../src/releases
-import ../../src/orders
 
 view ListingScreen(id: Text) at "/listings/{id}" in Shell {
   live sale = await Server.shop.sale(id)

@@ -5,9 +5,9 @@ import widgets/dialog
 import widgets/relative_time { RelativeTime }
 import widgets/tabs
 import ../../src/board { Holder, Shelf, Slot, Tray }
+import ../../src/releases
 import ../../src/shop { Sale }
 import ./toy { Portrait }
-import ../../src/releases
 
 pub view SetBoard(sale: Sale, may_release: Bool = false) {
   var shelf = Shelf.open

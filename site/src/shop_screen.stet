@@ -1,12 +1,12 @@
 // The first screen, with what's on sale.
 import ../../share/money { yuan }
+import ../../src/releases
 import ../../src/shop { Sale }
 import ./layout { Shell }
 import ./progress { Progress }
 import ./release_notices { ReleaseNotices }
 import ./sale_controls { StatusBadge }
 import ./toy { Portrait }
-import ../../src/releases
 
 view ShopScreen() at "/" in Shell {
   live sales = await Server.shop.on_sale()
