@@ -5,6 +5,7 @@ import server/backend { User }
 import ../share/money { Price, yuan }
 import ./access
 import ./characters { Character }
+import ./queue
 import ./saved_listing { Listing }
 import ./state { State }
 
@@ -79,6 +80,8 @@ export mutation make(
   figure_id: Int,
   shown_price: Price,
 ) -> Int {
+  claim before queue.Queue.join(_, _, _, charged) { charged <= shown_price }
+
   var listing = access.listing(db, user, id)
   position = listing.position_of(figure_id)
   name = listing.details.figures[position].name

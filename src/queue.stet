@@ -53,10 +53,24 @@ pub fn Queue.lacking(self, set: Int) -> List<Int> {
 }
 
 // How many sets have a claim in them and aren't confirmed.
-pub fn Queue.open_sets(self) -> Int { @lines.map(line => line.size).max() else 0 }
+pub fn Queue.open_sets(self) -> Int {
+  claim every place: Size {
+    (place < result) == any line in @lines { place < line.size }
+  }
+
+  @lines.map(line => line.size).max() else 0
+}
 
 // How many of those have a taker for every figure.
-pub fn Queue.full_sets(self) -> Int { @lines.map(line => line.size).min() else 0 }
+pub fn Queue.full_sets(self) -> Int {
+  claim if @lines.size > 0 {
+    every place: Size {
+      (place < result) == every line in @lines { place < line.size }
+    }
+  }
+
+  @lines.map(line => line.size).min() else 0
+}
 
 pub fn Queue.is_unused(self) -> Bool {
   @confirmed == 0 and @next_ticket == 1 and @lines.all(line => line.is_empty())
@@ -93,6 +107,9 @@ pub fn Queue.join(edit self, figure: Int, taker: Taker, price: Price) -> Int {
   claim result == @confirmed + @lines[figure].size
   claim @only_line_changed(old self, figure)
 
+  // Nobody loses their set to a newcomer.
+  claim every place, earlier in old @lines[figure] { @lines[figure][place] == earlier }
+
   set = @set_for_new_claim(figure)
   ticket = @next_ticket
   @next_ticket += 1
@@ -120,6 +137,13 @@ pub fn Queue.confirm(edit self) -> List<Claim>? {
       }
   } else {
     self == old self
+  }
+
+  // The claims that are left stay in the sets that their viewers were told.
+  claim every figure, line in @lines {
+    every place, waiting in line {
+      (old @lines[figure])[@confirmed + place - old @confirmed] == waiting
+    }
   }
 
   if @lines.any(line => line.is_empty()) { return none }

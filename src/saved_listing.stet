@@ -48,6 +48,9 @@ pub fn Listing.asking_price(self, position: Int) -> Price {
   claim result <= figure.price
   claim result == figure.price
     or any it in @promotions { it.figure_id == figure.id and it.price == result }
+  claim if @promotions.first_where(it => it.figure_id == figure.id)?.price is some(offered) {
+    result <= offered
+  }
 
   usual = @details.figures[position].price
   if @promotion(position)?.price is some(lower) and lower < usual { lower } else { usual }
