@@ -44,14 +44,28 @@ test "only hosts can tell what a viewer's email address is" with scenarios {
   })
 }
 
+test "a viewer can't tell what's in a draft" with scenarios {
+  set_time_limit(5m)
+  two_worlds.run(play, worlds => {
+    (host, bo) = (signed_in("admin"), joined("bo"))
+    var other = Details { ..forest(), title: "Pond Pals" }
+    other.figures[0].price = 5
+    _ = worlds.secretly_either(
+      owner: host,
+      outsiders: [bo, anonymous()],
+      () => host.post_call(Server.listings.add(forest())),
+      () => host.post_call(Server.listings.add(other)),
+    )
+  })
+}
+
 // List what a lower role may use after `except`, so that a route that's added later is refused too.
 const only_for_admins = """
   /_calls/people/* except /_calls/people/list /_calls/people/invite /_calls/people/withdraw
   /_calls/people/set_disabled
   """
 
-// This is called for each of two users, on one server. If the test can't make an export work, it
-// prints a line to add here, and a release waits for that.
+// This is called for each of two users, on one server.
 fn set_up_users(name: Str) -> Customer {
   (user, signed_out, admin) = (joined(name), joined("old-{name}"), signed_in("admin"))
   expect signed_out.post("/_calls/sign_out", "").status() == 204
@@ -75,17 +89,15 @@ fn set_up_users(name: Str) -> Customer {
 fn play_a_sale(host: TestClient, viewer: TestClient, name: Str) {
   id = put_on_sale(host, Details { ..forest(), title: Title.of(name) else panic("it's short") })
   host.send(Server.photos.set(id, fox, picture()))
+  street = Street.of("{name} road") else panic("it's short")
+  _ = viewer.send(moving_in(Address { ..home, street }))
   for figure in [fox, owl, fox, owl] { _ = claim_figure(viewer, id, figure) }
   viewer.send(Server.claims.withdraw(id, 4))
+  _ = claim_figure(viewer, id, owl)
+
   host.send(Server.promotions.start(id, toad, "Last one!", 19))
   host.send(Server.sets.fill_gap(id, toad, 1))
-  host.send(confirming(id, 1, [1, 2, 5]))
+  host.send(confirming(id, 1, [1, 2, 6]))
   host.send(Server.releases.release(id, 3))
-  _ = claim_figure(viewer, id, toad)
-  _ = viewer.send(moving_in(Address {
-    ..home,
-    street: Street.of("{name} road") else panic("it's short"),
-  }))
-
   host.send(marking(rows_at(host, :to_pay), :to_send))
 }
