@@ -101,6 +101,9 @@ test "the studio's list has the sets to confirm first, and drafts after the sale
     tab = host.open_tab("/studio")
     expect tab.texts(css(".sale h2")) == ["Pond Pals", "Forest Friends", "Secret"]
 
+    // Only the toad is pictured, and it's the green one.
+    expect tab.count(css(".faces svg")) == 1 and tab.count(css(".faces svg.toy-green")) == 1
+
     _ = claim_figure(cy, id, toad)
     expect becomes_true(5s, () => tab.is_visible("1 set to confirm"))
     expect tab.texts(css(".sale h2")) == ["Forest Friends", "Pond Pals", "Secret"]

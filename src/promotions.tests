@@ -75,3 +75,14 @@ test "only a host promotes, and a late Stop leaves a newer promotion running" wi
     expect host.send(ending) fails e and e.code == "changed_elsewhere"
   })
 }
+
+test "the host is told when a promotion has done its job" with scenarios, test_tabs {
+  play(() => {
+    Crowd { host, cy, id, .. } = crowd()
+    host.send(Server.promotions.start(id, owl, "So wise!", none))
+    (desk, done) = (host.open_tab("/studio/listings/{id}"), "It's no longer holding anything up.")
+    expect not desk.is_visible(done)
+    _ = claim_figure(cy, id, owl)
+    expect becomes_true(5s, () => desk.is_visible(done))
+  })
+}

@@ -150,3 +150,14 @@ test "My claims has a viewer's own, under each listing, with their total"
     expect cy.open_tab("/claims").has_text(css("main"), "You have no claims waiting.")
   })
 }
+
+test "no set is said to need figures once every set in stock is full" with scenarios, test_tabs {
+  play(() => {
+    ann = joined("ann")
+    id = put_on_sale(signed_in("admin"), catalog.Details { ..forest(), stock: 1 })
+    for figure in [fox, owl, toad] { _ = claim_figure(ann, id, figure) }
+    tab = ann.open_tab("/listings/{id}")
+    expect tab.texts(css(".needs")) == ["Every set in stock is full"]
+      and tab.count(css(".needed")) == 0
+  })
+}
