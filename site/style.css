@@ -16,6 +16,7 @@ main.flow > section { border-color: var(--border) }
 .list > li:has(> .thumb) { flex-wrap: nowrap }
 .list > li > .thumb + div { flex: 1; min-width: 0; overflow-wrap: anywhere }
 .list > li > .thumb + div small { white-space: normal }
+.list small.success { color: var(--success) }
 
 .with-aside { display: grid; grid-template-columns: minmax(0, 1fr); gap: 1.25rem; align-items: start }
 @media (min-width: 60rem) { .with-aside { grid-template-columns: minmax(0, 1fr) 23rem } }

@@ -1,6 +1,7 @@
 .board { min-height: 18rem }
 .tray { display: grid; grid-template-columns: 6rem minmax(0, 1fr); gap: 0.75rem; align-items: center; padding: 0.8rem 1rem }
 .heading { display: grid; justify-items: start; gap: 0.3rem }
+.heading h3 { margin: 0 }
 .slots { display: grid; grid-template-columns: repeat(auto-fit, minmax(4.2rem, 1fr)); gap: 0.6rem 0.4rem; margin: 0; padding: 0; list-style: none }
 .slot { position: relative; display: grid; grid-template: auto 1fr auto / minmax(0, 1fr); margin: 0; text-align: center; font-size: 0.75rem; line-height: 1.3 }
 .slot :global(.portrait) { width: 3.25rem; margin: 0 auto 0.25rem }
