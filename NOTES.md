@@ -9,7 +9,7 @@
 ### Who may do what
 - **A visitor** can only join or sign in.
 - **A viewer** sees every listing but the drafts, and the display name of each taker. They claim figures, and withdraw their own claims. They see only their own orders and their own address.
-- **A host** can do that too. She also lists sets, prices and promotes figures, has the studio take one, releases claims, confirms sets and handles orders. Every host looks after every listing.
+- **A host** can do that too. She also lists sets, prices and promotes figures, has the studio take one, releases claims, confirms sets and handles orders. Every host looks after every listing, and can see viewers' email addresses, invite viewers and disable them.
 - **An admin** is a host who also gives out the roles.
 
 ### Claims and sets
@@ -32,9 +32,12 @@
 - The stock can't be lowered below the last set that has a claim in it.
 - A paused listing takes no claims from viewers. They can still withdraw, and the host can still fill and confirm sets.
 - Ending a sale releases every claim that isn't confirmed. The sale can be opened again, with empty lines.
-- A viewer is told when a host has released their claim.
+- A viewer is told in the app when a host has released their claim. No mail is sent about claims or orders.
+- Disabling a viewer leaves their claims in line, for a host to release.
 - If someone else gets in first, my claim goes into the next set, and I'm told which.
 - The studio only takes a figure to fill a gap in a set that has other claims. If a viewer has just filled that gap, it takes nothing.
 - If a set's takers change while the host is deciding, it isn't confirmed until she has looked again.
 - A promotion has a message and may lower the price. It lasts until the host ends it or ends the sale, and doesn't change the price of earlier claims.
-- An order is what one viewer gets from one confirmed set. It's to pay, then to send, then sent, and a host can move it back. It can't be marked as sent until the viewer has given an address.
+- An order is what one viewer gets from one confirmed set. It's to pay, then to send, then sent, and a host can move it back. It can't be marked as sent until the viewer has given an address, or if that has changed since the host ticked it.
+- Display names needn't differ, so each viewer has a buyer code to quote when they pay.
+- A figure can have one photo, of up to 2 MB. Viewers get the file as it was uploaded, with any location that's saved in it.
