@@ -19,9 +19,9 @@ test "each character's claims fill sets in the order that they came" with scenar
 
 test "six viewers race for five foxes, and each set gets one of them" with scenarios {
   play(() => {
+    id = put_on_sale(signed_in("admin"))
+    viewers = ["ann", "bo", "cy", "di", "ed", "flo"].map(name => joined(name))
     simulate(only: [], () => {
-      id = put_on_sale(signed_in("admin"))
-      viewers = ["ann", "bo", "cy", "di", "ed", "flo"].map(name => joined(name))
       sets = tasks.map_index(viewers.size, i => claim_figure(viewers[i], id, fox) catch e {
         expect e.message == "Fox has been claimed in every set that's in stock."
         0
