@@ -1,6 +1,7 @@
 // These tests break each rule in `State.rules` on purpose. The mutations never do, so nothing else
 // would notice if a rule were weakened or removed.
-import ../share/catalog { Promotion }
+import ../share/catalog { Figure, Promotion, Status }
+import ../share/money { Price }
 import ./addresses { home }
 import ./listings { forest }
 
@@ -29,8 +30,11 @@ fn set_of(claims: List<Claim>?) -> ConfirmedSet {
 
 // Returns the rule that stops `user_id` from making this edit. Only "host" is a host.
 fn broken_by(user_id: Str, make_edit: fn(edit State)) -> Text? {
+  broken_from(sample_state(), user_id, make_edit)
+}
+
+fn broken_from(before: State, user_id: Str, make_edit: fn(edit State)) -> Text? {
   role = if user_id == "host" { Role.host } else { Role.viewer }
-  before = sample_state()
   var after = copy before, tx = saved_state.fake_tx(user_id, Moment.epoch(), role.rank())
   make_edit(edit after)
   saved_state.run_rules(before, after, edit tx)
@@ -63,6 +67,13 @@ test "only a host changes a listing" {
   expect broken_in_listing("ann", it => it.promotions.push(bargain)) == rule
 }
 
+fn with_a_newt(listing: Listing) -> Listing {
+  var details = copy listing.details, longer = copy listing.queue
+  details.figures.push(Figure { id: 44, name: "Newt", price: 9, color: :red })
+  longer.lines.push([])
+  Listing { ..listing, details, queue: longer }
+}
+
 test "a listing that has been on sale keeps its characters" {
   expect broken_by("host", db => db.listings.remove("draft")) is none
   expect broken_in_listing("host", it => { it.details.figures[0].price = 1 }) is none
@@ -70,7 +81,9 @@ test "a listing that has been on sale keeps its characters" {
   rule = "a listing that has been on sale keeps its characters"
   expect broken_by("host", db => db.listings.remove("forest")) == rule
   expect broken_in_listing("host", it => { it.details.figures[2].name = "Newt" }) == rule
+  expect broken_in_listing("host", it => { it.details.figures[2].id = 44 }) == rule
   expect broken_in_listing("host", it => it.details.figures.swap(0, 1)) == rule
+  expect broken_in_listing("host", it => { it = with_a_newt(it) }) == rule
   expect broken_in_listing("host", it => { it = Listing.draft(forest()) }) == rule
   expect broken_by("host", db => db.listings.put("new", Listing {
     ..Listing.draft(forest()),
@@ -87,6 +100,12 @@ test "nobody jumps the line" {
   expect broken_in_listing("host", it => { it.queue.lines[0][0].taker = :studio }) == rule
   expect broken_in_listing("bo", it => { it.queue.lines[0][1].price = 1 }) == rule
   expect broken_in_listing("host", it => it.queue.lines.swap(0, 1)) == rule
+
+  // Otherwise the next claim would get the ticket of one that has gone.
+  expect broken_in_listing("host", it => {
+    it.queue.leave(2, 0)
+    it.queue.next_ticket -= 1
+  }) == rule
 }
 
 test "a claim is made in its maker's name, at the asking price" {
@@ -96,13 +115,41 @@ test "a claim is made in its maker's name, at the asking price" {
   other: queue.Taker = each(:viewer("ann"), :studio)
   expect broken_in_listing("cy", it => { _ = it.queue.join(2, other, 30) }) == rule
   expect broken_in_listing("host", it => { _ = it.queue.join(2, :viewer("ann"), 30) }) == rule
-  expect broken_in_listing("cy", it => { _ = it.queue.join(2, :viewer("cy"), 29) }) == rule
+  wrong_price: Price = each(29, 31)
+  expect broken_in_listing("cy", it => { _ = it.queue.join(2, :viewer("cy"), wrong_price) }) == rule
+}
+
+// Returns the rule that stops a first claim on a listing that has this status. A host opens the
+// sale in the same change, since a draft or a sale that has ended can't hold a claim at all.
+fn broken_by_claiming(user_id: Str, taker: queue.Taker, status: Status) -> Text? {
+  var before = State {}
+  before.listings.insert("forest", Listing { ..Listing.draft(forest()), status })
+  broken_from(before, user_id, db => {
+    _ = db.listings.update("forest", it => {
+      if not it.is_on_sale() { it.status = :open }
+      _ = it.queue.join(2, taker, 30)
+    })
+  })
+}
+
+test "a viewer claims only while the sale is open, and the studio while it's paused too" {
+  user_id = each("cy", "host")
+  expect broken_by_claiming(user_id, :viewer(user_id), :open) is none
+  expect broken_by_claiming("host", :studio, each(:open, :paused)) is none
+
+  rule = "a claim is made in its maker's name, at the asking price"
+  expect broken_by_claiming(user_id, :viewer(user_id), :paused) == rule
+  not_on_sale: Status = each(:draft, :ended)
+  expect broken_by_claiming("host", :viewer("host"), not_on_sale) == rule
+  expect broken_by_claiming("host", :studio, not_on_sale) == rule
 }
 
 test "only its maker or a host can take a claim away" {
   expect broken_in_listing(each("ann", "host"), it => it.queue.leave(0, 0)) is none
-  expect broken_in_listing("bo", it => it.queue.leave(0, 0))
-    == "only its maker or a host can take a claim away"
+
+  rule = "only its maker or a host can take a claim away"
+  expect broken_in_listing("bo", it => it.queue.leave(0, 0)) == rule
+  expect broken_in_listing("bo", it => it.queue.leave(2, 0)) == rule
 }
 
 test "a confirmed set never changes" {
@@ -135,6 +182,17 @@ test "a host confirms a set with the first claim on every figure" {
   expect broken_by_confirming((listing, _) => { listing.queue.confirmed = 3 }) == rule
 }
 
+test "a viewer can't confirm a set, even one that's all their own" {
+  var before = State {}, listing = Listing { ..Listing.draft(forest()), status: :open }
+  for figure in 0..3 { _ = listing.queue.join(figure, :viewer("cy"), 1) }
+  before.listings.insert("forest", listing)
+  set = set_of(listing.queue.confirm())
+  expect broken_from(before, "cy", db => {
+    db.sets.insert(("forest", 1), set)
+    db.listings.put("forest", listing)
+  }) == "a host confirms a set with the first claim on every figure"
+}
+
 test "a set only counts as confirmed once it's recorded" {
   expect broken_in_listing("ann", it => { it.queue.confirmed = each(0, 2) })
     == "a set only counts as confirmed once it's recorded"
@@ -146,6 +204,8 @@ test "only a host announces a release, and only its viewer dismisses it" {
 
   rule = "only a host announces a release, and only its viewer dismisses it"
   expect broken_by("ann", db => db.releases.insert(("bo", "2"), news)) == rule
+  expect broken_by("ann", db => db.releases.put(("ann", "1"), Release { ..news, names: [] }))
+    == rule
   expect broken_by(each("bo", "host"), db => db.releases.remove(("ann", "1"))) == rule
 }
 
