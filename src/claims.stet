@@ -5,6 +5,7 @@ import server/backend { User }
 import ../share/money { Price, yuan }
 import ./access
 import ./characters { Character }
+import ./promises
 import ./queue
 import ./saved_listing { Listing }
 import ./state { State }
@@ -100,6 +101,30 @@ export mutation make(
 }
 
 export mutation withdraw(user: User, edit db: State, id: Text, ticket: Int) {
+  spec was = old db.listings.row(id)
+
+  // It takes out the user's claim that has this ticket, and changes nothing else.
+  claim if succeeds {
+    was is some(before) and any figure, line in before.queue.lines {
+      any place, waiting in line {
+        waiting.ticket == ticket
+          and waiting.taker == :viewer(user.id)
+          and promises.lost_only(before, db.listings.row(id), figure, place)
+      }
+    }
+  }
+
+  claim if succeeds { promises.changes_one_listing(old db, db, id) }
+
+  // A viewer is never held to a claim that's still waiting, even while the sale is paused.
+  claim if was is some(before) and promises.tickets_differ(before) {
+    every line in before.queue.lines {
+      every waiting in line {
+        if waiting.ticket == ticket and waiting.taker == :viewer(user.id) { succeeds }
+      }
+    }
+  }
+
   var listing = access.listing(db, user, id)
   (position, place) = listing.queue.find(ticket) else fail not_waiting(db, user, id, ticket)
   access.check_own(user, listing.queue.lines[position][place].taker)

@@ -4,11 +4,28 @@ import server/backend { Staff, Tx, User }
 import ./access
 import ./claims
 import ./listings { Listed }
+import ./promises
 import ./saved_listing { Listing }
 import ./state { Release, ReleaseReason, State }
 
 // Releases one claim, which may be the studio's.
 export mutation release(host: Staff, edit db: State, edit tx: Tx, id: Text, ticket: Int) {
+  spec was = old db.listings.row(id)
+  claim succeeds == (was is some(before) and promises.has_ticket(before, ticket))
+
+  // It takes out the claim that has this ticket, and tells that claim's viewer and nobody else.
+  claim if succeeds {
+    was is some(before) and any figure, line in before.queue.lines {
+      any place, waiting in line {
+        waiting.ticket == ticket
+          and promises.lost_only(before, db.listings.row(id), figure, place)
+          and promises.tells_only(old db, db, waiting.taker, before, figure)
+      }
+    }
+  }
+
+  claim if succeeds { db.listings.differs_only_at(old db.listings, id) }
+
   var listing = access.managed_listing(db, host, id)
   (position, place) =
     listing.queue.find(ticket) else fail claims.not_waiting(db, User.of_staff(host), id, ticket)

@@ -26,6 +26,17 @@ test "a host releases a claim, and only its viewer is told" with scenarios, test
   })
 }
 
+test "a release from the middle of a line takes out just that claim" with scenarios {
+  play(() => {
+    Crowd { host, ann, bo, id, .. } = crowd()
+    host.send(Server.releases.release(id, 6))
+    expect ann.send(Server.claims.mine()).map(it => (it.ticket, it.set)) == [(4, 2), (8, 3), (7, 3)]
+    expect bo.send(Server.claims.mine()).map(it => (it.ticket, it.set)) == [(5, 2)]
+    expect bo.send(Server.releases.mine()).map(it => it.names.join(", ")) == ["Fox"]
+    expect ann.send(Server.releases.mine()).is_empty()
+  })
+}
+
 test "a release doesn't hit the claim that has moved into its place" with scenarios, test_tabs {
   play(() => {
     Crowd { host, ann, id, .. } = crowd()

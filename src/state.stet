@@ -4,6 +4,7 @@ import server/members
 import server/private_rows { Private }
 import server/saved_state
 import server/store
+import ./promises
 import ./queue { Claim }
 import ./roles { Role }
 import ./rules
@@ -66,6 +67,15 @@ pub type State {
 }
 
 pub State is store.Tables
+
+// A withdrawal or a release names its claim by its ticket.
+spec fn State.tickets_differ(self) -> Bool {
+  every id: Text {
+    if @listings.row(id) is some(listing) { promises.tickets_differ(listing) }
+  }
+}
+
+pub proof fn tickets_differ_at_first() { claim State {}.tickets_differ() }
 
 pub const database = saved_state.Database<State>.new()
 
@@ -163,5 +173,10 @@ pub State is saved_state.Stored {
 
     kept_address = tx.keeps_rule("only its owner changes an address", own_address)
     proved require kept_address
+
+    // Testing this would mean comparing every waiting claim at each change, so it's only proved.
+    if not tx.skips_proof {
+      proved require if before.tickets_differ() { after.tickets_differ() }
+    }
   }
 }

@@ -1,0 +1,81 @@
+// The words that the claims on queries and mutations are written in. None of this is ever built,
+// and it calls none of the code that it judges, so that a mistake there can't be repeated here.
+import ./queue { Taker }
+import ./saved_listing { Listing }
+import ./state { State }
+
+// ## Frames
+
+// Whether every table but the listings is as it was, and every listing but this one.
+pub spec fn changes_one_listing(before: State, after: State, id: Str) -> Bool {
+  after.listings.differs_only_at(before.listings, id)
+    and identical(after.sets, before.sets)
+    and identical(after.stages, before.stages)
+    and identical(after.releases, before.releases)
+}
+
+// ## Taking a claim out
+
+// Whether the listing has lost this claim, and is otherwise as it was. The claims before it stay
+// where they are, and each later one in its line moves forward one set.
+pub spec fn lost_only(before: Listing, after: Listing?, figure: Int, place: Int) -> Bool {
+  now = after else return false
+  (old_lines, lines) = (before.queue.lines, now.queue.lines)
+  keeps_all_but_claims(before, now)
+    and now.queue.confirmed == before.queue.confirmed
+    and lines.size == old_lines.size
+    and every other, line in old_lines {
+      if other == figure {
+        0 <= place < line.size and lines[other] == line[..place] + line[place + 1..]
+      } else {
+        lines[other] == line
+      }
+    }
+}
+
+// Whether this taker has one new notice, that the host released their claim on this figure, and
+// nobody else has any.
+pub spec fn tells_only(
+  before: State,
+  after: State,
+  taker: Taker,
+  listing: Listing,
+  figure: Int,
+) -> Bool {
+  :viewer(viewer_id) = taker else return identical(after.releases, before.releases)
+  any notice_id: Text {
+    after.releases.differs_only_at(before.releases, (viewer_id, notice_id))
+      and before.releases.row((viewer_id, notice_id)) is none
+      and after.releases.row((viewer_id, notice_id)) is some(notice)
+      and notice.title == listing.details.title
+      and notice.names.size == 1
+      and notice.names[0] == listing.details.figures.get(figure)?.name
+      and notice.reason is :by_host
+  }
+}
+
+pub spec fn keeps_all_but_claims(before: Listing, after: Listing) -> Bool {
+  after.details == before.details
+    and after.status == before.status
+    and after.promotions == before.promotions
+    and after.photos == before.photos
+}
+
+pub spec fn has_ticket(listing: Listing, ticket: Int) -> Bool {
+  any line in listing.queue.lines {
+    any waiting in line { waiting.ticket == ticket }
+  }
+}
+
+// Whether a ticket names at most one waiting claim. `State.rules` shows that it always does.
+pub spec fn tickets_differ(listing: Listing) -> Bool {
+  every figure, line in listing.queue.lines {
+    every other_figure, other_line in listing.queue.lines {
+      every place, waiting in line {
+        every other_place, other in other_line {
+          if waiting.ticket == other.ticket { figure == other_figure and place == other_place }
+        }
+      }
+    }
+  }
+}
