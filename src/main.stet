@@ -13,12 +13,20 @@ import server/http
 import server/private_rows
 import server/saved_state
 import ./access
+import ./claims
 import ./people
+import ./queue
+import ./releases
 import ./routes
 import ./state { database }
 
 // Only access.address can look inside a saved address.
 claim never uses private_rows.read_as except [access.address]
+
+// Each of these mutations claims just what it does to the lines, which a new caller would have to
+// do too.
+claim never uses queue.Queue.leave except [claims.withdraw, releases.release]
+claim never uses queue.Queue.clear except [releases.end_sale]
 
 fn main() {
   system.private_file_modes()  // so that this machine's other users can't read what it saves

@@ -33,6 +33,15 @@ pub spec fn lost_only(before: Listing, after: Listing?, figure: Int, place: Int)
     }
 }
 
+// Whether the viewer has a new notice that names this character.
+pub spec fn is_told(before: State, after: State, viewer_id: Str, name: Str) -> Bool {
+  any notice_id: Text {
+    before.releases.row((viewer_id, notice_id)) is none
+      and after.releases.row((viewer_id, notice_id)) is some(notice)
+      and notice.names.has(name)
+  }
+}
+
 // Whether this taker has one new notice, that the host released their claim on this figure, and
 // nobody else has any.
 pub spec fn tells_only(

@@ -47,13 +47,33 @@ export mutation end_sale(
   seen: Seen<Listed>,
   full_sets: Int,
 ) {
+  // An ended listing has no claims waiting, and `State.rules` shows that their viewers are told.
+  claim if succeeds {
+    db.listings.row(seen.value.id)?.status == :ended
+      and db.listings.differs_only_at(old db.listings, seen.value.id)
+  }
+
+  // No full set is broken up that the host wasn't warned of.
+  claim if succeeds and old db.listings.row(seen.value.id) is some(before) {
+    any line in before.queue.lines { line.size <= full_sets }
+  }
+
   var listing = listings.unchanged(db, host, seen)
   listing.check_on_sale()
   if listing.queue.full_sets() > full_sets {
     fail calls.invalid("Another set has just filled. Confirm it, or end the sale again.")
   }
 
-  for viewer_id, names in names_by_viewer(listing) {
+  waiting_for = names_by_viewer(listing)
+  for viewer_id, names in waiting_for {
+    invariant every key: (Text, Text) {
+      if (old db).releases.row(key) is some(earlier) { db.releases.row(key) == earlier }
+    }
+
+    invariant every told_id, told_names in waiting_for {
+      _rest.has(told_id) or every name in told_names { promises.is_told(old db, db, told_id, name) }
+    }
+
     release = Release { title: listing.details.title, names, reason: :sale_ended }
     db.releases.insert((viewer_id, tx.new_id()), release)
   }
@@ -64,6 +84,24 @@ export mutation end_sale(
 
 // The characters that each viewer is waiting for.
 fn names_by_viewer(listing: Listing) -> Map<Text, List<Text>> {
+  // Nobody is left out, and nobody hears of a figure that they weren't waiting for.
+  claim every position, line in listing.queue.lines {
+    every waiting in line {
+      if waiting.taker is :viewer(viewer_id) {
+        result.get(viewer_id) is some(names) and names.has(listing.details.figures[position].name)
+      }
+    }
+  }
+
+  claim every viewer_id, names in result {
+    names.size > 0 and every name in names {
+      any position, line in listing.queue.lines {
+        listing.details.figures[position].name == name
+          and any waiting in line { waiting.taker == :viewer(viewer_id) }
+      }
+    }
+  }
+
   var found = Map<Text, List<Text>>()
   for position, figure in listing.details.figures {
     for waiting in listing.queue.lines[position] {

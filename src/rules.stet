@@ -2,9 +2,10 @@
 // added, and `now` for one that's being removed. These call none of the code that makes the
 // changes, so that a mistake there can't be repeated here.
 import ../share/catalog { Status }
+import ./promises
 import ./queue { Claim, Queue, Taker }
 import ./saved_listing { Listing }
-import ./state { ConfirmedSet }
+import ./state { ConfirmedSet, State }
 
 pub fn only_claims_differ(was: Listing?, now: Listing?) -> Bool {
   (some(before), some(after)) = (was, now) else return false
@@ -66,6 +67,44 @@ pub fn keeps_others_claims(was: Listing?, now: Listing?, user_id: Str) -> Bool {
         waiting => waiting.taker == :viewer(user_id) or is_in_line(after, figure, waiting)
       )
   }
+}
+
+// A claim that its viewer didn't withdraw leaves its line only with a notice that names its figure.
+// If a set was confirmed, `takes_first_claims` says which claims left.
+pub fn tells_viewers(
+  before: State,
+  after: State,
+  was: Listing?,
+  now: Listing?,
+  user_id: Str,
+) -> Bool {
+  (some(listing), some(queue)) = (was, now?.queue) else return true
+  queue.confirmed != listing.queue.confirmed or every figure, line in listing.queue.lines {
+    queue.lines.get(figure) == line or line.all(waiting => match waiting.taker {
+      :studio => true
+      :viewer(id) => id == user_id
+        or is_in_line(queue, figure, waiting)
+        or has_new_notice(before, after, id, listing.details.figures[figure].name)
+    })
+  }
+}
+
+fn has_new_notice(before: State, after: State, viewer_id: Str, name: Str) -> Bool {
+  claim result == promises.is_told(before, after, viewer_id, name)
+
+  after.releases.all()
+    .under(viewer_id)
+    .to_list()
+    .any(((key, notice)) => { not before.releases.has(key) and notice.names.has(name) })
+}
+
+// Editing, pausing or promoting never moves a claim, not even the studio's.
+pub fn edit_keeps_claims(was: Listing?, now: Listing?) -> Bool {
+  (some(before), some(after)) = (was, now) else return true
+  only_claims_differ(was, now)
+    or after.queue == before.queue
+    or before.status is :draft
+    or after.status is :ended
 }
 
 // A claim that goes into a set also leaves its line, and `keeps_order` stops it from coming back.

@@ -155,6 +155,18 @@ pub State is saved_state.Stored {
     kept_count = tx.keeps_rule("a set only counts as confirmed once it's recorded", are_counted)
     proved require kept_count
 
+    claims_stay =
+      listings.all_changes(before.listings, (_, was, now) => rules.edit_keeps_claims(was, now))
+    kept_claims = tx.keeps_rule("editing a listing moves no claim", claims_stay)
+    proved require kept_claims
+
+    are_told = listings.all_changes(
+      before.listings,
+      (_, was, now) => rules.tells_viewers(before, after, was, now, tx.user_id),
+    )
+    kept_told = tx.keeps_rule("a viewer is told when a host takes their claim away", are_told)
+    proved require kept_told
+
     hosts_mark = stages.all_changes(before.stages, (_, _, _) => is_host)
     kept_stages = tx.keeps_rule("only a host marks an order", hosts_mark)
     proved require kept_stages

@@ -5,7 +5,7 @@ import ../share/money { Price }
 import ./addresses { home }
 import ./listings { forest }
 
-const news = Release { title: "Pond Pals", names: ["Newt"], reason: :by_host }
+const news = Release { title: "Pond Pals", names: ["Fox"], reason: :by_host }
 
 // Ann and then Bo have claimed the fox, and Bo the owl. The studio has taken the toad.
 // That's set 2, since Cy bought all of set 1.
@@ -144,12 +144,51 @@ test "a viewer claims only while the sale is open, and the studio while it's pau
   expect broken_by_claiming("host", :studio, not_on_sale) == rule
 }
 
+// Has the host take out a claim on the fox, and give each of these viewers news of a character.
+fn broken_by_releasing(place: Int, told: [(Str, Str)]) -> Text? {
+  broken_by("host", db => {
+    _ = db.listings.update("forest", it => it.queue.leave(0, place))
+    for (viewer_id, name) in told {
+      db.releases.insert((viewer_id, "2"), Release { ..news, names: [name] })
+    }
+  })
+}
+
 test "only its maker or a host can take a claim away" {
-  expect broken_in_listing(each("ann", "host"), it => it.queue.leave(0, 0)) is none
+  expect broken_in_listing("ann", it => it.queue.leave(0, 0)) is none
+  expect broken_by_releasing(0, [("ann", "Fox")]) is none
 
   rule = "only its maker or a host can take a claim away"
   expect broken_in_listing("bo", it => it.queue.leave(0, 0)) == rule
   expect broken_in_listing("bo", it => it.queue.leave(2, 0)) == rule
+}
+
+test "a viewer is told when a host takes their claim away" {
+  expect broken_by_releasing(1, [("bo", "Fox")]) is none
+  expect broken_in_listing("host", it => it.queue.leave(2, 0)) is none  // That's the studio's.
+
+  rule = "a viewer is told when a host takes their claim away"
+  expect broken_by_releasing(each(0, 1), []) == rule  // Ann has older news of a fox.
+  expect broken_by_releasing(0, [("bo", "Fox")]) == rule
+  expect broken_by_releasing(1, [("bo", "Owl")]) == rule
+  expect broken_in_listing("host", it => it.queue.clear()) == rule
+  expect broken_in_listing("host", it => {
+    it.queue.clear()
+    it.status = :ended
+  }) == rule
+}
+
+test "editing a listing moves no claim" {
+  rule = "editing a listing moves no claim"
+  expect broken_in_listing("host", it => {
+    it.details.limit = 1
+    it.queue.leave(2, 0)
+  }) == rule
+
+  expect broken_in_listing("host", it => {
+    it.status = :paused
+    _ = it.queue.join(2, :studio, 30)
+  }) == rule
 }
 
 test "a confirmed set never changes" {
