@@ -4,6 +4,7 @@ import server/backend { Staff }
 import ../share/catalog { Pitch, Promotion }
 import ../share/money { Price, yuan }
 import ./access
+import ./promises
 import ./state { State }
 
 export mutation start(
@@ -14,6 +15,14 @@ export mutation start(
   pitch: Pitch,
   price: Price?,
 ) {
+  claim if succeeds {
+    old db.listings.row(id) is some(before)
+      and db.listings.row(id)?.promotions
+        == before.promotions + [Promotion { figure_id, pitch, price }]
+      and every running in before.promotions { running.figure_id != figure_id }
+      and promises.changes_one_listing(old db, db, id)
+  }
+
   var listing = access.managed_listing(db, host, id)
   position = listing.position_of(figure_id)
   figure = listing.details.figures[position]
@@ -34,6 +43,21 @@ export mutation start(
 }
 
 export mutation end(host: Staff, edit db: State, id: Text, seen: Seen<Promotion>) {
+  // It ends the promotion that the host saw, and no other.
+  claim if succeeds and old db.listings.row(id) is some(before) {
+    running = before.promotions
+    db.listings.row(id) is some(after)
+      and if any it in running { it.figure_id == seen.value.figure_id } {
+        any at, it in running {
+          it == seen.value and after.promotions == running[..at] + running[at + 1..]
+        }
+      } else {
+        after.promotions == running
+      }
+  }
+
+  claim if succeeds { promises.changes_one_listing(old db, db, id) }
+
   var listing = access.managed_listing(db, host, id)
   at = listing.promotions.find_where(it => it.figure_id == seen.value.figure_id) else return
   seen.check_unchanged(listing.promotions[at])

@@ -1,7 +1,7 @@
 import test_tabs { css }
 import server/scenarios { becomes_true }
 import ./claims { claim_figure }
-import ./listings { fox, owl, revise, toad }
+import ./listings { fox, owl, revise, seen, toad }
 import ./main { play }
 import ./shop { Crowd, crowd }
 
@@ -73,6 +73,22 @@ test "only a host promotes, and a late Stop leaves a newer promotion running" wi
     host.send(ending)
     host.send(Server.promotions.start(id, toad, "Even less!", 10))
     expect host.send(ending) fails e and e.code == "changed_elsewhere"
+  })
+}
+
+test "a promotion outlasts a pause, an edit and the end of another" with scenarios {
+  play(() => {
+    Crowd { host, cy, id, .. } = crowd()
+    host.send(Server.promotions.start(id, toad, "Last one!", 20))
+    host.send(Server.promotions.start(id, owl, "So wise!", 50))
+    host.send(Server.listings.pause(seen(host, id)))
+    revise(host, id, it => { it.stock = 6 })
+    host.send(Server.listings.open(seen(host, id)))
+    expect cy.send(Server.shop.sale(id)).offers.map(it => it.price) == [89, 50, 20]
+
+    owls = Promotion { figure_id: owl, pitch: "So wise!", price: 50 }
+    host.send(Server.promotions.end(id, Seen.of(owls)))
+    expect cy.send(Server.shop.sale(id)).offers.map(it => it.price) == [89, 59.5, 20]
   })
 }
 

@@ -49,7 +49,9 @@ export mutation end_sale(
 ) {
   // An ended listing has no claims waiting, and `State.rules` shows that their viewers are told.
   claim if succeeds {
-    db.listings.row(seen.value.id)?.status == :ended
+    db.listings.row(seen.value.id) is some(after)
+      and after.status is :ended
+      and after.promotions.is_empty()
       and db.listings.differs_only_at(old db.listings, seen.value.id)
   }
 

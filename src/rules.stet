@@ -107,6 +107,20 @@ pub fn edit_keeps_claims(was: Listing?, now: Listing?) -> Bool {
     or after.status is :ended
 }
 
+// A promotion ends with the sale, or else in a change that does nothing but end that one.
+pub fn keeps_promotions(was: Listing?, now: Listing?) -> Bool {
+  (some(before), some(after)) = (was, now) else return true
+  running = before.promotions
+  running.all(it => after.promotions.has(it))
+    or before.status is :draft
+    or after.status is :ended
+    or (after.details == before.details
+      and after.status == before.status
+      and after.queue == before.queue
+      and after.photos == before.photos
+      and any at in 0..running.size { after.promotions == running[..at] + running[at + 1..] })
+}
+
 // A claim that goes into a set also leaves its line, and `keeps_order` stops it from coming back.
 // So no claim gets two figures.
 pub fn takes_first_claims(was: Listing?, now: Listing?, number: Int, set: ConfirmedSet?) -> Bool {

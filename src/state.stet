@@ -167,6 +167,12 @@ pub State is saved_state.Stored {
     kept_told = tx.keeps_rule("a viewer is told when a host takes their claim away", are_told)
     proved require kept_told
 
+    promotions_last =
+      listings.all_changes(before.listings, (_, was, now) => rules.keeps_promotions(was, now))
+    kept_promotions =
+      tx.keeps_rule("a promotion lasts until the host ends it or the sale", promotions_last)
+    proved require kept_promotions
+
     hosts_mark = stages.all_changes(before.stages, (_, _, _) => is_host)
     kept_stages = tx.keeps_rule("only a host marks an order", hosts_mark)
     proved require kept_stages

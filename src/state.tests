@@ -191,6 +191,37 @@ test "editing a listing moves no claim" {
   }) == rule
 }
 
+// Returns the rule that stops the host's edit of a paused sale with two promotions.
+fn broken_while_promoting(make_edit: fn(edit Listing)) -> Text? {
+  var before = sample_state()
+  _ = before.listings.update("forest", it => {
+    it.status = :paused
+    for figure_id in [listings.fox, listings.owl] {
+      it.promotions.push(Promotion { figure_id, pitch: "Cheap!", price: 1 })
+    }
+  })
+
+  broken_from(before, "host", db => { _ = db.listings.update("forest", it => make_edit(edit it)) })
+}
+
+test "a promotion lasts until the host ends it or the sale" {
+  expect broken_while_promoting(it => { _ = it.promotions.remove(each(0, 1)) }) is none
+  expect broken_while_promoting(it => { it.status = :open }) is none
+
+  rule = "a promotion lasts until the host ends it or the sale"
+  expect broken_while_promoting(it => it.promotions.clear()) == rule
+  expect broken_while_promoting(it => { it.promotions[0].price = 2 }) == rule
+  expect broken_while_promoting(it => {
+    _ = it.promotions.pop()
+    it.status = :open
+  }) == rule
+
+  expect broken_while_promoting(it => {
+    _ = it.promotions.pop()
+    it.details.figures[1].price = 70
+  }) == rule
+}
+
 test "a confirmed set never changes" {
   rule = "a confirmed set never changes"
   expect broken_by("host", db => db.sets.remove(("forest", 1))) == rule
