@@ -21,6 +21,16 @@ pub fn listing(db: State, user: User, id: Str) -> Listing {
 
 // The listings that are open or paused, newest first. Only these have claims waiting.
 pub fn listings_on_sale(db: State, _user: User) -> List<(Text, Listing)> {
+  claim every (id, found) in result {
+    db.listings.row(id) == found and found.status is :open | :paused
+  }
+
+  claim every id: Text {
+    if db.listings.row(id)?.status is some(:open | :paused) {
+      any it in result { it.0 == id }
+    }
+  }
+
   db.listings.all().reversed().to_list().filter(((_, it)) => it.is_on_sale())
 }
 

@@ -1,5 +1,6 @@
 // What a screen needs to name a figure and draw it.
 import ../share/catalog { Color }
+import ./promises
 import ./saved_listing { Listing }
 
 pub data Character {
@@ -26,5 +27,7 @@ pub fn Character.new(listing_id: Str, listing: Listing, position: Int) -> Charac
 
 // The names of the characters that have no taker in an open set.
 pub fn lacking(listing: Listing, set: Int) -> List<Text> {
+  claim promises.is_what_set_lacks(result, listing, set)
+
   listing.queue.lacking(set).map(position => copy listing.details.figures[position].name)
 }

@@ -23,12 +23,46 @@ pub data WaitingClaim {
   lacking: List<Text>,
 }
 
+// Whether this viewer has such a claim, in that set, and the set lacks just those characters.
+spec fn WaitingClaim.is_true_of(self, listing: Listing, viewer_id: Str) -> Bool {
+  promises.waiting_in(listing, @set, @character.position) is some(waiting)
+    and waiting.ticket == @ticket
+    and waiting.taker == :viewer(viewer_id)
+    and waiting.price == @price
+    and promises.is_character(@character, listing, @character.position)
+    and promises.is_what_set_lacks(@lacking, listing, @set)
+}
+
+spec fn has_all_own(shown: [WaitingClaim], id: Str, listing: Listing, viewer_id: Str) -> Bool {
+  every line in listing.queue.lines {
+    every waiting in line {
+      if waiting.taker == :viewer(viewer_id) {
+        any it in shown { it.listing_id == id and it.ticket == waiting.ticket }
+      }
+    }
+  }
+}
+
 // The user's claims that aren't confirmed yet.
 export query mine(user: User, db: State) -> List<WaitingClaim> {
+  claim succeeds and every shown in result {
+    db.listings.row(shown.listing_id) is some(listing) and shown.is_true_of(listing, user.id)
+  }
+
+  claim succeeds and every id: Text {
+    if db.listings.row(id) is some(listing) { has_all_own(result, id, listing, user.id) }
+  }
+
   access.listings_on_sale(db, user).flat_map(((id, listing)) => own_claims(user, id, listing))
 }
 
 fn own_claims(user: User, id: Str, listing: Listing) -> List<WaitingClaim> {
+  claim every shown in result {
+    shown.listing_id == id and shown.is_true_of(listing, user.id)
+  }
+
+  claim has_all_own(result, id, listing, user.id)
+
   var found = List<WaitingClaim>()
   for position, line in listing.queue.lines {
     for place, waiting in line {

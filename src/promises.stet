@@ -1,6 +1,9 @@
 // The words that the claims on queries and mutations are written in. None of this is ever built,
 // and it calls none of the code that it judges, so that a mistake there can't be repeated here.
-import ./queue { Taker }
+import server/backend { User }
+import ./characters { Character }
+import ./queue { Claim, Queue, Taker }
+import ./roles { Role }
 import ./saved_listing { Listing }
 import ./state { State }
 
@@ -87,4 +90,37 @@ pub spec fn tickets_differ(listing: Listing) -> Bool {
       }
     }
   }
+}
+
+// ## What a viewer is shown
+
+pub spec fn is_host(user: User) -> Bool { user.role >= Role.host.rank() }
+
+pub spec fn may_see(user: User, listing: Listing) -> Bool {
+  listing.status is not :draft or is_host(user)
+}
+
+// The first claim in each line is in the first set that isn't confirmed, the second in the next,
+// and so on. This is none if the figure has no taker in that set, or the set has been confirmed.
+pub spec fn waiting_in(listing: Listing, set: Int, figure: Int) -> Claim? {
+  listing.queue.lines.get(figure)?.get(set - listing.queue.confirmed - 1)
+}
+
+// The figures whose lines are too short to reach this set.
+pub spec fn gaps_in(queue: Queue, set: Int) -> [Int] {
+  range_list(0, queue.lines.size).filter(figure => queue.confirmed + queue.lines[figure].size < set)
+}
+
+// Whether `names` is just the characters that have no taker in an open set, in the listing's order.
+pub spec fn is_what_set_lacks(names: [Text], listing: Listing, set: Int) -> Bool {
+  figures = listing.details.figures
+  gaps = gaps_in(listing.queue, set)
+  names.size == gaps.size and every i, figure in gaps { names[i] == figures.get(figure)?.name }
+}
+
+pub spec fn is_character(shown: Character, listing: Listing, position: Int) -> Bool {
+  listing.details.figures.get(position) is some(figure)
+    and shown.position == position
+    and shown.id == figure.id
+    and shown.name == figure.name
 }

@@ -3,6 +3,7 @@
 // first claim in each line is in the next set to be confirmed, the second in the one after, and so
 // on.
 import ../share/money { Price }
+import ./promises
 
 pub type Taker = viewer(id: Text) | studio
 
@@ -43,6 +44,8 @@ pub fn Queue.lacking(self, set: Int) -> List<Int> {
   claim every figure in 0..@lines.size {
     result.has(figure) == (@confirmed + @lines[figure].size < set)
   }
+
+  claim result == promises.gaps_in(self, set)
 
   var figures = List<Int>()
   for figure, line in @lines {

@@ -5,6 +5,7 @@ import ../share/money { Price }
 import ./access
 import ./characters { Character }
 import ./claims { Refusal }
+import ./promises
 import ./saved_listing { Listing }
 import ./state { State }
 
@@ -37,7 +38,33 @@ pub data Sale {
   offers: List<Offer>,
 }
 
+// Whether the set that's said to be filling is the first with a gap, and lacks just those
+// characters, and each offer is right too.
+pub spec fn Sale.is_true_of(self, listing: Listing) -> Bool {
+  lines = listing.queue.lines
+  @confirmed_sets == listing.queue.confirmed
+    and (every line in lines { @full_sets <= line.size <= @open_sets })
+    and (any line in lines { line.size == @full_sets })
+    and (any line in lines { line.size == @open_sets })
+    and match @filling {
+      some(filling) => filling.number == @confirmed_sets + @full_sets + 1
+        and filling.number <= listing.details.stock
+        and promises.is_what_set_lacks(filling.lacking, listing, filling.number)
+      none => listing.status is :ended or @confirmed_sets + @full_sets == listing.details.stock
+    }
+    and @offers.size == lines.size
+    and every position, offer in @offers {
+      promises.is_character(offer.character, listing, position)
+        and offer.price == listing.asking_price(position)
+        and offer.set == @confirmed_sets + lines[position].size + 1
+        and offer.waiting == lines[position].size
+        and offer.gaps == @open_sets - lines[position].size
+    }
+}
+
 pub fn Sale.new(user: User, id: Str, listing: Listing) -> Sale {
+  claim result.id == id and result.is_true_of(listing)
+
   Listing { details, status, queue, .. } = listing
   number = queue.set_at(queue.full_sets())
   is_filling = number <= details.stock and status is not :ended
@@ -74,9 +101,26 @@ fn Offer.new(user: User, id: Str, listing: Listing, position: Int) -> Offer {
 }
 
 export query on_sale(user: User, db: State) -> List<Sale> {
+  claim succeeds and every shown in result {
+    db.listings.row(shown.id) is some(listing)
+      and listing.status is :open | :paused
+      and shown.is_true_of(listing)
+  }
+
+  claim succeeds and every id: Text {
+    if db.listings.row(id)?.status is some(:open | :paused) {
+      any shown in result { shown.id == id }
+    }
+  }
+
   access.listings_on_sale(db, user).map(((id, listing)) => Sale(user, id, listing))
 }
 
 export query sale(user: User, db: State, id: Text) -> Sale {
+  claim succeeds == (db.listings.row(id) is some(listing) and promises.may_see(user, listing))
+  claim if succeeds {
+    db.listings.row(id) is some(listing) and result.is_true_of(listing)
+  }
+
   Sale(user, id, access.listing(db, user, id))
 }
