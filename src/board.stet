@@ -3,9 +3,10 @@ import server/backend { User }
 import ./access
 import ./account
 import ./characters { Character }
+import ./promises
 import ./queue { Claim }
 import ./saved_listing { Listing }
-import ./state { State }
+import ./state { ConfirmedSet, State }
 
 // Other viewers are only ever given by their display names.
 pub type Holder = you | studio | viewer(name: Text)
@@ -13,6 +14,33 @@ pub type Holder = you | studio | viewer(name: Text)
 pub data Held { holder: Holder, ticket: Int }
 pub data Slot { character: Character, held: Held? }
 pub data Tray { key number: Int, slots: List<Slot>, confirmed_at: Moment? = none }
+
+// Whether each slot shows the claim that's waiting for that figure in this set, or else a gap.
+pub spec fn Tray.is_true_of(self, db: State, user: User, listing: Listing) -> Bool {
+  @confirmed_at is none
+    and @slots.size == listing.details.figures.size
+    and every position, slot in @slots {
+      promises.is_character(slot.character, listing, position)
+        and slot.shows(db, user, promises.waiting_in(listing, @number, position))
+    }
+}
+
+spec fn Tray.is_record_of(self, db: State, user: User, set: ConfirmedSet) -> Bool {
+  @confirmed_at == set.at
+    and @slots.size == set.claims.size
+    and every position, slot in @slots { slot.shows(db, user, set.claims[position]) }
+}
+
+spec fn Slot.shows(self, db: State, user: User, claimed: Claim?) -> Bool {
+  taken = claimed else return @held is none
+  held = @held else return false
+  held.ticket == taken.ticket and match (held.holder, taken.taker) {
+    (:studio, :studio) => true
+    (:you, :viewer(id)) => id == user.id
+    (:viewer(name), :viewer(id)) => id != user.id and name == (db.names.row(id) else "")
+    else => false
+  }
+}
 
 pub type Shelf = open | confirmed
 pub data TrayPage { trays: List<Tray>, page: Size, page_count: Size }
@@ -22,6 +50,18 @@ const page_size = 6
 // Open sets come in the order that they'll be confirmed, and confirmed ones newest first. If
 // there's no such page, this gives the nearest.
 export query trays(user: User, db: State, id: Text, shelf: Shelf, page: Int) -> TrayPage {
+  claim if succeeds {
+    db.listings.row(id) is some(listing)
+      and promises.may_see(user, listing)
+      and every tray in result.trays {
+        match shelf {
+          :open => tray.is_true_of(db, user, listing)
+          :confirmed =>
+            db.sets.row((id, tray.number)) is some(set) and tray.is_record_of(db, user, set)
+        }
+      }
+  }
+
   listing = access.listing(db, user, id)
   count = if shelf is :open { listing.queue.open_sets() } else { listing.queue.confirmed }
   page_count = max(1, count.ceil_div(page_size))

@@ -117,6 +117,25 @@ export mutation make(
 ) -> Int {
   claim before queue.Queue.join(_, _, _, charged) { charged <= shown_price }
 
+  spec was = old db.listings.row(id)
+  claim succeeds
+    == (was is some(before)
+      and before.status is :open
+      and promises.position(before, figure_id) is some(position)
+      and before.queue.confirmed + before.queue.lines[position].size < before.details.stock
+      and before.queue.lines[position].count(it => it.taker == :viewer(user.id))
+        < before.details.limit
+      and before.asking_price(position) <= shown_price)
+
+  // The viewer gets the figure that they asked for, in the set that they're told.
+  claim if succeeds {
+    was is some(before)
+      and promises.position(before, figure_id) is some(position)
+      and promises.gained_only(before, db.listings.row(id), position, :viewer(user.id))
+      and result == before.queue.confirmed + before.queue.lines[position].size + 1
+      and promises.changes_one_listing(old db, db, id)
+  }
+
   var listing = access.listing(db, user, id)
   position = listing.position_of(figure_id)
   name = listing.details.figures[position].name

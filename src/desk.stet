@@ -23,6 +23,16 @@ export query sales(host: Staff, db: State) -> List<Sale> {
 }
 
 export query one(host: Staff, db: State, id: Text) -> Desk {
+  // The host is offered the next set exactly when it's full, and confirms the takers that she sees.
+  claim if succeeds {
+    db.listings.row(id) is some(listing) and match result.ready {
+      none => any line in listing.queue.lines { line.is_empty() }
+      some(ready) => ready.tray.number == listing.queue.confirmed + 1
+        and ready.tray.is_true_of(db, User.of_staff(host), listing)
+        and ready.next.is_true_of(id, listing)
+    }
+  }
+
   (user, listing) = (User.of_staff(host), access.managed_listing(db, host, id))
   confirmed = access.confirmed_sets(db, user, id).flat_map(((_, set)) => copy set.claims)
   var desk = Desk {

@@ -17,6 +17,22 @@ pub spec fn changes_one_listing(before: State, after: State, id: Str) -> Bool {
     and identical(after.releases, before.releases)
 }
 
+// ## Making a claim
+
+pub spec fn position(listing: Listing, figure_id: Int) -> Int? {
+  listing.details.figures.find_where(figure => figure.id == figure_id)
+}
+
+// Whether the listing has one new claim, at the back of this figure's line and at its asking price,
+// and is otherwise as it was.
+pub spec fn gained_only(before: Listing, after: Listing?, figure: Int, taker: Taker) -> Bool {
+  now = after else return false
+  place = before.queue.lines.get(figure)?.size else return false
+  lost_only(now, before, figure, place)
+    and now.queue.lines[figure][place].taker == taker
+    and now.queue.lines[figure][place].price == before.asking_price(figure)
+}
+
 // ## Taking a claim out
 
 // Whether the listing has lost this claim, and is otherwise as it was. The claims before it stay

@@ -3,13 +3,25 @@ import calls { Seen }
 import server/backend { Staff, Tx }
 import ./access
 import ./characters
+import ./promises
 import ./saved_listing { Listing }
 import ./state { ConfirmedSet, State }
 
 // The claims that are first in their lines, which is what a host decides on when she confirms.
 pub data NextSet { listing_id: Text, number: Int, tickets: List<Int> }
 
+// Whether the next set is full, with just these claims.
+pub spec fn NextSet.is_true_of(self, id: Str, listing: Listing) -> Bool {
+  @listing_id == id
+    and @number == listing.queue.confirmed + 1
+    and @tickets.size == listing.queue.lines.size
+    and every figure, line in listing.queue.lines { line.first()?.ticket == @tickets[figure] }
+}
+
 pub fn NextSet.new(id: Str, listing: Listing) -> NextSet {
+  claim result.listing_id == id and result.number == listing.queue.confirmed + 1
+  claim result.is_true_of(id, listing) == every line in listing.queue.lines { line.size > 0 }
+
   NextSet {
     listing_id: id,
     number: listing.queue.next_to_confirm(),
@@ -18,6 +30,22 @@ pub fn NextSet.new(id: Str, listing: Listing) -> NextSet {
 }
 
 export mutation confirm(host: Staff, edit db: State, edit tx: Tx, seen: Seen<NextSet>) {
+  // It's confirmed exactly when it's full, and has the takers that the host saw. `State.rules`
+  // says what then happens to the lines.
+  spec asked = seen.value
+  claim succeeds
+    == (old db.listings.row(asked.listing_id) is some(before)
+      and asked.is_true_of(asked.listing_id, before))
+  claim if succeeds {
+    db.sets.row((asked.listing_id, asked.number)) is some(set)
+      and set.claims.size == asked.tickets.size
+      and every figure, taken in set.claims { taken.ticket == asked.tickets[figure] }
+  }
+
+  claim if succeeds {
+    db.listings.differs_only_at(old db.listings, asked.listing_id)
+  }
+
   (id, number) = (seen.value.listing_id, seen.value.number)
   var listing = access.managed_listing(db, host, id)
   next = NextSet(id, listing)
@@ -41,6 +69,22 @@ export mutation confirm(host: Staff, edit db: State, edit tx: Tx, seen: Seen<Nex
 // Has the studio claim a figure. It joins the line as anyone would, so this names the set whose gap
 // the host meant to fill. Otherwise the studio might buy a figure that's no longer needed.
 export mutation fill_gap(host: Staff, edit db: State, id: Text, figure_id: Int, set: Int) {
+  spec was = old db.listings.row(id)
+
+  // The studio takes the figure exactly when that's its first gap, and the set has another claim.
+  claim succeeds
+    == (was is some(before)
+      and before.status is :open | :paused
+      and promises.position(before, figure_id) is some(position)
+      and set == before.queue.confirmed + before.queue.lines[position].size + 1
+      and any line in before.queue.lines { line.size > before.queue.lines[position].size })
+  claim if succeeds {
+    was is some(before)
+      and promises.position(before, figure_id) is some(position)
+      and promises.gained_only(before, db.listings.row(id), position, :studio)
+      and promises.changes_one_listing(old db, db, id)
+  }
+
   var listing = access.managed_listing(db, host, id)
   position = listing.position_of(figure_id)
   name = listing.details.figures[position].name
