@@ -20,7 +20,25 @@ pub data Order {
   stage: Stage,
 }
 
+// Whether this has just the viewer's figures in a confirmed set, at the prices of their claims.
+spec fn Order.is_true_of(self, db: State, viewer_id: Str) -> Bool {
+  set = db.sets.row((@listing_id, @set)) else return false
+  @total.units
+      == set.claims.sum(it => if it.taker == :viewer(viewer_id) { it.price.units } else { 0 })
+    and @figures.size == set.claims.count(it => it.taker == :viewer(viewer_id))
+    and (every bought in @figures {
+      set.claims.get(bought.character.position) is some(taken)
+        and taken.taker == :viewer(viewer_id)
+        and taken.price == bought.price
+    })
+    and @stage == (db.stages.row((@listing_id, @set, viewer_id)) else :to_pay)
+}
+
 pub fn Order.new(db: State, user: User, key: OrderKey) -> Order {
+  claim if succeeds {
+    result.listing_id == key.0 and result.set == key.1 and result.is_true_of(db, key.2)
+  }
+
   (id, number, viewer_id) = key
   (listing, set) = (access.listing(db, user, id), access.confirmed_set(db, user, id, number))
   var figures = List<Bought>()
@@ -47,6 +65,15 @@ pub fn buyer_code(viewer_id: Str) -> Text { codec.hex(sha256.sha256(viewer_id)[.
 pub data Purchases { buyer_code: Text, owed: Yuan, orders: List<Order> }
 
 export query mine(user: User, db: State) -> Purchases {
+  claim if succeeds {
+    every order in result.orders { order.is_true_of(db, user.id) }
+  }
+
+  claim if succeeds {
+    result.owed.units
+      == result.orders.sum(it => if it.stage is :to_pay { it.total.units } else { 0 })
+  }
+
   orders = access.own_orders(db, user).map(key => Order(db, user, key))
   Purchases {
     buyer_code: buyer_code(user.id),

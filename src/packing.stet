@@ -28,6 +28,11 @@ pub data OrderRow {
 pub OrderRow is fields.Fields
 
 fn OrderRow.new(db: State, host: Staff, key: OrderKey) -> OrderRow {
+  claim if succeeds {
+    result.stage == (db.stages.row(key) else :to_pay)
+      and (result.address is none or db.addresses.row(key.2) is not none)
+  }
+
   (user, viewer_id) = (User.of_staff(host), key.2)
   order = Order(db, user, key)
   address = if order.stage is :to_send { access.address(db, user, viewer_id) } else { none }
@@ -76,8 +81,17 @@ export mutation mark(host: Staff, edit db: State, seen: Seen<List<OrderRow>>, st
   keys = seen.value.map(row => (copy row.listing_id, row.set, copy row.viewer_id))
   rows = keys.map(key => OrderRow(db, host, key))
   seen.check_unchanged(rows, "An order or its address has changed. Check it, and try again.")
-  for row in rows { check_move(row, stage) }
+  for done, row in rows {
+    invariant every checked in rows[..done] { may_move(checked, stage) }
+
+    check_move(row, stage)
+  }
+
   for key in keys { db.stages.put(key, stage) }
+}
+
+spec fn may_move(row: OrderRow, stage: Stage) -> Bool {
+  Int(stage) - Int(row.stage) is -1 | 1 and (stage is not :sent or row.address is not none)
 }
 
 fn check_move(row: OrderRow, stage: Stage) {

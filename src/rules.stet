@@ -5,7 +5,7 @@ import ../share/catalog { Status }
 import ./promises
 import ./queue { Claim, Queue, Taker }
 import ./saved_listing { Listing }
-import ./state { ConfirmedSet, State }
+import ./state { ConfirmedSet, Stage, State }
 
 pub fn only_claims_differ(was: Listing?, now: Listing?) -> Bool {
   (some(before), some(after)) = (was, now) else return false
@@ -133,6 +133,11 @@ pub fn takes_first_claims(was: Listing?, now: Listing?, number: Int, set: Confir
     and every figure, line in before.lines {
       line.size > 0 and claims[figure] == line[0] and after.lines[figure] == line[1..]
     }
+}
+
+// An order with no row is to pay.
+pub fn moves_one_stage(was: Stage?, now: Stage?) -> Bool {
+  (Int(now else :to_pay) - Int(was else :to_pay)).abs() <= 1
 }
 
 fn is_in_line(queue: Queue, figure: Int, waiting: Claim) -> Bool {

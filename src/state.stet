@@ -177,6 +177,18 @@ pub State is saved_state.Stored {
     kept_stages = tx.keeps_rule("only a host marks an order", hosts_mark)
     proved require kept_stages
 
+    one_stage = stages.all_changes(before.stages, (_, was, now) => rules.moves_one_stage(was, now))
+    kept_one_stage = tx.keeps_rule("an order moves one stage at a time", one_stage)
+    proved require kept_one_stage
+
+    has_address = stages.all_changes(
+      before.stages,
+      ((_, _, viewer_id), _, now) => now != :sent or addresses.has(viewer_id),
+    )
+    kept_has_address =
+      tx.keeps_rule("an order is only sent to a viewer with an address", has_address)
+    proved require kept_has_address
+
     own_news = releases.all_changes(before.releases, ((viewer_id, _), was, now) => {
       if was is none { is_host } else { now is none and viewer_id == tx.user_id }
     })

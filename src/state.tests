@@ -287,6 +287,33 @@ test "only its owner changes an address" {
   expect broken_by("ann", db => db.addresses.put("ann", Private("bo", delivery))) == rule
 }
 
+// Returns the rule that stops the host from moving Cy's order. Ann always has an address.
+fn broken_by_marking(was: Stage, now: Stage, has_address: Bool = true) -> Text? {
+  key: OrderKey = ("forest", 1, "cy")
+  var before = sample_state()
+  if was is not :to_pay { before.stages.put(key, was) }
+  before.addresses.put("ann", Private("ann", Delivery { address: home }))
+  if has_address {
+    before.addresses.put("cy", Private("cy", Delivery { address: home }))
+  }
+
+  broken_from(before, "host", db => db.stages.put(key, now))
+}
+
+test "an order moves one stage at a time" {
+  other: Stage = each(:to_pay, :sent)
+  expect broken_by_marking(:to_send, other) is none and broken_by_marking(other, :to_send) is none
+
+  rule = "an order moves one stage at a time"
+  expect broken_by_marking(:to_pay, :sent) == rule and broken_by_marking(:sent, :to_pay) == rule
+}
+
+test "an order is only sent to a viewer with an address" {
+  expect broken_by_marking(:sent, :to_send, has_address: false) is none
+  expect broken_by_marking(:to_send, :sent, has_address: false)
+    == "an order is only sent to a viewer with an address"
+}
+
 test "only a host marks an order" {
   expect broken_by("host", db => db.stages.put(("forest", 1, "cy"), :to_send)) is none
   expect broken_by("cy", db => db.stages.put(("forest", 1, "cy"), :to_send))
