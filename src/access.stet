@@ -43,11 +43,15 @@ pub fn confirmed_set(db: State, _user: User, id: Str, number: Int) -> ConfirmedS
   db.sets.get((id, number)) else fail calls.not_found("There's no such set.")
 }
 
-pub fn own_orders(db: State, user: User) -> List<OrderKey> {
-  db.sets
-    .all_with_key(it => it.buyer, user.id)
-    .keys()
-    .map(((id, number)) => (id, number, copy user.id))
+// The confirmed sets that the user has a figure in.
+pub fn own_sets(db: State, user: User) -> List<SetKey> {
+  claim every key: SetKey {
+    result.has(key)
+      == (db.sets.row(key) is some(set)
+        and any taken in set.claims { taken.taker == :viewer(user.id) })
+  }
+
+  db.sets.all_with_key(it => it.buyer, user.id).keys()
 }
 
 pub fn order_stage(db: State, user: User, key: OrderKey) -> Stage {
@@ -58,6 +62,13 @@ pub fn order_stage(db: State, user: User, key: OrderKey) -> Stage {
 }
 
 pub fn own_releases(db: State, user: User) -> List<((Text, Text), Release)> {
+  claim every (key, release) in result { key.0 == user.id and db.releases.row(key) == release }
+  claim every id: Text {
+    if db.releases.row((user.id, id)) is not none {
+      any it in result { it.0.1 == id }
+    }
+  }
+
   db.releases.all().under(user.id).to_list()
 }
 

@@ -67,28 +67,43 @@ export query trays(user: User, db: State, id: Text, shelf: Shelf, page: Int) -> 
   page_count = max(1, count.ceil_div(page_size))
   shown = page.clamp(1, page_count)
   skipped = (shown - 1) * page_size
-  found = List.filled_by(min(page_size, count - skipped), i => match shelf {
-    :open => open_tray(db, user, id, listing, listing.queue.set_at(skipped + i))
-    :confirmed => confirmed_tray(db, user, id, listing, count - skipped - i)
+  numbers = List.filled_by(min(page_size, count - skipped), i => match shelf {
+    :open => listing.queue.set_at(skipped + i)
+    :confirmed => count - skipped - i
+  })
+
+  found = numbers.map(number => match shelf {
+    :open => open_tray(db, user, id, listing, number)
+    :confirmed => confirmed_tray(db, user, id, listing, number)
   })
 
   TrayPage { trays: found, page: shown, page_count }
 }
 
 pub fn open_tray(db: State, user: User, id: Str, listing: Listing, number: Int) -> Tray {
-  slots = List.filled_by(listing.details.figures.size, position => Slot {
-    character: Character(id, listing, position),
-    held: listing.queue.claim_in(number, position).map(taken => Held(db, user, taken)),
+  claim result.number == number and result.is_true_of(db, user, listing)
+
+  lineup = List.filled_by(listing.details.figures.size, at => Character(id, listing, at))
+  slots = lineup.map(character => Slot {
+    character,
+    held: listing.queue.claim_in(number, character.position).map(taken => Held(db, user, taken)),
   })
 
   Tray { number, slots }
 }
 
 fn confirmed_tray(db: State, user: User, id: Str, listing: Listing, number: Int) -> Tray {
+  claim if succeeds {
+    result.number == number
+      and db.sets.row((id, number)) is some(set)
+      and result.is_record_of(db, user, set)
+  }
+
   set = access.confirmed_set(db, user, id, number)
-  slots = List.filled_by(set.claims.size, position => Slot {
-    character: Character(id, listing, position),
-    held: Held(db, user, set.claims[position]),
+  lineup = List.filled_by(set.claims.size, at => Character(id, listing, at))
+  slots = lineup.map(character => Slot {
+    character,
+    held: Held(db, user, set.claims[character.position]),
   })
 
   Tray { number, slots, confirmed_at: set.at }

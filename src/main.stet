@@ -15,6 +15,7 @@ import server/saved_state
 import ./access
 import ./claims
 import ./people
+import ./privacy
 import ./queue
 import ./releases
 import ./routes

@@ -6,7 +6,8 @@ import server/backend { User }
 import ../share/money { Price, Yuan }
 import ./access
 import ./characters { Character }
-import ./state { OrderKey, Stage, State }
+import ./saved_listing { Listing }
+import ./state { ConfirmedSet, OrderKey, SetKey, Stage, State }
 
 pub data Bought { character: Character, price: Price }
 
@@ -20,18 +21,23 @@ pub data Order {
   stage: Stage,
 }
 
-// Whether this has just the viewer's figures in a confirmed set, at the prices of their claims.
 spec fn Order.is_true_of(self, db: State, viewer_id: Str) -> Bool {
-  set = db.sets.row((@listing_id, @set)) else return false
-  @total.units
+  db.sets.row((@listing_id, @set)) is some(set)
+    and is_share_of(@figures, set, viewer_id)
+    and @total.units == @figures.sum(bought => bought.price.units)
+    and @stage == (db.stages.row((@listing_id, @set, viewer_id)) else :to_pay)
+}
+
+// Whether these are just the viewer's figures in the set, at the prices of their claims.
+spec fn is_share_of(figures: [Bought], set: ConfirmedSet, viewer_id: Str) -> Bool {
+  figures.size == set.claims.count(it => it.taker == :viewer(viewer_id))
+    and figures.sum(bought => bought.price.units)
       == set.claims.sum(it => if it.taker == :viewer(viewer_id) { it.price.units } else { 0 })
-    and @figures.size == set.claims.count(it => it.taker == :viewer(viewer_id))
-    and (every bought in @figures {
+    and every bought in figures {
       set.claims.get(bought.character.position) is some(taken)
         and taken.taker == :viewer(viewer_id)
         and taken.price == bought.price
-    })
-    and @stage == (db.stages.row((@listing_id, @set, viewer_id)) else :to_pay)
+    }
 }
 
 pub fn Order.new(db: State, user: User, key: OrderKey) -> Order {
@@ -41,12 +47,7 @@ pub fn Order.new(db: State, user: User, key: OrderKey) -> Order {
 
   (id, number, viewer_id) = key
   (listing, set) = (access.listing(db, user, id), access.confirmed_set(db, user, id, number))
-  var figures = List<Bought>()
-  for position, taken in set.claims {
-    if taken.taker != :viewer(viewer_id) { continue }
-    figures.push(Bought { character: Character(id, listing, position), price: taken.price })
-  }
-
+  figures = bought_by(viewer_id, id, listing, set)
   Order {
     listing_id: id,
     title: listing.details.title,
@@ -58,6 +59,18 @@ pub fn Order.new(db: State, user: User, key: OrderKey) -> Order {
   }
 }
 
+fn bought_by(viewer_id: Str, id: Str, listing: Listing, set: ConfirmedSet) -> List<Bought> {
+  claim is_share_of(result, set, viewer_id)
+
+  var figures = List<Bought>()
+  for position, taken in set.claims {
+    if taken.taker != :viewer(viewer_id) { continue }
+    figures.push(Bought { character: Character(id, listing, position), price: taken.price })
+  }
+
+  figures
+}
+
 // Display names needn't differ, so a viewer quotes this when they pay.
 pub fn buyer_code(viewer_id: Str) -> Text { codec.hex(sha256.sha256(viewer_id)[..3]).upper_ascii() }
 
@@ -65,6 +78,14 @@ pub fn buyer_code(viewer_id: Str) -> Text { codec.hex(sha256.sha256(viewer_id)[.
 pub data Purchases { buyer_code: Text, owed: Yuan, orders: List<Order> }
 
 export query mine(user: User, db: State) -> Purchases {
+  claim if succeeds {
+    every key: SetKey {
+      (any order in result.orders { order.listing_id == key.0 and order.set == key.1 })
+        == (db.sets.row(key) is some(set)
+          and any taken in set.claims { taken.taker == :viewer(user.id) })
+    }
+  }
+
   claim if succeeds {
     every order in result.orders { order.is_true_of(db, user.id) }
   }
@@ -74,7 +95,7 @@ export query mine(user: User, db: State) -> Purchases {
       == result.orders.sum(it => if it.stage is :to_pay { it.total.units } else { 0 })
   }
 
-  orders = access.own_orders(db, user).map(key => Order(db, user, key))
+  orders = access.own_sets(db, user).map(((id, number)) => Order(db, user, (id, number, user.id)))
   Purchases {
     buyer_code: buyer_code(user.id),
     owed: orders.filter(order => order.stage is :to_pay).sum(order => order.total),

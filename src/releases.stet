@@ -119,6 +119,19 @@ fn names_by_viewer(listing: Listing) -> Map<Text, List<Text>> {
 pub data Notice { key id: Text, title: Text, names: List<Text>, reason: ReleaseReason }
 
 export query mine(user: User, db: State) -> List<Notice> {
+  claim succeeds and every shown in result {
+    db.releases.row((user.id, shown.id)) is some(saved)
+      and saved.title == shown.title
+      and saved.names == shown.names
+      and saved.reason == shown.reason
+  }
+
+  claim succeeds and every id: Text {
+    if db.releases.row((user.id, id)) is not none {
+      any shown in result { shown.id == id }
+    }
+  }
+
   access.own_releases(db, user).map((((_, id), release)) => {
     Notice { id, title: release.title, names: release.names, reason: release.reason }
   })

@@ -19,6 +19,10 @@ pub data ConfirmedSet { claims: List<Claim>, at: Moment }
 
 // The ids of the viewers who have a figure in the set.
 pub fn ConfirmedSet.buyers(self) -> Set<Text> {
+  claim every id: Text {
+    result.has(id) == any taken in @claims { taken.taker == :viewer(id) }
+  }
+
   var ids = Set<Text>()
   for taken in @claims {
     if taken.taker is :viewer(id) { _ = ids.add(id) }
@@ -48,6 +52,11 @@ pub data SetIndexes { buyer: store.Index<Text> }
 
 pub SetIndexes is store.Indexes<SetKey, ConfirmedSet> {
   fn add_keys(edit self, _key: SetKey, set: ConfirmedSet) {
+    claim every id: Text {
+      @buyer.has(id)
+        == ((old @buyer).has(id) or any taken in set.claims { taken.taker == :viewer(id) })
+    }
+
     for viewer_id in set.buyers() { @buyer.add(viewer_id) }
   }
 }
