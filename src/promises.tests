@@ -3,6 +3,7 @@
 // order of a list and a restart.
 import calls { Seen }
 import random
+import tasks
 import server/scenarios { TestClient, kill, start }
 import ../share/catalog { Promotion, Status }
 import ../share/money { Price, Yuan }
@@ -280,5 +281,42 @@ test "a long sale goes as the model says" (seed: u32) with scenarios {
         expect (step, stall.shown_to(viewer)) == (step, model.shown_to(viewer))
       }
     }
+  })
+}
+
+// Whether some order of these steps gives each its reply, and leaves the viewers with what they
+// see.
+fn Model.explains(self, steps: [(Step, Int?)], shown: [Shown]) -> Bool {
+  if steps.is_empty() { return Viewer.all.map(viewer => @shown_to(viewer)) == shown }
+  for at, (step, reply) in steps {
+    var next = copy self
+    if next.take_step(step) == reply and next.explains(steps[..at] + steps[at + 1..], shown) {
+      return true
+    }
+  }
+
+  false
+}
+
+// Each of these competes with another for set 1, for the fox's line or for the toad's gap.
+test "calls that race take effect one at a time" (delays: [u8; 6]) with scenarios {
+  set_time_limit(5m)
+  steps: [Step] = [
+    :confirm(1, [1, 2, 3]),
+    :withdraw(:ann, 1),
+    :release(1),
+    :take_one(:bo, 0),
+    :take_one(:bo, 2),
+    :fill_gap(2, 2),
+  ]
+
+  play(() => {
+    (stall, model) = start_sale()
+    replies = tasks.map_index(steps.size, i => {
+      _ = tasks.sleep(Duration.from_ms(delays[i] % 3))
+      (copy steps[i], stall.take_step(steps[i]))
+    })
+
+    expect model.explains(replies, Viewer.all.map(viewer => stall.shown_to(viewer)))
   })
 }
