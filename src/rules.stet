@@ -8,6 +8,9 @@ import ./saved_listing { Listing }
 import ./state { ConfirmedSet, Stage, State }
 
 pub fn only_claims_differ(was: Listing?, now: Listing?) -> Bool {
+  // A test can't make a photo without a server, so only this would notice if those were left out.
+  claim result == (was is some(before) and now is some(after) and promises.keeps_all_but_claims(before, after))
+
   (some(before), some(after)) = (was, now) else return false
   after.details == before.details
     and after.status == before.status
@@ -114,10 +117,7 @@ pub fn keeps_promotions(was: Listing?, now: Listing?) -> Bool {
   running.all(it => after.promotions.has(it))
     or before.status is :draft
     or after.status is :ended
-    or (after.details == before.details
-      and after.status == before.status
-      and after.queue == before.queue
-      and after.photos == before.photos
+    or (after == Listing { ..before, promotions: after.promotions }
       and any at in 0..running.size { after.promotions == running[..at] + running[at + 1..] })
 }
 

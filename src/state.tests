@@ -250,6 +250,14 @@ test "a host confirms a set with the first claim on every figure" {
     == rule
   expect broken_by_confirming((listing, set) => listing.queue.lines[1].push(set.claims[1])) == rule
   expect broken_by_confirming((listing, _) => { listing.queue.confirmed = 3 }) == rule
+
+  // The set is recorded and its claims leave their lines, but it isn't counted.
+  expect broken_by("host", db => {
+    var listing = db.listings.get("forest") else panic("it's in the sample")
+    db.sets.insert(("forest", 2), set_of(listing.queue.confirm()))
+    listing.queue.confirmed = 1
+    db.listings.put("forest", listing)
+  }) == rule
 }
 
 test "a viewer can't confirm a set, even one that's all their own" {
@@ -266,6 +274,14 @@ test "a viewer can't confirm a set, even one that's all their own" {
 test "a set only counts as confirmed once it's recorded" {
   expect broken_in_listing("ann", it => { it.queue.confirmed = each(0, 2) })
     == "a set only counts as confirmed once it's recorded"
+}
+
+test "the count of confirmed sets can't go back to an earlier set" {
+  var before = sample_state()
+  _ = before.listings.update("forest", it => { it.queue.confirmed = 2 })
+  expect broken_from(before, "host", db => {
+    _ = db.listings.update("forest", it => { it.queue.confirmed = 1 })
+  }) == "a set only counts as confirmed once it's recorded"
 }
 
 test "only a host announces a release, and only its viewer dismisses it" {
@@ -285,6 +301,11 @@ test "only its owner changes an address" {
   expect broken_by(each("bo", "host"), db => db.addresses.put("ann", Private("ann", delivery)))
     == rule
   expect broken_by("ann", db => db.addresses.put("ann", Private("bo", delivery))) == rule
+
+  var before = State {}
+  before.addresses.put("ann", Private("ann", delivery))
+  expect broken_from(before, "ann", db => db.addresses.remove("ann")) is none
+  expect broken_from(before, each("bo", "host"), db => db.addresses.remove("ann")) == rule
 }
 
 // Returns the rule that stops the host from moving Cy's order. Ann always has an address.
