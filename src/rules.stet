@@ -83,7 +83,7 @@ pub fn tells_viewers(
 ) -> Bool {
   (some(listing), some(queue)) = (was, now?.queue) else return true
   queue.confirmed != listing.queue.confirmed or every figure, line in listing.queue.lines {
-    queue.lines.get(figure) == line or line.all(waiting => match waiting.taker {
+    starts_line(queue, figure, line) or line.all(waiting => match waiting.taker {
       :studio => true
       :viewer(id) => id == user_id
         or is_in_line(queue, figure, waiting)
@@ -142,4 +142,9 @@ pub fn moves_one_stage(was: Stage?, now: Stage?) -> Bool {
 
 fn is_in_line(queue: Queue, figure: Int, waiting: Claim) -> Bool {
   queue.lines.get(figure) is some(line) and line.has(waiting)
+}
+
+// This saves searching a long line for each of its claims, when one has only joined the back.
+fn starts_line(queue: Queue, figure: Int, claims: [Claim]) -> Bool {
+  queue.lines.get(figure) is some(line) and line.size >= claims.size and line[..claims.size] == claims
 }

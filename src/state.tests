@@ -178,6 +178,30 @@ test "a viewer is told when a host takes their claim away" {
   }) == rule
 }
 
+test "the longest lines are released with a notice for each viewer, and no fewer" {
+  var listing = Listing { ..Listing.draft(forest()), status: :open }
+  listing.details.stock = 999
+  for place in 0..999 {
+    for figure in 0..3 { _ = listing.queue.join(figure, :viewer("viewer {place}"), 1) }
+  }
+
+  var before = State {}
+  before.listings.insert("forest", listing)
+  told = each(999, 998)
+  broken = broken_from(before, "host", db => {
+    _ = db.listings.update("forest", it => {
+      it.queue.clear()
+      it.status = :ended
+    })
+
+    for place in 0..told {
+      db.releases.insert(("viewer {place}", "1"), Release { ..news, names: ["Fox", "Owl", "Toad"] })
+    }
+  })
+
+  expect (broken is none) == (told == 999)
+}
+
 test "editing a listing moves no claim" {
   rule = "editing a listing moves no claim"
   expect broken_in_listing("host", it => {

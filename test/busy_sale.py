@@ -1,7 +1,8 @@
 #!/usr/bin/env python3
 """Runs the built server through a sale of the largest set, with eight connections claiming at once.
 
-It checks that no place is given out twice, and that the sets are the same after a kill.
+It checks that no place is given out twice, that the sets are the same after a kill, and that ending
+the sale releases just the claims that are waiting.
 """
 import http.client
 import json
@@ -78,6 +79,11 @@ try:
     server.wait()
     server = start()
     assert call("board/trays", id=listing, shelf="open", page=1) == board
+    assert call("orders/mine")["owed"] == 59 * FIGURES * (SETS // 2)
+
+    call("releases/end_sale", seen=call("listings/one", id=listing), full_sets=SETS)
+    assert call("claims/mine") == []
+    assert [len(notice["names"]) for notice in call("releases/mine")] == [FIGURES]
     assert call("orders/mine")["owed"] == 59 * FIGURES * (SETS // 2)
 finally:
     server.kill()
