@@ -9,7 +9,8 @@ import ./state { ConfirmedSet, Stage, State }
 
 pub fn only_claims_differ(was: Listing?, now: Listing?) -> Bool {
   // A test can't make a photo without a server, so only this would notice if those were left out.
-  claim result == (was is some(before) and now is some(after) and promises.keeps_all_but_claims(before, after))
+  claim result
+    == (was is some(before) and now is some(after) and promises.keeps_all_but_claims(before, after))
 
   (some(before), some(after)) = (was, now) else return false
   after.details == before.details
@@ -146,5 +147,7 @@ fn is_in_line(queue: Queue, figure: Int, waiting: Claim) -> Bool {
 
 // This saves searching a long line for each of its claims, when one has only joined the back.
 fn starts_line(queue: Queue, figure: Int, claims: [Claim]) -> Bool {
-  queue.lines.get(figure) is some(line) and line.size >= claims.size and line[..claims.size] == claims
+  queue.lines.get(figure) is some(line)
+    and line.size >= claims.size
+    and line[..claims.size] == claims
 }

@@ -113,10 +113,8 @@ pub State is saved_state.Stored {
     only_own_name = names.all_changes(before.names, (member_id, _, _) => member_id == tx.user_id)
     tx.guard_rule("only a host can set someone else's name", only_own_name or is_host)
 
-    hosts_list = listings.all_changes(
-      before.listings,
-      (_, was, now) => is_host or rules.only_claims_differ(was, now),
-    )
+    hosts_list = is_host
+      or listings.all_changes(before.listings, (_, was, now) => rules.only_claims_differ(was, now))
     kept_hosts_list = tx.keeps_rule("only a host changes a listing", hosts_list)
     proved require kept_hosts_list
 
@@ -137,10 +135,11 @@ pub State is saved_state.Stored {
       tx.keeps_rule("a claim is made in its maker's name, at the asking price", own_claims)
     proved require kept_own_claims
 
-    others_stay = listings.all_changes(
-      before.listings,
-      (_, was, now) => is_host or rules.keeps_others_claims(was, now, tx.user_id),
-    )
+    others_stay = is_host
+      or listings.all_changes(
+        before.listings,
+        (_, was, now) => rules.keeps_others_claims(was, now, tx.user_id),
+      )
     kept_others = tx.keeps_rule("only its maker or a host can take a claim away", others_stay)
     proved require kept_others
 
@@ -164,20 +163,23 @@ pub State is saved_state.Stored {
     kept_count = tx.keeps_rule("a set only counts as confirmed once it's recorded", are_counted)
     proved require kept_count
 
-    claims_stay =
-      listings.all_changes(before.listings, (_, was, now) => rules.edit_keeps_claims(was, now))
+    // A viewer can change only their own claims, so the next three rules are for hosts. Skipping
+    // them keeps claiming fast, since each `all_changes` copies the listing.
+    claims_stay = not is_host
+      or listings.all_changes(before.listings, (_, was, now) => rules.edit_keeps_claims(was, now))
     kept_claims = tx.keeps_rule("editing a listing moves no claim", claims_stay)
     proved require kept_claims
 
-    are_told = listings.all_changes(
-      before.listings,
-      (_, was, now) => rules.tells_viewers(before, after, was, now, tx.user_id),
-    )
+    are_told = not is_host
+      or listings.all_changes(
+        before.listings,
+        (_, was, now) => rules.tells_viewers(before, after, was, now, tx.user_id),
+      )
     kept_told = tx.keeps_rule("a viewer is told when a host takes their claim away", are_told)
     proved require kept_told
 
-    promotions_last =
-      listings.all_changes(before.listings, (_, was, now) => rules.keeps_promotions(was, now))
+    promotions_last = not is_host
+      or listings.all_changes(before.listings, (_, was, now) => rules.keeps_promotions(was, now))
     kept_promotions =
       tx.keeps_rule("a promotion lasts until the host ends it or the sale", promotions_last)
     proved require kept_promotions
