@@ -51,6 +51,8 @@ pub fn own_sets(db: State, user: User) -> List<SetKey> {
         and any taken in set.claims { taken.taker == :viewer(user.id) })
   }
 
+  claim result.size == db.sets.rows_with(it => it.buyer, user.id).size()
+
   db.sets.all_with_key(it => it.buyer, user.id).keys()
 }
 

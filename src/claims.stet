@@ -62,6 +62,8 @@ fn own_claims(user: User, id: Str, listing: Listing) -> List<WaitingClaim> {
   }
 
   claim has_all_own(result, id, listing, user.id)
+  claim result.size
+    == listing.queue.lines.sum(line => line.count(it => it.taker == :viewer(user.id)))
 
   var found = List<WaitingClaim>()
   for position, line in listing.queue.lines {

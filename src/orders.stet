@@ -90,6 +90,11 @@ export query mine(user: User, db: State) -> Purchases {
     every order in result.orders { order.is_true_of(db, user.id) }
   }
 
+  // No order comes twice, so nothing is owed twice.
+  claim if succeeds {
+    result.orders.size == db.sets.rows_with(it => it.buyer, user.id).size()
+  }
+
   claim if succeeds {
     result.owed.units
       == result.orders.sum(it => if it.stage is :to_pay { it.total.units } else { 0 })
