@@ -19,7 +19,7 @@
 4. Nobody can withdraw from a confirmed set. It never changes again, even for a host.
 5. No claim gets two figures.
 6. Nobody claims in someone else's name, and only a host claims for the studio.
-7. Only I or a host can take my claim away.
+7. Only I or a host can take my claim away, and I'm told in the app if a host does. A withdrawal or a release takes out just the claim that it names.
 8. I pay the price that the figure had when I claimed it, which is never more than I was shown.
 9. No figure is claimed more times than there are sets in stock.
 10. Once a listing is on sale, its characters can't be added to, removed or renamed, and it can't be deleted.
@@ -32,7 +32,7 @@
 - The stock can't be lowered below the last set that has a claim in it.
 - A paused listing takes no claims from viewers. They can still withdraw, and the host can still fill and confirm sets.
 - Ending a sale releases every claim that isn't confirmed. The sale can be opened again, with empty lines.
-- A viewer is told in the app when a host has released their claim. No mail is sent about claims or orders.
+- No mail is sent about claims or orders.
 - Disabling a viewer leaves their claims in line, for a host to release.
 - If someone else gets in first, my claim goes into the next set, and I'm told which.
 - The studio only takes a figure to fill a gap in a set that has other claims. If a viewer has just filled that gap, it takes nothing.

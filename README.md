@@ -9,30 +9,49 @@ Open http://127.0.0.1:8081, sign in with those, and go to Studio to list a set. 
 ## What's proved
 `stet prove` shows that no call to the server breaks these, and they're also checked before each save:
 - A new claim gets a later ticket than every claim before it, and a waiting claim is never altered.
-- A claim is made in its maker's own name, or by a host for the studio, at the figure's asking price.
-- Only its maker or a host can take a claim out of its line.
+- A claim is made at the figure's asking price, in its maker's own name while the sale is open, or by a host for the studio while it's open or paused.
+- Only its maker or a host can take a claim out of its line. If a host takes out someone else's, other than by confirming it, that viewer gets a notice that names the character.
+- Editing a listing that has been on sale, pausing it, opening it again, or changing its photos or promotions moves no claim.
+- A promotion ends only with the sale, or by itself in a change that does nothing else to the listing.
 - Only a host confirms a set. It gets the first claim on every figure, and those leave their lines.
 - A confirmed set never changes, so nobody withdraws from one.
+- An order moves one stage at a time, and is only marked as sent if its viewer has an address.
 - A listing that has been on sale keeps its characters. Only a host changes its details or marks an order, and only its owner changes an address.
 
-These are proved of the functions that decide them:
-- A claim joins the back of its line. Taking one out moves each later claim forward one set, and moves no other.
-- A set can be confirmed exactly when every figure has a taker, and the figures that it's said to lack are exactly those with none.
-- A claim is allowed exactly when the sale is open, there's stock, and the viewer is under their limit. It costs no more than the price that the page sent with it.
-- Only one function can read a saved address, and it gives one only to its owner or a host.
+These are proved of the calls that the page makes:
+- **Claiming** goes through exactly when the sale is open, there's stock, the viewer is under their limit, and the price is no more than the page sent. The claim joins the back of that figure's line, and the viewer is told which set that is.
+- **Withdrawing** takes out just the claim that was asked for, and is never refused for a viewer's own waiting claim. Each later claim in that line moves forward one set, and no other moves. **A release** does the same for any waiting claim, and tells only that claim's viewer.
+- **The studio** takes a figure exactly when the set that the host named is that figure's first gap, and has another claim.
+- **Confirming** goes through exactly when the next set is full, and has the takers that the host saw.
+- **Stopping a promotion** ends the one that the host saw, and no other. **Ending a sale** breaks up no more full sets than she was warned of.
+- **A viewer is sent** each of their waiting claims and nobody else's, with its set, its price and just the characters that the set lacks. They're sent every listing that's on sale, with its first set that has a gap, what that lacks, and where a new claim would fall. Each set on the board has its real takers.
+- **A viewer owes** the prices at which they claimed their confirmed figures, for the orders that are still to pay. They're sent all of their own orders and notices, and no others.
 
-That each line stays in the order of its tickets, and within the stock, is checked at every change. The proofs take Stet's store on trust.
+src/privacy.stet proves that what a viewer is sent, including a refusal, doesn't depend on anyone else's address, or on whether anyone else's order is paid or sent. A call that names a draft is answered as if there were no such listing. Only one function can read a saved address, and it gives one only to its owner or a host.
+
+### Where the proofs stop
+- They take Stet's store, its sign-in and its routing on trust, and end at the reply. None is about the page.
+- They're about calls that return. One that panics saves nothing, and isn't ruled out.
+- They're about this build's changes, and not rows that another release saved. That matters most to "never refused" above, which rests on no two waiting claims having the same ticket. Every change is proved to keep that, but nothing checks it at run time.
+- The privacy proofs cover the calls that src/privacy.stet lists, so a new one has to be added there. They leave out photos, the account calls other than a viewer's own name, dismissing a notice, and how long a reply takes. For a viewer's own orders, the proof about payments compares whether the call is refused, and not in what words.
+
+## What's only checked at run time
+Each line stays in the order of its tickets and within the stock, a sale that has ended has no claims waiting, and only a host sets someone else's name. A change that would break one of these isn't saved.
 
 ## What's only tested
-- Everything on screen, including the set numbers, the totals and what a viewer owes.
-- That a withdrawal picks the claim that was asked for, that the studio takes only the gap that the host saw, and that a viewer is told of a release.
-- That no route shows a viewer a draft, or someone else's orders or addresses.
+- Everything on screen, and that each button sends the claim, the set or the price that it's beside.
+- The order of each list, which sets are on which page of the board, the characters' names on confirmed sets and orders, and the desk's totals.
+- That editing, pausing and opening a listing save what the host asked for, and that a notice of a sale's end goes to no one who wasn't waiting.
+- That an order isn't marked as sent if its address has changed, and that the host's table shows the right one.
+- Who may give roles, invite and disable, that viewers can't learn an email address or fetch a draft's photo, and that no change copies an address to where others can read it.
 - Races, screens that are out of date, lost replies, crashes and restarts.
+
+src/promises.tests plays long generated sales, and calls that race, on the real server and on a plain model, and compares what the viewers are sent. src/state.tests breaks each rule on purpose, since a rule that had been weakened would still be proved.
 
 `stet test --scripts` also runs a sale of 24 characters through the built server. Each claim saves all of its listing's waiting claims again, so claiming slows as they pile up. With nobody watching, we measured about 1,400 claims a second for the first thousand, and 100 a second on the way to the most that a listing can hold, 24,000 (`test/busy_sale.py 999`). A large audience of open screens hasn't been measured.
 
 ## The code
-- src/queue.stet has the lines of claims, and is the place to start. src/state.stet and src/rules.stet have what's saved and its rules, and src/access.stet says who may see what. Most other files in src/ export what one screen calls.
+- src/queue.stet has the lines of claims, and is the place to start. src/state.stet and src/rules.stet have what's saved and its rules, and src/access.stet says who may see what. src/promises.stet has the terms that the claims share. Most other files in src/ export what one screen calls.
 - site/ is the page, which starts in site/src/app.stet, and share/ has the types that both sides use.
 - After changing a saved type, run `stet accept`, and commit what it writes.
 
