@@ -171,6 +171,15 @@ export mutation withdraw(user: User, edit db: State, id: Text, ticket: Int) {
 
   claim if succeeds { promises.changes_one_listing(old db, db, id) }
 
+  // Nobody else loses a claim.
+  claim if succeeds and was is some(before) {
+    db.listings.row(id) is some(after) and every figure, line in before.queue.lines {
+      every waiting in line {
+        waiting.taker == :viewer(user.id) or after.queue.lines[figure].has(waiting)
+      }
+    }
+  }
+
   // A viewer is never held to a claim that's still waiting, even while the sale is paused.
   claim if was is some(before) and promises.tickets_differ(before) {
     every line in before.queue.lines {
