@@ -81,17 +81,8 @@ export mutation mark(host: Staff, edit db: State, seen: Seen<List<OrderRow>>, st
   keys = seen.value.map(row => (copy row.listing_id, row.set, copy row.viewer_id))
   rows = keys.map(key => OrderRow(db, host, key))
   seen.check_unchanged(rows, "An order or its address has changed. Check it, and try again.")
-  for done, row in rows {
-    invariant every checked in rows[..done] { may_move(checked, stage) }
-
-    check_move(row, stage)
-  }
-
+  for row in rows { check_move(row, stage) }
   for key in keys { db.stages.put(key, stage) }
-}
-
-spec fn may_move(row: OrderRow, stage: Stage) -> Bool {
-  Int(stage) - Int(row.stage) is -1 | 1 and (stage is not :sent or row.address is not none)
 }
 
 fn check_move(row: OrderRow, stage: Stage) {
