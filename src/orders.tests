@@ -60,3 +60,9 @@ test "a viewer who is watching sees their claim turn into a confirmed figure"
     expect other.count(css("aside li")) == 0
   })
 }
+
+// A server gave out these two ids among its first 3,100.
+test "two viewers whose hashes begin alike have different buyer codes" {
+  expect buyer_code("m066497a3e6acf8dfcfd905eb3262930c")
+    != buyer_code("m066497a3efc1303c62af68417b17cde6")
+}
