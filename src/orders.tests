@@ -66,3 +66,8 @@ test "two viewers whose hashes begin alike have different buyer codes" {
   expect buyer_code("m066497a3e6acf8dfcfd905eb3262930c")
     != buyer_code("m066497a3efc1303c62af68417b17cde6")
 }
+
+test "nobody in a large audience shares a buyer code" {
+  var codes = Set<Text>()
+  for number in 0..30_000 { expect codes.add(buyer_code("m{number.hex(32)}")) }
+}
