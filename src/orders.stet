@@ -71,8 +71,12 @@ fn bought_by(viewer_id: Str, id: Str, listing: Listing, set: ConfirmedSet) -> Li
   figures
 }
 
-// Display names needn't differ, so a viewer quotes this when they pay.
-pub fn buyer_code(viewer_id: Str) -> Text { codec.hex(sha256.sha256(viewer_id)[..3]).upper_ascii() }
+// Display names needn't differ, so a viewer quotes this when they pay. Among 100,000 buyers, the
+// chance that any two share one is about 1 in 50,000.
+pub fn buyer_code(viewer_id: Str) -> Text {
+  hash = sha256.sha256(viewer_id)
+  "{codec.hex(hash[..3])}-{codec.hex(hash[3..6])}".upper_ascii()
+}
 
 // `orders` has the newest first.
 pub data Purchases { buyer_code: Text, owed: Yuan, orders: List<Order> }

@@ -71,3 +71,6 @@ test "nobody in a large audience shares a buyer code" {
   var codes = Set<Text>()
   for number in 0..30_000 { expect codes.add(buyer_code("m{number.hex(32)}")) }
 }
+
+// People save their code in their payment app, so a new release mustn't give them another.
+expect buyer_code("m066497a3e6acf8dfcfd905eb3262930c") == "0D9FAF-19381E"
