@@ -1,8 +1,12 @@
 import test_tabs { BrowserTab, css }
 import server/scenarios { TestClient, becomes_true, wait }
+import ./account { joined }
 import ./addresses { home, moving_in }
+import ./claims { claim_figure }
+import ./listings { toad }
 import ./main { play }
 import ./orders { two_sets_sold }
+import ./sets { confirming }
 import ./shop { Crowd }
 
 pub fn rows_at(host: TestClient, stage: Stage) -> List<OrderRow> {
@@ -91,5 +95,24 @@ test "an order can't be marked by its buyer, skip a stage or be marked twice" wi
     host.send(marking(unpaid[..1], :to_send))
     expect host.send(marking(unpaid, :to_send)) fails e and e.code == "changed_elsewhere"
     expect rows_at(host, :to_pay).size == 4
+  })
+}
+
+test "a viewer who takes a buyer code as their name isn't marked paid with that buyer"
+    with scenarios, test_tabs {
+  play(() => {
+    Crowd { host, cy, id, .. } = two_sets_sold()
+    code = cy.send(Server.orders.mine()).buyer_code
+    impostor = joined(code)
+    _ = claim_figure(impostor, id, toad)
+    host.send(confirming(id, 3, [6, 7, 10]))
+
+    tab = host.open_tab("/orders")
+    tab.type("Search orders", code)
+    wait(2s)
+    tick_all(tab)
+    tab.click("Mark paid")
+    expect cy.send(Server.orders.mine()).owed == 0
+    expect impostor.send(Server.orders.mine()).owed == 20
   })
 }
