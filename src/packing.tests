@@ -116,3 +116,30 @@ test "a viewer who takes a buyer code as their name isn't marked paid with that 
     expect impostor.send(Server.orders.mine()).owed == 20
   })
 }
+
+test "a search for a buyer code finds just that buyer's orders, whatever anyone else has typed"
+    with scenarios {
+  play(() => {
+    Crowd { host, cy, id, .. } = two_sets_sold()
+    code = cy.send(Server.orders.mine()).buyer_code
+    bait: Text = each(copy code, "x{code.lower_ascii()}x")
+    impostor = joined(bait)
+    _ = impostor.send(moving_in(state.Address {
+      recipient: state.UserName.of(bait) else panic("it's short"),
+      phone: state.Phone.of("1234567 {bait}") else panic("it has seven digits"),
+      street: state.Street.of(bait) else panic("it's short"),
+    }))
+
+    _ = claim_figure(impostor, id, toad)
+    host.send(confirming(id, 3, [6, 7, 10]))
+    host.send(marking(rows_at(host, :to_pay).filter(row => row.set > 1), :to_send))
+
+    for search in [copy code, " {code.lower_ascii()} ", "forest {code}"] {
+      found = Stage.all.flat_map(stage => {
+        host.send(Server.packing.list(stage, Query { search })).rows
+      })
+
+      expect found.map(row => "{row.buyer}, set {row.set}") == ["cy, set 1", "cy, set 2"]
+    }
+  })
+}
