@@ -78,6 +78,13 @@ pub fn buyer_code(viewer_id: Str) -> Text {
   "{codec.hex(hash[..3])}-{codec.hex(hash[3..6])}".upper_ascii()
 }
 
+// Whether this has the form of a whole buyer code, in either case.
+pub fn is_buyer_code(word: Str) -> Bool {
+  word.size == 13 and every i, byte in word.bytes {
+    if i == 6 { byte == '-' } else { byte.to_digit(16) is not none }
+  }
+}
+
 // `orders` has the newest first.
 pub data Purchases { buyer_code: Text, owed: Yuan, orders: List<Order> }
 

@@ -62,7 +62,11 @@ export query list(host: Staff, db: State, stage: Stage, query: Query) -> ServerP
   var rows = access.orders_at(db, host, stage).map(key => OrderRow(db, host, key))
   rows.retain(row => {
     text = "{row.buyer} {row.buyer_code} {row.title} {row.figures} {row.address else ""}"
-    words.all(word => text_search.contains(text, word))
+
+    // Anyone can put a buyer's code in their own name or address, to be marked paid with them.
+    words.all(word => {
+      text_search.contains(if orders.is_buyer_code(word) { row.buyer_code } else { text }, word)
+    })
   })
 
   order = query.order("buyer")
