@@ -1,7 +1,7 @@
 import test_tabs { css }
 import server/scenarios { becomes_true }
 import ../share/catalog
-import ./account { joined, signed_in }
+import ./account { joined, joined_as, signed_in }
 import ./claims { claim_figure }
 import ./listings { forest, fox, put_on_sale, toad }
 import ./main { play }
@@ -43,5 +43,27 @@ test "a long board comes in pages, and an empty one says so" with scenarios, tes
     expect tab.texts(css(".tray h3")) == ["Set 7", "Set 8"]
     expect ann.send(Server.board.trays(id, :open, Int.max_value())).page == 2
     expect ann.send(Server.board.trays(id, :open, -1)).page == 1
+  })
+}
+
+// You is a Chinese surname, so this needs no ill will.
+test "a viewer's name doesn't pass for the reader, the studio or a gap" with scenarios, test_tabs {
+  play(() => {
+    Crowd { cy, id, .. } = crowd()
+    name: Text = each("You", "Studio", "No taker")
+    _ = claim_figure(joined_as("di", name), id, toad)
+    expect cy.open_tab("/listings/{id}").texts(css("#set-2 .taker"))[2] != name
+  })
+}
+
+test "a host who releases a viewer's claim isn't told that it's the studio's"
+    with scenarios, test_tabs {
+  play(() => {
+    Crowd { host, id, .. } = crowd()
+    _ = claim_figure(joined_as("di", "the studio"), id, toad)
+    desk = host.open_tab("/studio/listings/{id}")
+    desk.click("Release Toad from set 2")
+    expect desk.has_text(css("dialog"), "claim on Toad?")
+    expect not desk.is_visible("Release the studio's claim on Toad?")
   })
 }
