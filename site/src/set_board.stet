@@ -105,7 +105,7 @@ pub view Slots(tray: Tray, may_release: Bool = false, on.release: Slot) {
 }
 
 view SlotContents(slot: Slot) {
-  live taker = slot.held.map(held => holder_name(held.holder)) else "No taker"
+  live taker = taker_label(slot.held?.holder)
 
   <Portrait character={slot.character}/>
   <span class="name">{slot.character.name}</span>
@@ -120,10 +120,22 @@ fn whose(holder: Holder) -> Text {
   }
 }
 
-fn holder_name(holder: Holder) -> Text {
+fn taker_label(holder: Holder?) -> Text {
   match holder {
-    :you => "You"
-    :studio => "Studio"
-    :viewer(name) => name
+    none => "No taker"
+    some(:you) => "You"
+    some(:studio) => "Studio"
+    some(:viewer(name)) => name
   }
+}
+
+// Whatever a viewer is called, they aren't taken for the reader, the studio or a gap.
+claim every name: Text {
+  taker_label(:viewer(name)) != taker_label(:you)
+    and taker_label(:viewer(name)) != taker_label(:studio)
+    and taker_label(:viewer(name)) != taker_label(none)
+}
+
+claim every name: Text {
+  whose(:viewer(name)) != whose(:you) and whose(:viewer(name)) != whose(:studio)
 }
