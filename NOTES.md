@@ -39,5 +39,6 @@
 - If a set's takers change while the host is deciding, it isn't confirmed until she has looked again.
 - A promotion has a message and may lower the price. It lasts until the host ends it or ends the sale, and doesn't change the price of earlier claims.
 - An order is what one viewer gets from one confirmed set. It's to pay, then to send, then sent, and a host can move it back. It can't be marked as sent until the viewer has given an address, or if that has changed since the host ticked it.
+- The board puts @ before a viewer's name, so that none passes for "You", "Studio" or "No taker".
 - Display names needn't differ, so each viewer has a buyer code to quote when they pay, such as 0D9FAF-31ADE9. Searching the orders for a whole code finds only that buyer's. Part of one is searched for like any other word.
 - A figure can have one photo, of up to 2 MB. Viewers get the file as it was uploaded, with any location that's saved in it.

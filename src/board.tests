@@ -17,16 +17,16 @@ test "each set shows who has each figure, and the gaps" with scenarios, test_tab
     expect tab.texts(css(".tray .badge")) == ["Full", "Needs 1", "Needs 2"]
     expect tab.texts(css("#set-2 .name")) == ["Fox", "Owl", "Toad"]
     expect tab.texts(css(".taker"))
-      == ["You", "bo", "Studio", "bo", "You", "No taker", "You", "No taker", "No taker"]
+      == ["You", "@bo", "Studio", "@bo", "You", "No taker", "You", "No taker", "No taker"]
     expect tab.texts(css(".gap .name")) == ["Toad", "Owl", "Toad"]
 
     ann.send(Server.claims.withdraw(id, 4))
     expect becomes_true(5s, () => tab.is_visible("Open sets (2)"))
-    expect tab.texts(css(".taker")) == ["bo", "bo", "Studio", "You", "You", "No taker"]
+    expect tab.texts(css(".taker")) == ["@bo", "@bo", "Studio", "You", "You", "No taker"]
 
     tab.click("Confirmed (1)")
     expect tab.texts(css(".tray h3")) == ["Set 1"]
-      and tab.texts(css(".taker")) == ["cy", "cy", "bo"]
+      and tab.texts(css(".taker")) == ["@cy", "@cy", "@bo"]
   })
 }
 
@@ -50,9 +50,9 @@ test "a long board comes in pages, and an empty one says so" with scenarios, tes
 test "a viewer's name doesn't pass for the reader, the studio or a gap" with scenarios, test_tabs {
   play(() => {
     Crowd { cy, id, .. } = crowd()
-    name: Text = each("You", "Studio", "No taker")
+    name: Text = each("You", "Studio", "No taker", "You\u{200b}")
     _ = claim_figure(joined_as("di", name), id, toad)
-    expect cy.open_tab("/listings/{id}").texts(css("#set-2 .taker"))[2] != name
+    expect cy.open_tab("/listings/{id}").texts(css("#set-2 .taker"))[2] == "@{name}"
   })
 }
 
@@ -63,7 +63,6 @@ test "a host who releases a viewer's claim isn't told that it's the studio's"
     _ = claim_figure(joined_as("di", "the studio"), id, toad)
     desk = host.open_tab("/studio/listings/{id}")
     desk.click("Release Toad from set 2")
-    expect desk.has_text(css("dialog"), "claim on Toad?")
-    expect not desk.is_visible("Release the studio's claim on Toad?")
+    expect desk.is_visible("Release @the studio's claim on Toad?")
   })
 }

@@ -33,7 +33,7 @@ test "the host has the studio take the last figure, and confirms the set"
     tab = host.open_tab("/studio/listings/{id}")
     tab.click("Studio takes Toad")
     tab.click("Take it")
-    expect tab.texts(css(".ready .taker")) == ["ann", "bo", "Studio"]
+    expect tab.texts(css(".ready .taker")) == ["@ann", "@bo", "Studio"]
       and tab.is_visible("¥148.50 from viewers")
     expect tab.texts(css(".stats dd"))[2..] == ["¥386", "5 figures", "¥0", "0 figures"]
 
@@ -73,7 +73,7 @@ test "a set isn't confirmed if a taker changes while the host decides" with scen
     wait(5s)
     tab.click("Confirm and open it")
     expect tab.has_text(css("body"), "The takers in set 2 have changed.")
-    expect tab.texts(css(".ready .taker")) == ["bo", "bo", "cy"]
+    expect tab.texts(css(".ready .taker")) == ["@bo", "@bo", "@cy"]
   })
 }
 

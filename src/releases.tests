@@ -14,9 +14,9 @@ test "a host releases a claim, and only its viewer is told" with scenarios, test
     expect not tab.is_visible("Release Fox from set 2")
     expect bo.send(Server.releases.release(id, 4)) fails e and e.kind is :forbidden
     desk.click("Release Fox from set 2")
-    expect desk.is_visible("Release ann's claim on Fox?")
+    expect desk.is_visible("Release @ann's claim on Fox?")
     desk.click("Release it")
-    expect desk.texts(css("#set-2 .taker")) == ["bo", "bo", "No taker"]
+    expect desk.texts(css("#set-2 .taker")) == ["@bo", "@bo", "No taker"]
 
     news = "The host released your claim on Fox, from Forest Friends. You owe nothing for that."
     expect becomes_true(5s, () => tab.is_visible(news))
@@ -46,7 +46,7 @@ test "a release doesn't hit the claim that has moved into its place" with scenar
     wait(5s)
     desk.click("Release it")
     expect desk.has_text(css("body"), "That claim has already gone.")
-    expect desk.texts(css("#set-2 .taker"))[0] == "bo"
+    expect desk.texts(css("#set-2 .taker"))[0] == "@bo"
   })
 }
 

@@ -116,16 +116,17 @@ fn whose(holder: Holder) -> Text {
   match holder {
     :you => "your"
     :studio => "the studio's"
-    :viewer(name) => "{name}'s"
+    :viewer(name) => "@{name}'s"
   }
 }
 
+// Every name gets the mark, since there's no listing the ways to spell something like "You".
 fn taker_label(holder: Holder?) -> Text {
   match holder {
     none => "No taker"
     some(:you) => "You"
     some(:studio) => "Studio"
-    some(:viewer(name)) => name
+    some(:viewer(name)) => "@{name}"
   }
 }
 
