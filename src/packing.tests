@@ -143,3 +143,16 @@ test "a search for a buyer code finds just that buyer's orders, whatever anyone 
     }
   })
 }
+
+// A browser orders digits by the letters before them, unless a <bdi> keeps those apart.
+test "a phone number isn't turned round by a name that's written from right to left"
+    with scenarios, test_tabs {
+  play(() => {
+    Crowd { host, ann, .. } = two_sets_sold()
+    _ = ann.send(moving_in(state.Address { ..home, recipient: "ئايگۈل" }))
+    host.send(marking(rows_at(host, :to_pay)[..1], :to_send))
+    tab = host.open_tab("/orders?stage=to_send")
+    expect tab.has_text(css(".address"), "ئايگۈل, 138 0013 8000")
+    expect tab.texts(css(".address bdi")).has("ئايگۈل")
+  })
+}
