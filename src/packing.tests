@@ -1,6 +1,6 @@
 import test_tabs { BrowserTab, css }
 import server/scenarios { TestClient, becomes_true, wait }
-import ./account { joined }
+import ./account { joined, joined_as }
 import ./addresses { home, moving_in }
 import ./claims { claim_figure }
 import ./listings { toad }
@@ -154,5 +154,23 @@ test "a phone number isn't turned round by a name that's written from right to l
     tab = host.open_tab("/orders?stage=to_send")
     expect tab.has_text(css(".address"), "ئايگۈل, 138 0013 8000")
     expect tab.texts(css(".address bdi")).has("ئايگۈل")
+  })
+}
+
+test "nothing that a viewer has typed can reorder what's beside it on a host's screens"
+    with scenarios, test_tabs {
+  play(() => {
+    Crowd { host, id, .. } = two_sets_sold()
+    typed: state.UserName = "ئايگۈل"
+    viewer = joined_as("di", typed)
+    _ = viewer.send(moving_in(state.Address { ..home, recipient: typed, street: "ئايگۈل" }))
+    _ = (claim_figure(viewer, id, toad), claim_figure(viewer, id, toad))
+    host.send(confirming(id, 3, [6, 7, 10]))
+    host.send(marking(rows_at(host, :to_pay), :to_send))
+
+    tab = host.open_tab(each("/orders?stage=to_send", "/people", "/studio/listings/{id}"))
+    shown = tab.texts(css("main"))[0].split_text(typed).list().size - 1
+    kept_apart = tab.texts(css("bdi")).count(text => text == typed or text == "@{typed}")
+    expect shown > 0 and kept_apart == shown
   })
 }
