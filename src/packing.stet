@@ -8,7 +8,7 @@ import ../share/money { Yuan }
 import ./access
 import ./account
 import ./orders { Order }
-import ./state { OrderKey, Stage, State }
+import ./state { Address, OrderKey, Stage, State }
 
 // `address` is only given for an order that's to be sent, since it may have changed afterward.
 pub data OrderRow {
@@ -20,7 +20,7 @@ pub data OrderRow {
   title: Text,
   figures: Text,
   total: Yuan,
-  address: Text?,
+  address: Address?,
   confirmed_at: Moment,
   stage: Stage,
 }
@@ -45,7 +45,7 @@ fn OrderRow.new(db: State, host: Staff, key: OrderKey) -> OrderRow {
     title: order.title,
     figures: order.figures.map(bought => copy bought.character.name).join(", "),
     total: order.total,
-    address: address.map(it => "{it.recipient}, {it.phone}\n{it.street}"),
+    address,
     confirmed_at: order.confirmed_at,
     stage: order.stage,
   }
@@ -61,7 +61,8 @@ export query list(host: Staff, db: State, stage: Stage, query: Query) -> ServerP
   words = query.search_words()
   var rows = access.orders_at(db, host, stage).map(key => OrderRow(db, host, key))
   rows.retain(row => {
-    text = "{row.buyer} {row.buyer_code} {row.title} {row.figures} {row.address else ""}"
+    address = row.address.map(it => "{it.recipient}, {it.phone} {it.street}") else ""
+    text = "{row.buyer} {row.buyer_code} {row.title} {row.figures} {address}"
 
     // Anyone can put a buyer's code in their own name or address, to be marked paid with them.
     words.all(word => {

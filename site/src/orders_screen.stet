@@ -117,13 +117,16 @@ view OrderTable(stage: Stage) {
 view Cell(row: OrderRow, field: Str) {
   match field {
     "buyer" => <span class="buyer">
-      <b>{row.buyer}</b>" "<small class="muted">{row.buyer_code}</small>
+      <b><bdi>{row.buyer}</bdi></b>" "<small class="muted">{row.buyer_code}</small>
     </span>
     "figures" => <div class="figures">
       <p>{row.figures}</p><small class="muted">"{row.title}, set {row.set}"</small>
     </div>
     "address" => if row.address is some(address) {
-      <p class="address">{address}</p>
+      // Without <bdi>, a name that's written from right to left turns the phone number round.
+      <p class="address">
+        <bdi>{address.recipient}</bdi>", "<bdi>{address.phone}</bdi>"\n"<bdi>{address.street}</bdi>
+      </p>
     } else {
       <span class="badge warning">"No address yet"</span>
     }

@@ -109,7 +109,7 @@ view SlotContents(slot: Slot) {
 
   <Portrait character={slot.character}/>
   <span class="name">{slot.character.name}</span>
-  <span class="taker" class.studio={slot.held?.holder == :studio} title={@taker}>{@taker}</span>
+  <bdi class="taker" class.studio={slot.held?.holder == :studio} title={@taker}>{@taker}</bdi>
 }
 
 fn whose(holder: Holder) -> Text {
