@@ -83,6 +83,20 @@ export query list(host: Staff, db: State, stage: Stage, query: Query) -> ServerP
 
 // Moves all of these orders one stage on or back, or else none of them.
 export mutation mark(host: Staff, edit db: State, seen: Seen<List<OrderRow>>, stage: Stage) {
+  // Each order that the host ticked gets the stage that she chose, and no other order moves.
+  claim if succeeds {
+    every row in seen.value {
+      db.stages.row((row.listing_id, row.set, row.viewer_id)) == stage
+    }
+  }
+
+  claim if succeeds {
+    every key: OrderKey {
+      db.stages.row(key) == (old db).stages.row(key)
+        or any row in seen.value { (row.listing_id, row.set, row.viewer_id) == key }
+    }
+  }
+
   keys = seen.value.map(row => (copy row.listing_id, row.set, copy row.viewer_id))
   rows = keys.map(key => OrderRow(db, host, key))
   seen.check_unchanged(rows, "An order or its address has changed. Check it, and try again.")

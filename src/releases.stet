@@ -25,6 +25,7 @@ export mutation release(host: Staff, edit db: State, edit tx: Tx, id: Text, tick
   }
 
   claim if succeeds { db.listings.differs_only_at(old db.listings, id) }
+  claim identical(db.stages, old db.stages)
 
   var listing = access.managed_listing(db, host, id)
   (position, place) =
@@ -55,7 +56,9 @@ export mutation end_sale(
       and db.listings.differs_only_at(old db.listings, seen.value.id)
   }
 
-  // No full set is broken up that the host wasn't warned of.
+  claim identical(db.stages, old db.stages)
+
+  // No more full sets are broken up than the host was warned of, though they may be other ones.
   claim if succeeds and old db.listings.row(seen.value.id) is some(before) {
     any line in before.queue.lines { line.size <= full_sets }
   }

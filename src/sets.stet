@@ -46,6 +46,8 @@ export mutation confirm(host: Staff, edit db: State, edit tx: Tx, seen: Seen<Nex
     db.listings.differs_only_at(old db.listings, asked.listing_id)
   }
 
+  claim identical(db.stages, old db.stages)
+
   (id, number) = (seen.value.listing_id, seen.value.number)
   var listing = access.managed_listing(db, host, id)
   next = NextSet(id, listing)
