@@ -4,6 +4,10 @@
 - **When does another set open?** The brief says "whenever viewers have claimed every character in it". We take that to be when the box is unsealed, which is when the host confirms it. A second claim on a character goes into set 2 straight away, even while set 1 has gaps.
 - **How do people pay?** The brief doesn't say, so the app takes no money. It shows what each viewer owes, and a host records that it was paid.
 - **Should the screens be in Chinese?** They're in English, as the brief is. Prices are in yuan, and names, notes and addresses can be in any script.
+- **What happens when a buyer never pays?** A confirmed set never changes, so their order stays in To pay, and the figure can't be given to anyone else. A disabled viewer's claims stay in line with nothing to mark them, so a host can confirm one for someone who can't sign in to see it. The alternatives are to let a host write an order off, and to release a viewer's claims when they're disabled.
+- **Should a host be able to tell two viewers of one name apart?** Only the orders show buyer codes, and only People shows email addresses. So she can't tell which "ann" to disable, or whose claim she's releasing. Showing hosts the code on the board and in People would settle it.
+- **Should a photo's location be removed?** Anyone can join and download a photo as it was uploaded, so one taken on a phone can give away where the host lives. The screen warns her. Stet's extra/exif removes it, but wasn't in the toolchain that this was built with.
+- **Should a sent order keep its address?** It doesn't, so once the viewer changes theirs, nothing says where a lost parcel went. Keeping it would mean that a viewer can't take an old address back.
 
 ## Rules that must always hold
 ### Who may do what

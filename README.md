@@ -8,11 +8,11 @@ Open http://127.0.0.1:8081, sign in with those, and go to Studio to list a set. 
 
 ## What's proved
 `stet prove` shows that no call to the server breaks these, and they're also checked before each save:
-- A new claim gets a later ticket than every claim before it, and a waiting claim is never altered.
+- A new claim gets a later ticket, which is its number in order of arrival, than every claim before it, and a waiting claim is never altered.
 - A claim is made at the figure's asking price, in its maker's own name while the sale is open, or by a host for the studio while it's open or paused.
 - Only its maker or a host can take a claim out of its line. If a host takes out someone else's, other than by confirming it, that viewer gets a notice that names the character.
 - Editing a listing that has been on sale, pausing it, opening it again, or changing its photos or promotions moves no claim.
-- A promotion ends only with the sale, or by itself in a change that does nothing else to the listing.
+- A promotion lasts until a host stops it or ends the sale. No other change to the listing ends one.
 - Only a host confirms a set. It gets the first claim on every figure, and those leave their lines.
 - A confirmed set never changes, so nobody withdraws from one.
 - An order moves one stage at a time, and is only marked as sent if its viewer has an address.
@@ -24,13 +24,16 @@ These are proved of the calls that the page makes:
 - **The studio** takes a figure exactly when the set that the host named is that figure's first gap, and has another claim.
 - **Confirming** goes through exactly when the next set is full, and has the takers that the host saw.
 - **Stopping a promotion** ends the one that the host saw, and no other. **Ending a sale** breaks up no more full sets than she was warned of.
+- **Marking** gives each ticked order the stage that the host chose, and moves no other. Confirming, releasing and ending a sale change no order's stage.
 - **A viewer is sent** each of their waiting claims and nobody else's, with its set, its price and just the characters that the set lacks. They're sent every listing that's on sale, with its first set that has a gap, what that lacks, and where a new claim would fall. Each set on the board has its real takers.
 - **A viewer owes** the prices at which they claimed their confirmed figures, for the orders that are still to pay. They're sent all of their own orders and notices, and no others.
 
 src/privacy.stet proves that what a viewer is sent, including a refusal, doesn't depend on anyone else's address, or on whether anyone else's order is paid or sent. A call that names a draft is answered as if there were no such listing. Only one function can read a saved address, and it gives one only to its owner or a host.
 
+On the page, no viewer's name gives the same label as "You", "Studio" or "No taker".
+
 ### Where the proofs stop
-- They take Stet's store, its sign-in and its routing on trust, and end at the reply. None is about the page.
+- They take Stet's store, its sign-in and its routing on trust, and apart from that label, end at the reply.
 - They're about calls that return. One that panics saves nothing, and isn't ruled out.
 - They're about this build's changes, and not rows that another release saved. That matters most to "never refused" above, which rests on no two waiting claims having the same ticket. Every change is proved to keep that, but nothing checks it at run time.
 - The privacy proofs cover the calls that src/privacy.stet lists, so a new one has to be added there. They leave out photos, the account calls other than a viewer's own name, dismissing a notice, and how long a reply takes. For a viewer's own orders, the proof about payments compares whether the call is refused, and not in what words.
@@ -42,13 +45,17 @@ Each line stays in the order of its tickets and within the stock, a sale that ha
 - Everything on screen, and that each button sends the claim, the set or the price that it's beside.
 - The order of each list, which sets are on which page of the board, the characters' names on confirmed sets and orders, and the desk's totals.
 - That editing, pausing and opening a listing save what the host asked for, and that a notice of a sale's end goes to no one who wasn't waiting.
-- That an order isn't marked as sent if its address has changed, and that the host's table shows the right one.
+- That an address is saved as it was typed, and that an order isn't marked as sent if its address has changed.
+- That the host's table of orders has every order, with the right buyer, total and address, and that searching it for a buyer code finds only that buyer.
+- That buyer codes differ. Each is a hash, and among 100,000 buyers the chance that any two share one is about 1 in 50,000.
 - Who may give roles, invite and disable, that viewers can't learn an email address or fetch a draft's photo, and that no change copies an address to where others can read it.
 - Races, screens that are out of date, lost replies, crashes and restarts.
 
 src/promises.tests plays long generated sales, and calls that race, on the real server and on a plain model, and compares what the viewers are sent. src/state.tests breaks each rule on purpose, since a rule that had been weakened would still be proved.
 
-`stet test --scripts` also runs a sale of 24 characters through the built server. Each claim saves all of its listing's waiting claims again, so claiming slows as they pile up. With nobody watching, we measured about 1,400 claims a second for the first thousand, and 100 a second on the way to the most that a listing can hold, 24,000 (`test/busy_sale.py 999`). A large audience of open screens hasn't been measured.
+`stet test --scripts` also runs a sale of 24 characters through the built server. Each claim saves all of its listing's waiting claims again, so claiming slows as they pile up. With nobody watching, we measured about 1,400 claims a second for the first thousand, and 100 a second on the way to the most that a listing can hold, 24,000 (`test/busy_sale.py 999`).
+
+We also had a script fetch all of a listing screen's queries once a second for each of 2,000 screens, while about ten claims a second came in. With 840 claims waiting and 1,200 orders, a screen took under 1 ms, and a claim 2 ms. With 11,000 waiting and 12,000 orders, 60 for each viewer, the server kept up with 200 screens but not with 2,000, and the host's table of orders took 0.9 s to load. That's because showing an order copies its listing, with all its waiting claims.
 
 ## The code
 - src/queue.stet has the lines of claims, and is the place to start. src/state.stet and src/rules.stet have what's saved and its rules, and src/access.stet says who may see what. src/promises.stet has the terms that the claims share. Most other files in src/ export what one screen calls.
