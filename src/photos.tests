@@ -4,6 +4,10 @@ import server/scenarios { TestClient, anonymous, becomes_true }
 import ./account { joined, signed_in }
 import ./listings { forest, fox, owl, put_on_sale, revise, seen }
 import ./main { play }
+import ./sample_photos {
+  Format, camera_exif, exif_block, exif_of_only, photo_with, plain, position, quarter_turn,
+  xmp_block,
+}
 import ./shop
 
 fn one_pixel() -> List<u8> {
@@ -61,5 +65,42 @@ test "a draft's photo follows its figure, and viewers can't fetch it yet" with s
     expect ann.get(path).status() == 404
     host.send(Server.listings.open(seen(host, id)))
     expect ann.get(path).status() == 200 and anonymous().get(path).status() == 401
+  })
+}
+
+fn download_fox(viewer: TestClient, id: Str) -> List<u8> {
+  photo_id = photo_ids(viewer, id)[0] else panic("the fox has a photo")
+  viewer.get("/photos/{id}/{photo_id}").bytes().list()
+}
+
+test "a viewer's download has no position, and keeps its quarter turn" with scenarios {
+  play(() => {
+    (host, ann) = (signed_in("admin"), joined("ann"))
+    id = put_on_sale(host)
+    for format in Format.all {
+      metadata = exif_block(format, camera_exif(quarter_turn)) + xmp_block(format)
+      host.send(Server.photos.set(id, fox, picture(photo_with(format, metadata))))
+      download = download_fox(ann, id)
+      expect not download.contains(position)
+      expect download == photo_with(format, exif_block(format, exif_of_only(quarter_turn)))
+    }
+  })
+}
+
+test "a JPEG that's cut off inside its Exif is refused, and the figure keeps its photo"
+    with scenarios, test_tabs {
+  play(() => {
+    host = signed_in("admin")
+    id = put_on_sale(host)
+    host.send(Server.photos.set(id, fox, picture(plain(:png))))
+    cut_off = photo_with(:jpeg, exif_block(:jpeg, camera_exif(quarter_turn)))[..60].list()
+    refusal = "This picture is too damaged to remove its location from. Choose another."
+    expect host.send(Server.photos.set(id, fox, picture(cut_off))) fails e and e.message == refusal
+    expect download_fox(host, id) == plain(:png)
+
+    desk = host.open_tab("/studio/listings/{id}")
+    desk.add_file("owl.jpg", "image/jpeg", cut_off)
+    desk.type("Add a photo of Owl", "owl.jpg")
+    expect becomes_true(5s, () => desk.has_text(css("main"), refusal))
   })
 }
