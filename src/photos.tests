@@ -5,8 +5,8 @@ import ./account { joined, signed_in }
 import ./listings { forest, fox, owl, put_on_sale, revise, seen }
 import ./main { play }
 import ./sample_photos {
-  Format, camera_exif, exif_block, exif_of_only, photo_with, plain, position, quarter_turn,
-  xmp_block,
+  ByteOrder, Extra, Format, Turn, camera_exif, exif_block, exif_of_only, extra_block, photo_with,
+  plain, position, quarter_turn, xmp_block,
 }
 import ./shop
 
@@ -102,5 +102,27 @@ test "a JPEG that's cut off inside its Exif is refused, and the figure keeps its
     desk.add_file("owl.jpg", "image/jpeg", cut_off)
     desk.type("Add a photo of Owl", "owl.jpg")
     expect becomes_true(5s, () => desk.has_text(css("main"), refusal))
+  })
+}
+
+// `trailer` follows the picture's end, where phones put a video or a second picture.
+test "a viewer gets a photo's picture and its turn, and nothing else that was in the file" (
+  turn: Turn,
+  order: ByteOrder,
+  early: List<Extra>,
+  late: List<Extra>,
+  trailer: List<u8>,
+) with scenarios {
+  set_time_limit(5m)
+  play(() => {
+    (host, ann) = (signed_in("admin"), joined("ann"))
+    id = put_on_sale(host)
+    for format in Format.all {
+      before = early.flat_map(extra => extra_block(format, extra))
+      after = late.flat_map(extra => extra_block(format, extra))
+      file = photo_with(format, before + exif_block(format, camera_exif(turn, order)), after)
+      host.send(Server.photos.set(id, fox, picture(file + trailer)))
+      expect download_fox(ann, id) == photo_with(format, exif_block(format, exif_of_only(turn)))
+    }
   })
 }

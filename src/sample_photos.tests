@@ -132,3 +132,32 @@ pub fn xmp_block(format: Format) -> List<u8> {
     ])
   }
 }
+
+// ## Anything else that a file can carry
+
+pub type Extra =
+  | xmp
+  | comment
+  | makers_own(kind: u8, body: List<u8>)  // such as a thumbnail, or an editor's history
+
+pub fn extra_block(format: Format, extra: Extra) -> List<u8> {
+  match extra {
+    :xmp => xmp_block(format)
+    :comment => match format {
+      :jpeg => jpeg_segment(0xFE, position)
+      :png => ["tEXt", "zTXt", "iTXt"].flat_map(name => png_chunk(name, "Place\0{position}"))
+      :webp => webp_chunk("ICMT", position)
+      :gif => gif_extension(0xFE, [concat([position]), concat([position])])
+    }
+    :makers_own(kind, bytes) => {
+      body = concat([position, bytes[..min(bytes.size, 200)]])
+      letter = Char('A' + kind % 26)
+      match format {
+        :jpeg => jpeg_segment(0xE0 + kind % 16, concat([body, plain_jpeg]))
+        :png => png_chunk("mk{letter}x", body)
+        :webp => webp_chunk("MK{letter}X", body)
+        :gif => gif_extension(0xFF, [concat(["MAKER   1.{letter}"]), body])
+      }
+    }
+  }
+}
