@@ -6,7 +6,6 @@
 - **Should the screens be in Chinese?** They're in English, as the brief is. Prices are in yuan, and names, notes and addresses can be in any script.
 - **What happens when a buyer never pays?** A confirmed set never changes, so their order stays in To pay, and the figure can't be given to anyone else. A disabled viewer's claims stay in line with nothing to mark them, so a host can confirm one for someone who can't sign in to see it. The alternatives are to let a host write an order off, and to release a viewer's claims when they're disabled.
 - **Should a host be able to tell two viewers of one name apart?** Only the orders show buyer codes, and only People shows email addresses. So she can't tell which "ann" to disable, or whose claim she's releasing. Showing hosts the code on the board and in People would settle it.
-- **Should a photo's location be removed?** Anyone can join and download a photo as it was uploaded, so one taken on a phone can give away where the host lives. The screen warns her. Stet's extra/exif removes it, but wasn't in the toolchain that this was built with.
 - **Should a sent order keep its address?** It doesn't, so once the viewer changes theirs, nothing says where a lost parcel went. Keeping it would mean that a viewer can't take an old address back.
 
 ## Rules that must always hold
@@ -45,4 +44,5 @@
 - An order is what one viewer gets from one confirmed set. It's to pay, then to send, then sent, and a host can move it back. It can't be marked as sent until the viewer has given an address, or if that has changed since the host ticked it.
 - The board puts @ before a viewer's name, so that none passes for "You", "Studio" or "No taker".
 - Display names needn't differ, so each viewer has a buyer code to quote when they pay, such as 0D9FAF-31ADE9. Searching the orders for a whole code finds only that buyer's. Part of one is searched for like any other word.
-- A figure can have one photo, of up to 2 MB. Viewers get the file as it was uploaded, with any location that's saved in it.
+- A figure can have one photo, of up to 2 MB. It's saved without its file name, its Exif, XMP and text, or anything else that the picture isn't drawn from, such as a phone's HDR layer or video clip. It keeps its pixels, colors, animation and which way up it goes.
+- A photo that's cut off, or too damaged to clean, is refused, and the figure keeps the one that it had.

@@ -49,6 +49,7 @@ Each line stays in the order of its tickets and within the stock, a sale that ha
 - That the host's table of orders has every order, with the right buyer, total and address, and that searching it for a buyer code finds only that buyer.
 - That buyer codes differ. Each is a hash, and among 100,000 buyers the chance that any two share one is about 1 in 50,000.
 - Who may give roles, invite and disable, that viewers can't learn an email address or fetch a draft's photo, and that no change copies an address to where others can read it.
+- That a new photo loses its metadata and keeps its picture and its turn, in each of the four formats. **Photos that were uploaded before the app did that are still sent as they came, with any location in them.** Upload those again to clean them.
 - Races, screens that are out of date, lost replies, crashes and restarts.
 
 src/promises.tests plays long generated sales, and calls that race, on the real server and on a plain model, and compares what the viewers are sent. src/state.tests breaks each rule on purpose, since a rule that had been weakened would still be proved.
@@ -58,7 +59,7 @@ src/promises.tests plays long generated sales, and calls that race, on the real 
 We also had a script fetch all of a listing screen's queries once a second for each of 2,000 screens, while about ten claims a second came in. With 840 claims waiting and 1,200 orders, a screen took under 1 ms, and a claim 2 ms. With 11,000 waiting and 12,000 orders, 60 for each viewer, the server kept up with 200 screens but not with 2,000, and the host's table of orders took 0.9 s to load. That's because showing an order copies its listing, with all its waiting claims.
 
 ## The code
-- src/queue.stet has the lines of claims, and is the place to start. src/state.stet and src/rules.stet have what's saved and its rules, and src/access.stet says who may see what. src/promises.stet has the terms that the claims share. Most other files in src/ export what one screen calls.
+- src/queue.stet has the lines of claims, and is the place to start. src/state.stet and src/rules.stet have what's saved and its rules, and src/access.stet says who may see what. src/promises.stet has the terms that the claims share. src/metadata.stet cleans photos, since extra/exif wasn't in the toolchain that this was built with. Most other files in src/ export what one screen calls.
 - site/ is the page, which starts in site/src/app.stet, and share/ has the types that both sides use.
 - After changing a saved type, run `stet accept`, and commit what it writes.
 

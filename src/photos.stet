@@ -4,10 +4,11 @@ import server/backend { After, Request, Staff, Tx }
 import server/backend_uploads { SavedFile }
 import server/http
 import ./access
+import ./metadata
 import ./saved_listing { Photo }
 import ./state { database, State }
 
-// Every viewer downloads each photo as it is, often on a phone.
+// Every viewer downloads each photo at its full size, often on a phone.
 type Upload = calls.Upload<2_000_000>
 
 data NewPhoto { id: Text, figure_id: Int, photo: Upload }
@@ -16,10 +17,6 @@ NewPhoto is backend_uploads.Change {
   fn save(self, host: Staff, edit db: State, edit tx: Tx, file: SavedFile) {
     var listing = access.managed_listing(db, host, @id)
     _ = listing.position_of(@figure_id)
-    if not file.is_picture() {
-      fail calls.invalid("Choose a PNG, JPEG, GIF or WebP picture.")
-    }
-
     listing.photos.retain(photo => photo.figure_id != @figure_id)
     listing.photos.push(Photo { id: tx.new_id(), figure_id: @figure_id, file })
     db.listings.put(@id, listing)
@@ -30,7 +27,15 @@ NewPhoto is backend_uploads.Change {
 export mutation set(_: Staff, id: Text, figure_id: Int, photo: Upload) -> After<NewPhoto, ()> {
   run in background
 
-  After(NewPhoto { id, figure_id, photo })
+  bytes = metadata.strip(photo.bytes) catch problem {
+    fail calls.invalid(match problem {
+      :not_a_picture => "Choose a PNG, JPEG, GIF or WebP picture."
+      :damaged => "This picture is too damaged to remove its location from. Choose another."
+    })
+  }
+
+  // A download has the file's name, and some apps name a photo for its place.
+  After(NewPhoto { id, figure_id, photo: Upload { ..photo, client_file_name: "photo", bytes } })
 }
 
 // This names the photo and not its figure, so that it can't remove a newer one.

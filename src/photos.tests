@@ -17,7 +17,7 @@ fn one_pixel() -> List<u8> {
 }
 
 pub fn picture(bytes: List<u8> = one_pixel()) -> Upload {
-  Upload { client_file_name: "a.png", client_content_type: "image/png", bytes }
+  Upload { client_file_name: "West Lake.png", client_content_type: "image/png", bytes }
 }
 
 fn photo_ids(user: TestClient, id: Str) -> List<Text?> {
@@ -70,7 +70,9 @@ test "a draft's photo follows its figure, and viewers can't fetch it yet" with s
 
 fn download_fox(viewer: TestClient, id: Str) -> List<u8> {
   photo_id = photo_ids(viewer, id)[0] else panic("the fox has a photo")
-  viewer.get("/photos/{id}/{photo_id}").bytes().list()
+  reply = viewer.get("/photos/{id}/{photo_id}")
+  expect not reply.contains("Lake")
+  reply.bytes().list()
 }
 
 test "a viewer's download has no position, and keeps its quarter turn" with scenarios {

@@ -18,7 +18,7 @@ pub view Lineup(sale: Sale) {
     <hgroup>
       <h2>"Figures and photos"</h2>
       <p>
-        "A photo can be up to 2 MB. Viewers get the file as it is, with any location that's saved in it."
+        "A photo can be up to 2 MB. Any location that's saved in it is removed as you upload it."
       </p>
     </hgroup>
     <uploads.UploadList/>
