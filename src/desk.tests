@@ -2,7 +2,7 @@ import test_tabs { css }
 import server/scenarios { becomes_true, wait }
 import ../share/catalog { Details }
 import ./claims { claim_figure }
-import ./listings { forest, fox, owl, put_on_sale, toad }
+import ./listings { forest, fox, owl, put_on_sale, revise, toad }
 import ./main { play }
 import ./people { invited }
 import ./shop { Crowd, crowd }
@@ -60,6 +60,30 @@ test "the studio takes nothing if a viewer fills the gap while the host decides"
     tab.click("Take it")
     expect tab.has_text(css("body"), "Toad has just found a taker in set 2.")
     expect not tab.texts(css(".taker")).has("Studio")
+  })
+}
+
+test "the studio is refused a price that rose while the host decided, and gets one that fell"
+    with scenarios, test_tabs {
+  play(() => {
+    Crowd { host, id, .. } = crowd()
+    (tab, (other_host, _)) = (host.open_tab("/studio/listings/{id}"), invited("hua", :host))
+    tab.click("Studio takes Toad")
+    expect tab.has_text(css("dialog"), "goes without its ¥30.")
+    revise(other_host, id, it => { it.figures[2].price = 45 })
+    wait(5s)
+    tab.click("Take it")
+    expect tab.texts(css("#set-2 .taker"))[2] == "No taker"
+    expect tab.has_text(css("body"), "Toad now costs ¥45.")
+
+    tab.click("Studio takes Toad")
+    expect tab.has_text(css("dialog"), "goes without its ¥45.")
+    revise(other_host, id, it => { it.figures[2].price = 20 })
+    wait(5s)
+    tab.click("Take it")
+    tab.click("Confirm set 2")
+    tab.click("Confirm and open it")
+    expect tab.texts(css(".stats > :last-child > *")) == ["Kept by the studio", "¥20", "1 figure"]
   })
 }
 
