@@ -96,7 +96,7 @@ fn play_a_sale(host: TestClient, viewer: TestClient, name: Str) {
   _ = claim_figure(viewer, id, owl)
 
   host.send(Server.promotions.start(id, toad, "Last one!", 19))
-  host.send(Server.sets.fill_gap(id, toad, 1))
+  host.send(Server.sets.fill_gap(id, toad, 1, 30))
   host.send(confirming(id, 1, [1, 2, 6]))
   host.send(Server.releases.release(id, 3))
   host.send(marking(rows_at(host, :to_pay), :to_send))

@@ -11,7 +11,7 @@ import ./shop { Crowd, crowd }
 test "each set shows who has each figure, and the gaps" with scenarios, test_tabs {
   play(() => {
     Crowd { host, ann, id, .. } = crowd()
-    host.send(Server.sets.fill_gap(id, toad, 2))
+    host.send(Server.sets.fill_gap(id, toad, 2, 30))
     tab = ann.open_tab("/listings/{id}")
     expect tab.texts(css(".tray h3")) == ["Set 2", "Set 3", "Set 4"]
     expect tab.texts(css(".tray .badge")) == ["Full", "Needs 1", "Needs 2"]

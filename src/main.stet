@@ -19,6 +19,7 @@ import ./privacy
 import ./queue
 import ./releases
 import ./routes
+import ./sets
 import ./state { database }
 
 // Only access.address can look inside a saved address.
@@ -26,6 +27,7 @@ claim never uses private_rows.read_as except [access.address]
 
 // Each of these mutations claims just what it does to the lines, which a new caller would have to
 // do too.
+claim never uses queue.Queue.join except [claims.make, sets.fill_gap]
 claim never uses queue.Queue.leave except [claims.withdraw, releases.release]
 claim never uses queue.Queue.clear except [releases.end_sale]
 

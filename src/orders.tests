@@ -41,7 +41,7 @@ test "a viewer owes for their own confirmed figures, at the prices that they cla
 test "nobody owes for a figure that the studio took" with scenarios {
   play(() => {
     Crowd { host, id, .. } = crowd()
-    host.send(Server.sets.fill_gap(id, toad, 2))
+    host.send(Server.sets.fill_gap(id, toad, 2, 30))
     host.send(confirming(id, 2, [4, 5, 9]))
     expect host.send(Server.orders.mine()).orders.is_empty()
   })
@@ -52,7 +52,7 @@ test "a viewer who is watching sees their claim turn into a confirmed figure"
   play(() => {
     Crowd { host, ann, id, .. } = crowd()
     (tab, other) = (ann.open_tab("/listings/{id}"), ann.open_tab("/listings/{put_on_sale(host)}"))
-    host.send(Server.sets.fill_gap(id, toad, 2))
+    host.send(Server.sets.fill_gap(id, toad, 2, 30))
     host.send(confirming(id, 2, [4, 5, 9]))
     wait(5s)
     expect tab.texts(css(".confirmed p")) == ["Fox · set 2 · ¥89"]

@@ -26,7 +26,7 @@ type Step =
   | take_one(Viewer, Figure)
   | withdraw(Viewer, ticket: Int)
   | release(ticket: Int)
-  | fill_gap(Figure, set: Int)
+  | fill_gap(Figure, set: Int, shown_price: Price)
   | confirm(set: Int, tickets: List<Int>)
   | promote(Figure)
   | stop_promoting(Figure)
@@ -105,8 +105,9 @@ fn Model.take_step(edit self, step: Step) -> Int? {
       if entry.viewer is some(viewer) { @notices.push((viewer, [copy names[entry.figure]])) }
       @entries.retain(it => it.ticket != ticket)
     }
-    :fill_gap(figure, set) => {
+    :fill_gap(figure, set, shown_price) => {
       if set != @first_gap(figure) or @tickets_in(set).is_empty() { return none }
+      if @price(figure) > shown_price { return none }
       @add(none, figure)
     }
     :confirm(set, tickets) => {
@@ -165,7 +166,7 @@ fn Stall.send(self, step: Step) -> Int {
     :take_one(viewer, figure) => return claim_figure(@viewers[Int(viewer)], @id, ids[figure])
     :withdraw(viewer, ticket) => @viewers[Int(viewer)].send(Server.claims.withdraw(@id, ticket))
     :release(ticket) => @host.send(Server.releases.release(@id, ticket))
-    :fill_gap(figure, set) => @host.send(Server.sets.fill_gap(@id, ids[figure], set))
+    :fill_gap(figure, set, price) => @host.send(Server.sets.fill_gap(@id, ids[figure], set, price))
     :confirm(set, tickets) => @host.send(confirming(@id, set, tickets))
     :promote(figure) => @host.send(Server.promotions.start(@id, ids[figure], "Cheap!", bargain))
     :stop_promoting(figure) => {
@@ -257,8 +258,9 @@ fn Model.draw_step(self, edit rng: random.Rng) -> Step {
     0..=10 => :take_one(viewer, figure)
     11..=13 => :withdraw(viewer, ticket)
     14..=15 => :release(ticket)
-    16..=17 => :fill_gap(figure, @first_gap(figure))
-    18 => :fill_gap(figure, 1 + rng.below(stock))
+    16 => :fill_gap(figure, @first_gap(figure), @price(figure))
+    17 => :fill_gap(figure, @first_gap(figure), [bargain, new_price][rng.below(2)])
+    18 => :fill_gap(figure, 1 + rng.below(stock), @price(figure))
     19..=20 => :confirm(@confirmed + 1, @tickets_in(@confirmed + 1))
     21..=22 => :promote(figure)
     23 => :stop_promoting(figure)
@@ -307,7 +309,7 @@ test "calls that race take effect one at a time" (delays: [u8; 6]) with scenario
     :release(1),
     :take_one(:bo, 0),
     :take_one(:bo, 2),
-    :fill_gap(2, 2),
+    :fill_gap(2, 2, 30),
   ]
 
   play(() => {

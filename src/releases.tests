@@ -53,7 +53,7 @@ test "a release doesn't hit the claim that has moved into its place" with scenar
 test "the studio can give way to a viewer, but not in a confirmed set" with scenarios, test_tabs {
   play(() => {
     Crowd { host, cy, id, .. } = crowd()
-    host.send(Server.sets.fill_gap(id, toad, 2))
+    host.send(Server.sets.fill_gap(id, toad, 2, 30))
     expect claim_figure(cy, id, toad) == 3
     host.send(Server.releases.release(id, 9))
     expect cy.send(Server.claims.mine()).map(it => it.set) == [2]
@@ -82,7 +82,7 @@ test "ending a sale releases what's waiting, and keeps what's confirmed" with sc
       == ["The sale of Forest Friends ended before you got Fox and Owl. You owe nothing for that."]
     expect cy.send(Server.releases.mine()).is_empty()
     expect claim_figure(ann, id, fox) fails e and e.message.contains("isn't taking claims")
-    expect host.send(Server.sets.fill_gap(id, toad, 2)) fails e
+    expect host.send(Server.sets.fill_gap(id, toad, 2, 30)) fails e
       and e.message == "This listing isn't on sale."
 
     desk.click("Take claims again")

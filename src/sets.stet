@@ -1,9 +1,11 @@
 // How a host fills the gaps in a set, and confirms it.
 import calls { Seen }
 import server/backend { Staff, Tx }
+import ../share/money { Price }
 import ./access
 import ./characters
 import ./promises
+import ./queue
 import ./saved_listing { Listing }
 import ./state { ConfirmedSet, State }
 
@@ -70,7 +72,17 @@ export mutation confirm(host: Staff, edit db: State, edit tx: Tx, seen: Seen<Nex
 
 // Has the studio claim a figure. It joins the line as anyone would, so this names the set whose gap
 // the host meant to fill. Otherwise the studio might buy a figure that's no longer needed.
-export mutation fill_gap(host: Staff, edit db: State, id: Text, figure_id: Int, set: Int) {
+// `shown_price` is the most that it may go without.
+export mutation fill_gap(
+  host: Staff,
+  edit db: State,
+  id: Text,
+  figure_id: Int,
+  set: Int,
+  shown_price: Price,
+) {
+  claim before queue.Queue.join(_, _, _, charged) { charged <= shown_price }
+
   spec was = old db.listings.row(id)
 
   // The studio takes the figure exactly when that's its first gap, and the set has another claim.

@@ -26,8 +26,8 @@ test "a set is confirmed only when every figure has a taker, and only by a host"
       and e.message == "Set 1 has no taker for Fox, Toad."
 
     _ = claim_figure(ann, id, fox)
-    expect ann.send(Server.sets.fill_gap(id, toad, 1)) fails e and e.kind is :forbidden
-    host.send(Server.sets.fill_gap(id, toad, 1))
+    expect ann.send(Server.sets.fill_gap(id, toad, 1, 30)) fails e and e.kind is :forbidden
+    host.send(Server.sets.fill_gap(id, toad, 1, 30))
     expect ann.send(confirming(id, 1, [2, 1, 3])) fails e and e.kind is :forbidden
     host.send(confirming(id, 1, [2, 1, 3]))
     expect claim_figure(ann, id, toad) == 2
@@ -87,17 +87,17 @@ test "the studio takes a figure only for the gap that the host saw" with scenari
   play(() => {
     (host, ann) = (signed_in("admin"), joined("ann"))
     id = put_on_sale(host)
-    expect host.send(Server.sets.fill_gap(id, toad, 1)) fails e
+    expect host.send(Server.sets.fill_gap(id, toad, 1, 30)) fails e
       and e.message.starts_with("Nobody is waiting")
 
     for figure in [fox, fox, toad] { _ = claim_figure(ann, id, figure) }
-    expect host.send(Server.sets.fill_gap(id, toad, 1)) fails e
+    expect host.send(Server.sets.fill_gap(id, toad, 1, 30)) fails e
       and e.message == "Toad has just found a taker in set 1."
-    expect host.send(Server.sets.fill_gap(id, owl, 2)) fails e
+    expect host.send(Server.sets.fill_gap(id, owl, 2, 59.5)) fails e
       and e.message.contains("missing from set 1")
 
     host.send(Server.listings.pause(seen(host, id)))
-    host.send(Server.sets.fill_gap(id, toad, 2))
+    host.send(Server.sets.fill_gap(id, toad, 2, 30))
     expect ann.send(Server.claims.withdraw(id, 4)) fails e and e.kind is :forbidden
   })
 }

@@ -106,7 +106,7 @@ test "a withdrawal that arrives after the confirmation is refused in words"
     with scenarios, test_tabs {
   play(() => {
     Crowd { host, ann, id, .. } = crowd()
-    host.send(Server.sets.fill_gap(id, toad, 2))
+    host.send(Server.sets.fill_gap(id, toad, 2, 30))
     tab = ann.open_tab("/listings/{id}")
     tab.click("Withdraw Fox from set 2")
     tab.set_network(:late_request(2s))

@@ -52,16 +52,16 @@ view Holdup(sale: Sale, offer: Offer, on.promote) {
   live name = offer.character.name
   live last_set = offer.set + offer.gaps - 1
 
-  // Claims keep coming while she decides, so this holds on to the set that she was asked about.
+  // Claims keep coming while she decides, so this holds on to the set and the price that she saw.
   fn take_for_studio() {
-    set = offer.set
-    detail = "The studio keeps it, and goes without its {yuan(offer.price)}."
+    (set, price) = (offer.set, offer.price)
+    detail = "The studio keeps it, and goes without its {yuan(price)}."
     if await dialog.confirm(
       "Have the studio take {@name} in set {set}?",
       detail,
       accept: "Take it",
     ) {
-      await Server.sets.fill_gap(sale.id, offer.character.id, set)
+      await Server.sets.fill_gap(sale.id, offer.character.id, set, price)
     }
   }
 
