@@ -23,7 +23,7 @@
 5. No claim gets two figures.
 6. Nobody claims in someone else's name, and only a host claims for the studio.
 7. Only I or a host can take my claim away, and I'm told in the app if a host does. A withdrawal or a release takes out just the claim that it names.
-8. I pay the price that the figure had when I claimed it, which is never more than I was shown.
+8. I pay the price that the figure had when I claimed it, which is never more than I was shown. The same goes for the studio, and the price that the host was asked about.
 9. No figure is claimed more times than there are sets in stock.
 10. Once a listing is on sale, its characters can't be added to, removed or renamed, and it can't be deleted.
 11. Only a host changes a listing, confirms a set or marks an order.

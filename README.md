@@ -21,7 +21,7 @@ Open http://127.0.0.1:8081, sign in with those, and go to Studio to list a set. 
 These are proved of the calls that the page makes:
 - **Claiming** goes through exactly when the sale is open, there's stock, the viewer is under their limit, and the price is no more than the page sent. The claim joins the back of that figure's line, and the viewer is told which set that is.
 - **Withdrawing** takes out just the claim that was asked for, and is never refused for a viewer's own waiting claim. Each later claim in that line moves forward one set, and no other moves. **A release** does the same for any waiting claim, and tells only that claim's viewer.
-- **The studio** takes a figure exactly when the set that the host named is that figure's first gap, and has another claim.
+- **The studio** takes a figure exactly when the set that the host named is that figure's first gap and has another claim, and the price is no more than the page sent.
 - **Confirming** goes through exactly when the next set is full, and has the takers that the host saw.
 - **Stopping a promotion** ends the one that the host saw, and no other. **Ending a sale** breaks up no more full sets than she was warned of.
 - **Marking** gives each ticked order the stage that the host chose, and moves no other. Confirming, releasing and ending a sale change no order's stage.

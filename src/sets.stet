@@ -1,7 +1,7 @@
 // How a host fills the gaps in a set, and confirms it.
 import calls { Seen }
 import server/backend { Staff, Tx }
-import ../share/money { Price }
+import ../share/money { Price, yuan }
 import ./access
 import ./characters
 import ./promises
@@ -85,13 +85,15 @@ export mutation fill_gap(
 
   spec was = old db.listings.row(id)
 
-  // The studio takes the figure exactly when that's its first gap, and the set has another claim.
+  // The studio takes the figure exactly when that's its first gap, the set has another claim, and
+  // the price hasn't risen.
   claim succeeds
     == (was is some(before)
       and before.status is :open | :paused
       and promises.position(before, figure_id) is some(position)
       and set == before.queue.confirmed + before.queue.lines[position].size + 1
-      and any line in before.queue.lines { line.size > before.queue.lines[position].size })
+      and any line in before.queue.lines { line.size > before.queue.lines[position].size }
+      and before.asking_price(position) <= shown_price)
   claim if succeeds {
     was is some(before)
       and promises.position(before, figure_id) is some(position)
@@ -116,6 +118,11 @@ export mutation fill_gap(
     fail calls.invalid("Nobody is waiting for set {set}, so the studio needn't take {name}.")
   }
 
-  _ = listing.queue.join(position, :studio, listing.asking_price(position))
+  price = listing.asking_price(position)
+  if price > shown_price {
+    fail calls.invalid("{name} now costs {yuan(price)}. Take it again if you still want it.")
+  }
+
+  _ = listing.queue.join(position, :studio, price)
   db.listings.put(id, listing)
 }
