@@ -1,17 +1,12 @@
 # Notes
 
 ## Open questions
-- **When does another set open?** The brief says "whenever viewers have claimed every character in it". We take that to be when the box is unsealed, which is when the host confirms it. A second claim on a character goes into set 2 straight away, even while set 1 has gaps.
-- **How do people pay?** The brief doesn't say, so the app takes no money. It shows what each viewer owes, and a host records that it was paid.
-- **Should the screens be in Chinese?** They're in English, as the brief is. Prices are in yuan, and names, notes and addresses can be in any script.
-- **What happens when a buyer never pays?** A confirmed set never changes, so their order stays in To pay, and the figure can't be given to anyone else. A disabled viewer's claims stay in line with nothing to mark them, so a host can confirm one for someone who can't sign in to see it. The alternatives are to let a host write an order off, and to release a viewer's claims when they're disabled.
-- **Should a host be able to tell two viewers of one name apart?** Only the orders show buyer codes, and only People shows email addresses. So she can't tell which "ann" to disable, or whose claim she's releasing. Showing hosts the code on the board and in People would settle it.
-- **Should a sent order keep its address?** It doesn't, so once the viewer changes theirs, nothing says where a lost parcel went. Keeping it would mean that a viewer can't take an old address back.
+There are none.
 
 ## Rules that must always hold
 ### Who may do what
 - **A visitor** can only join or sign in.
-- **A viewer** sees every listing but the drafts, and the display name of each taker. They claim figures, and withdraw their own claims. They see only their own orders and their own address.
+- **A viewer** sees every listing but the drafts, and the display name of each taker. They claim figures, and withdraw their own claims. They see only their own orders, address and buyer code, and aren't told who is disabled.
 - **A host** can do that too. She also lists sets, prices and promotes figures, has the studio take one, releases claims, confirms sets and handles orders. Every host looks after every listing, and can see viewers' email addresses, invite viewers and disable them.
 - **An admin** is a host who also gives out the roles.
 
@@ -29,20 +24,33 @@
 11. Only a host changes a listing, confirms a set or marks an order.
 12. Only I can change my address, and only I and the hosts can read it.
 
+### Orders
+13. Writing an order off, or bringing it back, changes no confirmed set and nobody else's order.
+14. Each confirmed figure is counted exactly once, as sold, written off or kept by the studio.
+15. While an order is sent, the address that it went to never changes.
+16. No viewer learns another's address, kept or current, or their buyer code, or that their order was written off.
+
 ## Other rules
+- A second claim on a character goes into set 2 at once, even while set 1 has gaps. A box is opened when the host confirms its set.
+- The app takes no money. It shows what each viewer owes, and a host records that it was paid.
+- The screens are in English. Prices are in yuan, and names, notes and addresses can be in any script.
 - A listing begins as a draft, and has from 2 to 24 characters with different names, and up to 999 sets in stock.
 - The host says how many waiting claims a viewer may have on one character. Lowering that takes no claim away.
 - The stock can't be lowered below the last set that has a claim in it.
 - A paused listing takes no claims from viewers. They can still withdraw, and the host can still fill and confirm sets.
 - Ending a sale releases every claim that isn't confirmed. The sale can be opened again, with empty lines.
 - No mail is sent about claims or orders.
-- Disabling a viewer leaves their claims in line, for a host to release.
+- Disabling a viewer leaves their claims in line, for a host to release. Hosts see each marked "Disabled", on the studio's board and in the full set. The question before confirming names any such taker, and she may still go ahead. If one is disabled while that question is open, she's asked again.
 - If someone else gets in first, my claim goes into the next set, and I'm told which.
 - The studio only takes a figure to fill a gap in a set that has other claims. If a viewer has just filled that gap, it takes nothing.
 - If a set's takers change while the host is deciding, it isn't confirmed until she has looked again.
 - A promotion has a message and may lower the price. It lasts until the host ends it or ends the sale, and doesn't change the price of earlier claims.
 - An order is what one viewer gets from one confirmed set. It's to pay, then to send, then sent, and a host can move it back. It can't be marked as sent until the viewer has given an address, or if that has changed since the host ticked it.
+- A host can write off an order that's to pay, and no other. From there it can only go back to To pay. Its viewer sees "Written off" and doesn't owe it, Takings counts it under Written off instead of Sold, and its set keeps its takers.
+- Marking an order as sent keeps the address that the host ticked. The Sent tab shows it and can be searched by it, and the viewer sees it on their order. Changing or removing their address leaves that one alone. Marking the order unsent drops it, and sending it again keeps the one that they have then.
+- An order that was sent before addresses were kept says that its address wasn't recorded.
 - The board puts @ before a viewer's name, so that none passes for "You", "Studio" or "No taker".
 - Display names needn't differ, so each viewer has a buyer code to quote when they pay, such as 0D9FAF-31ADE9. Searching the orders for a whole code finds only that buyer's. Part of one is searched for like any other word.
+- Hosts see the buyer code with each viewer's name on the studio's board, in the question before a release, and in People. "See it as viewers do" shows no codes and no marks, even to a host, who may have it on the stream.
 - A figure can have one photo, of up to 2 MB. It's saved without its file name, its Exif, XMP and text, or anything else that the picture isn't drawn from, such as a phone's HDR layer or video clip. It keeps its pixels, colors, animation and which way up it goes.
 - A photo that's cut off, or too damaged to clean, is refused, and the figure keeps the one that it had.
