@@ -47,6 +47,7 @@ There are none.
 - A promotion has a message and may lower the price. It lasts until the host ends it or ends the sale, and doesn't change the price of earlier claims.
 - An order is what one viewer gets from one confirmed set. It's to pay, then to send, then sent, and a host can move it back. It can't be marked as sent until the viewer has given an address, or if that has changed since the host ticked it.
 - A host can write off an order that's to pay, and no other. From there it can only go back to To pay. Its viewer sees "Written off" and doesn't owe it, Takings counts it under Written off instead of Sold, and its set keeps its takers.
+- If an order that the host ticked has since been paid, or has left her list, none of them is written off.
 - Marking an order as sent keeps the address that the host ticked. The Sent tab shows it and can be searched by it, and the viewer sees it on their order. Changing or removing their address leaves that one alone. Marking the order unsent drops it, and sending it again keeps the one that they have then.
 - An order that was sent before addresses were kept says that its address wasn't recorded.
 - The board puts @ before a viewer's name, so that none passes for "You", "Studio" or "No taker".

@@ -1,4 +1,4 @@
-// How a host takes each order from confirmed to paid, and then to sent.
+// How a host takes each order from confirmed to paid, and then to sent, or else writes it off.
 import calls { Seen }
 import fields
 import text_search
@@ -97,6 +97,17 @@ export mutation mark(host: Staff, edit db: State, seen: Seen<List<OrderRow>>, st
     }
   }
 
+  // Only an order that's to pay is written off, and it only comes back as that.
+  claim if succeeds {
+    every row in seen.value {
+      was = (old db).stages.row((row.listing_id, row.set, row.viewer_id)) else :to_pay
+      (stage is not :written_off or was is :to_pay)
+        and (was is not :written_off or stage is :to_pay)
+    }
+  }
+
+  claim identical(db.sets, old db.sets) and identical(db.listings, old db.listings)
+
   keys = seen.value.map(row => (copy row.listing_id, row.set, copy row.viewer_id))
   rows = keys.map(key => OrderRow(db, host, key))
   seen.check_unchanged(rows, "An order or its address has changed. Check it, and try again.")
@@ -106,11 +117,17 @@ export mutation mark(host: Staff, edit db: State, seen: Seen<List<OrderRow>>, st
 
 fn check_move(row: OrderRow, stage: Stage) {
   if row.figures.is_empty() { fail calls.not_found("There's no such order.") }
-  if (Int(stage) - Int(row.stage)).abs() != 1 {
-    fail calls.invalid("An order moves one stage at a time.")
-  }
+  if not can_move(row.stage, stage) { fail calls.invalid("An order moves one stage at a time.") }
 
   if stage is :sent and row.address is none {
     fail calls.invalid("{row.buyer} hasn't given an address yet.")
   }
+}
+
+table can_move(was: Stage, now: Stage) -> Bool {
+  :to_pay      | :to_send or :written_off => true
+  :to_send     | :to_pay or :sent         => true
+  :sent        | :to_send                 => true
+  :written_off | :to_pay                  => true
+  _            | _                        => false
 }

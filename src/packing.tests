@@ -7,7 +7,9 @@ import ./listings { toad }
 import ./main { play }
 import ./orders { two_sets_sold }
 import ./sets { confirming }
-import ./shop { Crowd }
+import ./people { invited }
+import ./shop { Crowd, crowd }
+import ./board
 
 pub fn rows_at(host: TestClient, stage: Stage) -> List<OrderRow> {
   host.send(Server.packing.list(stage, Query {})).rows
@@ -19,10 +21,15 @@ pub fn marking(rows: [OrderRow], stage: Stage) -> calls.ExportCall<()> {
 
 fn tick_all(tab: BrowserTab) { tab.click(css("thead input[type=checkbox]")) }
 
+fn tick(tab: BrowserTab, row: Int) {
+  tab.click(css("tbody tr:nth-child({row}) input[type=checkbox]"))
+}
+
 test "the host sees each buyer's share of each set, and can sort them" with scenarios, test_tabs {
   play(() => {
     tab = two_sets_sold().host.open_tab("/orders")
-    expect tab.texts(css("[role=tab]")) == ["To pay (5)", "To send (0)", "Sent (0)"]
+    expect tab.texts(css("[role=tab]"))
+      == ["To pay (5)", "To send (0)", "Sent (0)", "Written off (0)"]
     expect tab.texts(css(".buyer b")) == ["ann", "bo", "bo", "cy", "cy"]
     expect tab.texts(css(".figures p")) == ["Fox", "Toad", "Owl", "Fox, Owl", "Toad"]
     expect tab.texts(css(".figures small"))[..2]
@@ -53,7 +60,8 @@ test "the host finds a buyer by their code, and marks them paid and then sent"
     expect becomes_true(5s, () => tab.has_text(css("tbody"), home.street))
     tick_all(tab)
     tab.click("Mark sent")
-    expect tab.texts(css("[role=tab]")) == ["To pay (3)", "To send (0)", "Sent (2)"]
+    expect tab.texts(css("[role=tab]"))
+      == ["To pay (3)", "To send (0)", "Sent (2)", "Written off (0)"]
     expect becomes_true(5s, () => cys.texts(css(".order .badge")) == ["Sent", "Sent"])
   })
 }
@@ -95,6 +103,86 @@ test "an order can't be marked by its buyer, skip a stage or be marked twice" wi
     host.send(marking(unpaid[..1], :to_send))
     expect host.send(marking(unpaid, :to_send)) fails e and e.code == "changed_elsewhere"
     expect rows_at(host, :to_pay).size == 4
+  })
+}
+
+test "the host writes an order off, so that its viewer doesn't owe it, and brings it back"
+    with scenarios, test_tabs {
+  play(() => {
+    Crowd { host, bo, cy, id, .. } = crowd()
+    (tab, cys) = (host.open_tab("/orders"), cy.open_tab("/claims"))
+    (bos_orders, sets) =
+      (bo.send(Server.orders.mine()), bo.send(Server.board.trays(id, :confirmed, 1)))
+    tick_all(tab)
+    tick(tab, 1)  // This takes the tick off Bo's.
+    tab.click("Write off")
+    expect tab.texts(css("[role=tab]"))
+      == ["To pay (1)", "To send (0)", "Sent (0)", "Written off (1)"]
+    expect becomes_true(5s, () => cys.texts(css(".order .badge")) == ["Written off"])
+    expect cys.count(css(".owed")) == 0
+    expect cy.open_tab("/listings/{id}").texts(css(".confirmed small"))
+      == ["Written off", "Written off"]
+    expect bo.send(Server.orders.mine()) == bos_orders
+    expect bo.send(Server.board.trays(id, :confirmed, 1)) == sets
+
+    tab.click("Written off (1)")
+    expect tab.texts(css(".buyer b")) == ["cy"]
+    expect not tab.is_visible("Mark paid") and not tab.is_visible("Mark sent")
+    tick_all(tab)
+    tab.click("Bring back")
+    expect becomes_true(5s, () => cys.is_visible("You owe ¥148.50"))
+  })
+}
+
+test "no order is written off if one that the host ticked has since been paid"
+    with scenarios, test_tabs {
+  play(() => {
+    Crowd { host, .. } = crowd()
+    (tab, (other_host, _)) = (host.open_tab("/orders"), invited("hua", :host))
+    if each(true, false) {
+      tick_all(tab)
+    } else {
+      for row in [1, 2] { tick(tab, row) }
+    }
+
+    other_host.send(marking(rows_at(other_host, :to_pay)[..1], :to_send))
+
+    // The server refuses if her table hasn't caught up, and the page if it has.
+    (delay, refusal) = each(
+      (0s, "An order or its address has changed."),
+      (5s, "An order that you ticked has left this list."),
+    )
+
+    wait(delay)
+    tab.click("Write off")
+    expect tab.has_text(css("body"), refusal)
+    expect rows_at(host, :to_pay).map(row => copy row.buyer) == ["cy"]
+    expect rows_at(host, :written_off).is_empty()
+
+    wait(5s)
+    tick(tab, 1)
+    tab.click("Write off")
+    expect rows_at(host, :written_off).map(row => copy row.buyer) == ["cy"]
+  })
+}
+
+test "only a host writes off, only what's to pay, and it only goes back to that" with scenarios {
+  play(() => {
+    Crowd { host, cy, .. } = crowd()
+    _ = cy.send(moving_in())
+    expect cy.send(marking(rows_at(host, :to_pay)[1..], :written_off)) fails e
+      and e.kind is :forbidden
+    host.send(marking(rows_at(host, :to_pay)[1..], :written_off))
+    refusal = "An order moves one stage at a time."
+    for stage in [Stage.to_send, Stage.sent, Stage.written_off] {
+      expect host.send(marking(rows_at(host, :written_off), stage)) fails e and e.message == refusal
+    }
+
+    host.send(marking(rows_at(host, :written_off), :to_pay))
+    for (was, stage) in [(Stage.to_pay, Stage.to_send), (Stage.to_send, Stage.sent)] {
+      host.send(marking(rows_at(host, was).filter(row => row.buyer == "cy"), stage))
+      expect host.send(marking(rows_at(host, stage), :written_off)) fails e and e.message == refusal
+    }
   })
 }
 

@@ -138,7 +138,14 @@ pub fn takes_first_claims(was: Listing?, now: Listing?, number: Int, set: Confir
 
 // An order with no row is to pay.
 pub fn moves_one_stage(was: Stage?, now: Stage?) -> Bool {
-  (Int(now else :to_pay) - Int(was else :to_pay)).abs() <= 1
+  (step(now else :to_pay) - step(was else :to_pay)).abs() <= 1
+}
+
+table step(stage: Stage) -> Int {
+  :written_off => -1
+  :to_pay      => 0
+  :to_send     => 1
+  :sent        => 2
 }
 
 fn is_in_line(queue: Queue, figure: Int, waiting: Claim) -> Bool {

@@ -63,7 +63,7 @@ pub SetIndexes is store.Indexes<SetKey, ConfirmedSet> {
 
 // A set's key, and the id of a viewer who has a figure in it.
 pub type OrderKey = (Text, Int, Text)
-pub type Stage = to_pay | to_send | sent
+pub type Stage = to_pay | to_send | sent | written_off
 
 pub type State {
   // By user id. Other viewers are shown these, and never an email address.

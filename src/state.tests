@@ -353,6 +353,16 @@ test "an order moves one stage at a time" {
   expect broken_by_marking(:to_pay, :sent) == rule and broken_by_marking(:sent, :to_pay) == rule
 }
 
+test "an order is only written off from To pay, and only goes back there" {
+  expect broken_by_marking(:to_pay, :written_off) is none
+  expect broken_by_marking(:written_off, :to_pay) is none
+
+  rule = "an order moves one stage at a time"
+  other: Stage = each(:to_send, :sent)
+  expect broken_by_marking(other, :written_off) == rule
+  expect broken_by_marking(:written_off, other) == rule
+}
+
 test "an order is only sent to a viewer with an address" {
   expect broken_by_marking(:sent, :to_send, has_address: false) is none
   expect broken_by_marking(:to_send, :sent, has_address: false)

@@ -34,14 +34,16 @@ table stage_name(stage: Stage) -> Str {
   :to_pay  => "To pay"
   :to_send => "To send"
   :sent    => "Sent"
+  :written_off => "Written off"
 }
 
 // The buttons for the orders at a stage, and where each takes them.
 fn moves(stage: Stage) -> List<(Text, Stage)> {
   match stage {
-    :to_pay => [("Mark paid", :to_send)]
+    :to_pay => [("Mark paid", :to_send), ("Write off", :written_off)]
     :to_send => [("Mark sent", :sent), ("Mark unpaid", :to_pay)]
     :sent => [("Mark unsent", :to_send)]
+    :written_off => [("Bring back", :to_pay)]
   }
 }
 
@@ -72,10 +74,16 @@ view OrderTable(stage: Stage) {
     on.query: @query = value,
   )
 
+  // The table drops the tick of an order that leaves it, as when another host marks it paid.
+  var ticks_made = 0
+
   // The selection is cleared first, so that a refused order is ticked afresh as it is now.
   fn mark(next: Stage) {
     rows = @table.rows_when_selected()
     @table.clear_selection()
+    if next is :written_off and rows.size < @ticks_made {
+      fail calls.invalid("An order that you ticked has left this list. Check them, and try again.")
+    }
 
     // allow(unchecked-edit): These are the rows as they were when she ticked them.
     await Server.packing.mark(Seen.of(rows), next)
@@ -99,7 +107,7 @@ view OrderTable(stage: Stage) {
       </output>
       for i, (label, next) in moves(stage) key i {
         <button
-          class.primary={Int(next) > Int(stage)}
+          class.primary={(stage, next) is (:to_pay, :to_send) | (:to_send, :sent)}
           disabled={@ticked.is_empty()}
           on.click={await mark(next)}
         >
@@ -107,7 +115,7 @@ view OrderTable(stage: Stage) {
         </button>
       }
     </div>
-    <data_table.Table table={@table} label="Orders" empty="There are no orders here.">
+    <data_table.Table table={@table} label="Orders" empty="There are no orders here." on.change={@ticks_made = @table.selected.size}>
       view cell(row, field) { <Cell row={row} field={field}/> }
     </data_table.Table>
     <data_table.Footer table={@table}/>

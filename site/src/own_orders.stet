@@ -30,7 +30,11 @@ pub view ConfirmedClaims(orders: List<Order>) {
           <span class="thumb"><Portrait character={bought.character}/></span>
           <div>
             <p><b>{bought.character.name}</b>" · set {order.set} · {yuan(bought.price)}"</p>
-            <small class="success">"Confirmed. It's yours!"</small>
+            if order.stage is :written_off {
+              <small>"Written off"</small>
+            } else {
+              <small class="success">"Confirmed. It's yours!"</small>
+            }
           </div>
         </li>
       }
@@ -48,6 +52,7 @@ view OrderCard(order: Order) {
         :to_pay => <span class="badge warning end">"{yuan(order.total)} to pay"</span>
         :to_send => <span class="badge primary end">"Paid, and being packed"</span>
         :sent => <span class="badge success end">"Sent"</span>
+        :written_off => <span class="badge end">"Written off"</span>
       }
     </div>
     <ul>
