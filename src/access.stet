@@ -100,6 +100,10 @@ pub fn managed_listing(db: State, _host: Staff, id: Str) -> Listing {
   db.listings.get(id) else fail no_listing()
 }
 
+pub fn is_written_off(db: State, _host: Staff, key: OrderKey) -> Bool {
+  db.stages.get(key) == :written_off
+}
+
 pub fn orders_at(db: State, _host: Staff, stage: Stage) -> List<OrderKey> {
   var keys = List<OrderKey>()
   for row in db.sets.all() {

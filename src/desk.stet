@@ -6,16 +6,18 @@ import ./board { Tray }
 import ./queue { Claim }
 import ./sets { NextSet }
 import ./shop { Sale }
-import ./state { State }
+import ./state { ConfirmedSet, SetKey, State }
 
 pub data Tally { figures: Int, value: Yuan }
 
 // The next set, once it's full.
 pub data Ready { next: NextSet, tray: Tray, takings: Yuan }
 
-// `sold` and `kept` are the viewers' and the studio's shares of the confirmed sets. `waiting` is
-// the viewers' claims that aren't confirmed.
-pub data Desk { ready: Ready?, sold: Tally, kept: Tally, waiting: Tally }
+// The figures in a listing's confirmed sets. `kept` is the studio's share.
+pub data Takings { sold: Tally, written_off: Tally, kept: Tally }
+
+// `waiting` is the viewers' claims that aren't confirmed.
+pub data Desk { ready: Ready?, takings: Takings, waiting: Tally }
 
 // Every listing, including drafts and sales that have ended.
 export query sales(host: Staff, db: State) -> List<Sale> {
@@ -34,11 +36,9 @@ export query one(host: Staff, db: State, id: Text) -> Desk {
   }
 
   (user, listing) = (User.of_staff(host), access.managed_listing(db, host, id))
-  confirmed = access.confirmed_sets(db, user, id).flat_map(((_, set)) => copy set.claims)
   var desk = Desk {
     ready: none,
-    sold: viewers_share(confirmed),
-    kept: Tally(confirmed.filter(taken => taken.taker is :studio)),
+    takings: Takings(db, host, access.confirmed_sets(db, user, id)),
     waiting: viewers_share(listing.queue.lines.flat_map(line => copy line)),
   }
 
@@ -50,6 +50,33 @@ export query one(host: Staff, db: State, id: Text) -> Desk {
   }
 
   desk
+}
+
+fn Takings.new(db: State, host: Staff, sets: [(SetKey, ConfirmedSet)]) -> Takings {
+  // Each figure is counted exactly once, and so is its price.
+  claim result.sold.figures + result.written_off.figures + result.kept.figures
+    == sets.sum(it => it.1.claims.size)
+  claim result.sold.value.units + result.written_off.value.units + result.kept.value.units
+    == sets.sum(it => it.1.claims.sum(taken => taken.price.units))
+
+  var takings = Takings { sold: Tally([]), written_off: Tally([]), kept: Tally([]) }
+  for ((id, number), set) in sets {
+    for taken in set.claims {
+      match taken.taker {
+        :studio => takings.kept.add(taken)
+        :viewer(viewer_id) if access.is_written_off(db, host, (id, number, viewer_id)) =>
+          takings.written_off.add(taken)
+        :viewer(_) => takings.sold.add(taken)
+      }
+    }
+  }
+
+  takings
+}
+
+fn Tally.add(edit self, taken: Claim) {
+  @figures += 1
+  @value += taken.price
 }
 
 fn Tally.new(claims: [Claim]) -> Tally {

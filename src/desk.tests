@@ -4,6 +4,8 @@ import ../share/catalog { Details }
 import ./claims { claim_figure }
 import ./listings { forest, fox, owl, put_on_sale, revise, toad }
 import ./main { play }
+import ./orders { two_sets_sold }
+import ./packing { marking, rows_at }
 import ./people { invited }
 import ./shop { Crowd, crowd }
 
@@ -21,7 +23,7 @@ test "the host sees what's holding things up, with the least wanted first"
     expect tab.attribute(css(".holdup:not(.worst) .bar span"), "style") is some(style)
       and style.contains("66%")
     expect tab.texts(css(".stats dd"))
-      == ["¥178.50", "3 figures", "¥386", "5 figures", "¥0", "0 figures"]
+      == ["¥178.50", "3 figures", "¥0", "0 figures", "¥386", "5 figures", "¥0", "0 figures"]
     expect not tab.is_visible("Confirm set 2")
   })
 }
@@ -35,17 +37,46 @@ test "the host has the studio take the last figure, and confirms the set"
     tab.click("Take it")
     expect tab.texts(css(".ready .taker")) == ["@ann", "@bo", "Studio"]
       and tab.is_visible("¥148.50 from viewers")
-    expect tab.texts(css(".stats dd"))[2..] == ["¥386", "5 figures", "¥0", "0 figures"]
+    expect tab.texts(css(".stats dd"))[4..] == ["¥386", "5 figures", "¥0", "0 figures"]
 
     tab.click("Confirm set 2")
     tab.click("Confirm and open it")
     expect tab.is_visible("Set 2 is confirmed. Open the box!") and tab.count(css(".ready")) == 0
     expect tab.texts(css(".stats dd"))
-      == ["¥327", "5 figures", "¥237.50", "3 figures", "¥30", "1 figure"]
+      == ["¥327", "5 figures", "¥0", "0 figures", "¥237.50", "3 figures", "¥30", "1 figure"]
     tab.click("1 more missing from later sets")
     expect tab.texts(css(".missing")) == ["Missing from sets 3–4", "Missing from set 4"]
     tab.click("Confirmed (2)")
     expect tab.texts(css(".tray h3")) == ["Set 2", "Set 1"]
+  })
+}
+
+test "Takings counts a written-off order's figures under that instead of Sold"
+    with scenarios, test_tabs {
+  play(() => {
+    Crowd { host, id, .. } = crowd()
+    host.send(marking(rows_at(host, :to_pay).filter(row => row.buyer == "cy"), :written_off))
+    tab = host.open_tab("/studio/listings/{id}")
+    expect tab.texts(css(".stats > * > *"))[..6]
+      == ["Sold", "¥30", "1 figure", "Written off", "¥148.50", "2 figures"]
+    tab.click("Confirmed (1)")
+    expect tab.texts(css("#set-1 .taker")) == ["@cy", "@cy", "@bo"]
+
+    host.send(marking(rows_at(host, :written_off), :to_pay))
+    expect becomes_true(
+      5s,
+      () => tab.texts(css(".stats dd"))[..4] == ["¥178.50", "3 figures", "¥0", "0 figures"],
+    )
+  })
+}
+
+test "writing off one of a viewer's orders leaves their other one sold" with scenarios {
+  play(() => {
+    Crowd { host, id, .. } = two_sets_sold()
+    host.send(marking(rows_at(host, :to_pay).filter(row => row.total == 20), :written_off))
+    takings = host.send(Server.desk.one(id)).takings
+    expect takings.written_off == Tally { figures: 1, value: 20 }
+    expect takings.sold == Tally { figures: 5, value: 327 }
   })
 }
 

@@ -1,6 +1,6 @@
 // Plays generated sales on the real server and on a plain model, and compares each reply and all
-// that the viewers are then shown. This covers what the proofs leave out, such as the routing, the
-// order of a list and a restart.
+// that the viewers are then shown, and the takings. This covers what the proofs leave out, such as
+// the routing, the order of a list and a restart.
 import calls { Seen }
 import random
 import tasks
@@ -18,6 +18,9 @@ import ./photos
 import ./shop
 import ./board
 import ./orders
+import ./desk
+import ./packing { marking, rows_at }
+import ./state { Stage }
 
 type Viewer = ann | bo
 type Figure = Int where 0 <= it <= 2  // a position in `forest()`
@@ -32,6 +35,7 @@ type Step =
   | stop_promoting(Figure)
   | reprice(Figure)
   | set_status(Status)
+  | mark(set: Int, Viewer, Stage)
   | remove_photo
   | restart
 
@@ -49,6 +53,7 @@ data Model {
   prices: List<Price> = [89, 59.5, 30],
   promoted: List<Bool> = [false, false, false],
   notices: List<(Viewer, List<Text>)> = [],
+  stages: Map<(Int, Viewer), Stage> = Map(),
 }
 
 const names: List<Text> = ["Fox", "Owl", "Toad"]
@@ -56,6 +61,10 @@ const stock = 5
 const limit = 2
 const bargain: Price = 10
 const new_price: Price = 99
+
+const moves: List<(Stage, Stage)> = [
+  (:to_pay, :to_send), (:to_send, :to_pay), (:to_pay, :written_off), (:written_off, :to_pay),
+]
 
 fn Model.set_of(self, entry: Entry) -> Int {
   @entries.count(it => it.figure == entry.figure and it.ticket <= entry.ticket)
@@ -80,6 +89,8 @@ fn Model.first_gap(self, figure: Int) -> Int { @entries.count(it => it.figure ==
 fn Model.price(self, figure: Int) -> Price {
   if @promoted[figure] { bargain } else { @prices[figure] }
 }
+
+fn Model.stage(self, set: Int, viewer: Viewer) -> Stage { @stages.get((set, viewer)) else :to_pay }
 
 fn Model.add(edit self, viewer: Viewer?, figure: Figure) {
   @tickets += 1
@@ -128,6 +139,14 @@ fn Model.take_step(edit self, step: Step) -> Int? {
       }
 
       @status = status
+    }
+    :mark(set, viewer, stage) => {
+      if set > @confirmed or not @entries.any(it => it.viewer == viewer and @set_of(it) == set) {
+        return none
+      }
+
+      if not moves.has((@stage(set, viewer), stage)) { return none }
+      @stages[(set, viewer)] = stage
     }
     :remove_photo | :restart => {}
   }
@@ -178,6 +197,12 @@ fn Stall.send(self, step: Step) -> Int {
     :set_status(:open) => @host.send(Server.listings.open(seen(@host, @id)))
     :set_status(:paused) => @host.send(Server.listings.pause(seen(@host, @id)))
     :set_status(:ended) => @host.send(Server.releases.end_sale(seen(@host, @id), stock))
+    :mark(set, viewer, stage) => {
+      rows = Stage.all.flat_map(it => rows_at(@host, it))
+      row = rows.first_where(it => it.set == set and it.buyer == viewer.name)
+        else fail calls.not_found()
+      @host.send(marking([row], stage))
+    }
     :remove_photo => @host.send(Server.photos.remove(@id, "gone"))
     :restart => {
       kill()
@@ -196,6 +221,7 @@ data Shown {
   offers: List<(Int, Price)>,                         // where a new claim would fall, and its price
   board: List<(Int, List<Int>)>,                      // each open set's tickets
   notices: List<List<Text>>,
+  orders: List<(Int, Stage)>,
   owed: Yuan,
 }
 
@@ -210,13 +236,19 @@ fn Model.shown_to(self, viewer: Viewer) -> Shown {
     offers: [0, 1, 2].map(figure => (@first_gap(figure), @price(figure))),
     board: sets.filter(((set, tickets)) => set > @confirmed and not tickets.is_empty()),
     notices: @notices.filter(it => it.0 == viewer).map(it => copy it.1),
-    owed: own.filter(it => @set_of(it) <= @confirmed).sum(it => it.price),
+    orders: sets
+      .filter(((set, _)) => set <= @confirmed and own.any(it => @set_of(it) == set))
+      .map(((set, _)) => (set, @stage(set, viewer))),
+    owed: own
+      .filter(it => @set_of(it) <= @confirmed and @stage(@set_of(it), viewer) is :to_pay)
+      .sum(it => it.price),
   }
 }
 
 fn Stall.shown_to(self, viewer: Viewer) -> Shown {
   client = @viewers[Int(viewer)]
   sale = client.send(Server.shop.sale(@id))
+  purchases = client.send(Server.orders.mine())
   trays = client.send(Server.board.trays(@id, :open, 1)).trays
   Shown {
     status: sale.status,
@@ -226,8 +258,32 @@ fn Stall.shown_to(self, viewer: Viewer) -> Shown {
     offers: sale.offers.map(it => (it.set, it.price)),
     board: trays.map(tray => (tray.number, tray.slots.filter_map(slot => slot.held?.ticket))),
     notices: client.send(Server.releases.mine()).map(it => copy it.names),
-    owed: client.send(Server.orders.mine()).owed,
+    orders: purchases.orders.map(it => (it.set, it.stage)).sorted_by(it => it.0),
+    owed: purchases.owed,
   }
+}
+
+// ## What the host is shown
+
+// How many figures are sold, written off and kept, and what they come to.
+fn Model.takings(self) -> List<(Int, Yuan)> {
+  var totals = List.filled(3, (0, Yuan(0)))
+  for entry in @entries {
+    if @set_of(entry) > @confirmed { continue }
+    heading = match entry.viewer {
+      none => 2
+      some(viewer) => if @stage(@set_of(entry), viewer) is :written_off { 1 } else { 0 }
+    }
+
+    totals[heading] = (totals[heading].0 + 1, totals[heading].1 + entry.price)
+  }
+
+  totals
+}
+
+fn Stall.takings(self) -> List<(Int, Yuan)> {
+  shown = @host.send(Server.desk.one(@id)).takings
+  [shown.sold, shown.written_off, shown.kept].map(tally => (tally.figures, tally.value))
 }
 
 // ## The tests
@@ -254,7 +310,7 @@ fn start_sale() -> (Stall, Model) {
 fn Model.draw_step(self, edit rng: random.Rng) -> Step {
   (viewer, figure) = (Viewer.all[rng.below(2)], Figure(rng.below(3)))
   ticket = max(1, @tickets + 1 - rng.below(8))
-  match rng.below(30) {
+  match rng.below(38) {
     0..=10 => :take_one(viewer, figure)
     11..=13 => :withdraw(viewer, ticket)
     14..=15 => :release(ticket)
@@ -267,6 +323,8 @@ fn Model.draw_step(self, edit rng: random.Rng) -> Step {
     24 => :reprice(figure)
     25..=27 => :set_status(if @status is :open { Status.all[rng.below(4)] } else { :open })
     28 => :remove_photo
+    29..=36 if @confirmed == 0 => :confirm(1, @tickets_in(1))
+    29..=36 => :mark(1 + rng.below(@confirmed), viewer, Stage.all[rng.below(4)])
     else => :restart
   }
 }
@@ -276,12 +334,14 @@ test "a long sale goes as the model says" (seed: u32) with scenarios {
   play(() => {
     (stall, first) = start_sale()
     var model = first, rng = random.new(seed)
-    for _ in 0..50 {
+    for _ in 0..64 {
       step = model.draw_step(edit rng)
       expect (step, stall.take_step(step)) == (step, model.take_step(step))
       for viewer in Viewer.all {
         expect (step, stall.shown_to(viewer)) == (step, model.shown_to(viewer))
       }
+
+      expect (step, stall.takings()) == (step, model.takings())
     }
   })
 }

@@ -68,9 +68,10 @@ view ReadySet(ready: Ready) {
 
 view Totals(desk: Desk) {
   <dl class="stats">
-    <Total label="Sold" tally={desk.sold}/>
+    <Total label="Sold" tally={desk.takings.sold}/>
+    <Total label="Written off" tally={desk.takings.written_off}/>
     <Total label="Waiting in open sets" tally={desk.waiting}/>
-    <Total label="Kept by the studio" tally={desk.kept}/>
+    <Total label="Kept by the studio" tally={desk.takings.kept}/>
   </dl>
 }
 
