@@ -2,11 +2,11 @@
 // test the user themselves. An export that takes `Staff` is only for hosts and admins.
 import calls
 import server/backend { Staff, User }
-import server/private_rows
+import server/private_rows { Private }
 import ./queue { Taker }
 import ./roles { Role }
 import ./saved_listing { Listing }
-import ./state { Address, ConfirmedSet, OrderKey, Release, SetKey, Stage, State }
+import ./state { Address, ConfirmedSet, Delivery, OrderKey, Release, SetKey, Stage, State }
 
 pub fn is_host(user: User) -> Bool { user.role >= Role.host.rank() }
 
@@ -80,7 +80,17 @@ pub fn address(db: State, user: User, owner_id: Str) -> Address? {
     db.addresses.row(owner_id)?.owner == user.id or user.role >= Role.host.rank()
   }
 
-  stored = try db.addresses.get(owner_id)
+  read_address(user, owner_id, try db.addresses.get(owner_id))
+}
+
+// Where a sent order went. Returns none unless the user is its viewer or a host.
+pub fn sent_to(db: State, user: User, key: OrderKey) -> Address? {
+  read_address(user, key.2, try db.sent_to.get(key))
+}
+
+fn read_address(user: User, owner_id: Str, stored: Private<Delivery>) -> Address? {
+  claim if result is not none { stored.owner == user.id or user.role >= Role.host.rank() }
+
   reader = private_rows.read_as(if is_host(user) { owner_id } else { user.id })
   stored.read(reader)?.address
 }

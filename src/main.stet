@@ -22,8 +22,8 @@ import ./routes
 import ./sets
 import ./state { database }
 
-// Only access.address can look inside a saved address.
-claim never uses private_rows.read_as except [access.address]
+// Only access.read_address can look inside a saved address, whether it's current or kept.
+claim never uses private_rows.read_as except [access.read_address]
 
 // Each of these mutations claims just what it does to the lines, which a new caller would have to
 // do too.

@@ -1,5 +1,5 @@
-// An order is what one viewer gets from one confirmed set. Only its stage is saved, since the rest
-// follows from the set.
+// An order is what one viewer gets from one confirmed set. Only its stage and where it was sent
+// are saved, since the rest follows from the set.
 import codec
 import sha256
 import server/backend { User }
@@ -7,10 +7,11 @@ import ../share/money { Price, Yuan }
 import ./access
 import ./characters { Character }
 import ./saved_listing { Listing }
-import ./state { ConfirmedSet, OrderKey, SetKey, Stage, State }
+import ./state { Address, ConfirmedSet, OrderKey, SetKey, Stage, State }
 
 pub data Bought { character: Character, price: Price }
 
+// `sent_to` is none unless the order has been sent, and its address was recorded.
 pub data Order {
   listing_id: Text,
   title: Text,
@@ -19,6 +20,7 @@ pub data Order {
   figures: List<Bought>,
   total: Yuan,
   stage: Stage,
+  sent_to: Address?,
 }
 
 spec fn Order.is_true_of(self, db: State, viewer_id: Str) -> Bool {
@@ -56,6 +58,7 @@ pub fn Order.new(db: State, user: User, key: OrderKey) -> Order {
     total: figures.sum(bought => bought.price),
     figures,
     stage: access.order_stage(db, user, key),
+    sent_to: access.sent_to(db, user, key),
   }
 }
 

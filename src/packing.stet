@@ -10,7 +10,8 @@ import ./account
 import ./orders { Order }
 import ./state { Address, OrderKey, Stage, State }
 
-// `address` is only given for an order that's to be sent, since it may have changed afterward.
+// `address` is the viewer's current one for an order that's to be sent, and the one that was kept
+// for an order that has been.
 pub data OrderRow {
   listing_id: Text,
   set: Int,
@@ -30,12 +31,19 @@ pub OrderRow is fields.Fields
 fn OrderRow.new(db: State, host: Staff, key: OrderKey) -> OrderRow {
   claim if succeeds {
     result.stage == (db.stages.row(key) else :to_pay)
-      and (result.address is none or db.addresses.row(key.2) is not none)
+      and (result.stage is not :to_send
+        or result.address is none
+        or db.addresses.row(key.2) is not none)
   }
 
   (user, viewer_id) = (User.of_staff(host), key.2)
   order = Order(db, user, key)
-  address = if order.stage is :to_send { access.address(db, user, viewer_id) } else { none }
+  address = if order.stage is :to_send {
+    access.address(db, user, viewer_id)
+  } else {
+    order.sent_to
+  }
+
   OrderRow {
     listing_id: order.listing_id,
     set: order.set,
@@ -112,7 +120,14 @@ export mutation mark(host: Staff, edit db: State, seen: Seen<List<OrderRow>>, st
   rows = keys.map(key => OrderRow(db, host, key))
   seen.check_unchanged(rows, "An order or its address has changed. Check it, and try again.")
   for row in rows { check_move(row, stage) }
-  for key in keys { db.stages.put(key, stage) }
+  for key in keys {
+    db.stages.put(key, stage)
+    if stage is :sent and db.addresses.get(key.2) is some(current) {
+      db.sent_to.put(key, current)
+    } else {
+      db.sent_to.remove(key)
+    }
+  }
 }
 
 fn check_move(row: OrderRow, stage: Stage) {

@@ -1,5 +1,5 @@
 import test_tabs { BrowserTab, css }
-import server/scenarios { TestClient, becomes_true, wait }
+import server/scenarios { TestClient, becomes_true, kill, start, wait }
 import ./account { joined, joined_as }
 import ./addresses { home, moving_in }
 import ./claims { claim_figure }
@@ -88,6 +88,45 @@ test "an order isn't marked sent to an address that has since changed" with scen
       )
     )
     expect host.send(marking(as_it_was, :sent)) fails e and e.code == "changed_elsewhere"
+  })
+}
+
+test "a sent order keeps the address that it went to, until it's marked unsent"
+    with scenarios, test_tabs {
+  play(() => {
+    Crowd { host, bo, .. } = crowd()
+    old_road = Address { ..home, street: "1 Old Road" }
+    _ = bo.send(moving_in(old_road))
+    host.send(marking(rows_at(host, :to_pay)[..1], :to_send))
+    host.send(marking(rows_at(host, :to_send), :sent))
+    _ = bo.send(
+      Server.addresses.save(
+        calls.Edit.of(some(old_road), some(Address { ..home, street: "2 New Road" }))
+      )
+    )
+    kill()
+    start([])
+
+    (tab, bos) = (host.open_tab("/orders?stage=sent"), bo.open_tab("/claims"))
+    expect bos.texts(css(".sent-to")) == ["Sent to 林安, 138 0013 8000 1 Old Road"]
+    for (search, found) in [("New Road", 0), ("Old Road", 1)] {
+      tab.type("Search orders", search)
+      wait(2s)
+      expect tab.count(css(".address")) == found
+    }
+
+    expect tab.texts(css(".address")) == ["林安, 138 0013 8000 1 Old Road"]
+    tick_all(tab)
+    tab.click("Mark unsent")
+    expect becomes_true(5s, () => bos.count(css(".sent-to")) == 0)
+    host.send(marking(rows_at(host, :to_send), :sent))
+
+    bos.click("Change address")
+    expect bos.has_text(css("form"), "which keeps the address that it went to.")
+    bos.click("Remove address")
+    expect bos.is_visible("Add an address") and bo.send(Server.addresses.mine()) is none
+    expect bos.texts(css(".sent-to")) == ["Sent to 林安, 138 0013 8000 2 New Road"]
+    expect rows_at(host, :sent)[0].address?.street == "2 New Road"
   })
 }
 

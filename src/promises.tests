@@ -20,7 +20,8 @@ import ./board
 import ./orders
 import ./desk
 import ./packing { marking, rows_at }
-import ./state { Stage }
+import ./addresses { home }
+import ./state { Address, Stage }
 
 type Viewer = ann | bo
 type Figure = Int where 0 <= it <= 2  // a position in `forest()`
@@ -36,6 +37,7 @@ type Step =
   | reprice(Figure)
   | set_status(Status)
   | mark(set: Int, Viewer, Stage)
+  | move_to(Viewer, Address?)
   | remove_photo
   | restart
 
@@ -54,6 +56,8 @@ data Model {
   promoted: List<Bool> = [false, false, false],
   notices: List<(Viewer, List<Text>)> = [],
   stages: Map<(Int, Viewer), Stage> = Map(),
+  addresses: List<Address?> = [none, none],
+  sent_to: Map<(Int, Viewer), Address> = Map(),
 }
 
 const names: List<Text> = ["Fox", "Owl", "Toad"]
@@ -64,6 +68,7 @@ const new_price: Price = 99
 
 const moves: List<(Stage, Stage)> = [
   (:to_pay, :to_send), (:to_send, :to_pay), (:to_pay, :written_off), (:written_off, :to_pay),
+  (:to_send, :sent), (:sent, :to_send),
 ]
 
 fn Model.set_of(self, entry: Entry) -> Int {
@@ -146,8 +151,15 @@ fn Model.take_step(edit self, step: Step) -> Int? {
       }
 
       if not moves.has((@stage(set, viewer), stage)) { return none }
+      if stage is :sent {
+        @sent_to[(set, viewer)] = try @addresses[Int(viewer)]
+      } else {
+        _ = @sent_to.swap_remove((set, viewer))
+      }
+
       @stages[(set, viewer)] = stage
     }
+    :move_to(viewer, address) => @addresses[Int(viewer)] = address
     :remove_photo | :restart => {}
   }
 
@@ -203,6 +215,12 @@ fn Stall.send(self, step: Step) -> Int {
         else fail calls.not_found()
       @host.send(marking([row], stage))
     }
+    :move_to(viewer, address) => {
+      client = @viewers[Int(viewer)]
+      _ = client.send(
+        Server.addresses.save(calls.Edit.of(client.send(Server.addresses.mine()), address))
+      )
+    }
     :remove_photo => @host.send(Server.photos.remove(@id, "gone"))
     :restart => {
       kill()
@@ -221,7 +239,7 @@ data Shown {
   offers: List<(Int, Price)>,                         // where a new claim would fall, and its price
   board: List<(Int, List<Int>)>,                      // each open set's tickets
   notices: List<List<Text>>,
-  orders: List<(Int, Stage)>,
+  orders: List<(Int, Stage, Address?)>,
   owed: Yuan,
 }
 
@@ -238,7 +256,7 @@ fn Model.shown_to(self, viewer: Viewer) -> Shown {
     notices: @notices.filter(it => it.0 == viewer).map(it => copy it.1),
     orders: sets
       .filter(((set, _)) => set <= @confirmed and own.any(it => @set_of(it) == set))
-      .map(((set, _)) => (set, @stage(set, viewer))),
+      .map(((set, _)) => (set, @stage(set, viewer), copy @sent_to.get((set, viewer)))),
     owed: own
       .filter(it => @set_of(it) <= @confirmed and @stage(@set_of(it), viewer) is :to_pay)
       .sum(it => it.price),
@@ -258,7 +276,7 @@ fn Stall.shown_to(self, viewer: Viewer) -> Shown {
     offers: sale.offers.map(it => (it.set, it.price)),
     board: trays.map(tray => (tray.number, tray.slots.filter_map(slot => slot.held?.ticket))),
     notices: client.send(Server.releases.mine()).map(it => copy it.names),
-    orders: purchases.orders.map(it => (it.set, it.stage)).sorted_by(it => it.0),
+    orders: purchases.orders.map(it => (it.set, it.stage, copy it.sent_to)).sorted_by(it => it.0),
     owed: purchases.owed,
   }
 }
@@ -310,7 +328,7 @@ fn start_sale() -> (Stall, Model) {
 fn Model.draw_step(self, edit rng: random.Rng) -> Step {
   (viewer, figure) = (Viewer.all[rng.below(2)], Figure(rng.below(3)))
   ticket = max(1, @tickets + 1 - rng.below(8))
-  match rng.below(38) {
+  match rng.below(44) {
     0..=10 => :take_one(viewer, figure)
     11..=13 => :withdraw(viewer, ticket)
     14..=15 => :release(ticket)
@@ -323,8 +341,16 @@ fn Model.draw_step(self, edit rng: random.Rng) -> Step {
     24 => :reprice(figure)
     25..=27 => :set_status(if @status is :open { Status.all[rng.below(4)] } else { :open })
     28 => :remove_photo
-    29..=36 if @confirmed == 0 => :confirm(1, @tickets_in(1))
-    29..=36 => :mark(1 + rng.below(@confirmed), viewer, Stage.all[rng.below(4)])
+    29..=39 if @confirmed == 0 => :confirm(1, @tickets_in(1))
+    29..=31 => :mark(1 + rng.below(@confirmed), viewer, Stage.all[rng.below(4)])
+    32..=39 => {
+      onward = moves.filter(move => move.0 == @stage(1, viewer))
+      :mark(1, viewer, onward[rng.below(onward.size)].1)
+    }
+    40..=42 => :move_to(
+      viewer,
+      copy [some(home), some(Address { ..home, street: "Elsewhere" }), none][rng.below(3)],
+    )
     else => :restart
   }
 }
@@ -334,7 +360,7 @@ test "a long sale goes as the model says" (seed: u32) with scenarios {
   play(() => {
     (stall, first) = start_sale()
     var model = first, rng = random.new(seed)
-    for _ in 0..64 {
+    for _ in 0..75 {
       step = model.draw_step(edit rng)
       expect (step, stall.take_step(step)) == (step, model.take_step(step))
       for viewer in Viewer.all {

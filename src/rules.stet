@@ -5,7 +5,7 @@ import ../share/catalog { Status }
 import ./promises
 import ./queue { Claim, Queue, Taker }
 import ./saved_listing { Listing }
-import ./state { ConfirmedSet, Stage, State }
+import ./state { ConfirmedSet, OrderKey, Stage, State }
 
 pub fn only_claims_differ(was: Listing?, now: Listing?) -> Bool {
   // A test can't make a photo without a server, so only this would notice if those were left out.
@@ -146,6 +146,14 @@ table step(stage: Stage) -> Int {
   :to_pay      => 0
   :to_send     => 1
   :sent        => 2
+}
+
+// Sending an order keeps its viewer's address as it is then, and only unsending it drops that.
+pub fn keeps_sent_to(before: State, after: State, key: OrderKey) -> Bool {
+  kept = after.sent_to.get(key)
+  if after.stages.get(key) != :sent { return kept is none }
+  if before.stages.get(key) == :sent { return kept == before.sent_to.get(key) }
+  kept == after.addresses.get(key.2)
 }
 
 fn is_in_line(queue: Queue, figure: Int, waiting: Claim) -> Bool {

@@ -73,6 +73,9 @@ pub type State {
   pub stages: store.Table<OrderKey, Stage> = store.Table(),  // An order with no row is to pay.
   pub releases: store.Table<(Text, Text), Release> = store.Table(),  // by user id, then in order
   pub addresses: store.Table<Text, Private<Delivery>> = store.Table(),  // by user id
+
+  // Where each sent order went. One that was sent before these were kept has no row.
+  pub sent_to: store.Table<OrderKey, Private<Delivery>> = store.Table(),
 }
 
 pub State is store.Tables
@@ -107,7 +110,7 @@ pub State is saved_state.Stored {
   // This runs after every change, whichever mutation, job or sign-up made it. If a rule is broken,
   // nothing is saved. `stet prove` shows that no mutation breaks one that has a `proved require`.
   fn rules(before: State, after: State, edit tx: saved_state.Tx) {
-    State { names, listings, sets, stages, releases, addresses } = after
+    State { names, listings, sets, stages, releases, addresses, sent_to } = after
     is_host = tx.role >= Role.host.rank()
 
     only_own_name = names.all_changes(before.names, (member_id, _, _) => member_id == tx.user_id)
@@ -199,6 +202,20 @@ pub State is saved_state.Stored {
     kept_has_address =
       tx.keeps_rule("an order is only sent to a viewer with an address", has_address)
     proved require kept_has_address
+
+    keeps_sent_to = stages.all_changes(
+      before.stages,
+      (key, _, _) => rules.keeps_sent_to(before, after, key),
+    )
+      and sent_to.all_changes(
+        before.sent_to,
+        (key, _, _) => rules.keeps_sent_to(before, after, key),
+      )
+    kept_sent_to = tx.keeps_rule(
+      "an order keeps the address that it went to for as long as it's sent",
+      keeps_sent_to,
+    )
+    proved require kept_sent_to
 
     own_news = releases.all_changes(before.releases, ((viewer_id, _), was, now) => {
       if was is none { is_host } else { now is none and viewer_id == tx.user_id }

@@ -342,7 +342,10 @@ fn broken_by_marking(was: Stage, now: Stage, has_address: Bool = true) -> Text? 
     before.addresses.put("cy", Private("cy", Delivery { address: home }))
   }
 
-  broken_from(before, "host", db => db.stages.put(key, now))
+  broken_from(before, "host", db => {
+    db.stages.put(key, now)
+    if now is :sent and db.addresses.get("cy") is some(current) { db.sent_to.put(key, current) }
+  })
 }
 
 test "an order moves one stage at a time" {
@@ -367,6 +370,51 @@ test "an order is only sent to a viewer with an address" {
   expect broken_by_marking(:sent, :to_send, has_address: false) is none
   expect broken_by_marking(:to_send, :sent, has_address: false)
     == "an order is only sent to a viewer with an address"
+}
+
+// Returns the rule that stops this edit of Cy's order. Cy lives at home.
+fn broken_in_order(
+  user_id: Str,
+  stage: Stage,
+  kept: Address?,
+  make_edit: fn(edit State, OrderKey),
+) -> Text? {
+  key: OrderKey = ("forest", 1, "cy")
+  var before = sample_state()
+  before.stages.put(key, stage)
+  before.addresses.put("cy", cys(home))
+  if kept is some(address) { before.sent_to.put(key, cys(address)) }
+  broken_from(before, user_id, db => make_edit(edit db, key))
+}
+
+fn cys(address: Address) -> Private<Delivery> { Private("cy", Delivery { address }) }
+
+test "an order keeps the address that it went to for as long as it's sent" {
+  elsewhere = Address { ..home, street: "Elsewhere" }
+  expect broken_in_order("cy", :sent, home, (db, _) => db.addresses.remove("cy")) is none
+  expect broken_in_order("host", :sent, home, (db, key) => {
+    db.stages.put(key, :to_send)
+    db.sent_to.remove(key)
+  }) is none
+
+  rule = "an order keeps the address that it went to for as long as it's sent"
+  user_id = each("cy", "host")
+  for kept in [some(elsewhere), none] {
+    expect broken_in_order(user_id, :sent, kept, (db, key) => db.sent_to.put(key, cys(home)))
+      == rule
+  }
+
+  expect broken_in_order(user_id, :sent, home, (db, key) => db.sent_to.remove(key)) == rule
+  expect broken_in_order(user_id, :to_send, none, (db, key) => db.sent_to.put(key, cys(home)))
+    == rule
+  expect broken_in_order("host", :sent, home, (db, key) => db.stages.put(key, :to_send)) == rule
+  expect broken_in_order("host", :to_send, none, (db, key) => db.stages.put(key, :sent)) == rule
+  for wrong in [cys(elsewhere), Private("ann", Delivery { address: home })] {
+    expect broken_in_order("host", :to_send, none, (db, key) => {
+      db.stages.put(key, :sent)
+      db.sent_to.put(key, wrong)
+    }) == rule
+  }
 }
 
 test "only a host marks an order" {

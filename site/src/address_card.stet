@@ -1,4 +1,5 @@
 // A viewer's delivery address, and the form that changes it.
+import calls { Edit }
 import editing { Draft }
 import ../../src/addresses
 import ../../src/state { Address }
@@ -24,8 +25,18 @@ pub view AddressCard(address: Address?) {
   </aside>
 }
 
+// Without <bdi>, a name that's written from right to left turns the phone number round.
+pub view AddressLines(address: Address) {
+  <bdi>{address.recipient}</bdi>", "<bdi>{address.phone}</bdi>"\n"<bdi>{address.street}</bdi>
+}
+
 view AddressForm(address: Address?, on.close) {
   var draft = Draft.of(address)
+
+  fn remove() {
+    _ = await Server.addresses.save(Edit.of(address, none))
+    await on.close()
+  }
 
   <form
     edits={edit @draft}
@@ -44,9 +55,15 @@ view AddressForm(address: Address?, on.close) {
         <textarea value={edit @draft.street} autocomplete="street-address" required></textarea>
       </label>
     </div>
+    <p class="muted">
+      "Changing or removing this leaves alone any order that has been sent, which keeps the address that it went to."
+    </p>
     <footer>
       <button class="primary">"Save"</button>
       <button type="button" on.click={on.close()}>"Cancel"</button>
+      if address is not none {
+        <button type="button" class="ghost danger" on.click={await remove()}>"Remove address"</button>
+      }
     </footer>
   </form>
 }

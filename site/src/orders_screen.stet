@@ -7,6 +7,7 @@ import widgets/toasts
 import ../../share/money { yuan }
 import ../../src/packing { OrderRow }
 import ../../src/state { Stage }
+import ./address_card { AddressLines }
 import ./layout { Shell }
 
 view OrdersScreen(edit stage: Stage = :to_pay) at "/orders" in Shell {
@@ -48,16 +49,18 @@ fn moves(stage: Stage) -> List<(Text, Stage)> {
 }
 
 fn columns(stage: Stage) -> List<data_table.Column> {
-  [
+  var shown: List<data_table.Column> = [
     data_table.column("buyer", "Buyer"),
     data_table.column("figures", "Figures", sortable: false, cell_class: "wrap"),
-    if stage is :to_send {
-      data_table.column("address", "Address", sortable: false, cell_class: "wrap")
-    } else {
-      data_table.column("confirmed_at", "Confirmed")
-    },
-    data_table.column("total", "Total", numeric: true),
   ]
+
+  if stage is :to_send | :sent {
+    shown.push(data_table.column("address", "Address", sortable: false, cell_class: "wrap"))
+  }
+
+  if stage is not :to_send { shown.push(data_table.column("confirmed_at", "Confirmed")) }
+  shown.push(data_table.column("total", "Total", numeric: true))
+  shown
 }
 
 view OrderTable(stage: Stage) {
@@ -131,10 +134,9 @@ view Cell(row: OrderRow, field: Str) {
       <p>{row.figures}</p><small class="muted">"{row.title}, set {row.set}"</small>
     </div>
     "address" => if row.address is some(address) {
-      // Without <bdi>, a name that's written from right to left turns the phone number round.
-      <p class="address">
-        <bdi>{address.recipient}</bdi>", "<bdi>{address.phone}</bdi>"\n"<bdi>{address.street}</bdi>
-      </p>
+      <p class="address"><AddressLines address={address}/></p>
+    } else if row.stage is :sent {
+      <span class="muted">"Its address wasn't recorded."</span>
     } else {
       <span class="badge warning">"No address yet"</span>
     }

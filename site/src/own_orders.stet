@@ -2,6 +2,7 @@
 import widgets/relative_time { RelativeTime }
 import ../../share/money { yuan }
 import ../../src/orders { Order, Purchases }
+import ./address_card { AddressLines }
 import ./toy { Portrait }
 
 pub view AmountOwed(purchases: Purchases) {
@@ -63,5 +64,10 @@ view OrderCard(order: Order) {
         </li>
       }
     </ul>
+    if order.sent_to is some(address) {
+      <div class="sent-to muted">"Sent to "<AddressLines address={address}/></div>
+    } else if order.stage is :sent {
+      <div class="sent-to muted">"Its address wasn't recorded."</div>
+    }
   </div>
 }
