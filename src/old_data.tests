@@ -1,0 +1,41 @@
+import test_tabs { css }
+import server/scenarios { TestClient, anonymous, checkpoint }
+import ./account { mailed_code, signed_in }
+import ./addresses
+import ./main { play_on }
+import ./packing { marking, rows_at }
+import ./reset
+
+// The build before write-offs and kept addresses saved this. Bo's order has been sent, he lives at
+// 1 Old Road, and Ann has been disabled.
+//
+//            Fox    Owl    Toad
+//     set 1  cy     cy     bo      confirmed
+//     set 2  ann    bo
+const old_files = embed "samples/first_release/"
+
+// A test can't check a password that a real server hashed.
+fn back_in(name: Str) -> TestClient {
+  since = checkpoint()
+  anonymous().send(Server.reset.send_link("{name}@example.com"))
+  anonymous().send(Server.reset.set_password(mailed_code(name, since), "a-password"))
+  signed_in(name)
+}
+
+test "an order that was sent before addresses were kept says so, until it's sent again"
+    with scenarios, test_tabs {
+  paths = old_files.map(((name, _)) => "data/{name}")
+  play_on(List.filled_by(paths.size, i => (paths[i][..], old_files[i].1[..])), () => {
+    (host, bo) = (back_in("admin"), back_in("bo"))
+    (tab, bos) = (host.open_tab("/orders?stage=sent"), bo.open_tab("/claims"))
+    expect tab.texts(css(".buyer b")) == ["bo"] and bos.texts(css(".order .badge")) == ["Sent"]
+    expect tab.is_visible("Its address wasn't recorded.")
+    expect bos.texts(css(".sent-to")) == ["Its address wasn't recorded."]
+    expect bo.send(Server.addresses.mine())?.street == "1 Old Road"
+    expect rows_at(host, :to_pay).map(row => copy row.buyer) == ["cy"]
+
+    host.send(marking(rows_at(host, :sent), :to_send))
+    host.send(marking(rows_at(host, :to_send), :sent))
+    expect rows_at(host, :sent)[0].address?.street == "1 Old Road"
+  })
+}
