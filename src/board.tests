@@ -3,8 +3,12 @@ import server/scenarios { becomes_true }
 import ../share/catalog
 import ./account { joined, joined_as, signed_in }
 import ./claims { claim_figure }
+import ./desk
+import ./orders
+import ./releases
 import ./listings { forest, fox, put_on_sale, toad }
 import ./main { play }
+import ./people { set_disabled_by }
 import ./sets
 import ./shop { Crowd, crowd }
 
@@ -64,5 +68,61 @@ test "a host who releases a viewer's claim isn't told that it's the studio's"
     desk = host.open_tab("/studio/listings/{id}")
     desk.click("Release Toad from set 2")
     expect desk.is_visible("Release @the studio's claim on Toad?")
+  })
+}
+
+test "a host tells two viewers of one name apart by their buyer codes" with scenarios, test_tabs {
+  play(() => {
+    Crowd { host, ann, bo, id, .. } = crowd()
+    host.send(Server.releases.release(id, 6))
+    host.send(Server.releases.release(id, 8))
+    namesake = joined_as("di", "ann")
+    expect claim_figure(namesake, id, fox) == 3
+    codes = [ann, namesake].map(viewer => viewer.send(Server.orders.mine()).buyer_code)
+    expect codes[0] != codes[1]
+
+    (desk, people) = (host.open_tab("/studio/listings/{id}"), host.open_tab("/people"))
+    for (set, email, code) in [
+      (2, "ann@example.com", codes[0][..]),
+      (3, "di@example.com", codes[1][..]),
+    ] {
+      expect desk.texts(css("#set-{set} .slot:first-child :is(.taker, .code)")) == ["@ann", code]
+      desk.click("Release Fox from set {set}")
+      expect desk.has_text(css("dialog"), "The buyer code is {code}.")
+      desk.click("Cancel")
+      expect people.texts(css(".list li")).any(row => row.contains(email) and row.contains(code))
+
+      for shelf in Shelf.all {
+        expect not bo.post_call(Server.board.trays(id, shelf, 1)).contains(code)
+      }
+    }
+
+    expect bo.send(Server.desk.trays(id, :open, 1)) fails e and e.kind is :forbidden
+    for reader in [bo, host] {
+      expect reader.open_tab("/listings/{id}").count(css(".code")) == 0
+    }
+  })
+}
+
+test "a disabled viewer's claims stay in line, and only the studio's screen marks them"
+    with scenarios, test_tabs {
+  play(() => {
+    Crowd { host, bo, cy, id, .. } = crowd()
+    _ = claim_figure(cy, id, toad)
+    (desk, bos_board) =
+      (host.open_tab("/studio/listings/{id}"), bo.send(Server.board.trays(id, :open, 1)))
+    set_disabled_by(host, "ann", true)
+    expect becomes_true(
+      5s,
+      () => desk.texts(css(".tray .slot .badge")) == ["Disabled", "Disabled", "Disabled"],
+    )
+    expect desk.texts(css(".tray .slot:has(.badge) .name")) == ["Fox", "Owl", "Fox"]
+    expect desk.texts(css(".ready .slot:has(.badge) :is(.name, .taker, .badge)"))
+      == ["Fox", "@ann", "Disabled"]
+    expect bo.send(Server.board.trays(id, :open, 1)) == bos_board
+    expect bo.open_tab("/listings/{id}").texts(css("#set-2 .slot"))[0] == "Fox @ann"
+
+    set_disabled_by(host, "ann", false)
+    expect becomes_true(5s, () => desk.count(css(".slot .badge")) == 0)
   })
 }

@@ -1,12 +1,12 @@
 // What a host needs to see while she runs a sale.
-import server/backend { Staff, User }
+import server/backend { Request, Staff, User }
 import ../share/money { Yuan }
 import ./access
-import ./board { Tray }
+import ./board { Audience, Shelf, Tray, TrayPage }
 import ./queue { Claim }
 import ./sets { NextSet }
 import ./shop { Sale }
-import ./state { ConfirmedSet, SetKey, State }
+import ./state { ConfirmedSet, SetKey, State, database }
 
 pub data Tally { figures: Int, value: Yuan }
 
@@ -24,13 +24,25 @@ export query sales(host: Staff, db: State) -> List<Sale> {
   access.managed_listings(db, host).map(((id, listing)) => Sale(User.of_staff(host), id, listing))
 }
 
-export query one(host: Staff, db: State, id: Text) -> Desk {
+// The board, with each viewer's buyer code and whether they're disabled. The accounts aren't part
+// of the State, so this and `one` read it by the request.
+export query trays(host: Staff, request: Request, id: Text, shelf: Shelf, page: Int) -> TrayPage {
+  audience = Audience.hosts(database.members())
+  database.read(request, db => TrayPage(db, User.of_staff(host), audience, id, shelf, page))
+}
+
+export query one(host: Staff, request: Request, id: Text) -> Desk {
+  audience = Audience.hosts(database.members())
+  database.read(request, db => Desk(db, host, audience, id))
+}
+
+fn Desk.new(db: State, host: Staff, audience: Audience, id: Str) -> Desk {
   // The host is offered the next set exactly when it's full, and confirms the takers that she sees.
   claim if succeeds {
     db.listings.row(id) is some(listing) and match result.ready {
       none => any line in listing.queue.lines { line.is_empty() }
       some(ready) => ready.tray.number == listing.queue.confirmed + 1
-        and ready.tray.is_true_of(db, User.of_staff(host), listing)
+        and ready.tray.is_true_of(db, User.of_staff(host), audience, listing)
         and ready.next.is_true_of(id, listing)
     }
   }
@@ -44,7 +56,7 @@ export query one(host: Staff, db: State, id: Text) -> Desk {
 
   if listing.queue.full_sets() > 0 {
     next = NextSet(id, listing)
-    tray = board.open_tray(db, user, id, listing, next.number)
+    tray = board.open_tray(db, user, audience, id, listing, next.number)
     takings = viewers_share(listing.queue.lines.map(line => copy line[0])).value
     desk.ready = Ready { next, tray, takings }
   }

@@ -14,6 +14,11 @@ import ./reset
 //     set 2  ann    bo
 const old_files = embed "samples/first_release/"
 
+fn play_on_old_data(scene: fn()) {
+  paths = old_files.map(((name, _)) => "data/{name}")
+  play_on(List.filled_by(paths.size, i => (paths[i][..], old_files[i].1[..])), scene)
+}
+
 // A test can't check a password that a real server hashed.
 fn back_in(name: Str) -> TestClient {
   since = checkpoint()
@@ -24,8 +29,7 @@ fn back_in(name: Str) -> TestClient {
 
 test "an order that was sent before addresses were kept says so, until it's sent again"
     with scenarios, test_tabs {
-  paths = old_files.map(((name, _)) => "data/{name}")
-  play_on(List.filled_by(paths.size, i => (paths[i][..], old_files[i].1[..])), () => {
+  play_on_old_data(() => {
     (host, bo) = (back_in("admin"), back_in("bo"))
     (tab, bos) = (host.open_tab("/orders?stage=sent"), bo.open_tab("/claims"))
     expect tab.texts(css(".buyer b")) == ["bo"] and bos.texts(css(".order .badge")) == ["Sent"]
@@ -37,5 +41,14 @@ test "an order that was sent before addresses were kept says so, until it's sent
     host.send(marking(rows_at(host, :sent), :to_send))
     host.send(marking(rows_at(host, :to_send), :sent))
     expect rows_at(host, :sent)[0].address?.street == "1 Old Road"
+  })
+}
+
+test "a viewer who was disabled before hosts were shown that is marked too"
+    with scenarios, test_tabs {
+  play_on_old_data(() => {
+    tab = back_in("admin").open_tab("/studio")
+    tab.click("Forest Friends")
+    expect tab.texts(css(".slot:has(.badge) .taker")) == ["@ann"]
   })
 }

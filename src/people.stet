@@ -10,6 +10,7 @@ import server/password_reset
 import ./account
 import ./account { UserName }
 import ./account_mail
+import ./orders
 import ./roles
 import ./roles { Role }
 import ./state { database, State }
@@ -29,6 +30,7 @@ pub fn add_first_admin() {
 pub data Person {
   key id: Text,
   name: Text,
+  buyer_code: Text,
   email: Text,
   role: Role,
   is_invited: Bool,
@@ -40,6 +42,7 @@ export query list(staff: Staff) -> List<Person> {
   database.members().list().items.map(member => Person {
     id: member.id,
     name: account.name_of(database.state(), member.id),
+    buyer_code: orders.buyer_code(member.id),
     email: member.name,
     role: roles.with_rank(member.role),
     is_invited: member.invited,

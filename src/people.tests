@@ -19,6 +19,10 @@ fn id_of(staff: TestClient, name: Str) -> Text {
   copy (everyone.first_where(it => it.email == "{name}@example.com") else panic("not listed")).id
 }
 
+pub fn set_disabled_by(staff: TestClient, name: Str, is_disabled: Bool) {
+  staff.send(Server.people.set_disabled(id_of(staff, name), is_disabled))
+}
+
 test "an admin invites someone as a host, demotes them, and disables them"
     with scenarios, test_tabs {
   play(() => {

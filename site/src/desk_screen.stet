@@ -37,7 +37,7 @@ view DeskScreen(id: Text) at "/studio/listings/{id}" in Shell {
       if @sale.status is not :ended { <Holdups sale={@sale}/> }
       <RunningPromotions sale={@sale}/>
       <section><h2>"Takings"</h2><Totals desk={@desk}/></section>
-      <SetBoard sale={@sale} may_release={true}/>
+      <SetBoard sale={@sale} is_studio={true}/>
     }
     <Lineup sale={@sale}/>
   </main>

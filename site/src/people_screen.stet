@@ -48,6 +48,7 @@ view PersonRow(person: Person, is_admin: Bool) {
         {person.role.name}
         if person.is_invited { ", invited" }
       </small>
+      <small class="code">{person.buyer_code}</small>
     </div>
     if person.may_change {
       for role in Role.all.filter(it => is_admin and it != person.role) key role {

@@ -4,25 +4,15 @@ import extra/data_table/pagination { Pagination }
 import widgets/dialog
 import widgets/relative_time { RelativeTime }
 import widgets/tabs
-import ../../src/board { Holder, Shelf, Slot, Tray }
+import ../../src/board { Holder, Shelf, Slot, Tray, TrayPage }
+import ../../src/desk
 import ../../src/releases
 import ../../src/shop { Sale }
 import ./toy { Portrait }
 
-pub view SetBoard(sale: Sale, may_release: Bool = false) {
+pub view SetBoard(sale: Sale, is_studio: Bool = false) {
   var shelf = Shelf.open
   var page = 1
-  live shown = Server.board.trays(sale.id, @shelf, @page)
-
-  // `slot` is as it was when she pressed, though another claim may move into its place meanwhile.
-  fn release(take slot: Slot) {
-    held = slot.held else return
-    question = "Release {whose(held.holder)} claim on {slot.character.name}?"
-    detail = "The claims behind it will move forward, and it can't be put back."
-    if await dialog.confirm(question, detail, accept: "Release it", is_destructive: true) {
-      await Server.releases.release(sale.id, held.ticket)
-    }
-  }
 
   <section class="board stack">
     <h2>"Who has what"</h2>
@@ -41,29 +31,52 @@ pub view SetBoard(sale: Sale, may_release: Bool = false) {
       }
     </tabs.Tabs>
     <tabs.Panel id="shelf" class="stack">
-      if @shown is some(shown) {
-        if shown.trays.is_empty() {
-          <p class="empty">
-            if @shelf is :open {
-              "No claims are waiting."
-            } else {
-              "No set has been confirmed yet."
-            }
-          </p>
-        }
-        for tray in shown.trays {
-          <TrayCard
-            tray={tray}
-            may_release={may_release and tray.confirmed_at is none}
-            on.release={await release(value)}
-          />
-        }
-        if shown.page_count > 1 {
-          <Pagination page={shown.page} page_count={shown.page_count} on.change={@page = value}/>
-        }
+      if is_studio {
+        <StudioTrays id={sale.id} shelf={@shelf} page={edit @page}/>
+      } else {
+        <ViewerTrays id={sale.id} shelf={@shelf} page={edit @page}/>
       }
     </tabs.Panel>
   </section>
+}
+
+view ViewerTrays(id: Text, shelf: Shelf, edit page: Int) {
+  live found = Server.board.trays(id, shelf, @page)
+
+  if @found is some(shown) { <Trays shown={shown} shelf={shelf} on.turn={@page = value}/> }
+}
+
+view StudioTrays(id: Text, shelf: Shelf, edit page: Int) {
+  live found = Server.desk.trays(id, shelf, @page)
+
+  // `slot` is as it was when she pressed, though another claim may move into its place meanwhile.
+  fn release(take slot: Slot) {
+    held = slot.held else return
+    question = "Release {whose(held.holder)} claim on {slot.character.name}?"
+    who = held.buyer.map(buyer => "The buyer code is {buyer.code}. ") else ""
+    detail = "{who}The claims behind it will move forward, and it can't be put back."
+    if await dialog.confirm(question, detail, accept: "Release it", is_destructive: true) {
+      await Server.releases.release(id, held.ticket)
+    }
+  }
+
+  if @found is some(shown) {
+    <Trays shown={shown} shelf={shelf} may_release={shelf is :open} on.turn={@page = value} on.release={await release(value)}/>
+  }
+}
+
+view Trays(shown: TrayPage, shelf: Shelf, may_release: Bool = false, on.turn: Int, on.release: Slot) {
+  if shown.trays.is_empty() {
+    <p class="empty">
+      if shelf is :open { "No claims are waiting." } else { "No set has been confirmed yet." }
+    </p>
+  }
+  for tray in shown.trays {
+    <TrayCard tray={tray} may_release={may_release} on.release={await on.release(value)}/>
+  }
+  if shown.page_count > 1 {
+    <Pagination page={shown.page} page_count={shown.page_count} on.change={on.turn(value)}/>
+  }
 }
 
 view TrayCard(tray: Tray, may_release: Bool, on.release: Slot) {
@@ -110,6 +123,10 @@ view SlotContents(slot: Slot) {
   <Portrait character={slot.character}/>
   <span class="name">{slot.character.name}</span>
   <bdi class="taker" class.studio={slot.held?.holder == :studio} title={@taker}>{@taker}</bdi>
+  if slot.held?.buyer is some(buyer) {
+    <span class="code">{buyer.code}</span>
+    if buyer.is_disabled { <span class="badge danger">"Disabled"</span> }
+  }
 }
 
 fn whose(holder: Holder) -> Text {
