@@ -6,7 +6,7 @@ import ./listings { forest, fox, owl, put_on_sale, revise, toad }
 import ./main { play }
 import ./orders { two_sets_sold }
 import ./packing { marking, rows_at }
-import ./people { invited }
+import ./people { invited, set_disabled_by }
 import ./shop { Crowd, crowd }
 
 test "the host sees what's holding things up, with the least wanted first"
@@ -129,6 +129,33 @@ test "a set isn't confirmed if a taker changes while the host decides" with scen
     tab.click("Confirm and open it")
     expect tab.has_text(css("body"), "The takers in set 2 have changed.")
     expect tab.texts(css(".ready .taker")) == ["@bo", "@bo", "@cy"]
+  })
+}
+
+test "the question before confirming names a disabled taker, and the host may go ahead"
+    with scenarios, test_tabs {
+  play(() => {
+    Crowd { host, ann, id, .. } = crowd()
+    _ = claim_figure(ann, id, toad)
+    code = ann.send(Server.orders.mine()).buyer_code
+    terms = "Its takers will owe ¥178.50, and can't withdraw. This can't be undone."
+    warning = "\u{2068}@ann\u{2069} ({code}) is disabled, and can't sign in to pay."
+    tab = host.open_tab("/studio/listings/{id}")
+    for (is_disabled, detail) in [(true, "{terms} {warning}"), (false, "{terms}")] {
+      set_disabled_by(host, "ann", is_disabled)
+      wait(5s)
+      tab.click("Confirm set 2")
+      expect tab.is_visible(detail)
+      tab.click("Cancel")
+    }
+
+    // This time she's disabled while the question is open.
+    tab.click("Confirm set 2")
+    set_disabled_by(host, "ann", true)
+    tab.click("Confirm and open it")
+    expect tab.is_visible("{terms} {warning}") and tab.is_visible("Confirmed (1)")
+    tab.click("Confirm and open it")
+    expect tab.is_visible("Confirmed (2)")
   })
 }
 

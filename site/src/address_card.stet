@@ -62,7 +62,9 @@ view AddressForm(address: Address?, on.close) {
       <button class="primary">"Save"</button>
       <button type="button" on.click={on.close()}>"Cancel"</button>
       if address is not none {
-        <button type="button" class="ghost danger" on.click={await remove()}>"Remove address"</button>
+        <button type="button" class="ghost danger" on.click={await remove()}>
+          "Remove address"
+        </button>
       }
     </footer>
   </form>

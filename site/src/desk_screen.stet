@@ -3,6 +3,7 @@ import calls { Seen }
 import widgets/dialog
 import widgets/toasts
 import ../../share/money { yuan }
+import ../../src/board { Tray }
 import ../../src/desk { Desk, Ready, Tally }
 import ../../src/listings
 import ../../src/sets
@@ -47,11 +48,21 @@ view ReadySet(ready: Ready) {
   fn confirm() {
     // allow(unchecked-edit): The set fills as she watches, so this keeps the takers as she pressed.
     (seen, number) = (Seen.of(ready.next), ready.next.number)
-    detail = "Its takers will owe {yuan(ready.takings)}, and can't withdraw. This can't be undone."
-    if await dialog.confirm("Confirm set {number}?", detail, accept: "Confirm and open it") {
-      await Server.sets.confirm(seen)
-      toasts.show("Set {number} is confirmed. Open the box!", kind: :success)
+    terms = "Its takers will owe {yuan(ready.takings)}, and can't withdraw. This can't be undone."
+
+    // She's asked again if one of them is disabled while she decides.
+    var warned_of = warnings(ready.tray)
+    loop {
+      detail = "{terms} {warned_of.join(" ")}".trim()
+      is_sure = await dialog.confirm("Confirm set {number}?", detail, accept: "Confirm and open it")
+      if not is_sure { return }
+      latest = (await Server.desk.one(ready.next.listing_id)).ready else break
+      if latest.next != ready.next or warnings(latest.tray).all(it => warned_of.has(it)) { break }
+      warned_of = warnings(latest.tray)
     }
+
+    await Server.sets.confirm(seen)
+    toasts.show("Set {number} is confirmed. Open the box!", kind: :success)
   }
 
   <div class="card stack ready">
@@ -64,6 +75,18 @@ view ReadySet(ready: Ready) {
     </div>
     <Slots tray={ready.tray}/>
   </div>
+}
+
+// A sentence for each taker who is disabled. The marks around the name do what <bdi> does.
+fn warnings(tray: Tray) -> List<Text> {
+  var found = List<Text>()
+  for slot in tray.slots {
+    (some(:viewer(name)), some(buyer)) = (slot.held?.holder, slot.held?.buyer) else continue
+    warning = "\u{2068}@{name}\u{2069} ({buyer.code}) is disabled, and can't sign in to pay."
+    if buyer.is_disabled and not found.has(warning) { found.push(warning) }
+  }
+
+  found
 }
 
 view Totals(desk: Desk) {

@@ -32,9 +32,9 @@ view OrdersScreen(edit stage: Stage = :to_pay) at "/orders" in Shell {
 }
 
 table stage_name(stage: Stage) -> Str {
-  :to_pay  => "To pay"
-  :to_send => "To send"
-  :sent    => "Sent"
+  :to_pay      => "To pay"
+  :to_send     => "To send"
+  :sent        => "Sent"
   :written_off => "Written off"
 }
 
@@ -118,7 +118,12 @@ view OrderTable(stage: Stage) {
         </button>
       }
     </div>
-    <data_table.Table table={@table} label="Orders" empty="There are no orders here." on.change={@ticks_made = @table.selected.size}>
+    <data_table.Table
+      table={@table}
+      label="Orders"
+      empty="There are no orders here."
+      on.change={@ticks_made = @table.selected.size}
+    >
       view cell(row, field) { <Cell row={row} field={field}/> }
     </data_table.Table>
     <data_table.Footer table={@table}/>

@@ -43,7 +43,9 @@ pub view SetBoard(sale: Sale, is_studio: Bool = false) {
 view ViewerTrays(id: Text, shelf: Shelf, edit page: Int) {
   live found = Server.board.trays(id, shelf, @page)
 
-  if @found is some(shown) { <Trays shown={shown} shelf={shelf} on.turn={@page = value}/> }
+  if @found is some(shown) {
+    <Trays shown={shown} shelf={shelf} on.turn={@page = value}/>
+  }
 }
 
 view StudioTrays(id: Text, shelf: Shelf, edit page: Int) {
@@ -61,11 +63,23 @@ view StudioTrays(id: Text, shelf: Shelf, edit page: Int) {
   }
 
   if @found is some(shown) {
-    <Trays shown={shown} shelf={shelf} may_release={shelf is :open} on.turn={@page = value} on.release={await release(value)}/>
+    <Trays
+      shown={shown}
+      shelf={shelf}
+      may_release={shelf is :open}
+      on.turn={@page = value}
+      on.release={await release(value)}
+    />
   }
 }
 
-view Trays(shown: TrayPage, shelf: Shelf, may_release: Bool = false, on.turn: Int, on.release: Slot) {
+view Trays(
+  shown: TrayPage,
+  shelf: Shelf,
+  may_release: Bool = false,
+  on.turn: Int,
+  on.release: Slot,
+) {
   if shown.trays.is_empty() {
     <p class="empty">
       if shelf is :open { "No claims are waiting." } else { "No set has been confirmed yet." }
