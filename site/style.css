@@ -12,7 +12,7 @@ main.flow > section { border-color: var(--border) }
 .me { color: inherit; text-decoration: none; flex-wrap: nowrap }
 
 .banner { --needs-size: 1.3rem; padding: 1.1rem 1.25rem; border-radius: 1rem; background: var(--sunset) }
-.code { font-family: ui-monospace, monospace }
+.code { font-family: ui-monospace, monospace; white-space: normal; overflow-wrap: anywhere }
 .thumb { flex: none; width: 2.75rem }
 .list > li:has(> .thumb) { flex-wrap: nowrap }
 .list > li > .thumb + div { flex: 1; min-width: 0; overflow-wrap: anywhere }

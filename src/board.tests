@@ -4,7 +4,6 @@ import ../share/catalog
 import ./account { joined, joined_as, signed_in }
 import ./claims { claim_figure }
 import ./desk
-import ./orders
 import ./releases
 import ./listings { forest, fox, put_on_sale, toad }
 import ./main { play }
@@ -78,7 +77,7 @@ test "a host tells two viewers of one name apart by their buyer codes" with scen
     host.send(Server.releases.release(id, 8))
     namesake = joined_as("di", "ann")
     expect claim_figure(namesake, id, fox) == 3
-    codes = [ann, namesake].map(viewer => viewer.send(Server.orders.mine()).buyer_code)
+    codes = [ann, namesake].map(viewer => copy viewer.open_tab("/claims").texts(css(".code"))[0])
     expect codes[0] != codes[1]
 
     (desk, people) = (host.open_tab("/studio/listings/{id}"), host.open_tab("/people"))
@@ -88,7 +87,7 @@ test "a host tells two viewers of one name apart by their buyer codes" with scen
     ] {
       expect desk.texts(css("#set-{set} .slot:first-child :is(.taker, .code)")) == ["@ann", code]
       desk.click("Release Fox from set {set}")
-      expect desk.has_text(css("dialog"), "The buyer code is {code}.")
+      expect desk.has_text(css("dialog"), "The claim has the buyer code {code}.")
       desk.click("Cancel")
       expect people.texts(css(".list li")).any(row => row.contains(email) and row.contains(code))
 

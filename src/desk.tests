@@ -139,9 +139,9 @@ test "the question before confirming names a disabled taker, and the host may go
     _ = claim_figure(ann, id, toad)
     code = ann.send(Server.orders.mine()).buyer_code
     terms = "Its takers will owe ¥178.50, and can't withdraw. This can't be undone."
-    warning = "\u{2068}@ann\u{2069} ({code}) is disabled, and can't sign in to pay."
+    warning = "\u{2068}@ann\u{2069} ({code}) is disabled, and can't sign in to see their order."
     tab = host.open_tab("/studio/listings/{id}")
-    for (is_disabled, detail) in [(true, "{terms} {warning}"), (false, "{terms}")] {
+    for (is_disabled, detail) in [(true, "{warning} {terms}"), (false, "{terms}")] {
       set_disabled_by(host, "ann", is_disabled)
       wait(5s)
       tab.click("Confirm set 2")
@@ -153,7 +153,7 @@ test "the question before confirming names a disabled taker, and the host may go
     tab.click("Confirm set 2")
     set_disabled_by(host, "ann", true)
     tab.click("Confirm and open it")
-    expect tab.is_visible("{terms} {warning}") and tab.is_visible("Confirmed (1)")
+    expect tab.is_visible("{warning} {terms}") and tab.is_visible("Confirmed (1)")
     tab.click("Confirm and open it")
     expect tab.is_visible("Confirmed (2)")
   })

@@ -35,7 +35,7 @@ view AddressForm(address: Address?, on.close) {
 
   fn remove() {
     _ = await Server.addresses.save(Edit.of(address, none))
-    await on.close()
+    on.close()
   }
 
   <form

@@ -53,7 +53,7 @@ view ReadySet(ready: Ready) {
     // She's asked again if one of them is disabled while she decides.
     var warned_of = warnings(ready.tray)
     loop {
-      detail = "{terms} {warned_of.join(" ")}".trim()
+      detail = "{warned_of.join(" ")} {terms}".trim()
       is_sure = await dialog.confirm("Confirm set {number}?", detail, accept: "Confirm and open it")
       if not is_sure { return }
       latest = (await Server.desk.one(ready.next.listing_id)).ready else break
@@ -82,7 +82,8 @@ fn warnings(tray: Tray) -> List<Text> {
   var found = List<Text>()
   for slot in tray.slots {
     (some(:viewer(name)), some(buyer)) = (slot.held?.holder, slot.held?.buyer) else continue
-    warning = "\u{2068}@{name}\u{2069} ({buyer.code}) is disabled, and can't sign in to pay."
+    warning =
+      "\u{2068}@{name}\u{2069} ({buyer.code}) is disabled, and can't sign in to see their order."
     if buyer.is_disabled and not found.has(warning) { found.push(warning) }
   }
 

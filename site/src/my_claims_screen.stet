@@ -18,7 +18,10 @@ view MyClaimsScreen() at "/claims" in Shell {
 
   <title>"My claims"</title>
   <main class="flow">
-    <h1>"My claims"</h1>
+    <hgroup>
+      <h1>"My claims"</h1>
+      <p>"Your buyer code is "<span class="code">{@purchases.buyer_code}</span>"."</p>
+    </hgroup>
     <ReleaseNotices notices={@notices}/>
     <div class="with-aside">
       <div class="stack">

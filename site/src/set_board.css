@@ -3,11 +3,13 @@
 .heading { display: grid; justify-items: start; gap: 0.3rem }
 .heading h3 { margin: 0 }
 .slots { display: grid; grid-template-columns: repeat(auto-fit, minmax(4.2rem, 1fr)); gap: 0.6rem 0.4rem; margin: 0; padding: 0; list-style: none }
-.slot { position: relative; display: grid; grid-template-columns: minmax(0, 1fr); align-content: start; margin: 0; text-align: center; font-size: 0.75rem; line-height: 1.3 }
+.slot { position: relative; display: grid; grid-template: auto 1fr auto / minmax(0, 1fr); margin: 0; text-align: center; font-size: 0.75rem; line-height: 1.3 }
 .slot :global(.portrait) { width: 3.25rem; margin: 0 auto 0.25rem }
 .taker { overflow: hidden; text-overflow: ellipsis; white-space: nowrap }
 .name { overflow-wrap: anywhere; color: var(--muted-foreground) }
 .taker { font-weight: 600 }
+.slots:has(.code) .slot { grid-template-rows: none; align-content: start }
+.slot .code { justify-self: center; width: 7.5ch }
 .slot .badge { justify-self: center; margin-block-start: 0.15rem; padding-inline: 0.35rem }
 .studio { border-radius: 1rem; background: var(--foreground); color: var(--background) }
 

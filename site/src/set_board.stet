@@ -55,7 +55,7 @@ view StudioTrays(id: Text, shelf: Shelf, edit page: Int) {
   fn release(take slot: Slot) {
     held = slot.held else return
     question = "Release {whose(held.holder)} claim on {slot.character.name}?"
-    who = held.buyer.map(buyer => "The buyer code is {buyer.code}. ") else ""
+    who = held.buyer.map(buyer => "The claim has the buyer code {buyer.code}. ") else ""
     detail = "{who}The claims behind it will move forward, and it can't be put back."
     if await dialog.confirm(question, detail, accept: "Release it", is_destructive: true) {
       await Server.releases.release(id, held.ticket)
