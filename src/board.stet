@@ -135,6 +135,14 @@ pub fn TrayPage.new(
     :confirmed => confirmed_tray(db, user, audience, id, listing, number)
   })
 
+  prove every tray in found {
+    match shelf {
+      :open => tray.is_true_of(db, user, audience, listing)
+      :confirmed =>
+        db.sets.row((id, tray.number)) is some(set) and tray.is_record_of(db, user, audience, set)
+    }
+  }
+
   TrayPage { trays: found, page: shown, page_count }
 }
 

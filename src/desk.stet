@@ -65,26 +65,80 @@ fn Desk.new(db: State, host: Staff, audience: Audience, id: Str) -> Desk {
 }
 
 fn Takings.new(db: State, host: Staff, sets: [(SetKey, ConfirmedSet)]) -> Takings {
-  // Each figure is counted exactly once, and so is its price.
-  claim result.sold.figures + result.written_off.figures + result.kept.figures
-    == sets.sum(it => it.1.claims.size)
-  claim result.sold.value.units + result.written_off.value.units + result.kept.value.units
-    == sets.sum(it => it.1.claims.sum(taken => taken.price.units))
+  // Each figure is counted under its own heading, at the price of its claim.
+  claim every heading: Heading {
+    result.under(heading).figures == sets.sum(it => figures_under(heading, db, it.0, it.1.claims))
+      and result.under(heading).value.units
+        == sets.sum(it => fen_under(heading, db, it.0, it.1.claims))
+  }
+
+  // So none is counted twice, or left out.
+  claim result.figures() == sets.sum(it => it.1.claims.size)
 
   var takings = Takings { sold: Tally([]), written_off: Tally([]), kept: Tally([]) }
-  for ((id, number), set) in sets {
-    for taken in set.claims {
-      match taken.taker {
-        :studio => takings.kept.add(taken)
-        :viewer(viewer_id) if access.is_written_off(db, host, (id, number, viewer_id)) =>
-          takings.written_off.add(taken)
-        :viewer(_) => takings.sold.add(taken)
-      }
+  for done, (key, set) in sets {
+    invariant every heading: Heading {
+      takings.under(heading).figures
+          == sets[..done].sum(it => figures_under(heading, db, it.0, it.1.claims))
+        and takings.under(heading).value.units
+          == sets[..done].sum(it => fen_under(heading, db, it.0, it.1.claims))
     }
+
+    invariant takings.figures() == sets[..done].sum(it => it.1.claims.size)
+
+    takings.add_set(db, host, key, set.claims)
   }
 
   takings
 }
+
+fn Takings.add_set(edit self, db: State, host: Staff, key: SetKey, claims: [Claim]) {
+  claim @gained(old self, db, key, claims)
+
+  for done, taken in claims {
+    invariant @gained(old self, db, key, claims[..done])
+
+    match taken.taker {
+      :studio => @kept.add(taken)
+      :viewer(id) if access.is_written_off(db, host, (key.0, key.1, id)) => @written_off.add(taken)
+      :viewer(_) => @sold.add(taken)
+    }
+  }
+}
+
+spec fn Takings.gained(self, before: Takings, db: State, key: SetKey, claims: [Claim]) -> Bool {
+  @figures() == before.figures() + claims.size and every heading: Heading {
+    @under(heading).figures
+        == before.under(heading).figures + figures_under(heading, db, key, claims)
+      and @under(heading).value.units
+        == before.under(heading).value.units + fen_under(heading, db, key, claims)
+  }
+}
+
+type Heading = sold | written_off | kept
+
+spec fn heading_of(db: State, key: SetKey, taken: Claim) -> Heading {
+  :viewer(id) = taken.taker else return :kept
+  if db.stages.row((key.0, key.1, id)) == :written_off { :written_off } else { :sold }
+}
+
+spec fn figures_under(heading: Heading, db: State, key: SetKey, claims: [Claim]) -> Int {
+  claims.count(taken => heading_of(db, key, taken) == heading)
+}
+
+spec fn fen_under(heading: Heading, db: State, key: SetKey, claims: [Claim]) -> Int {
+  claims.sum(taken => if heading_of(db, key, taken) == heading { taken.price.units } else { 0 })
+}
+
+spec fn Takings.under(self, heading: Heading) -> Tally {
+  match heading {
+    :sold => @sold
+    :written_off => @written_off
+    :kept => @kept
+  }
+}
+
+spec fn Takings.figures(self) -> Int { @sold.figures + @written_off.figures + @kept.figures }
 
 fn Tally.add(edit self, taken: Claim) {
   @figures += 1

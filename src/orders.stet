@@ -104,6 +104,8 @@ export query mine(user: User, db: State) -> Purchases {
     every order in result.orders { order.is_true_of(db, user.id) }
   }
 
+  claim if succeeds { result.buyer_code == buyer_code(user.id) }
+
   // No order comes twice, so nothing is owed twice.
   claim if succeeds {
     result.orders.size == db.sets.rows_with(it => it.buyer, user.id).size()

@@ -100,7 +100,8 @@ export mutation mark(host: Staff, edit db: State, seen: Seen<List<OrderRow>>, st
 
   claim if succeeds {
     every key: OrderKey {
-      db.stages.row(key) == (old db).stages.row(key)
+      (db.stages.row(key) == (old db).stages.row(key)
+          and db.sent_to.row(key) == (old db).sent_to.row(key))
         or any row in seen.value { (row.listing_id, row.set, row.viewer_id) == key }
     }
   }
@@ -111,6 +112,15 @@ export mutation mark(host: Staff, edit db: State, seen: Seen<List<OrderRow>>, st
       was = (old db).stages.row((row.listing_id, row.set, row.viewer_id)) else :to_pay
       (stage is not :written_off or was is :to_pay)
         and (was is not :written_off or stage is :to_pay)
+    }
+  }
+
+  // A sent order keeps the address that the host ticked.
+  claim if succeeds and stage is :sent {
+    every row in seen.value {
+      row.address is not none
+        and row.address
+          == access.sent_to(db, User.of_staff(host), (row.listing_id, row.set, row.viewer_id))
     }
   }
 

@@ -97,13 +97,14 @@ pub fn hides_address(
   proof_only(identical(before, after))
 }
 
-// Nor does whether someone else has paid for their order, or been sent it.
+// Nor does whether someone else's order is paid, sent or written off, or where it went.
 pub fn hides_stage(
   edit db: State,
   user: User,
   call: Call,
   key: OrderKey,
   other: Stage,
+  sent_to: Private<Delivery>?,
 ) -> ProofOnly<Bool> fails nothing {
   claim result
 
@@ -113,6 +114,7 @@ pub fn hides_stage(
 
   before = outcome(() => reply_to(db, user, call))
   db.stages.put(key, other)
+  if sent_to is some(row) { db.sent_to.put(key, row) } else { db.sent_to.remove(key) }
   after = outcome(() => reply_to(db, user, call))
   proof_only(identical(before, after))
 }
@@ -130,6 +132,22 @@ pub fn hides_stage_from_orders(
   if user.id == key.2 { return proof_only(true) }
   before = some(orders.mine(user, db)) catch _ { none }
   db.stages.put(key, other)
+  after = some(orders.mine(user, db)) catch _ { none }
+  proof_only(identical(before, after))
+}
+
+// The same, for where someone else's order went.
+pub fn hides_sent_to_from_orders(
+  edit db: State,
+  user: User,
+  key: OrderKey,
+  other: Private<Delivery>?,
+) -> ProofOnly<Bool> fails nothing {
+  claim result
+
+  if user.id == key.2 { return proof_only(true) }
+  before = some(orders.mine(user, db)) catch _ { none }
+  if other is some(row) { db.sent_to.put(key, row) } else { db.sent_to.remove(key) }
   after = some(orders.mine(user, db)) catch _ { none }
   proof_only(identical(before, after))
 }
