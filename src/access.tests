@@ -4,6 +4,7 @@ import server/two_worlds
 import ../share/catalog { Details, Title }
 import ./account { joined, signed_in }
 import ./addresses { home, moving_in }
+import ./board { Shelf }
 import ./claims { claim_figure }
 import ./listings { forest, fox, owl, put_on_sale, toad }
 import ./main { play }
@@ -13,6 +14,7 @@ import ./photos { picture }
 import ./promotions
 import ./releases
 import ./sets { confirming }
+import ./shop { Crowd, crowd }
 import ./state { Address, Street }
 
 // This fails if a user can see or change what's another's, or use what's only for hosts. It finds
@@ -57,6 +59,32 @@ test "a viewer can't tell what's in a draft" with scenarios {
       () => host.post_call(Server.listings.add(other)),
     )
   })
+}
+
+test "a viewer can't tell that another was disabled or written off, or where a parcel went"
+    with scenarios {
+  set_time_limit(5m)
+  two_worlds.run(
+    play,
+    worlds => {
+      Crowd { host, ann, bo, id, .. } = crowd()
+      _ = bo.send(moving_in())
+      host.send(marking(rows_at(host, :to_pay)[..1], :to_send))
+      secrets = [
+        marking(rows_at(host, :to_send), :sent),
+        marking(rows_at(host, :to_pay), :written_off),
+        Server.people.set_disabled(rows_at(host, :to_pay)[0].viewer_id, true),
+      ]
+
+      _ = worlds.secretly(owner: host, outsiders: [ann, anonymous()], () => {
+        for secret in secrets[..2] { host.send(secret) }
+        host.post_call(secrets[2])
+      })
+
+      for shelf in Shelf.all { _ = ann.post_call(Server.board.trays(id, shelf, 1)) }
+    },
+    except: ["POST /_calls/account/sign_in"],
+  )
 }
 
 // List what a lower role may use after `except`, so that a route that's added later is refused too.

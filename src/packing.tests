@@ -1,3 +1,4 @@
+import tasks
 import test_tabs { BrowserTab, css }
 import server/scenarios { TestClient, becomes_true, kill, start, wait }
 import ./account { joined, joined_as }
@@ -222,6 +223,37 @@ test "only a host writes off, only what's to pay, and it only goes back to that"
       host.send(marking(rows_at(host, was).filter(row => row.buyer == "cy"), stage))
       expect host.send(marking(rows_at(host, stage), :written_off)) fails e and e.message == refusal
     }
+  })
+}
+
+test "of a payment and a write-off at once, exactly one succeeds" with scenarios {
+  play(() => {
+    Crowd { host, .. } = crowd()
+    (rows, stages) = (rows_at(host, :to_pay), [Stage.to_send, Stage.written_off])
+    simulate(only: [], () => {
+      are_done = tasks.map_index(2, i => host.post_call(marking(rows, stages[i])).status() < 300)
+      expect are_done[0] != are_done[1]
+      expect stages.map(stage => rows_at(host, stage).size == 2) == are_done
+    })
+  })
+}
+
+test "an order that's sent as its viewer moves keeps the ticked address, or isn't sent"
+    with scenarios {
+  play(() => {
+    Crowd { host, bo, .. } = crowd()
+    _ = bo.send(moving_in())
+    host.send(marking(rows_at(host, :to_pay)[..1], :to_send))
+    sending = marking(rows_at(host, :to_send), :sent)
+    moving = Server.addresses.save(
+      calls.Edit.of(some(home), some(Address { ..home, street: "Elsewhere" }))
+    )
+    simulate(only: [], () => {
+      replies =
+        tasks.map_index(2, i => if i == 0 { host.post_call(sending) } else { bo.post_call(moving) })
+      kept = bo.send(Server.orders.mine()).orders[0].sent_to
+      expect kept == if replies[0].status() < 300 { some(home) } else { none }
+    })
   })
 }
 
