@@ -1,6 +1,6 @@
 # Boxmates
 
-A shop for a livestream studio that splits boxed sets of figures among its viewers. The host lists a set and prices each character. Viewers claim the ones that they want, and see which numbered set each claim is in and what that set still lacks. The host sees which figures are holding things up, promotes them or has the studio take one, and confirms each full set. She then marks its orders as paid and sent. Every screen follows the sale as it happens. NOTES.md has the rules.
+A shop for a livestream studio that splits boxed sets of figures among its viewers. The host lists a set and prices each character. Viewers claim the ones that they want, and see which numbered set each claim is in and what that set still lacks. The host sees which figures are holding things up, promotes them or has the studio take one, and confirms each full set. She then marks its orders as paid and sent, or writes off one that's never paid. Every screen follows the sale as it happens. NOTES.md has the rules.
 
     ADMIN_EMAIL=you@example.com ADMIN_PASSWORD=a-long-password stet run --watch
 
@@ -15,7 +15,8 @@ Open http://127.0.0.1:8081, sign in with those, and go to Studio to list a set. 
 - A promotion lasts until a host stops it or ends the sale. No other change to the listing ends one.
 - Only a host confirms a set. It gets the first claim on every figure, and those leave their lines.
 - A confirmed set never changes, so nobody withdraws from one.
-- An order moves one stage at a time, and is only marked as sent if its viewer has an address.
+- An order moves one stage at a time, so it's only written off from To pay, and only goes back there. It's only marked as sent if its viewer has an address.
+- Sending an order keeps its viewer's address as it is then. That never changes while the order is sent, and is dropped when it's marked unsent.
 - A listing that has been on sale keeps its characters. Only a host changes its details or marks an order, and only its owner changes an address.
 
 These are proved of the calls that the page makes:
@@ -24,11 +25,13 @@ These are proved of the calls that the page makes:
 - **The studio** takes a figure exactly when the set that the host named is that figure's first gap and has another claim, and the price is no more than the page sent.
 - **Confirming** goes through exactly when the next set is full, and has the takers that the host saw.
 - **Stopping a promotion** ends the one that the host saw, and no other. **Ending a sale** breaks up no more full sets than she was warned of.
-- **Marking** gives each ticked order the stage that the host chose, and moves no other. Confirming, releasing and ending a sale change no order's stage.
+- **Marking** gives each ticked order the stage that the host chose, and changes no other order, no confirmed set and no listing. An order that's marked as sent keeps the address that she ticked. Confirming, releasing and ending a sale change no order's stage.
+- **Takings** counts each figure in the confirmed sets that it finds exactly once, at the price of its claim: as kept if the studio took it, as written off if its order is, and otherwise as sold. Finding a listing's sets is only tested.
+- **The studio's board and the full set** have each viewer's buyer code, and whether they're disabled. The viewers' board has neither, and the code that comes with a viewer's orders is their own.
 - **A viewer is sent** each of their waiting claims and nobody else's, with its set, its price and just the characters that the set lacks. They're sent every listing that's on sale, with its first set that has a gap, what that lacks, and where a new claim would fall. Each set on the board has its real takers.
 - **A viewer owes** the prices at which they claimed their confirmed figures, for the orders that are still to pay. They're sent all of their own orders and notices, and no others.
 
-src/privacy.stet proves that what a viewer is sent, including a refusal, doesn't depend on anyone else's address, or on whether anyone else's order is paid or sent. A call that names a draft is answered as if there were no such listing. Only one function can read a saved address, and it gives one only to its owner or a host.
+src/privacy.stet proves that what a viewer is sent, including a refusal, doesn't depend on anyone else's address, current or kept, or on whether anyone else's order is paid, sent or written off. A call that names a draft is answered as if there were no such listing. Only one function can read a saved address, and it gives one only to its owner or a host.
 
 On the page, no viewer's name gives the same label as "You", "Studio" or "No taker".
 
@@ -36,23 +39,24 @@ On the page, no viewer's name gives the same label as "You", "Studio" or "No tak
 - They take Stet's store, its sign-in and its routing on trust, and apart from that label, end at the reply.
 - They're about calls that return. One that panics saves nothing, and isn't ruled out.
 - They're about this build's changes, and not rows that another release saved. That matters most to "never refused" above, which rests on no two waiting claims having the same ticket. Every change is proved to keep that, but nothing checks it at run time.
-- The privacy proofs cover the calls that src/privacy.stet lists, so a new one has to be added there. They leave out photos, the account calls other than a viewer's own name, dismissing a notice, and how long a reply takes. For a viewer's own orders, the proof about payments compares whether the call is refused, and not in what words.
+- The privacy proofs cover the calls that src/privacy.stet lists, so a new one has to be added there. They leave out photos, who is disabled, the account calls other than a viewer's own name, dismissing a notice, and how long a reply takes. For a viewer's own orders, the proofs about other people's orders compare whether the call is refused, and not in what words.
 
 ## What's only checked at run time
 Each line stays in the order of its tickets and within the stock, a sale that has ended has no claims waiting, and only a host sets someone else's name. A change that would break one of these isn't saved.
 
 ## What's only tested
 - Everything on screen, and that each button sends the claim, the set or the price that it's beside.
-- The order of each list, which sets are on which page of the board, the characters' names on confirmed sets and orders, and the desk's totals.
+- The order of each list, which sets are on which page of the board, the characters' names on confirmed sets and orders, and the desk's totals for claims that are waiting.
 - That editing, pausing and opening a listing save what the host asked for, and that a notice of a sale's end goes to no one who wasn't waiting.
-- That an address is saved as it was typed, and that an order isn't marked as sent if its address has changed.
+- That an address is saved as it was typed, and that the viewer's order and the Sent tab show the one that was kept.
+- That the question before confirming names each disabled taker, and that People has the right buyer codes.
 - That the host's table of orders has every order, with the right buyer, total and address, and that searching it for a buyer code finds only that buyer.
 - That buyer codes differ. Each is a hash, and among 100,000 buyers the chance that any two share one is about 1 in 50,000.
-- Who may give roles, invite and disable, that viewers can't learn an email address or fetch a draft's photo, and that no change copies an address to where others can read it.
+- Who may give roles, invite and disable, that viewers can't learn an email address or who is disabled, or fetch a draft's photo, and that no change copies an address to where others can read it.
 - That a new photo loses its metadata and keeps its picture and its turn, in each of the four formats. **Photos that were uploaded before the app did that are still sent as they came, with any location in them.** Upload those again to clean them.
-- Races, screens that are out of date, lost replies, crashes and restarts.
+- Races, screens that are out of date, lost replies, crashes and restarts, and that the first release's data opens.
 
-src/promises.tests plays long generated sales, and calls that race, on the real server and on a plain model, and compares what the viewers are sent. src/state.tests breaks each rule on purpose, since a rule that had been weakened would still be proved.
+src/promises.tests plays long generated sales, and calls that race, on the real server and on a plain model, and compares what the viewers are sent, and the takings. src/state.tests breaks each rule on purpose, since a rule that had been weakened would still be proved.
 
 `stet test --scripts` also runs a sale of 24 characters through the built server. Each claim saves all of its listing's waiting claims again, so claiming slows as they pile up. With nobody watching, we measured about 1,400 claims a second for the first thousand, and 100 a second on the way to the most that a listing can hold, 24,000 (`test/busy_sale.py 999`).
 
@@ -61,7 +65,7 @@ We also had a script fetch all of a listing screen's queries once a second for e
 ## The code
 - src/queue.stet has the lines of claims, and is the place to start. src/state.stet and src/rules.stet have what's saved and its rules, and src/access.stet says who may see what. src/promises.stet has the terms that the claims share. src/metadata.stet cleans photos, since extra/exif wasn't in the toolchain that this was built with. Most other files in src/ export what one screen calls.
 - site/ is the page, which starts in site/src/app.stet, and share/ has the types that both sides use.
-- After changing a saved type, run `stet accept`, and commit what it writes.
+- After changing a saved type, run `stet accept`, and commit what it writes. Once an order has been written off or has kept an address, the first release can't open the data without a backup.
 
 The page uses Stet's look, data table, pagination, dialogs, toasts, tabs, uploads, avatar and icons. The board of sets isn't an extra/data_table, since it's rows of pictures that wrap on a phone and have nothing to sort. The editor has no extra/sortable, since the order of the characters decides nothing.
 

@@ -1,8 +1,8 @@
 #!/usr/bin/env python3
 """Runs the built server through a sale of the largest set, with eight connections claiming at once.
 
-It checks that no place is given out twice, that the sets are the same after a kill, and that ending
-the sale releases just the claims that are waiting.
+It checks that no place is given out twice, that the sets are the same after a kill, that ending
+the sale releases just the claims that are waiting, and that all its orders can be written off.
 """
 import http.client
 import json
@@ -85,6 +85,14 @@ try:
     assert call("claims/mine") == []
     assert [len(notice["names"]) for notice in call("releases/mine")] == [FIGURES]
     assert call("orders/mine")["owed"] == 59 * FIGURES * (SETS // 2)
+
+    query = {"search": "", "filter": "", "sort": "", "page": 1, "page_size": 1000}
+    unpaid = call("packing/list", stage="to_pay", query=query)["rows"]
+    call("packing/mark", seen=unpaid, stage="written_off")
+    assert call("orders/mine")["owed"] == 0
+    takings = call("desk/one", id=listing)["takings"]
+    assert takings["written_off"]["figures"] == FIGURES * (SETS // 2)
+    assert takings["sold"]["figures"] == 0
 finally:
     server.kill()
     server.wait()
