@@ -27,7 +27,7 @@ These are proved of the calls that the page makes:
 - **Stopping a promotion** ends the one that the host saw, and no other. **Ending a sale** breaks up no more full sets than she was warned of.
 - **Marking** gives each ticked order the stage that the host chose, and changes no other order, no confirmed set and no listing. An order that's marked as sent keeps the address that she ticked. Confirming, releasing and ending a sale change no order's stage.
 - **Takings** counts each figure in the confirmed sets that it finds exactly once, at the price of its claim: as kept if the studio took it, as written off if its order is, and otherwise as sold. Finding a listing's sets is only tested.
-- **The studio's board and the full set** have each viewer's buyer code, and whether they're disabled. The viewers' board has neither, and the code that comes with a viewer's orders is their own.
+- **The studio's board and the full set** have each viewer's buyer code, and whether the accounts say that they're disabled. Fetching the accounts is only tested. The viewers' board has neither, and the code that comes with a viewer's orders is their own.
 - **A viewer is sent** each of their waiting claims and nobody else's, with its set, its price and just the characters that the set lacks. They're sent every listing that's on sale, with its first set that has a gap, what that lacks, and where a new claim would fall. Each set on the board has its real takers.
 - **A viewer owes** the prices at which they claimed their confirmed figures, for the orders that are still to pay. They're sent all of their own orders and notices, and no others.
 
