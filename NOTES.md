@@ -7,7 +7,7 @@ There are none.
 ### Who may do what
 - **A visitor** can only join or sign in.
 - **A viewer** sees every listing but the drafts, and the display name of each taker. They claim figures, and withdraw their own claims. They see only their own orders, address and buyer code, and aren't told who is disabled.
-- **A host** can do that too. She also lists sets, prices and promotes figures, has the studio take one, releases claims, confirms sets and handles orders. Every host looks after every listing, and can see viewers' email addresses, invite viewers and disable them.
+- **A host** can do that too. She also lists sets, prices, promotes and ties figures, has the studio take one, releases claims, confirms sets and handles orders. Every host looks after every listing, and can see viewers' email addresses, invite viewers and disable them.
 - **An admin** is a host who also gives out the roles.
 
 ### Claims and sets
@@ -17,18 +17,24 @@ There are none.
 4. Nobody can withdraw from a confirmed set. It never changes again, even for a host.
 5. No claim gets two figures.
 6. Nobody claims in someone else's name, and only a host claims for the studio.
-7. Only I or a host can take my claim away, and I'm told in the app if a host does. A withdrawal or a release takes out just the claim that it names.
+7. Only I or a host can take my claim away, and I'm told in the app if a host does. A withdrawal or a release takes out just the claim that it names, and its other half if it's one of a pair that are both waiting.
 8. I pay the price that the figure had when I claimed it, which is never more than I was shown. The same goes for the studio, and the price that the host was asked about.
 9. No figure is claimed more times than there are sets in stock.
 10. Once a listing is on sale, its characters can't be added to, removed or renamed, and it can't be deleted.
-11. Only a host changes a listing, confirms a set or marks an order.
+11. Only a host changes a listing or a tie, confirms a set or marks an order.
 12. Only I can change my address, and only I and the hosts can read it.
 
 ### Orders
 13. Writing an order off, or bringing it back, changes no confirmed set and nobody else's order.
-14. Each confirmed figure is counted exactly once, as sold, written off or kept by the studio.
+14. Each confirmed figure is counted exactly once, as sold, written off, held or kept by the studio.
 15. While an order is sent, the address that it went to never changes.
 16. No viewer learns another's address, kept or current, or their buyer code, or that their order was written off.
+17. An order never gains or loses a figure.
+
+### Ties and pairs
+18. No character is both tied and a partner.
+19. A pair is claimed whole or not at all, and its viewer can never withdraw just half of it.
+20. Nobody owes for a pair's partner unless its tied figure has been confirmed for them.
 
 ## Other rules
 - A second claim on a character goes into set 2 at once, even while set 1 has gaps. A box is opened when the host confirms its set.
@@ -45,7 +51,7 @@ There are none.
 - The studio only takes a figure to fill a gap in a set that has other claims. If a viewer has just filled that gap, it takes nothing.
 - If a set's takers change while the host is deciding, it isn't confirmed until she has looked again.
 - A promotion has a message and may lower the price. It lasts until the host ends it or ends the sale, and doesn't change the price of earlier claims.
-- An order is what one viewer gets from one confirmed set. It's to pay, then to send, then sent, and a host can move it back. It can't be marked as sent until the viewer has given an address, or if that has changed since the host ticked it.
+- An order is what one viewer gets from one confirmed set, less any partner that's held, and with any that was held for its figures. It's to pay, then to send, then sent, and a host can move it back. It can't be marked as sent until the viewer has given an address, or if that has changed since the host ticked it.
 - A host can write off an order that's to pay, and no other. From there it can only go back to To pay. Its viewer sees "Written off" and doesn't owe it, Takings counts it under Written off instead of Sold, and its set keeps its takers.
 - If an order that the host ticked has since been paid, or has left her list, none of them is written off.
 - Marking an order as sent keeps the address that the host ticked. The Sent tab shows it and can be searched by it, and the viewer sees it on their order. Changing or removing their address leaves that one alone. Marking the order unsent drops it, and sending it again keeps the one that they have then.
@@ -55,3 +61,19 @@ There are none.
 - Hosts see the buyer code with each viewer's name on the studio's board, in the question before a release, and in People. "See it as viewers do" shows no codes and no marks, even to a host, who may have it on the stream.
 - A figure can have one photo, of up to 2 MB. It's saved without its file name, its Exif, XMP and text, or anything else that the picture isn't drawn from, such as a phone's HDR layer or video clip. It keeps its pixels, colors, animation and which way up it goes.
 - A photo that's cut off, or too damaged to clean, is refused, and the figure keeps the one that it had.
+
+### Ties and pairs
+- A host can tie a character to one or more partners, even in a draft. Several characters can share a partner.
+- A tie lasts until she changes or removes it, even if the sale ends. That affects only later claims. A character that's deleted from a draft leaves its ties, and a tie with no partners goes.
+- A viewer claims a tied character with one partner that isn't sold out, having seen both prices, the total and both sets. If every partner is sold out, it's claimed alone. Being at their limit on every partner doesn't let them claim it alone.
+- Each half of a pair joins the back of its own line at its own asking price, and counts toward that character's limit while it waits.
+- A pair is refused, in words, if either claim would be, or that partner is no longer offered. That includes one price rising, even if the other has fallen by more.
+- Partners can be claimed alone, and the studio never needs one.
+- My claims and the studio's board show each half's other half, and its set. The viewers' board doesn't show pairs.
+- While both halves wait, withdrawing or releasing either takes out both. The question names both, and so does a release's notice.
+- Once either half is confirmed, the viewer can't withdraw the other, and is told so before claiming. A host can still release it. If a tied figure is confirmed while she's being asked about releasing its partner, just the partner goes.
+- A partner that's confirmed with its tied figure, or after it, is ordered as usual. One that's confirmed first is held: it's on no order and isn't owed, and the viewer sees what it's waiting for. It then goes on the order for its tied figure's set, which says which set it came from.
+- If the tied figure is released instead, or the sale ends, the studio keeps the held partner for good. The viewer's notice says so, and the confirmed set keeps its takers.
+- Takings counts a held figure under Held, and later with its order or under Kept by the studio, at its claim's price.
+- Before confirming, the host is told how many of the set's figures will be held, and their value. What she's told the takers will owe leaves those out, and includes the held partners that join its orders.
+- Before a release or ending the sale, she's told how many held figures the studio will keep, and their value, if there are any. She's asked again if either number has grown meanwhile.
