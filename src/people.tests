@@ -1,4 +1,4 @@
-import test_tabs { open_tab }
+import test_tabs { css, open_tab }
 import server/scenarios { TestClient, anonymous, checkpoint }
 import ./account { mailed_code, signed_in }
 import ./main { play }
@@ -60,5 +60,19 @@ test "an admin can disable another, even the first, but not themselves" with sce
     ann.send(Server.people.set_disabled(id_of(ann, "admin"), true))
     expect first.send(Server.people.list()) fails e and e.kind is :signed_out
     expect ann.send(Server.people.set_disabled(ann_id, true)) fails e and e.kind is :forbidden
+  })
+}
+
+test "on a phone, a person's buttons are in one row under their name" with scenarios, test_tabs {
+  test_tabs.browser_only()
+  play(() => {
+    admin = signed_in("admin")
+    admin.send(Server.people.invite("Wang Xiaoming", "xiaoming.wang@example.com", :host))
+    tab = admin.open_tab("/people")
+    tab.resize(320, 700)
+    name = tab.bounding_box(css(".person:has(.actions) > :first-child"))
+    buttons = tab.bounding_boxes(css(".person button"))
+    expect buttons.size == 4 and name.width > 250.0
+    expect buttons.all(it => it.y == buttons[0].y and it.y >= name.y + name.height)
   })
 }

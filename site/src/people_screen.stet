@@ -41,7 +41,7 @@ view PeopleScreen() at "/people" in Shell {
 }
 
 view PersonRow(person: Person, is_admin: Bool) {
-  <li tabindex="-1">
+  <li class="person" tabindex="-1">
     <div>
       <bdi>{person.name}</bdi>" ({person.email})"
       <small>
@@ -51,29 +51,31 @@ view PersonRow(person: Person, is_admin: Bool) {
       <small class="code">{person.buyer_code}</small>
     </div>
     if person.may_change {
-      for role in Role.all.filter(it => is_admin and it != person.role) key role {
+      <div class="actions">
+        for role in Role.all.filter(it => is_admin and it != person.role) key role {
+          <button
+            aria-label="Make {person.email} {role.name}"
+            on.click={await Server.people.set_role(person.id, role)}
+          >
+            "Make {role.name}"
+          </button>
+        }
+        verb = if person.is_disabled { "Enable" } else { "Disable" }
         <button
-          aria-label="Make {person.email} {role.name}"
-          on.click={await Server.people.set_role(person.id, role)}
+          aria-label="{verb} {person.email}"
+          on.click={await Server.people.set_disabled(person.id, not person.is_disabled)}
         >
-          "Make {role.name}"
+          {verb}
         </button>
-      }
-      verb = if person.is_disabled { "Enable" } else { "Disable" }
-      <button
-        aria-label="{verb} {person.email}"
-        on.click={await Server.people.set_disabled(person.id, not person.is_disabled)}
-      >
-        {verb}
-      </button>
-      if person.is_invited {
-        <button
-          aria-label="Delete {person.email}"
-          on.click={await Server.people.withdraw(person.id)}
-        >
-          "Delete"
-        </button>
-      }
+        if person.is_invited {
+          <button
+            aria-label="Delete {person.email}"
+            on.click={await Server.people.withdraw(person.id)}
+          >
+            "Delete"
+          </button>
+        }
+      </div>
     }
   </li>
 }
