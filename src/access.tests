@@ -16,6 +16,7 @@ import ./releases
 import ./sets { confirming }
 import ./shop { Crowd, crowd }
 import ./state { Address, Street }
+import ./ties { tie }
 
 // This fails if a user can see or change what's another's, or use what's only for hosts. It finds
 // each export by itself.
@@ -106,7 +107,7 @@ fn set_up_users(name: Str) -> Customer {
     staff_only: [
       "/_calls/people/*", "/_calls/listings/*", "/_calls/sets/*", "/_calls/desk/*",
       "/_calls/promotions/*", "/_calls/packing/*", "/_calls/photos/*", "/_calls/releases/release",
-      "/_calls/releases/end_sale",
+      "/_calls/releases/end_sale", "/_calls/ties/*",
     ],
     refused: [(signed_out, "/_calls/account/my_name"), (clerk, only_for_admins)],
     leavers: [(leaver, admin.new_call(Server.people.set_disabled(leaver_id, true)))],
@@ -128,4 +129,5 @@ fn play_a_sale(host: TestClient, viewer: TestClient, name: Str) {
   host.send(confirming(id, 1, [1, 2, 6]))
   host.send(Server.releases.release(id, 3))
   host.send(marking(rows_at(host, :to_pay), :to_send))
+  tie(host, id, owl, [toad])
 }

@@ -30,7 +30,9 @@ export mutation update(host: Staff, edit db: State, id: Text, change: Edit<Detai
   check_no_repeats(details)
   if listing.status is :draft {
     photos = listing.photos.filter(photo => details.figures.any(it => it.id == photo.figure_id))
-    db.listings.put(id, Listing { ..Listing.draft(details), photos })
+    ids = details.figures.map(figure => figure.id)
+    ties = listing.ties.filter(tie => ids.has(tie.figure_id) and ids.has(tie.partner_id))
+    db.listings.put(id, Listing { ..Listing.draft(details), photos, ties })
   } else {
     check_keeps_claims(listing, details)
     db.listings.put(id, Listing { ..listing, details })

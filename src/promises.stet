@@ -87,6 +87,7 @@ pub spec fn keeps_all_but_claims(before: Listing, after: Listing) -> Bool {
     and after.status == before.status
     and after.promotions == before.promotions
     and after.photos == before.photos
+    and after.ties == before.ties
 }
 
 pub spec fn has_ticket(listing: Listing, ticket: Int) -> Bool {

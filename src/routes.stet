@@ -19,6 +19,7 @@ import ./reset
 import ./sets
 import ./shop
 import ./state { database }
+import ./ties
 
 // To keep one user from filling the server, add `calls_per_tenant` (`stet doc OVERLOAD`).
 pub fn config() -> http.Config {
@@ -44,6 +45,7 @@ pub fn add(edit router: backend.Router) {
   reset.add_routes(edit router)
   sets.add_routes(edit router)
   shop.add_routes(edit router)
+  ties.add_routes(edit router)
   router.stream("GET /photos/:id/:photo_id", photos.send)
   backend.add_sign_out(edit router, database)
   router.background(() => account_mail.send_codes(database))

@@ -17,6 +17,7 @@ pub fn only_claims_differ(was: Listing?, now: Listing?) -> Bool {
     and after.status == before.status
     and after.promotions == before.promotions
     and after.photos == before.photos
+    and after.ties == before.ties
 }
 
 // A draft has no claims, so the rules below needn't look at a listing that's added or removed.
@@ -120,6 +121,23 @@ pub fn keeps_promotions(was: Listing?, now: Listing?) -> Bool {
     or after.status is :ended
     or (after == Listing { ..before, promotions: after.promotions }
       and any at in 0..running.size { after.promotions == running[..at] + running[at + 1..] })
+}
+
+// A tie only changes with a draft's characters, or in a change that does nothing else. No change
+// leaves a character both tied and a partner.
+pub fn keeps_ties(was: Listing?, now: Listing?) -> Bool {
+  after = now else return true
+  before = was else return after.ties.is_empty()
+  if after.ties == before.ties { return true }
+  if before.status is not :draft and after != (Listing { ..before, ties: after.ties }) {
+    return false
+  }
+
+  after.ties.all(tie => {
+    before.ties.has(tie) or after.ties.all(other => {
+      other.partner_id != tie.figure_id and other.figure_id != tie.partner_id
+    })
+  })
 }
 
 // A claim that goes into a set also leaves its line, and `keeps_order` stops it from coming back.

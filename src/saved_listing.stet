@@ -8,6 +8,9 @@ import ./queue { Queue }
 // A new photo gets a new id, and so a new address, which makes open screens load it.
 pub data Photo { id: Text, figure_id: Int, file: SavedFile }
 
+// A character, and one of the partners that it's sold with.
+pub data Tie { figure_id: Int, partner_id: Int } where figure_id != partner_id
+
 // One kind of boxed set that the studio sells.
 pub data Listing {
   details: Details,
@@ -15,6 +18,7 @@ pub data Listing {
   queue: Queue,
   promotions: List<Promotion> = [],
   photos: List<Photo> = [],
+  ties: List<Tie> = [],
 }
   where queue.lines.size == details.figures.size
     and queue.fits_in(details.stock)
@@ -35,6 +39,10 @@ pub fn Listing.check_on_sale(self) {
 pub fn Listing.position_of(self, figure_id: Int) -> Int {
   @details.figures.find_where(figure => figure.id == figure_id)
     else fail calls.not_found("That character isn't in this set.")
+}
+
+pub fn Listing.partner_ids(self, position: Int) -> List<Int> {
+  @ties.filter(tie => tie.figure_id == @details.figures[position].id).map(tie => tie.partner_id)
 }
 
 pub fn Listing.promotion(self, position: Int) -> Promotion? {

@@ -10,6 +10,7 @@ import ./saved_listing { Listing }
 import ./state { State }
 
 // `set` is where a new claim would fall, and `gaps` is how many open sets lack the figure.
+// `tied_to` has the ids of its partners.
 pub data Offer {
   character: Character,
   price: Price,
@@ -19,6 +20,7 @@ pub data Offer {
   set: Int,
   gaps: Int,
   refusal: Refusal?,
+  tied_to: List<Int>,
 }
 
 // The first set that has a gap.
@@ -97,6 +99,7 @@ fn Offer.new(user: User, id: Str, listing: Listing, position: Int) -> Offer {
     set: listing.queue.set_for_new_claim(position),
     gaps: listing.queue.open_sets() - waiting,
     refusal: claims.refusal(listing, position, user),
+    tied_to: listing.partner_ids(position),
   }
 }
 

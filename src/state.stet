@@ -166,7 +166,7 @@ pub State is saved_state.Stored {
     kept_count = tx.keeps_rule("a set only counts as confirmed once it's recorded", are_counted)
     proved require kept_count
 
-    // A viewer can change only their own claims, so the next three rules are for hosts. Skipping
+    // A viewer can change only their own claims, so the next four rules are for hosts. Skipping
     // them keeps claiming fast, since each `all_changes` copies the listing.
     claims_stay = not is_host
       or listings.all_changes(before.listings, (_, was, now) => rules.edit_keeps_claims(was, now))
@@ -186,6 +186,11 @@ pub State is saved_state.Stored {
     kept_promotions =
       tx.keeps_rule("a promotion lasts until the host ends it or the sale", promotions_last)
     proved require kept_promotions
+
+    ties_last = not is_host
+      or listings.all_changes(before.listings, (_, was, now) => rules.keeps_ties(was, now))
+    kept_ties = tx.keeps_rule("a tie lasts until it's changed, and no partner is tied", ties_last)
+    proved require kept_ties
 
     hosts_mark = stages.all_changes(before.stages, (_, _, _) => is_host)
     kept_stages = tx.keeps_rule("only a host marks an order", hosts_mark)

@@ -4,8 +4,10 @@ import ../share/catalog { Figure, Promotion, Status }
 import ../share/money { Price }
 import ./addresses { home }
 import ./listings { forest }
+import ./saved_listing { Tie }
 
 const news = Release { title: "Pond Pals", names: ["Fox"], reason: :by_host }
+const fox_with_toad = Tie { figure_id: listings.fox, partner_id: listings.toad }
 
 // Ann and then Bo have claimed the fox, and Bo the owl. The studio has taken the toad.
 // That's set 2, since Cy bought all of set 1.
@@ -65,6 +67,7 @@ test "only a host changes a listing" {
   expect broken_in_listing("ann", it => { it.status = :paused }) == rule
   bargain = Promotion { figure_id: listings.fox, pitch: "Cheap!", price: 1 }
   expect broken_in_listing("ann", it => it.promotions.push(bargain)) == rule
+  expect broken_in_listing("ann", it => it.ties.push(fox_with_toad)) == rule
 }
 
 fn with_a_newt(listing: Listing) -> Listing {
@@ -243,6 +246,27 @@ test "a promotion lasts until the host ends it or the sale" {
   expect broken_while_promoting(it => {
     _ = it.promotions.pop()
     it.details.figures[1].price = 70
+  }) == rule
+}
+
+// Returns the rule that stops the host's edit of a listing whose fox is tied to its toad.
+fn broken_while_tied(make_edit: fn(edit Listing)) -> Text? {
+  var before = sample_state()
+  _ = before.listings.update("forest", it => it.ties.push(fox_with_toad))
+  broken_from(before, "host", db => { _ = db.listings.update("forest", it => make_edit(edit it)) })
+}
+
+test "a tie lasts until it's changed, and no partner is tied" {
+  (fox, owl, toad) = (listings.fox, listings.owl, listings.toad)
+  expect broken_while_tied(it => it.ties.clear()) is none
+  expect broken_while_tied(it => it.ties.push(Tie { figure_id: owl, partner_id: toad })) is none
+
+  rule = "a tie lasts until it's changed, and no partner is tied"
+  expect broken_while_tied(it => it.ties.push(Tie { figure_id: toad, partner_id: owl })) == rule
+  expect broken_while_tied(it => it.ties.push(Tie { figure_id: owl, partner_id: fox })) == rule
+  expect broken_while_tied(it => {
+    it.ties.clear()
+    it.status = :paused
   }) == rule
 }
 

@@ -15,6 +15,7 @@ import ./progress { Progress }
 import ./promotion_controls { RunningPromotions }
 import ./sale_controls { SaleControls, StatusBadge }
 import ./set_board { SetBoard, Slots }
+import ./tie_controls { Ties }
 
 view DeskScreen(id: Text) at "/studio/listings/{id}" in Shell {
   live listing = await Server.listings.one(id)
@@ -38,8 +39,9 @@ view DeskScreen(id: Text) at "/studio/listings/{id}" in Shell {
       if @sale.status is not :ended { <Holdups sale={@sale}/> }
       <RunningPromotions sale={@sale}/>
       <section><h2>"Takings"</h2><Totals desk={@desk}/></section>
-      <SetBoard sale={@sale} is_studio={true}/>
     }
+    <Ties sale={@sale}/>
+    if @sale.status is not :draft { <SetBoard sale={@sale} is_studio={true}/> }
     <Lineup sale={@sale}/>
   </main>
 }

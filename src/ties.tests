@@ -1,0 +1,114 @@
+import test_tabs { css }
+import server/scenarios { TestClient, kill, start, wait }
+import ../share/catalog { Figure }
+import ./account { joined, signed_in }
+import ./listings { forest, fox, owl, put_on_sale, revise, seen, toad }
+import ./main { play }
+import ./releases
+import ./shop
+
+// Each character's partners.
+fn ties_of(host: TestClient, id: Str) -> List<List<Int>> {
+  host.send(Server.shop.sale(id)).offers.map(offer => copy offer.tied_to)
+}
+
+pub fn tie(host: TestClient, id: Str, figure_id: Int, partner_ids: List<Int>) {
+  offers = host.send(Server.shop.sale(id)).offers
+  was: List<Int> = offers.first_where(it => it.character.id == figure_id)?.tied_to else []
+  _ = host.send(Server.ties.set(id, figure_id, Edit.of(was, partner_ids)))
+}
+
+test "no character is both tied and a partner, and only a host changes a tie" with scenarios {
+  play(() => {
+    (host, ann) = (signed_in("admin"), joined("ann"))
+    id = put_on_sale(host)
+    tie(host, id, fox, [owl, toad])
+    expect tie(host, id, toad, [owl]) fails e
+      and e.message == "Toad is a partner, so it can't be tied."
+    expect tie(host, id, fox, [fox]) fails e and e.message == "Fox can't be tied to itself."
+    expect tie(host, id, fox, [owl, 0]) fails e and e.kind is :not_found
+    expect tie(ann, id, fox, [owl]) fails e and e.kind is :forbidden
+    expect tie(ann, id, fox, []) fails e and e.kind is :forbidden
+    expect ties_of(host, id) == [[owl, toad], [], []]
+
+    tie(host, id, fox, [toad, toad])
+    expect tie(host, id, owl, [fox]) fails e
+      and e.message == "Fox is tied, so it can't be a partner."
+    tie(host, id, owl, [toad])
+    expect ties_of(host, id) == [[toad], [toad], []]
+  })
+}
+
+test "a character that's deleted from a draft leaves its ties" with scenarios {
+  play(() => {
+    host = signed_in("admin")
+    id = host.send(Server.listings.add(forest()))
+    newt = Figure { id: 44, name: "Newt", price: 9, color: :red }
+    tie(host, id, fox, [owl, toad])
+    revise(host, id, it => { _ = it.figures.pop() })
+    expect ties_of(host, id) == [[owl], []]
+
+    // The tie goes with its last partner, so the fox can be a partner.
+    revise(host, id, it => { it.figures[1] = newt })
+    tie(host, id, newt.id, [fox])
+    expect ties_of(host, id) == [[], [fox]]
+
+    // It goes with its character too, and no old tie comes back with an old id.
+    revise(host, id, it => { it = forest() })
+    expect ties_of(host, id) == [[], [], []]
+    tie(host, id, fox, [toad])
+  })
+}
+
+test "a tie lasts through an edit, the end of the sale and a restart" with scenarios {
+  play(() => {
+    host = signed_in("admin")
+    id = host.send(Server.listings.add(forest()))
+    tie(host, id, fox, [toad])
+    host.send(Server.listings.open(seen(host, id)))
+    revise(host, id, it => { it.limit = 1 })
+    host.send(Server.releases.end_sale(seen(host, id), 0))
+    kill()
+    start([])
+    host.send(Server.listings.open(seen(host, id)))
+    expect ties_of(host, id) == [[toad], [], []]
+  })
+}
+
+test "the host ties a character in a draft, changes the tie and removes it"
+    with scenarios, test_tabs {
+  play(() => {
+    host = signed_in("admin")
+    id = host.send(Server.listings.add(forest()))
+    tab = host.open_tab("/studio/listings/{id}")
+    tab.type("Character to tie", "Owl")
+    tab.click("Choose partners")
+    expect tab.texts(css("dialog label")) == ["Fox · ¥89", "Toad · ¥30"]
+    for partner in ["Toad · ¥30", "Fox · ¥89"] { tab.click(partner) }
+    tab.click("Save tie")
+    expect tab.texts(css(".ties p")) == ["Owl comes with Fox or Toad"]
+    expect not tab.is_visible("Choose partners")
+
+    tab.click("Change the tie on Owl")
+    tab.click("Fox · ¥89")
+    tab.click("Save tie")
+    expect tab.texts(css(".ties p")) == ["Owl comes with Toad"]
+    tab.click("Choose partners")
+    expect tab.is_visible("Tie Fox") and tab.texts(css("dialog label")) == ["Toad · ¥30"]
+    tab.click("Cancel")
+
+    tab.click("Change the tie on Owl")
+    tab.click("Remove tie")
+    expect tab.count(css(".ties li")) == 0 and ties_of(host, id) == [[], [], []]
+  })
+}
+
+test "a host doesn't undo a tie that she hasn't seen" with scenarios {
+  play(() => {
+    host = signed_in("admin")
+    id = put_on_sale(host)
+    tie(host, id, fox, [owl])
+    expect host.send(Server.ties.set(id, fox, Edit.of(List<Int>(), [toad]))) fails e
+      and e.code == "changed_elsewhere"
+  })
+}
