@@ -5,7 +5,7 @@ import ../share/catalog { Details, Title }
 import ./account { joined, signed_in }
 import ./addresses { home, moving_in }
 import ./board { Shelf }
-import ./claims { claim_figure }
+import ./claims { claim_figure, claim_pair }
 import ./listings { forest, fox, owl, put_on_sale, toad }
 import ./main { play }
 import ./packing { marking, rows_at }
@@ -29,6 +29,7 @@ test "each route keeps users apart" with scenarios {
     :shared("/_calls/board/trays"),
     :shared("/photos/*"),
     :shared("/_calls/claims/make"),
+    :shared("/_calls/claims/make_pair"),
   ])
 }
 
@@ -129,5 +130,6 @@ fn play_a_sale(host: TestClient, viewer: TestClient, name: Str) {
   host.send(confirming(id, 1, [1, 2, 6]))
   host.send(Server.releases.release(id, 3))
   host.send(marking(rows_at(host, :to_pay), :to_send))
-  tie(host, id, owl, [toad])
+  tie(host, id, fox, [toad])
+  _ = claim_pair(viewer, id, fox, toad)
 }

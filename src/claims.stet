@@ -6,7 +6,7 @@ import ../share/money { Price, yuan }
 import ./access
 import ./characters { Character }
 import ./promises
-import ./queue
+import ./queue { Pair }
 import ./saved_listing { Listing }
 import ./state { State }
 
@@ -95,7 +95,7 @@ pub fn refusal(listing: Listing, position: Int, user: User) -> Refusal? {
       and line.count(waiting => waiting.taker == :viewer(user.id)) < listing.details.limit)
 
   if listing.status is not :open { return :not_open }
-  if listing.queue.set_for_new_claim(position) > listing.details.stock { return :sold_out }
+  if listing.is_sold_out(position) { return :sold_out }
   own = listing.queue.lines[position].count(waiting => access.is_own(user, waiting.taker))
   if own >= listing.details.limit { :at_limit } else { none }
 }
@@ -109,6 +109,21 @@ fn explain(refused: Refusal, listing: Listing, name: Str) -> Text {
   }
 }
 
+// Returns what a new claim on this figure costs, or else refuses it.
+fn checked_price(listing: Listing, position: Int, user: User, shown_price: Price) -> Price {
+  name = listing.details.figures[position].name
+  if refusal(listing, position, user) is some(refused) {
+    fail calls.invalid(explain(refused, listing, name))
+  }
+
+  price = listing.asking_price(position)
+  if price > shown_price {
+    fail calls.invalid("{name} now costs {yuan(price)}. Claim it again if you still want it.")
+  }
+
+  price
+}
+
 // Returns the set that the claim falls into. `shown_price` is the most that it may cost.
 export mutation make(
   user: User,
@@ -117,7 +132,7 @@ export mutation make(
   figure_id: Int,
   shown_price: Price,
 ) -> Int {
-  claim before queue.Queue.join(_, _, _, charged) { charged <= shown_price }
+  claim before queue.Queue.join(_, _, _, charged, _) { charged <= shown_price }
 
   spec was = old db.listings.row(id)
   claim succeeds
@@ -140,19 +155,53 @@ export mutation make(
 
   var listing = access.listing(db, user, id)
   position = listing.position_of(figure_id)
-  name = listing.details.figures[position].name
-  if refusal(listing, position, user) is some(refused) {
-    fail calls.invalid(explain(refused, listing, name))
-  }
-
-  price = listing.asking_price(position)
-  if price > shown_price {
-    fail calls.invalid("{name} now costs {yuan(price)}. Claim it again if you still want it.")
+  price = checked_price(listing, position, user, shown_price)
+  if not listing.offered_partners(position).is_empty() {
+    name = listing.details.figures[position].name
+    fail calls.invalid("{name} comes with a partner. Pick one to claim with it.")
   }
 
   set = listing.queue.join(position, :viewer(user.id), price)
   db.listings.put(id, listing)
   set
+}
+
+// A figure that a viewer asks for, and the most that it may cost.
+pub data Wanted { figure_id: Int, shown_price: Price }
+
+// The sets that a pair's two claims fall into.
+pub data PairSets { tied: Int, partner: Int }
+
+// Claims a tied figure together with one of its partners.
+export mutation make_pair(
+  user: User,
+  edit db: State,
+  id: Text,
+  tied: Wanted,
+  partner: Wanted,
+) -> PairSets {
+  var listing = access.listing(db, user, id)
+  (tied_at, partner_at) =
+    (listing.position_of(tied.figure_id), listing.position_of(partner.figure_id))
+  tied_price = checked_price(listing, tied_at, user, tied.shown_price)
+  if not listing.partner_ids(tied_at).has(partner.figure_id) {
+    figures = listing.details.figures
+    fail calls.invalid(
+      "{figures[partner_at].name} is no longer offered with {figures[tied_at].name}."
+    )
+  }
+
+  partner_price = checked_price(listing, partner_at, user, partner.shown_price)
+  ticket = listing.queue.next_ticket
+  as_tied = Pair { part: :tied, other_figure: partner_at, other_ticket: ticket + 1 }
+  as_partner = Pair { part: :partner, other_figure: tied_at, other_ticket: ticket }
+  sets = PairSets {
+    tied: listing.queue.join(tied_at, :viewer(user.id), tied_price, as_tied),
+    partner: listing.queue.join(partner_at, :viewer(user.id), partner_price, as_partner),
+  }
+
+  db.listings.put(id, listing)
+  sets
 }
 
 export mutation withdraw(user: User, edit db: State, id: Text, ticket: Int) {

@@ -3,10 +3,29 @@ import server/scenarios { TestClient, anonymous }
 import ./account { joined, signed_in }
 import ./listings { forest, fox, owl, put_on_sale, revise, seen, toad }
 import ./main { play }
+import ./releases
+import ./sets
+import ./ties { Tied, tie, tied_sale }
+import ./shop
 
 // Claims a figure at any price, and returns its set.
 pub fn claim_figure(viewer: TestClient, id: Str, figure_id: Int) -> Int {
   viewer.send(Server.claims.make(id, figure_id, 99_999))
+}
+
+// Claims a pair at any prices, and returns the tied figure's set and then its partner's.
+pub fn claim_pair(viewer: TestClient, id: Str, figure_id: Int, partner_id: Int) -> (Int, Int) {
+  (tied, partner) = (
+    Wanted { figure_id, shown_price: 99_999 },
+    Wanted { figure_id: partner_id, shown_price: 99_999 },
+  )
+  sets = viewer.send(Server.claims.make_pair(id, tied, partner))
+  (sets.tied, sets.partner)
+}
+
+// How many claims are waiting for the fox, the owl and the toad.
+pub fn line_sizes(viewer: TestClient, id: Str) -> List<Int> {
+  viewer.send(Server.shop.sale(id)).offers.map(offer => offer.waiting)
 }
 
 test "each character's claims fill sets in the order that they came" with scenarios {
@@ -104,5 +123,101 @@ test "the stock can't go below the last set that has a claim" with scenarios {
     revise(host, id, it => { it.stock = 2 })
     expect claim_figure(joined("bo"), id, owl) fails e
       and e.message.contains("every set that's in stock")
+  })
+}
+
+test "a tied figure is claimed with a partner, and each joins its own line" with scenarios {
+  play(() => {
+    Tied { cy, di, id, .. } = tied_sale()
+    expect claim_figure(cy, id, fox) fails e
+      and e.message == "Fox comes with a partner. Pick one to claim with it."
+    expect claim_pair(cy, id, fox, toad) == (2, 1) and claim_pair(cy, id, fox, owl) == (3, 2)
+    expect cy.send(Server.claims.mine()).map(it => (it.character.id, it.set, it.price))
+      == [(toad, 1, 30), (fox, 2, 89), (owl, 2, 59.5), (fox, 3, 89)]
+    expect claim_pair(cy, id, fox, toad) fails e
+      and e.message == "You can have only 2 claims waiting on Fox."
+    expect claim_figure(di, id, toad) == 2
+  })
+}
+
+test "a pair is refused whole if either claim would be, or its partner isn't offered"
+    with scenarios {
+  play(() => {
+    Tied { host, cy, id, .. } = tied_sale()
+    refusal: Str = match each(0..6) {
+      0 => {
+        // The total has fallen, but he pays no more for either than he was shown.
+        revise(host, id, it => { (it.figures[0].price, it.figures[2].price) = (50, 45) })
+        "Toad now costs ¥45. Claim it again if you still want it."
+      }
+      1 => {
+        revise(host, id, it => { it.figures[0].price = 90 })
+        "Fox now costs ¥90. Claim it again if you still want it."
+      }
+      2 => {
+        tie(host, id, fox, [owl])
+        "Toad is no longer offered with Fox."
+      }
+      3 => {
+        tie(host, id, fox, [])
+        "Toad is no longer offered with Fox."
+      }
+      4 => {
+        _ = (claim_figure(cy, id, toad), claim_figure(cy, id, toad))
+        "You can have only 2 claims waiting on Toad."
+      }
+      else => {
+        host.send(Server.listings.pause(seen(host, id)))
+        "Forest Friends isn't taking claims right now."
+      }
+    }
+
+    before = line_sizes(cy, id)
+    (tied, partner) =
+      (Wanted { figure_id: fox, shown_price: 89 }, Wanted { figure_id: toad, shown_price: 30 })
+    expect cy.send(Server.claims.make_pair(id, tied, partner)) fails e and e.message == refusal
+    expect line_sizes(cy, id) == before and before[0] == 1
+  })
+}
+
+test "a pair is only a tied figure and one of its own partners" with scenarios {
+  play(() => {
+    Tied { cy, id, .. } = tied_sale()
+    for (first, second) in [(toad, fox), (fox, fox), (owl, toad)] {
+      expect claim_pair(cy, id, first, second) fails e and e.kind is :invalid
+    }
+  })
+}
+
+test "a partner that's sold out isn't offered, and with none left the figure is claimed alone"
+    with scenarios {
+  play(() => {
+    Tied { host, bo, cy, di, id, .. } = tied_sale()
+    revise(host, id, it => { it.stock = 2 })
+    _ = claim_figure(bo, id, owl)
+    expect cy.send(Server.shop.sale(id)).offers[0].comes_with == [2]
+    expect claim_pair(cy, id, fox, owl) fails e
+      and e.message == "Owl has been claimed in every set that's in stock."
+
+    host.send(Server.sets.fill_gap(id, fox, 2, 89))
+    expect line_sizes(cy, id) == [2, 2, 0]
+    host.send(Server.releases.release(id, 4))
+
+    _ = claim_figure(di, id, toad)
+    expect claim_figure(cy, id, fox) fails e and e.message.contains("comes with a partner")
+    _ = claim_figure(di, id, toad)
+    expect claim_figure(cy, id, fox) == 2
+  })
+}
+
+test "three viewers race for the last fox, and only its taker gets a toad" with scenarios {
+  play(() => {
+    Tied { host, bo, cy, di, id, .. } = tied_sale()
+    revise(host, id, it => { it.stock = 2 })
+    viewers = [bo, cy, di]
+    simulate(only: [], () => {
+      sets = tasks.map_index(3, i => claim_pair(viewers[i], id, fox, toad) catch _ { (0, 0) })
+      expect sets.sorted() == [(0, 0), (0, 0), (2, 1)] and line_sizes(host, id) == [2, 1, 1]
+    })
   })
 }

@@ -7,7 +7,7 @@ import ../share/money { Price }
 import ./account
 import ./addresses
 import ./board { Shelf, TrayPage }
-import ./claims { WaitingClaim }
+import ./claims { PairSets, WaitingClaim, Wanted }
 import ./orders { Purchases }
 import ./releases { Notice }
 import ./roles { Role }
@@ -20,6 +20,7 @@ pub type ListingCall =
   | sale
   | trays(shelf: Shelf, page: Int)
   | make_claim(figure_id: Int, shown_price: Price)
+  | make_pair(tied: Wanted, partner: Wanted)
   | withdraw(ticket: Int)
 
 // Every export that a viewer can call and whose reply comes from the tables. Add a case for each
@@ -39,6 +40,7 @@ type Reply =
   | sale(Sale)
   | trays(TrayPage)
   | set(Int)
+  | pair_sets(PairSets)
   | sales(List<Sale>)
   | name(Text)
   | claims(List<WaitingClaim>)
@@ -51,6 +53,7 @@ fn call_on_listing(edit db: State, user: User, id: Text, call: ListingCall) -> R
     :sale => :sale(shop.sale(user, db, id))
     :trays(shelf, page) => :trays(board.trays(user, db, id, shelf, page))
     :make_claim(figure_id, price) => :set(claims.make(user, edit db, id, figure_id, price))
+    :make_pair(tied, partner) => :pair_sets(claims.make_pair(user, edit db, id, tied, partner))
     :withdraw(ticket) => {
       claims.withdraw(user, edit db, id, ticket)
       :done

@@ -7,8 +7,13 @@ import ./promises
 
 pub type Taker = viewer(id: Text) | studio
 
+pub type Part = tied | partner
+
+// What makes a claim one half of a pair: which half it is, and how to find the other.
+pub data Pair { part: Part, other_figure: Int, other_ticket: Int }
+
 // A listing's tickets count up as the server receives its claims.
-pub data Claim { ticket: Int, taker: Taker, price: Price }
+pub data Claim { ticket: Int, taker: Taker, price: Price, pair: Pair? = none }
 
 // `confirmed` is how many sets have left the lines.
 pub data Queue { lines: List<List<Claim>>, confirmed: Int = 0, next_ticket: Int = 1 }
@@ -105,8 +110,9 @@ pub fn Queue.find(self, ticket: Int) -> (Int, Int)? {
 // ## Changes
 
 // Puts a claim at the back of the figure's line, and returns the set that it falls into.
-pub fn Queue.join(edit self, figure: Int, taker: Taker, price: Price) -> Int {
-  claim @lines[figure] == old @lines[figure] + [Claim { ticket: old @next_ticket, taker, price }]
+pub fn Queue.join(edit self, figure: Int, taker: Taker, price: Price, pair: Pair? = none) -> Int {
+  claim @lines[figure]
+    == old @lines[figure] + [Claim { ticket: old @next_ticket, taker, price, pair }]
   claim result == @confirmed + @lines[figure].size
   claim @only_line_changed(old self, figure)
 
@@ -116,7 +122,7 @@ pub fn Queue.join(edit self, figure: Int, taker: Taker, price: Price) -> Int {
   set = @set_for_new_claim(figure)
   ticket = @next_ticket
   @next_ticket += 1
-  @lines[figure].push(Claim { ticket, taker, price })
+  @lines[figure].push(Claim { ticket, taker, price, pair })
   set
 }
 

@@ -3,7 +3,7 @@
 // changes, so that a mistake there can't be repeated here.
 import ../share/catalog { Status }
 import ./promises
-import ./queue { Claim, Queue, Taker }
+import ./queue { Claim, Pair, Queue, Taker }
 import ./saved_listing { Listing }
 import ./state { ConfirmedSet, OrderKey, Stage, State }
 
@@ -72,6 +72,30 @@ pub fn keeps_others_claims(was: Listing?, now: Listing?, user_id: Str) -> Bool {
         waiting => waiting.taker == :viewer(user_id) or is_in_line(after, figure, waiting)
       )
   }
+}
+
+// One half of a pair only joins its line in the change in which the other does.
+pub fn claims_whole_pairs(was: Listing?, now: Listing?) -> Bool {
+  (some(before), some(after)) = (was?.queue, now?.queue) else return true
+  every figure, line in after.lines {
+    line.all(waiting => {
+      pair = waiting.pair else return true
+      waiting.ticket < before.next_ticket
+        or (pair.other_ticket >= before.next_ticket
+          and has_other_half(after, figure, waiting, pair))
+    })
+  }
+}
+
+fn has_other_half(queue: Queue, figure: Int, half: Claim, pair: Pair) -> Bool {
+  line = queue.lines.get(pair.other_figure) else return false
+  back = Pair {
+    part: if pair.part is :tied { :partner } else { :tied },
+    other_figure: figure,
+    other_ticket: half.ticket,
+  }
+
+  line.any(it => it.ticket == pair.other_ticket and it.taker == half.taker and it.pair == back)
 }
 
 // A claim that its viewer didn't withdraw leaves its line only with a notice that names its figure.

@@ -45,6 +45,22 @@ pub fn Listing.partner_ids(self, position: Int) -> List<Int> {
   @ties.filter(tie => tie.figure_id == @details.figures[position].id).map(tie => tie.partner_id)
 }
 
+// The positions of the partners that a claim on this figure has to come with one of. If there are
+// none, it's claimed alone.
+pub fn Listing.offered_partners(self, position: Int) -> List<Int> {
+  ids = @partner_ids(position)
+  var found = List<Int>()
+  for other, figure in @details.figures {
+    if ids.has(figure.id) and not @is_sold_out(other) { found.push(other) }
+  }
+
+  found
+}
+
+pub fn Listing.is_sold_out(self, position: Int) -> Bool {
+  @queue.set_for_new_claim(position) > @details.stock
+}
+
 pub fn Listing.promotion(self, position: Int) -> Promotion? {
   @promotions.first_where(it => it.figure_id == @details.figures[position].id)
 }

@@ -81,7 +81,7 @@ export mutation fill_gap(
   set: Int,
   shown_price: Price,
 ) {
-  claim before queue.Queue.join(_, _, _, charged) { charged <= shown_price }
+  claim before queue.Queue.join(_, _, _, charged, _) { charged <= shown_price }
 
   spec was = old db.listings.row(id)
 

@@ -10,7 +10,7 @@ import ./saved_listing { Listing }
 import ./state { State }
 
 // `set` is where a new claim would fall, and `gaps` is how many open sets lack the figure.
-// `tied_to` has the ids of its partners.
+// `tied_to` has the ids of its partners, and `comes_with` the positions of those that are offered.
 pub data Offer {
   character: Character,
   price: Price,
@@ -21,6 +21,7 @@ pub data Offer {
   gaps: Int,
   refusal: Refusal?,
   tied_to: List<Int>,
+  comes_with: List<Int>,
 }
 
 // The first set that has a gap.
@@ -100,6 +101,7 @@ fn Offer.new(user: User, id: Str, listing: Listing, position: Int) -> Offer {
     gaps: listing.queue.open_sets() - waiting,
     refusal: claims.refusal(listing, position, user),
     tied_to: listing.partner_ids(position),
+    comes_with: listing.offered_partners(position),
   }
 }
 

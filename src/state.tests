@@ -4,6 +4,7 @@ import ../share/catalog { Figure, Promotion, Status }
 import ../share/money { Price }
 import ./addresses { home }
 import ./listings { forest }
+import ./queue { Pair }
 import ./saved_listing { Tie }
 
 const news = Release { title: "Pond Pals", names: ["Fox"], reason: :by_host }
@@ -164,6 +165,33 @@ test "only its maker or a host can take a claim away" {
   rule = "only its maker or a host can take a claim away"
   expect broken_in_listing("bo", it => it.queue.leave(0, 0)) == rule
   expect broken_in_listing("bo", it => it.queue.leave(2, 0)) == rule
+}
+
+// Has Cy claim the fox with the toad, as the sample's tickets 8 and 9.
+fn join_pair(edit listing: Listing) {
+  (as_tied, as_partner) = (
+    Pair { part: :tied, other_figure: 2, other_ticket: 9 },
+    Pair { part: :partner, other_figure: 0, other_ticket: 8 },
+  )
+
+  _ = listing.queue.join(0, :viewer("cy"), 89, as_tied)
+  _ = listing.queue.join(2, :viewer("cy"), 30, as_partner)
+}
+
+test "a pair is claimed whole" {
+  expect broken_in_listing("cy", it => join_pair(edit it)) is none
+
+  rule = "a pair is claimed whole"
+  expect broken_in_listing("cy", it => {
+    join_pair(edit it)
+    _ = it.queue.lines[each(0, 2)].pop()
+  }) == rule
+
+  wrong: Pair? = each(none, Pair { part: :tied, other_figure: 0, other_ticket: 8 })
+  expect broken_in_listing("cy", it => {
+    join_pair(edit it)
+    it.queue.lines[2][1].pair = wrong
+  }) == rule
 }
 
 test "a viewer is told when a host takes their claim away" {

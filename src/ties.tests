@@ -2,6 +2,7 @@ import test_tabs { css }
 import server/scenarios { TestClient, kill, start, wait }
 import ../share/catalog { Figure }
 import ./account { joined, signed_in }
+import ./claims { claim_figure }
 import ./listings { forest, fox, owl, put_on_sale, revise, seen, toad }
 import ./main { play }
 import ./releases
@@ -16,6 +17,25 @@ pub fn tie(host: TestClient, id: Str, figure_id: Int, partner_ids: List<Int>) {
   offers = host.send(Server.shop.sale(id)).offers
   was: List<Int> = offers.first_where(it => it.character.id == figure_id)?.tied_to else []
   _ = host.send(Server.ties.set(id, figure_id, Edit.of(was, partner_ids)))
+}
+
+pub data Tied {
+  host: TestClient,
+  ann: TestClient,
+  bo: TestClient,
+  cy: TestClient,
+  di: TestClient,
+  id: Text,
+}
+
+// Ann has claimed the fox (ticket 1) and Bo the owl (2). The host has then tied the fox to the owl
+// and the toad.
+pub fn tied_sale() -> Tied {
+  (host, ann, bo) = (signed_in("admin"), joined("ann"), joined("bo"))
+  id = put_on_sale(host)
+  _ = (claim_figure(ann, id, fox), claim_figure(bo, id, owl))
+  tie(host, id, fox, [owl, toad])
+  Tied { host, ann, bo, cy: joined("cy"), di: joined("di"), id }
 }
 
 test "no character is both tied and a partner, and only a host changes a tie" with scenarios {
