@@ -204,6 +204,7 @@ export mutation make_pair(
   sets
 }
 
+// Takes out both halves of a pair, or else neither.
 export mutation withdraw(user: User, edit db: State, id: Text, ticket: Int) {
   spec was = old db.listings.row(id)
 
@@ -240,7 +241,18 @@ export mutation withdraw(user: User, edit db: State, id: Text, ticket: Int) {
 
   var listing = access.listing(db, user, id)
   (position, place) = listing.queue.find(ticket) else fail not_waiting(db, user, id, ticket)
-  access.check_own(user, listing.queue.lines[position][place].taker)
+  waiting = listing.queue.lines[position][place]
+  access.check_own(user, waiting.taker)
+  if waiting.pair is some(pair) {
+    (other_position, other_place) = listing.queue.find_other_half(position, waiting) else {
+      figures = listing.details.figures
+      (name, other) = (figures[position].name, figures[pair.other_figure].name)
+      fail calls.invalid("Your {other} has been confirmed, so you can't withdraw from {name}.")
+    }
+
+    listing.queue.leave(other_position, other_place)
+  }
+
   listing.queue.leave(position, place)
   db.listings.put(id, listing)
 }

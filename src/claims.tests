@@ -4,7 +4,7 @@ import ./account { joined, signed_in }
 import ./listings { forest, fox, owl, put_on_sale, revise, seen, toad }
 import ./main { play }
 import ./releases
-import ./sets
+import ./sets { confirming }
 import ./ties { Tied, tie, tied_sale }
 import ./shop
 
@@ -219,5 +219,39 @@ test "three viewers race for the last fox, and only its taker gets a toad" with 
       sets = tasks.map_index(3, i => claim_pair(viewers[i], id, fox, toad) catch _ { (0, 0) })
       expect sets.sorted() == [(0, 0), (0, 0), (2, 1)] and line_sizes(host, id) == [2, 1, 1]
     })
+  })
+}
+
+test "withdrawing either half of a pair takes out both, and later claims move forward"
+    with scenarios {
+  play(() => {
+    Tied { cy, di, id, .. } = tied_sale()
+    expect claim_pair(cy, id, fox, toad) == (2, 1) and claim_pair(di, id, fox, toad) == (3, 2)
+    ticket = each(3, 4)
+    expect di.send(Server.claims.withdraw(id, ticket)) fails e and e.kind is :forbidden
+    cy.send(Server.claims.withdraw(id, ticket))
+    expect cy.send(Server.claims.mine()).is_empty()
+    expect di.send(Server.claims.mine()).map(it => (it.character.id, it.set))
+      == [(toad, 1), (fox, 2)]
+  })
+}
+
+test "once either half is confirmed, the other can't be withdrawn" with scenarios {
+  play(() => {
+    Tied { host, ann, cy, di, id, .. } = tied_sale()
+    if each(true, false) {
+      _ = claim_pair(cy, id, fox, toad)
+      host.send(confirming(id, 1, [1, 2, 4]))
+      expect cy.send(Server.claims.withdraw(id, 3)) fails e
+        and e.message == "Your Toad has been confirmed, so you can't withdraw from Fox."
+    } else {
+      ann.send(Server.claims.withdraw(id, 1))
+      _ = (claim_figure(di, id, toad), claim_pair(cy, id, fox, toad))
+      host.send(confirming(id, 1, [4, 2, 3]))
+      expect cy.send(Server.claims.withdraw(id, 5)) fails e
+        and e.message == "Your Fox has been confirmed, so you can't withdraw from Toad."
+    }
+
+    expect cy.send(Server.claims.mine()).size == 1
   })
 }

@@ -107,6 +107,23 @@ pub fn Queue.find(self, ticket: Int) -> (Int, Int)? {
   none
 }
 
+// Returns the figure and the place of this claim's other half, if it has one that's waiting.
+pub fn Queue.find_other_half(self, figure: Int, half: Claim) -> (Int, Int)? {
+  pair = try half.pair
+  line = @lines[pair.other_figure]
+  place = try line.find_where(waiting => waiting.ticket == pair.other_ticket)
+  if pair.other_figure == figure or not line[place].points_back_to(figure, half) {
+    panic("a pair's halves are claimed together, in different lines")
+  }
+
+  (pair.other_figure, place)
+}
+
+fn Claim.points_back_to(self, figure: Int, half: Claim) -> Bool {
+  pair = @pair else return false
+  @taker == half.taker and pair.other_figure == figure and pair.other_ticket == half.ticket
+}
+
 // ## Changes
 
 // Puts a claim at the back of the figure's line, and returns the set that it falls into.

@@ -8,7 +8,7 @@ import ./promises
 import ./saved_listing { Listing }
 import ./state { Release, ReleaseReason, State }
 
-// Releases one claim, which may be the studio's.
+// Releases one claim, which may be the studio's, and its other half if that's waiting too.
 export mutation release(host: Staff, edit db: State, edit tx: Tx, id: Text, ticket: Int) {
   spec was = old db.listings.row(id)
   claim succeeds == (was is some(before) and promises.has_ticket(before, ticket))
@@ -30,8 +30,14 @@ export mutation release(host: Staff, edit db: State, edit tx: Tx, id: Text, tick
   var listing = access.managed_listing(db, host, id)
   (position, place) =
     listing.queue.find(ticket) else fail claims.not_waiting(db, User.of_staff(host), id, ticket)
-  if listing.queue.lines[position][place].taker is :viewer(viewer_id) {
-    names = [copy listing.details.figures[position].name]
+  waiting = listing.queue.lines[position][place]
+  var names: List<Text> = [copy listing.details.figures[position].name]
+  if listing.queue.find_other_half(position, waiting) is some((other_position, other_place)) {
+    names.push(listing.details.figures[other_position].name)
+    listing.queue.leave(other_position, other_place)
+  }
+
+  if waiting.taker is :viewer(viewer_id) {
     release = Release { title: listing.details.title, names, reason: :by_host }
     db.releases.insert((viewer_id, tx.new_id()), release)
   }

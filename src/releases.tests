@@ -1,11 +1,12 @@
 import test_tabs { css }
 import server/scenarios { becomes_true, wait }
-import ./claims { claim_figure }
+import ./claims { claim_figure, claim_pair, line_sizes }
 import ./listings { fox, seen, toad }
 import ./main { play }
 import ./promotions
 import ./sets
 import ./shop { Crowd, crowd }
+import ./ties { Tied, tie, tied_sale }
 
 test "a host releases a claim, and only its viewer is told" with scenarios, test_tabs {
   play(() => {
@@ -103,5 +104,19 @@ test "a sale doesn't end on a full set that the host wasn't warned of" with scen
     expect desk.has_text(css("dialog"), "including 1 full set.")
     desk.click("Release and end")
     expect desk.is_visible("This sale has ended")
+  })
+}
+
+test "releasing either half takes out both, even once the tie has gone" with scenarios, test_tabs {
+  play(() => {
+    Tied { host, di, id, .. } = tied_sale()
+    _ = claim_pair(di, id, fox, toad)
+    tie(host, id, fox, [])
+    (ticket, names) = each((3, "Fox and Toad"), (4, "Toad and Fox"))
+    host.send(Server.releases.release(id, ticket))
+    expect line_sizes(host, id) == [1, 1, 0]
+    expect di.open_tab("/").texts(css(".release p")) == [
+      "The host released your claims on {names}, from Forest Friends. You owe nothing for that.",
+    ]
   })
 }

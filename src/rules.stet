@@ -98,6 +98,24 @@ fn has_other_half(queue: Queue, figure: Int, half: Claim, pair: Pair) -> Bool {
   line.any(it => it.ticket == pair.other_ticket and it.taker == half.taker and it.pair == back)
 }
 
+// Unless it's confirmed, one half of a pair doesn't leave the other waiting. Only a host takes out
+// a half whose other has already been confirmed.
+pub fn removes_whole_pairs(was: Listing?, now: Listing?, is_host: Bool) -> Bool {
+  (some(before), some(after)) = (was?.queue, now?.queue) else return true
+  (is_host and after.confirmed != before.confirmed) or every figure, line in before.lines {
+    starts_line(after, figure, line) or line.all(waiting => {
+      pair = waiting.pair else return true
+      is_in_line(after, figure, waiting)
+        or (not is_other_waiting(after, pair) and (is_host or is_other_waiting(before, pair)))
+    })
+  }
+}
+
+fn is_other_waiting(queue: Queue, pair: Pair) -> Bool {
+  queue.lines.get(pair.other_figure) is some(line)
+    and line.any(it => it.ticket == pair.other_ticket)
+}
+
 // A claim that its viewer didn't withdraw leaves its line only with a notice that names its figure.
 // If a set was confirmed, `takes_first_claims` says which claims left.
 pub fn tells_viewers(

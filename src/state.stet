@@ -146,9 +146,11 @@ pub State is saved_state.Stored {
     kept_others = tx.keeps_rule("only its maker or a host can take a claim away", others_stay)
     proved require kept_others
 
-    whole_pairs =
-      listings.all_changes(before.listings, (_, was, now) => rules.claims_whole_pairs(was, now))
-    kept_pairs = tx.keeps_rule("a pair is claimed whole", whole_pairs)
+    whole_pairs = listings.all_changes(before.listings, (_, was, now) => {
+      rules.claims_whole_pairs(was, now) and rules.removes_whole_pairs(was, now, is_host)
+    })
+
+    kept_pairs = tx.keeps_rule("a pair is claimed whole, and withdrawn whole", whole_pairs)
     proved require kept_pairs
 
     are_final = sets.all_old_rows(before.sets, _ => false)

@@ -181,7 +181,7 @@ fn join_pair(edit listing: Listing) {
 test "a pair is claimed whole" {
   expect broken_in_listing("cy", it => join_pair(edit it)) is none
 
-  rule = "a pair is claimed whole"
+  rule = "a pair is claimed whole, and withdrawn whole"
   expect broken_in_listing("cy", it => {
     join_pair(edit it)
     _ = it.queue.lines[each(0, 2)].pop()
@@ -192,6 +192,36 @@ test "a pair is claimed whole" {
     join_pair(edit it)
     it.queue.lines[2][1].pair = wrong
   }) == rule
+}
+
+// Returns the rule that stops this user from taking Cy's claims out of these lines. If `is_split`,
+// his toad has left its line already, as it does when it's confirmed.
+fn broken_by_leaving(user_id: Str, figures: [Int], is_split: Bool = false) -> Text? {
+  var before = sample_state()
+  _ = before.listings.update("forest", it => {
+    join_pair(edit it)
+    if is_split { _ = it.queue.lines[2].pop() }
+  })
+
+  broken_from(before, user_id, db => {
+    for figure in figures {
+      _ = db.listings.update("forest", it => { _ = it.queue.lines[figure].pop() })
+    }
+
+    if user_id == "host" {
+      db.releases.insert(("cy", "1"), Release { ..news, names: ["Fox", "Toad"] })
+    }
+  })
+}
+
+test "a pair is withdrawn whole" {
+  user_id = each("cy", "host")
+  expect broken_by_leaving(user_id, [0, 2]) is none
+  expect broken_by_leaving("host", [0], is_split: true) is none
+
+  rule = "a pair is claimed whole, and withdrawn whole"
+  expect broken_by_leaving(user_id, [each(0, 2)]) == rule
+  expect broken_by_leaving("cy", [0], is_split: true) == rule
 }
 
 test "a viewer is told when a host takes their claim away" {

@@ -9,6 +9,9 @@ pub view ReleaseNotices(notices: List<Notice>) {
       <div class="alert warning release">
         <p>
           match notice.reason {
+            :by_host
+              if notice.names.size
+                > 1 => "The host released your claims on {names}, from {notice.title}."
             :by_host => "The host released your claim on {names}, from {notice.title}."
             :sale_ended => "The sale of {notice.title} ended before you got {names}."
           }
