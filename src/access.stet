@@ -3,10 +3,10 @@
 import calls
 import server/backend { Staff, User }
 import server/private_rows { Private }
-import ./queue { Taker }
+import ./queue { Claim, Taker }
 import ./roles { Role }
 import ./saved_listing { Listing }
-import ./state { Address, ConfirmedSet, Delivery, OrderKey, Release, SetKey, Stage, State }
+import ./state { Address, ConfirmedSet, Delivery, OrderKey, Placed, Release, SetKey, Stage, State }
 
 pub fn is_host(user: User) -> Bool { user.role >= Role.host.rank() }
 
@@ -43,12 +43,23 @@ pub fn confirmed_set(db: State, _user: User, id: Str, number: Int) -> ConfirmedS
   db.sets.get((id, number)) else fail calls.not_found("There's no such set.")
 }
 
-// The confirmed sets that the user has a figure in.
+// The other half of this claim's pair, if it has one that's been confirmed.
+pub fn confirmed_half(db: State, id: Str, half: Claim) -> Placed? {
+  pair = try half.pair
+  for (key, set) in db.sets.all_with_key(it => it.half, (id, pair.other_ticket)).to_list() {
+    taken = set.claims[pair.other_figure]
+    if taken.is_other_half_of(half) {
+      return Placed { set: key.1, figure: pair.other_figure, taken }
+    }
+  }
+
+  none
+}
+
+// The confirmed sets that the user has an order in.
 pub fn own_sets(db: State, user: User) -> List<SetKey> {
   claim every key: SetKey {
-    result.has(key)
-      == (db.sets.row(key) is some(set)
-        and any taken in set.claims { taken.taker == :viewer(user.id) })
+    result.has(key) == (db.sets.row(key) is some(set) and set.has_order_for(user.id))
   }
 
   claim result.size == db.sets.rows_with(it => it.buyer, user.id).size()

@@ -3,21 +3,26 @@ import server/backend { Request, Staff, User }
 import ../share/money { Yuan }
 import ./access
 import ./board { Audience, Shelf, Tray, TrayPage }
-import ./queue { Claim }
+import ./pairs
+import ./promises
+import ./queue { Claim, Queue }
 import ./sets { NextSet }
 import ./shop { Sale }
 import ./state { ConfirmedSet, SetKey, State, database }
 
 pub data Tally { figures: Int, value: Yuan }
 
-// The next set, once it's full.
-pub data Ready { next: NextSet, tray: Tray, takings: Yuan }
+// The next set, once it's full. `takings` is what its orders will come to.
+pub data Ready { next: NextSet, tray: Tray, takings: Yuan, held: Tally }
 
-// The figures in a listing's confirmed sets. `kept` is the studio's share.
-pub data Takings { sold: Tally, written_off: Tally, kept: Tally }
+// The figures in a listing's confirmed sets. `held` is the partners that are waiting for their
+// tied figures, and `kept` is the studio's share.
+pub data Takings { sold: Tally, written_off: Tally, held: Tally, kept: Tally }
 
 // `waiting` is the viewers' claims that aren't confirmed.
 pub data Desk { ready: Ready?, takings: Takings, waiting: Tally }
+
+type SetRow = (SetKey, ConfirmedSet)
 
 // Every listing, including drafts and sales that have ended.
 export query sales(host: Staff, db: State) -> List<Sale> {
@@ -50,95 +55,151 @@ fn Desk.new(db: State, host: Staff, audience: Audience, id: Str) -> Desk {
   (user, listing) = (User.of_staff(host), access.managed_listing(db, host, id))
   var desk = Desk {
     ready: none,
-    takings: Takings(db, host, access.confirmed_sets(db, user, id)),
+    takings: Takings(db, host, listing.queue, access.confirmed_sets(db, user, id)),
     waiting: viewers_share(listing.queue.lines.flat_map(line => copy line)),
   }
 
   if listing.queue.full_sets() > 0 {
     next = NextSet(id, listing)
     tray = board.open_tray(db, user, audience, id, listing, next.number)
-    takings = viewers_share(listing.queue.lines.map(line => copy line[0])).value
-    desk.ready = Ready { next, tray, takings }
+    claims = listing.queue.lines.map(line => copy line[0])
+    held = Tally(pairs.to_hold(db, id, claims))
+    brought = pairs.held_for(db, id, claims).sum(partner => partner.taken.price)
+    takings = viewers_share(claims).value - held.value + brought
+    desk.ready = Ready { next, tray, takings, held }
   }
 
   desk
 }
 
-fn Takings.new(db: State, host: Staff, sets: [(SetKey, ConfirmedSet)]) -> Takings {
+fn Takings.new(db: State, host: Staff, queue: Queue, sets: [SetRow]) -> Takings {
   // Each figure is counted under its own heading, at the price of its claim.
   claim every heading: Heading {
-    result.under(heading).figures == sets.sum(it => figures_under(heading, db, it.0, it.1.claims))
+    result.under(heading).figures
+        == sets.sum(it => figures_under(heading, db, queue, it, it.1.claims))
       and result.under(heading).value.units
-        == sets.sum(it => fen_under(heading, db, it.0, it.1.claims))
+        == sets.sum(it => fen_under(heading, db, queue, it, it.1.claims))
   }
 
   // So none is counted twice, or left out.
   claim result.figures() == sets.sum(it => it.1.claims.size)
 
-  var takings = Takings { sold: Tally([]), written_off: Tally([]), kept: Tally([]) }
-  for done, (key, set) in sets {
+  var takings = Takings {
+    sold: Tally([]),
+    written_off: Tally([]),
+    held: Tally([]),
+    kept: Tally([]),
+  }
+
+  for done, row in sets {
     invariant every heading: Heading {
       takings.under(heading).figures
-          == sets[..done].sum(it => figures_under(heading, db, it.0, it.1.claims))
+          == sets[..done].sum(it => figures_under(heading, db, queue, it, it.1.claims))
         and takings.under(heading).value.units
-          == sets[..done].sum(it => fen_under(heading, db, it.0, it.1.claims))
+          == sets[..done].sum(it => fen_under(heading, db, queue, it, it.1.claims))
     }
 
     invariant takings.figures() == sets[..done].sum(it => it.1.claims.size)
 
-    takings.add_set(db, host, key, set.claims)
+    takings.add_set(db, host, queue, row)
   }
 
   takings
 }
 
-fn Takings.add_set(edit self, db: State, host: Staff, key: SetKey, claims: [Claim]) {
-  claim @gained(old self, db, key, claims)
+fn Takings.add_set(edit self, db: State, host: Staff, queue: Queue, row: SetRow) {
+  claim @gained(old self, db, queue, row, row.1.claims)
 
-  for done, taken in claims {
-    invariant @gained(old self, db, key, claims[..done])
+  for done, taken in row.1.claims {
+    invariant @gained(old self, db, queue, row, row.1.claims[..done])
 
-    match taken.taker {
-      :studio => @kept.add(taken)
-      :viewer(id) if access.is_written_off(db, host, (key.0, key.1, id)) => @written_off.add(taken)
-      :viewer(_) => @sold.add(taken)
+    match choose_heading(db, host, queue, row, taken) {
+      :sold => @sold.add(taken)
+      :written_off => @written_off.add(taken)
+      :held => @held.add(taken)
+      :kept => @kept.add(taken)
     }
   }
 }
 
-spec fn Takings.gained(self, before: Takings, db: State, key: SetKey, claims: [Claim]) -> Bool {
+type Heading = sold | written_off | held | kept
+
+fn choose_heading(db: State, host: Staff, queue: Queue, row: SetRow, taken: Claim) -> Heading {
+  claim result == heading_of(db, queue, row, taken)
+
+  :viewer(viewer_id) = taken.taker else return :kept
+  id = row.0.0
+  var number = row.0.1
+  if taken.pair is some(pair) and row.1.held.has(taken) {
+    number = access.confirmed_half(db, id, taken)?.set
+      else return if queue.place_of_other(pair) is none { :kept } else { :held }
+  }
+
+  if access.is_written_off(db, host, (id, number, viewer_id)) { :written_off } else { :sold }
+}
+
+spec fn Takings.gained(
+  self,
+  before: Takings,
+  db: State,
+  queue: Queue,
+  row: SetRow,
+  claims: [Claim],
+) -> Bool {
   @figures() == before.figures() + claims.size and every heading: Heading {
     @under(heading).figures
-        == before.under(heading).figures + figures_under(heading, db, key, claims)
+        == before.under(heading).figures + figures_under(heading, db, queue, row, claims)
       and @under(heading).value.units
-        == before.under(heading).value.units + fen_under(heading, db, key, claims)
+        == before.under(heading).value.units + fen_under(heading, db, queue, row, claims)
   }
 }
 
-type Heading = sold | written_off | kept
-
-spec fn heading_of(db: State, key: SetKey, taken: Claim) -> Heading {
-  :viewer(id) = taken.taker else return :kept
-  if db.stages.row((key.0, key.1, id)) == :written_off { :written_off } else { :sold }
+// A partner that its set held counts with its tied figure's order, once there is one.
+spec fn heading_of(db: State, queue: Queue, row: SetRow, taken: Claim) -> Heading {
+  ((id, number), set) = row
+  :viewer(viewer_id) = taken.taker else return :kept
+  was_held = taken.pair is not none and set.held.has(taken)
+  order = if was_held { access.confirmed_half(db, id, taken)?.set } else { some(number) }
+  match order {
+    some(at) => if db.stages.row((id, at, viewer_id)) == :written_off {
+      :written_off
+    } else {
+      :sold
+    }
+    none => if promises.is_other_half_waiting(queue, taken) { :held } else { :kept }
+  }
 }
 
-spec fn figures_under(heading: Heading, db: State, key: SetKey, claims: [Claim]) -> Int {
-  claims.count(taken => heading_of(db, key, taken) == heading)
+spec fn figures_under(
+  heading: Heading,
+  db: State,
+  queue: Queue,
+  row: SetRow,
+  claims: [Claim],
+) -> Int {
+  claims.count(taken => heading_of(db, queue, row, taken) == heading)
 }
 
-spec fn fen_under(heading: Heading, db: State, key: SetKey, claims: [Claim]) -> Int {
-  claims.sum(taken => if heading_of(db, key, taken) == heading { taken.price.units } else { 0 })
+spec fn fen_under(heading: Heading, db: State, queue: Queue, row: SetRow, claims: [Claim]) -> Int {
+  claims.sum(taken => if heading_of(db, queue, row, taken) == heading {
+    taken.price.units
+  } else {
+    0
+  })
 }
 
 spec fn Takings.under(self, heading: Heading) -> Tally {
   match heading {
     :sold => @sold
     :written_off => @written_off
+    :held => @held
     :kept => @kept
   }
 }
 
-spec fn Takings.figures(self) -> Int { @sold.figures + @written_off.figures + @kept.figures }
+spec fn Takings.figures(self) -> Int {
+  @sold.figures + @written_off.figures + @held.figures + @kept.figures
+}
 
 fn Tally.add(edit self, taken: Claim) {
   @figures += 1

@@ -22,8 +22,10 @@ test "the host sees what's holding things up, with the least wanted first"
       == ["0 of 3 claimed · now ¥30", "2 of 3 claimed · now ¥59.50"]
     expect tab.attribute(css(".holdup:not(.worst) .bar span"), "style") is some(style)
       and style.contains("66%")
-    expect tab.texts(css(".stats dd"))
-      == ["¥178.50", "3 figures", "¥0", "0 figures", "¥386", "5 figures", "¥0", "0 figures"]
+    expect tab.texts(css(".stats dd")) == [
+      "¥178.50", "3 figures", "¥0", "0 figures", "¥386", "5 figures", "¥0", "0 figures", "¥0",
+      "0 figures",
+    ]
     expect not tab.is_visible("Confirm set 2")
   })
 }
@@ -37,13 +39,16 @@ test "the host has the studio take the last figure, and confirms the set"
     tab.click("Take it")
     expect tab.texts(css(".ready .taker")) == ["@ann", "@bo", "Studio"]
       and tab.is_visible("¥148.50 from viewers")
-    expect tab.texts(css(".stats dd"))[4..] == ["¥386", "5 figures", "¥0", "0 figures"]
+    expect tab.texts(css(".stats dd"))[4..]
+      == ["¥386", "5 figures", "¥0", "0 figures", "¥0", "0 figures"]
 
     tab.click("Confirm set 2")
     tab.click("Confirm and open it")
     expect tab.is_visible("Set 2 is confirmed. Open the box!") and tab.count(css(".ready")) == 0
-    expect tab.texts(css(".stats dd"))
-      == ["¥327", "5 figures", "¥0", "0 figures", "¥237.50", "3 figures", "¥30", "1 figure"]
+    expect tab.texts(css(".stats dd")) == [
+      "¥327", "5 figures", "¥0", "0 figures", "¥237.50", "3 figures", "¥0", "0 figures", "¥30",
+      "1 figure",
+    ]
     tab.click("1 more missing from later sets")
     expect tab.texts(css(".missing")) == ["Missing from sets 3–4", "Missing from set 4"]
     tab.click("Confirmed (2)")

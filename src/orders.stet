@@ -1,5 +1,6 @@
-// An order is what one viewer gets from one confirmed set. Only its stage and where it was sent
-// are saved, since the rest follows from the set.
+// An order is what one viewer gets from one confirmed set, less any partner that's held and with
+// any that was held for it. Only its stage and where it was sent are saved, since the rest follows
+// from the set.
 import codec
 import sha256
 import server/backend { User }
@@ -9,7 +10,8 @@ import ./characters { Character }
 import ./saved_listing { Listing }
 import ./state { Address, ConfirmedSet, OrderKey, SetKey, Stage, State }
 
-pub data Bought { character: Character, price: Price }
+// `set` is the one that the figure came out of, which for a held partner isn't the order's.
+pub data Bought { character: Character, price: Price, set: Int }
 
 // `sent_to` is none unless the order has been sent, and its address was recorded.
 pub data Order {
@@ -25,20 +27,30 @@ pub data Order {
 
 spec fn Order.is_true_of(self, db: State, viewer_id: Str) -> Bool {
   db.sets.row((@listing_id, @set)) is some(set)
-    and is_share_of(@figures, set, viewer_id)
+    and is_share_of(@figures, @set, set, viewer_id)
     and @total.units == @figures.sum(bought => bought.price.units)
     and @stage == (db.stages.row((@listing_id, @set, viewer_id)) else :to_pay)
 }
 
-// Whether these are just the viewer's figures in the set, at the prices of their claims.
-spec fn is_share_of(figures: [Bought], set: ConfirmedSet, viewer_id: Str) -> Bool {
-  figures.size == set.claims.count(it => it.taker == :viewer(viewer_id))
+// Whether these are just the viewer's figures that the set didn't hold, and those that were held
+// for it, at the prices of their claims.
+spec fn is_share_of(figures: [Bought], number: Int, set: ConfirmedSet, viewer_id: Str) -> Bool {
+  own = set.claims.filter(it => it.taker == :viewer(viewer_id) and not set.held.has(it))
+  brought = set.brought.filter(it => it.taken.taker == :viewer(viewer_id))
+  figures.size == own.size + brought.size
     and figures.sum(bought => bought.price.units)
-      == set.claims.sum(it => if it.taker == :viewer(viewer_id) { it.price.units } else { 0 })
+      == own.sum(it => it.price.units) + brought.sum(it => it.taken.price.units)
     and every bought in figures {
-      set.claims.get(bought.character.position) is some(taken)
-        and taken.taker == :viewer(viewer_id)
-        and taken.price == bought.price
+      (bought.set == number
+          and set.claims.get(bought.character.position) is some(taken)
+          and taken.taker == :viewer(viewer_id)
+          and not set.held.has(taken)
+          and taken.price == bought.price)
+        or any it in set.brought {
+          it.taken.taker == :viewer(viewer_id)
+            and (it.set, it.figure, it.taken.price)
+              == (bought.set, bought.character.position, bought.price)
+        }
     }
 }
 
@@ -47,9 +59,9 @@ pub fn Order.new(db: State, user: User, key: OrderKey) -> Order {
     result.listing_id == key.0 and result.set == key.1 and result.is_true_of(db, key.2)
   }
 
-  (id, number, viewer_id) = key
+  (id, number, _) = key
   (listing, set) = (access.listing(db, user, id), access.confirmed_set(db, user, id, number))
-  figures = bought_by(viewer_id, id, listing, set)
+  figures = bought_by(key, listing, set)
   Order {
     listing_id: id,
     title: listing.details.title,
@@ -62,13 +74,24 @@ pub fn Order.new(db: State, user: User, key: OrderKey) -> Order {
   }
 }
 
-fn bought_by(viewer_id: Str, id: Str, listing: Listing, set: ConfirmedSet) -> List<Bought> {
-  claim is_share_of(result, set, viewer_id)
+fn bought_by(key: OrderKey, listing: Listing, set: ConfirmedSet) -> List<Bought> {
+  claim is_share_of(result, key.1, set, key.2)
 
+  (id, number, viewer_id) = key
   var figures = List<Bought>()
   for position, taken in set.claims {
-    if taken.taker != :viewer(viewer_id) { continue }
-    figures.push(Bought { character: Character(id, listing, position), price: taken.price })
+    if taken.taker != :viewer(viewer_id) or set.held.has(taken) { continue }
+    figures.push(Bought {
+      character: Character(id, listing, position),
+      price: taken.price,
+      set: number,
+    })
+  }
+
+  for partner in set.brought {
+    if partner.taken.taker != :viewer(viewer_id) { continue }
+    character = Character(id, listing, partner.figure)
+    figures.push(Bought { character, price: partner.taken.price, set: partner.set })
   }
 
   figures
@@ -95,8 +118,7 @@ export query mine(user: User, db: State) -> Purchases {
   claim if succeeds {
     every key: SetKey {
       (any order in result.orders { order.listing_id == key.0 and order.set == key.1 })
-        == (db.sets.row(key) is some(set)
-          and any taken in set.claims { taken.taker == :viewer(user.id) })
+        == (db.sets.row(key) is some(set) and set.has_order_for(user.id))
     }
   }
 

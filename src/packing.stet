@@ -44,6 +44,11 @@ fn OrderRow.new(db: State, host: Staff, key: OrderKey) -> OrderRow {
     order.sent_to
   }
 
+  names = order.figures.map(bought => {
+    name = bought.character.name
+    if bought.set == order.set { copy name } else { "{name} (from set {bought.set})" }
+  })
+
   OrderRow {
     listing_id: order.listing_id,
     set: order.set,
@@ -51,7 +56,7 @@ fn OrderRow.new(db: State, host: Staff, key: OrderKey) -> OrderRow {
     buyer: account.name_of(db, viewer_id),
     buyer_code: orders.buyer_code(viewer_id),
     title: order.title,
-    figures: order.figures.map(bought => copy bought.character.name).join(", "),
+    figures: names.join(", "),
     total: order.total,
     address,
     confirmed_at: order.confirmed_at,

@@ -109,6 +109,14 @@ pub spec fn tickets_differ(listing: Listing) -> Bool {
   }
 }
 
+// ## Pairs
+
+pub spec fn is_other_half_waiting(queue: Queue, half: Claim) -> Bool {
+  half.pair is some(pair)
+    and queue.lines.get(pair.other_figure) is some(line)
+    and any waiting in line { waiting.ticket == pair.other_ticket }
+}
+
 // ## What a viewer is shown
 
 pub spec fn is_host(user: User) -> Bool { user.role >= Role.host.rank() }

@@ -15,6 +15,10 @@ pub data Pair { part: Part, other_figure: Int, other_ticket: Int }
 // A listing's tickets count up as the server receives its claims.
 pub data Claim { ticket: Int, taker: Taker, price: Price, pair: Pair? = none }
 
+pub fn Claim.is_other_half_of(self, half: Claim) -> Bool {
+  half.pair?.other_ticket == @ticket and half.taker == @taker
+}
+
 // `confirmed` is how many sets have left the lines.
 pub data Queue { lines: List<List<Claim>>, confirmed: Int = 0, next_ticket: Int = 1 }
   where every line in lines { is_in_order(line, next_ticket) }
@@ -107,12 +111,17 @@ pub fn Queue.find(self, ticket: Int) -> (Int, Int)? {
   none
 }
 
+// Returns the place in its line of a pair's other half, if that's waiting.
+pub fn Queue.place_of_other(self, pair: Pair) -> Int? {
+  @lines[pair.other_figure].find_where(waiting => waiting.ticket == pair.other_ticket)
+}
+
 // Returns the figure and the place of this claim's other half, if it has one that's waiting.
 pub fn Queue.find_other_half(self, figure: Int, half: Claim) -> (Int, Int)? {
   pair = try half.pair
-  line = @lines[pair.other_figure]
-  place = try line.find_where(waiting => waiting.ticket == pair.other_ticket)
-  if pair.other_figure == figure or not line[place].points_back_to(figure, half) {
+  place = try @place_of_other(pair)
+  if pair.other_figure == figure
+      or not @lines[pair.other_figure][place].points_back_to(figure, half) {
     panic("a pair's halves are claimed together, in different lines")
   }
 

@@ -5,7 +5,7 @@ import ../share/catalog { Status }
 import ./promises
 import ./queue { Claim, Pair, Queue, Taker }
 import ./saved_listing { Listing }
-import ./state { ConfirmedSet, OrderKey, Stage, State }
+import ./state { ConfirmedSet, OrderKey, SetKey, Stage, State }
 
 pub fn only_claims_differ(was: Listing?, now: Listing?) -> Bool {
   // A test can't make a photo without a server, so only this would notice if those were left out.
@@ -194,6 +194,33 @@ pub fn takes_first_claims(was: Listing?, now: Listing?, number: Int, set: Confir
     and every figure, line in before.lines {
       line.size > 0 and claims[figure] == line[0] and after.lines[figure] == line[1..]
     }
+}
+
+// A set's orders only have a partner whose viewer has its tied figure, in this set or an earlier
+// one.
+pub fn orders_tied_first(before: State, key: SetKey, now: ConfirmedSet?) -> Bool {
+  set = now else return true
+  set.claims.all(taken => {
+    pair = taken.pair else return true
+    pair.part is :tied
+      or set.held.has(taken)
+      or has_claim(set, pair.other_ticket, taken.taker)
+      or before.sets
+        .all_with_key(it => it.half, (key.0, pair.other_ticket))
+        .values()
+        .any(earlier => has_claim(earlier, pair.other_ticket, taken.taker))
+  })
+    and set.brought.all(partner => {
+      set.claims.any(it => {
+        it.taker == partner.taken.taker
+          and it.pair?.part == :tied
+          and it.pair?.other_ticket == partner.taken.ticket
+      })
+    })
+}
+
+fn has_claim(set: ConfirmedSet, ticket: Int, taker: Taker) -> Bool {
+  set.claims.any(taken => taken.ticket == ticket and taken.taker == taker)
 }
 
 // An order with no row is to pay.

@@ -4,6 +4,7 @@ import server/backend { Staff, Tx }
 import ../share/money { Price, yuan }
 import ./access
 import ./characters
+import ./pairs
 import ./promises
 import ./queue
 import ./saved_listing { Listing }
@@ -66,7 +67,8 @@ export mutation confirm(host: Staff, edit db: State, edit tx: Tx, seen: Seen<Nex
     next,
     "The takers in set {number} have changed. Check them, and confirm it again.",
   )
-  db.sets.insert((id, next.number), ConfirmedSet { claims, at: tx.now })
+  (held, brought) = (pairs.to_hold(db, id, claims), pairs.held_for(db, id, claims))
+  db.sets.insert((id, next.number), ConfirmedSet { claims, at: tx.now, held, brought })
   db.listings.put(id, listing)
 }
 

@@ -14,18 +14,30 @@ import ./saved_listing { Listing }
 pub type UserName = Text
   where not it.is_blank() and it.char_count() <= 100, "Enter a name of up to 100 characters."
 
-// `claims` has one for each figure, in the order of the listing's.
-pub data ConfirmedSet { claims: List<Claim>, at: Moment }
+// A confirmed claim, and where it is.
+pub data Placed { set: Int, figure: Int, taken: Claim }
 
-// The ids of the viewers who have a figure in the set.
+// `claims` has one for each figure, in the order of the listing's. `held` has those that are
+// partners whose tied figures were still waiting, and `brought` the partners that earlier sets had
+// held for this one's. So a set's orders follow from the set alone, which never changes.
+pub data ConfirmedSet {
+  claims: List<Claim>,
+  at: Moment,
+  held: List<Claim> = [],
+  brought: List<Placed> = [],
+}
+
+pub spec fn ConfirmedSet.has_order_for(self, viewer_id: Str) -> Bool {
+  any taken in @claims { taken.taker == :viewer(viewer_id) and not @held.has(taken) }
+}
+
+// The ids of the viewers who have an order in the set.
 pub fn ConfirmedSet.buyers(self) -> Set<Text> {
-  claim every id: Text {
-    result.has(id) == any taken in @claims { taken.taker == :viewer(id) }
-  }
+  claim every id: Text { result.has(id) == @has_order_for(id) }
 
   var ids = Set<Text>()
   for taken in @claims {
-    if taken.taker is :viewer(id) { _ = ids.add(id) }
+    if taken.taker is :viewer(id) and not @held.has(taken) { _ = ids.add(id) }
   }
 
   ids
@@ -48,20 +60,23 @@ pub data Delivery { address: Address }
 // A listing's id, and a set's number.
 pub type SetKey = (Text, Int)
 
-pub data SetIndexes { buyer: store.Index<Text> }
+// `half` finds the set that one half of a pair is in, by its listing's id and its ticket.
+pub data SetIndexes { buyer: store.Index<Text>, half: store.Index<(Text, Int)> }
 
 pub SetIndexes is store.Indexes<SetKey, ConfirmedSet> {
-  fn add_keys(edit self, _key: SetKey, set: ConfirmedSet) {
+  fn add_keys(edit self, key: SetKey, set: ConfirmedSet) {
     claim every id: Text {
-      @buyer.has(id)
-        == ((old @buyer).has(id) or any taken in set.claims { taken.taker == :viewer(id) })
+      @buyer.has(id) == ((old @buyer).has(id) or set.has_order_for(id))
     }
 
     for viewer_id in set.buyers() { @buyer.add(viewer_id) }
+    for taken in set.claims {
+      if taken.pair is not none { @half.add((key.0, taken.ticket)) }
+    }
   }
 }
 
-// A set's key, and the id of a viewer who has a figure in it.
+// A set's key, and the id of a viewer who has an order in it.
 pub type OrderKey = (Text, Int, Text)
 pub type Stage = to_pay | to_send | sent | written_off
 
@@ -164,6 +179,11 @@ pub State is saved_state.Stored {
     kept_full =
       tx.keeps_rule("a host confirms a set with the first claim on every figure", are_full)
     proved require kept_full
+
+    tied_first =
+      sets.all_changes(before.sets, (key, _, set) => rules.orders_tied_first(before, key, set))
+    kept_tied_first = tx.keeps_rule("a partner is only ordered once its tied figure is", tied_first)
+    proved require kept_tied_first
 
     are_counted = listings.all_changes(before.listings, (id, was, now) => {
       (old_count, count) = (was?.queue.confirmed else 0, now?.queue.confirmed else 0)

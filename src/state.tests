@@ -377,6 +377,36 @@ test "a viewer can't confirm a set, even one that's all their own" {
   }) == "a host confirms a set with the first claim on every figure"
 }
 
+// Confirms a set that has Cy's toad while his fox is waiting, and lets `tamper` change it.
+fn broken_by_holding(tamper: fn(edit ConfirmedSet)) -> Text? {
+  var before = sample_state()
+  _ = before.listings.update("forest", it => {
+    it.queue.leave(2, 0)
+    join_pair(edit it)
+  })
+
+  broken_from(before, "host", db => {
+    var listing = db.listings.get("forest") else panic("it's in the sample")
+    var set = set_of(listing.queue.confirm())
+    set.held = [copy set.claims[2]]
+    tamper(edit set)
+    db.sets.insert(("forest", 2), set)
+    db.listings.put("forest", listing)
+  })
+}
+
+test "a partner is only ordered once its tied figure is" {
+  expect broken_by_holding(_ => {}) is none
+
+  rule = "a partner is only ordered once its tied figure is"
+  expect broken_by_holding(set => set.held.clear()) == rule
+  expect broken_by_holding(set => set.brought.push(Placed {
+    set: 1,
+    figure: 2,
+    taken: set.claims[2],
+  })) == rule
+}
+
 test "a set only counts as confirmed once it's recorded" {
   expect broken_in_listing("ann", it => { it.queue.confirmed = each(0, 2) })
     == "a set only counts as confirmed once it's recorded"

@@ -16,6 +16,7 @@ import ./promotion_controls { RunningPromotions }
 import ./sale_controls { SaleControls, StatusBadge }
 import ./set_board { SetBoard, Slots }
 import ./tie_controls { Ties }
+import ./words
 
 view DeskScreen(id: Text) at "/studio/listings/{id}" in Shell {
   live listing = await Server.listings.one(id)
@@ -50,7 +51,13 @@ view ReadySet(ready: Ready) {
   fn confirm() {
     // allow(unchecked-edit): The set fills as she watches, so this keeps the takers as she pressed.
     (seen, number) = (Seen.of(ready.next), ready.next.number)
-    terms = "Its takers will owe {yuan(ready.takings)}, and can't withdraw. This can't be undone."
+    holding = if ready.held.figures > 0 {
+      " {words.worth(ready.held)}, will be held until a tied figure is confirmed."
+    } else {
+      ""
+    }
+
+    terms = "Its takers will owe {yuan(ready.takings)}, and can't withdraw.{holding} This can't be undone."
 
     // She's asked again if one of them is disabled while she decides.
     var warned_of = warnings(ready.tray)
@@ -97,6 +104,7 @@ view Totals(desk: Desk) {
     <Total label="Sold" tally={desk.takings.sold}/>
     <Total label="Written off" tally={desk.takings.written_off}/>
     <Total label="Waiting in open sets" tally={desk.waiting}/>
+    <Total label="Held" tally={desk.takings.held}/>
     <Total label="Kept by the studio" tally={desk.takings.kept}/>
   </dl>
 }

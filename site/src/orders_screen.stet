@@ -15,7 +15,12 @@ view OrdersScreen(edit stage: Stage = :to_pay) at "/orders" in Shell {
 
   <title>"Orders"</title>
   <main class="flow">
-    <hgroup><h1>"Orders"</h1><p>"Each is what one viewer gets from one confirmed set."</p></hgroup>
+    <hgroup>
+      <h1>"Orders"</h1>
+      <p>
+        "Each is what one viewer gets from one confirmed set, with any partner that was held for it."
+      </p>
+    </hgroup>
     <tabs.Tabs
       id="stages"
       aria-label="Stages"

@@ -26,11 +26,11 @@ pub view OwnOrders(orders: List<Order>) {
 pub view ConfirmedClaims(orders: List<Order>) {
   <ul class="list confirmed">
     for order in orders key order.set {
-      for bought in order.figures key bought.character.id {
+      for bought in order.figures key (bought.set, bought.character.id) {
         <li>
           <span class="thumb"><Portrait character={bought.character}/></span>
           <div>
-            <p><b>{bought.character.name}</b>" · set {order.set} · {yuan(bought.price)}"</p>
+            <p><b>{bought.character.name}</b>" · set {bought.set} · {yuan(bought.price)}"</p>
             if order.stage is :written_off {
               <small>"Written off"</small>
             } else {
@@ -57,10 +57,14 @@ view OrderCard(order: Order) {
       }
     </div>
     <ul>
-      for bought in order.figures key bought.character.id {
+      for bought in order.figures key (bought.set, bought.character.id) {
         <li>
           <span class="thumb"><Portrait character={bought.character}/></span>
-          <p><b>{bought.character.name}</b>" · {yuan(bought.price)}"</p>
+          <p>
+            <b>{bought.character.name}</b>
+            if bought.set != order.set { " · from set {bought.set}" }
+            " · {yuan(bought.price)}"
+          </p>
         </li>
       }
     </ul>

@@ -1,4 +1,6 @@
 // Wording that several screens share.
+import ../../share/money { yuan }
+import ../../src/desk { Tally }
 
 // Lists names as a sentence does. A long list is cut short.
 pub fn names(all: [Text]) -> Text {
@@ -19,3 +21,7 @@ pub fn choices(all: [Text]) -> Text {
 
 expect choices(["Owl"]) == "Owl" and choices(["Owl", "Toad"]) == "Owl or Toad"
 expect choices(["A", "B", "C", "D", "E", "F"]) == "A, B, C, D or one of 2 more"
+
+pub fn worth(tally: Tally) -> Text {
+  "{tally.figures.with_noun("figure", "figures")}, worth {yuan(tally.value)}"
+}
