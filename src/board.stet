@@ -5,6 +5,7 @@ import ./access
 import ./account
 import ./characters { Character }
 import ./orders
+import ./pairs { OtherHalf }
 import ./promises
 import ./queue { Claim }
 import ./saved_listing { Listing }
@@ -19,7 +20,8 @@ pub data Buyer { code: Text, is_disabled: Bool }
 // Whose screen a set is for. Only a query that's for hosts has the accounts to pass.
 pub type Audience = viewers | hosts(accounts: Frozen<Members>)
 
-pub data Held { holder: Holder, ticket: Int, buyer: Buyer? }
+// Who has a slot. Only the studio's screen gets `buyer` and `other_half`.
+pub data Held { holder: Holder, ticket: Int, buyer: Buyer?, other_half: OtherHalf? }
 pub data Slot { character: Character, held: Held? }
 pub data Tray { key number: Int, slots: List<Slot>, confirmed_at: Moment? = none }
 
@@ -160,7 +162,7 @@ pub fn open_tray(
   slots = lineup.map(character => Slot {
     character,
     held: listing.queue.claim_in(number, character.position)
-      .map(taken => Held(db, user, audience, taken)),
+      .map(taken => Held(db, user, audience, id, listing, taken)),
   })
 
   Tray { number, slots }
@@ -184,13 +186,20 @@ fn confirmed_tray(
   lineup = List.filled_by(set.claims.size, at => Character(id, listing, at))
   slots = lineup.map(character => Slot {
     character,
-    held: Held(db, user, audience, set.claims[character.position]),
+    held: Held(db, user, audience, id, listing, set.claims[character.position]),
   })
 
   Tray { number, slots, confirmed_at: set.at }
 }
 
-fn Held.new(db: State, user: User, audience: Audience, taken: Claim) -> Held {
+fn Held.new(
+  db: State,
+  user: User,
+  audience: Audience,
+  listing_id: Str,
+  listing: Listing,
+  taken: Claim,
+) -> Held {
   holder: Holder = match taken.taker {
     :studio => :studio
     :viewer(_) if access.is_own(user, taken.taker) => :you
@@ -203,5 +212,11 @@ fn Held.new(db: State, user: User, audience: Audience, taken: Claim) -> Held {
     else => none
   }
 
-  Held { holder, ticket: taken.ticket, buyer }
+  other_half = if audience is :hosts(_) {
+    pairs.other_half(db, listing_id, listing, taken)
+  } else {
+    none
+  }
+
+  Held { holder, ticket: taken.ticket, buyer, other_half }
 }

@@ -5,6 +5,7 @@ import server/backend { User }
 import ../share/money { Price, yuan }
 import ./access
 import ./characters { Character }
+import ./pairs { OtherHalf }
 import ./promises
 import ./queue { Pair }
 import ./saved_listing { Listing }
@@ -21,6 +22,7 @@ pub data WaitingClaim {
   price: Price,
   set: Int,
   lacking: List<Text>,
+  other_half: OtherHalf?,
 }
 
 // Whether this viewer has such a claim, in that set, and the set lacks just those characters.
@@ -53,10 +55,10 @@ export query mine(user: User, db: State) -> List<WaitingClaim> {
     if db.listings.row(id) is some(listing) { has_all_own(result, id, listing, user.id) }
   }
 
-  access.listings_on_sale(db, user).flat_map(((id, listing)) => own_claims(user, id, listing))
+  access.listings_on_sale(db, user).flat_map(((id, listing)) => own_claims(db, user, id, listing))
 }
 
-fn own_claims(user: User, id: Str, listing: Listing) -> List<WaitingClaim> {
+fn own_claims(db: State, user: User, id: Str, listing: Listing) -> List<WaitingClaim> {
   claim every shown in result {
     shown.listing_id == id and shown.is_true_of(listing, user.id)
   }
@@ -78,6 +80,7 @@ fn own_claims(user: User, id: Str, listing: Listing) -> List<WaitingClaim> {
         price: waiting.price,
         set,
         lacking: characters.lacking(listing, set),
+        other_half: pairs.other_half(db, id, listing, waiting),
       })
     }
   }

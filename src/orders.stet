@@ -7,11 +7,12 @@ import server/backend { User }
 import ../share/money { Price, Yuan }
 import ./access
 import ./characters { Character }
+import ./pairs { OtherHalf }
 import ./saved_listing { Listing }
-import ./state { Address, ConfirmedSet, OrderKey, SetKey, Stage, State }
+import ./state { Address, ConfirmedSet, OrderKey, Placed, SetKey, Stage, State }
 
 // `set` is the one that the figure came out of, which for a held partner isn't the order's.
-pub data Bought { character: Character, price: Price, set: Int }
+pub data Bought { character: Character, price: Price, set: Int, other_half: OtherHalf? }
 
 // `sent_to` is none unless the order has been sent, and its address was recorded.
 pub data Order {
@@ -61,7 +62,7 @@ pub fn Order.new(db: State, user: User, key: OrderKey) -> Order {
 
   (id, number, _) = key
   (listing, set) = (access.listing(db, user, id), access.confirmed_set(db, user, id, number))
-  figures = bought_by(key, listing, set)
+  figures = bought_by(db, key, listing, set)
   Order {
     listing_id: id,
     title: listing.details.title,
@@ -74,27 +75,30 @@ pub fn Order.new(db: State, user: User, key: OrderKey) -> Order {
   }
 }
 
-fn bought_by(key: OrderKey, listing: Listing, set: ConfirmedSet) -> List<Bought> {
+fn bought_by(db: State, key: OrderKey, listing: Listing, set: ConfirmedSet) -> List<Bought> {
   claim is_share_of(result, key.1, set, key.2)
 
   (id, number, viewer_id) = key
   var figures = List<Bought>()
-  for position, taken in set.claims {
+  for figure, taken in set.claims {
     if taken.taker != :viewer(viewer_id) or set.held.has(taken) { continue }
-    figures.push(Bought {
-      character: Character(id, listing, position),
-      price: taken.price,
-      set: number,
-    })
+    figures.push(Bought(db, id, listing, Placed { set: number, figure, taken }))
   }
 
   for partner in set.brought {
-    if partner.taken.taker != :viewer(viewer_id) { continue }
-    character = Character(id, listing, partner.figure)
-    figures.push(Bought { character, price: partner.taken.price, set: partner.set })
+    if partner.taken.taker == :viewer(viewer_id) { figures.push(Bought(db, id, listing, partner)) }
   }
 
   figures
+}
+
+fn Bought.new(db: State, id: Str, listing: Listing, placed: Placed) -> Bought {
+  Bought {
+    character: Character(id, listing, placed.figure),
+    price: placed.taken.price,
+    set: placed.set,
+    other_half: pairs.other_half(db, id, listing, placed.taken),
+  }
 }
 
 // Display names needn't differ, so a viewer quotes this when they pay. Among 100,000 buyers, the

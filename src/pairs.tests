@@ -1,5 +1,5 @@
 import test_tabs { css }
-import server/scenarios { TestClient }
+import server/scenarios { TestClient, wait }
 import ../share/money { Yuan }
 import ./claims { claim_figure, claim_pair }
 import ./desk
@@ -132,5 +132,69 @@ test "a held partner stays off its viewer's order for the rest of that set"
       == ["Fox · ¥89", "Toad · ¥30", "Toad · from set 1 · ¥30", "Owl · ¥59.50"]
     expect cy.open_tab("/listings/{id}").texts(css(".confirmed p"))
       == ["Fox · set 2 · ¥89", "Toad · set 2 · ¥30", "Toad · set 1 · ¥30", "Owl · set 1 · ¥59.50"]
+  })
+}
+
+test "each half shows the other and its set, and the viewer is asked about withdrawing both"
+    with scenarios, test_tabs {
+  play(() => {
+    Tied { host, cy, di, id, .. } = tied_sale()
+    _ = (claim_pair(cy, id, fox, toad), claim_pair(di, id, fox, toad))
+    (tab, dis) = (cy.open_tab("/claims"), di.open_tab("/claims"))
+    expect tab.texts(css(".waiting p")) == ["Toad · set 1 · ¥30", "Fox · set 2 · ¥89"]
+    expect tab.texts(css(".other-half")) == ["With Fox, in set 2", "With Toad, in set 1"]
+    desk = host.open_tab("/studio/listings/{id}")
+    expect desk.texts(css("#set-2 .other-half")) == ["With Toad, in set 1", "With Fox, in set 3"]
+    expect desk.count(css(".slot .badge")) == 0
+    expect host.open_tab("/listings/{id}").count(css(".slot .other-half")) == 0
+
+    tab.click("Withdraw Toad from set 1")
+    expect tab.is_visible("Withdraw from both Toad and Fox?")
+    tab.click("Withdraw both")
+    wait(5s)
+    expect tab.count(css(".waiting li")) == 0
+    expect dis.texts(css(".other-half")) == ["With Fox, in set 2", "With Toad, in set 1"]
+  })
+}
+
+test "a viewer sees what a held partner is waiting for, and can't withdraw"
+    with scenarios, test_tabs {
+  play(() => {
+    Tied { host, cy, id, .. } = toad_held()
+    tab = cy.open_tab(each("/claims", "/listings/{id}"))
+    expect tab.texts(css(".waiting p")) == ["Fox · set 2 · ¥89", "Toad · set 1 · ¥30"]
+    expect tab.texts(css(".waiting small")) == [
+      "Needs Owl and Toad",
+      "With Toad, confirmed in set 1, so you can't withdraw this",
+      "Waiting for your Fox, in set 2. You owe nothing for it until that's confirmed.",
+    ]
+
+    expect tab.count(css(".waiting button")) == 0
+      and tab.count(css(".owed, .order, .confirmed")) == 0
+    tab.visit("/claims")
+    expect tab.has_text(css("main"), "These come to ¥119,")
+
+    desk = host.open_tab("/studio/listings/{id}")
+    expect desk.texts(css("#set-2 .other-half")) == ["With Toad, confirmed in set 1"]
+    desk.click("Confirmed (1)")
+    expect desk.texts(css("#set-1 :is(.other-half, .slot .badge)"))
+      == ["With Fox, in set 2", "Held"]
+  })
+}
+
+test "an order shows where its figure's partner is, until a host releases that"
+    with scenarios, test_tabs {
+  play(() => {
+    Tied { host, cy, id, .. } = fox_first()
+    tab = cy.open_tab("/claims")
+    expect tab.is_visible("You owe ¥89") and tab.has_text(css("main"), "These come to ¥30,")
+    expect tab.texts(css(".other-half"))
+      == ["With Fox, confirmed in set 1, so you can't withdraw this", "With Toad, in set 2"]
+    expect tab.count(css(".waiting button, .held")) == 0
+
+    host.send(Server.releases.release(id, 5))
+    wait(5s)
+    expect tab.texts(css(".other-half")) == ["With Toad, which was released"]
+    expect tab.is_visible("You owe ¥89")
   })
 }

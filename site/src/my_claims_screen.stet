@@ -5,6 +5,7 @@ import ../../src/claims { WaitingClaim }
 import ../../src/orders
 import ../../src/releases
 import ./address_card { AddressCard }
+import ./halves
 import ./layout { Shell }
 import ./own_orders { AmountOwed, OwnOrders }
 import ./release_notices { ReleaseNotices }
@@ -36,13 +37,12 @@ view MyClaimsScreen() at "/claims" in Shell {
 
 view Waiting(claims: List<WaitingClaim>) {
   live titles = Map.of(claims, it => (copy it.listing_id, copy it.title))
+  live total = claims.sum(it => it.price + (halves.held(it.other_half).map(held => held.1) else 0))
 
   <hgroup>
     <h2>"Waiting for a set"</h2>
     if not claims.is_empty() {
-      <p>
-        "These come to {yuan(claims.sum(it => it.price))}, which you'd owe if they were all confirmed."
-      </p>
+      <p>"These come to {yuan(@total)}, which you'd owe if they were all confirmed."</p>
     }
   </hgroup>
   if claims.is_empty() {

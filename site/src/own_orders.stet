@@ -1,8 +1,9 @@
 // The figures that a viewer has got from confirmed sets, and what they owe for them.
 import widgets/relative_time { RelativeTime }
 import ../../share/money { yuan }
-import ../../src/orders { Order, Purchases }
+import ../../src/orders { Bought, Order, Purchases }
 import ./address_card { AddressLines }
+import ./halves
 import ./toy { Portrait }
 
 pub view AmountOwed(purchases: Purchases) {
@@ -31,6 +32,7 @@ pub view ConfirmedClaims(orders: List<Order>) {
           <span class="thumb"><Portrait character={bought.character}/></span>
           <div>
             <p><b>{bought.character.name}</b>" · set {bought.set} · {yuan(bought.price)}"</p>
+            <OtherHalfNote bought={bought}/>
             if order.stage is :written_off {
               <small>"Written off"</small>
             } else {
@@ -60,11 +62,14 @@ view OrderCard(order: Order) {
       for bought in order.figures key (bought.set, bought.character.id) {
         <li>
           <span class="thumb"><Portrait character={bought.character}/></span>
-          <p>
-            <b>{bought.character.name}</b>
-            if bought.set != order.set { " · from set {bought.set}" }
-            " · {yuan(bought.price)}"
-          </p>
+          <div>
+            <p>
+              <b>{bought.character.name}</b>
+              if bought.set != order.set { " · from set {bought.set}" }
+              " · {yuan(bought.price)}"
+            </p>
+            <OtherHalfNote bought={bought}/>
+          </div>
         </li>
       }
     </ul>
@@ -74,4 +79,10 @@ view OrderCard(order: Order) {
       <div class="sent-to muted">"Its address wasn't recorded."</div>
     }
   </div>
+}
+
+view OtherHalfNote(bought: Bought) {
+  if bought.other_half is some(other) {
+    <small class="other-half muted">{halves.whereabouts(other)}</small>
+  }
 }

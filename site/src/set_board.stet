@@ -8,6 +8,7 @@ import ../../src/board { Holder, Shelf, Slot, Tray, TrayPage }
 import ../../src/desk
 import ../../src/releases
 import ../../src/shop { Sale }
+import ./halves
 import ./toy { Portrait }
 
 pub view SetBoard(sale: Sale, is_studio: Bool = false) {
@@ -116,7 +117,7 @@ pub view Slots(tray: Tray, may_release: Bool = false, on.release: Slot) {
   <ul class="slots" style.max-width="{tray.slots.size * 6}rem">
     for slot in tray.slots key slot.character.id {
       <li class="slot" class.gap={slot.held is none} class.own={slot.held?.holder == :you}>
-        <SlotContents slot={slot}/>
+        <SlotContents slot={slot} is_confirmed={tray.confirmed_at is not none}/>
         if may_release and slot.held is not none {
           <button
             class="plain release"
@@ -131,7 +132,7 @@ pub view Slots(tray: Tray, may_release: Bool = false, on.release: Slot) {
   </ul>
 }
 
-view SlotContents(slot: Slot) {
+view SlotContents(slot: Slot, is_confirmed: Bool) {
   live taker = taker_label(slot.held?.holder)
 
   <Portrait character={slot.character}/>
@@ -140,6 +141,16 @@ view SlotContents(slot: Slot) {
   if slot.held?.buyer is some(buyer) {
     <span class="code">{buyer.code}</span>
     if buyer.is_disabled { <span class="badge danger">"Disabled"</span> }
+  }
+  if slot.held?.other_half is some(other) {
+    <span class="other-half">{halves.whereabouts(other)}</span>
+    if is_confirmed and other.part is :tied {
+      match other.standing {
+        :waiting(_) => <span class="badge warning">"Held"</span>
+        :released => <span class="badge">"Kept"</span>
+        :confirmed(_, _) => {}
+      }
+    }
   }
 }
 
