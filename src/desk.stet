@@ -10,7 +10,7 @@ import ./sets { NextSet }
 import ./shop { Sale }
 import ./state { ConfirmedSet, SetKey, State, database }
 
-pub data Tally { figures: Int, value: Yuan }
+pub data Tally { figures: Int = 0, value: Yuan = 0 }
 
 // The next set, once it's full. `takings` is what its orders will come to.
 pub data Ready { next: NextSet, tray: Tray, takings: Yuan, held: Tally }
@@ -39,6 +39,13 @@ export query trays(host: Staff, request: Request, id: Text, shelf: Shelf, page: 
 export query one(host: Staff, request: Request, id: Text) -> Desk {
   audience = Audience.hosts(database.members())
   database.read(request, db => Desk(db, host, audience, id))
+}
+
+// What the studio would keep if this claim were released.
+export query held_for(host: Staff, db: State, id: Text, ticket: Int) -> Tally {
+  queue = access.managed_listing(db, host, id).queue
+  (figure, place) = queue.find(ticket) else return Tally {}
+  Tally(pairs.held_for(db, id, [copy queue.lines[figure][place]]).map(it => copy it.taken))
 }
 
 fn Desk.new(db: State, host: Staff, audience: Audience, id: Str) -> Desk {
@@ -206,7 +213,7 @@ fn Tally.add(edit self, taken: Claim) {
   @value += taken.price
 }
 
-fn Tally.new(claims: [Claim]) -> Tally {
+pub fn Tally.new(claims: [Claim]) -> Tally {
   Tally { figures: claims.size, value: claims.sum(taken => taken.price) }
 }
 

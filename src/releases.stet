@@ -3,13 +3,23 @@ import calls { Seen }
 import server/backend { Staff, Tx, User }
 import ./access
 import ./claims
+import ./desk { Tally }
 import ./listings { Listed }
+import ./pairs
 import ./promises
 import ./saved_listing { Listing }
-import ./state { Release, ReleaseReason, State }
+import ./state { Placed, Release, ReleaseReason, State }
 
 // Releases one claim, which may be the studio's, and its other half if that's waiting too.
-export mutation release(host: Staff, edit db: State, edit tx: Tx, id: Text, ticket: Int) {
+// `shown_kept` is what the host was told that the studio would keep.
+export mutation release(
+  host: Staff,
+  edit db: State,
+  edit tx: Tx,
+  id: Text,
+  ticket: Int,
+  shown_kept: Tally = Tally {},
+) {
   spec was = old db.listings.row(id)
   claim succeeds == (was is some(before) and promises.has_ticket(before, ticket))
 
@@ -31,6 +41,8 @@ export mutation release(host: Staff, edit db: State, edit tx: Tx, id: Text, tick
   (position, place) =
     listing.queue.find(ticket) else fail claims.not_waiting(db, User.of_staff(host), id, ticket)
   waiting = listing.queue.lines[position][place]
+  held = pairs.held_for(db, id, [copy waiting])
+  check_kept(held, shown_kept)
   var names: List<Text> = [copy listing.details.figures[position].name]
   if listing.queue.find_other_half(position, waiting) is some((other_position, other_place)) {
     names.push(listing.details.figures[other_position].name)
@@ -38,7 +50,8 @@ export mutation release(host: Staff, edit db: State, edit tx: Tx, id: Text, tick
   }
 
   if waiting.taker is :viewer(viewer_id) {
-    release = Release { title: listing.details.title, names, reason: :by_host }
+    kept = held.map(partner => copy listing.details.figures[partner.figure].name)
+    release = Release { title: listing.details.title, names, reason: :by_host, kept }
     db.releases.insert((viewer_id, tx.new_id()), release)
   }
 
@@ -46,13 +59,15 @@ export mutation release(host: Staff, edit db: State, edit tx: Tx, id: Text, tick
   db.listings.put(id, listing)
 }
 
-// Releases every claim that isn't confirmed. `full_sets` is how many the host was warned of.
+// Releases every claim that isn't confirmed. `full_sets` is how many the host was warned of, and
+// `shown_kept` what she was told that the studio would keep.
 export mutation end_sale(
   host: Staff,
   edit db: State,
   edit tx: Tx,
   seen: Seen<Listed>,
   full_sets: Int,
+  shown_kept: Tally = Tally {},
 ) {
   // An ended listing has no claims waiting, and `State.rules` shows that their viewers are told.
   claim if succeeds {
@@ -71,11 +86,13 @@ export mutation end_sale(
 
   var listing = listings.unchanged(db, host, seen)
   listing.check_on_sale()
+  held = pairs.held_for(db, seen.value.id, listing.queue.lines.flat_map(line => copy line))
+  check_kept(held, shown_kept)
   if listing.queue.full_sets() > full_sets {
     fail calls.invalid("Another set has just filled. Confirm it, or end the sale again.")
   }
 
-  waiting_for = names_by_viewer(listing)
+  (waiting_for, held_for) = (names_by_viewer(listing), held_by_viewer(listing, held))
   for viewer_id, names in waiting_for {
     invariant every key: (Text, Text) {
       if (old db).releases.row(key) is some(earlier) { db.releases.row(key) == earlier }
@@ -85,12 +102,35 @@ export mutation end_sale(
       _rest.has(told_id) or every name in told_names { promises.is_told(old db, db, told_id, name) }
     }
 
-    release = Release { title: listing.details.title, names, reason: :sale_ended }
+    kept: List<Text> = held_for.get(viewer_id) else []
+    release = Release { title: listing.details.title, names, reason: :sale_ended, kept }
     db.releases.insert((viewer_id, tx.new_id()), release)
   }
 
   listing.queue.clear()
   db.listings.put(seen.value.id, Listing { ..listing, status: :ended, promotions: [] })
+}
+
+// The page asks the host again when it gets this code.
+fn check_kept(held: [Placed], shown: Tally) {
+  kept = Tally(held.map(partner => copy partner.taken))
+  if kept.figures > shown.figures or kept.value > shown.value {
+    fail calls.invalid("The studio would now keep more. Check that, and try again.")
+      .with_code("keeps_more")
+  }
+}
+
+// The characters that are being held for each viewer.
+fn held_by_viewer(listing: Listing, held: [Placed]) -> Map<Text, List<Text>> {
+  var found = Map<Text, List<Text>>()
+  for partner in held {
+    :viewer(viewer_id) = partner.taken.taker else continue
+    name = listing.details.figures[partner.figure].name
+    edit names = found.get_or_insert(viewer_id, [])
+    if not names.has(name) { names.push(name) }
+  }
+
+  found
 }
 
 // The characters that each viewer is waiting for.
@@ -125,7 +165,13 @@ fn names_by_viewer(listing: Listing) -> Map<Text, List<Text>> {
   found
 }
 
-pub data Notice { key id: Text, title: Text, names: List<Text>, reason: ReleaseReason }
+pub data Notice {
+  key id: Text,
+  title: Text,
+  names: List<Text>,
+  reason: ReleaseReason,
+  kept: List<Text>,
+}
 
 export query mine(user: User, db: State) -> List<Notice> {
   claim succeeds and every shown in result {
@@ -133,6 +179,7 @@ export query mine(user: User, db: State) -> List<Notice> {
       and saved.title == shown.title
       and saved.names == shown.names
       and saved.reason == shown.reason
+      and saved.kept == shown.kept
   }
 
   claim succeeds and every id: Text {
@@ -142,7 +189,13 @@ export query mine(user: User, db: State) -> List<Notice> {
   }
 
   access.own_releases(db, user).map((((_, id), release)) => {
-    Notice { id, title: release.title, names: release.names, reason: release.reason }
+    Notice {
+      id,
+      title: release.title,
+      names: release.names,
+      reason: release.reason,
+      kept: release.kept,
+    }
   })
 }
 

@@ -1,10 +1,12 @@
 import test_tabs { css }
-import server/scenarios { becomes_true, wait }
+import server/scenarios { becomes_true, kill, start, wait }
 import ./claims { claim_figure, claim_pair, line_sizes }
-import ./listings { fox, seen, toad }
+import ./listings { fox, owl, seen, toad }
 import ./main { play }
+import ./pairs { orders_of, takings_of, toad_held }
+import ./people { invited }
 import ./promotions
-import ./sets
+import ./sets { confirming }
 import ./shop { Crowd, crowd }
 import ./ties { Tied, tie, tied_sale }
 
@@ -112,11 +114,92 @@ test "releasing either half takes out both, even once the tie has gone" with sce
     Tied { host, di, id, .. } = tied_sale()
     _ = claim_pair(di, id, fox, toad)
     tie(host, id, fox, [])
-    (ticket, names) = each((3, "Fox and Toad"), (4, "Toad and Fox"))
-    host.send(Server.releases.release(id, ticket))
+    (button, names) =
+      each(("Release Fox from set 2", "Fox and Toad"), ("Release Toad from set 1", "Toad and Fox"))
+    desk = host.open_tab("/studio/listings/{id}")
+    desk.click(button)
+    expect desk.is_visible("Release @di's claims on both {names}?")
+    desk.click("Release both")
     expect line_sizes(host, id) == [1, 1, 0]
     expect di.open_tab("/").texts(css(".release p")) == [
       "The host released your claims on {names}, from Forest Friends. You owe nothing for that.",
     ]
+  })
+}
+
+test "the studio keeps a held partner for good, and the host is asked again if there's a new one"
+    with scenarios, test_tabs {
+  play(() => {
+    Tied { host, cy, id, .. } = tied_sale()
+    (other_host, _) = invited("hua", :host)
+    _ = claim_pair(cy, id, fox, toad)
+    desk = host.open_tab("/studio/listings/{id}")
+    (button, accept, accept_again, news) = each(
+      (
+        "End sale",
+        "Release and end",
+        "Release and end",
+        "The sale of Forest Friends ended before you got Fox.",
+      ),
+      (
+        "Release Fox from set 2",
+        "Release both",
+        "Release it",
+        "The host released your claim on Fox, from Forest Friends.",
+      ),
+    )
+
+    desk.click(button)
+    expect not desk.has_text(css("dialog"), "will keep")
+    other_host.send(confirming(id, 1, [1, 2, 4]))
+    wait(each(0s, 5s))
+    desk.click(accept)
+    expect desk.has_text(css("dialog"), "studio will keep 1 figure, worth ¥30")
+    expect not desk.has_text(css("dialog"), "full set") and line_sizes(host, id) == [1, 0, 0]
+    desk.click(accept_again)
+
+    expect cy.open_tab("/claims").texts(css(".release p"))
+      == ["{news} The studio keeps the Toad that it was holding for you. You owe nothing for that."]
+    expect orders_of(cy).is_empty() and cy.send(Server.claims.mine()).is_empty()
+    expect takings_of(host, id) == [(2, 148.5), (0, 0), (0, 0), (1, 30)]
+    desk.click("Confirmed (1)")
+    expect desk.texts(css("#set-1 .taker")) == ["@ann", "@bo", "@cy"]
+    expect desk.texts(css("#set-1 .slot .badge")) == ["Kept"]
+
+    kill()
+    start([])
+    host.send(Server.listings.open(seen(host, id)))
+    expect claim_figure(cy, id, fox) fails e and e.message.contains("comes with a partner")
+    expect claim_pair(cy, id, fox, owl) == (2, 2)
+    host.send(Server.sets.fill_gap(id, toad, 2, 30))
+    host.send(confirming(id, 2, [5, 6, 7]))
+    expect orders_of(cy) == [(2, 148.5)]
+    expect takings_of(host, id) == [(4, 297), (0, 0), (0, 0), (2, 60)]
+  })
+}
+
+test "the host is asked just once about a partner that was already held" with scenarios, test_tabs {
+  play(() => {
+    Tied { host, id, .. } = toad_held()
+    desk = host.open_tab("/studio/listings/{id}")
+    (button, accept) =
+      each(("End sale", "Release and end"), ("Release Fox from set 2", "Release it"))
+    desk.click(button)
+    expect desk.has_text(css("dialog"), "studio will keep 1 figure, worth ¥30")
+    desk.click(accept)
+    expect desk.count(css("dialog")) == 0 and takings_of(host, id)[3] == (1, 30)
+  })
+}
+
+test "the studio keeps no more figures than the host was told, and no more value" with scenarios {
+  play(() => {
+    Tied { host, id, .. } = toad_held()
+    for shown in [Tally { figures: 0, value: 30 }, Tally { figures: 1, value: 29.99 }] {
+      expect host.send(Server.releases.release(id, 3, shown)) fails e and e.code == "keeps_more"
+      expect host.send(Server.releases.end_sale(seen(host, id), 0, shown)) fails e
+        and e.code == "keeps_more"
+    }
+
+    host.send(Server.releases.end_sale(seen(host, id), 0, Tally { figures: 2, value: 60 }))
   })
 }

@@ -45,8 +45,9 @@ pub fn ConfirmedSet.buyers(self) -> Set<Text> {
 
 pub type ReleaseReason = by_host | sale_ended
 
-// News for a viewer whose claims on these characters were taken out of their lines.
-pub data Release { title: Text, names: List<Text>, reason: ReleaseReason }
+// News for a viewer whose claims on these characters were taken out of their lines. `kept`
+// names the partners that were being held for those, which the studio now keeps.
+pub data Release { title: Text, names: List<Text>, reason: ReleaseReason, kept: List<Text> = [] }
 
 pub type Phone = Text
   where it.size <= 30 and it.bytes.count(byte => byte.is_digit()) >= 7, "Enter a phone number."

@@ -32,7 +32,7 @@ view DeskScreen(id: Text) at "/studio/listings/{id}" in Shell {
           <StatusBadge status={@sale.status}/>" "<a href="/listings/{id}">"See it as viewers do"</a>
         </p>
       </hgroup>
-      <SaleControls listing={@listing} full_sets={@sale.full_sets}/>
+      <SaleControls listing={@listing} full_sets={@sale.full_sets} held={@desk.takings.held}/>
     </header>
     if @sale.status is not :draft {
       if @desk.ready is some(ready) { <ReadySet ready={ready}/> }

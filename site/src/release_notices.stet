@@ -15,6 +15,9 @@ pub view ReleaseNotices(notices: List<Notice>) {
             :by_host => "The host released your claim on {names}, from {notice.title}."
             :sale_ended => "The sale of {notice.title} ended before you got {names}."
           }
+          if not notice.kept.is_empty() {
+            " The studio keeps the {words.names(notice.kept)} that it was holding for you."
+          }
           " You owe nothing for that."
         </p>
         <button class="small" on.click={await Server.releases.dismiss(notice.id)}>"Got it"</button>

@@ -4,8 +4,11 @@ import icons { Icon }
 import router
 import widgets/dialog
 import ../../share/catalog { Status }
+import ../../src/desk { Tally }
 import ../../src/listings { Listed }
 import ../../src/releases
+import ../../src/shop
+import ./words
 
 pub view StatusBadge(status: Status) {
   match status {
@@ -16,7 +19,7 @@ pub view StatusBadge(status: Status) {
   }
 }
 
-pub view SaleControls(listing: Listed, full_sets: Int) {
+pub view SaleControls(listing: Listed, full_sets: Int, held: Tally) {
   live decision = calls.deciding_on(listing)
 
   fn start_sale() {
@@ -30,23 +33,26 @@ pub view SaleControls(listing: Listed, full_sets: Int) {
     }
   }
 
+  // She's asked again if the studio would keep more by the time that she answers.
   fn end_sale() {
-    warned_of = full_sets
-    warning = if warned_of > 0 {
-      ", including {warned_of.with_noun("full set", "full sets")}"
-    } else {
-      ""
-    }
+    var warned_of = full_sets, kept = copy held
+    loop {
+      detail = end_of_sale_terms(warned_of, kept)
+      is_sure = await dialog.confirm(
+        "End this sale?",
+        detail,
+        accept: "Release and end",
+        is_destructive: true,
+      )
+      if not is_sure { return }
+      await Server.releases.end_sale(@decision.seen, warned_of, kept) catch refusal {
+        if refusal.code != "keeps_more" { fail refusal }
+        warned_of = (await Server.shop.sale(listing.id)).full_sets
+        kept = (await Server.desk.one(listing.id)).takings.held
+        continue
+      }
 
-    detail =
-      "Every claim that isn't confirmed will be released{warning}. Their viewers will be told."
-    if await dialog.confirm(
-      "End this sale?",
-      detail,
-      accept: "Release and end",
-      is_destructive: true,
-    ) {
-      await Server.releases.end_sale(@decision.seen, warned_of)
+      return
     }
   }
 
@@ -79,4 +85,20 @@ pub view SaleControls(listing: Listed, full_sets: Int) {
       </button>
     }
   </div>
+}
+
+fn end_of_sale_terms(full_sets: Int, kept: Tally) -> Text {
+  warning = if full_sets > 0 {
+    ", including {full_sets.with_noun("full set", "full sets")}"
+  } else {
+    ""
+  }
+
+  keeping = if kept.figures > 0 {
+    " The studio will keep {words.worth(kept)}, that it's holding for them."
+  } else {
+    ""
+  }
+
+  "Every claim that isn't confirmed will be released{warning}.{keeping} Their viewers will be told."
 }

@@ -4,12 +4,13 @@ import extra/data_table/pagination { Pagination }
 import widgets/dialog
 import widgets/relative_time { RelativeTime }
 import widgets/tabs
-import ../../src/board { Holder, Shelf, Slot, Tray, TrayPage }
-import ../../src/desk
+import ../../src/board { Held, Holder, Shelf, Slot, Tray, TrayPage }
+import ../../src/desk { Tally }
 import ../../src/releases
 import ../../src/shop { Sale }
 import ./halves
 import ./toy { Portrait }
+import ./words
 
 pub view SetBoard(sale: Sale, is_studio: Bool = false) {
   var shelf = Shelf.open
@@ -53,13 +54,25 @@ view StudioTrays(id: Text, shelf: Shelf, edit page: Int) {
   live found = Server.desk.trays(id, shelf, @page)
 
   // `slot` is as it was when she pressed, though another claim may move into its place meanwhile.
+  // She's asked again if the claim's partner has been held by the time that she answers.
   fn release(take slot: Slot) {
     held = slot.held else return
-    question = "Release {whose(held.holder)} claim on {slot.character.name}?"
-    who = held.buyer.map(buyer => "The claim has the buyer code {buyer.code}. ") else ""
-    detail = "{who}The claims behind it will move forward, and it can't be put back."
-    if await dialog.confirm(question, detail, accept: "Release it", is_destructive: true) {
-      await Server.releases.release(id, held.ticket)
+    var kept = match halves.held(held.other_half) {
+      none => Tally {}
+      some((_, price)) => Tally { figures: 1, value: price }
+    }
+
+    loop {
+      (question, detail, accept) = release_question(slot.character.name, held, kept)
+      is_sure = await dialog.confirm(question, detail, accept: accept, is_destructive: true)
+      if not is_sure { return }
+      await Server.releases.release(id, held.ticket, kept) catch refusal {
+        if refusal.code != "keeps_more" { fail refusal }
+        kept = await Server.desk.held_for(id, held.ticket)
+        continue
+      }
+
+      return
     }
   }
 
@@ -71,6 +84,26 @@ view StudioTrays(id: Text, shelf: Shelf, edit page: Int) {
       on.turn={@page = value}
       on.release={await release(value)}
     />
+  }
+}
+
+// Returns the question, its detail, and the words on the button that accepts.
+fn release_question(name: Str, held: Held, kept: Tally) -> (Text, Text, Text) {
+  who = held.buyer.map(buyer => "The claim has the buyer code {buyer.code}. ") else ""
+  question = "Release {whose(held.holder)} claim on {name}?"
+  terms = "The claims behind it will move forward, and it can't be put back."
+  match held.other_half {
+    some(other) if kept.figures > 0 => {
+      keeping =
+        "Its partner, {other.character.name}, is held, so the studio will keep {words.worth(kept)}."
+      (question, "{who}{keeping} {terms}", "Release it")
+    }
+    some(other) if other.standing is :waiting(_) => (
+      "Release {whose(held.holder)} claims on both {name} and {other.character.name}?",
+      "{who}They're a pair. The claims behind them will move forward, and they can't be put back.",
+      "Release both",
+    )
+    else => (question, "{who}{terms}", "Release it")
   }
 }
 
