@@ -1,10 +1,12 @@
-import test_tabs { css }
+import test_tabs { css, role }
 import server/scenarios { TestClient, becomes_true, wait }
 import ./account { joined, signed_in }
-import ./claims { claim_figure }
+import ./claims { claim_figure, line_sizes }
 import ./listings { forest, fox, owl, put_on_sale, revise, seen, toad }
 import ./main { play }
+import ./promotions
 import ./sets { confirming }
+import ./ties { Tied, tie, tied_sale }
 
 pub data Crowd { host: TestClient, ann: TestClient, bo: TestClient, cy: TestClient, id: Text }
 
@@ -159,5 +161,97 @@ test "no set is said to need figures once every set in stock is full" with scena
     tab = ann.open_tab("/listings/{id}")
     expect tab.texts(css(".needs")) == ["Every set in stock is full"]
       and tab.count(css(".needed")) == 0
+  })
+}
+
+test "a viewer picks a partner, and sees both prices, the total and both sets first"
+    with scenarios, test_tabs {
+  play(() => {
+    Tied { host, cy, id, .. } = tied_sale()
+    host.send(Server.promotions.start(id, fox, "Lovely!", none))
+    tab = cy.open_tab("/listings/{id}")
+    expect tab.texts(css(".comes-with")) == ["Comes with Owl or Toad", "Comes with Owl or Toad"]
+    tab.click(each("Claim Fox", "Claim the host's pick, Fox"))
+    expect tab.texts(css(".half"))
+      == ["Fox · set 2 · ¥89", "Owl · set 2 · ¥59.50", "Toad · set 1 · ¥30"]
+    expect tab.has_text(css("dialog"), "Once either is confirmed, you can't withdraw the other.")
+    expect tab.is_disabled("Claim both")
+    tab.click(role(:radio, "Owl"))
+    expect tab.is_visible("Claim both for ¥148.50")
+    tab.click(role(:radio, "Toad"))
+    tab.click("Claim both for ¥119")
+    expect tab.is_visible("Your claim on Fox is in set 2, and Toad is in set 1.")
+    expect tab.count(css("dialog")) == 0
+    expect tab.texts(css(".waiting p")) == ["Toad · set 1 · ¥30", "Fox · set 2 · ¥89"]
+    expect tab.texts(css("#set-1 .badge")) == ["Full"]
+  })
+}
+
+test "a pair that has changed since it was shown is refused in words" with scenarios, test_tabs {
+  play(() => {
+    Tied { host, cy, id, .. } = tied_sale()
+    tab = cy.open_tab("/listings/{id}")
+    tab.click("Claim Fox")
+    tab.click(role(:radio, "Toad"))
+    refusal: Str = match each(0..3) {
+      0 => {
+        revise(host, id, it => { it.figures[2].price = 45 })
+        "Toad now costs ¥45."
+      }
+      1 => {
+        tie(host, id, fox, [owl])
+        "Toad is no longer offered with Fox."
+      }
+      else => {
+        _ = (claim_figure(cy, id, toad), claim_figure(cy, id, toad))
+        "You can have only 2 claims waiting on Toad."
+      }
+    }
+
+    wait(5s)
+    tab.click("Claim both for ¥119")
+    expect tab.has_text(css("body"), refusal) and line_sizes(host, id)[0] == 1
+  })
+}
+
+test "the listing offers just the partners that are left" with scenarios, test_tabs {
+  play(() => {
+    Tied { host, bo, cy, di, id, .. } = tied_sale()
+    revise(host, id, it => { it.stock = 2 })
+    _ = claim_figure(bo, id, owl)
+    tab = cy.open_tab("/listings/{id}")
+    expect tab.texts(css(".comes-with")) == ["Comes with Toad"]
+    tab.click("Claim Fox")
+    expect tab.count(css("label.half")) == 1 and tab.is_enabled("Claim both for ¥119")
+    tab.click("Cancel")
+
+    _ = (claim_figure(di, id, toad), claim_figure(di, id, toad))
+    expect becomes_true(5s, () => tab.count(css(".comes-with")) == 0)
+    tab.click("Claim Fox")
+    expect tab.is_visible("Your claim on Fox is in set 2.")
+  })
+}
+
+test "a partner that the viewer has enough of can't be picked" with scenarios, test_tabs {
+  play(() => {
+    Tied { cy, id, .. } = tied_sale()
+    _ = (claim_figure(cy, id, toad), claim_figure(cy, id, toad))
+    tab = cy.open_tab("/listings/{id}")
+    tab.click("Claim Fox")
+    expect tab.is_disabled(role(:radio, "Toad")) and tab.is_checked(role(:radio, "Owl"))
+    expect tab.texts(css(".half"))[2] == "Toad · at your limit · ¥30"
+  })
+}
+
+test "one press claims one pair, whatever the network does" with scenarios, test_tabs {
+  play(() => {
+    Tied { host, cy, id, .. } = tied_sale()
+    tab = cy.open_tab("/listings/{id}")
+    tab.click("Claim Fox")
+    tab.click(role(:radio, "Toad"))
+    tab.set_network(each(:lost_request(1), :lost_reply(1), :repeat(5s)))
+    tab.click("Claim both for ¥119")
+    wait(45s)
+    expect line_sizes(host, id) == [2, 1, 1] and tab.count(css("dialog")) == 0
   })
 }

@@ -6,6 +6,7 @@ import ../../src/shop
 import ./layout { Shell }
 import ./offers { Offers, Spotlight }
 import ./own_orders { ConfirmedClaims }
+import ./pair_dialog { PairDialog }
 import ./progress { Progress }
 import ./release_notices { ReleaseNotices }
 import ./sale_controls { StatusBadge }
@@ -20,6 +21,9 @@ view ListingScreen(id: Text) at "/listings/{id}" in Shell {
   live bought = @purchases.orders.filter(order => order.listing_id == id)
   live mine = @all_mine.filter(waiting => waiting.listing_id == id)
 
+  // The position of the tied figure whose partner is being picked.
+  var pairing: Int? = none
+
   <title>{@sale.title}</title>
   <main class="flow">
     <header>
@@ -33,10 +37,15 @@ view ListingScreen(id: Text) at "/listings/{id}" in Shell {
     <div class="banner" role="status"><Progress sale={@sale}/></div>
     for offer in @sale.offers key offer.character.id {
       promotion = offer.promotion else continue
-      <Spotlight id={id} offer={offer} pitch={promotion.pitch}/>
+      <Spotlight
+        sale={@sale}
+        offer={offer}
+        pitch={promotion.pitch}
+        on.pair={@pairing = offer.character.position}
+      />
     }
     <div class="with-aside">
-      <Offers sale={@sale}/>
+      <Offers sale={@sale} on.pair={@pairing = value}/>
       <aside class="card stack">
         <h2>"Your claims"</h2>
         if @mine.is_empty() {
@@ -50,5 +59,8 @@ view ListingScreen(id: Text) at "/listings/{id}" in Shell {
       </aside>
     </div>
     <SetBoard sale={@sale}/>
+    if @pairing is some(position) {
+      <PairDialog key={position} sale={@sale} position={position} on.close={@pairing = none}/>
+    }
   </main>
 }

@@ -1,5 +1,5 @@
 .offers { display: grid; grid-template-columns: repeat(auto-fill, minmax(9.5rem, 1fr)); gap: 0.75rem; margin: 0; padding: 0; list-style: none }
-.offer { position: relative; display: grid; grid-template-rows: auto 1fr auto; gap: 0.6rem; margin: 0; padding: 0.6rem }
+.offer { position: relative; display: grid; grid-template: auto 1fr auto / minmax(0, 1fr); gap: 0.6rem; margin: 0; padding: 0.6rem }
 .offer > :global(.portrait) { border-radius: var(--radius) }
 .offer.needed { border-color: var(--primary) }
 .offer button { width: 100%; padding-inline: 0.25rem }
@@ -8,6 +8,7 @@
 .tag h3 { font-size: 0.95rem; overflow-wrap: anywhere }
 .price { color: var(--primary-text); font-size: 1.1rem; font-weight: 700 }
 .price del { color: var(--muted-foreground); font-size: 0.85rem; font-weight: 400 }
+.comes-with { color: var(--muted-foreground); font-size: 0.8rem; line-height: 1.3; overflow-wrap: anywhere }
 
 .spotlight { display: grid; grid-template-columns: 5.5rem minmax(0, 1fr) auto; gap: 0.75rem 1.1rem; align-items: center; padding: 0.75rem 1.25rem 0.75rem 0.75rem; border: 2px solid var(--primary) }
 .kicker { display: flex; gap: 0.4rem; align-items: center; color: var(--primary-text); font-size: 0.85rem; font-weight: 600 }
@@ -18,6 +19,6 @@
   .spotlight button { grid-column: 1 / -1 }
   .offers { grid-template-columns: repeat(3, minmax(0, 1fr)); gap: 0.4rem }
   .offer { gap: 0.35rem; padding: 0.35rem }
-  .offer button { font-size: 0.78rem }
+  .offer button { padding-inline: 0; font-size: 0.78rem }
   .tag h3 { font-size: 0.85rem }
 }

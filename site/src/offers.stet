@@ -5,20 +5,27 @@ import ../../share/money { yuan }
 import ../../src/claims
 import ../../src/shop { Offer, Sale }
 import ./toy { Portrait }
+import ./words
 
-pub view Offers(sale: Sale) {
+// `on.pair` gets the position of a figure that needs a partner.
+pub view Offers(sale: Sale, on.pair: Int) {
   <ul class="offers">
     for offer in sale.offers key offer.character.id {
       is_needed = offer.gaps > 0 and offer.set == sale.filling?.number
       <li class="card offer" class.needed={is_needed}>
         <Portrait character={offer.character}/>
         if is_needed { <span class="ribbon">"Needed"</span> }
-        <div class="tag"><h3>{offer.character.name}</h3><PriceTag offer={offer}/></div>
+        <div class="tag">
+          <h3>{offer.character.name}</h3>
+          <PriceTag offer={offer}/>
+          <ComesWith sale={sale} offer={offer}/>
+        </div>
         <ClaimButton
           id={sale.id}
           offer={offer}
           class.primary={is_needed}
           aria-label="Claim {offer.character.name}"
+          on.pair={on.pair(offer.character.position)}
         />
       </li>
     }
@@ -26,19 +33,21 @@ pub view Offers(sale: Sale) {
 }
 
 // A figure that the host is promoting.
-pub view Spotlight(id: Str, offer: Offer, pitch: Str) {
+pub view Spotlight(sale: Sale, offer: Offer, pitch: Str, on.pair) {
   <div class="card spotlight">
     <Portrait character={offer.character}/>
     <div>
       <p class="kicker"><Icon name={icons.megaphone}/>"Host's pick: {offer.character.name}"</p>
       <p class="pitch">{pitch}</p>
       <PriceTag offer={offer}/>
+      <ComesWith sale={sale} offer={offer}/>
     </div>
     <ClaimButton
-      id={id}
+      id={sale.id}
       offer={offer}
       class="primary"
       aria-label="Claim the host's pick, {offer.character.name}"
+      on.pair={on.pair()}
     />
   </div>
 }
@@ -50,14 +59,23 @@ view PriceTag(offer: Offer) {
   </p>
 }
 
-view ClaimButton(id: Str, offer: Offer, ...button) {
+view ComesWith(sale: Sale, offer: Offer) {
+  live names = offer.comes_with.map(at => copy sale.offers[at].character.name)
+
+  if not @names.is_empty() {
+    <p class="comes-with">"Comes with {words.choices(@names)}"</p>
+  }
+}
+
+view ClaimButton(id: Str, offer: Offer, on.pair, ...button) {
   // Someone else may get in first, so the server says which set the claim fell into.
   fn make_claim() {
     set = await Server.claims.make(id, offer.character.id, offer.price)
     toasts.show("Your claim on {offer.character.name} is in set {set}.", kind: :success)
   }
 
-  live words = match offer.refusal {
+  live caption = match offer.refusal {
+    none if not offer.comes_with.is_empty() => "Pick a partner"
     none => "Claim in set {offer.set}"
     some(:not_open) => "Closed"
     some(:sold_out) => "All claimed"
@@ -65,11 +83,11 @@ view ClaimButton(id: Str, offer: Offer, ...button) {
   }
 
   <button
-    aria-description={@words}
+    aria-description={@caption}
     disabled={offer.refusal is not none}
-    on.click={await make_claim()}
+    on.click={if offer.comes_with.is_empty() { await make_claim() } else { on.pair() }}
     ...
   >
-    {@words}
+    {@caption}
   </button>
 }

@@ -11,7 +11,7 @@
 .slots:has(.code) .slot { grid-template-rows: none; align-content: start }
 .slot .code { justify-self: center; width: 7.5ch }
 .slot .badge { justify-self: center; margin-block-start: 0.15rem; padding-inline: 0.35rem }
-.other-half { margin-block-start: 0.15rem; overflow-wrap: anywhere; color: var(--primary-text) }
+.other-half { margin-block-start: 0.15rem; overflow-wrap: anywhere; text-wrap: balance; color: var(--primary-text) }
 .studio { border-radius: 1rem; background: var(--foreground); color: var(--background) }
 
 .release { position: absolute; inset: -0.4rem auto auto calc(50% + 0.7rem); display: grid; place-items: center; width: 1.5rem; height: 1.5rem; min-height: 0; padding: 0; border: 1px solid var(--border); border-radius: 50%; background: var(--card); color: var(--muted-foreground) }

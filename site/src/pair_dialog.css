@@ -1,0 +1,6 @@
+.half { display: flex; gap: 0.6rem; align-items: center; width: 100%; margin: 0; padding: 0.4rem 0.75rem 0.4rem 0.4rem; border: 1px solid var(--border); border-radius: var(--radius); font-weight: 400 }
+.half:has(:checked), div.half { border-color: var(--primary); background: color-mix(in srgb, var(--primary) 6%, var(--card)) }
+.half:has(:disabled) { opacity: 0.6 }
+.about { flex: 1; min-width: 0; overflow-wrap: anywhere }
+.pair fieldset { display: grid; gap: 0.4rem; min-width: 0 }
+.terms { margin: 0; font-size: 0.85rem }
