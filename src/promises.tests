@@ -8,7 +8,7 @@ import server/scenarios { TestClient, kill, start }
 import ../share/catalog { Promotion, Status }
 import ../share/money { Price, Yuan }
 import ./account { joined, signed_in }
-import ./claims { claim_figure }
+import ./claims { claim_figure, claim_pair }
 import ./listings { forest, put_on_sale, revise, seen }
 import ./main { play }
 import ./sets { confirming }
@@ -18,7 +18,9 @@ import ./photos
 import ./shop
 import ./board
 import ./orders
-import ./desk
+import ./desk { Tally }
+import ./pairs { takings_of }
+import ./ties { tie }
 import ./packing { marking, rows_at }
 import ./addresses { home }
 import ./state { Address, Stage }
@@ -28,14 +30,16 @@ type Figure = Int where 0 <= it <= 2  // a position in `forest()`
 
 type Step =
   | take_one(Viewer, Figure)
+  | take_pair(Viewer, tied: Figure, partner: Figure)
+  | tie(Figure, partners: List<Figure>)
   | withdraw(Viewer, ticket: Int)
-  | release(ticket: Int)
+  | release(ticket: Int, may_keep: Bool)
   | fill_gap(Figure, set: Int, shown_price: Price)
   | confirm(set: Int, tickets: List<Int>)
   | promote(Figure)
   | stop_promoting(Figure)
   | reprice(Figure)
-  | set_status(Status)
+  | set_status(Status, may_keep: Bool)
   | mark(set: Int, Viewer, Stage)
   | move_to(Viewer, Address?)
   | remove_photo
@@ -43,8 +47,11 @@ type Step =
 
 // ## The model, which is written from SPEC.md and NOTES.md
 
-// `viewer` is none for the studio.
-data Entry { ticket: Int, viewer: Viewer?, figure: Figure, price: Price }
+// `viewer` is none for the studio. A partner has the ticket of its tied figure in `tied_to`.
+data Entry { ticket: Int, viewer: Viewer?, figure: Figure, price: Price, tied_to: Int? }
+
+// What has become of a confirmed claim.
+type Fate = ordered(set: Int) | held | kept
 
 // `entries` has every claim that's waiting or confirmed, in the order that they arrived.
 data Model {
@@ -54,7 +61,9 @@ data Model {
   status: Status = :open,
   prices: List<Price> = [89, 59.5, 30],
   promoted: List<Bool> = [false, false, false],
-  notices: List<(Viewer, List<Text>)> = [],
+  partners: List<List<Figure>> = [[], [], []],
+  fates: Map<Int, Fate> = Map(),                         // by ticket
+  notices: List<(Viewer, List<Text>, List<Text>)> = [],  // what was released, and what was kept
   stages: Map<(Int, Viewer), Stage> = Map(),
   addresses: List<Address?> = [none, none],
   sent_to: Map<(Int, Viewer), Address> = Map(),
@@ -97,38 +106,80 @@ fn Model.price(self, figure: Int) -> Price {
 
 fn Model.stage(self, set: Int, viewer: Viewer) -> Stage { @stages.get((set, viewer)) else :to_pay }
 
-fn Model.add(edit self, viewer: Viewer?, figure: Figure) {
-  @tickets += 1
-  @entries.push(Entry { ticket: @tickets, viewer, figure, price: @price(figure) })
+fn Model.other_half(self, entry: Entry) -> Entry? {
+  @entries.first_where(it => it.tied_to == entry.ticket or entry.tied_to == it.ticket)
 }
 
-// Returns none if the step is refused, a new claim's set, or else 0.
+fn Model.may_claim(self, viewer: Viewer, figure: Figure) -> Bool {
+  own = @waiting().count(it => it.viewer == viewer and it.figure == figure)
+  @status is :open and @first_gap(figure) <= stock and own < limit
+}
+
+fn Model.offered(self, figure: Int) -> List<Figure> {
+  @partners[figure].filter(partner => @first_gap(partner) <= stock)
+}
+
+// Returns the claim's set.
+fn Model.add(edit self, viewer: Viewer?, figure: Figure, tied_to: Int? = none) -> Int {
+  set = @first_gap(figure)
+  @tickets += 1
+  @entries.push(Entry { ticket: @tickets, viewer, figure, price: @price(figure), tied_to })
+  set
+}
+
+// Returns none if the step is refused, a new claim's set, or else 0. A pair's two sets are given as
+// the digits of one number.
 fn Model.take_step(edit self, step: Step) -> Int? {
   match step {
     :take_one(viewer, figure) => {
-      own = @waiting().count(it => it.viewer == viewer and it.figure == figure)
-      set = @first_gap(figure)
-      if @status is not :open or set > stock or own >= limit { return none }
-      @add(viewer, figure)
-      return set
+      if not @may_claim(viewer, figure) or not @offered(figure).is_empty() { return none }
+      return @add(viewer, figure)
+    }
+    :take_pair(viewer, tied, partner) => {
+      if not @offered(tied).has(partner) { return none }
+      if not @may_claim(viewer, tied) or not @may_claim(viewer, partner) { return none }
+      set = @add(viewer, tied)
+      return 10 * set + @add(viewer, partner, tied_to: @tickets)
+    }
+    :tie(figure, partners) => {
+      var all = copy @partners
+      all[figure] = partners
+      if all.any(ones => ones.any(partner => not all[partner].is_empty())) { return none }
+      @partners = all
     }
     :withdraw(viewer, ticket) => {
-      if not @waiting().any(it => it.ticket == ticket and it.viewer == viewer) { return none }
-      @entries.retain(it => it.ticket != ticket)
+      entry = try @waiting().first_where(it => it.ticket == ticket and it.viewer == viewer)
+      other = @other_half(entry)
+      if other is some(half) and @set_of(half) <= @confirmed { return none }
+      @entries.retain(it => it != entry and it != other)
     }
-    :release(ticket) => {
+    :release(ticket, may_keep) => {
       entry = try @waiting().first_where(it => it.ticket == ticket)
-      if entry.viewer is some(viewer) { @notices.push((viewer, [copy names[entry.figure]])) }
-      @entries.retain(it => it.ticket != ticket)
+      var leaving: List<Entry> = [copy entry], kept = List<Text>()
+      if @other_half(entry) is some(half) {
+        if @set_of(half) > @confirmed {
+          leaving.push(half)
+        } else if @fates.get(half.ticket) == :held {
+          if not may_keep { return none }
+          @fates[half.ticket] = :kept
+          kept.push(names[half.figure])
+        }
+      }
+
+      if entry.viewer is some(viewer) {
+        @notices.push((viewer, leaving.map(it => copy names[it.figure]), kept))
+      }
+
+      @entries.retain(it => not leaving.has(it))
     }
     :fill_gap(figure, set, shown_price) => {
       if set != @first_gap(figure) or @tickets_in(set).is_empty() { return none }
       if @price(figure) > shown_price { return none }
-      @add(none, figure)
+      _ = @add(none, figure)
     }
     :confirm(set, tickets) => {
       if set != @confirmed + 1 or tickets.size < 3 or tickets != @tickets_in(set) { return none }
-      @confirmed = set
+      @confirm(set)
     }
     :promote(figure) => {
       if @status is :ended or @promoted[figure] { return none }
@@ -136,20 +187,17 @@ fn Model.take_step(edit self, step: Step) -> Int? {
     }
     :stop_promoting(figure) => @promoted[figure] = false
     :reprice(figure) => @prices[figure] = new_price
-    :set_status(status) => {
+    :set_status(status, may_keep) => {
       if status is :draft or (status is :paused and @status is not :open) { return none }
       if status is :ended {
-        if @status is :ended { return none }
+        if @status is :ended or (not may_keep and @fates.values().has(:held)) { return none }
         @end_sale()
       }
 
       @status = status
     }
     :mark(set, viewer, stage) => {
-      if set > @confirmed or not @entries.any(it => it.viewer == viewer and @set_of(it) == set) {
-        return none
-      }
-
+      if @order(set, viewer).is_empty() { return none }
       if not moves.has((@stage(set, viewer), stage)) { return none }
       if stage is :sent {
         @sent_to[(set, viewer)] = try @addresses[Int(viewer)]
@@ -166,13 +214,42 @@ fn Model.take_step(edit self, step: Step) -> Int? {
   0
 }
 
+fn Model.confirm(edit self, set: Int) {
+  @confirmed = set
+  for entry in @entries.filter(it => @set_of(it) == set) {
+    other = @other_half(entry)
+    is_early = entry.tied_to is not none and other is some(tied) and @set_of(tied) > set
+    @fates[entry.ticket] = if entry.viewer is none {
+      :kept
+    } else if is_early {
+      :held
+    } else {
+      :ordered(set)
+    }
+
+    if other is some(partner) and @fates.get(partner.ticket) == :held {
+      @fates[partner.ticket] = :ordered(set)
+    }
+  }
+}
+
+fn Model.order(self, set: Int, viewer: Viewer) -> List<Entry> {
+  @entries.filter(it => it.viewer == viewer and @fates.get(it.ticket) == :ordered(set))
+}
+
 fn Model.end_sale(edit self) {
+  held = @entries.filter(it => @fates.get(it.ticket) == :held)
+  for entry in held { @fates[entry.ticket] = :kept }
+
   dropped = @waiting()
   for viewer in Viewer.all {
     lost =
       [0, 1, 2].filter(figure => dropped.any(it => it.viewer == viewer and it.figure == figure))
     if not lost.is_empty() {
-      @notices.push((viewer, lost.map(figure => copy names[figure])))
+      kept = [0, 1, 2].filter(figure => held.any(it => it.viewer == viewer and it.figure == figure))
+      @notices.push(
+        (viewer, lost.map(figure => copy names[figure]), kept.map(figure => copy names[figure]))
+      )
     }
   }
 
@@ -195,8 +272,16 @@ fn Stall.send(self, step: Step) -> Int {
   ids = forest().figures.map(it => it.id)
   match step {
     :take_one(viewer, figure) => return claim_figure(@viewers[Int(viewer)], @id, ids[figure])
+    :take_pair(viewer, tied, partner) => {
+      sets = claim_pair(@viewers[Int(viewer)], @id, ids[tied], ids[partner])
+      return 10 * sets.0 + sets.1
+    }
+    :tie(figure, partners) => tie(@host, @id, ids[figure], partners.map(it => ids[it]))
     :withdraw(viewer, ticket) => @viewers[Int(viewer)].send(Server.claims.withdraw(@id, ticket))
-    :release(ticket) => @host.send(Server.releases.release(@id, ticket))
+    :release(ticket, may_keep) => {
+      kept = if may_keep { @host.send(Server.desk.held_for(@id, ticket)) } else { Tally {} }
+      @host.send(Server.releases.release(@id, ticket, kept))
+    }
     :fill_gap(figure, set, price) => @host.send(Server.sets.fill_gap(@id, ids[figure], set, price))
     :confirm(set, tickets) => @host.send(confirming(@id, set, tickets))
     :promote(figure) => @host.send(Server.promotions.start(@id, ids[figure], "Cheap!", bargain))
@@ -205,10 +290,13 @@ fn Stall.send(self, step: Step) -> Int {
       @host.send(Server.promotions.end(@id, Seen.of(running)))
     }
     :reprice(figure) => revise(@host, @id, it => { it.figures[figure].price = new_price })
-    :set_status(:draft) => @host.send(Server.listings.delete(seen(@host, @id)))
-    :set_status(:open) => @host.send(Server.listings.open(seen(@host, @id)))
-    :set_status(:paused) => @host.send(Server.listings.pause(seen(@host, @id)))
-    :set_status(:ended) => @host.send(Server.releases.end_sale(seen(@host, @id), stock))
+    :set_status(:draft, _) => @host.send(Server.listings.delete(seen(@host, @id)))
+    :set_status(:open, _) => @host.send(Server.listings.open(seen(@host, @id)))
+    :set_status(:paused, _) => @host.send(Server.listings.pause(seen(@host, @id)))
+    :set_status(:ended, may_keep) => {
+      kept = if may_keep { @host.send(Server.desk.one(@id)).takings.held } else { Tally {} }
+      @host.send(Server.releases.end_sale(seen(@host, @id), stock, kept))
+    }
     :mark(set, viewer, stage) => {
       rows = Stage.all.flat_map(it => rows_at(@host, it))
       row = rows.first_where(it => it.set == set and it.buyer == viewer.name)
@@ -236,10 +324,12 @@ fn Stall.send(self, step: Step) -> Int {
 data Shown {
   status: Status,
   claims: List<(Int, Text, Int, Price, List<Text>)>,  // set, name, ticket, price and what it lacks
-  offers: List<(Int, Price)>,                         // where a new claim would fall, and its price
-  board: List<(Int, List<Int>)>,                      // each open set's tickets
-  notices: List<List<Text>>,
-  orders: List<(Int, Stage, Address?)>,
+  offers: List<(Int, Price)>,  // where a new claim would fall, and its price
+  partners: List<List<Int>>,  // what each figure comes with
+  other_halves: List<(Text, Int)?>,  // the name and the set of each claim's other half
+  board: List<(Int, List<Int>)>,  // each open set's tickets
+  notices: List<(List<Text>, List<Text>)>,
+  orders: List<(Int, Stage, Address?, List<(Int, Text, Price)>)>,  // with each figure's set
   owed: Yuan,
 }
 
@@ -252,13 +342,23 @@ fn Model.shown_to(self, viewer: Viewer) -> Shown {
       (@set_of(it), copy names[it.figure], it.ticket, it.price, @lacking(@set_of(it)))
     }),
     offers: [0, 1, 2].map(figure => (@first_gap(figure), @price(figure))),
+    partners: [0, 1, 2].map(figure => @offered(figure).map(it => Int(it))),
+    other_halves: own.filter(it => @set_of(it) > @confirmed).map(it => {
+      @other_half(it).map(half => (copy names[half.figure], @set_of(half)))
+    }),
     board: sets.filter(((set, tickets)) => set > @confirmed and not tickets.is_empty()),
-    notices: @notices.filter(it => it.0 == viewer).map(it => copy it.1),
-    orders: sets
-      .filter(((set, _)) => set <= @confirmed and own.any(it => @set_of(it) == set))
-      .map(((set, _)) => (set, @stage(set, viewer), copy @sent_to.get((set, viewer)))),
+    notices: @notices.filter(it => it.0 == viewer).map(it => (copy it.1, copy it.2)),
+    orders: sets.filter(((set, _)) => not @order(set, viewer).is_empty()).map(((set, _)) => {
+      figures = @order(set, viewer).map(it => (@set_of(it), copy names[it.figure], it.price))
+      (
+        set,
+        @stage(set, viewer),
+        copy @sent_to.get((set, viewer)),
+        figures.sorted_by(it => (it.0, copy it.1)),
+      )
+    }),
     owed: own
-      .filter(it => @set_of(it) <= @confirmed and @stage(@set_of(it), viewer) is :to_pay)
+      .filter(it => @fates.get(it.ticket) is some(:ordered(set)) and @stage(set, viewer) is :to_pay)
       .sum(it => it.price),
   }
 }
@@ -268,40 +368,45 @@ fn Stall.shown_to(self, viewer: Viewer) -> Shown {
   sale = client.send(Server.shop.sale(@id))
   purchases = client.send(Server.orders.mine())
   trays = client.send(Server.board.trays(@id, :open, 1)).trays
+  waiting = client.send(Server.claims.mine())
   Shown {
     status: sale.status,
-    claims: client.send(Server.claims.mine()).map(it => {
+    claims: waiting.map(it => {
       (it.set, copy it.character.name, it.ticket, it.price, copy it.lacking)
     }),
     offers: sale.offers.map(it => (it.set, it.price)),
+    partners: sale.offers.map(it => copy it.comes_with),
+    other_halves: waiting.map(it => it.other_half.map(half => match half.standing {
+      :waiting(set) | :confirmed(set, _) => (copy half.character.name, set)
+      :released => (copy half.character.name, 0)
+    })),
     board: trays.map(tray => (tray.number, tray.slots.filter_map(slot => slot.held?.ticket))),
-    notices: client.send(Server.releases.mine()).map(it => copy it.names),
-    orders: purchases.orders.map(it => (it.set, it.stage, copy it.sent_to)).sorted_by(it => it.0),
+    notices: client.send(Server.releases.mine()).map(it => (copy it.names, it.kept.sorted())),
+    orders: purchases.orders.sorted_by(it => it.set).map(order => {
+      figures = order.figures.map(it => (it.set, copy it.character.name, it.price))
+      (order.set, order.stage, copy order.sent_to, figures.sorted_by(it => (it.0, copy it.1)))
+    }),
     owed: purchases.owed,
   }
 }
 
 // ## What the host is shown
 
-// How many figures are sold, written off and kept, and what they come to.
+// How many figures are sold, written off, held and kept, and what they come to.
 fn Model.takings(self) -> List<(Int, Yuan)> {
-  var totals = List.filled(3, (0, Yuan(0)))
+  var totals = List.filled(4, (0, Yuan(0)))
   for entry in @entries {
-    if @set_of(entry) > @confirmed { continue }
-    heading = match entry.viewer {
-      none => 2
-      some(viewer) => if @stage(@set_of(entry), viewer) is :written_off { 1 } else { 0 }
+    heading = match (@fates.get(entry.ticket), entry.viewer) {
+      (none, _) => continue
+      (some(:ordered(set)), some(viewer)) => if @stage(set, viewer) is :written_off { 1 } else { 0 }
+      (some(:held), _) => 2
+      else => 3
     }
 
     totals[heading] = (totals[heading].0 + 1, totals[heading].1 + entry.price)
   }
 
   totals
-}
-
-fn Stall.takings(self) -> List<(Int, Yuan)> {
-  shown = @host.send(Server.desk.one(@id)).takings
-  [shown.sold, shown.written_off, shown.kept].map(tally => (tally.figures, tally.value))
 }
 
 // ## The tests
@@ -331,7 +436,7 @@ fn Model.draw_step(self, edit rng: random.Rng) -> Step {
   match rng.below(44) {
     0..=10 => :take_one(viewer, figure)
     11..=13 => :withdraw(viewer, ticket)
-    14..=15 => :release(ticket)
+    14..=15 => :release(ticket, true)
     16 => :fill_gap(figure, @first_gap(figure), @price(figure))
     17 => :fill_gap(figure, @first_gap(figure), [bargain, new_price][rng.below(2)])
     18 => :fill_gap(figure, 1 + rng.below(stock), @price(figure))
@@ -339,7 +444,7 @@ fn Model.draw_step(self, edit rng: random.Rng) -> Step {
     21..=22 => :promote(figure)
     23 => :stop_promoting(figure)
     24 => :reprice(figure)
-    25..=27 => :set_status(if @status is :open { Status.all[rng.below(4)] } else { :open })
+    25..=27 => :set_status(if @status is :open { Status.all[rng.below(4)] } else { :open }, true)
     28 => :remove_photo
     29..=39 if @confirmed == 0 => :confirm(1, @tickets_in(1))
     29..=31 => :mark(1 + rng.below(@confirmed), viewer, Stage.all[rng.below(4)])
@@ -355,6 +460,38 @@ fn Model.draw_step(self, edit rng: random.Rng) -> Step {
   }
 }
 
+// The same for a sale that has ties, where most claims are pairs and sets are often confirmed.
+fn Model.draw_tied_step(self, edit rng: random.Rng) -> Step {
+  (viewer, figure) = (Viewer.all[rng.below(2)], Figure(rng.below(3)))
+  waiting = @waiting()
+  entry = waiting.get(rng.below(max(1, waiting.size))) else return @draw_step(edit rng)
+  next = @confirmed + 1
+  match rng.below(30) {
+    0..=9 => {
+      tied = Figure(@partners.find_where(it => not it.is_empty()) else 0)
+      :take_pair(viewer, if rng.below(8) == 0 { Figure(rng.below(3)) } else { tied }, figure)
+    }
+    10..=11 => :tie(figure, [0, 1, 2].filter(_ => rng.below(3) == 0).map(it => Figure(it)))
+    12..=14 => :withdraw(entry.viewer else viewer, entry.ticket)
+    15..=17 => :release(entry.ticket, rng.below(3) > 0)
+    18..=23 => match [0, 1, 2].first_where(it => @taker(next, it) is none) {
+      none => :confirm(next, @tickets_in(next))
+      some(gap) => :fill_gap(Figure(gap), next, @price(gap))
+    }
+    24 => :set_status(if @status is :open { :ended } else { :open }, rng.below(2) == 0)
+    else => @draw_step(edit rng)
+  }
+}
+
+fn Stall.expect_as_modeled(self, edit model: Model, step: Step) {
+  expect (step, @take_step(step)) == (step, model.take_step(step))
+  for viewer in Viewer.all {
+    expect (step, @shown_to(viewer)) == (step, model.shown_to(viewer))
+  }
+
+  expect (step, takings_of(@host, @id)) == (step, model.takings())
+}
+
 test "a long sale goes as the model says" (seed: u32) with scenarios {
   set_time_limit(5m)
   play(() => {
@@ -362,12 +499,28 @@ test "a long sale goes as the model says" (seed: u32) with scenarios {
     var model = first, rng = random.new(seed)
     for _ in 0..75 {
       step = model.draw_step(edit rng)
-      expect (step, stall.take_step(step)) == (step, model.take_step(step))
-      for viewer in Viewer.all {
-        expect (step, stall.shown_to(viewer)) == (step, model.shown_to(viewer))
-      }
+      stall.expect_as_modeled(edit model, step)
+    }
+  })
+}
 
-      expect (step, stall.takings()) == (step, model.takings())
+test "a long sale with ties goes as the model says" (seed: u32) with scenarios {
+  set_time_limit(5m)
+  play(() => {
+    (stall, first) = start_sale()
+    var model = first, rng = random.new(seed)
+
+    // Bo's fox is in set 3 and his toad in set 2, which is full and next to be confirmed.
+    opening: [Step] = [
+      :tie(0, [1, 2]),
+      :withdraw(:ann, 6),
+      :take_pair(:bo, 0, 2),
+      :confirm(1, [1, 2, 3]),
+    ]
+    for step in opening { stall.expect_as_modeled(edit model, step) }
+    for _ in 0..75 {
+      step = model.draw_tied_step(edit rng)
+      stall.expect_as_modeled(edit model, step)
     }
   })
 }
@@ -392,14 +545,36 @@ test "calls that race take effect one at a time" (delays: [u8; 6]) with scenario
   steps: [Step] = [
     :confirm(1, [1, 2, 3]),
     :withdraw(:ann, 1),
-    :release(1),
+    :release(1, true),
     :take_one(:bo, 0),
     :take_one(:bo, 2),
     :fill_gap(2, 2, 30),
   ]
 
+  expect_one_at_a_time([], steps, delays)
+}
+
+// Bo's fox (7) is in set 4 and his toad (8) in set 2, which is full. These compete for his pair.
+test "calls that race for a pair take effect one at a time" (delays: [u8; 6]) with scenarios {
+  set_time_limit(5m)
+  opening: [Step] = [:tie(0, [2]), :take_pair(:bo, 0, 2), :confirm(1, [1, 2, 3])]
+  steps: [Step] = [
+    :confirm(2, [4, 5, 8]),
+    :withdraw(:bo, 7),
+    :release(7, false),
+    :take_pair(:ann, 0, 2),
+    :tie(0, [1]),
+    :set_status(:ended, false),
+  ]
+
+  expect_one_at_a_time(opening, steps, delays)
+}
+
+fn expect_one_at_a_time(opening: [Step], steps: [Step], delays: [u8]) {
   play(() => {
-    (stall, model) = start_sale()
+    (stall, first) = start_sale()
+    var model = first
+    for step in opening { stall.expect_as_modeled(edit model, step) }
     replies = tasks.map_index(steps.size, i => {
       _ = tasks.sleep(Duration.from_ms(delays[i] % 3))
       (copy steps[i], stall.take_step(steps[i]))
