@@ -36,7 +36,8 @@ pub fn keeps_lineup(was: Listing?, now: Listing?) -> Bool {
 // A Queue's lines are always in the order of their tickets. So it's enough that a claim never
 // changes, and that a new one has a later ticket than any that was given out before.
 pub fn keeps_order(was: Listing?, now: Listing?) -> Bool {
-  (some(before), some(after)) = (was?.queue, now?.queue) else return true
+  before = (was else return true).queue
+  after = (now else return true).queue
   after.next_ticket >= before.next_ticket and every figure, line in after.lines {
     before.lines.get(figure) == line
       or line.all(
@@ -65,7 +66,8 @@ fn may_claim_as(taker: Taker, status: Status, user_id: Str, is_host: Bool) -> Bo
 }
 
 pub fn keeps_others_claims(was: Listing?, now: Listing?, user_id: Str) -> Bool {
-  (some(before), some(after)) = (was?.queue, now?.queue) else return true
+  before = (was else return true).queue
+  after = (now else return true).queue
   every figure, line in before.lines {
     after.lines.get(figure) == line
       or line.all(
@@ -76,7 +78,8 @@ pub fn keeps_others_claims(was: Listing?, now: Listing?, user_id: Str) -> Bool {
 
 // One half of a pair only joins its line in the change in which the other does.
 pub fn claims_whole_pairs(was: Listing?, now: Listing?) -> Bool {
-  (some(before), some(after)) = (was?.queue, now?.queue) else return true
+  before = (was else return true).queue
+  after = (now else return true).queue
   every figure, line in after.lines {
     line.all(waiting => {
       pair = waiting.pair else return true
@@ -101,7 +104,8 @@ fn has_other_half(queue: Queue, figure: Int, half: Claim, pair: Pair) -> Bool {
 // Unless it's confirmed, one half of a pair doesn't leave the other waiting. Only a host takes out
 // a half whose other has already been confirmed.
 pub fn removes_whole_pairs(was: Listing?, now: Listing?, is_host: Bool) -> Bool {
-  (some(before), some(after)) = (was?.queue, now?.queue) else return true
+  before = (was else return true).queue
+  after = (now else return true).queue
   (is_host and after.confirmed != before.confirmed) or every figure, line in before.lines {
     starts_line(after, figure, line) or line.all(waiting => {
       pair = waiting.pair else return true

@@ -3,6 +3,7 @@
 
 It checks that no place is given out twice, that the sets are the same after a kill, that ending
 the sale releases just the claims that are waiting, and that all its orders can be written off.
+It then runs a sale in which half of the characters are tied to all the others.
 """
 import http.client
 import json
@@ -67,6 +68,44 @@ def claim_everything(listing):
     assert places == [(figure, n + 1) for figure in range(FIGURES) for n in range(SETS)]
 
 
+def sell_pairs():
+    """The studio fills a third of the tied figures' lines, so each partner is confirmed first."""
+    listing, half, lag = put_on_sale(), FIGURES // 2, SETS // 3
+    owed = call("orders/mine")["owed"]
+    partners = list(range(half, FIGURES))
+    for figure in range(half):
+        call("ties/set", id=listing, figure_id=figure, change={"was": [], "now": partners})
+
+    def claim(n):
+        tied, partner = ({"figure_id": at + n % half, "shown_price": 59} for at in (0, half))
+        return call("claims/make_pair", id=listing, tied=tied, partner=partner)
+
+    # The studio only takes a figure for a set that has a claim.
+    for _ in range(lag):
+        call("claims/make", id=listing, figure_id=half, shown_price=59)
+    for n in range(half * lag):
+        call("sets/fill_gap", id=listing, figure_id=n % half, set=n // half + 1, shown_price=59)
+    for waiting in call("claims/mine"):
+        call("claims/withdraw", id=listing, ticket=waiting["ticket"])
+
+    began = time.monotonic()
+    with ThreadPoolExecutor(8) as pool:
+        places = list(pool.map(claim, range(half * (SETS - lag))))
+    print(f"{len(places)} pairs in {time.monotonic() - began:.1f} s")
+    assert all(place["tied"] == place["partner"] + lag for place in places)
+
+    for _ in range(2 * lag):
+        call("sets/confirm", seen=call("desk/one", id=listing)["ready"]["next"])
+    held = call("desk/one", id=listing)["takings"]["held"]
+    assert held["figures"] == half * lag
+    assert call("orders/mine")["owed"] == owed + 59 * FIGURES * lag
+
+    call("releases/end_sale", seen=call("listings/one", id=listing), full_sets=SETS, shown_kept=held)
+    takings = call("desk/one", id=listing)["takings"]
+    assert [takings[it]["figures"] for it in ("sold", "held", "kept")] == [FIGURES * lag, 0, FIGURES * lag]
+    assert call("orders/mine")["owed"] == owed + 59 * FIGURES * lag
+
+
 server = start()
 try:
     listing = put_on_sale()
@@ -93,6 +132,8 @@ try:
     takings = call("desk/one", id=listing)["takings"]
     assert takings["written_off"]["figures"] == FIGURES * (SETS // 2)
     assert takings["sold"]["figures"] == 0
+
+    sell_pairs()
 finally:
     server.kill()
     server.wait()
