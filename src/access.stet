@@ -3,10 +3,13 @@
 import calls
 import server/backend { Staff, User }
 import server/private_rows { Private }
+import ./promises
 import ./queue { Claim, Taker }
 import ./roles { Role }
 import ./saved_listing { Listing }
-import ./state { Address, ConfirmedSet, Delivery, OrderKey, Placed, Release, SetKey, Stage, State }
+import ./state {
+  Address, ConfirmedSet, Delivery, OrderKey, Placed, Release, SetKey, Sets, Stage, State,
+}
 
 pub fn is_host(user: User) -> Bool { user.role >= Role.host.rank() }
 
@@ -44,11 +47,16 @@ pub fn confirmed_set(db: State, _user: User, id: Str, number: Int) -> ConfirmedS
 }
 
 // The other half of this claim's pair, if it has one that's been confirmed.
-pub fn confirmed_half(db: State, id: Str, half: Claim) -> Placed? {
+pub fn confirmed_half(sets: Sets, id: Str, half: Claim) -> Placed? {
+  claim match result {
+    some(other) => promises.is_confirmed_half(sets, id, half, other)
+    none => every other: Placed { not promises.is_confirmed_half(sets, id, half, other) }
+  }
+
   pair = try half.pair
-  for (key, set) in db.sets.all_with_key(it => it.half, (id, pair.other_ticket)).to_list() {
+  for (key, set) in sets.all_with_key(it => it.half, (id, pair.other_ticket)).to_list() {
     taken = set.claims[pair.other_figure]
-    if taken.is_other_half_of(half) {
+    if taken.pair is not none and taken.is_other_half_of(half) {
       return Placed { set: key.1, figure: pair.other_figure, taken }
     }
   }

@@ -58,6 +58,7 @@ spec fn Slot.shows(self, db: State, user: User, audience: Audience, claimed: Cla
   held = @held else return false
   held.ticket == taken.ticket
     and is_buyer_of(held.buyer, audience, taken)
+    and (audience is :hosts(_) or held.other_half is none)
     and match (held.holder, taken.taker) {
       (:studio, :studio) => true
       (:you, :viewer(id)) => id == user.id
@@ -98,10 +99,10 @@ spec fn TrayPage.is_true_of(
 const page_size = 6
 
 export query trays(user: User, db: State, id: Text, shelf: Shelf, page: Int) -> TrayPage {
-  // Nobody is sent a buyer code here, or told who is disabled.
+  // Nobody is sent a buyer code here, or told who is disabled or which claims are pairs.
   claim if succeeds {
     every tray in result.trays {
-      every slot in tray.slots { slot.held?.buyer is none }
+      every slot in tray.slots { slot.held?.buyer is none and slot.held?.other_half is none }
     }
   }
 
@@ -213,7 +214,7 @@ fn Held.new(
   }
 
   other_half = if audience is :hosts(_) {
-    pairs.other_half(db, listing_id, listing, taken)
+    pairs.other_half(db.sets, listing_id, listing, taken)
   } else {
     none
   }

@@ -8,6 +8,7 @@ import ./characters { Character }
 import ./pairs { OtherHalf }
 import ./promises
 import ./queue { Pair }
+import ./rules
 import ./saved_listing { Listing }
 import ./state { State }
 
@@ -80,7 +81,7 @@ fn own_claims(db: State, user: User, id: Str, listing: Listing) -> List<WaitingC
         price: waiting.price,
         set,
         lacking: characters.lacking(listing, set),
-        other_half: pairs.other_half(db, id, listing, waiting),
+        other_half: pairs.other_half(db.sets, id, listing, waiting),
       })
     }
   }
@@ -140,12 +141,11 @@ export mutation make(
   spec was = old db.listings.row(id)
   claim succeeds
     == (was is some(before)
-      and before.status is :open
       and promises.position(before, figure_id) is some(position)
-      and before.queue.confirmed + before.queue.lines[position].size < before.details.stock
-      and before.queue.lines[position].count(it => it.taker == :viewer(user.id))
-        < before.details.limit
-      and before.asking_price(position) <= shown_price)
+      and promises.may_claim(before, position, user.id, shown_price)
+      and every other in 0..before.queue.lines.size {
+        not promises.is_offered_with(before, position, other)
+      })
 
   // The viewer gets the figure that they asked for, in the set that they're told.
   claim if succeeds {
@@ -183,6 +183,28 @@ export mutation make_pair(
   tied: Wanted,
   partner: Wanted,
 ) -> PairSets {
+  spec was = old db.listings.row(id)
+  claim succeeds
+    == (was is some(before)
+      and promises.position(before, tied.figure_id) is some(first)
+      and promises.position(before, partner.figure_id) is some(second)
+      and promises.is_offered_with(before, first, second)
+      and promises.may_claim(before, first, user.id, tied.shown_price)
+      and promises.may_claim(before, second, user.id, partner.shown_price))
+
+  // The viewer gets both figures, in the sets that they're told, or else neither.
+  claim if succeeds {
+    was is some(before)
+      and promises.position(before, tied.figure_id) is some(first)
+      and promises.position(before, partner.figure_id) is some(second)
+      and promises.gained_pair(before, db.listings.row(id), first, second, :viewer(user.id))
+      and result.tied == before.queue.confirmed + before.queue.lines[first].size + 1
+      and result.partner == before.queue.confirmed + before.queue.lines[second].size + 1
+      and promises.changes_one_listing(old db, db, id)
+  } else {
+    identical(db.listings, old db.listings)
+  }
+
   var listing = access.listing(db, user, id)
   (tied_at, partner_at) =
     (listing.position_of(tied.figure_id), listing.position_of(partner.figure_id))
@@ -211,18 +233,23 @@ export mutation make_pair(
 export mutation withdraw(user: User, edit db: State, id: Text, ticket: Int) {
   spec was = old db.listings.row(id)
 
-  // It takes out the user's claim that has this ticket, and changes nothing else.
+  // It takes out the user's claim that has this ticket, with any other half, and changes nothing
+  // else.
   claim if succeeds {
     was is some(before) and any figure, line in before.queue.lines {
       any place, waiting in line {
         waiting.ticket == ticket
           and waiting.taker == :viewer(user.id)
+          and (waiting.pair is none or promises.is_other_half_waiting(before.queue, waiting))
           and promises.lost_only(before, db.listings.row(id), figure, place)
       }
     }
   }
 
   claim if succeeds { promises.changes_one_listing(old db, db, id) }
+
+  claim if succeeds { promises.gained_none(was, db.listings.row(id)) }
+  claim if succeeds { rules.removes_whole_pairs(was, db.listings.row(id), false) }
 
   // Nobody else loses a claim.
   claim if succeeds and was is some(before) {
@@ -233,11 +260,15 @@ export mutation withdraw(user: User, edit db: State, id: Text, ticket: Int) {
     }
   }
 
-  // A viewer is never held to a claim that's still waiting, even while the sale is paused.
+  // A viewer is never held to a claim that's still waiting, even while the sale is paused, unless
+  // its other half has left its line.
   claim if was is some(before) and promises.tickets_differ(before) {
     every line in before.queue.lines {
       every waiting in line {
-        if waiting.ticket == ticket and waiting.taker == :viewer(user.id) { succeeds }
+        if waiting.ticket == ticket and waiting.taker == :viewer(user.id) {
+          succeeds
+            == (waiting.pair is none or promises.is_other_half_waiting(before.queue, waiting))
+        }
       }
     }
   }

@@ -45,7 +45,7 @@ export query one(host: Staff, request: Request, id: Text) -> Desk {
 export query held_for(host: Staff, db: State, id: Text, ticket: Int) -> Tally {
   queue = access.managed_listing(db, host, id).queue
   (figure, place) = queue.find(ticket) else return Tally {}
-  Tally(pairs.held_for(db, id, [copy queue.lines[figure][place]]).map(it => copy it.taken))
+  Tally(pairs.held_for(db.sets, id, [copy queue.lines[figure][place]]).map(it => copy it.taken))
 }
 
 fn Desk.new(db: State, host: Staff, audience: Audience, id: Str) -> Desk {
@@ -70,8 +70,8 @@ fn Desk.new(db: State, host: Staff, audience: Audience, id: Str) -> Desk {
     next = NextSet(id, listing)
     tray = board.open_tray(db, user, audience, id, listing, next.number)
     claims = listing.queue.lines.map(line => copy line[0])
-    held = Tally(pairs.to_hold(db, id, claims))
-    brought = pairs.held_for(db, id, claims).sum(partner => partner.taken.price)
+    held = Tally(pairs.to_hold(db.sets, id, claims))
+    brought = pairs.held_for(db.sets, id, claims).sum(partner => partner.taken.price)
     takings = viewers_share(claims).value - held.value + brought
     desk.ready = Ready { next, tray, takings, held }
   }
@@ -138,7 +138,7 @@ fn choose_heading(db: State, host: Staff, queue: Queue, row: SetRow, taken: Clai
   id = row.0.0
   var number = row.0.1
   if taken.pair is some(pair) and row.1.held.has(taken) {
-    number = access.confirmed_half(db, id, taken)?.set
+    number = access.confirmed_half(db.sets, id, taken)?.set
       else return if queue.place_of_other(pair) is none { :kept } else { :held }
   }
 
@@ -166,7 +166,7 @@ spec fn heading_of(db: State, queue: Queue, row: SetRow, taken: Claim) -> Headin
   ((id, number), set) = row
   :viewer(viewer_id) = taken.taker else return :kept
   was_held = taken.pair is not none and set.held.has(taken)
-  order = if was_held { access.confirmed_half(db, id, taken)?.set } else { some(number) }
+  order = if was_held { access.confirmed_half(db.sets, id, taken)?.set } else { some(number) }
   match order {
     some(at) => if db.stages.row((id, at, viewer_id)) == :written_off {
       :written_off

@@ -9,7 +9,7 @@ import ./access
 import ./characters { Character }
 import ./pairs { OtherHalf }
 import ./saved_listing { Listing }
-import ./state { Address, ConfirmedSet, OrderKey, Placed, SetKey, Stage, State }
+import ./state { Address, ConfirmedSet, OrderKey, Placed, SetKey, Sets, Stage, State }
 
 // `set` is the one that the figure came out of, which for a held partner isn't the order's.
 pub data Bought { character: Character, price: Price, set: Int, other_half: OtherHalf? }
@@ -62,7 +62,7 @@ pub fn Order.new(db: State, user: User, key: OrderKey) -> Order {
 
   (id, number, _) = key
   (listing, set) = (access.listing(db, user, id), access.confirmed_set(db, user, id, number))
-  figures = bought_by(db, key, listing, set)
+  figures = bought_by(db.sets, key, listing, set)
   Order {
     listing_id: id,
     title: listing.details.title,
@@ -75,29 +75,46 @@ pub fn Order.new(db: State, user: User, key: OrderKey) -> Order {
   }
 }
 
-fn bought_by(db: State, key: OrderKey, listing: Listing, set: ConfirmedSet) -> List<Bought> {
+fn bought_by(sets: Sets, key: OrderKey, listing: Listing, set: ConfirmedSet) -> List<Bought> {
   claim is_share_of(result, key.1, set, key.2)
 
-  (id, number, viewer_id) = key
-  var figures = List<Bought>()
-  for figure, taken in set.claims {
-    if taken.taker != :viewer(viewer_id) or set.held.has(taken) { continue }
-    figures.push(Bought(db, id, listing, Placed { set: number, figure, taken }))
-  }
-
-  for partner in set.brought {
-    if partner.taken.taker == :viewer(viewer_id) { figures.push(Bought(db, id, listing, partner)) }
-  }
-
-  figures
+  share_of(key.2, key.1, set).map(placed => Bought(sets, key.0, listing, placed))
 }
 
-fn Bought.new(db: State, id: Str, listing: Listing, placed: Placed) -> Bought {
+fn share_of(viewer_id: Str, number: Int, set: ConfirmedSet) -> List<Placed> {
+  spec own = set.claims.filter(it => it.taker == :viewer(viewer_id) and not set.held.has(it))
+  spec brought = set.brought.filter(it => it.taken.taker == :viewer(viewer_id))
+  claim result.size == own.size + brought.size
+  claim result.sum(it => it.taken.price.units)
+    == own.sum(it => it.price.units) + brought.sum(it => it.taken.price.units)
+  claim every placed in result {
+    placed.taken.taker == :viewer(viewer_id)
+      and (set.brought.has(placed)
+        or (placed.set == number
+          and set.claims.get(placed.figure) == placed.taken
+          and not set.held.has(placed.taken)))
+  }
+
+  var found = List<Placed>()
+  for figure, taken in set.claims {
+    if taken.taker == :viewer(viewer_id) and not set.held.has(taken) {
+      found.push(Placed { set: number, figure, taken })
+    }
+  }
+
+  found + set.brought.filter(partner => partner.taken.taker == :viewer(viewer_id))
+}
+
+fn Bought.new(sets: Sets, id: Str, listing: Listing, placed: Placed) -> Bought {
+  claim result.character.position == placed.figure
+    and result.price == placed.taken.price
+    and result.set == placed.set
+
   Bought {
     character: Character(id, listing, placed.figure),
     price: placed.taken.price,
     set: placed.set,
-    other_half: pairs.other_half(db, id, listing, placed.taken),
+    other_half: pairs.other_half(sets, id, listing, placed.taken),
   }
 }
 

@@ -1,11 +1,12 @@
 // The words that the claims on queries and mutations are written in. None of this is ever built,
 // and it calls none of the code that it judges, so that a mistake there can't be repeated here.
 import server/backend { User }
+import ../share/money { Price }
 import ./characters { Character }
-import ./queue { Claim, Queue, Taker }
+import ./queue { Claim, Pair, Queue, Taker }
 import ./roles { Role }
 import ./saved_listing { Listing }
-import ./state { State }
+import ./state { Placed, Sets, State }
 
 // ## Frames
 
@@ -23,32 +24,96 @@ pub spec fn position(listing: Listing, figure_id: Int) -> Int? {
   listing.details.figures.find_where(figure => figure.id == figure_id)
 }
 
+// Whether the sale is open, there's stock, the viewer is under their limit, and the price is no
+// more than they were shown.
+pub spec fn may_claim(listing: Listing, figure: Int, viewer_id: Str, shown_price: Price) -> Bool {
+  line = listing.queue.lines[figure]
+  listing.status is :open
+    and listing.queue.confirmed + line.size < listing.details.stock
+    and line.count(it => it.taker == :viewer(viewer_id)) < listing.details.limit
+    and listing.asking_price(figure) <= shown_price
+}
+
+// Whether the figure is tied to this partner, which isn't sold out.
+pub spec fn is_offered_with(listing: Listing, figure: Int, partner: Int) -> Bool {
+  figures = listing.details.figures
+  listing.queue.confirmed + listing.queue.lines[partner].size < listing.details.stock
+    and any tie in listing.ties {
+      tie.figure_id == figures[figure].id and tie.partner_id == figures[partner].id
+    }
+}
+
 // Whether the listing has one new claim, at the back of this figure's line and at its asking price,
 // and is otherwise as it was.
 pub spec fn gained_only(before: Listing, after: Listing?, figure: Int, taker: Taker) -> Bool {
   now = after else return false
   place = before.queue.lines.get(figure)?.size else return false
   lost_only(now, before, figure, place)
+    and now.queue.lines[figure][place].pair is none
     and now.queue.lines[figure][place].taker == taker
     and now.queue.lines[figure][place].price == before.asking_price(figure)
 }
 
+// The same for two new claims, which name each other as the halves of a pair.
+pub spec fn gained_pair(
+  before: Listing,
+  after: Listing?,
+  tied: Int,
+  partner: Int,
+  taker: Taker,
+) -> Bool {
+  now = after else return false
+  (old_lines, lines) = (before.queue.lines, now.queue.lines)
+  (some(first), some(second)) =
+    (lines.get(tied)?.last(), lines.get(partner)?.last()) else return false
+  keeps_all_but_claims(before, now)
+    and now.queue.confirmed == before.queue.confirmed
+    and lines.size == old_lines.size
+    and lines[tied] == old_lines[tied] + [first]
+    and lines[partner] == old_lines[partner] + [second]
+    and (every other, line in old_lines {
+      other == tied or other == partner or lines[other] == line
+    })
+    and first.taker == taker
+    and second.taker == taker
+    and first.price == before.asking_price(tied)
+    and second.price == before.asking_price(partner)
+    and first.pair == Pair { part: :tied, other_figure: partner, other_ticket: second.ticket }
+    and second.pair == Pair { part: :partner, other_figure: tied, other_ticket: first.ticket }
+}
+
 // ## Taking a claim out
 
-// Whether the listing has lost this claim, and is otherwise as it was. The claims before it stay
-// where they are, and each later one in its line moves forward one set.
+// Whether the listing has lost this claim, with its other half if that was waiting, and is
+// otherwise as it was. The claims before each stay where they are, and each later one in its line
+// moves forward one set.
 pub spec fn lost_only(before: Listing, after: Listing?, figure: Int, place: Int) -> Bool {
   now = after else return false
   (old_lines, lines) = (before.queue.lines, now.queue.lines)
+  lost = old_lines.get(figure)?.get(place) else return false
   keeps_all_but_claims(before, now)
     and now.queue.confirmed == before.queue.confirmed
     and lines.size == old_lines.size
     and every other, line in old_lines {
       if other == figure {
         0 <= place < line.size and lines[other] == line[..place] + line[place + 1..]
+      } else if lost.pair is some(pair)
+          and other == pair.other_figure
+          and line.find_where(it => it.ticket == pair.other_ticket) is some(at) {
+        lines[other] == line[..at] + line[at + 1..]
       } else {
         lines[other] == line
       }
+    }
+}
+
+// Whether every claim that's waiting was already in that line, and no ticket has been given out.
+pub spec fn gained_none(before: Listing?, after: Listing?) -> Bool {
+  (some(was), some(now)) = (before?.queue, after?.queue) else return false
+  now.next_ticket == was.next_ticket
+    and now.lines.size == was.lines.size
+    and every figure, line in now.lines {
+      every waiting in line { was.lines[figure].has(waiting) }
     }
 }
 
@@ -61,23 +126,33 @@ pub spec fn is_told(before: State, after: State, viewer_id: Str, name: Str) -> B
   }
 }
 
-// Whether this taker has one new notice, that the host released their claim on this figure, and
-// nobody else has any.
+// Whether this claim's viewer has one new notice, that the host released this claim and any other
+// half that was waiting, and that the studio keeps the figure at `kept`, and nobody else has any.
 pub spec fn tells_only(
   before: State,
   after: State,
-  taker: Taker,
+  released: Claim,
   listing: Listing,
   figure: Int,
+  kept: Int?,
 ) -> Bool {
-  :viewer(viewer_id) = taker else return identical(after.releases, before.releases)
+  :viewer(viewer_id) = released.taker else return identical(after.releases, before.releases)
+  figures = listing.details.figures
   any notice_id: Text {
     after.releases.differs_only_at(before.releases, (viewer_id, notice_id))
       and before.releases.row((viewer_id, notice_id)) is none
       and after.releases.row((viewer_id, notice_id)) is some(notice)
       and notice.title == listing.details.title
-      and notice.names.size == 1
-      and notice.names[0] == listing.details.figures.get(figure)?.name
+      and notice.names.first() == figures.get(figure)?.name
+      and if released.pair is some(pair) and is_other_half_waiting(listing.queue, released) {
+        notice.names.size == 2 and notice.names[1] == figures.get(pair.other_figure)?.name
+      } else {
+        notice.names.size == 1
+      }
+      and match kept {
+        none => notice.kept.is_empty()
+        some(at) => notice.kept.size == 1 and notice.kept[0] == figures.get(at)?.name
+      }
       and notice.reason is :by_host
   }
 }
@@ -115,6 +190,16 @@ pub spec fn is_other_half_waiting(queue: Queue, half: Claim) -> Bool {
   half.pair is some(pair)
     and queue.lines.get(pair.other_figure) is some(line)
     and any waiting in line { waiting.ticket == pair.other_ticket }
+}
+
+// Whether this claim's other half, which is the same viewer's, was confirmed there.
+pub spec fn is_confirmed_half(sets: Sets, id: Str, half: Claim, other: Placed) -> Bool {
+  half.pair is some(pair)
+    and sets.row((id, other.set))?.claims.get(other.figure) == other.taken
+    and other.figure == pair.other_figure
+    and other.taken.ticket == pair.other_ticket
+    and other.taken.taker == half.taker
+    and other.taken.pair is not none
 }
 
 // ## What a viewer is shown

@@ -29,6 +29,30 @@ fn is_in_order(line: [Claim], next_ticket: Int) -> Bool {
   }
 }
 
+// So no two claims in a line have the same ticket.
+pub proof fn tickets_rise(queue: Queue) {
+  claim every line in queue.lines {
+    every later, waiting in line {
+      every earlier in 0..later { line[earlier].ticket < waiting.ticket }
+    }
+  }
+
+  prove every line in queue.lines {
+    every later, waiting in line {
+      every earlier in 0..later { line[earlier].ticket < waiting.ticket }
+    }
+  } by {
+    tickets_rise_to(line, queue.next_ticket, later)
+  }
+}
+
+proof fn tickets_rise_to(line: [Claim], next_ticket: Int, place: Int) {
+  require is_in_order(line, next_ticket) and 0 <= place < line.size
+  claim every earlier in 0..place { line[earlier].ticket < line[place].ticket }
+
+  if place > 0 { tickets_rise_to(line, next_ticket, place - 1) }
+}
+
 pub fn empty(figure_count: Size) -> Queue {
   Queue { lines: List.filled(figure_count, List<Claim>()) }
 }
@@ -157,6 +181,10 @@ pub fn Queue.leave(edit self, figure: Int, place: Int) {
   claim @lines[figure] == (old @lines[figure])[..place] + (old @lines[figure])[place + 1..]
   claim @only_line_changed(old self, figure)
 
+  // No other claim in the line had its ticket.
+  claim every waiting in @lines[figure] { waiting.ticket != (old @lines[figure])[place].ticket }
+
+  proof tickets_rise(self)
   _ = @lines[figure].remove(place)
 }
 

@@ -7,6 +7,8 @@ import ./desk { Tally }
 import ./listings { Listed }
 import ./pairs
 import ./promises
+import ./queue { Claim }
+import ./rules
 import ./saved_listing { Listing }
 import ./state { Placed, Release, ReleaseReason, State }
 
@@ -21,7 +23,15 @@ export mutation release(
   shown_kept: Tally = Tally {},
 ) {
   spec was = old db.listings.row(id)
-  claim succeeds == (was is some(before) and promises.has_ticket(before, ticket))
+
+  // A waiting claim is only refused if the studio would keep more than the host was told.
+  claim if fails and was is some(before) and promises.has_ticket(before, ticket) {
+    any line in before.queue.lines {
+      any waiting in line {
+        waiting.ticket == ticket and not covers(shown_kept, old db, id, [waiting])
+      }
+    }
+  }
 
   // It takes out the claim that has this ticket, and tells that claim's viewer and nobody else.
   claim if succeeds {
@@ -29,19 +39,45 @@ export mutation release(
       any place, waiting in line {
         waiting.ticket == ticket
           and promises.lost_only(before, db.listings.row(id), figure, place)
-          and promises.tells_only(old db, db, waiting.taker, before, figure)
+          and covers(shown_kept, old db, id, [waiting])
+          and promises.tells_only(
+            old db,
+            db,
+            waiting,
+            before,
+            figure,
+            pairs.held_partner((old db).sets, id, waiting)?.figure,
+          )
       }
     }
   }
 
   claim if succeeds { db.listings.differs_only_at(old db.listings, id) }
+  claim if succeeds { promises.gained_none(was, db.listings.row(id)) }
+  claim if succeeds { rules.removes_whole_pairs(was, db.listings.row(id), true) }
+
+  // No viewer loses a claim without being told of it.
+  claim if succeeds and was is some(before) {
+    db.listings.row(id) is some(after) and every figure, line in before.queue.lines {
+      every waiting in line {
+        if waiting.taker is :viewer(viewer_id) and not after.queue.lines[figure].has(waiting) {
+          promises.is_told(old db, db, viewer_id, before.details.figures[figure].name)
+        }
+      }
+    }
+  }
+
+  claim if succeeds and was is some(before) and promises.tickets_differ(before) {
+    db.listings.row(id) is some(after) and promises.tickets_differ(after)
+  }
+
   claim identical(db.stages, old db.stages)
 
   var listing = access.managed_listing(db, host, id)
   (position, place) =
     listing.queue.find(ticket) else fail claims.not_waiting(db, User.of_staff(host), id, ticket)
   waiting = listing.queue.lines[position][place]
-  held = pairs.held_for(db, id, [copy waiting])
+  held = pairs.held_for(db.sets, id, [copy waiting])
   check_kept(held, shown_kept)
   var names: List<Text> = [copy listing.details.figures[position].name]
   if listing.queue.find_other_half(position, waiting) is some((other_position, other_place)) {
@@ -56,6 +92,7 @@ export mutation release(
   }
 
   listing.queue.leave(position, place)
+  proof queue.tickets_rise(listing.queue)
   db.listings.put(id, listing)
 }
 
@@ -84,9 +121,14 @@ export mutation end_sale(
     any line in before.queue.lines { line.size <= full_sets }
   }
 
+  // The studio keeps no more than she was told.
+  claim if succeeds and old db.listings.row(seen.value.id) is some(before) {
+    covers(shown_kept, old db, seen.value.id, before.queue.lines.flat_map(line => line))
+  }
+
   var listing = listings.unchanged(db, host, seen)
   listing.check_on_sale()
-  held = pairs.held_for(db, seen.value.id, listing.queue.lines.flat_map(line => copy line))
+  held = pairs.held_for(db.sets, seen.value.id, listing.queue.lines.flat_map(line => copy line))
   check_kept(held, shown_kept)
   if listing.queue.full_sets() > full_sets {
     fail calls.invalid("Another set has just filled. Confirm it, or end the sale again.")
@@ -109,6 +151,12 @@ export mutation end_sale(
 
   listing.queue.clear()
   db.listings.put(seen.value.id, Listing { ..listing, status: :ended, promotions: [] })
+}
+
+// Whether the partners that are held for these claims are no more than `shown`, and worth no more.
+spec fn covers(shown: Tally, db: State, id: Str, waiting: [Claim]) -> Bool {
+  held = waiting.filter_map(it => pairs.held_partner(db.sets, id, it))
+  held.size <= shown.figures and held.sum(it => it.taken.price.units) <= shown.value.units
 }
 
 // The page asks the host again when it gets this code.

@@ -209,10 +209,7 @@ pub fn orders_tied_first(before: State, key: SetKey, now: ConfirmedSet?) -> Bool
     pair.part is :tied
       or set.held.has(taken)
       or has_claim(set, pair.other_ticket, taken.taker)
-      or before.sets
-        .all_with_key(it => it.half, (key.0, pair.other_ticket))
-        .values()
-        .any(earlier => has_claim(earlier, pair.other_ticket, taken.taker))
+      or was_confirmed(before, key.0, pair.other_ticket, taken.taker)
   })
     and set.brought.all(partner => {
       set.claims.any(it => {
@@ -221,6 +218,20 @@ pub fn orders_tied_first(before: State, key: SetKey, now: ConfirmedSet?) -> Bool
           and it.pair?.other_ticket == partner.taken.ticket
       })
     })
+}
+
+fn was_confirmed(db: State, id: Str, ticket: Int, taker: Taker) -> Bool {
+  claim result == any number: Int {
+    db.sets.row((id, number)) is some(set) and any taken in set.claims {
+      taken.ticket == ticket and taken.taker == taker and taken.pair is not none
+    }
+  }
+
+  db.sets.all_with_key(it => it.half, (id, ticket)).keys().any(key => {
+    db.sets.get(key) is some(set) and set.claims.any(taken => {
+      taken.ticket == ticket and taken.taker == taker and taken.pair is not none
+    })
+  })
 }
 
 fn has_claim(set: ConfirmedSet, ticket: Int, taker: Taker) -> Bool {

@@ -3,6 +3,7 @@ import calls
 import server/backend_uploads { SavedFile }
 import ../share/catalog { Details, Promotion, Status }
 import ../share/money { Price }
+import ./promises
 import ./queue { Queue }
 
 // A new photo gets a new id, and so a new address, which makes open screens load it.
@@ -48,6 +49,11 @@ pub fn Listing.partner_ids(self, position: Int) -> List<Int> {
 // The positions of the partners that a claim on this figure has to come with one of. If there are
 // none, it's claimed alone.
 pub fn Listing.offered_partners(self, position: Int) -> List<Int> {
+  claim every other: Int {
+    result.has(other)
+      == (0 <= other < @queue.lines.size and promises.is_offered_with(self, position, other))
+  }
+
   ids = @partner_ids(position)
   var found = List<Int>()
   for other, figure in @details.figures {

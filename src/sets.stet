@@ -49,6 +49,22 @@ export mutation confirm(host: Staff, edit db: State, edit tx: Tx, seen: Seen<Nex
     db.listings.differs_only_at(old db.listings, asked.listing_id)
   }
 
+  // It holds just the partners whose tied figures aren't confirmed, and its orders get just the
+  // partners that were held for its own.
+  claim if succeeds and db.sets.row((asked.listing_id, asked.number)) is some(set) {
+    set.brought
+        == set.claims.filter_map(it => pairs.held_partner((old db).sets, asked.listing_id, it))
+      and every taken in set.claims {
+        set.held.has(taken)
+          == (taken.pair is some(pair)
+            and pair.part is :partner
+            and (every it in set.claims {
+              it.ticket != pair.other_ticket or it.taker != taken.taker
+            })
+            and access.confirmed_half((old db).sets, asked.listing_id, taken) is none)
+      }
+  }
+
   claim identical(db.stages, old db.stages)
 
   (id, number) = (seen.value.listing_id, seen.value.number)
@@ -67,7 +83,7 @@ export mutation confirm(host: Staff, edit db: State, edit tx: Tx, seen: Seen<Nex
     next,
     "The takers in set {number} have changed. Check them, and confirm it again.",
   )
-  (held, brought) = (pairs.to_hold(db, id, claims), pairs.held_for(db, id, claims))
+  (held, brought) = (pairs.to_hold(db.sets, id, claims), pairs.held_for(db.sets, id, claims))
   db.sets.insert((id, next.number), ConfirmedSet { claims, at: tx.now, held, brought })
   db.listings.put(id, listing)
 }

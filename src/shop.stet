@@ -62,6 +62,9 @@ pub spec fn Sale.is_true_of(self, listing: Listing) -> Bool {
         and offer.set == @confirmed_sets + lines[position].size + 1
         and offer.waiting == lines[position].size
         and offer.gaps == @open_sets - lines[position].size
+        and every other in 0..lines.size {
+          offer.comes_with.has(other) == promises.is_offered_with(listing, position, other)
+        }
     }
 }
 

@@ -70,12 +70,23 @@ pub SetIndexes is store.Indexes<SetKey, ConfirmedSet> {
       @buyer.has(id) == ((old @buyer).has(id) or set.has_order_for(id))
     }
 
+    claim every id: Text {
+      every ticket: Int {
+        @half.has((id, ticket))
+          == ((old @half).has((id, ticket))
+            or (id == key.0
+              and any taken in set.claims { taken.pair is not none and taken.ticket == ticket }))
+      }
+    }
+
     for viewer_id in set.buyers() { @buyer.add(viewer_id) }
     for taken in set.claims {
       if taken.pair is not none { @half.add((key.0, taken.ticket)) }
     }
   }
 }
+
+pub type Sets = store.Table<SetKey, ConfirmedSet, store.InMemory, SetIndexes>
 
 // A set's key, and the id of a viewer who has an order in it.
 pub type OrderKey = (Text, Int, Text)

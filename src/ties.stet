@@ -2,6 +2,7 @@
 import calls { Edit }
 import server/backend { Staff }
 import ./access
+import ./promises
 import ./saved_listing { Listing, Tie }
 import ./state { State }
 
@@ -13,16 +14,29 @@ export mutation set(
   figure_id: Int,
   change: Edit<List<Int>>,
 ) -> List<Int> {
+  // No other character's tie changes.
+  claim if succeeds and old db.listings.row(id) is some(before) {
+    db.listings.row(id) is some(after) and every tie: Tie {
+      tie.figure_id == figure_id or after.ties.has(tie) == before.ties.has(tie)
+    }
+  }
+
+  claim if succeeds { promises.changes_one_listing(old db, db, id) }
+
   var listing = access.managed_listing(db, host, id)
   position = listing.position_of(figure_id)
   partner_ids = change.over(listing.partner_ids(position))
-  for partner_id in partner_ids { check_tie(listing, figure_id, partner_id) }
+  for done, partner_id in partner_ids {
+    invariant every checked in partner_ids[..done] {
+      every tie in listing.ties { tie.partner_id != figure_id and tie.figure_id != checked }
+    }
 
-  listing.ties.retain(tie => tie.figure_id != figure_id)
-  for figure in listing.details.figures {
-    if partner_ids.has(figure.id) { listing.ties.push(Tie { figure_id, partner_id: figure.id }) }
+    check_tie(listing, figure_id, partner_id)
   }
 
+  partners = listing.details.figures.filter(figure => partner_ids.has(figure.id))
+  listing.ties.retain(tie => tie.figure_id != figure_id)
+  listing.ties += partners.map(partner => Tie { figure_id, partner_id: partner.id })
   saved = listing.partner_ids(position)
   db.listings.put(id, listing)
   saved
