@@ -2,9 +2,15 @@ import test_tabs { css }
 import server/scenarios { TestClient, anonymous, checkpoint }
 import ./account { mailed_code, signed_in }
 import ./addresses
+import ./claims { claim_pair }
+import ./desk
 import ./main { play_on }
 import ./packing { marking, rows_at }
+import ./pairs { orders_of, takings_of }
 import ./reset
+import ./sets { confirming }
+import ./shop
+import ./ties { tie }
 
 // The build before write-offs and kept addresses saved this. Bo's order has been sent, he lives at
 // 1 Old Road, and Ann has been disabled.
@@ -50,5 +56,21 @@ test "a viewer who was disabled before hosts were shown that is marked too"
     tab = back_in("admin").open_tab("/studio")
     tab.click("Forest Friends")
     expect tab.texts(css(".slot:has(.badge) .taker")) == ["@ann"]
+  })
+}
+
+test "a sale that was running before ties can have one, and its claims and orders stay as they were"
+    with scenarios {
+  play_on_old_data(() => {
+    (host, cy) = (back_in("admin"), back_in("cy"))
+    sale = copy cy.send(Server.shop.on_sale())[0]
+    (id, fox, toad) = (copy sale.id, sale.offers[0].character.id, sale.offers[2].character.id)
+    expect sale.offers.all(offer => offer.tied_to.is_empty())
+    tie(host, id, fox, [toad])
+    expect claim_pair(cy, id, fox, toad) == (3, 2)
+    ready = host.send(Server.desk.one(id)).ready else panic("set 2 is full")
+    host.send(confirming(id, 2, ready.next.tickets))
+    expect orders_of(cy) == [(1, 148.5)]
+    expect takings_of(host, id) == [(5, 327), (0, 0), (1, 30), (0, 0)]
   })
 }
