@@ -37,7 +37,9 @@ pub view PairDialog(sale: Sale, position: Int, on.close) {
       <h2>"{@name} comes with a partner"</h2>
       <div class="half"><Half shown={@tied} now={sale.offers[position]}/></div>
       <fieldset>
-        <legend>"Pick one"</legend>
+        <legend>
+          if @partners.size > 1 { "Pick one of these {@partners.size}" } else { "Its partner" }
+        </legend>
         for partner in @partners key partner.character.id {
           <label class="half">
             <Half shown={partner} now={sale.offers[partner.character.position]}/>
