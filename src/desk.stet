@@ -99,6 +99,7 @@ fn Takings.new(db: State, host: Staff, queue: Queue, sets: [SetRow]) -> Takings 
   }
 
   for done, row in sets {
+    // The claims above hold of the sets so far.
     invariant every heading: Heading {
       takings.under(heading).figures
           == sets[..done].sum(it => figures_under(heading, db, queue, it, it.1.claims))

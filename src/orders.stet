@@ -95,6 +95,14 @@ fn share_of(viewer_id: Str, number: Int, set: ConfirmedSet) -> List<Placed> {
           and not set.held.has(placed.taken)))
   }
 
+  // Nothing is left out.
+  claim every partner in brought { result.has(partner) }
+  claim every figure, taken in set.claims {
+    if taken.taker == :viewer(viewer_id) and not set.held.has(taken) {
+      any placed in result { placed.set == number and placed.figure == figure }
+    }
+  }
+
   var found = List<Placed>()
   for figure, taken in set.claims {
     if taken.taker == :viewer(viewer_id) and not set.held.has(taken) {

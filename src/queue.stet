@@ -36,21 +36,6 @@ pub proof fn tickets_rise(queue: Queue) {
       every earlier in 0..later { line[earlier].ticket < waiting.ticket }
     }
   }
-
-  prove every line in queue.lines {
-    every later, waiting in line {
-      every earlier in 0..later { line[earlier].ticket < waiting.ticket }
-    }
-  } by {
-    tickets_rise_to(line, queue.next_ticket, later)
-  }
-}
-
-proof fn tickets_rise_to(line: [Claim], next_ticket: Int, place: Int) {
-  require is_in_order(line, next_ticket) and 0 <= place < line.size
-  claim every earlier in 0..place { line[earlier].ticket < line[place].ticket }
-
-  if place > 0 { tickets_rise_to(line, next_ticket, place - 1) }
 }
 
 pub fn empty(figure_count: Size) -> Queue {

@@ -106,7 +106,7 @@ export mutation end_sale(
   full_sets: Int,
   shown_kept: Tally = Tally {},
 ) {
-  // An ended listing has no claims waiting, and `State.rules` shows that their viewers are told.
+  // An ended listing has no claims waiting.
   claim if succeeds {
     db.listings.row(seen.value.id) is some(after)
       and after.status is :ended
@@ -119,6 +119,17 @@ export mutation end_sale(
   // No more full sets are broken up than the host was warned of, though they may be other ones.
   claim if succeeds and old db.listings.row(seen.value.id) is some(before) {
     any line in before.queue.lines { line.size <= full_sets }
+  }
+
+  // Each viewer is told of every claim that they had waiting.
+  claim if succeeds and old db.listings.row(seen.value.id) is some(before) {
+    every figure, line in before.queue.lines {
+      every waiting in line {
+        if waiting.taker is :viewer(viewer_id) {
+          promises.is_told(old db, db, viewer_id, before.details.figures[figure].name)
+        }
+      }
+    }
   }
 
   // The studio keeps no more than she was told.
