@@ -71,7 +71,7 @@ test "a partner that's confirmed first is held, and then goes on its tied figure
     tab = host.open_tab("/studio/listings/{id}")
     tab.click("Confirm set 1")
     expect tab.is_visible(
-      "Its takers will owe ¥148.50, and can't withdraw. 1 figure, worth ¥30, will be held until a tied figure is confirmed. This can't be undone."
+      "Its takers will owe ¥148.50, and can't withdraw. 1 figure, worth ¥30, will be held until its tied figure is confirmed. This can't be undone."
     )
     tab.click("Confirm and open it")
     expect tab.texts(css(".stats > :nth-child(4) > *")) == ["Held", "¥30", "1 figure"]

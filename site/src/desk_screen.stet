@@ -51,10 +51,10 @@ view ReadySet(ready: Ready) {
   fn confirm() {
     // allow(unchecked-edit): The set fills as she watches, so this keeps the takers as she pressed.
     (seen, number) = (Seen.of(ready.next), ready.next.number)
-    holding = if ready.held.figures > 0 {
-      " {words.worth(ready.held)}, will be held until a tied figure is confirmed."
-    } else {
-      ""
+    holding = match ready.held.figures {
+      0 => ""
+      1 => " {words.worth(ready.held)}, will be held until its tied figure is confirmed."
+      else => " {words.worth(ready.held)}, will be held until their tied figures are confirmed."
     }
 
     terms = "Its takers will owe {yuan(ready.takings)}, and can't withdraw.{holding} This can't be undone."
