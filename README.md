@@ -1,6 +1,6 @@
 # Boxmates
 
-A shop for a livestream studio that splits boxed sets of figures among its viewers. The host lists a set and prices each character. Viewers claim the ones that they want, and see which numbered set each claim is in and what that set still lacks. The host sees which figures are holding things up, promotes them or has the studio take one, and confirms each full set. She then marks its orders as paid and sent, or writes off one that's never paid. Every screen follows the sale as it happens. NOTES.md has the rules.
+A shop for a livestream studio that splits boxed sets of figures among its viewers. The host lists a set and prices each character. Viewers claim the ones that they want, and see which numbered set each claim is in and what that set still lacks. The host sees which figures are holding things up, promotes them or has the studio take one, and confirms each full set. She can tie a loved character to unloved partners, so that it's claimed as a pair with one of them. A partner that's confirmed first is held, and isn't owed until its tied figure is confirmed too. She then marks its orders as paid and sent, or writes off one that's never paid. Every screen follows the sale as it happens. NOTES.md has the rules.
 
     ADMIN_EMAIL=you@example.com ADMIN_PASSWORD=a-long-password stet run --watch
 
@@ -11,25 +11,30 @@ Open http://127.0.0.1:8081, sign in with those, and go to Studio to list a set. 
 - A new claim gets a later ticket, which is its number in order of arrival, than every claim before it, and a waiting claim is never altered.
 - A claim is made at the figure's asking price, in its maker's own name while the sale is open, or by a host for the studio while it's open or paused.
 - Only its maker or a host can take a claim out of its line. If a host takes out someone else's, other than by confirming it, that viewer gets a notice that names the character.
-- Editing a listing that has been on sale, pausing it, opening it again, or changing its photos or promotions moves no claim.
+- Editing a listing that has been on sale, pausing it, opening it again, or changing its photos, promotions or ties moves no claim.
 - A promotion lasts until a host stops it or ends the sale. No other change to the listing ends one.
+- No change makes a character both tied and a partner. Once a listing has been on sale, no other change to it alters a tie.
+- Both halves of a pair join their lines in the same change, for the same viewer. Neither is withdrawn or released while the other stays waiting, and only a host takes one out once the other has left its line.
 - Only a host confirms a set. It gets the first claim on every figure, and those leave their lines.
-- A confirmed set never changes, so nobody withdraws from one.
+- A confirmed set never changes, so nobody withdraws from one. An order's figures follow from its set alone, so it never gains or loses one.
+- A pair's partner only goes on an order if its viewer has its tied figure, in that order's set or one that was confirmed before.
 - An order moves one stage at a time, so it's only written off from To pay, and only goes back there. It's only marked as sent if its viewer has an address.
 - Sending an order keeps its viewer's address as it is then. That never changes while the order is sent, and is dropped when it's marked unsent.
-- A listing that has been on sale keeps its characters. Only a host changes its details or marks an order, and only its owner changes an address.
+- A listing that has been on sale keeps its characters. Only a host changes its details or its ties, or marks an order, and only its owner changes an address.
 
 These are proved of the calls that the page makes:
-- **Claiming** goes through exactly when the sale is open, there's stock, the viewer is under their limit, and the price is no more than the page sent. The claim joins the back of that figure's line, and the viewer is told which set that is.
-- **Withdrawing** takes out just the claim that was asked for, and is never refused for a viewer's own waiting claim. Each later claim in that line moves forward one set, and no other moves. **A release** does the same for any waiting claim, and tells only that claim's viewer.
+- **Claiming** goes through exactly when the sale is open, there's stock, the viewer is under their limit, the price is no more than the page sent, and the figure has no partner that isn't sold out. The claim joins the back of that figure's line, and the viewer is told which set that is.
+- **Claiming a pair** goes through exactly when the first figure is tied to the second, and each passes those first four tests. Each joins the back of its own line at its own price, and the viewer is told both sets. A pair that's refused changes no line.
+- **Changing a tie** changes no other character's. That it saves the partners that the host chose is only tested.
+- **Withdrawing** takes out just the claim that was asked for, with its other half if it's one of a pair. It's never refused for a viewer's own waiting claim, unless that has an other half that's no longer waiting, and then it always is. Each later claim in those lines moves forward one set, and no other moves. **A release** does the same for any waiting claim, even one whose other half is confirmed, and is only refused if the studio would keep more than the page said. It tells only that claim's viewer, naming each half that went and any partner that's kept.
 - **The studio** takes a figure exactly when the set that the host named is that figure's first gap and has another claim, and the price is no more than the page sent.
-- **Confirming** goes through exactly when the next set is full, and has the takers that the host saw.
-- **Stopping a promotion** ends the one that the host saw, and no other. **Ending a sale** breaks up no more full sets than she was warned of.
+- **Confirming** goes through exactly when the next set is full, and has the takers that the host saw. It holds just the partners whose tied figures aren't confirmed with them or before. Its orders get just the partners of its own tied figures that were confirmed earlier.
+- **Stopping a promotion** ends the one that the host saw, and no other. **Ending a sale** breaks up no more full sets than she was warned of, and leaves the studio no more held figures, in number or in value.
 - **Marking** gives each ticked order the stage that the host chose, and changes no other order, no confirmed set and no listing. An order that's marked as sent keeps the address that she ticked. Confirming, releasing and ending a sale change no order's stage.
-- **Takings** counts each figure in the confirmed sets that it finds exactly once, at the price of its claim: as kept if the studio took it, as written off if its order is, and otherwise as sold. Finding a listing's sets is only tested.
-- **The studio's board and the full set** have each viewer's buyer code, and whether the accounts say that they're disabled. Fetching the accounts is only tested. The viewers' board has neither, and the code that comes with a viewer's orders is their own.
-- **A viewer is sent** each of their waiting claims and nobody else's, with its set, its price and just the characters that the set lacks. They're sent every listing that's on sale, with its first set that has a gap, what that lacks, and where a new claim would fall. Each set on the board has its real takers.
-- **A viewer owes** the prices at which they claimed their confirmed figures, for the orders that are still to pay. They're sent all of their own orders and notices, and no others.
+- **Takings** counts each figure in the confirmed sets that it finds exactly once, at the price of its claim: as kept if the studio took it, as written off if its order is, and otherwise as sold. A partner that its set held counts as held while its tied figure waits, with that figure's order once it's confirmed, and otherwise as kept. Finding a listing's sets is only tested.
+- **The studio's board and the full set** have each viewer's buyer code, and whether the accounts say that they're disabled. Fetching the accounts is only tested. The viewers' board has neither, and shows no pairs, and the code that comes with a viewer's orders is their own.
+- **A viewer is sent** each of their waiting claims and nobody else's, with its set, its price and just the characters that the set lacks. They're sent every listing that's on sale, with its first set that has a gap, what that lacks, where a new claim would fall, and which partners each figure comes with. Each set on the board has its real takers.
+- **A viewer owes** the prices at which they claimed their confirmed figures, for the orders that are still to pay. An order leaves out what its set held, and includes what was held for it. They're sent all of their own orders and notices, and no others.
 
 src/privacy.stet proves that what a viewer is sent, including a refusal, doesn't depend on anyone else's address, current or kept, or on whether anyone else's order is paid, sent or written off. A call that names a draft is answered as if there were no such listing. Only one function can read a saved address, and it gives one only to its owner or a host.
 
@@ -48,6 +53,9 @@ Each line stays in the order of its tickets and within the stock, a sale that ha
 - Everything on screen, and that each button sends the claim, the set or the price that it's beside.
 - The order of each list, which sets are on which page of the board, the characters' names on confirmed sets and orders, and the desk's totals for claims that are waiting.
 - That editing, pausing and opening a listing save what the host asked for, and that a notice of a sale's end goes to no one who wasn't waiting.
+- That deleting a character from a draft removes its ties, and no others.
+- What's shown of each half's other half, what the host is told will be held, owed or kept, and that the notice of a sale's end names what was kept.
+- That a held partner is on only one order, which rests on no claim being confirmed twice.
 - That an address is saved as it was typed, and that the viewer's order and the Sent tab show the one that was kept.
 - That the question before confirming names each disabled taker, and that People has the right buyer codes.
 - That the host's table of orders has every order, with the right buyer, total and address, and that searching it for a buyer code finds only that buyer.
@@ -58,16 +66,16 @@ Each line stays in the order of its tickets and within the stock, a sale that ha
 
 src/promises.tests plays long generated sales, and calls that race, on the real server and on a plain model, and compares what the viewers are sent, and the takings. src/state.tests breaks each rule on purpose, since a rule that had been weakened would still be proved.
 
-`stet test --scripts` also runs a sale of 24 characters through the built server. Each claim saves all of its listing's waiting claims again, so claiming slows as they pile up. With nobody watching, we measured about 1,400 claims a second for the first thousand, and 100 a second on the way to the most that a listing can hold, 24,000 (`test/busy_sale.py 999`).
+`stet test --scripts` also runs a sale of 24 characters through the built server, and another of pairs. Each claim saves all of its listing's waiting claims again, so claiming slows as they pile up. With nobody watching, we measured about 1,400 claims a second for the first thousand, and 100 a second on the way to the most that a listing can hold, 24,000 (`test/busy_sale.py 999`). Pairs made each claim larger, which slowed claiming by about 15% on the way to 6,000 waiting, and not noticeably for the first thousand. With 4,000 partners held, the desk took 12 ms.
 
 We also had a script fetch all of a listing screen's queries once a second for each of 2,000 screens, while about ten claims a second came in. With 840 claims waiting and 1,200 orders, a screen took under 1 ms, and a claim 2 ms. With 11,000 waiting and 12,000 orders, 60 for each viewer, the server kept up with 200 screens but not with 2,000, and the host's table of orders took 0.9 s to load. That's because showing an order copies its listing, with all its waiting claims.
 
 ## The code
-- src/queue.stet has the lines of claims, and is the place to start. src/state.stet and src/rules.stet have what's saved and its rules, and src/access.stet says who may see what. src/promises.stet has the terms that the claims share. src/metadata.stet cleans photos, since extra/exif wasn't in the toolchain that this was built with. Most other files in src/ export what one screen calls.
+- src/queue.stet has the lines of claims, and is the place to start. src/pairs.stet says when a partner is held. src/state.stet and src/rules.stet have what's saved and its rules, and src/access.stet says who may see what. src/promises.stet has the terms that the claims share. src/metadata.stet cleans photos, since extra/exif wasn't in the toolchain that this was built with. Most other files in src/ export what one screen calls.
 - site/ is the page, which starts in site/src/app.stet, and share/ has the types that both sides use.
-- After changing a saved type, run `stet accept`, and commit what it writes. Once an order has been written off or has kept an address, the first release can't open the data without a backup.
+- After changing a saved type, run `stet accept`, and commit what it writes. Once an order has been written off or has kept an address, the first release can't open the data without a backup. Nor can a release from before ties, once this one has saved to it.
 
-The page uses Stet's look, data table, pagination, dialogs, toasts, tabs, uploads, avatar and icons. The board of sets isn't an extra/data_table, since it's rows of pictures that wrap on a phone and have nothing to sort. The editor has no extra/sortable, since the order of the characters decides nothing.
+The page uses Stet's look, data table, pagination, dialogs, toasts, tabs, uploads, avatar and icons. The board of sets isn't an extra/data_table, since it's rows of pictures that wrap on a phone and have nothing to sort. The editor has no extra/sortable, since the order of the characters decides nothing. Partners are picked with checkboxes and radio buttons, and not the combobox's MultiSelect, since there are at most 23 and typing would bring up a phone's keyboard.
 
 ## Putting it online
 Stet's pages are experimental.
