@@ -132,4 +132,5 @@ fn play_a_sale(host: TestClient, viewer: TestClient, name: Str) {
   host.send(marking(rows_at(host, :to_pay), :to_send))
   tie(host, id, fox, [toad])
   _ = claim_pair(viewer, id, fox, toad)
+  viewer.send(Server.claims.withdraw(id, 7))
 }
