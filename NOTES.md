@@ -1,19 +1,19 @@
 # Notes
 
 ## Open questions
-There are none.
+- **Should a viewer be able to change a partner that's held?** The ticket allows a change until the tied figure is confirmed, but a held partner is already in a confirmed set, and giving it up would be withdrawing from that set (rule 4). So for now a held partner can't be changed. To allow it, the owner would have to say who pays for the figure that's given up.
 
 ## Rules that must always hold
 ### Who may do what
 - **A visitor** can only join or sign in.
-- **A viewer** sees every listing but the drafts, and the display name of each taker. They claim figures, and withdraw their own claims. They see only their own orders, address and buyer code, and aren't told who is disabled.
+- **A viewer** sees every listing but the drafts, and the display name of each taker. They claim figures, withdraw their own claims, and change their own pairs' partners. They see only their own orders, address and buyer code, and aren't told who is disabled.
 - **A host** can do that too. She also lists sets, prices, promotes and ties figures, has the studio take one, releases claims, confirms sets and handles orders. Every host looks after every listing, and can see viewers' email addresses, invite viewers and disable them.
 - **An admin** is a host who also gives out the roles.
 
 ### Claims and sets
 1. Claims on a character fill sets in the order that the server received them. Nobody jumps the line, not even the studio.
 2. A set is confirmed only when every figure in it has a taker, and each figure goes to whoever is first in its line.
-3. When a claim is withdrawn, each later claim on that character moves forward one set, and no other claim moves.
+3. When a claim is withdrawn, or a partner is given up for another, each later claim on that character moves forward one set, and no other claim moves.
 4. Nobody can withdraw from a confirmed set. It never changes again, even for a host.
 5. No claim gets two figures.
 6. Nobody claims in someone else's name, and only a host claims for the studio.
@@ -35,6 +35,9 @@ There are none.
 18. No character is both tied and a partner.
 19. A pair is claimed whole or not at all, and its viewer can never withdraw just half of it.
 20. Nobody owes for a pair's partner unless its tied figure has been confirmed for them.
+21. Only a pair's viewer changes its partner. A host can't change anyone else's.
+22. Changing a partner never moves the tied figure, or alters its price.
+23. A change of partner happens whole or not at all, so a pair never ends up with no partner, or with two.
 
 ## Other rules
 - A second claim on a character goes into set 2 at once, even while set 1 has gaps. A box is opened when the host confirms its set.
@@ -47,6 +50,7 @@ There are none.
 - Ending a sale releases every claim that isn't confirmed. The sale can be opened again, with empty lines.
 - No mail is sent about claims or orders.
 - Disabling a viewer leaves their claims in line, for a host to release. Hosts see each marked "Disabled", on the studio's board and in the full set. The question before confirming names any such taker, and she may still go ahead. If one is disabled while that question is open, she's asked again.
+- Each waiting claim names its set when it says what that lacks, as in "Set 2 needs Toad".
 - If someone else gets in first, my claim goes into the next set, and I'm told which.
 - The studio only takes a figure to fill a gap in a set that has other claims. If a viewer has just filled that gap, it takes nothing.
 - If a set's takers change while the host is deciding, it isn't confirmed until she has looked again.
@@ -77,3 +81,11 @@ There are none.
 - Takings counts a held figure under Held, and later with its order or under Kept by the studio, at its claim's price.
 - Before confirming, the host is told how many of the set's figures will be held, and their value. What she's told the takers will owe leaves those out, and includes the held partners that join its orders.
 - Before a release or ending the sale, she's told how many held figures the studio will keep, and their value, if there are any. She's asked again if either number has grown meanwhile.
+
+### Changing a partner
+- While both halves of a pair wait, its viewer can press "Change partner" beside the tied figure. A figure that was claimed alone has no partner to change.
+- They pick from that character's other partners, as it's tied now, that aren't sold out, having seen the new partner's price and set and the pair's new total. With none, there's no button. One that they're at their limit on is listed as such, and can't be picked.
+- The old partner leaves its line, and the new one joins the back of its own at its asking price. It's then the pair's other half in every way, and can be changed again. Changing back doesn't bring back the old place or price.
+- A change is refused, in words, if a claim on the new partner would be, as in a paused sale, or if that partner is no longer offered. The tied figure's own stock, limit and current price don't matter.
+- It's also refused if the pair has changed since it was shown: either half has been confirmed or taken out, or its partner has been changed, even if it was then changed back. Moving forward a set doesn't count.
+- If the partner is changed while someone is being asked about withdrawing or releasing the tied figure, that goes with its new partner. If they were asked about the old partner, nothing goes, and they're told that it has already gone.
