@@ -164,7 +164,7 @@ test "a viewer sees what a held partner is waiting for, and can't withdraw"
     tab = cy.open_tab(each("/claims", "/listings/{id}"))
     expect tab.texts(css(".waiting p")) == ["Fox · set 2 · ¥89", "Toad · set 1 · ¥30"]
     expect tab.texts(css(".waiting small")) == [
-      "Needs Owl and Toad",
+      "Set 2 needs Owl and Toad",
       "With Toad, confirmed in set 1, so you can't withdraw this",
       "Waiting for your Fox, in set 2. You owe nothing for it until that's confirmed.",
     ]

@@ -55,7 +55,8 @@ test "a viewer sees each price, the set that a claim would get, and what their s
     expect tab.is_disabled("Claim Fox") and tab.texts(css(".needed h3")) == ["Toad"]
     expect tab.texts(css(".waiting p"))
       == ["Fox · set 2 · ¥89", "Owl · set 3 · ¥59.50", "Fox · set 4 · ¥89"]
-    expect tab.texts(css(".waiting small")) == ["Needs Toad", "Needs Toad", "Needs Owl and Toad"]
+    expect tab.texts(css(".waiting small"))
+      == ["Set 2 needs Toad", "Set 3 needs Toad", "Set 4 needs Owl and Toad"]
 
     tab.click("Claim Toad")
     expect tab.is_visible("Your claim on Toad is in set 2.")

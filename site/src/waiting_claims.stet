@@ -47,7 +47,7 @@ view ClaimRow(waiting: WaitingClaim) {
       if waiting.lacking.is_empty() {
         <small class="success">"Full, and waiting for the host"</small>
       } else {
-        <small>"Needs {words.names(waiting.lacking)}"</small>
+        <small>"Set {waiting.set} needs {words.names(waiting.lacking)}"</small>
       }
       if waiting.other_half is some(other) {
         <small class="other-half">
