@@ -34,15 +34,17 @@ pub fn keeps_lineup(was: Listing?, now: Listing?) -> Bool {
 }
 
 // A Queue's lines are always in the order of their tickets. So it's enough that a claim never
-// changes, and that a new one has a later ticket than any that was given out before.
+// changes, other than in which partner it has, and that a new one has a later ticket than any that
+// was given out before.
 pub fn keeps_order(was: Listing?, now: Listing?) -> Bool {
   before = (was else return true).queue
   after = (now else return true).queue
   after.next_ticket >= before.next_ticket and every figure, line in after.lines {
-    before.lines.get(figure) == line
-      or line.all(
-        waiting => waiting.ticket >= before.next_ticket or is_in_line(before, figure, waiting)
-      )
+    before.lines.get(figure) == line or line.all(waiting => {
+      waiting.ticket >= before.next_ticket
+        or is_in_line(before, figure, waiting)
+        or changes_partner(before, after, figure, waiting.ticket)
+    })
   }
 }
 
@@ -76,7 +78,7 @@ pub fn keeps_others_claims(was: Listing?, now: Listing?, user_id: Str) -> Bool {
   }
 }
 
-// One half of a pair only joins its line in the change in which the other does.
+// One half of a pair only joins its line in the change in which the other does, or as a new partner.
 pub fn claims_whole_pairs(was: Listing?, now: Listing?) -> Bool {
   before = (was else return true).queue
   after = (now else return true).queue
@@ -84,8 +86,9 @@ pub fn claims_whole_pairs(was: Listing?, now: Listing?) -> Bool {
     line.all(waiting => {
       pair = waiting.pair else return true
       waiting.ticket < before.next_ticket
-        or (pair.other_ticket >= before.next_ticket
-          and has_other_half(after, figure, waiting, pair))
+        or (has_other_half(after, figure, waiting, pair)
+          and (pair.other_ticket >= before.next_ticket
+            or changes_partner(before, after, pair.other_figure, pair.other_ticket)))
     })
   }
 }
@@ -101,8 +104,26 @@ fn has_other_half(queue: Queue, figure: Int, half: Claim, pair: Pair) -> Bool {
   line.any(it => it.ticket == pair.other_ticket and it.taker == half.taker and it.pair == back)
 }
 
-// Unless it's confirmed, one half of a pair doesn't leave the other waiting. Only a host takes out
-// a half whose other has already been confirmed.
+// Whether the tied claim that has this ticket has given up a waiting partner for a new one, and kept
+// its place, its taker and its price.
+fn changes_partner(before: Queue, after: Queue, figure: Int, ticket: Int) -> Bool {
+  (some(old_line), some(line)) = (before.lines.get(figure), after.lines.get(figure)) else return false
+  place = old_line.find_where(it => it.ticket == ticket) else return false
+  was = old_line[place]
+  now = line.get(place) else return false
+  (some(old_pair), some(pair)) = (was.pair, now.pair) else return false
+  now == Claim { ..was, pair }
+    and after.confirmed == before.confirmed
+    and old_pair.part is :tied
+    and pair.part is :tied
+    and is_other_waiting(before, old_pair)
+    and not is_other_waiting(after, old_pair)
+    and pair.other_ticket >= before.next_ticket
+    and has_other_half(after, figure, now, pair)
+}
+
+// Unless it's confirmed, or a partner that's changed, one half of a pair doesn't leave the other
+// waiting. Only a host takes out a half whose other has already been confirmed.
 pub fn removes_whole_pairs(was: Listing?, now: Listing?, is_host: Bool) -> Bool {
   before = (was else return true).queue
   after = (now else return true).queue
@@ -111,6 +132,7 @@ pub fn removes_whole_pairs(was: Listing?, now: Listing?, is_host: Bool) -> Bool 
       pair = waiting.pair else return true
       is_in_line(after, figure, waiting)
         or (not is_other_waiting(after, pair) and (is_host or is_other_waiting(before, pair)))
+        or changes_partner(before, after, pair.other_figure, pair.other_ticket)
     })
   }
 }

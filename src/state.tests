@@ -224,6 +224,59 @@ test "a pair is withdrawn whole" {
   expect broken_by_leaving("cy", [0], is_split: true) == rule
 }
 
+// Returns the rule that stops this user from changing Cy's toad for an owl, which `tamper` then
+// alters. If `is_held`, the toad has left its line already.
+fn broken_by_changing(user_id: Str, tamper: fn(edit Listing), is_held: Bool = false) -> Text? {
+  var before = sample_state()
+  _ = before.listings.update("forest", it => {
+    join_pair(edit it)
+    if is_held { _ = it.queue.lines[2].pop() }
+  })
+
+  broken_from(before, user_id, db => {
+    _ = db.listings.update("forest", it => {
+      it.queue.lines[2].truncate(1)
+      it.queue.lines[0][2].pair = Pair { part: :tied, other_figure: 1, other_ticket: 10 }
+      _ = it.queue.join(1, :viewer("cy"), 59.5, with_cys_fox)
+      tamper(edit it)
+    })
+  })
+}
+
+const with_cys_fox = Pair { part: :partner, other_figure: 0, other_ticket: 8 }
+
+test "only its viewer changes a pair's partner" {
+  expect broken_by_changing("cy", _ => {}) is none
+
+  user_id = each("bo", "host")
+  expect broken_by_changing(user_id, _ => {})
+    == "a claim is made in its maker's name, at the asking price"
+  expect broken_by_changing(user_id, it => { it.queue.lines[1][1].taker = :viewer(user_id) })
+    == "nobody jumps the line"
+}
+
+test "changing a partner never moves the tied figure, or alters its price" {
+  rule = "nobody jumps the line"
+  expect broken_by_changing("cy", it => { it.queue.lines[0][2].price = each(88, 90) }) == rule
+  expect broken_by_changing("cy", it => it.queue.leave(0, 0)) == rule
+}
+
+test "a pair never ends up with no partner or with two, and keeps one that's confirmed" {
+  altered = "nobody jumps the line"
+  toad = Claim { ticket: 9, taker: :viewer("cy"), price: 30, pair: with_cys_fox }
+  expect broken_by_changing("cy", it => it.queue.leave(1, 1)) == altered
+  expect broken_by_changing("cy", it => { it.queue.lines[0][2].pair = none }) == altered
+  expect broken_by_changing("cy", it => it.queue.lines[2].push(toad)) == altered
+  expect broken_by_changing("cy", _ => {}, is_held: true) == altered
+
+  rule = "a pair is claimed whole, and withdrawn whole"
+  expect broken_by_changing("cy", it => { _ = it.queue.join(2, :viewer("cy"), 30, with_cys_fox) })
+    == rule
+  expect broken_by_changing("cy", it => {
+    it.queue.lines[0][2].pair = Pair { part: :tied, other_figure: 2, other_ticket: 9 }
+  }) == rule
+}
+
 test "a viewer is told when a host takes their claim away" {
   expect broken_by_releasing(1, [("bo", "Fox")]) is none
   expect broken_in_listing("host", it => it.queue.leave(2, 0)) is none  // That's the studio's.
