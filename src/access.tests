@@ -5,7 +5,7 @@ import ../share/catalog { Details, Title }
 import ./account { joined, signed_in }
 import ./addresses { home, moving_in }
 import ./board { Shelf }
-import ./claims { claim_figure, claim_pair }
+import ./claims { change_to, claim_figure, claim_pair }
 import ./listings { forest, fox, owl, put_on_sale, toad }
 import ./main { play }
 import ./packing { marking, rows_at }
@@ -130,7 +130,8 @@ fn play_a_sale(host: TestClient, viewer: TestClient, name: Str) {
   host.send(confirming(id, 1, [1, 2, 6]))
   host.send(Server.releases.release(id, 3))
   host.send(marking(rows_at(host, :to_pay), :to_send))
-  tie(host, id, fox, [toad])
+  tie(host, id, fox, [owl, toad])
   _ = claim_pair(viewer, id, fox, toad)
+  _ = change_to(viewer, id, (7, 8), owl)
   viewer.send(Server.claims.withdraw(id, 7))
 }

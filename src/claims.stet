@@ -113,8 +113,14 @@ fn explain(refused: Refusal, listing: Listing, name: Str) -> Text {
   }
 }
 
-// Returns what a new claim on this figure costs, or else refuses it.
-fn checked_price(listing: Listing, position: Int, user: User, shown_price: Price) -> Price {
+// Returns what a new claim on this figure costs, or else refuses it. `verb` is how to ask again.
+fn checked_price(
+  listing: Listing,
+  position: Int,
+  user: User,
+  shown_price: Price,
+  verb: Str = "Claim",
+) -> Price {
   name = listing.details.figures[position].name
   if refusal(listing, position, user) is some(refused) {
     fail calls.invalid(explain(refused, listing, name))
@@ -122,7 +128,7 @@ fn checked_price(listing: Listing, position: Int, user: User, shown_price: Price
 
   price = listing.asking_price(position)
   if price > shown_price {
-    fail calls.invalid("{name} now costs {yuan(price)}. Claim it again if you still want it.")
+    fail calls.invalid("{name} now costs {yuan(price)}. {verb} it again if you still want it.")
   }
 
   price
@@ -209,13 +215,7 @@ export mutation make_pair(
   (tied_at, partner_at) =
     (listing.position_of(tied.figure_id), listing.position_of(partner.figure_id))
   tied_price = checked_price(listing, tied_at, user, tied.shown_price)
-  if not listing.partner_ids(tied_at).has(partner.figure_id) {
-    figures = listing.details.figures
-    fail calls.invalid(
-      "{figures[partner_at].name} is no longer offered with {figures[tied_at].name}."
-    )
-  }
-
+  check_tied(listing, tied_at, partner_at)
   partner_price = checked_price(listing, partner_at, user, partner.shown_price)
   ticket = listing.queue.next_ticket
   as_tied = Pair { part: :tied, other_figure: partner_at, other_ticket: ticket + 1 }
@@ -227,6 +227,59 @@ export mutation make_pair(
 
   db.listings.put(id, listing)
   sets
+}
+
+fn check_tied(listing: Listing, tied_at: Int, partner_at: Int) {
+  (tied, partner) = (listing.details.figures[tied_at], listing.details.figures[partner_at])
+  if not listing.partner_ids(tied_at).has(partner.id) {
+    fail calls.invalid("{partner.name} is no longer offered with {tied.name}.")
+  }
+}
+
+// The tickets of a pair's two claims. A new partner gets a new ticket, so these tell a pair from
+// one that has been changed, even if it was then changed back.
+pub data PairTickets { tied: Int, partner: Int }
+
+// Gives up a pair's partner for another, and returns the set that the new one falls into.
+export mutation change_partner(
+  user: User,
+  edit db: State,
+  id: Text,
+  shown: PairTickets,
+  partner: Wanted,
+) -> Int {
+  var listing = access.listing(db, user, id)
+  (tied_at, place) = listing.queue.find(shown.tied)
+    else fail calls.invalid("That claim is no longer waiting, so you can't change its partner.")
+  tied = copy listing.queue.lines[tied_at][place]
+  access.check_own(user, tied.taker)
+  figures = listing.details.figures
+  some(pair) = tied.pair else fail no_partner(figures[tied_at].name)
+  if pair.part is not :tied { fail no_partner(figures[tied_at].name) }
+  if pair.other_ticket != shown.partner {
+    fail calls.invalid("This pair has changed since it was shown. Check it, and try again.")
+  }
+
+  // Giving up a held partner would be withdrawing from a confirmed set.
+  old_name = figures[pair.other_figure].name
+  (old_at, old_place) = listing.queue.find_other_half(tied_at, tied)
+    else fail calls.invalid("Your {old_name} has been confirmed, so you can't change it.")
+  new_at = listing.position_of(partner.figure_id)
+  if new_at == old_at {
+    fail calls.invalid("{old_name} is already this pair's partner.")
+  }
+
+  check_tied(listing, tied_at, new_at)
+  price = checked_price(listing, new_at, user, partner.shown_price, verb: "Pick")
+
+  listing.queue.leave(old_at, old_place)
+  set = listing.queue.join_as_partner(new_at, price, tied_at, place)
+  db.listings.put(id, listing)
+  set
+}
+
+fn no_partner(name: Str) -> calls.CallError {
+  calls.invalid("Your {name} has no partner to change.")
 }
 
 // Takes out both halves of a pair, or else neither.

@@ -1,12 +1,15 @@
 import tasks
-import server/scenarios { TestClient, anonymous }
+import server/scenarios { TestClient, anonymous, kill, start }
+import ../share/money { Price }
 import ./account { joined, signed_in }
 import ./listings { forest, fox, owl, put_on_sale, revise, seen, toad }
 import ./main { play }
+import ./pairs { orders_of, takings_of }
 import ./releases
 import ./sets { confirming }
-import ./ties { Tied, tie, tied_sale }
+import ./ties { Tied, tie, tied_sale, two_pairs }
 import ./shop
+import ./orders
 
 // Claims a figure at any price, and returns its set.
 pub fn claim_figure(viewer: TestClient, id: Str, figure_id: Int) -> Int {
@@ -21,6 +24,23 @@ pub fn claim_pair(viewer: TestClient, id: Str, figure_id: Int, partner_id: Int) 
   )
   sets = viewer.send(Server.claims.make_pair(id, tied, partner))
   (sets.tied, sets.partner)
+}
+
+// Changes the partner of the pair that has these tickets, and returns the new one's set.
+pub fn change_to(
+  viewer: TestClient,
+  id: Str,
+  tickets: (Int, Int),
+  figure_id: Int,
+  shown_price: Price = 99_999,
+) -> Int {
+  shown = PairTickets { tied: tickets.0, partner: tickets.1 }
+  viewer.send(Server.claims.change_partner(id, shown, Wanted { figure_id, shown_price }))
+}
+
+// The figure, the set and the price of each of the viewer's waiting claims.
+pub fn places_of(viewer: TestClient) -> List<(Int, Int, Price)> {
+  viewer.send(Server.claims.mine()).map(it => (it.character.id, it.set, it.price))
 }
 
 // How many claims are waiting for the fox, the owl and the toad.
@@ -253,5 +273,138 @@ test "once either half is confirmed, the other can't be withdrawn" with scenario
     }
 
     expect cy.send(Server.claims.mine()).size == 1
+  })
+}
+
+test "a change of partner depends on the new one alone, and not on the tied figure" with scenarios {
+  play(() => {
+    Tied { host, cy, di, id, .. } = two_pairs()
+    revise(host, id, it => { (it.stock, it.limit, it.figures[0].price) = (3, 1, 99) })
+    tie(host, id, fox, [owl])
+    expect change_to(cy, id, (3, 4), owl, 70) == 2
+    expect places_of(cy) == [(fox, 2, 89), (owl, 2, 59.5)]
+    expect places_of(di) == [(toad, 1, 30), (fox, 3, 89)]
+  })
+}
+
+test "a change of partner that's refused leaves the pair as it was" with scenarios {
+  play(() => {
+    Tied { host, bo, cy, di, id, .. } = two_pairs()
+    refusal: Str = match each(0..5) {
+      0 => {
+        revise(host, id, it => { it.figures[1].price = 65 })
+        "Owl now costs ¥65. Pick it again if you still want it."
+      }
+      1 => {
+        host.send(Server.listings.pause(seen(host, id)))
+        "Forest Friends isn't taking claims right now."
+      }
+      2 => {
+        tie(host, id, fox, [toad])
+        "Owl is no longer offered with Fox."
+      }
+      3 => {
+        _ = (claim_figure(cy, id, owl), claim_figure(cy, id, owl))
+        "You can have only 2 claims waiting on Owl."
+      }
+      else => {
+        revise(host, id, it => { it.stock = 3 })
+        _ = (claim_figure(bo, id, owl), claim_figure(di, id, owl))
+        "Owl has been claimed in every set that's in stock."
+      }
+    }
+
+    before = cy.send(Server.claims.mine())
+    expect change_to(cy, id, (3, 4), owl, 59.5) fails e and e.message == refusal
+    expect cy.send(Server.claims.mine()) == before
+    expect places_of(cy).filter(it => it.0 != owl) == [(toad, 1, 30), (fox, 2, 89)]
+  })
+}
+
+test "only its viewer changes a pair, and only to another of its figure's partners" with scenarios {
+  play(() => {
+    Tied { host, ann, cy, di, id, .. } = two_pairs()
+    for other in [di, host] {
+      expect change_to(other, id, (3, 4), owl) fails e and e.message == "That isn't your claim."
+    }
+
+    expect change_to(ann, id, (1, 2), owl) fails e
+      and e.message == "Your Fox has no partner to change."
+    expect change_to(cy, id, (4, 3), owl) fails e
+      and e.message == "Your Toad has no partner to change."
+    expect change_to(cy, id, (3, 4), toad) fails e
+      and e.message == "Toad is already this pair's partner."
+    expect change_to(cy, id, (3, 4), fox) fails e and e.kind is :invalid
+    expect places_of(cy) == [(toad, 1, 30), (fox, 2, 89)]
+  })
+}
+
+test "a host changes her own pair's partner as any viewer would" with scenarios {
+  play(() => {
+    Tied { host, id, .. } = two_pairs()
+    expect claim_pair(host, id, fox, toad) == (4, 3) and change_to(host, id, (7, 8), owl) == 2
+    expect places_of(host) == [(owl, 2, 59.5), (fox, 4, 89)]
+    expect host.send(Server.releases.mine()).is_empty()
+  })
+}
+
+test "a pair that was changed and changed back isn't the one that was shown" with scenarios {
+  play(() => {
+    Tied { cy, id, .. } = two_pairs()
+    expect change_to(cy, id, (3, 4), owl) == 2 and change_to(cy, id, (3, 7), toad) == 2
+    expect change_to(cy, id, (3, 4), owl) fails e and e.message.starts_with("This pair has changed")
+  })
+}
+
+test "a held partner can't be changed, since its set is confirmed" with scenarios {
+  play(() => {
+    Tied { host, cy, id, .. } = two_pairs()
+    host.send(confirming(id, 1, [1, 2, 4]))
+    expect change_to(cy, id, (3, 4), owl) fails e
+      and e.message == "Your Toad has been confirmed, so you can't change it."
+    expect places_of(cy) == [(fox, 2, 89)] and takings_of(host, id)[2] == (1, 30)
+  })
+}
+
+test "a change of partner is saved whole and once, even if the server crashes" with scenarios {
+  play(() => {
+    Tied { cy, id, .. } = two_pairs()
+    same_call = cy.with_header("idempotency-key", "first-change")
+    (shown, wanted) =
+      (PairTickets { tied: 3, partner: 4 }, Wanted { figure_id: owl, shown_price: 59.5 })
+    _ = simulate(() => same_call.post_call(Server.claims.change_partner(id, shown, wanted)))
+    expect places_of(cy).size == 2
+    expect same_call.send(Server.claims.change_partner(id, shown, wanted)) == 2
+    expect places_of(cy) == [(fox, 2, 89), (owl, 2, 59.5)]
+  })
+}
+
+test "a new partner lasts through a restart, and goes on its tied figure's order" with scenarios {
+  play(() => {
+    Tied { host, ann, cy, di, id, .. } = two_pairs()
+    ann.send(Server.claims.withdraw(id, 1))
+    _ = change_to(di, id, (5, 6), owl)
+    kill()
+    start([])
+    host.send(confirming(id, 1, [3, 2, 4]))
+    host.send(Server.sets.fill_gap(id, toad, 2, 30))
+    host.send(confirming(id, 2, [5, 7, 8]))
+    expect orders_of(cy) == [(1, 119)] and orders_of(di) == [(2, 148.5)]
+    expect takings_of(host, id) == [(5, 327), (0, 0), (0, 0), (1, 30)]
+  })
+}
+
+test "a partner can't be changed once its tied figure is confirmed" with scenarios {
+  play(() => {
+    Tied { host, ann, cy, di, id, .. } = two_pairs()
+    ann.send(Server.claims.withdraw(id, 1))
+    di.send(Server.claims.withdraw(id, 5))
+    expect change_to(cy, id, (3, 4), owl) == 2
+    host.send(Server.sets.fill_gap(id, toad, 1, 30))
+    host.send(confirming(id, 1, [3, 2, 8]))
+    expect cy.send(Server.orders.mine()).owed == 89
+    expect change_to(cy, id, (3, 7), toad) fails e
+      and e.message == "That claim is no longer waiting, so you can't change its partner."
+    expect places_of(cy) == [(owl, 2, 59.5)]
   })
 }

@@ -7,7 +7,7 @@ import ../share/money { Price }
 import ./account
 import ./addresses
 import ./board { Shelf, TrayPage }
-import ./claims { PairSets, WaitingClaim, Wanted }
+import ./claims { PairSets, PairTickets, WaitingClaim, Wanted }
 import ./orders { Purchases }
 import ./releases { Notice }
 import ./roles { Role }
@@ -21,6 +21,7 @@ pub type ListingCall =
   | trays(shelf: Shelf, page: Int)
   | make_claim(figure_id: Int, shown_price: Price)
   | make_pair(tied: Wanted, partner: Wanted)
+  | change_partner(shown: PairTickets, partner: Wanted)
   | withdraw(ticket: Int)
 
 // Every export that a viewer can call and whose reply comes from the tables. Add a case for each
@@ -54,6 +55,7 @@ fn call_on_listing(edit db: State, user: User, id: Text, call: ListingCall) -> R
     :trays(shelf, page) => :trays(board.trays(user, db, id, shelf, page))
     :make_claim(figure_id, price) => :set(claims.make(user, edit db, id, figure_id, price))
     :make_pair(tied, partner) => :pair_sets(claims.make_pair(user, edit db, id, tied, partner))
+    :change_partner(shown, partner) => :set(claims.change_partner(user, edit db, id, shown, partner))
     :withdraw(ticket) => {
       claims.withdraw(user, edit db, id, ticket)
       :done

@@ -2,7 +2,7 @@ import test_tabs { css }
 import server/scenarios { TestClient, kill, start, wait }
 import ../share/catalog { Figure }
 import ./account { joined, signed_in }
-import ./claims { claim_figure }
+import ./claims { claim_figure, claim_pair }
 import ./listings { forest, fox, owl, put_on_sale, revise, seen, toad }
 import ./main { play }
 import ./releases
@@ -36,6 +36,18 @@ pub fn tied_sale() -> Tied {
   _ = (claim_figure(ann, id, fox), claim_figure(bo, id, owl))
   tie(host, id, fox, [owl, toad])
   Tied { host, ann, bo, cy: joined("cy"), di: joined("di"), id }
+}
+
+// Cy and then Di have claimed the fox with the toad. The tickets are in brackets.
+//
+//            Fox       Owl       Toad
+//     set 1  ann (1)   bo (2)    cy (4)
+//     set 2  cy (3)              di (6)
+//     set 3  di (5)
+pub fn two_pairs() -> Tied {
+  sale = tied_sale()
+  for viewer in [sale.cy, sale.di] { _ = claim_pair(viewer, sale.id, fox, toad) }
+  sale
 }
 
 test "no character is both tied and a partner, and only a host changes a tie" with scenarios {
