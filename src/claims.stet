@@ -7,14 +7,15 @@ import ./access
 import ./characters { Character }
 import ./pairs { OtherHalf }
 import ./promises
-import ./queue { Pair }
+import ./queue { Claim, Pair }
 import ./rules
 import ./saved_listing { Listing }
 import ./state { State }
 
 pub type Refusal = not_open | sold_out | at_limit
 
-// `lacking` is what the claim's set still needs.
+// `lacking` is what the claim's set still needs. `changeable` is none unless this is a tied figure
+// whose partner can be changed.
 pub data WaitingClaim {
   listing_id: Text,
   title: Text,
@@ -24,6 +25,7 @@ pub data WaitingClaim {
   set: Int,
   lacking: List<Text>,
   other_half: OtherHalf?,
+  changeable: PairTickets?,
 }
 
 // Whether this viewer has such a claim, in that set, and the set lacks just those characters.
@@ -82,11 +84,20 @@ fn own_claims(db: State, user: User, id: Str, listing: Listing) -> List<WaitingC
         set,
         lacking: characters.lacking(listing, set),
         other_half: pairs.other_half(db.sets, id, listing, waiting),
+        changeable: changeable(listing, position, waiting),
       })
     }
   }
 
   found.sorted_by(it => it.set)
+}
+
+// Returns none unless this claim has a partner that's waiting, and another is offered.
+fn changeable(listing: Listing, position: Int, tied: Claim) -> PairTickets? {
+  pair = try tied.pair
+  if pair.part is not :tied or listing.queue.place_of_other(pair) is none { return none }
+  if listing.offered_partners(position).all(it => it == pair.other_figure) { return none }
+  PairTickets { tied: tied.ticket, partner: pair.other_ticket }
 }
 
 // Returns why this user can't claim a figure, if they can't. The page's buttons go by this too.

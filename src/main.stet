@@ -27,7 +27,13 @@ claim never uses private_rows.read_as except [access.read_address]
 
 // Each of these mutations claims just what it does to the lines, which a new caller would have to
 // do too.
-claim never uses queue.Queue.join except [claims.make, claims.make_pair, claims.change_partner, sets.fill_gap]
+claim never uses queue.Queue.join except [
+  claims.make,
+  claims.make_pair,
+  claims.change_partner,
+  sets.fill_gap,
+]
+
 claim never uses queue.Queue.leave except [claims.change_partner, claims.withdraw, releases.release]
 claim never uses queue.Queue.clear except [releases.end_sale]
 

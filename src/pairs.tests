@@ -1,15 +1,18 @@
-import test_tabs { css }
+import calls { Seen }
+import test_tabs { css, role }
 import server/scenarios { TestClient, wait }
+import ../share/catalog { Figure, Promotion }
 import ../share/money { Yuan }
-import ./claims { claim_figure, claim_pair }
+import ./claims { change_to, claim_figure, claim_pair, places_of }
 import ./desk
-import ./listings { fox, owl, seen, toad }
+import ./listings { forest, fox, owl, put_on_sale, revise, seen, toad }
 import ./main { play }
 import ./orders
 import ./packing { marking, rows_at }
+import ./promotions
 import ./releases
 import ./sets { confirming }
-import ./ties { Tied, tied_sale }
+import ./ties { Tied, tie, tied_sale, two_pairs }
 
 // Each of the viewer's orders, as its set and its total, with the oldest first.
 pub fn orders_of(viewer: TestClient) -> List<(Int, Yuan)> {
@@ -196,5 +199,187 @@ test "an order shows where its figure's partner is, until a host releases that"
     wait(5s)
     expect tab.texts(css(".other-half")) == ["With Toad, which was released"]
     expect tab.is_visible("You owe ¥89")
+  })
+}
+
+// ## Changing a partner
+
+const change_fox = "Change partner of Fox in set 2"
+
+test "a viewer changes a partner and changes back, and the tied figure stays where it is"
+    with scenarios, test_tabs {
+  play(() => {
+    Tied { host, cy, di, id, .. } = two_pairs()
+    tab = cy.open_tab(each("/claims", "/listings/{id}"))
+    expect tab.texts(css(".waiting small"))[2..] == ["Set 2 needs Owl", "With Toad, in set 1"]
+    expect tab.texts(css(".waiting .change")) == ["Change partner"]
+    tab.click(change_fox)
+    expect tab.texts(css(".half")) == ["Owl · set 2 · ¥59.50"]
+    expect tab.is_visible(
+      "Your Fox keeps its place, at ¥89. You'll lose your place in line for Toad."
+    )
+    tab.click("Change, for ¥148.50 in all")
+    expect tab.is_visible("Your Fox is now with Owl, in set 2.") and tab.count(css("dialog")) == 0
+    expect tab.texts(css(".waiting p")) == ["Fox · set 2 · ¥89", "Owl · set 2 · ¥59.50"]
+    expect host.open_tab("/studio/listings/{id}").texts(css("#set-2 .other-half"))
+      == ["With Owl, in set 2", "With Fox, in set 2"]
+    expect places_of(di) == [(toad, 1, 30), (fox, 3, 89)]
+
+    tab.click(change_fox)
+    tab.click("Change, for ¥119 in all")
+    expect tab.texts(css(".waiting p")) == ["Fox · set 2 · ¥89", "Toad · set 2 · ¥30"]
+    expect places_of(di) == [(toad, 1, 30), (fox, 3, 89)]
+  })
+}
+
+test "the new total has the tied figure's old price and the partner's asking price"
+    with scenarios, test_tabs {
+  play(() => {
+    Tied { host, cy, id, .. } = two_pairs()
+    revise(host, id, it => { it.figures[0].price = 99 })
+    host.send(Server.promotions.start(id, owl, "Hoot!", 50))
+    tab = cy.open_tab("/claims")
+    tab.click(change_fox)
+    tab.click("Change, for ¥139 in all")
+    host.send(Server.promotions.end(id, Seen.of(Promotion {
+      figure_id: owl,
+      pitch: "Hoot!",
+      price: 50,
+    })))
+
+    wait(5s)
+    expect tab.texts(css(".waiting p")) == ["Fox · set 2 · ¥89", "Owl · set 2 · ¥50"]
+  })
+}
+
+test "a change that's out of date is refused in words" with scenarios, test_tabs {
+  play(() => {
+    Tied { host, cy, id, .. } = two_pairs()
+    tab = cy.open_tab("/claims")
+    tab.click(change_fox)
+    refusal: Str = match each(0..4) {
+      0 => {
+        revise(host, id, it => { it.figures[1].price = 65 })
+        "Owl now costs ¥65."
+      }
+      1 => {
+        host.send(Server.listings.pause(seen(host, id)))
+        "Forest Friends isn't taking claims right now."
+      }
+      2 => {
+        tie(host, id, fox, [toad])
+        "Owl is no longer offered with Fox."
+      }
+      else => {
+        _ = (claim_figure(cy, id, owl), claim_figure(cy, id, owl))
+        "You can have only 2 claims waiting on Owl."
+      }
+    }
+
+    wait(5s)
+    tab.click("Change, for ¥148.50 in all")
+    expect tab.has_text(css("body"), refusal)
+    expect places_of(cy).filter(it => it.0 != owl) == [(toad, 1, 30), (fox, 2, 89)]
+  })
+}
+
+test "a viewer who goes ahead on two screens makes one change" with scenarios, test_tabs {
+  play(() => {
+    Tied { cy, id, .. } = two_pairs()
+    (first, second) = (cy.open_tab("/claims"), cy.open_tab("/listings/{id}"))
+    first.click(change_fox)
+    second.click(change_fox)
+    first.click("Change, for ¥148.50 in all")
+    wait(each(0s, 5s))
+    second.click("Change, for ¥148.50 in all")
+    expect second.has_text(css("body"), "This pair has changed since it was shown.")
+    expect places_of(cy) == [(fox, 2, 89), (owl, 2, 59.5)]
+  })
+}
+
+test "one press makes one change, whatever the network does" with scenarios, test_tabs {
+  play(() => {
+    Tied { cy, .. } = two_pairs()
+    tab = cy.open_tab("/claims")
+    tab.click(change_fox)
+    tab.set_network(each(:lost_request(1), :lost_reply(1), :repeat(5s)))
+    tab.click("Change, for ¥148.50 in all")
+    wait(45s)
+    expect places_of(cy) == [(fox, 2, 89), (owl, 2, 59.5)] and tab.count(css("dialog")) == 0
+    expect not tab.has_text(css("body"), "This pair has changed")
+  })
+}
+
+test "there's no button without a waiting pair and another partner to pick"
+    with scenarios, test_tabs {
+  play(() => {
+    Tied { host, ann, bo, cy, id, .. } = two_pairs()
+    expect ann.open_tab("/claims").count(css(".change")) == 0
+    tab = cy.open_tab("/claims")
+    expect tab.is_visible(change_fox)
+    match each(0..5) {
+      0 => tie(host, id, fox, [])
+      1 => tie(host, id, fox, [toad])
+      2 => host.send(confirming(id, 1, [1, 2, 4]))
+      3 => {
+        revise(host, id, it => { it.stock = 3 })
+        _ = (claim_figure(bo, id, owl), claim_figure(ann, id, owl))
+      }
+      else => {
+        ann.send(Server.claims.withdraw(id, 1))
+        _ = change_to(cy, id, (3, 4), owl)
+        host.send(confirming(id, 1, [3, 2, 6]))
+      }
+    }
+
+    wait(5s)
+    expect tab.count(css(".change")) == 0 and tab.count(css(".waiting li")) > 0
+  })
+}
+
+test "a viewer picks among the other partners, and is told why one can't be had"
+    with scenarios, test_tabs {
+  play(() => {
+    Tied { host, cy, .. } = tied_sale()
+    var details = forest()
+    details.figures.push(Figure { id: 44, name: "Newt", price: 9, color: :red })
+    details.figures.push(Figure { id: 55, name: "Vole", price: 12, color: :gray })
+    id = put_on_sale(host, details)
+    tie(host, id, fox, [owl, toad, 44, 55])
+    _ = (claim_pair(cy, id, fox, toad), claim_figure(cy, id, owl), claim_figure(cy, id, owl))
+    host.send(Server.listings.pause(seen(host, id)))
+    tab = cy.open_tab("/claims")
+    tab.click("Change partner of Fox in set 1")
+    tab.click(role(:radio, "Newt"))
+    tab.click("Change, for ¥98 in all")
+    expect tab.is_visible("Forest Friends isn't taking claims right now.")
+
+    host.send(Server.listings.open(seen(host, id)))
+    tab.click("Change partner of Fox in set 1")
+    expect tab.texts(css(".half"))
+      == ["Owl · at your limit · ¥59.50", "Newt · set 1 · ¥9", "Vole · set 1 · ¥12"]
+    expect tab.is_disabled(role(:radio, "Owl")) and tab.is_disabled("Change")
+    tab.click(role(:radio, "Vole"))
+    tab.click("Change, for ¥101 in all")
+    expect places_of(cy) == [(fox, 1, 89), (owl, 1, 59.5), (55, 1, 12), (owl, 2, 59.5)]
+  })
+}
+
+test "a new partner is withdrawn or released with its tied figure" with scenarios, test_tabs {
+  play(() => {
+    Tied { host, cy, di, id, .. } = two_pairs()
+    _ = change_to(cy, id, (3, 4), owl)
+    tab = cy.open_tab("/claims")
+    if each(true, false) {
+      tab.click("Withdraw Fox from set 2")
+      expect tab.is_visible("Withdraw from both Fox and Owl?")
+      tab.click("Withdraw both")
+    } else {
+      host.send(Server.releases.release(id, 7))
+      wait(5s)
+      expect tab.has_text(css(".release"), "The host released your claims on Owl and Fox,")
+    }
+
+    expect places_of(cy).is_empty() and places_of(di) == [(toad, 1, 30), (fox, 2, 89)]
   })
 }

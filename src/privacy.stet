@@ -55,7 +55,8 @@ fn call_on_listing(edit db: State, user: User, id: Text, call: ListingCall) -> R
     :trays(shelf, page) => :trays(board.trays(user, db, id, shelf, page))
     :make_claim(figure_id, price) => :set(claims.make(user, edit db, id, figure_id, price))
     :make_pair(tied, partner) => :pair_sets(claims.make_pair(user, edit db, id, tied, partner))
-    :change_partner(shown, partner) => :set(claims.change_partner(user, edit db, id, shown, partner))
+    :change_partner(shown, partner) =>
+      :set(claims.change_partner(user, edit db, id, shown, partner))
     :withdraw(ticket) => {
       claims.withdraw(user, edit db, id, ticket)
       :done

@@ -161,11 +161,22 @@ pub fn Queue.join(edit self, figure: Int, taker: Taker, price: Price, pair: Pair
   set
 }
 
-// Puts a new partner for the tied claim at `place` at the back of the figure's line, and returns the
-// set that it falls into.
-pub fn Queue.join_as_partner(edit self, figure: Int, price: Price, tied_figure: Int, place: Int) -> Int {
+// Puts a new partner for the tied claim at `place` at the back of the figure's line, and returns
+// the set that it falls into.
+pub fn Queue.join_as_partner(
+  edit self,
+  figure: Int,
+  price: Price,
+  tied_figure: Int,
+  place: Int,
+) -> Int {
   tied = copy @lines[tied_figure][place]
-  @lines[tied_figure][place].pair = Pair { part: :tied, other_figure: figure, other_ticket: @next_ticket }
+  @lines[tied_figure][place].pair = Pair {
+    part: :tied,
+    other_figure: figure,
+    other_ticket: @next_ticket,
+  }
+
   as_partner = Pair { part: :partner, other_figure: tied_figure, other_ticket: tied.ticket }
   @join(figure, tied.taker, price, as_partner)
 }

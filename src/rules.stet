@@ -78,7 +78,8 @@ pub fn keeps_others_claims(was: Listing?, now: Listing?, user_id: Str) -> Bool {
   }
 }
 
-// One half of a pair only joins its line in the change in which the other does, or as a new partner.
+// One half of a pair only joins its line in the change in which the other does, or as a new
+// partner.
 pub fn claims_whole_pairs(was: Listing?, now: Listing?) -> Bool {
   before = (was else return true).queue
   after = (now else return true).queue
@@ -104,13 +105,13 @@ fn has_other_half(queue: Queue, figure: Int, half: Claim, pair: Pair) -> Bool {
   line.any(it => it.ticket == pair.other_ticket and it.taker == half.taker and it.pair == back)
 }
 
-// Whether the tied claim that has this ticket has given up a waiting partner for a new one, and kept
-// its place, its taker and its price.
+// Whether the tied claim that has this ticket has given up a waiting partner for a new one, and
+// kept its place, its taker and its price.
 fn changes_partner(before: Queue, after: Queue, figure: Int, ticket: Int) -> Bool {
-  (some(old_line), some(line)) = (before.lines.get(figure), after.lines.get(figure)) else return false
+  old_line = before.lines.get(figure) else return false
   place = old_line.find_where(it => it.ticket == ticket) else return false
   was = old_line[place]
-  now = line.get(place) else return false
+  now = after.lines.get(figure)?.get(place) else return false
   (some(old_pair), some(pair)) = (was.pair, now.pair) else return false
   now == Claim { ..was, pair }
     and after.confirmed == before.confirmed

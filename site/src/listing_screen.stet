@@ -1,12 +1,12 @@
 // One listing, where a viewer claims figures and watches the sets fill.
-import ../../src/claims
+import ../../src/claims { WaitingClaim }
 import ../../src/orders
 import ../../src/releases
 import ../../src/shop
 import ./layout { Shell }
 import ./offers { Offers, Spotlight }
 import ./own_orders { ConfirmedClaims }
-import ./pair_dialog { PairDialog }
+import ./pair_dialog { ChangeDialog, PairDialog }
 import ./progress { Progress }
 import ./release_notices { ReleaseNotices }
 import ./sale_controls { StatusBadge }
@@ -23,6 +23,9 @@ view ListingScreen(id: Text) at "/listings/{id}" in Shell {
 
   // The position of the tied figure whose partner is being picked.
   var pairing: Int? = none
+
+  // The claim whose partner is being changed, as it was shown.
+  var changing: WaitingClaim? = none
 
   <title>{@sale.title}</title>
   <main class="flow">
@@ -53,7 +56,7 @@ view ListingScreen(id: Text) at "/listings/{id}" in Shell {
             "You have none waiting. Claims fill sets in the order that they arrive, and you can withdraw until your set is confirmed."
           </p>
         } else {
-          <WaitingClaims claims={@mine}/>
+          <WaitingClaims claims={@mine} on.change_partner={@changing = value}/>
         }
         if not @bought.is_empty() { <ConfirmedClaims orders={@bought}/> }
       </aside>
@@ -61,6 +64,9 @@ view ListingScreen(id: Text) at "/listings/{id}" in Shell {
     <SetBoard sale={@sale}/>
     if @pairing is some(position) {
       <PairDialog key={position} sale={@sale} position={position} on.close={@pairing = none}/>
+    }
+    if @changing is some(tied) {
+      <ChangeDialog key={tied.ticket} sale={@sale} tied={tied} on.close={@changing = none}/>
     }
   </main>
 }

@@ -4,10 +4,12 @@ import ../../src/addresses
 import ../../src/claims { WaitingClaim }
 import ../../src/orders
 import ../../src/releases
+import ../../src/shop
 import ./address_card { AddressCard }
 import ./halves
 import ./layout { Shell }
 import ./own_orders { AmountOwed, OwnOrders }
+import ./pair_dialog { ChangeDialog }
 import ./release_notices { ReleaseNotices }
 import ./waiting_claims { WaitingClaims }
 
@@ -39,6 +41,9 @@ view Waiting(claims: List<WaitingClaim>) {
   live titles = Map.of(claims, it => (copy it.listing_id, copy it.title))
   live total = claims.sum(it => it.price + (halves.held(it.other_half).map(held => held.1) else 0))
 
+  // The claim whose partner is being changed, as it was shown.
+  var changing: WaitingClaim? = none
+
   <hgroup>
     <h2>"Waiting for a set"</h2>
     if not claims.is_empty() {
@@ -53,7 +58,22 @@ view Waiting(claims: List<WaitingClaim>) {
   for id, title in @titles key id {
     <div class="card">
       <h3><a href="/listings/{id}">{title}</a></h3>
-      <WaitingClaims claims={claims.filter(it => it.listing_id == id)}/>
+      <WaitingClaims
+        claims={claims.filter(it => it.listing_id == id)}
+        on.change_partner={@changing = value}
+      />
     </div>
+  }
+  if @changing is some(tied) {
+    <Changing tied={tied} on.close={@changing = none}/>
+  }
+}
+
+// This screen only fetches a sale once it's needed.
+view Changing(tied: WaitingClaim, on.close) {
+  live found = Server.shop.sale(tied.listing_id)
+
+  if @found is some(sale) {
+    <ChangeDialog key={tied.ticket} sale={sale} tied={tied} on.close={on.close()}/>
   }
 }

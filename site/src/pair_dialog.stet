@@ -1,8 +1,8 @@
-// Where a viewer picks the partner for a tied figure, and claims the two.
+// Where a viewer picks the partner for a tied figure, and claims the two or changes their pair.
 import widgets/dialog
 import widgets/toasts
 import ../../share/money { yuan }
-import ../../src/claims { Wanted }
+import ../../src/claims { WaitingClaim, Wanted }
 import ../../src/shop { Offer, Sale }
 import ./toy { Portrait }
 
@@ -11,7 +11,7 @@ pub view PairDialog(sale: Sale, position: Int, on.close) {
   // total can't change just before a press.
   var tied = copy sale.offers[position]
   var partners = sale.offers[position].comes_with.map(at => copy sale.offers[at])
-  var picked_id = only_choice(sale, position)
+  var picked_id = only_choice(@partners)
 
   live name = @tied.character.name
   live picked = @partners.first_where(it => it.character.id == @picked_id)
@@ -36,24 +36,7 @@ pub view PairDialog(sale: Sale, position: Int, on.close) {
     <form class="pair" on.submit={await claim_both()}>
       <h2>"{@name} comes with a partner"</h2>
       <div class="half"><Half shown={@tied} now={sale.offers[position]}/></div>
-      <fieldset>
-        <legend>
-          if @partners.size > 1 { "Pick one of these {@partners.size}" } else { "Its partner" }
-        </legend>
-        for partner in @partners key partner.character.id {
-          <label class="half">
-            <Half shown={partner} now={sale.offers[partner.character.position]}/>
-            <input
-              type="radio"
-              name="partner"
-              aria-label={partner.character.name}
-              checked={partner.character.id == @picked_id}
-              disabled={partner.refusal is not none}
-              on.change={@picked_id = partner.character.id}
-            />
-          </label>
-        }
-      </fieldset>
+      <Partners sale={sale} partners={@partners} only="Its partner" picked_id={edit @picked_id}/>
       <p class="terms muted">
         "You can only withdraw the two together. Once either is confirmed, you can't withdraw the other. You only pay for the partner if you get {@name}."
       </p>
@@ -71,6 +54,84 @@ pub view PairDialog(sale: Sale, position: Int, on.close) {
   </dialog.Dialog>
 }
 
+// `tied` is the claim as it was shown, so the change is refused if its pair has changed since.
+pub view ChangeDialog(sale: Sale, tied: WaitingClaim, on.close) {
+  var partners = sale.offers[tied.character.position].comes_with
+    .filter(at => at != tied.other_half?.character.position)
+    .map(at => copy sale.offers[at])
+  var picked_id = only_choice(@partners)
+
+  live name = tied.character.name
+  live picked = @partners.first_where(it => it.character.id == @picked_id)
+
+  fn change() {
+    (some(shown), some(partner)) = (tied.changeable, copy @picked) else return
+    set = await Server.claims.change_partner(sale.id, shown, wanted(partner)) catch refusal {
+      if refusal.kind is not :invalid { fail refusal }
+      toasts.show(refusal.message, kind: :error)
+      await on.close()
+      return
+    }
+
+    toasts.show("Your {@name} is now with {partner.character.name}, in set {set}.", kind: :success)
+    await on.close()
+  }
+
+  <dialog.Dialog aria-label="Change the partner of {@name}" on.close={on.close()}>
+    <form class="pair" on.submit={await change()}>
+      <h2>"Change {@name}'s partner"</h2>
+      if @partners.is_empty() {
+        <p>"There's no other partner to pick now."</p>
+      } else {
+        <Partners
+          sale={sale}
+          partners={@partners}
+          only="Its new partner"
+          picked_id={edit @picked_id}
+        />
+      }
+      <p class="terms muted">
+        "Your {@name} keeps its place, at {yuan(tied.price)}."
+        if tied.other_half is some(old_partner) {
+          " You'll lose your place in line for {old_partner.character.name}."
+        }
+      </p>
+      <footer>
+        <button class="primary" disabled={@picked is none}>
+          if @picked is some(partner) {
+            "Change, for {yuan(tied.price + partner.price)} in all"
+          } else {
+            "Change"
+          }
+        </button>
+        <button type="button" on.click={on.close()}>"Cancel"</button>
+      </footer>
+    </form>
+  </dialog.Dialog>
+}
+
+// `only` is the heading if there's just one.
+view Partners(sale: Sale, partners: List<Offer>, only: Str, edit picked_id: Int?) {
+  <fieldset>
+    <legend>
+      if partners.size > 1 { "Pick one of these {partners.size}" } else { {only} }
+    </legend>
+    for partner in partners key partner.character.id {
+      <label class="half">
+        <Half shown={partner} now={sale.offers[partner.character.position]}/>
+        <input
+          type="radio"
+          name="partner"
+          aria-label={partner.character.name}
+          checked={partner.character.id == @picked_id}
+          disabled={not may_pick(partner)}
+          on.change={@picked_id = partner.character.id}
+        />
+      </label>
+    }
+  </fieldset>
+}
+
 view Half(shown: Offer, now: Offer) {
   live place = match now.refusal {
     some(:sold_out) => "all claimed"
@@ -82,10 +143,13 @@ view Half(shown: Offer, now: Offer) {
   <span class="about"><b>{shown.character.name}</b>" · {@place} · {yuan(shown.price)}"</span>
 }
 
-// The id of the partner, if there's just one that the viewer can claim.
-fn only_choice(sale: Sale, position: Int) -> Int? {
-  choices = sale.offers[position].comes_with.filter(at => sale.offers[at].refusal is none)
-  if choices.size == 1 { sale.offers[choices[0]].character.id } else { none }
+// If the sale is paused, it's left to the server to say so.
+fn may_pick(partner: Offer) -> Bool { partner.refusal is none | some(:not_open) }
+
+// The id of the partner, if there's just one that the viewer can pick.
+fn only_choice(partners: [Offer]) -> Int? {
+  choices = partners.filter(may_pick)
+  if choices.size == 1 { choices[0].character.id } else { none }
 }
 
 fn wanted(offer: Offer) -> Wanted {

@@ -6,16 +6,17 @@ import ./halves
 import ./toy { Portrait }
 import ./words
 
-pub view WaitingClaims(claims: List<WaitingClaim>) {
+// `on.change_partner` gets the tied figure's claim.
+pub view WaitingClaims(claims: List<WaitingClaim>, on.change_partner: WaitingClaim) {
   <ul class="list waiting">
     for waiting in claims key (waiting.listing_id, waiting.ticket) {
-      <ClaimRow waiting={waiting}/>
+      <ClaimRow waiting={waiting} on.change_partner={on.change_partner(waiting)}/>
       <HeldRow tied={waiting}/>
     }
   </ul>
 }
 
-view ClaimRow(waiting: WaitingClaim) {
+view ClaimRow(waiting: WaitingClaim, on.change_partner) {
   live name = waiting.character.name
   live is_final = waiting.other_half?.standing is some(:confirmed(_, _))
 
@@ -54,6 +55,15 @@ view ClaimRow(waiting: WaitingClaim) {
           {halves.whereabouts(other)}
           if @is_final { ", so you can't withdraw this" }
         </small>
+      }
+      if waiting.changeable is not none {
+        <button
+          class="small change"
+          aria-label="Change partner of {@name} in set {waiting.set}"
+          on.click={on.change_partner()}
+        >
+          "Change partner"
+        </button>
       }
     </div>
     if not @is_final {
