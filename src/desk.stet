@@ -3,7 +3,7 @@ import server/backend { Request, Staff, User }
 import ../share/money { Yuan }
 import ./access
 import ./board { Audience, Shelf, Tray, TrayPage }
-import ./pairs
+import ./pairs { OtherHalf }
 import ./promises
 import ./queue { Claim, Queue }
 import ./sets { NextSet }
@@ -41,11 +41,11 @@ export query one(host: Staff, request: Request, id: Text) -> Desk {
   database.read(request, db => Desk(db, host, audience, id))
 }
 
-// What the studio would keep if this claim were released.
-export query held_for(host: Staff, db: State, id: Text, ticket: Int) -> Tally {
-  queue = access.managed_listing(db, host, id).queue
-  (figure, place) = queue.find(ticket) else return Tally {}
-  Tally(pairs.held_for(db.sets, id, [copy queue.lines[figure][place]]).map(it => copy it.taken))
+// A waiting claim's other half, which the studio would keep on a release if it's held.
+export query other_half(host: Staff, db: State, id: Text, ticket: Int) -> OtherHalf? {
+  listing = access.managed_listing(db, host, id)
+  (figure, place) = try listing.queue.find(ticket)
+  pairs.other_half(db.sets, id, listing, listing.queue.lines[figure][place])
 }
 
 fn Desk.new(db: State, host: Staff, audience: Audience, id: Str) -> Desk {

@@ -279,7 +279,11 @@ fn Stall.send(self, step: Step) -> Int {
     :tie(figure, partners) => tie(@host, @id, ids[figure], partners.map(it => ids[it]))
     :withdraw(viewer, ticket) => @viewers[Int(viewer)].send(Server.claims.withdraw(@id, ticket))
     :release(ticket, may_keep) => {
-      kept = if may_keep { @host.send(Server.desk.held_for(@id, ticket)) } else { Tally {} }
+      kept = match @host.send(Server.desk.other_half(@id, ticket))?.standing {
+        some(:confirmed(_, price)) if may_keep => Tally { figures: 1, value: price }
+        else => Tally {}
+      }
+
       @host.send(Server.releases.release(@id, ticket, kept))
     }
     :fill_gap(figure, set, price) => @host.send(Server.sets.fill_gap(@id, ids[figure], set, price))

@@ -1,6 +1,6 @@
 import test_tabs { css }
 import server/scenarios { becomes_true, kill, start, wait }
-import ./claims { claim_figure, claim_pair, line_sizes }
+import ./claims { change_to, claim_figure, claim_pair, line_sizes }
 import ./listings { fox, owl, seen, toad }
 import ./main { play }
 import ./pairs { orders_of, takings_of, toad_held }
@@ -175,6 +175,29 @@ test "the studio keeps a held partner for good, and the host is asked again if t
     host.send(confirming(id, 2, [5, 6, 7]))
     expect orders_of(cy) == [(2, 148.5)]
     expect takings_of(host, id) == [(4, 297), (0, 0), (0, 0), (2, 60)]
+  })
+}
+
+test "a host who is asked again is told of the partner that the pair has now"
+    with scenarios, test_tabs {
+  play(() => {
+    Tied { host, bo, cy, id, .. } = tied_sale()
+    (other_host, _) = invited("hua", :host)
+    _ = claim_pair(cy, id, fox, toad)
+    desk = host.open_tab("/studio/listings/{id}")
+    desk.click("Release Fox from set 2")
+    expect desk.is_visible("Release @cy's claims on both Fox and Toad?")
+
+    bo.send(Server.claims.withdraw(id, 2))
+    _ = (change_to(cy, id, (3, 4), owl), claim_figure(bo, id, toad))
+    other_host.send(confirming(id, 1, [1, 5, 6]))
+    desk.click("Release both")
+    expect desk.has_text(
+      css("dialog"),
+      "Its partner, Owl, is held, so the studio will keep 1 figure, worth ¥59.50.",
+    )
+    desk.click("Release it")
+    expect takings_of(host, id)[3] == (1, 59.5)
   })
 }
 

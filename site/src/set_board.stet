@@ -54,21 +54,22 @@ view StudioTrays(id: Text, shelf: Shelf, edit page: Int) {
   live found = Server.desk.trays(id, shelf, @page)
 
   // `slot` is as it was when she pressed, though another claim may move into its place meanwhile.
-  // She's asked again if the claim's partner has been held by the time that she answers.
+  // She's asked again if the claim's partner has been held by the time that she answers, and it
+  // may be another partner by then.
   fn release(take slot: Slot) {
-    held = slot.held else return
-    var kept = match halves.held(held.other_half) {
-      none => Tally {}
-      some((_, price)) => Tally { figures: 1, value: price }
-    }
-
+    var held = slot.held else return
     loop {
+      kept = match halves.held(held.other_half) {
+        none => Tally {}
+        some((_, price)) => Tally { figures: 1, value: price }
+      }
+
       (question, detail, accept) = release_question(slot.character.name, held, kept)
       is_sure = await dialog.confirm(question, detail, accept: accept, is_destructive: true)
       if not is_sure { return }
       await Server.releases.release(id, held.ticket, kept) catch refusal {
         if refusal.code != "keeps_more" { fail refusal }
-        kept = await Server.desk.held_for(id, held.ticket)
+        held.other_half = await Server.desk.other_half(id, held.ticket)
         continue
       }
 
