@@ -8,7 +8,7 @@ import server/scenarios { TestClient, kill, start }
 import ../share/catalog { Promotion, Status }
 import ../share/money { Price, Yuan }
 import ./account { joined, signed_in }
-import ./claims { claim_figure, claim_pair }
+import ./claims { change_to, claim_figure, claim_pair }
 import ./listings { forest, put_on_sale, revise, seen }
 import ./main { play }
 import ./sets { confirming }
@@ -31,6 +31,7 @@ type Figure = Int where 0 <= it <= 2  // a position in `forest()`
 type Step =
   | take_one(Viewer, Figure)
   | take_pair(Viewer, tied: Figure, partner: Figure)
+  | change_partner(Viewer, tickets: (Int, Int), partner: Figure)
   | tie(Figure, partners: List<Figure>)
   | withdraw(Viewer, ticket: Int)
   | release(ticket: Int, may_keep: Bool)
@@ -119,6 +120,12 @@ fn Model.offered(self, figure: Int) -> List<Figure> {
   @partners[figure].filter(partner => @first_gap(partner) <= stock)
 }
 
+// The partners that a tied figure's viewer can pick from instead of the one that it has.
+fn Model.other_partners(self, tied: Entry) -> List<Figure> {
+  partner = @waiting().first_where(it => it.tied_to == tied.ticket) else return []
+  @offered(tied.figure).filter(it => it != partner.figure)
+}
+
 // Returns the claim's set.
 fn Model.add(edit self, viewer: Viewer?, figure: Figure, tied_to: Int? = none) -> Int {
   set = @first_gap(figure)
@@ -140,6 +147,13 @@ fn Model.take_step(edit self, step: Step) -> Int? {
       if not @may_claim(viewer, tied) or not @may_claim(viewer, partner) { return none }
       set = @add(viewer, tied)
       return 10 * set + @add(viewer, partner, tied_to: @tickets)
+    }
+    :change_partner(viewer, (ticket, shown), partner) => {
+      tied = try @waiting().first_where(it => it.ticket == ticket and it.viewer == viewer)
+      if @other_half(tied)?.ticket != shown { return none }
+      if not @other_partners(tied).has(partner) or not @may_claim(viewer, partner) { return none }
+      @entries.retain(it => it.ticket != shown)
+      return @add(viewer, partner, tied_to: ticket)
     }
     :tie(figure, partners) => {
       var all = copy @partners
@@ -276,6 +290,8 @@ fn Stall.send(self, step: Step) -> Int {
       sets = claim_pair(@viewers[Int(viewer)], @id, ids[tied], ids[partner])
       return 10 * sets.0 + sets.1
     }
+    :change_partner(viewer, tickets, partner) =>
+      return change_to(@viewers[Int(viewer)], @id, tickets, ids[partner])
     :tie(figure, partners) => tie(@host, @id, ids[figure], partners.map(it => ids[it]))
     :withdraw(viewer, ticket) => @viewers[Int(viewer)].send(Server.claims.withdraw(@id, ticket))
     :release(ticket, may_keep) => {
@@ -331,6 +347,7 @@ data Shown {
   offers: List<(Int, Price)>,  // where a new claim would fall, and its price
   partners: List<List<Int>>,  // what each figure comes with
   other_halves: List<(Text, Int)?>,  // the name and the set of each claim's other half
+  changeable: List<(Int, Int)>,  // the tickets of each pair whose partner can be changed
   board: List<(Int, List<Int>)>,  // each open set's tickets
   notices: List<(List<Text>, List<Text>)>,
   orders: List<(Int, Stage, Address?, List<(Int, Text, Price)>)>,  // with each figure's set
@@ -350,6 +367,9 @@ fn Model.shown_to(self, viewer: Viewer) -> Shown {
     other_halves: own.filter(it => @set_of(it) > @confirmed).map(it => {
       @other_half(it).map(half => (copy names[half.figure], @set_of(half)))
     }),
+    changeable: own
+      .filter(it => @set_of(it) > @confirmed and not @other_partners(it).is_empty())
+      .filter_map(it => @other_half(it).map(half => (it.ticket, half.ticket))),
     board: sets.filter(((set, tickets)) => set > @confirmed and not tickets.is_empty()),
     notices: @notices.filter(it => it.0 == viewer).map(it => (copy it.1, copy it.2)),
     orders: sets.filter(((set, _)) => not @order(set, viewer).is_empty()).map(((set, _)) => {
@@ -384,6 +404,7 @@ fn Stall.shown_to(self, viewer: Viewer) -> Shown {
       :waiting(set) | :confirmed(set, _) => (copy half.character.name, set)
       :released => (copy half.character.name, 0)
     })),
+    changeable: waiting.filter_map(it => it.changeable.map(pair => (pair.tied, pair.partner))),
     board: trays.map(tray => (tray.number, tray.slots.filter_map(slot => slot.held?.ticket))),
     notices: client.send(Server.releases.mine()).map(it => (copy it.names, it.kept.sorted())),
     orders: purchases.orders.sorted_by(it => it.set).map(order => {
@@ -487,6 +508,21 @@ fn Model.draw_tied_step(self, edit rng: random.Rng) -> Step {
   }
 }
 
+// The same, but half of the steps try to change a pair that was claimed, if there is one. Most of
+// those are by its viewer, and name the partner that it has.
+fn Model.draw_changing_step(self, edit rng: random.Rng) -> Step {
+  halves = @entries.filter(it => it.tied_to is not none)
+  if halves.is_empty() or rng.below(2) == 0 { return @draw_tied_step(edit rng) }
+  half = halves[halves.size - 1 - rng.below(min(3, halves.size))]
+  (some(owner), some(tied)) = (half.viewer, half.tied_to) else panic("only viewers claim pairs")
+  match rng.below(10) {
+    0 => :change_partner(Viewer.all[rng.below(2)], (tied, half.ticket), Figure(rng.below(3)))
+    1 => :change_partner(owner, (tied, half.ticket - 1), Figure(rng.below(3)))
+    2 => :tie(0, [1, 2])
+    else => :change_partner(owner, (tied, half.ticket), if half.figure == 1 { 2 } else { 1 })
+  }
+}
+
 fn Stall.expect_as_modeled(self, edit model: Model, step: Step) {
   expect (step, @take_step(step)) == (step, model.take_step(step))
   for viewer in Viewer.all {
@@ -524,6 +560,25 @@ test "a long sale with ties goes as the model says" (seed: u32) with scenarios {
     for step in opening { stall.expect_as_modeled(edit model, step) }
     for _ in 0..75 {
       step = model.draw_tied_step(edit rng)
+      stall.expect_as_modeled(edit model, step)
+    }
+  })
+}
+
+test "a long sale in which partners are changed goes as the model says" (seed: u32) with scenarios {
+  set_time_limit(5m)
+  play(() => {
+    (stall, first) = start_sale()
+    var model = first, rng = random.new(seed)
+    opening: [Step] = [
+      :tie(0, [1, 2]),
+      :withdraw(:ann, 6),
+      :take_pair(:bo, 0, 2),
+      :take_pair(:ann, 0, 2),
+    ]
+    for step in opening { stall.expect_as_modeled(edit model, step) }
+    for _ in 0..75 {
+      step = model.draw_changing_step(edit rng)
       stall.expect_as_modeled(edit model, step)
     }
   })
@@ -569,6 +624,23 @@ test "calls that race for a pair take effect one at a time" (delays: [u8; 6]) wi
     :take_pair(:ann, 0, 2),
     :tie(0, [1]),
     :set_status(:ended, false),
+  ]
+
+  expect_one_at_a_time(opening, steps, delays)
+}
+
+// The same pair, which Bo tries to change on two screens.
+test "calls that race with a change of partner take effect one at a time" (delays: [u8; 6])
+    with scenarios {
+  set_time_limit(5m)
+  opening: [Step] = [:tie(0, [1, 2]), :take_pair(:bo, 0, 2), :confirm(1, [1, 2, 3])]
+  steps: [Step] = [
+    :change_partner(:bo, (7, 8), 1),
+    :change_partner(:bo, (7, 8), 1),
+    :confirm(2, [4, 5, 8]),
+    :withdraw(:bo, 8),
+    :release(7, false),
+    :take_one(:ann, 1),
   ]
 
   expect_one_at_a_time(opening, steps, delays)
