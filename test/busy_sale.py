@@ -3,7 +3,8 @@
 
 It checks that no place is given out twice, that the sets are the same after a kill, that ending
 the sale releases just the claims that are waiting, and that all its orders can be written off.
-It then runs a sale in which half of the characters are tied to all the others.
+It then runs a sale in which half of the characters are tied to all the others, and changes
+some pairs' partners.
 """
 import http.client
 import json
@@ -68,6 +69,29 @@ def claim_everything(listing):
     assert places == [(figure, n + 1) for figure in range(FIGURES) for n in range(SETS)]
 
 
+def change_partners(listing):
+    """Changes the last pair in each tied line to the next partner, so the lines keep their sizes."""
+    half = FIGURES // 2
+
+    def tied_claims():
+        return [it for it in call("claims/mine") if it["character"]["id"] < half]
+
+    def change(tied):
+        partner = {"figure_id": half + (tied["character"]["id"] + 1) % half, "shown_price": 59}
+        return call("claims/change_partner", id=listing, shown=tied["changeable"], partner=partner)
+
+    before, offers = tied_claims(), call("shop/sale", id=listing)["offers"]
+    began = time.monotonic()
+    with ThreadPoolExecutor(8) as pool:
+        sets = list(pool.map(change, before[-half:]))
+    print(f"{len(sets)} changes in {time.monotonic() - began:.2f} s")
+
+    after = tied_claims()
+    assert [(it["ticket"], it["set"]) for it in after] == [(it["ticket"], it["set"]) for it in before]
+    assert [it["other_half"]["character"]["id"] for it in after[-half:]] == [*range(half + 1, FIGURES), half]
+    assert call("shop/sale", id=listing)["offers"] == offers
+
+
 def sell_pairs():
     """The studio fills a third of the tied figures' lines, so each partner is confirmed first."""
     listing, half, lag = put_on_sale(), FIGURES // 2, SETS // 3
@@ -93,6 +117,7 @@ def sell_pairs():
         places = list(pool.map(claim, range(half * (SETS - lag))))
     print(f"{len(places)} pairs in {time.monotonic() - began:.1f} s")
     assert all(place["tied"] == place["partner"] + lag for place in places)
+    change_partners(listing)
 
     for _ in range(2 * lag):
         call("sets/confirm", seen=call("desk/one", id=listing)["ready"]["next"])
