@@ -28,12 +28,14 @@ pub data WaitingClaim {
   changeable: PairTickets?,
 }
 
-// Whether this viewer has such a claim, in that set, and the set lacks just those characters.
+// Whether this viewer has such a claim, in that set, the set lacks just those characters, and it's
+// right about whether its partner can be changed.
 spec fn WaitingClaim.is_true_of(self, listing: Listing, viewer_id: Str) -> Bool {
   promises.waiting_in(listing, @set, @character.position) is some(waiting)
     and waiting.ticket == @ticket
     and waiting.taker == :viewer(viewer_id)
     and waiting.price == @price
+    and @changeable == changeable(listing, @character.position, waiting)
     and promises.is_character(@character, listing, @character.position)
     and promises.is_what_set_lacks(@lacking, listing, @set)
 }
@@ -89,11 +91,23 @@ fn own_claims(db: State, user: User, id: Str, listing: Listing) -> List<WaitingC
     }
   }
 
+  prove has_all_own(found, id, listing, user.id)
   found.sorted_by(it => it.set)
 }
 
 // Returns none unless this claim has a partner that's waiting, and another is offered.
 fn changeable(listing: Listing, position: Int, tied: Claim) -> PairTickets? {
+  claim match result {
+    some(shown) => shown.tied == tied.ticket and any other in 0..listing.queue.lines.size {
+      promises.may_change(listing, position, tied, shown.partner, other)
+    }
+    none => every other in 0..listing.queue.lines.size {
+      every ticket: Int {
+        not promises.may_change(listing, position, tied, ticket, other)
+      }
+    }
+  }
+
   pair = try tied.pair
   if pair.part is not :tied or listing.queue.place_of_other(pair) is none { return none }
   if listing.offered_partners(position).all(it => it == pair.other_figure) { return none }
@@ -259,6 +273,77 @@ export mutation change_partner(
   shown: PairTickets,
   partner: Wanted,
 ) -> Int {
+  spec was = old db.listings.row(id)
+
+  // It changes the user's pair that was shown, to the partner that they asked for, in the set that
+  // they're told, or else it changes nothing.
+  claim if succeeds {
+    was is some(before)
+      and promises.position(before, partner.figure_id) is some(new_figure)
+      and promises.may_claim(before, new_figure, user.id, partner.shown_price)
+      and result == before.queue.confirmed + before.queue.lines[new_figure].size + 1
+      and promises.changes_one_listing(old db, db, id)
+      and any figure, line in before.queue.lines {
+        any at, waiting in line {
+          waiting.ticket == shown.tied
+            and waiting.taker == :viewer(user.id)
+            and promises.may_change(before, figure, waiting, shown.partner, new_figure)
+            and promises.changed_only(before, db.listings.row(id), figure, at, new_figure)
+        }
+      }
+  } else {
+    identical(db.listings, old db.listings)
+  }
+
+  // Nothing else refuses it, such as the tied figure's stock or price.
+  claim if was is some(before)
+      and promises.tickets_differ(before)
+      and promises.position(before, partner.figure_id) is some(new_figure)
+      and promises.may_claim(before, new_figure, user.id, partner.shown_price) {
+    every figure, line in before.queue.lines {
+      every waiting in line {
+        if waiting.ticket == shown.tied
+            and waiting.taker == :viewer(user.id)
+            and promises.may_change(before, figure, waiting, shown.partner, new_figure) {
+          succeeds
+        }
+      }
+    }
+  }
+
+  // The loved figure is still theirs, in the same set and at the same price.
+  claim if succeeds and was is some(before) {
+    db.listings.row(id) is some(after) and any figure, line in before.queue.lines {
+      any at, waiting in line {
+        waiting.ticket == shown.tied
+          and promises.waiting_in(after, before.queue.confirmed + at + 1, figure) is some(kept)
+          and (kept.ticket, kept.taker, kept.price)
+            == (waiting.ticket, waiting.taker, waiting.price)
+      }
+    }
+  }
+
+  // Nobody else loses a claim.
+  claim if succeeds and was is some(before) {
+    db.listings.row(id) is some(after) and every figure, line in before.queue.lines {
+      every waiting in line {
+        waiting.taker == :viewer(user.id) or after.queue.lines[figure].has(waiting)
+      }
+    }
+  }
+
+  // `State.rules` needs these.
+  claim if succeeds { rules.keeps_order(was, db.listings.row(id)) }
+  claim if succeeds {
+    rules.adds_own_claims(was, db.listings.row(id), user.id, false)
+  }
+
+  claim if succeeds { rules.claims_whole_pairs(was, db.listings.row(id)) }
+  claim if succeeds { rules.removes_whole_pairs(was, db.listings.row(id), false) }
+  claim if succeeds and was is some(before) and promises.tickets_differ(before) {
+    db.listings.row(id) is some(after) and promises.tickets_differ(after)
+  }
+
   var listing = access.listing(db, user, id)
   (tied_at, place) = listing.queue.find(shown.tied)
     else fail calls.invalid("That claim is no longer waiting, so you can't change its partner.")
@@ -283,8 +368,12 @@ export mutation change_partner(
   check_tied(listing, tied_at, new_at)
   price = checked_price(listing, new_at, user, partner.shown_price, verb: "Pick")
 
+  spec unchanged = listing
   listing.queue.leave(old_at, old_place)
   set = listing.queue.join_as_partner(new_at, price, tied_at, place)
+  prove promises.may_change(unchanged, tied_at, tied, shown.partner, new_at)
+  prove promises.changed_only(unchanged, listing, tied_at, place, new_at)
+  proof rules.allows_change(unchanged, listing, tied_at, place, new_at, user.id)
   db.listings.put(id, listing)
   set
 }

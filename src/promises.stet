@@ -82,6 +82,64 @@ pub spec fn gained_pair(
     and second.pair == Pair { part: :partner, other_figure: tied, other_ticket: first.ticket }
 }
 
+// ## Changing a partner
+
+// Whether this is a tied claim whose partner has that ticket and is waiting, and `new_figure` is
+// another that's offered with it.
+pub spec fn may_change(
+  listing: Listing,
+  figure: Int,
+  tied: Claim,
+  partner_ticket: Int,
+  new_figure: Int,
+) -> Bool {
+  tied.pair is some(pair)
+    and pair.part is :tied
+    and pair.other_ticket == partner_ticket
+    and is_other_half_waiting(listing.queue, tied)
+    and new_figure != pair.other_figure
+    and is_offered_with(listing, figure, new_figure)
+}
+
+// Whether the tied claim at this place has lost its partner, and has a new one at the back of
+// `new_figure`'s line and at its asking price. The listing is otherwise as it was.
+pub spec fn changed_only(
+  before: Listing,
+  after: Listing?,
+  figure: Int,
+  place: Int,
+  new_figure: Int,
+) -> Bool {
+  now = after else return false
+  (old_lines, lines) = (before.queue.lines, now.queue.lines)
+  tied = old_lines.get(figure)?.get(place) else return false
+  pair = tied.pair else return false
+  partner = lines.get(new_figure)?.last() else return false
+  keeps_all_but_claims(before, now)
+    and now.queue.confirmed == before.queue.confirmed
+    and lines.size == old_lines.size
+    and now.queue.next_ticket == before.queue.next_ticket + 1
+    and partner.ticket == before.queue.next_ticket
+    and partner.taker == tied.taker
+    and partner.price == before.asking_price(new_figure)
+    and partner.pair == Pair { part: :partner, other_figure: figure, other_ticket: tied.ticket }
+    and every other, line in old_lines {
+      if other == figure {
+        linked = Pair { part: :tied, other_figure: new_figure, other_ticket: partner.ticket }
+        lines[other].size == line.size and every at, waiting in line {
+          lines[other][at] == if at == place { Claim { ..tied, pair: linked } } else { waiting }
+        }
+      } else if other == pair.other_figure {
+        line.find_where(it => it.ticket == pair.other_ticket) is some(at)
+          and lines[other] == line[..at] + line[at + 1..]
+      } else if other == new_figure {
+        lines[other] == line + [partner]
+      } else {
+        lines[other] == line
+      }
+    }
+}
+
 // ## Taking a claim out
 
 // Whether the listing has lost this claim, with its other half if that was waiting, and is

@@ -123,6 +123,42 @@ fn changes_partner(before: Queue, after: Queue, figure: Int, ticket: Int) -> Boo
     and has_other_half(after, figure, now, pair)
 }
 
+// A viewer's change of their own pair's partner breaks none of the rules about the lines.
+pub proof fn allows_change(
+  was: Listing,
+  now: Listing,
+  figure: Int,
+  place: Int,
+  new_figure: Int,
+  user_id: Str,
+) {
+  require promises.changed_only(was, now, figure, place, new_figure)
+  require was.status is :open
+  require was.queue.lines.get(figure)?.get(place) is some(tied)
+    and tied.taker == :viewer(user_id)
+    and tied.pair is some(pair)
+    and pair.part is :tied
+    and figure != pair.other_figure
+    and new_figure != figure
+    and new_figure != pair.other_figure
+    and was.queue.lines.get(pair.other_figure) is some(line)
+    and any partner in line {
+      partner.ticket == pair.other_ticket
+        and partner.pair?.other_figure == figure
+        and partner.pair?.other_ticket == tied.ticket
+    }
+
+  claim keeps_order(was, now)
+  claim adds_own_claims(was, now, user_id, false)
+  claim claims_whole_pairs(was, now)
+  claim removes_whole_pairs(was, now, false)
+  claim if promises.tickets_differ(was) { promises.tickets_differ(now) }
+
+  queue.tickets_rise(was.queue)
+  queue.tickets_rise(now.queue)
+  prove changes_partner(was.queue, now.queue, figure, was.queue.lines[figure][place].ticket)
+}
+
 // Unless it's confirmed, or a partner that's changed, one half of a pair doesn't leave the other
 // waiting. Only a host takes out a half whose other has already been confirmed.
 pub fn removes_whole_pairs(was: Listing?, now: Listing?, is_host: Bool) -> Bool {
