@@ -88,4 +88,4 @@
 - The old partner leaves its line, and the new one joins the back of its own at its asking price. It's then the pair's other half in every way, and can be changed again. Changing back doesn't bring back the old place or price.
 - A change is refused, in words, if a claim on the new partner would be, as in a paused sale, or if that partner is no longer offered. The tied figure's own stock, limit and current price don't matter.
 - It's also refused if the pair has changed since it was shown: either half has been confirmed or taken out, or its partner has been changed, even if it was then changed back. Moving forward a set doesn't count.
-- If the partner is changed while someone is being asked about withdrawing or releasing the tied figure, that goes with its new partner. If they were asked about the old partner, nothing goes, and they're told that it has already gone.
+- If the partner is changed while someone is being asked about withdrawing or releasing the tied figure, that goes with its new partner, and they aren't asked again unless the studio would now keep it. If they were asked about the old partner, nothing goes, and they're told that it has already gone.

@@ -1,6 +1,6 @@
 # Boxmates
 
-A shop for a livestream studio that splits boxed sets of figures among its viewers. The host lists a set and prices each character. Viewers claim the ones that they want, and see which numbered set each claim is in and what that set still lacks. The host sees which figures are holding things up, promotes them or has the studio take one, and confirms each full set. She can tie a loved character to unloved partners, so that it's claimed as a pair with one of them. A partner that's confirmed first is held, and isn't owed until its tied figure is confirmed too. She then marks its orders as paid and sent, or writes off one that's never paid. Every screen follows the sale as it happens. NOTES.md has the rules.
+A shop for a livestream studio that splits boxed sets of figures among its viewers. The host lists a set and prices each character. Viewers claim the ones that they want, and see which numbered set each claim is in and what that set still lacks. The host sees which figures are holding things up, promotes them or has the studio take one, and confirms each full set. She can tie a loved character to unloved partners, so that it's claimed as a pair with one of them. While both halves wait, the viewer can change the partner without losing their place on the loved one. A partner that's confirmed first is held, and isn't owed until its tied figure is confirmed too. She then marks its orders as paid and sent, or writes off one that's never paid. Every screen follows the sale as it happens. NOTES.md has the rules.
 
     ADMIN_EMAIL=you@example.com ADMIN_PASSWORD=a-long-password stet run --watch
 
@@ -8,13 +8,14 @@ Open http://127.0.0.1:8081, sign in with those, and go to Studio to list a set. 
 
 ## What's proved
 `stet prove` shows that no call to the server breaks these, and they're also checked before each save:
-- A new claim gets a later ticket, which is its number in order of arrival, than every claim before it, and a waiting claim is never altered.
+- A new claim gets a later ticket, which is its number in order of arrival, than every claim before it, and a waiting claim is never altered, other than in which partner it has.
 - A claim is made at the figure's asking price, in its maker's own name while the sale is open, or by a host for the studio while it's open or paused.
 - Only its maker or a host can take a claim out of its line. If a host takes out someone else's, other than by confirming it, that viewer gets a notice that names the character.
 - Editing a listing that has been on sale, pausing it, opening it again, or changing its photos, promotions or ties moves no claim.
 - A promotion lasts until a host stops it or ends the sale. No other change to the listing ends one.
 - No change makes a character both tied and a partner. Once a listing has been on sale, no other change to it alters a tie.
 - Both halves of a pair join their lines in the same change, for the same viewer. Neither is withdrawn or released while the other stays waiting, and only a host takes one out once the other has left its line.
+- The one exception is a change of partner, which only the pair's viewer makes, while both halves wait. The old partner leaves its line in the same change in which one new one joins, and the tied figure keeps its set and its price.
 - Only a host confirms a set. It gets the first claim on every figure, and those leave their lines.
 - A confirmed set never changes, so nobody withdraws from one. An order's figures follow from its set alone, so it never gains or loses one.
 - A pair's partner only goes on an order if its viewer has its tied figure, in that order's set or one that was confirmed before.
@@ -25,6 +26,7 @@ Open http://127.0.0.1:8081, sign in with those, and go to Studio to list a set. 
 These are proved of the calls that the page makes:
 - **Claiming** goes through exactly when the sale is open, there's stock, the viewer is under their limit, the price is no more than the page sent, and the figure has no partner that isn't sold out. The claim joins the back of that figure's line, and the viewer is told which set that is.
 - **Claiming a pair** goes through exactly when the first figure is tied to the second, and each passes those first four tests. Each joins the back of its own line at its own price, and the viewer is told both sets. A pair that's refused changes no line.
+- **Changing a partner** goes through exactly when the pair is the viewer's own and is the one that the page sent, both halves are waiting, and the new partner is another that the figure is tied to and passes those four tests. The tied figure keeps its set and its price. Later claims in the old partner's line move forward one set, the new one joins the back of its own at its asking price, and no other claim moves. The viewer is told its set. A change that's refused alters no line.
 - **Changing a tie** changes no other character's. That it saves the partners that the host chose is only tested.
 - **Withdrawing** takes out just the claim that was asked for, with its other half if it's one of a pair. It's never refused for a viewer's own waiting claim, unless that has an other half that's no longer waiting, and then it always is. Each later claim in those lines moves forward one set, and no other moves. **A release** does the same for any waiting claim, even one whose other half is confirmed, and is only refused if the studio would keep more than the page said. It tells only that claim's viewer, naming each half that went and any partner that's kept.
 - **The studio** takes a figure exactly when the set that the host named is that figure's first gap and has another claim, and the price is no more than the page sent.
@@ -33,7 +35,7 @@ These are proved of the calls that the page makes:
 - **Marking** gives each ticked order the stage that the host chose, and changes no other order, no confirmed set and no listing. An order that's marked as sent keeps the address that she ticked. Confirming, releasing and ending a sale change no order's stage.
 - **Takings** counts each figure in the confirmed sets that it finds exactly once, at the price of its claim: as kept if the studio took it, as written off if its order is, and otherwise as sold. A partner that its set held counts as held while its tied figure waits, with that figure's order once it's confirmed, and otherwise as kept. Finding a listing's sets is only tested.
 - **The studio's board and the full set** have each viewer's buyer code, and whether the accounts say that they're disabled. Fetching the accounts is only tested. The viewers' board has neither, and shows no pairs, and the code that comes with a viewer's orders is their own.
-- **A viewer is sent** each of their waiting claims and nobody else's, with its set, its price and just the characters that the set lacks. They're sent every listing that's on sale, with its first set that has a gap, what that lacks, where a new claim would fall, and which partners each figure comes with. Each set on the board has its real takers.
+- **A viewer is sent** each of their waiting claims and nobody else's, with its set, its price and just the characters that the set lacks. It's marked as changeable exactly when it's a tied figure whose partner is waiting, and another that isn't sold out is tied to it. They're sent every listing that's on sale, with its first set that has a gap, what that lacks, where a new claim would fall, and which partners each figure comes with. Each set on the board has its real takers.
 - **A viewer owes** the prices at which they claimed their confirmed figures, for the orders that are still to pay. An order leaves out what its set held, and includes what was held for it. They're sent all of their own orders and notices, and no others.
 
 src/privacy.stet proves that what a viewer is sent, including a refusal, doesn't depend on anyone else's address, current or kept, or on whether anyone else's order is paid, sent or written off. A call that names a draft is answered as if there were no such listing. Only one function can read a saved address, and it gives one only to its owner or a host.
@@ -43,7 +45,7 @@ On the page, no viewer's name gives the same label as "You", "Studio" or "No tak
 ### Where the proofs stop
 - They take Stet's store, its sign-in and its routing on trust, and apart from that label, end at the reply.
 - They're about calls that return. One that panics saves nothing, and isn't ruled out.
-- They're about this build's changes, and not rows that another release saved. That matters most to "never refused" above, which rests on no two waiting claims having the same ticket. Every change is proved to keep that, but nothing checks it at run time.
+- They're about this build's changes, and not rows that another release saved. That matters most to "never refused" above, and to a change of partner going through, which rest on no two waiting claims having the same ticket. Every change is proved to keep that, but nothing checks it at run time.
 - The privacy proofs cover the calls that src/privacy.stet lists, so a new one has to be added there. They leave out photos, who is disabled, the account calls other than a viewer's own name, dismissing a notice, and how long a reply takes. For a viewer's own orders, the proofs about other people's orders compare whether the call is refused, and not in what words.
 
 ## What's only checked at run time
@@ -54,6 +56,7 @@ Each line stays in the order of its tickets and within the stock, a sale that ha
 - The order of each list, which sets are on which page of the board, the characters' names on confirmed sets and orders, and the desk's totals for claims that are waiting.
 - That editing, pausing and opening a listing save what the host asked for, and that a notice of a sale's end goes to no one who wasn't waiting.
 - That deleting a character from a draft removes its ties, and no others.
+- Which partners the dialog for a change lists, and its total.
 - What's shown of each half's other half, what the host is told will be held, owed or kept, and that the notice of a sale's end names what was kept.
 - That a held partner is on only one order, which rests on no claim being confirmed twice.
 - That an address is saved as it was typed, and that the viewer's order and the Sent tab show the one that was kept.
@@ -66,7 +69,7 @@ Each line stays in the order of its tickets and within the stock, a sale that ha
 
 src/promises.tests plays long generated sales, and calls that race, on the real server and on a plain model, and compares what the viewers are sent, and the takings. src/state.tests breaks each rule on purpose, since a rule that had been weakened would still be proved.
 
-`stet test --scripts` also runs a sale of 24 characters through the built server, and another of pairs. Each claim saves all of its listing's waiting claims again, so claiming slows as they pile up. With nobody watching, we measured about 1,400 claims a second for the first thousand, and 100 a second on the way to the most that a listing can hold, 24,000 (`test/busy_sale.py 999`). Pairs made each claim larger, which slowed claiming by about 15% on the way to 6,000 waiting, and not noticeably for the first thousand. With 4,000 partners held, the desk took 12 ms.
+`stet test --scripts` also runs a sale of 24 characters through the built server, and another of pairs. Each claim saves all of its listing's waiting claims again, so claiming slows as they pile up. With nobody watching, we measured about 1,400 claims a second for the first thousand, and 100 a second on the way to the most that a listing can hold, 24,000 (`test/busy_sale.py 999`). Pairs made each claim larger, which slowed claiming by about 15% on the way to 6,000 waiting, and not noticeably for the first thousand. With 4,000 partners held, the desk took 12 ms. With 12,000 pairs waiting, changing a partner took under 20 ms.
 
 We also had a script fetch all of a listing screen's queries once a second for each of 2,000 screens, while about ten claims a second came in. With 840 claims waiting and 1,200 orders, a screen took under 1 ms, and a claim 2 ms. With 11,000 waiting and 12,000 orders, 60 for each viewer, the server kept up with 200 screens but not with 2,000, and the host's table of orders took 0.9 s to load. That's because showing an order copies its listing, with all its waiting claims.
 
