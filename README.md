@@ -7,14 +7,16 @@ A shop for a livestream studio that splits boxed sets of figures among its viewe
 Open http://127.0.0.1:8081, sign in with those, and go to Studio to list a set. Anyone can join as a viewer, with a code that's mailed to them, which `stet run` prints. An admin makes someone a host under People. Admins can demote or disable each other. The server also starts with no settings, but then has no host. `stet run --watch` and `stet test` need Node 22.15 or later.
 
 ## What's proved
+Each character has a *line* of waiting claims, and the first in it is in the next set to be confirmed. Its *asking price* is its usual one, or a promotion's if that's lower.
+
 `stet prove` shows that no call to the server breaks these, and they're also checked before each save:
-- A new claim gets a later ticket, which is its number in order of arrival, than every claim before it, and a waiting claim is never altered, other than in which partner it has.
+- Claims are numbered as they arrive, and a new one gets a later number, or *ticket*, than all before it. A waiting claim is never altered, other than in which partner it has.
 - A claim is made at the figure's asking price, in its maker's own name while the sale is open, or by a host for the studio while it's open or paused.
-- Only its maker or a host can take a claim out of its line. If a host takes out someone else's, other than by confirming it, that viewer gets a notice that names the character.
+- Only its maker or a host can take a claim out of its line. If a host takes out someone else's, other than by confirming it, that viewer gets a notice that names the character. The page cuts a list of more than five names short.
 - Editing a listing that has been on sale, pausing it, opening it again, or changing its photos, promotions or ties moves no claim.
 - A promotion lasts until a host stops it or ends the sale. No other change to the listing ends one.
 - No change makes a character both tied and a partner. Once a listing has been on sale, no other change to it alters a tie.
-- Both halves of a pair join their lines in the same change, for the same viewer. Neither is withdrawn or released while the other stays waiting, and only a host takes one out once the other has left its line.
+- Both halves of a pair join their lines in the same change, for the same viewer. While both wait, neither is withdrawn or released without the other. Once one has left its line, only a host can take out the other.
 - The one exception is a change of partner, which only the pair's viewer makes, while both halves wait. The old partner leaves its line in the same change in which one new one joins, and the tied figure keeps its set and its price.
 - Only a host confirms a set. It gets the first claim on every figure, and those leave their lines.
 - A confirmed set never changes, so nobody withdraws from one. An order's figures follow from its set alone, so it never gains or loses one.
@@ -23,19 +25,22 @@ Open http://127.0.0.1:8081, sign in with those, and go to Studio to list a set. 
 - Sending an order keeps its viewer's address as it is then. That never changes while the order is sent, and is dropped when it's marked unsent.
 - A listing that has been on sale keeps its characters. Only a host changes its details or its ties, or marks an order, and only its owner changes an address.
 
-These are proved of the calls that the page makes:
-- **Claiming** goes through exactly when the sale is open, there's stock, the viewer is under their limit, the price is no more than the page sent, and the figure has no partner that isn't sold out. The claim joins the back of that figure's line, and the viewer is told which set that is.
-- **Claiming a pair** goes through exactly when the first figure is tied to the second, and each passes those first four tests. Each joins the back of its own line at its own price, and the viewer is told both sets. A pair that's refused changes no line.
+These are proved of the server's answer to each call:
+- **Claiming** an untied figure goes through exactly when it passes four tests: the sale is open, there's stock, the viewer is under their limit, and the price is no more than the page sent. To claim a tied figure alone, all its partners also have to be sold out. The claim joins the back of that figure's line, and the viewer is told which set that is.
+- **Claiming a pair** goes through exactly when the first figure is tied to the second, and each passes those four tests. Each joins the back of its own line at its own price, and the viewer is told both sets. A pair that's refused changes no line.
 - **Changing a partner** goes through exactly when the pair is the viewer's own and is the one that the page sent, both halves are waiting, and the new partner is another that the figure is tied to and passes those four tests. The tied figure keeps its set and its price. Later claims in the old partner's line move forward one set, the new one joins the back of its own at its asking price, and no other claim moves. The viewer is told its set. A change that's refused alters no line.
 - **Changing a tie** changes no other character's. That it saves the partners that the host chose is only tested.
-- **Withdrawing** takes out just the claim that was asked for, with its other half if it's one of a pair. It's never refused for a viewer's own waiting claim, unless that has an other half that's no longer waiting, and then it always is. Each later claim in those lines moves forward one set, and no other moves. **A release** does the same for any waiting claim, even one whose other half is confirmed, and is only refused if the studio would keep more than the page said. It tells only that claim's viewer, naming each half that went and any partner that's kept.
+- **Withdrawing** a viewer's own waiting claim goes through exactly when it was claimed alone, or its other half is waiting too. It takes out just that claim and its other half. Each later claim in those lines moves forward one set, and no other moves.
+- **A release** does the same for any waiting claim, even one whose other half is confirmed. It's only refused if the studio would keep more held figures than the page said, in number or in value. It tells only that claim's viewer, naming each half that went and any partner that's kept.
 - **The studio** takes a figure exactly when the set that the host named is that figure's first gap and has another claim, and the price is no more than the page sent.
-- **Confirming** goes through exactly when the next set is full, and has the takers that the host saw. It holds just the partners whose tied figures aren't confirmed with them or before. Its orders get just the partners of its own tied figures that were confirmed earlier.
-- **Stopping a promotion** ends the one that the host saw, and no other. **Ending a sale** breaks up no more full sets than she was warned of, and leaves the studio no more held figures, in number or in value.
-- **Marking** gives each ticked order the stage that the host chose, and changes no other order, no confirmed set and no listing. An order that's marked as sent keeps the address that she ticked. Confirming, releasing and ending a sale change no order's stage.
-- **Takings** counts each figure in the confirmed sets that it finds exactly once, at the price of its claim: as kept if the studio took it, as written off if its order is, and otherwise as sold. A partner that its set held counts as held while its tied figure waits, with that figure's order once it's confirmed, and otherwise as kept. Finding a listing's sets is only tested.
+- **Confirming** goes through exactly when the next set is full, and has the takers that the host saw. A partner in the set is held exactly when its tied figure isn't confirmed, in that set or an earlier one. The set's orders gain just the partners that were being held for its tied figures.
+- **Stopping a promotion** ends the one that the host saw, and no other.
+- **Ending a sale** breaks up no more full sets than the host was warned of, though they may be different sets. The studio keeps no more held figures than she was told, in number or in value.
+- **Marking** gives each order that the page sends the stage that the host chose, and changes no other order, no confirmed set and no listing. An order that's marked as sent keeps the address that she ticked. Confirming, releasing and ending a sale change no order's stage. It isn't proved that the page sends every order that she ticked, and it leaves out one that's no longer on the table's page (REVIEWS.md).
+- **Takings** counts each confirmed figure exactly once, at the price of its claim: as kept if the studio took it, as written off if its order is, and otherwise as sold. A partner that its set held counts as held while its tied figure waits, with that figure's order once it's confirmed, and otherwise as kept. Finding a listing's sets, and passing the totals to the host's screen, are only tested.
 - **The studio's board and the full set** have each viewer's buyer code, and whether the accounts say that they're disabled. Fetching the accounts is only tested. The viewers' board has neither, and shows no pairs, and the code that comes with a viewer's orders is their own.
-- **A viewer is sent** each of their waiting claims and nobody else's, with its set, its price and just the characters that the set lacks. It's marked as changeable exactly when it's a tied figure whose partner is waiting, and another that isn't sold out is tied to it. They're sent every listing that's on sale, with its first set that has a gap, what that lacks, where a new claim would fall, and which partners each figure comes with. Each set on the board has its real takers.
+- **A viewer is sent** each of their waiting claims and nobody else's, with its set, its price and just the characters that the set lacks. A claim is marked for "Change partner" exactly when it's a tied figure whose partner is waiting, and it has another partner to offer that isn't sold out.
+- **The shop** has every listing that's on sale, with its first set that has a gap, what that lacks, where a new claim would fall, and which partners each figure comes with. Each set on the board has its real takers.
 - **A viewer owes** the prices at which they claimed their confirmed figures, for the orders that are still to pay. An order leaves out what its set held, and includes what was held for it. They're sent all of their own orders and notices, and no others.
 
 src/privacy.stet proves that what a viewer is sent, including a refusal, doesn't depend on anyone else's address, current or kept, or on whether anyone else's order is paid, sent or written off. A call that names a draft is answered as if there were no such listing. Only one function can read a saved address, and it gives one only to its owner or a host.
@@ -43,9 +48,11 @@ src/privacy.stet proves that what a viewer is sent, including a refusal, doesn't
 On the page, no viewer's name gives the same label as "You", "Studio" or "No taker".
 
 ### Where the proofs stop
-- They take Stet's store, its sign-in and its routing on trust, and apart from that label, end at the reply.
+- They take Stet's store, its sign-in and its routing on trust.
+- Apart from that label, they begin with what the page sends, and end at the reply. So "what the host saw" means what her page says that she saw.
+- For changing a tie, stopping a promotion, ending a sale, marking orders and fetching orders or a board, they say what happens if the call goes through. That it isn't refused without reason is only tested.
 - They're about calls that return. One that panics saves nothing, and isn't ruled out.
-- They're about this build's changes, and not rows that another release saved. That matters most to "never refused" above, and to a change of partner going through, which rest on no two waiting claims having the same ticket. Every change is proved to keep that, but nothing checks it at run time.
+- They're about this build's changes, and not rows that another release saved. That matters most to when a withdrawal or a change of partner goes through, which rests on no two waiting claims having the same ticket. Every change is proved to keep that, but nothing checks it at run time.
 - The privacy proofs cover the calls that src/privacy.stet lists, so a new one has to be added there. They leave out photos, who is disabled, the account calls other than a viewer's own name, dismissing a notice, and how long a reply takes. For a viewer's own orders, the proofs about other people's orders compare whether the call is refused, and not in what words.
 
 ## What's only checked at run time
