@@ -42,3 +42,38 @@ Each of these is allowed by NOTES.md, README.md or a claim, but could hurt someo
 - **Ending a sale can break up a full set that the host never saw.** She was warned of "1 full set", which was set 2. Another host confirmed that, and set 3 filled. "Release and end" went through, since only the number of full sets is compared.
 - **A long notice doesn't name all that was lost.** With seven characters waiting, it said "ended before you got Fox, Owl, Toad, N0 and 3 more", and the rest are shown nowhere.
 - **A buyer code that's typed with a space for its hyphen finds an impostor too.** So does half of one. Both found ann and a viewer who had put her code in their name.
+
+## 2027-01-09, a second look at the same code (25dd9b7)
+I looked where the review above didn't. I found one small new bug, and another way into its bug 2. I found no lost data, no panic and no wrong sum. Its four bugs are still open, since the code hasn't changed.
+
+### What I tried
+All of this was on the built server, with the page in Chromium.
+- **Earlier releases:** I built f52caa7, 8c2701c and 598ec04, ran a sale on each, and started this build on its data with a page still open. Claims, orders, addresses, notices and photos were unchanged, and a pair from 598ec04 could change its partner. Going back, 598ec04 opens a changed pair, and 8c2701c refuses to start, as README.md says.
+- **Photos:** 12 lossy, lossless, transparent and animated WebPs kept their pixels, and lost any text that I'd planted. I compared only an animation's first frame. A photo of exactly 2 MB is taken. One byte more, a cut file, an empty one and an SVG are refused in words.
+- **Accounts:** joining twice or while invited, a host acting on her equals and an admin, two admins demoting each other at once 60 times, and being disabled or demoted with a screen open. Codes still arrived beside slow and refused mail, and after a kill while the relay was down.
+- **The page:** double clicks, Back during a question, a 50-second outage, one address edited on two devices, names with HTML and control characters, calls from another origin, and listing and selling 24 characters at prices from ¥0.01 to ¥99,999.
+- **A long history:** with 96,000 orders, the host's table took 0.9 s, a claim 7 ms and a restart 0.7 s. With 5,000 accounts, People took 6 s to open.
+- **Damaged data:** the server won't start if its file is altered or missing, or another server is using it. If the file is cut in half after a kill, it starts with what's left, and warns in its log.
+
+I couldn't try the Dockerfile or out/backup, since this toolchain lacks the tool that writes them.
+
+In the cases below, Forest Friends has Fox at ¥89, Owl at ¥59.50 and Toad at ¥30.
+
+### Bugs, worst first
+**Bug 2 above also follows a sort, with no further tick.**
+- Input: on a phone, the host ticks ann's and bo's orders in To pay. Ann's is marked paid from elsewhere. Three seconds later, the host changes "Sort by", and presses "Write off".
+- Right: it's refused, as it is without the sort. NOTES.md says that none of them is written off.
+- Seen: bo's is written off.
+
+**5. The editor can't be saved once a draft that's being edited goes on sale.** This does little harm, since it says that nothing was saved.
+- Input: a host is editing the draft, and has typed "Red Fox" for Fox and ¥65 for Owl. Another host puts it on sale. She presses "Save".
+- Right: the rename is refused, and she can put the name back, or the form does, so that she can save the price. Prices can change during a sale.
+- Seen: the name is locked as "Red Fox", which the character isn't called. Every "Save" gets "The characters can't change once the listing has been on sale", and Owl stays on sale at ¥59.50. She has to leave the form or reload it.
+
+### For the owner to decide
+Nothing rules these out, but each could hurt someone.
+- **Photos from the first release still give away where they were taken.** README.md warns of this, but the studio's screen doesn't say which they are. After the upgrade and the end of the sale, ann downloaded one with its position in it, as "West Lake.jpg". Should old photos be cleaned too?
+- **A pair's halves can be paid for and written off separately,** when the tied figure is confirmed first. Cy's Fox was written off, but he couldn't withdraw his Toad, and owed ¥30 once that was confirmed. The dialog for a pair says "You only pay for the partner if you get Fox". The other way round, he paid for Fox and was sent it, and the Toad was written off. The host's table of orders doesn't show that the two are a pair.
+- **"Release both" can release just one, and the host isn't told.** She was asked about ann's Toad and Fox, and the Fox's set was confirmed meanwhile. Only the Toad went, as NOTES.md allows, so ann has Fox with no partner. Should she be asked again?
+- **Orders can't be searched by their set,** though each shows it. "Forest Friends, set 1" and "set 1" found none of set 1's orders. When a partner had been held, "set 1" found only an order for set 2, which had "Toad (from set 1)". A host who packs a box by that search would miss its orders.
+- **Some real phone numbers get only "Enter a phone number."** I tried one in full-width digits, and "13800138000（白天）13900139000", which has 26 characters but is over the limit of 30 bytes. The viewer isn't told what to change.
