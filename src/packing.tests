@@ -1,10 +1,11 @@
 import tasks
 import test_tabs { BrowserTab, css }
 import server/scenarios { TestClient, becomes_true, kill, start, wait }
-import ./account { joined, joined_as }
+import ../share/catalog { Details }
+import ./account { joined, joined_as, signed_in }
 import ./addresses { home, moving_in }
 import ./claims { claim_figure }
-import ./listings { toad }
+import ./listings { forest, fox, owl, put_on_sale, toad }
 import ./main { play }
 import ./orders { two_sets_sold }
 import ./sets { confirming }
@@ -24,6 +25,31 @@ fn tick_all(tab: BrowserTab) { tab.click(css("thead input[type=checkbox]")) }
 
 fn tick(tab: BrowserTab, row: Int) {
   tab.click(css("tbody tr:nth-child({row}) input[type=checkbox]"))
+}
+
+// Confirms this many sets, each with Ann's fox, Bo's owl and Cy's toad.
+pub fn usual_sets(count: Int) -> Crowd {
+  (host, ann, bo, cy) = (signed_in("admin"), joined("ann"), joined("bo"), joined("cy"))
+  id = put_on_sale(host, Details { ..forest(), stock: 50, limit: 3 })
+  sale = Crowd { host, ann, bo, cy, id }
+  for _ in 0..count { confirm_usual_set(sale) }
+  sale
+}
+
+pub fn confirm_usual_set(sale: Crowd) {
+  Crowd { host, ann, bo, cy, id } = sale
+  _ = (claim_figure(ann, id, fox), claim_figure(bo, id, owl))
+  set = claim_figure(cy, id, toad)
+  host.send(confirming(id, set, [3 * set - 2, 3 * set - 1, 3 * set]))
+}
+
+fn search_for(tab: BrowserTab, words: Str) {
+  tab.type("Search orders", words)
+  wait(2s)
+}
+
+fn buyers_at(host: TestClient, stage: Stage) -> List<Text> {
+  rows_at(host, stage).map(row => copy row.buyer)
 }
 
 test "the host sees each buyer's share of each set, and can sort them" with scenarios, test_tabs {
@@ -203,6 +229,70 @@ test "no order is written off if one that the host ticked has since been paid"
     tick(tab, 1)
     tab.click("Write off")
     expect rows_at(host, :written_off).map(row => copy row.buyer) == ["cy"]
+  })
+}
+
+test "an order stays ticked when new ones push it off the page" with scenarios, test_tabs {
+  play(() => {
+    sale = usual_sets(9)
+    tab = sale.host.open_tab("/orders")
+    tick_all(tab)
+    expect tab.texts(css("output")) == ["25 ticked, for ¥1,546.50"]
+    confirm_usual_set(sale)
+    wait(5s)
+    expect tab.texts(css("output")) == ["25 ticked, for ¥1,546.50 · 2 not shown"]
+    tab.click("Mark paid")
+    expect tab.is_visible("Moved 25 orders to “To send”.")
+    expect [sale.ann, sale.bo, sale.cy].map(it => it.send(Server.orders.mine()).owed)
+      == [89, 59.5, 90]
+  })
+}
+
+test "ticks last through a search, until the host marks them, clears them or changes tabs"
+    with scenarios, test_tabs {
+  play(() => {
+    Crowd { host, ann, bo, .. } = usual_sets(1)
+    tab = host.open_tab("/orders")
+    for buyer in [ann, bo] {
+      search_for(tab, buyer.send(Server.orders.mine()).buyer_code)
+      tick(tab, 1)
+    }
+
+    expect tab.texts(css("output")) == ["2 ticked, for ¥148.50 · 1 not shown"]
+    (presses, unpaid): (List<Text>, List<Text>) = each(
+      (["Mark paid"], ["cy"]),
+      (["Clear ticks"], ["ann", "bo", "cy"]),
+      (["Sent (0)", "To pay (3)"], ["ann", "bo", "cy"]),
+    )
+
+    for label in presses { tab.click(label) }
+    expect tab.texts(css("output")) == ["Tick orders to mark them"]
+    expect tab.count(css("input:checked")) == 0 and buyers_at(host, :to_pay) == unpaid
+  })
+}
+
+test "no order moves if a ticked one has left the tab, whatever the host does next"
+    with scenarios, test_tabs {
+  play(() => {
+    Crowd { host, .. } = usual_sets(1)
+    (tab, (other_host, _)) = (host.open_tab("/orders"), invited("hua", :host))
+    for row in [1, 2] { tick(tab, row) }
+    other_host.send(marking(rows_at(other_host, :to_pay)[..1], :to_send))
+    wait(5s)
+    match each(0..3) {
+      0 => tick(tab, 2)
+      1 => tab.click(css("th button", text: "Total"))
+      else => {}
+    }
+
+    tab.click(each("Write off", "Mark paid"))
+    expect buyers_at(host, :to_pay) == ["bo", "cy"]
+    expect tab.has_text(css("body"), "An order that you ticked has left this list.")
+    expect tab.texts(css("output")) == ["Tick orders to mark them"]
+
+    tab.click("Select bo")
+    tab.click("Write off")
+    expect buyers_at(host, :written_off) == ["bo"]
   })
 }
 
