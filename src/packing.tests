@@ -1,7 +1,9 @@
+import random
 import tasks
 import test_tabs { BrowserTab, css }
 import server/scenarios { TestClient, becomes_true, kill, start, wait }
 import ../share/catalog { Details }
+import ../share/money { yuan }
 import ./account { joined, joined_as, signed_in }
 import ./addresses { home, moving_in }
 import ./claims { claim_figure }
@@ -14,7 +16,7 @@ import ./shop { Crowd, crowd }
 import ./board
 
 pub fn rows_at(host: TestClient, stage: Stage) -> List<OrderRow> {
-  host.send(Server.packing.list(stage, Query {})).rows
+  host.send(Server.packing.list(stage, Query { page_size: 100 })).rows
 }
 
 pub fn marking(rows: [OrderRow], stage: Stage) -> calls.ExportCall<()> {
@@ -293,6 +295,83 @@ test "no order moves if a ticked one has left the tab, whatever the host does ne
     tab.click("Select bo")
     tab.click("Write off")
     expect buyers_at(host, :written_off) == ["bo"]
+  })
+}
+
+// A usual sale's orders differ in their buyers or their sets.
+fn label_of(row: OrderRow) -> Text { "{row.buyer}: {row.title}, set {row.set}" }
+
+// The labels of the table's rows that match a selector.
+fn labels_in(tab: BrowserTab, rows: Str) -> List<Text> {
+  (buyers, sets) = (tab.texts(css("{rows} .buyer b")), tab.texts(css("{rows} .figures small")))
+  List.filled_by(buyers.size, i => "{buyers[i]}: {sets[i]}")
+}
+
+// Does something that changes which rows the host's table shows, and isn't a tick.
+fn stir_table(sale: Crowd, tab: BrowserTab, edit rng: random.Rng) {
+  match rng.below(9) {
+    0..=2 => tab.type("Search orders", ["", "", "ann", "owl", "nobody"][rng.below(5)])
+    3 => tab.click(css("th button", text: ["Buyer", "Confirmed", "Total"][rng.below(3)]))
+    4..=5 => {
+      page = css("main nav button", text: "{1 + rng.below(2)}")
+      if tab.is_visible(page) { tab.click(page) }
+    }
+    6..=7 => confirm_usual_set(sale)
+    else => {
+      unpaid = rows_at(sale.host, :to_pay)
+      sale.host.send(marking([unpaid[rng.below(unpaid.size)]], :to_send))
+    }
+  }
+
+  wait(5s)
+}
+
+test "a button moves exactly the orders that the host ticked, or none of them" (seed: u32)
+    with scenarios, test_tabs {
+  set_time_limit(5m)
+  play(() => {
+    sale = usual_sets(9)
+    tab = sale.host.open_tab("/orders")
+    var rng = random.new(seed), ticked = List<Text>()
+    for _ in 0..12 {
+      shown = labels_in(tab, "tbody tr")
+      if shown.is_empty() or rng.below(2) == 0 {
+        stir_table(sale, tab, edit rng)
+      } else {
+        (at, is_page) = (rng.below(shown.size), rng.below(4) == 0)
+        if is_page { tick_all(tab) } else { tick(tab, at + 1) }
+        clicked = if is_page { shown[..] } else { shown[at..=at] }
+        were_ticked = clicked.all(it => ticked.has(it))
+        ticked.retain(it => not clicked.has(it))
+        if not were_ticked { ticked.extend(clicked) }
+      }
+
+      in_view = labels_in(tab, "tbody tr").filter(it => ticked.has(it))
+      expect labels_in(tab, "tbody tr:has(:checked)") == in_view
+      orders = Stage.all.flat_map(it => rows_at(sale.host, it))
+      total = orders.filter(it => ticked.has(label_of(it))).sum(it => it.total)
+      hidden = ticked.size - in_view.size
+      summary = "{ticked.size} ticked, for {yuan(total)}"
+      expect tab.texts(css("output"))[0] == match (ticked.size, hidden) {
+        (0, _) => "Tick orders to mark them"
+        (_, 0) => summary
+        else => "{summary} · {hidden} not shown"
+      }
+    }
+
+    if ticked.is_empty() { return }
+    (label, next) = [("Mark paid", Stage.to_send), ("Write off", Stage.written_off)][rng.below(2)]
+    before = Stage.all.flat_map(it => rows_at(sale.host, it))
+    may_move = before.all(row => row.stage is :to_pay or not ticked.has(label_of(row)))
+    tab.click(label)
+    after = Map.of(Stage.all.flat_map(it => rows_at(sale.host, it)), it => (label_of(it), it.stage))
+    for row in before {
+      is_moved = may_move and ticked.has(label_of(row))
+      expect after.get(label_of(row)) == if is_moved { next } else { row.stage }
+    }
+
+    expect tab.has_text(css("body"), if may_move { "Moved {ticked.size} " } else { "has left" })
+    expect tab.texts(css("output")) == ["Tick orders to mark them"]
   })
 }
 
