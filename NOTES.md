@@ -30,14 +30,15 @@
 15. While an order is sent, the address that it went to never changes.
 16. No viewer learns another's address, kept or current, or their buyer code, or that their order was written off.
 17. An order never gains or loses a figure.
+18. A button moves exactly the orders that the host ticked, or none of them.
 
 ### Ties and pairs
-18. No character is both tied and a partner.
-19. A pair is claimed whole or not at all, and its viewer can never withdraw just half of it.
-20. Nobody owes for a pair's partner unless its tied figure has been confirmed for them.
-21. Only a pair's viewer changes its partner. A host can't change anyone else's.
-22. Changing a partner never moves the tied figure, or alters its price.
-23. A change of partner happens whole or not at all, so a pair never ends up with no partner, or with two.
+19. No character is both tied and a partner.
+20. A pair is claimed whole or not at all, and its viewer can never withdraw just half of it.
+21. Nobody owes for a pair's partner unless its tied figure has been confirmed for them.
+22. Only a pair's viewer changes its partner. A host can't change anyone else's.
+23. Changing a partner never moves the tied figure, or alters its price.
+24. A change of partner happens whole or not at all, so a pair never ends up with no partner, or with two.
 
 ## Other rules
 - A second claim on a character goes into set 2 at once, even while set 1 has gaps. A box is opened when the host confirms its set.
@@ -57,7 +58,8 @@
 - A promotion has a message and may lower the price. It lasts until the host ends it or ends the sale, and doesn't change the price of earlier claims.
 - An order is what one viewer gets from one confirmed set, less any partner that's held, and with any that was held for its figures. It's to pay, then to send, then sent, and a host can move it back. It can't be marked as sent until the viewer has given an address, or if that has changed since the host ticked it.
 - A host can write off an order that's to pay, and no other. From there it can only go back to To pay. Its viewer sees "Written off" and doesn't owe it, Takings counts it under Written off instead of Sold, and its set keeps its takers.
-- If an order that the host ticked has since been paid, or has left her list, none of them is written off.
+- The host's ticks last through searching, sorting, turning the page and new orders arriving. The count and the total cover them all, and say how many aren't shown. "Clear ticks" clears them, and so does changing tabs or reloading.
+- If a ticked order is no longer in that tab when she presses a button, or can't be moved, she's told so, nothing moves, and the ticks are cleared. One that left the tab and has come back is moved as usual.
 - Marking an order as sent keeps the address that the host ticked. The Sent tab shows it and can be searched by it, and the viewer sees it on their order. Changing or removing their address leaves that one alone. Marking the order unsent drops it, and sending it again keeps the one that they have then.
 - An order that was sent before addresses were kept says that its address wasn't recorded.
 - The board puts @ before a viewer's name, so that none passes for "You", "Studio" or "No taker".

@@ -36,7 +36,7 @@ These are proved of the server's answer to each call:
 - **Confirming** goes through exactly when the next set is full, and has the takers that the host saw. A partner in the set is held exactly when its tied figure isn't confirmed, in that set or an earlier one. The set's orders gain just the partners that were being held for its tied figures.
 - **Stopping a promotion** ends the one that the host saw, and no other.
 - **Ending a sale** breaks up no more full sets than the host was warned of, though they may be different sets. The studio keeps no more held figures than she was told, in number or in value.
-- **Marking** gives each order that the page sends the stage that the host chose, and changes no other order, no confirmed set and no listing. An order that's marked as sent keeps the address that she ticked. Confirming, releasing and ending a sale change no order's stage. It isn't proved that the page sends every order that she ticked, and it leaves out one that's no longer on the table's page (REVIEWS.md).
+- **Marking** gives each order that the page sends the stage that the host chose, and changes no other order, no confirmed set and no listing. An order that's marked as sent keeps the address that she ticked. Confirming, releasing and ending a sale change no order's stage. That the page sends just the orders that she ticked is only tested.
 - **Takings** counts each confirmed figure exactly once, at the price of its claim: as kept if the studio took it, as written off if its order is, and otherwise as sold. A partner that its set held counts as held while its tied figure waits, with that figure's order once it's confirmed, and otherwise as kept. Finding a listing's sets, and passing the totals to the host's screen, are only tested.
 - **The studio's board and the full set** have each viewer's buyer code, and whether the accounts say that they're disabled. Fetching the accounts is only tested. The viewers' board has neither, and shows no pairs, and the code that comes with a viewer's orders is their own.
 - **A viewer is sent** each of their waiting claims and nobody else's, with its set, its price and just the characters that the set lacks. A claim is marked for "Change partner" exactly when it's a tied figure whose partner is waiting, and it has another partner to offer that isn't sold out.
@@ -85,7 +85,7 @@ We also had a script fetch all of a listing screen's queries once a second for e
 - site/ is the page, which starts in site/src/app.stet, and share/ has the types that both sides use.
 - After changing a saved type, run `stet accept`, and commit what it writes. Once an order has been written off or has kept an address, the first release can't open the data without a backup. Nor can a release from before ties, once this one has saved to it.
 
-The page uses Stet's look, data table, pagination, dialogs, toasts, tabs, uploads, avatar and icons. The board of sets isn't an extra/data_table, since it's rows of pictures that wrap on a phone and have nothing to sort. The editor has no extra/sortable, since the order of the characters decides nothing. Partners are picked with checkboxes and radio buttons, and not the combobox's MultiSelect, since there are at most 23 and typing would bring up a phone's keyboard.
+The page uses Stet's look, data table, pagination, dialogs, toasts, tabs, uploads, avatar and icons. The board of sets isn't an extra/data_table, since it's rows of pictures that wrap on a phone and have nothing to sort. The table of orders keeps its ticks in extra/data_table/selection and draws its own checkboxes, since the table's own drop any row that leaves the page. The editor has no extra/sortable, since the order of the characters decides nothing. Partners are picked with checkboxes and radio buttons, and not the combobox's MultiSelect, since there are at most 23 and typing would bring up a phone's keyboard.
 
 ## Putting it online
 Stet's pages are experimental.

@@ -133,7 +133,7 @@ export mutation mark(host: Staff, edit db: State, seen: Seen<List<OrderRow>>, st
 
   keys = seen.value.map(row => (copy row.listing_id, row.set, copy row.viewer_id))
   rows = keys.map(key => OrderRow(db, host, key))
-  seen.check_unchanged(rows, "An order or its address has changed. Check it, and try again.")
+  seen.check_unchanged(rows, what_changed(seen.value, rows))
   for row in rows { check_move(row, stage) }
   for key in keys {
     db.stages.put(key, stage)
@@ -142,6 +142,15 @@ export mutation mark(host: Staff, edit db: State, seen: Seen<List<OrderRow>>, st
     } else {
       db.sent_to.remove(key)
     }
+  }
+}
+
+// Why the host is refused, if the orders that she ticked aren't as they are now.
+fn what_changed(ticked: [OrderRow], now: [OrderRow]) -> Str {
+  if ticked.map(row => row.stage) == now.map(row => row.stage) {
+    "An order or its address has changed. Check it, and try again."
+  } else {
+    "An order that you ticked has left this list. Nothing was moved, so check them and try again."
   }
 }
 

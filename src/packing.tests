@@ -215,15 +215,9 @@ test "no order is written off if one that the host ticked has since been paid"
 
     other_host.send(marking(rows_at(other_host, :to_pay)[..1], :to_send))
 
-    // The server refuses if her table hasn't caught up, and the page if it has.
-    (delay, refusal) = each(
-      (0s, "An order or its address has changed."),
-      (5s, "An order that you ticked has left this list."),
-    )
-
-    wait(delay)
+    wait(each(0s, 5s))  // Her table may or may not have caught up.
     tab.click("Write off")
-    expect tab.has_text(css("body"), refusal)
+    expect tab.has_text(css("body"), "An order that you ticked has left this list.")
     expect rows_at(host, :to_pay).map(row => copy row.buyer) == ["cy"]
     expect rows_at(host, :written_off).is_empty()
 
@@ -295,6 +289,38 @@ test "no order moves if a ticked one has left the tab, whatever the host does ne
     tab.click("Select bo")
     tab.click("Write off")
     expect buyers_at(host, :written_off) == ["bo"]
+  })
+}
+
+test "an order that's out of sight isn't sent to an address that changed after it was ticked"
+    with scenarios, test_tabs {
+  play(() => {
+    Crowd { host, ann, bo, .. } = usual_sets(1)
+    for viewer in [ann, bo] { _ = viewer.send(moving_in()) }
+    host.send(marking(rows_at(host, :to_pay)[..2], :to_send))
+    tab = host.open_tab("/orders?stage=to_send")
+    tick(tab, 1)
+    search_for(tab, "owl")
+    moved = Address { ..home, street: "Elsewhere" }
+    _ = ann.send(Server.addresses.save(calls.Edit.of(some(home), some(moved))))
+
+    // Ticking the whole page doesn't tick hers afresh.
+    search_for(tab, each("owl", ""))
+    tick_all(tab)
+    tab.click("Mark sent")
+    expect buyers_at(host, :to_send) == ["ann", "bo"]
+    expect tab.has_text(css("body"), "An order or its address has changed.")
+    expect tab.texts(css("output")) == ["Tick orders to mark them"]
+  })
+}
+
+test "a click with Shift held ticks a run of orders" with scenarios, test_tabs {
+  play(() => {
+    tab = usual_sets(2).host.open_tab("/orders")
+    tick(tab, 2)
+    tab.key_down("shift")
+    tick(tab, 5)
+    expect tab.texts(css("tr:has(:checked) .buyer b")) == ["ann", "bo", "bo", "cy"]
   })
 }
 

@@ -2,6 +2,7 @@
 import calls { Seen }
 import locale
 import extra/data_table { Query }
+import extra/data_table/selection
 import widgets/tabs
 import widgets/toasts
 import ../../share/money { yuan }
@@ -55,6 +56,7 @@ fn moves(stage: Stage) -> List<(Text, Stage)> {
 
 fn columns(stage: Stage) -> List<data_table.Column> {
   var shown: List<data_table.Column> = [
+    data_table.column("tick", "Tick", cell_class: "table-select", has_data: false),
     data_table.column("buyer", "Buyer"),
     data_table.column("figures", "Figures", sortable: false, cell_class: "wrap"),
   ]
@@ -68,30 +70,35 @@ fn columns(stage: Stage) -> List<data_table.Column> {
   shown
 }
 
+fn id_of(row: OrderRow) -> Text { "{row.listing_id}/{row.set}/{row.viewer_id}" }
+
 view OrderTable(stage: Stage) {
   var query = Query {}
   live found = Server.packing.list(stage, @query)
   live table = data_table.table(
     @found?.rows,
-    row => "{row.listing_id}/{row.set}/{row.viewer_id}",
+    id_of,
     columns(stage),
     @query,
     default_sort: "buyer",
-    selectable: true,
     server_total: @found?.total else 0,
     on.query: @query = value,
   )
 
-  // The table drops the tick of an order that leaves it, as when another host marks it paid.
-  var ticks_made = 0
+  // The table's own selection would drop each row that leaves its page, so the ticks are kept here.
+  var ticks = selection.empty<OrderRow>()
+  live ticked = @ticks.picked.values()
+  live shown = @table.page.map(row => (copy row.id, copy row.record))
+  live ticked_in_view = @shown.count(((id, _)) => @ticks.picked.has(id))
 
-  // The selection is cleared first, so that a refused order is ticked afresh as it is now.
+  fn tick(id: Str, extend: Bool) {
+    @ticks.click(@shown, @shown.find_where(it => it.0 == id) else return, extend)
+  }
+
+  // The ticks are cleared first, so that a refused order is ticked afresh as it is now.
   fn mark(next: Stage) {
-    rows = @table.rows_when_selected()
-    @table.clear_selection()
-    if next is :written_off and rows.size < @ticks_made {
-      fail calls.invalid("An order that you ticked has left this list. Check them, and try again.")
-    }
+    rows = copy @ticked
+    @ticks = selection.empty()
 
     // allow(unchecked-edit): These are the rows as they were when she ticked them.
     await Server.packing.mark(Seen.of(rows), next)
@@ -101,9 +108,7 @@ view OrderTable(stage: Stage) {
     )
   }
 
-  live ticked = @table.selected_rows()
-
-  <div class="stack">
+  <div class="orders stack">
     <div class="row">
       <data_table.Search table={@table} label="Search orders"/>
       <output class="end muted">
@@ -111,6 +116,7 @@ view OrderTable(stage: Stage) {
           "Tick orders to mark them"
         } else {
           "{@ticked.size} ticked, for {yuan(@ticked.sum(row => row.total))}"
+          if @ticked.size > @ticked_in_view { " · {@ticked.size - @ticked_in_view} not shown" }
         }
       </output>
       for i, (label, next) in moves(stage) key i {
@@ -122,14 +128,38 @@ view OrderTable(stage: Stage) {
           {label}
         </button>
       }
+      <button class="ghost" disabled={@ticked.is_empty()} on.click={@ticks = selection.empty()}>
+        "Clear ticks"
+      </button>
     </div>
-    <data_table.Table
-      table={@table}
-      label="Orders"
-      empty="There are no orders here."
-      on.change={@ticks_made = @table.selected.size}
-    >
-      view cell(row, field) { <Cell row={row} field={field}/> }
+    <data_table.Table table={@table} label="Orders" empty="There are no orders here.">
+      view header(index, column) {
+        if column.field == "tick" {
+          <th class="table-select" scope="col">
+            <input
+              type="checkbox"
+              aria-label="Select all rows shown"
+              checked={0 < @ticked_in_view == @shown.size}
+              indeterminate={0 < @ticked_in_view < @shown.size}
+              on.change={@ticks.set(@shown, checked)}
+            />
+          </th>
+        } else {
+          <data_table.Header table={@table} index={index} column={column}/>
+        }
+      }
+      view cell(row, field) {
+        if field == "tick" {
+          <input
+            type="checkbox"
+            aria-label="Select {row.buyer}"
+            checked={@ticks.picked.has(id_of(row))}
+            on.click={tick(id_of(row), event.shift)}
+          />
+        } else {
+          <Cell row={row} field={field}/>
+        }
+      }
     </data_table.Table>
     <data_table.Footer table={@table}/>
   </div>
