@@ -2,11 +2,13 @@ import test_tabs { css }
 import server/scenarios { TestClient, kill, start, wait }
 import ../share/catalog { Figure }
 import ./account { joined, signed_in }
-import ./claims { claim_figure, claim_pair }
+import ./claims { claim_figure, claim_pair, line_sizes }
 import ./listings { forest, fox, owl, put_on_sale, revise, seen, toad }
 import ./main { play }
+import ./packing { usual_sets }
 import ./releases
-import ./shop
+import ./shop { Crowd }
+import ./sets
 
 // Each character's partners.
 fn ties_of(host: TestClient, id: Str) -> List<List<Int>> {
@@ -142,5 +144,56 @@ test "a host doesn't undo a tie that she hasn't seen" with scenarios {
     tie(host, id, fox, [owl])
     expect host.send(Server.ties.set(id, fox, Edit.of(List<Int>(), [toad]))) fails e
       and e.code == "changed_elsewhere"
+  })
+}
+
+test "a viewer who sells a partner out can't then claim its tied figure alone"
+    with scenarios, test_tabs {
+  play(() => {
+    Crowd { host, ann, bo, id, .. } = usual_sets(0)
+    revise(host, id, it => { it.stock = 3 })
+    tie(host, id, fox, [toad])
+    for _ in 0..3 { _ = claim_figure(ann, id, toad) }
+    expect claim_figure(ann, id, fox) fails e
+      and e.message == "You can't claim Fox alone while you have a claim waiting on Toad."
+
+    (anns, bos) = (ann.open_tab("/listings/{id}"), bo.open_tab("/listings/{id}"))
+    expect anns.is_disabled("Claim Fox")
+    expect anns.texts(css(".comes-with"))
+      == ["You can't claim this alone while you have a claim waiting on Toad."]
+    expect bos.count(css(".comes-with")) == 0
+    bos.click("Claim Fox")
+    expect bos.is_visible("Your claim on Fox is in set 1.")
+
+    ann.send(Server.claims.withdraw(id, 1))
+    expect claim_pair(ann, id, fox, toad) == (2, 3)
+  })
+}
+
+test "a confirmed claim on a partner doesn't stop a viewer from claiming alone" with scenarios {
+  play(() => {
+    Crowd { host, ann, cy, id, .. } = usual_sets(1)
+    revise(host, id, it => { it.stock = 2 })
+    tie(host, id, fox, [toad])
+    _ = claim_figure(ann, id, toad)
+    expect claim_figure(cy, id, fox) == 2
+  })
+}
+
+test "a claim on any partner counts, even as half of a pair, and the studio is unaffected"
+    with scenarios {
+  play(() => {
+    Tied { host, bo, cy, di, id, .. } = tied_sale()
+    revise(host, id, it => { it.stock = 3 })
+    _ = claim_pair(cy, id, fox, toad)
+    for figure in [owl, owl, toad, toad] { _ = claim_figure(di, id, figure) }
+    for (viewer, partners) in [(bo, "Owl"), (cy, "Toad"), (di, "Owl or Toad")] {
+      expect claim_figure(viewer, id, fox) fails e and e.message.ends_with(" on {partners}.")
+    }
+
+    expect claim_pair(di, id, fox, owl) fails e
+      and e.message == "Owl has been claimed in every set that's in stock."
+    host.send(Server.sets.fill_gap(id, fox, 3, 89))
+    expect line_sizes(host, id) == [3, 3, 3]
   })
 }
