@@ -120,6 +120,12 @@ fn Model.offered(self, figure: Int) -> List<Figure> {
   @partners[figure].filter(partner => @first_gap(partner) <= stock)
 }
 
+// The figure's partners that this viewer has a claim waiting on.
+fn Model.partners_in_the_way(self, viewer: Viewer, figure: Int) -> List<Figure> {
+  own = @waiting().filter(it => it.viewer == viewer)
+  @partners[figure].filter(partner => own.any(it => it.figure == partner))
+}
+
 // The partners that a tied figure's viewer can pick from instead of the one that it has.
 fn Model.other_partners(self, tied: Entry) -> List<Figure> {
   partner = @waiting().first_where(it => it.tied_to == tied.ticket) else return []
@@ -140,6 +146,7 @@ fn Model.take_step(edit self, step: Step) -> Int? {
   match step {
     :take_one(viewer, figure) => {
       if not @may_claim(viewer, figure) or not @offered(figure).is_empty() { return none }
+      if not @partners_in_the_way(viewer, figure).is_empty() { return none }
       return @add(viewer, figure)
     }
     :take_pair(viewer, tied, partner) => {

@@ -94,6 +94,29 @@ pub fn claims_whole_pairs(was: Listing?, now: Listing?) -> Bool {
   }
 }
 
+// A viewer's new claim is only alone if they have none waiting on any of its figure's partners.
+pub fn claims_alone_fairly(was: Listing?, now: Listing?) -> Bool {
+  (some(before), some(after)) = (was, now) else return true
+  every figure, line in after.queue.lines {
+    line.all(waiting => {
+      waiting.ticket < before.queue.next_ticket
+        or waiting.pair is not none
+        or waiting.taker is :studio
+        or not has_claim_on_partner(before, figure, waiting.taker)
+    })
+  }
+}
+
+fn has_claim_on_partner(listing: Listing, figure: Int, taker: Taker) -> Bool {
+  figures = listing.details.figures
+  any other, line in listing.queue.lines {
+    listing.ties.any(tie => {
+      tie.figure_id == figures.get(figure)?.id and tie.partner_id == figures[other].id
+    })
+      and line.any(it => it.taker == taker)
+  }
+}
+
 fn has_other_half(queue: Queue, figure: Int, half: Claim, pair: Pair) -> Bool {
   line = queue.lines.get(pair.other_figure) else return false
   back = Pair {

@@ -180,6 +180,12 @@ pub State is saved_state.Stored {
     kept_pairs = tx.keeps_rule("a pair is claimed whole, and withdrawn whole", whole_pairs)
     proved require kept_pairs
 
+    fairly_alone =
+      listings.all_changes(before.listings, (_, was, now) => rules.claims_alone_fairly(was, now))
+    kept_alone =
+      tx.keeps_rule("nobody claims a tied figure alone while waiting on its partner", fairly_alone)
+    proved require kept_alone
+
     are_final = sets.all_old_rows(before.sets, _ => false)
     kept_final = tx.keeps_rule("a confirmed set never changes", are_final)
     proved require kept_final

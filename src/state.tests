@@ -194,6 +194,23 @@ test "a pair is claimed whole" {
   }) == rule
 }
 
+test "nobody claims a tied figure alone while waiting on its partner" {
+  var before = sample_state()
+  _ = before.listings.update("forest", it => {
+    it.ties = [fox_with_toad, Tie { ..fox_with_toad, partner_id: listings.owl }]
+  })
+
+  // Bo is waiting on the owl and the studio on the toad, and Cy's are confirmed.
+  rule = "nobody claims a tied figure alone while waiting on its partner"
+  (user_id, taker): (Text, queue.Taker) =
+    each(("bo", :viewer("bo")), ("cy", :viewer("cy")), ("host", :studio))
+  broken = broken_from(before, user_id, db => {
+    _ = db.listings.update("forest", it => { _ = it.queue.join(0, taker, 89) })
+  })
+
+  expect broken == if user_id == "bo" { some(rule) } else { none }
+}
+
 // Returns the rule that stops this user from taking Cy's claims out of these lines. If `is_split`,
 // his toad has left its line already, as it does when it's confirmed.
 fn broken_by_leaving(user_id: Str, figures: [Int], is_split: Bool = false) -> Text? {
