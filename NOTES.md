@@ -39,6 +39,7 @@
 22. Only a pair's viewer changes its partner. A host can't change anyone else's.
 23. Changing a partner never moves the tied figure, or alters its price.
 24. A change of partner happens whole or not at all, so a pair never ends up with no partner, or with two.
+25. Nobody claims a tied figure alone while their own claim on one of its partners is waiting.
 
 ## Other rules
 - A second claim on a character goes into set 2 at once, even while set 1 has gaps. A box is opened when the host confirms its set.
@@ -72,6 +73,7 @@
 - A host can tie a character to one or more partners, even in a draft. Several characters can share a partner.
 - A tie lasts until she changes or removes it, even if the sale ends. That affects only later claims. A character that's deleted from a draft leaves its ties, and a tie with no partners goes.
 - A viewer claims a tied character with one partner that isn't sold out, having seen both prices, the total and both sets. If every partner is sold out, it's claimed alone. Being at their limit on every partner doesn't let them claim it alone.
+- A viewer who has a claim waiting on any of its partners, alone or in a pair, can't claim it alone. The listing and the refusal both name those partners. Their confirmed claims don't count, even a held one, and claims that were already made stay.
 - Each half of a pair joins the back of its own line at its own asking price, and counts toward that character's limit while it waits.
 - A pair is refused, in words, if either claim would be, or that partner is no longer offered. That includes one price rising, even if the other has fallen by more.
 - Partners can be claimed alone, and the studio never needs one.

@@ -18,6 +18,7 @@ Each character has a *line* of waiting claims, and the first in it is in the nex
 - No change makes a character both tied and a partner. Once a listing has been on sale, no other change to it alters a tie.
 - Both halves of a pair join their lines in the same change, for the same viewer. While both wait, neither is withdrawn or released without the other. Once one has left its line, only a host can take out the other.
 - The one exception is a change of partner, which only the pair's viewer makes, while both halves wait. The old partner leaves its line in the same change in which one new one joins, and the tied figure keeps its set and its price.
+- No viewer claims a tied figure alone while their own claim on one of its partners is waiting. **Two accounts can still get round a tie together:** one sells the partners out, the other claims the tied figure alone, and the first withdraws.
 - Only a host confirms a set. It gets the first claim on every figure, and those leave their lines.
 - A confirmed set never changes, so nobody withdraws from one. An order's figures follow from its set alone, so it never gains or loses one.
 - A pair's partner only goes on an order if its viewer has its tied figure, in that order's set or one that was confirmed before.
@@ -26,7 +27,7 @@ Each character has a *line* of waiting claims, and the first in it is in the nex
 - A listing that has been on sale keeps its characters. Only a host changes its details or its ties, or marks an order, and only its owner changes an address.
 
 These are proved of the server's answer to each call:
-- **Claiming** an untied figure goes through exactly when it passes four tests: the sale is open, there's stock, the viewer is under their limit, and the price is no more than the page sent. To claim a tied figure alone, all its partners also have to be sold out. The claim joins the back of that figure's line, and the viewer is told which set that is.
+- **Claiming** an untied figure goes through exactly when it passes four tests: the sale is open, there's stock, the viewer is under their limit, and the price is no more than the page sent. To claim a tied figure alone, all its partners also have to be sold out, and the viewer can't have a claim waiting on any of them. The claim joins the back of that figure's line, and the viewer is told which set that is.
 - **Claiming a pair** goes through exactly when the first figure is tied to the second, and each passes those four tests. Each joins the back of its own line at its own price, and the viewer is told both sets. A pair that's refused changes no line.
 - **Changing a partner** goes through exactly when the pair is the viewer's own and is the one that the page sent, both halves are waiting, and the new partner is another that the figure is tied to and passes those four tests. The tied figure keeps its set and its price. Later claims in the old partner's line move forward one set, the new one joins the back of its own at its asking price, and no other claim moves. The viewer is told its set. A change that's refused alters no line.
 - **Changing a tie** changes no other character's. That it saves the partners that the host chose is only tested.
@@ -63,6 +64,7 @@ Each line stays in the order of its tickets and within the stock, a sale that ha
 - The order of each list, which sets are on which page of the board, the characters' names on confirmed sets and orders, and the desk's totals for claims that are waiting.
 - That editing, pausing and opening a listing save what the host asked for, and that a notice of a sale's end goes to no one who wasn't waiting.
 - That deleting a character from a draft removes its ties, and no others.
+- That the listing and the refusal name the partners that stop a viewer from claiming alone.
 - Which partners the dialog for a change lists, and its total.
 - What's shown of each half's other half, what the host is told will be held, owed or kept, and that the notice of a sale's end names what was kept.
 - That a held partner is on only one order, which rests on no claim being confirmed twice.

@@ -129,6 +129,27 @@ pub fn refusal(listing: Listing, position: Int, user: User) -> Refusal? {
   if own >= listing.details.limit { :at_limit } else { none }
 }
 
+// The positions of this figure's partners that the user has a claim waiting on. With any, they
+// can't claim it alone, since they could sell its partners out themselves and then withdraw.
+pub fn own_partners(listing: Listing, position: Int, user: User) -> List<Int> {
+  claim every other: Int {
+    result.has(other)
+      == (0 <= other < listing.queue.lines.size
+        and promises.waits_on_partner(listing, position, other, user.id))
+  }
+
+  ids = listing.partner_ids(position)
+  var found = List<Int>()
+  for other, line in listing.queue.lines {
+    if ids.has(listing.details.figures[other].id)
+        and line.any(it => access.is_own(user, it.taker)) {
+      found.push(other)
+    }
+  }
+
+  found
+}
+
 fn explain(refused: Refusal, listing: Listing, name: Str) -> Text {
   match refused {
     :not_open => "{listing.details.title} isn't taking claims right now."
@@ -176,6 +197,7 @@ export mutation make(
       and promises.may_claim(before, position, user.id, shown_price)
       and every other in 0..before.queue.lines.size {
         not promises.is_offered_with(before, position, other)
+          and not promises.waits_on_partner(before, position, other, user.id)
       })
 
   // The viewer gets the figure that they asked for, in the set that they're told.
@@ -190,14 +212,24 @@ export mutation make(
   var listing = access.listing(db, user, id)
   position = listing.position_of(figure_id)
   price = checked_price(listing, position, user, shown_price)
-  if not listing.offered_partners(position).is_empty() {
-    name = listing.details.figures[position].name
-    fail calls.invalid("{name} comes with a partner. Pick one to claim with it.")
-  }
-
+  check_may_be_alone(listing, position, user)
   set = listing.queue.join(position, :viewer(user.id), price)
   db.listings.put(id, listing)
   set
+}
+
+fn check_may_be_alone(listing: Listing, position: Int, user: User) {
+  figures = listing.details.figures
+  name = figures[position].name
+  if not listing.offered_partners(position).is_empty() {
+    fail calls.invalid("{name} comes with a partner. Pick one to claim with it.")
+  }
+
+  own = own_partners(listing, position, user)
+  if not own.is_empty() {
+    partners = own.map(at => copy figures[at].name).join(" or ")
+    fail calls.invalid("You can't claim {name} alone while you have a claim waiting on {partners}.")
+  }
 }
 
 // A figure that a viewer asks for, and the most that it may cost.
@@ -339,6 +371,7 @@ export mutation change_partner(
   }
 
   claim if succeeds { rules.claims_whole_pairs(was, db.listings.row(id)) }
+  claim if succeeds { rules.claims_alone_fairly(was, db.listings.row(id)) }
   claim if succeeds { rules.removes_whole_pairs(was, db.listings.row(id), false) }
   claim if succeeds and was is some(before) and promises.tickets_differ(before) {
     db.listings.row(id) is some(after) and promises.tickets_differ(after)

@@ -43,6 +43,15 @@ pub spec fn is_offered_with(listing: Listing, figure: Int, partner: Int) -> Bool
     }
 }
 
+// Whether the figure is tied to this partner, which the viewer has a claim waiting on.
+pub spec fn waits_on_partner(listing: Listing, figure: Int, partner: Int, viewer_id: Str) -> Bool {
+  figures = listing.details.figures
+  (any waiting in listing.queue.lines[partner] { waiting.taker == :viewer(viewer_id) })
+    and any tie in listing.ties {
+      tie.figure_id == figures[figure].id and tie.partner_id == figures[partner].id
+    }
+}
+
 // Whether the listing has one new claim, at the back of this figure's line and at its asking price,
 // and is otherwise as it was.
 pub spec fn gained_only(before: Listing, after: Listing?, figure: Int, taker: Taker) -> Bool {

@@ -353,6 +353,7 @@ data Shown {
   claims: List<(Int, Text, Int, Price, List<Text>)>,  // set, name, ticket, price and what it lacks
   offers: List<(Int, Price)>,  // where a new claim would fall, and its price
   partners: List<List<Int>>,  // what each figure comes with
+  own_partners: List<List<Int>>,  // which of each figure's partners the viewer is waiting on
   other_halves: List<(Text, Int)?>,  // the name and the set of each claim's other half
   changeable: List<(Int, Int)>,  // the tickets of each pair whose partner can be changed
   board: List<(Int, List<Int>)>,  // each open set's tickets
@@ -371,6 +372,7 @@ fn Model.shown_to(self, viewer: Viewer) -> Shown {
     }),
     offers: [0, 1, 2].map(figure => (@first_gap(figure), @price(figure))),
     partners: [0, 1, 2].map(figure => @offered(figure).map(it => Int(it))),
+    own_partners: [0, 1, 2].map(figure => @partners_in_the_way(viewer, figure).map(it => Int(it))),
     other_halves: own.filter(it => @set_of(it) > @confirmed).map(it => {
       @other_half(it).map(half => (copy names[half.figure], @set_of(half)))
     }),
@@ -407,6 +409,7 @@ fn Stall.shown_to(self, viewer: Viewer) -> Shown {
     }),
     offers: sale.offers.map(it => (it.set, it.price)),
     partners: sale.offers.map(it => copy it.comes_with),
+    own_partners: sale.offers.map(it => copy it.own_partners),
     other_halves: waiting.map(it => it.other_half.map(half => match half.standing {
       :waiting(set) | :confirmed(set, _) => (copy half.character.name, set)
       :released => (copy half.character.name, 0)
@@ -648,6 +651,31 @@ test "calls that race with a change of partner take effect one at a time" (delay
     :withdraw(:bo, 8),
     :release(7, false),
     :take_one(:ann, 1),
+  ]
+
+  expect_one_at_a_time(opening, steps, delays)
+}
+
+// The fox is tied to the toad. There's one toad left, and Ann is waiting on two (3 and 10).
+test "calls that race to sell a partner out take effect one at a time" (delays: [u8; 6])
+    with scenarios {
+  set_time_limit(5m)
+  opening: [Step] = [
+    :tie(0, [2]),
+    :withdraw(:ann, 6),
+    :fill_gap(2, 2, 30),
+    :take_one(:ann, 1),
+    :fill_gap(2, 3, 30),
+    :take_one(:ann, 2),
+  ]
+
+  steps: [Step] = [
+    :take_one(:bo, 2),
+    :take_one(:bo, 0),
+    :take_one(:ann, 0),
+    :withdraw(:ann, 10),
+    :confirm(1, [1, 2, 3]),
+    :release(7, false),
   ]
 
   expect_one_at_a_time(opening, steps, delays)

@@ -55,6 +55,8 @@ export mutation release(
   claim if succeeds { db.listings.differs_only_at(old db.listings, id) }
   claim if succeeds { promises.gained_none(was, db.listings.row(id)) }
   claim if succeeds { rules.removes_whole_pairs(was, db.listings.row(id), true) }
+  claim if succeeds { rules.claims_whole_pairs(was, db.listings.row(id)) }
+  claim if succeeds { rules.claims_alone_fairly(was, db.listings.row(id)) }
 
   // No viewer loses a claim without being told of it.
   claim if succeeds and was is some(before) {

@@ -112,8 +112,7 @@ fn has_claim_on_partner(listing: Listing, figure: Int, taker: Taker) -> Bool {
   any other, line in listing.queue.lines {
     listing.ties.any(tie => {
       tie.figure_id == figures.get(figure)?.id and tie.partner_id == figures[other].id
-    })
-      and line.any(it => it.taker == taker)
+    }) and line.any(it => it.taker == taker)
   }
 }
 
@@ -174,6 +173,7 @@ pub proof fn allows_change(
   claim keeps_order(was, now)
   claim adds_own_claims(was, now, user_id, false)
   claim claims_whole_pairs(was, now)
+  claim claims_alone_fairly(was, now)
   claim removes_whole_pairs(was, now, false)
   claim if promises.tickets_differ(was) { promises.tickets_differ(now) }
 

@@ -11,6 +11,7 @@ import ./state { State }
 
 // `set` is where a new claim would fall, and `gaps` is how many open sets lack the figure.
 // `tied_to` has the ids of its partners, and `comes_with` the positions of those that are offered.
+// `own_partners` has the positions of those that the reader has a claim waiting on.
 pub data Offer {
   character: Character,
   price: Price,
@@ -22,6 +23,7 @@ pub data Offer {
   refusal: Refusal?,
   tied_to: List<Int>,
   comes_with: List<Int>,
+  own_partners: List<Int>,
 }
 
 // The first set that has a gap.
@@ -105,6 +107,7 @@ fn Offer.new(user: User, id: Str, listing: Listing, position: Int) -> Offer {
     refusal: claims.refusal(listing, position, user),
     tied_to: listing.partner_ids(position),
     comes_with: listing.offered_partners(position),
+    own_partners: claims.own_partners(listing, position, user),
   }
 }
 

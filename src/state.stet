@@ -173,18 +173,21 @@ pub State is saved_state.Stored {
     kept_others = tx.keeps_rule("only its maker or a host can take a claim away", others_stay)
     proved require kept_others
 
-    whole_pairs = listings.all_changes(before.listings, (_, was, now) => {
-      rules.claims_whole_pairs(was, now) and rules.removes_whole_pairs(was, now, is_host)
+    // These two share a pass while they both hold, since each `all_changes` copies the listing.
+    ties_hold = listings.all_changes(before.listings, (_, was, now) => {
+      rules.claims_whole_pairs(was, now)
+        and rules.removes_whole_pairs(was, now, is_host)
+        and rules.claims_alone_fairly(was, now)
     })
 
-    kept_pairs = tx.keeps_rule("a pair is claimed whole, and withdrawn whole", whole_pairs)
-    proved require kept_pairs
-
-    fairly_alone =
-      listings.all_changes(before.listings, (_, was, now) => rules.claims_alone_fairly(was, now))
+    fairly_alone = ties_hold
+      or listings.all_changes(before.listings, (_, was, now) => rules.claims_alone_fairly(was, now))
     kept_alone =
       tx.keeps_rule("nobody claims a tied figure alone while waiting on its partner", fairly_alone)
     proved require kept_alone
+
+    kept_pairs = tx.keeps_rule("a pair is claimed whole, and withdrawn whole", ties_hold)
+    proved require kept_pairs
 
     are_final = sets.all_old_rows(before.sets, _ => false)
     kept_final = tx.keeps_rule("a confirmed set never changes", are_final)

@@ -59,11 +59,21 @@ view PriceTag(offer: Offer) {
   </p>
 }
 
-view ComesWith(sale: Sale, offer: Offer) {
-  live names = offer.comes_with.map(at => copy sale.offers[at].character.name)
+// Whether all that stops the reader from claiming this alone is their own claims on its partners.
+fn is_blocked(offer: Offer) -> Bool {
+  offer.refusal is none and offer.comes_with.is_empty() and not offer.own_partners.is_empty()
+}
 
-  if not @names.is_empty() {
-    <p class="comes-with">"Comes with {words.choices(@names)}"</p>
+view ComesWith(sale: Sale, offer: Offer) {
+  live partners = if is_blocked(offer) { offer.own_partners } else { offer.comes_with }
+  live names = words.choices(@partners.map(at => copy sale.offers[at].character.name))
+
+  if is_blocked(offer) {
+    <p class="comes-with">
+      "You can't claim this alone while you have a claim waiting on {@names}."
+    </p>
+  } else if not @partners.is_empty() {
+    <p class="comes-with">"Comes with {@names}"</p>
   }
 }
 
@@ -76,6 +86,7 @@ view ClaimButton(id: Str, offer: Offer, on.pair, ...button) {
 
   live caption = match offer.refusal {
     none if not offer.comes_with.is_empty() => "Pick a partner"
+    none if is_blocked(offer) => "Needs a partner"
     none => "Claim in set {offer.set}"
     some(:not_open) => "Closed"
     some(:sold_out) => "All claimed"
@@ -84,7 +95,7 @@ view ClaimButton(id: Str, offer: Offer, on.pair, ...button) {
 
   <button
     aria-description={@caption}
-    disabled={offer.refusal is not none}
+    disabled={offer.refusal is not none or is_blocked(offer)}
     on.click={if offer.comes_with.is_empty() { await make_claim() } else { on.pair() }}
     ...
   >
