@@ -10,9 +10,11 @@ import ./claims { claim_figure }
 import ./listings { forest, fox, owl, put_on_sale, toad }
 import ./main { play }
 import ./orders { two_sets_sold }
+import ./pairs { toad_held }
 import ./sets { confirming }
 import ./people { invited }
 import ./shop { Crowd, crowd }
+import ./ties { Tied }
 import ./board
 
 pub fn rows_at(host: TestClient, stage: Stage) -> List<OrderRow> {
@@ -495,6 +497,47 @@ test "a search for a buyer code finds just that buyer's orders, whatever anyone 
 
       expect found.map(row => "{row.buyer}, set {row.set}") == ["cy, set 1", "cy, set 2"]
     }
+  })
+}
+
+// The labels of the orders that a search finds.
+fn found_by(host: TestClient, search: Str, stage: Stage = :to_pay) -> List<Text> {
+  host.send(Server.packing.list(stage, Query { search, page_size: 100 })).rows.map(label_of)
+}
+
+test "a search for a set finds just that set's orders" with scenarios, test_tabs {
+  play(() => {
+    Crowd { host, .. } = usual_sets(10)
+    tab = host.open_tab("/orders")
+    for search in ["set 1", "SET 1", "Forest Friends, set 1", "set 2 set 1", "ｓｅｔ　１"] {
+      search_for(tab, search)
+      expect labels_in(tab, "tbody tr")
+        == ["ann", "bo", "cy"].map(name => "{name}: Forest Friends, set 1")
+    }
+
+    expect found_by(host, "set 10 bo") == ["bo: Forest Friends, set 10"]
+    for search in ["set 11", "set 0", "set 18446744073709551617", "set", "sunset 1"] {
+      expect found_by(host, search).is_empty()
+    }
+  })
+}
+
+// Set 1 has Ann's fox, Bo's owl and Cy's held toad. Set 2 has Cy's fox, and the studio has the
+// rest.
+fn toad_brought() -> Tied {
+  sale = toad_held()
+  for figure in [owl, toad] { sale.host.send(Server.sets.fill_gap(sale.id, figure, 2, 99)) }
+  sale.host.send(confirming(sale.id, 2, [3, 5, 6]))
+  sale
+}
+
+test "a search for a set finds an order that has a partner from it" with scenarios {
+  play(() => {
+    Tied { host, .. } = toad_brought()
+    cys: Text = "cy: Forest Friends, set 2"
+    expect found_by(host, "set 1")
+      == ["ann: Forest Friends, set 1", "bo: Forest Friends, set 1", cys]
+    expect found_by(host, "set 2") == [cys] and found_by(host, "Toad (from set 1)") == [cys]
   })
 }
 
