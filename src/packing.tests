@@ -2,12 +2,12 @@ import random
 import tasks
 import test_tabs { BrowserTab, css }
 import server/scenarios { TestClient, becomes_true, kill, start, wait }
-import ../share/catalog { Details }
+import ../share/catalog { Details, Title }
 import ../share/money { yuan }
 import ./account { joined, joined_as, signed_in }
 import ./addresses { home, moving_in }
 import ./claims { claim_figure }
-import ./listings { forest, fox, owl, put_on_sale, toad }
+import ./listings { forest, fox, owl, put_on_sale, revise, toad }
 import ./main { play }
 import ./orders { two_sets_sold }
 import ./pairs { toad_held }
@@ -538,6 +538,52 @@ test "a search for a set finds an order that has a partner from it" with scenari
     expect found_by(host, "set 1")
       == ["ann: Forest Friends, set 1", "bo: Forest Friends, set 1", cys]
     expect found_by(host, "set 2") == [cys] and found_by(host, "Toad (from set 1)") == [cys]
+  })
+}
+
+// These could be taken for a set, a buyer code or the end of a title.
+const title_words: List<Text> = [
+  "Forest", "Set", "set 1", "SET 2,", "(set 3)", "Sunset", "2", "12", ",", "森林", "Café",
+  "202701-090001", " ",
+]
+
+test "on every tab, a search finds the orders of its last set, and a row's own text finds it" (
+  seed: u32,
+) with scenarios {
+  set_time_limit(5m)
+  play(() => {
+    Tied { host, ann, bo, cy, id, .. } = toad_brought()
+    var rng = random.new(seed)
+    words = List.filled_by(1 + rng.below(4), _ => copy title_words[rng.below(title_words.size)])
+    revise(host, id, it => { it.title = Title.of(words.join(" ")) else "Forest" })
+
+    // Each order's label, and the sets that its viewer is told that its figures came from.
+    var sources = Map<Text, List<Int>>()
+    for (name, viewer) in [("ann", ann), ("bo", bo), ("cy", cy)] {
+      _ = viewer.send(moving_in())
+      for order in viewer.send(Server.orders.mine()).orders {
+        sources["{name}: {order.title}, set {order.set}"] = order.figures.map(it => it.set)
+      }
+    }
+
+    for (stage, next) in [
+      (Stage.to_pay, Stage.written_off),
+      (:written_off, :to_pay),
+      (:to_pay, :to_send),
+      (:to_send, :sent),
+      (:sent, :to_send),
+    ] {
+      for row in rows_at(host, stage) {
+        expect found_by(host, "{row.title}, set {row.set}", stage).has(label_of(row))
+      }
+
+      (set, other) = (rng.below(4), ["", "fox", "cy", "o", "set", "1"][rng.below(6)])
+      earlier = ["", "set {rng.below(4)}"][rng.below(2)]
+      search = ["{earlier} {other} set {set}", "{earlier} Set  {set} {other}"][rng.below(2)]
+      expected = found_by(host, other, stage).filter(it => sources.get(it)?.has(set) == true)
+      expect (search, found_by(host, search, stage)) == (search, expected)
+      host.send(marking(rows_at(host, stage), next))
+    }
   })
 }
 
