@@ -64,7 +64,8 @@
 - Marking an order as sent keeps the address that the host ticked. The Sent tab shows it and can be searched by it, and the viewer sees it on their order. Changing or removing their address leaves that one alone. Marking the order unsent drops it, and sending it again keeps the one that they have then.
 - An order that was sent before addresses were kept says that its address wasn't recorded.
 - The board puts @ before a viewer's name, so that none passes for "You", "Studio" or "No taker".
-- Display names needn't differ, so each viewer has a buyer code to quote when they pay, such as 0D9FAF-31ADE9, which My claims always shows. Searching the orders for a whole code finds only that buyer's. Part of one is searched for like any other word.
+- Display names needn't differ, so each viewer has a buyer code to quote when they pay, such as 0D9FAF-31ADE9, which My claims always shows. Searching the orders for a whole code finds only that buyer's, unless a host has put it in a listing's title. Part of one is searched for like any other word.
+- On every tab, searching for "set", a space and a number finds just the orders that are for that set or have a figure from it, in any listing. Other words narrow that, and the text under a row's figures finds that row. Of several such phrases, all but the last are ignored, even one that's part of a title, so "Gift Set 2, set 1" also finds set 1 of "Gift Set 3".
 - Hosts see the buyer code with each viewer's name on the studio's board, in the question before a release, and in People. "See it as viewers do" shows no codes and no marks, even to a host, who may have it on the stream.
 - A figure can have one photo, of up to 2 MB. It's saved without its file name, its Exif, XMP and text, or anything else that the picture isn't drawn from, such as a phone's HDR layer or video clip. It keeps its pixels, colors, animation and which way up it goes.
 - A photo that's cut off, or too damaged to clean, is refused, and the figure keeps the one that it had.

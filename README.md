@@ -70,7 +70,7 @@ Each line stays in the order of its tickets and within the stock, a sale that ha
 - That a held partner is on only one order, which rests on no claim being confirmed twice.
 - That an address is saved as it was typed, and that the viewer's order and the Sent tab show the one that was kept.
 - That the question before confirming names each disabled taker, and that People has the right buyer codes.
-- That the host's table of orders has every order, with the right buyer, total and address, and that searching it for a buyer code finds only that buyer.
+- That the host's table of orders has every order, with the right buyer, total and address, that searching it for a buyer code finds only that buyer, and that searching it for a set finds just that set's orders.
 - That buyer codes differ. Each is a hash, and among 100,000 buyers the chance that any two share one is about 1 in 50,000.
 - Who may give roles, invite and disable, that viewers can't learn an email address or who is disabled, or fetch a draft's photo, and that no change copies an address to where others can read it.
 - That a new photo loses its metadata and keeps its picture and its turn, in each of the four formats. **Photos that were uploaded before the app did that are still sent as they came, with any location in them.** Upload those again to clean them.

@@ -113,6 +113,12 @@ fn share_of(viewer_id: Str, number: Int, set: ConfirmedSet) -> List<Placed> {
   found + set.brought.filter(partner => partner.taken.taker == :viewer(viewer_id))
 }
 
+// Every order has a figure from its own set, and one with a held partner has that from another.
+pub fn has_figure_from(db: State, user: User, key: OrderKey, number: Int) -> Bool {
+  set = access.confirmed_set(db, user, key.0, key.1)
+  share_of(key.2, key.1, set).any(placed => placed.set == number)
+}
+
 fn Bought.new(sets: Sets, id: Str, listing: Listing, placed: Placed) -> Bought {
   claim result.character.position == placed.figure
     and result.price == placed.taken.price

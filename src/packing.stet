@@ -7,6 +7,7 @@ import server/backend { Staff, User }
 import ../share/money { Yuan }
 import ./access
 import ./account
+import ./order_search { OrderSearch }
 import ./orders { Order }
 import ./state { Address, OrderKey, Stage, State }
 
@@ -71,15 +72,21 @@ export query counts(host: Staff, db: State) -> List<StageCount> {
 }
 
 export query list(host: Staff, db: State, stage: Stage, query: Query) -> ServerPage<OrderRow> {
-  words = query.search_words()
-  var rows = access.orders_at(db, host, stage).map(key => OrderRow(db, host, key))
+  OrderSearch { set, words } = OrderSearch(query.search)
+  var keys = access.orders_at(db, host, stage)
+  if set is some(number) {
+    keys = keys.filter(key => orders.has_figure_from(db, User.of_staff(host), key, number))
+  }
+
+  var rows = keys.map(key => OrderRow(db, host, key))
   rows.retain(row => {
     address = row.address.map(it => "{it.recipient}, {it.phone} {it.street}") else ""
-    text = "{row.buyer} {row.buyer_code} {row.title} {row.figures} {address}"
+    shops_text = "{row.buyer_code} {row.title},"
+    text = "{row.buyer} {shops_text} {row.figures} {address}"
 
     // Anyone can put a buyer's code in their own name or address, to be marked paid with them.
     words.all(word => {
-      text_search.contains(if orders.is_buyer_code(word) { row.buyer_code } else { text }, word)
+      text_search.contains(if orders.is_buyer_code(word) { shops_text } else { text }, word)
     })
   })
 
