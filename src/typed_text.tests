@@ -1,15 +1,18 @@
 // What viewers type is shown among the shop's own words and prices, which it mustn't reorder.
 import calls { Edit }
-import test_tabs { css }
+import random
+import test_tabs { BrowserTab, css }
 import server/scenarios { wait }
 import ./account { joined, joined_as, signed_in }
 import ./addresses { home, moving_in }
 import ./claims { claim_figure, claim_pair }
 import ./listings { fox, owl, put_on_sale, toad }
 import ./main { play }
+import ./packing { marking, rows_at }
 import ./people { set_disabled_by }
+import ./sets { confirming }
 import ./shop { Crowd }
-import ./state { Address }
+import ./state { Address, Phone, Street, UserName }
 import ./ties { tie }
 import ./orders
 
@@ -65,5 +68,98 @@ test "an address doesn't turn the notice that it has changed backwards" with sce
     tab.click("Keep mine")
     tab.click("Save")
     expect ann.send(Server.addresses.mine())?.recipient == "Ann Lin"
+  })
+}
+
+// ## Every screen
+
+// From Unicode's bidirectional algorithm: each control, and the characters that end a paragraph and
+// so any isolate. A line feed is left out, since a test reads it as a space.
+const controls = "\u{61c}\u{200e}\u{200f}\u{202a}\u{202b}\u{202c}\u{202d}\u{202e}\u{2066}\u{2067}\u{2068}\u{2069}\u{1c}\u{1d}\u{1e}\u{85}\u{2029}"
+const right_to_left = "ئאל"
+
+fn chars_of(text: Str) -> List<Char> { text.chars.list() }
+
+fn count_of(wanted: Str, text: Str) -> Int { chars_of(text).count(c => chars_of(wanted).has(c)) }
+
+// It has a letter that's written from right to left, among controls, digits and brackets.
+fn draw_text(edit rng: random.Rng) -> Text {
+  pieces = chars_of("{controls}{right_to_left}ev1(\n")
+  var drawn = List.filled_by(4, _ => "{pieces[rng.below(pieces.size)]}")
+  drawn.insert(rng.below(5), "ئ")
+  drawn.join("")
+}
+
+// Returns what's outside the isolates, and fails unless each is closed and has no control in it.
+fn outside_isolates(text: Str) -> Text {
+  var outside = ""
+  for i, part in text.split_text("\u{2068}").list() {
+    if i == 0 {
+      outside.add(part)
+    } else {
+      (inside, rest) = part.cut_text("\u{2069}")
+      expect rest is not none and count_of(controls, inside) == 0
+      outside.add(rest else "")
+    }
+  }
+
+  outside
+}
+
+// Text can only move what's around it by a control, or by a right-to-left letter that isn't in an
+// isolate, a <bdi> or a box of its own. `place` has to show some of what was typed.
+fn expect_kept_apart(tab: BrowserTab, place: Str) {
+  expect count_of(right_to_left, tab.texts(css(place)).join(" ")) > 0
+  outside = outside_isolates(tab.texts(css("body"))[0])
+  expect (outside, count_of(controls, outside)) == (outside, 0)
+  apart = tab.texts(css("bdi, .avatar")).join("")
+  expect (outside, count_of(right_to_left, outside)) == (outside, count_of(right_to_left, apart))
+}
+
+test "nothing that a viewer types reorders any screen, question or message" (seed: u32)
+    with scenarios, test_tabs {
+  set_time_limit(5m)
+  play(() => {
+    var rng = random.new(seed)
+    Crowd { host, ann, cy, id, .. } = pair_claimed_as(draw_text(edit rng))
+    host.send(Server.people.invite("Di", "ئא@example.com", :viewer))
+    expect_kept_apart(cy.open_tab("/account"), "main")
+    expect_kept_apart(ann.open_tab("/listings/{id}"), ".board")
+    expect_kept_apart(host.open_tab("/people"), "main")
+
+    set_disabled_by(host, "ev", true)
+    desk = host.open_tab("/studio/listings/{id}")
+    for button in ["Release Fox from set 2", "Confirm set 1"] {
+      desk.click(button)
+      expect_kept_apart(desk, "dialog")
+      desk.click(if button == "Confirm set 1" { "Confirm and open it" } else { "Cancel" })
+    }
+
+    desk.click("Release Fox from set 2")
+    expect_kept_apart(desk, "dialog")
+    for figure in [owl, toad] { host.send(Server.sets.fill_gap(id, figure, 2, 99)) }
+    host.send(confirming(id, 2, [3, 5, 6]))
+    host.send(marking(rows_at(host, :to_pay).filter(row => row.set == 2), :to_send))
+
+    orders = host.open_tab("/orders?stage=to_send")
+    orders.click(css("tbody input"))
+    orders.click("Mark sent")
+    expect orders.has_text(css("body"), "hasn't given an address yet.")
+    expect_kept_apart(orders, "main")
+
+    set_disabled_by(host, "ev", false)
+    viewer = signed_in("ev")
+    _ = viewer.send(moving_in(Address {
+      recipient: UserName.of(draw_text(edit rng)) else panic("it's short"),
+      phone: Phone.of("{draw_text(edit rng)}1380013") else panic("it's short"),
+      street: Street.of(draw_text(edit rng)) else panic("it's short"),
+    }))
+
+    wait(5s)
+    expect_kept_apart(orders, ".address")
+    host.send(marking(rows_at(host, :to_send), :sent))
+    expect_kept_apart(host.open_tab("/orders?stage=sent"), ".address")
+    claims = viewer.open_tab("/claims")
+    for place in ["address", ".sent-to"] { expect_kept_apart(claims, place) }
   })
 }
