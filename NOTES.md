@@ -41,6 +41,9 @@
 24. A change of partner happens whole or not at all, so a pair never ends up with no partner, or with two.
 25. Nobody claims a tied figure alone while their own claim on one of its partners is waiting.
 
+### What viewers type
+26. Nothing that a viewer types changes how the words and prices around it read.
+
 ## Other rules
 - A second claim on a character goes into set 2 at once, even while set 1 has gaps. A box is opened when the host confirms its set.
 - The app takes no money. It shows what each viewer owes, and a host records that it was paid.
@@ -64,6 +67,7 @@
 - Marking an order as sent keeps the address that the host ticked. The Sent tab shows it and can be searched by it, and the viewer sees it on their order. Changing or removing their address leaves that one alone. Marking the order unsent drops it, and sending it again keeps the one that they have then.
 - An order that was sent before addresses were kept says that its address wasn't recorded.
 - The board puts @ before a viewer's name, so that none passes for "You", "Studio" or "No taker".
+- A name, an email address and each line of an address read in their own direction, so on the board a right-to-left name has its @ on the right. Invisible direction controls are saved as they were typed, but never shown or put in the address form, and a line break in a name is shown as a space.
 - Display names needn't differ, so each viewer has a buyer code to quote when they pay, such as 0D9FAF-31ADE9, which My claims always shows. Searching the orders for a whole code finds only that buyer's, unless a host has put it in a listing's title. Part of one is searched for like any other word.
 - On every tab, searching for "set", a space and a number finds just the orders that are for that set or have a figure from it, in any listing. Other words narrow that, and the text under a row's figures finds that row. Of several such phrases, all but the last are ignored, even one that's part of a title, so "Gift Set 2, set 1" also finds set 1 of "Gift Set 3".
 - Hosts see the buyer code with each viewer's name on the studio's board, in the question before a release, and in People. "See it as viewers do" shows no codes and no marks, even to a host, who may have it on the stream.

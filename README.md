@@ -68,6 +68,7 @@ Each line stays in the order of its tickets and within the stock, a sale that ha
 - Which partners the dialog for a change lists, and its total.
 - What's shown of each half's other half, what the host is told will be held, owed or kept, and that the notice of a sale's end names what was kept.
 - That a held partner is on only one order, which rests on no claim being confirmed twice.
+- That nothing a viewer types reorders the text around it. The test reads each screen, question and message that shows a name or an address, and takes the browser's layout on trust.
 - That an address is saved as it was typed, and that the viewer's order and the Sent tab show the one that was kept.
 - That the question before confirming names each disabled taker, and that People has the right buyer codes.
 - That the host's table of orders has every order, with the right buyer, total and address, that searching it for a buyer code finds only that buyer, and that searching it for a set finds just that set's orders.

@@ -66,7 +66,7 @@ test "a host who releases a viewer's claim isn't told that it's the studio's"
     _ = claim_figure(joined_as("di", "the studio"), id, toad)
     desk = host.open_tab("/studio/listings/{id}")
     desk.click("Release Toad from set 2")
-    expect desk.is_visible("Release @the studio's claim on Toad?")
+    expect desk.is_visible("Release @\u{2068}the studio\u{2069}'s claim on Toad?")
   })
 }
 

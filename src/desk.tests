@@ -144,7 +144,7 @@ test "the question before confirming names a disabled taker, and the host may go
     _ = claim_figure(ann, id, toad)
     code = ann.send(Server.orders.mine()).buyer_code
     terms = "Its takers will owe ¥178.50, and can't withdraw. This can't be undone."
-    warning = "\u{2068}@ann\u{2069} ({code}) is disabled, and can't sign in to see their order."
+    warning = "@\u{2068}ann\u{2069} ({code}) is disabled, and can't sign in to see their order."
     tab = host.open_tab("/studio/listings/{id}")
     for (is_disabled, detail) in [(true, "{warning} {terms}"), (false, "{terms}")] {
       set_disabled_by(host, "ann", is_disabled)

@@ -4,6 +4,7 @@ import fields
 import text_search
 import extra/data_table { Query, ServerPage }
 import server/backend { Staff, User }
+import ../share/direction
 import ../share/money { Yuan }
 import ./access
 import ./account
@@ -166,7 +167,7 @@ fn check_move(row: OrderRow, stage: Stage) {
   if not can_move(row.stage, stage) { fail calls.invalid("An order moves one stage at a time.") }
 
   if stage is :sent and row.address is none {
-    fail calls.invalid("{row.buyer} hasn't given an address yet.")
+    fail calls.invalid("{direction.isolated(row.buyer)} hasn't given an address yet.")
   }
 }
 

@@ -86,7 +86,7 @@ test "the host finds a buyer by their code, and marks them paid and then sent"
     tab.click("To send (2)")
     tick_all(tab)
     tab.click("Mark sent")
-    expect tab.has_text(css("body"), "cy hasn't given an address yet.")
+    expect tab.has_text(css("body"), "\u{2068}cy\u{2069} hasn't given an address yet.")
     _ = cy.send(moving_in())
     expect becomes_true(5s, () => tab.has_text(css("tbody"), home.street))
     tick_all(tab)

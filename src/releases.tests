@@ -17,7 +17,7 @@ test "a host releases a claim, and only its viewer is told" with scenarios, test
     expect not tab.is_visible("Release Fox from set 2")
     expect bo.send(Server.releases.release(id, 4)) fails e and e.kind is :forbidden
     desk.click("Release Fox from set 2")
-    expect desk.is_visible("Release @ann's claim on Fox?")
+    expect desk.is_visible("Release @\u{2068}ann\u{2069}'s claim on Fox?")
     desk.click("Release it")
     expect desk.texts(css("#set-2 .taker")) == ["@bo", "@bo", "No taker"]
 
@@ -118,7 +118,7 @@ test "releasing either half takes out both, even once the tie has gone" with sce
       each(("Release Fox from set 2", "Fox and Toad"), ("Release Toad from set 1", "Toad and Fox"))
     desk = host.open_tab("/studio/listings/{id}")
     desk.click(button)
-    expect desk.is_visible("Release @di's claims on both {names}?")
+    expect desk.is_visible("Release @\u{2068}di\u{2069}'s claims on both {names}?")
     desk.click("Release both")
     expect line_sizes(host, id) == [1, 1, 0]
     expect di.open_tab("/").texts(css(".release p")) == [
@@ -186,7 +186,7 @@ test "a host who is asked again is told of the partner that the pair has now"
     _ = claim_pair(cy, id, fox, toad)
     desk = host.open_tab("/studio/listings/{id}")
     desk.click("Release Fox from set 2")
-    expect desk.is_visible("Release @cy's claims on both Fox and Toad?")
+    expect desk.is_visible("Release @\u{2068}cy\u{2069}'s claims on both Fox and Toad?")
 
     bo.send(Server.claims.withdraw(id, 2))
     _ = (change_to(cy, id, (3, 4), owl), claim_figure(bo, id, toad))

@@ -163,3 +163,13 @@ test "nothing that a viewer types reorders any screen, question or message" (see
     for place in ["address", ".sent-to"] { expect_kept_apart(claims, place) }
   })
 }
+
+test "an address that's nothing but controls can still be opened and changed" with scenarios {
+  play(() => {
+    ann = joined("ann")
+    saved = ann.send(moving_in(Address { ..home, recipient: "\u{202e}", street: "\u{2067}\n" }))
+    expect saved == Address { ..home, recipient: "\u{fffd}", street: "\u{fffd}" }
+    expect ann.send(Server.addresses.mine()) == saved
+    expect ann.send(Server.addresses.save(Edit.of(saved, some(home)))) == home
+  })
+}

@@ -1,6 +1,7 @@
 // A user's own account.
 import ../../src/account
 import ./layout { Field, Shell }
+import ./typed { Typed }
 
 view AccountScreen() at "/account" in Shell {
   live name = await Server.account.my_name()
@@ -9,7 +10,9 @@ view AccountScreen() at "/account" in Shell {
   <title>"Your account"</title>
   <main class="flow narrow">
     <header>
-      <hgroup><h1>"Your account"</h1><p>"Other viewers see you as {@name}."</p></hgroup>
+      <hgroup>
+        <h1>"Your account"</h1><p>"Other viewers see you as "<Typed text={@name}/>"."</p>
+      </hgroup>
       <button on.click={Server.sign_out("/")}>"Sign out"</button>
     </header>
     <form

@@ -4,6 +4,7 @@ import editing { Draft }
 import ../../src/addresses
 import ../../src/state { Address }
 import ./layout { Field }
+import ./typed { Typed }
 
 pub view AddressCard(address: Address?) {
   var is_editing = false
@@ -14,7 +15,9 @@ pub view AddressCard(address: Address?) {
       <AddressForm address={address} on.close={@is_editing = false}/>
     } else if address is some(saved) {
       <address>
-        <b>{saved.recipient}</b><span>{saved.phone}</span><span>{saved.street}</span>
+        <b><Typed text={saved.recipient}/></b>
+        <span><Typed text={saved.phone}/></span>
+        <span><StreetLines street={saved.street}/></span>
       </address>
       <button on.click={@is_editing = true}>"Change address"</button>
     } else {
@@ -25,9 +28,16 @@ pub view AddressCard(address: Address?) {
   </aside>
 }
 
-// Without <bdi>, a name that's written from right to left turns the phone number round.
 pub view AddressLines(address: Address) {
-  <bdi>{address.recipient}</bdi>", "<bdi>{address.phone}</bdi>"\n"<bdi>{address.street}</bdi>
+  <Typed text={address.recipient}/>", "<Typed text={address.phone}/>"\n"
+  <StreetLines street={address.street}/>
+}
+
+view StreetLines(street: Str) {
+  for i, line in street.lines() key i {
+    if i > 0 { "\n" }
+    <Typed text={line}/>
+  }
 }
 
 view AddressForm(address: Address?, on.close) {

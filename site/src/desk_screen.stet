@@ -2,6 +2,7 @@
 import calls { Seen }
 import widgets/dialog
 import widgets/toasts
+import ../../share/direction
 import ../../share/money { yuan }
 import ../../src/board { Tray }
 import ../../src/desk { Desk, Ready, Tally }
@@ -86,13 +87,12 @@ view ReadySet(ready: Ready) {
   </div>
 }
 
-// A sentence for each taker who is disabled. The marks around the name do what <bdi> does.
+// A sentence for each taker who is disabled.
 fn warnings(tray: Tray) -> List<Text> {
   var found = List<Text>()
   for slot in tray.slots {
     (some(:viewer(name)), some(buyer)) = (slot.held?.holder, slot.held?.buyer) else continue
-    warning =
-      "\u{2068}@{name}\u{2069} ({buyer.code}) is disabled, and can't sign in to see their order."
+    warning = "@{direction.isolated(name)} ({buyer.code}) is disabled, and can't sign in to see their order."
     if buyer.is_disabled and not found.has(warning) { found.push(warning) }
   }
 

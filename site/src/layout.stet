@@ -4,8 +4,10 @@ import icons { Icon }
 import router
 import widgets/dialog
 import widgets/toasts
+import ../../share/direction
 import ../../src/account
 import ./sign_in { SignInAgain }
+import ./typed { Typed }
 
 // Goes around every screen, including the sign-in form.
 pub view Layout(children: view()) {
@@ -55,7 +57,7 @@ pub view Shell(children: view()) in Layout {
         }
       </nav>
       <a class="row me" href="/account" aria-label="Your account">
-        <Avatar name={@name}/><span class="wide-only">{@name}</span>
+        <Avatar name={direction.plain(@name)}/><span class="wide-only"><Typed text={@name}/></span>
       </a>
     </header>
     children()

@@ -5,11 +5,13 @@ import extra/data_table { Query }
 import extra/data_table/selection
 import widgets/tabs
 import widgets/toasts
+import ../../share/direction
 import ../../share/money { yuan }
 import ../../src/packing { OrderRow }
 import ../../src/state { Stage }
 import ./address_card { AddressLines }
 import ./layout { Shell }
+import ./typed { Typed }
 
 view OrdersScreen(edit stage: Stage = :to_pay) at "/orders" in Shell {
   live counts = await Server.packing.counts()
@@ -152,7 +154,7 @@ view OrderTable(stage: Stage) {
         if field == "tick" {
           <input
             type="checkbox"
-            aria-label="Select {row.buyer}"
+            aria-label="Select {direction.plain(row.buyer)}"
             checked={@ticks.picked.has(id_of(row))}
             on.click={tick(id_of(row), event.shift)}
           />
@@ -168,7 +170,7 @@ view OrderTable(stage: Stage) {
 view Cell(row: OrderRow, field: Str) {
   match field {
     "buyer" => <span class="buyer">
-      <b><bdi>{row.buyer}</bdi></b>" "<small class="muted">{row.buyer_code}</small>
+      <b><Typed text={row.buyer}/></b>" "<small class="muted">{row.buyer_code}</small>
     </span>
     "figures" => <div class="figures">
       <p>{row.figures}</p><small class="muted">"{row.title}, set {row.set}"</small>

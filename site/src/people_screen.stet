@@ -3,6 +3,7 @@ import ../../src/account
 import ../../src/people { Person }
 import ../../src/roles { Role }
 import ./layout { Field, Shell }
+import ./typed { Typed }
 
 view PeopleScreen() at "/people" in Shell {
   live everyone = await Server.people.list()
@@ -43,7 +44,7 @@ view PeopleScreen() at "/people" in Shell {
 view PersonRow(person: Person, is_admin: Bool) {
   <li class="person" tabindex="-1">
     <div>
-      <bdi>{person.name}</bdi>" ({person.email})"
+      <Typed text={person.name}/>" ("<Typed text={person.email}/>")"
       <small>
         {person.role.name}
         if person.is_invited { ", invited" }

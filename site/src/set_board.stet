@@ -4,6 +4,7 @@ import extra/data_table/pagination { Pagination }
 import widgets/dialog
 import widgets/relative_time { RelativeTime }
 import widgets/tabs
+import ../../share/direction
 import ../../src/board { Held, Holder, Shelf, Slot, Tray, TrayPage }
 import ../../src/desk { Tally }
 import ../../src/releases
@@ -192,7 +193,7 @@ fn whose(holder: Holder) -> Text {
   match holder {
     :you => "your"
     :studio => "the studio's"
-    :viewer(name) => "@{name}'s"
+    :viewer(name) => "@{direction.isolated(name)}'s"
   }
 }
 
@@ -202,7 +203,7 @@ fn taker_label(holder: Holder?) -> Text {
     none => "No taker"
     some(:you) => "You"
     some(:studio) => "Studio"
-    some(:viewer(name)) => "@{name}"
+    some(:viewer(name)) => "@{direction.plain(name)}"
   }
 }
 
