@@ -86,7 +86,7 @@ view ClaimButton(id: Str, offer: Offer, on.pair, ...button) {
 
   live caption = match offer.refusal {
     none if not offer.comes_with.is_empty() => "Pick a partner"
-    none if is_blocked(offer) => "Needs a partner"
+    none if is_blocked(offer) => "Not by itself"
     none => "Claim in set {offer.set}"
     some(:not_open) => "Closed"
     some(:sold_out) => "All claimed"
