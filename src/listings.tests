@@ -66,6 +66,22 @@ test "a set has one of each character" with scenarios {
   })
 }
 
+test "a name in full-width letters is the same name" with scenarios {
+  play(() => {
+    host = signed_in("admin")
+    var details = forest()
+    details.figures[1].name = "Ｆｏｘ"
+    expect host.send(Server.listings.add(details)) fails e
+      and e.message == "Ｆｏｘ is listed twice. A set has one of each character."
+
+    id = host.send(Server.listings.add(forest()))
+    expect revise(host, id, it => { it.figures[1].name = "ｆｏｘ" }) fails e
+      and e.message.contains("is listed twice")
+    details.figures[1].name = "Fox 2"
+    _ = put_on_sale(host, details)
+  })
+}
+
 test "a draft's characters can change until it goes on sale, and its prices after that"
     with scenarios {
   play(() => {

@@ -1,12 +1,14 @@
 import test_tabs { css }
 import server/scenarios { TestClient, anonymous, checkpoint }
-import ./account { mailed_code, signed_in }
+import ./account { joined, mailed_code, signed_in }
 import ./addresses
-import ./claims { claim_pair }
+import ./claims { claim_figure, claim_pair }
 import ./desk
+import ./listings { revise, seen }
 import ./main { play_on }
 import ./packing { marking, rows_at }
 import ./pairs { orders_of, takings_of }
+import ./releases
 import ./reset
 import ./sets { confirming }
 import ./shop
@@ -20,9 +22,15 @@ import ./ties { tie }
 //     set 2  ann    bo
 const old_files = embed "samples/first_release/"
 
-fn play_on_old_data(scene: fn()) {
-  paths = old_files.map(((name, _)) => "data/{name}")
-  play_on(List.filled_by(paths.size, i => (paths[i][..], old_files[i].1[..])), scene)
+// A build that told names apart by their width saved this. Forest Friends is on sale and Pond Pals
+// is a draft, and each has "Fox" and "Ｆｏｘ", under the usual ids of the fox and the owl.
+const two_widths = embed "samples/two_widths/"
+
+fn play_on_old_data(scene: fn()) { play_on_sample(old_files, scene) }
+
+fn play_on_sample(files: [(Str, [u8])], scene: fn()) {
+  paths = files.map(((name, _)) => "data/{name}")
+  play_on(List.filled_by(paths.size, i => (paths[i][..], files[i].1[..])), scene)
 }
 
 // A test can't check a password that a real server hashed.
@@ -72,5 +80,33 @@ test "a sale that was running before ties can have one, and its claims and order
     host.send(confirming(id, 2, ready.next.tickets))
     expect orders_of(cy) == [(1, 148.5)]
     expect takings_of(host, id) == [(5, 327), (0, 0), (1, 30), (0, 0)]
+  })
+}
+
+test "a listing that was on sale with one name in two widths can still be edited and sold"
+    with scenarios {
+  play_on_sample(two_widths, () => {
+    (host, ann) = (back_in("admin"), joined("ann"))
+    id = copy ann.send(Server.shop.on_sale())[0].id
+    host.send(Server.releases.end_sale(seen(host, id), 0))
+    revise(host, id, it => { it.stock = 6 })
+    host.send(Server.listings.open(seen(host, id)))
+    revise(host, id, it => { it.figures[1].price = 65 })
+    for figure in [listings.fox, listings.owl] { _ = claim_figure(ann, id, figure) }
+    host.send(confirming(id, 1, [1, 2]))
+    expect orders_of(ann) == [(1, 154)]
+  })
+}
+
+test "a draft that was saved with one name in two widths only goes on sale once one is renamed"
+    with scenarios {
+  play_on_sample(two_widths, () => {
+    host = back_in("admin")
+    draft = host.send(Server.desk.sales()).first_where(it => it.status is :draft)
+      else panic("Pond Pals is a draft")
+    expect host.send(Server.listings.open(seen(host, draft.id))) fails e
+      and e.message.contains("is listed twice")
+    revise(host, draft.id, it => { it.figures[1].name = "Owl" })
+    host.send(Server.listings.open(seen(host, draft.id)))
   })
 }

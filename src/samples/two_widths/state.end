@@ -1,0 +1,2 @@
+
+82317156 8679 10 2 6136
