@@ -82,6 +82,34 @@ test "a name in full-width letters is the same name" with scenarios {
   })
 }
 
+// Each of these is a different character, in the ways that keyboards spell it. The last few are
+// only like others, in some way that isn't their width.
+const spellings: List<List<Text>> = [
+  ["F", "Ｆ", "f", "ｆ"], ["x", "ｘ"], ["2", "２"], ["-", "－"], ["x x", "x\u{3000}x"], ["¥", "￥"],
+  ["¯", "￣"], ["カ", "ｶ"], ["ガ", "ｶﾞ"], ["。", "｡"], ["ㄱ", "ﾡ"], ["狐"], ["²"], ["②"], ["か"],
+]
+
+type Letter = Int where 0 <= it < 15  // a position in `spellings`
+
+test "names are the same exactly when they differ only in width and case" (
+  first: [Letter; 3],
+  changed: Letter?,
+  ways: [u8; 6],
+) {
+  second = [changed else first[0], first[1], first[2]]
+  var figures = forest().figures
+  for at, letters in [first, second] {
+    parts = List.filled_by(3, i => {
+      choices = spellings[letters[i]]
+      copy choices[Int(ways[3 * at + i]) % choices.size]
+    })
+
+    figures[at].name = catalog.FigureName.of(parts.join("")) else panic("it's short")
+  }
+
+  expect (catalog.first_repeat(figures) is not none) == (first == second)
+}
+
 test "a draft's characters can change until it goes on sale, and its prices after that"
     with scenarios {
   play(() => {
