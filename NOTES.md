@@ -49,6 +49,7 @@
 - The app takes no money. It shows what each viewer owes, and a host records that it was paid.
 - The screens are in English. Prices are in yuan, and names, notes and addresses can be in any script.
 - A listing begins as a draft, and has from 2 to 24 characters with different names, and up to 999 sets in stock.
+- Names that differ only in case or width, such as "Fox" and "ｆｏｘ", are the same name. A draft that was saved with both can't go on sale until one is renamed, but a listing that has already been on sale with both can still be edited and sold.
 - The host says how many waiting claims a viewer may have on one character. Lowering that takes no claim away.
 - The stock can't be lowered below the last set that has a claim in it.
 - A paused listing takes no claims from viewers. They can still withdraw, and the host can still fill and confirm sets.

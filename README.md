@@ -63,6 +63,7 @@ Each line stays in the order of its tickets and within the stock, a sale that ha
 - Everything on screen, and that each button sends the claim, the set or the price that it's beside.
 - The order of each list, which sets are on which page of the board, the characters' names on confirmed sets and orders, and the desk's totals for claims that are waiting.
 - That editing, pausing and opening a listing save what the host asked for, and that a notice of a sale's end goes to no one who wasn't waiting.
+- That a draft can't be saved or put on sale with two names that differ only in case or width.
 - That deleting a character from a draft removes its ties, and no others.
 - That the listing and the refusal name the partners that stop a viewer from claiming alone.
 - Which partners the dialog for a change lists, and its total.

@@ -45,10 +45,22 @@ pub type Status = draft | open | paused | ended
 pub fn first_repeat(figures: [Figure]) -> Figure? {
   var names = Set<Text>(), ids = Set<Int>()
   for figure in figures {
-    if not names.add(unicode.name_key(figure.name)) or not ids.add(figure.id) { return figure }
+    if not names.add(name_key(figure.name)) or not ids.add(figure.id) { return figure }
   }
 
   none
+}
+
+// This ignores width as well as case. NFKC on the whole name would also take "Fox²" for "Fox2".
+fn name_key(name: Str) -> Text {
+  var in_one_width = ""
+  for c in name.chars {
+    // These are the wide and narrow forms, and those of their twins that NFKC changes too.
+    has_twin = Int(c) is 0x3000 | 0xff01..=0xffee | 0xaf | 0x3131..=0x3164
+    if has_twin { in_one_width.add(unicode.nfkc("{c}")) } else { in_one_width.push_char(c) }
+  }
+
+  unicode.name_key(in_one_width)
 }
 
 pub type Pitch = Text

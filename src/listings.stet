@@ -27,8 +27,8 @@ export mutation add(_: Staff, edit db: State, edit tx: Tx, details: Details) -> 
 export mutation update(host: Staff, edit db: State, id: Text, change: Edit<Details>) -> Details {
   listing = access.managed_listing(db, host, id)
   details = change.over(listing.details)
-  check_no_repeats(details)
   if listing.status is :draft {
+    check_no_repeats(details)
     photos = listing.photos.filter(photo => details.figures.any(it => it.id == photo.figure_id))
     ids = details.figures.map(figure => figure.id)
     ties = listing.ties.filter(tie => ids.has(tie.figure_id) and ids.has(tie.partner_id))
@@ -51,7 +51,11 @@ export mutation delete(host: Staff, edit db: State, seen: Seen<Listed>) {
 
 // Puts a draft on sale, or goes on with a sale that was paused or ended.
 export mutation open(host: Staff, edit db: State, seen: Seen<Listed>) {
-  db.listings.put(seen.value.id, Listing { ..unchanged(db, host, seen), status: :open })
+  listing = unchanged(db, host, seen)
+
+  // An earlier release may have saved the draft with one name in two widths.
+  if listing.status is :draft { check_no_repeats(listing.details) }
+  db.listings.put(seen.value.id, Listing { ..listing, status: :open })
 }
 
 export mutation pause(host: Staff, edit db: State, seen: Seen<Listed>) {
