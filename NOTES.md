@@ -1,7 +1,7 @@
 # Notes
 
 ## Open questions
-- **Should a viewer be able to change a partner that's held?** The ticket allows a change until the tied figure is confirmed, but a held partner is already in a confirmed set, and giving it up would be withdrawing from that set (rule 4). So for now a held partner can't be changed. To allow it, the owner would have to say who pays for the figure that's given up.
+None.
 
 ## Rules that must always hold
 ### Who may do what
@@ -40,9 +40,10 @@
 23. Changing a partner never moves the tied figure, or alters its price.
 24. A change of partner happens whole or not at all, so a pair never ends up with no partner, or with two.
 25. Nobody claims a tied figure alone while their own claim on one of its partners is waiting.
+26. A held partner can't be changed, since nobody withdraws from a confirmed set.
 
 ### What viewers type
-26. Nothing that a viewer types changes how the words and prices around it read.
+27. Nothing that a viewer types changes how the words and prices around it read.
 
 ## Other rules
 - A second claim on a character goes into set 2 at once, even while set 1 has gaps. A box is opened when the host confirms its set.

@@ -84,8 +84,20 @@ src/promises.tests plays long generated sales, and calls that race, on the real 
 
 We also had a script fetch all of a listing screen's queries once a second for each of 2,000 screens, while about ten claims a second came in. With 840 claims waiting and 1,200 orders, a screen took under 1 ms, and a claim 2 ms. With 11,000 waiting and 12,000 orders, 60 for each viewer, the server kept up with 200 screens but not with 2,000, and the host's table of orders took 0.9 s to load. That's because showing an order copies its listing, with all its waiting claims.
 
+## Known limits
+REVIEWS.md has the case behind each of these.
+- In a paused sale, "Change partner" lets a viewer pick a partner that they're at their limit on. The change is still refused.
+- If a draft goes on sale while a host is renaming a character in it, her form can't be saved until she leaves it or reloads.
+- Ending a sale can break up a full set that the host never saw, since only the number of full sets is compared.
+- A notice names only the first four characters, if more than five were released.
+- Half of a buyer code, or one that's typed with a space for its hyphen, also finds a viewer who has put it in their name.
+- Photos from the first release still give away their location and file name, and no screen says which they are.
+- If a tied figure is confirmed before its partner, the two are on separate orders, and one can be paid for while the other is written off.
+- "Release both" releases only one half if the other is confirmed while the host decides, and she isn't told.
+- A phone number in full-width digits, or of over 30 bytes, gets only "Enter a phone number."
+
 ## The code
-- src/queue.stet has the lines of claims, and is the place to start. src/pairs.stet says when a partner is held. src/state.stet and src/rules.stet have what's saved and its rules, and src/access.stet says who may see what. src/promises.stet has the terms that the claims share. src/metadata.stet cleans photos, since extra/exif wasn't in the toolchain that this was built with. Most other files in src/ export what one screen calls.
+- src/queue.stet has the lines of claims, and is the place to start. src/pairs.stet says when a partner is held. src/state.stet and src/rules.stet have what's saved and its rules, and src/access.stet says who may see what. src/promises.stet has the terms that the claims share. share/direction.stet keeps what viewers type from reordering other text. src/metadata.stet cleans photos, since extra/exif wasn't in the toolchain that this was built with. Most other files in src/ export what one screen calls.
 - site/ is the page, which starts in site/src/app.stet, and share/ has the types that both sides use.
 - After changing a saved type, run `stet accept`, and commit what it writes. Once an order has been written off or has kept an address, the first release can't open the data without a backup. Nor can a release from before ties, once this one has saved to it.
 
