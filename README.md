@@ -72,6 +72,7 @@ Each line stays in the order of its tickets and within the stock, a sale that ha
 - That nothing a viewer types reorders the text around it. The test reads each screen, question and message that shows a name or an address, and takes the browser's layout on trust.
 - That an address is saved as it was typed, and that the viewer's order and the Sent tab show the one that was kept.
 - That the question before confirming names each disabled taker, and that People has the right buyer codes.
+- That ticks last through searching, sorting, paging and new orders, with the right count and total, and that a button moves all of them or none.
 - That the host's table of orders has every order, with the right buyer, total and address, that searching it for a buyer code finds only that buyer, and that searching it for a set finds just that set's orders.
 - That buyer codes differ. Each is a hash, and among 100,000 buyers the chance that any two share one is about 1 in 50,000.
 - Who may give roles, invite and disable, that viewers can't learn an email address or who is disabled, or fetch a draft's photo, and that no change copies an address to where others can read it.
@@ -81,6 +82,8 @@ Each line stays in the order of its tickets and within the stock, a sale that ha
 src/promises.tests plays long generated sales, and calls that race, on the real server and on a plain model, and compares what the viewers are sent, and the takings. src/state.tests breaks each rule on purpose, since a rule that had been weakened would still be proved.
 
 `stet test --scripts` also runs a sale of 24 characters through the built server, and another of pairs. Each claim saves all of its listing's waiting claims again, so claiming slows as they pile up. With nobody watching, we measured about 1,400 claims a second for the first thousand, and 100 a second on the way to the most that a listing can hold, 24,000 (`test/busy_sale.py 999`). Pairs made each claim larger, which slowed claiming by about 15% on the way to 6,000 waiting, and not noticeably for the first thousand. With 4,000 partners held, the desk took 12 ms. With 12,000 pairs waiting, changing a partner took under 20 ms.
+
+With 8,000 orders, searching for a set took 14 ms, and marking 5,000 at once 30 ms. One press sends every ticked order, and the server takes up to 2 MB, which held 5,000 ordinary orders, or 1,000 with the longest address. With more than fits, the host is told that the request is too large, and nothing moves.
 
 We also had a script fetch all of a listing screen's queries once a second for each of 2,000 screens, while about ten claims a second came in. With 840 claims waiting and 1,200 orders, a screen took under 1 ms, and a claim 2 ms. With 11,000 waiting and 12,000 orders, 60 for each viewer, the server kept up with 200 screens but not with 2,000, and the host's table of orders took 0.9 s to load. That's because showing an order copies its listing, with all its waiting claims.
 

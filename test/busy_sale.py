@@ -2,7 +2,8 @@
 """Runs the built server through a sale of the largest set, with eight connections claiming at once.
 
 It checks that no place is given out twice, that the sets are the same after a kill, that ending
-the sale releases just the claims that are waiting, and that all its orders can be written off.
+the sale releases just the claims that are waiting, and that its orders can be found by set and
+all written off.
 It then runs a sale in which half of the characters are tied to all the others, and changes
 some pairs' partners.
 """
@@ -152,6 +153,8 @@ try:
 
     query = {"search": "", "filter": "", "sort": "", "page": 1, "page_size": 1000}
     unpaid = call("packing/list", stage="to_pay", query=query)["rows"]
+    found = call("packing/list", stage="to_pay", query={**query, "search": "Big box, set 1"})["rows"]
+    assert [row["set"] for row in found] == [1]
     call("packing/mark", seen=unpaid, stage="written_off")
     assert call("orders/mine")["owed"] == 0
     takings = call("desk/one", id=listing)["takings"]
