@@ -103,6 +103,24 @@ test "a viewer's limit is for each character, and withdrawing makes room" with s
   })
 }
 
+test "lowering the limit takes no claim away, and refuses more until the viewer is under it"
+    with scenarios {
+  play(() => {
+    (host, bo) = (signed_in("admin"), joined("bo"))
+    id = put_on_sale(host)
+    for _ in 0..2 { _ = claim_figure(bo, id, fox) }
+    revise(host, id, it => { it.limit = 1 })
+    expect places_of(bo) == [(fox, 1, 89), (fox, 2, 89)]
+    for ticket in [1, 2] {
+      expect claim_figure(bo, id, fox) fails e
+        and e.message == "You can have only 1 claim waiting on Fox."
+      bo.send(Server.claims.withdraw(id, ticket))
+    }
+
+    expect claim_figure(bo, id, fox) == 1
+  })
+}
+
 test "nothing can be claimed from a draft or a paused sale, but a claim can be withdrawn"
     with scenarios {
   play(() => {

@@ -294,6 +294,27 @@ test "no order moves if a ticked one has left the tab, whatever the host does ne
   })
 }
 
+test "a ticked order that has left the tab and come back is moved, and a reload clears the ticks"
+    with scenarios, test_tabs {
+  play(() => {
+    Crowd { host, .. } = usual_sets(1)
+    tab = host.open_tab("/orders")
+    for row in [1, 2] { tick(tab, row) }
+    host.send(marking(rows_at(host, :to_pay)[..1], :to_send))
+    wait(5s)
+    expect tab.texts(css("output")) == ["2 ticked, for ¥148.50 · 1 not shown"]
+    host.send(marking(rows_at(host, :to_send), :to_pay))
+    tab.click("Mark paid")
+    expect buyers_at(host, :to_send) == ["ann", "bo"]
+
+    tab.click("Select cy")
+    expect tab.texts(css("output")) == ["1 ticked, for ¥30"]
+    tab.reload()
+    expect tab.texts(css("output")) == ["Tick orders to mark them"]
+    expect tab.count(css("input:checked")) == 0
+  })
+}
+
 test "an order that's out of sight isn't sent to an address that changed after it was ticked"
     with scenarios, test_tabs {
   play(() => {
@@ -519,6 +540,23 @@ test "a search for a set finds just that set's orders" with scenarios, test_tabs
     for search in ["set 11", "set 0", "set 18446744073709551617", "set", "sunset 1"] {
       expect found_by(host, search).is_empty()
     }
+  })
+}
+
+test "buyers are listed in order whatever their case, and a set may have punctuation around it"
+    with scenarios {
+  play(() => {
+    (host, ann) = (signed_in("admin"), joined("ann"))
+    (zoe, bo) = (joined_as("zoe", "Zoe"), joined_as("bo", "Bo"))
+    id = put_on_sale(host, Details { ..forest(), stock: 50, limit: 3 })
+    for _ in 0..2 { confirm_usual_set(Crowd { host, ann: zoe, bo, cy: ann, id }) }
+    expect buyers_at(host, :to_pay) == ["ann", "ann", "Bo", "Bo", "Zoe", "Zoe"]
+    for (search, set) in [("Set 01.", 1), ("(set 1)", 1), ("Friends, set 2", 2)] {
+      expect found_by(host, search)
+        == ["ann", "Bo", "Zoe"].map(name => "{name}: Forest Friends, set {set}")
+    }
+
+    for search in ["set1", "set #1"] { expect found_by(host, search).is_empty() }
   })
 }
 

@@ -3,15 +3,17 @@ import test_tabs { css, role }
 import server/scenarios { TestClient, wait }
 import ../share/catalog { Figure, Promotion }
 import ../share/money { Yuan }
+import ./account { joined }
 import ./claims { change_to, claim_figure, claim_pair, places_of }
 import ./desk
 import ./listings { forest, fox, owl, put_on_sale, revise, seen, toad }
 import ./main { play }
 import ./orders
-import ./packing { marking, rows_at }
+import ./packing { marking, rows_at, usual_sets }
 import ./promotions
 import ./releases
 import ./sets { confirming }
+import ./shop { Crowd }
 import ./ties { Tied, tie, tied_sale, two_pairs }
 
 // Each of the viewer's orders, as its set and its total, with the oldest first.
@@ -96,6 +98,23 @@ test "a partner that's confirmed first is held, and then goes on its tied figure
     expect cys.map(row => copy row.figures) == ["Fox, Toad (from set 1)"]
     host.send(marking(cys, :written_off))
     expect takings_of(host, id) == [(3, 208), (2, 119), (0, 0), (1, 30)]
+  })
+}
+
+test "two partners that are confirmed first are both held" with scenarios, test_tabs {
+  play(() => {
+    (Crowd { host, ann, cy, id, .. }, di) = (usual_sets(0), joined("di"))
+    _ = claim_figure(ann, id, fox)
+    tie(host, id, fox, [owl, toad])
+    _ = (claim_pair(cy, id, fox, toad), claim_pair(di, id, fox, owl))
+    tab = host.open_tab("/studio/listings/{id}")
+    tab.click("Confirm set 1")
+    expect tab.is_visible(
+      "Its takers will owe ¥89, and can't withdraw. 2 figures, worth ¥89.50, will be held until their tied figures are confirmed. This can't be undone."
+    )
+    tab.click("Confirm and open it")
+    expect rows_at(host, :to_pay).map(row => copy row.buyer) == ["ann"]
+    expect takings_of(host, id) == [(1, 89), (0, 0), (2, 89.5), (0, 0)]
   })
 }
 

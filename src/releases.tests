@@ -3,6 +3,7 @@ import server/scenarios { becomes_true, kill, start, wait }
 import ./claims { change_to, claim_figure, claim_pair, line_sizes }
 import ./listings { fox, owl, seen, toad }
 import ./main { play }
+import ./packing { usual_sets }
 import ./pairs { orders_of, takings_of, toad_held }
 import ./people { invited }
 import ./promotions
@@ -224,5 +225,25 @@ test "the studio keeps no more figures than the host was told, and no more value
     }
 
     host.send(Server.releases.end_sale(seen(host, id), 0, Tally { figures: 2, value: 60 }))
+  })
+}
+
+test "a viewer gets one notice when a sale ends with two of their partners held"
+    with scenarios, test_tabs {
+  play(() => {
+    Crowd { host, ann, bo, cy, id } = usual_sets(0)
+    for _ in 0..2 { _ = (claim_figure(ann, id, fox), claim_figure(bo, id, owl)) }
+    tie(host, id, fox, [toad])
+    for _ in 0..2 { _ = claim_pair(cy, id, fox, toad) }
+    host.send(confirming(id, 1, [1, 2, 6]))
+    host.send(confirming(id, 2, [3, 4, 8]))
+    desk = host.open_tab("/studio/listings/{id}")
+    desk.click("End sale")
+    expect desk.has_text(css("dialog"), "The studio will keep 2 figures, worth ¥60,")
+    desk.click("Release and end")
+    expect cy.open_tab("/claims").texts(css(".release p")) == [
+      "The sale of Forest Friends ended before you got Fox. The studio keeps the Toad that it was holding for you. You owe nothing for that.",
+    ]
+    expect takings_of(host, id) == [(4, 297), (0, 0), (0, 0), (2, 60)]
   })
 }

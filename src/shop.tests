@@ -256,3 +256,49 @@ test "one press claims one pair, whatever the network does" with scenarios, test
     expect line_sizes(host, id) == [2, 1, 1] and tab.count(css("dialog")) == 0
   })
 }
+
+test "an open dialog follows the sets but keeps its prices, and closes if it's refused"
+    with scenarios, test_tabs {
+  play(() => {
+    Tied { host, cy, di, id, .. } = tied_sale()
+    revise(host, id, it => { (it.stock, it.limit) = (2, 3) })
+    tab = cy.open_tab("/listings/{id}")
+    tab.click("Claim Fox")
+    tab.click(role(:radio, "Owl"))
+    _ = claim_figure(di, id, owl)
+    revise(host, id, it => { it.figures[2].price = 20 })
+    wait(5s)
+    expect tab.texts(css("label.half")) == ["Owl · all claimed · ¥59.50", "Toad · set 1 · ¥30"]
+    tab.click("Claim both for ¥148.50")
+    expect tab.is_visible("Owl has been claimed in every set that's in stock.")
+    expect tab.count(css("dialog")) == 0 and cy.send(Server.claims.mine()).is_empty()
+
+    tab.click("Claim Fox")
+    expect tab.texts(css("legend, label.half")) == ["Its partner", "Toad · set 1 · ¥20"]
+    expect tab.is_enabled("Claim both for ¥109")
+  })
+}
+
+test "a list of more than five names is cut short" with scenarios, test_tabs {
+  play(() => {
+    (host, ann, bo) = (signed_in("admin"), joined("ann"), joined("bo"))
+    var details = catalog.Details { ..forest(), stock: 50, limit: 3 }
+    others: [(Int, catalog.FigureName)] = [(44, "Newt"), (55, "Vole"), (66, "Hare"), (77, "Mole")]
+    for (figure_id, name) in others {
+      details.figures.push(catalog.Figure { id: figure_id, name, price: 9, color: :gray })
+    }
+
+    id = put_on_sale(host, details)
+    tie(host, id, fox, [owl, toad, 44, 55, 66, 77])
+    _ = claim_figure(ann, id, owl)
+    tab = ann.open_tab("/listings/{id}")
+    expect tab.is_visible("Comes with Owl, Toad, Newt, Vole or one of 2 more")
+    expect tab.is_visible("Set 1 needs Fox, Toad, Newt, Vole and 2 more")
+
+    tie(host, id, fox, [owl, toad, 44, 55, 66])
+    _ = claim_figure(bo, id, 77)
+    wait(5s)
+    expect tab.is_visible("Comes with Owl, Toad, Newt, Vole or Hare")
+    expect tab.is_visible("Set 1 needs Fox, Toad, Newt, Vole and Hare")
+  })
+}

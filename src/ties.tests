@@ -170,6 +170,30 @@ test "a viewer who sells a partner out can't then claim its tied figure alone"
   })
 }
 
+test "a pause and a new price are both told before a claim that's waiting on a partner"
+    with scenarios, test_tabs {
+  play(() => {
+    Crowd { host, ann, id, .. } = usual_sets(0)
+    revise(host, id, it => { it.stock = 2 })
+    tie(host, id, fox, [toad])
+    for _ in 0..2 { _ = claim_figure(ann, id, toad) }
+    host.send(Server.listings.pause(seen(host, id)))
+    tab = ann.open_tab("/listings/{id}")
+    expect tab.texts(css(".offer button"))[0] == "Closed" and tab.count(css(".comes-with")) == 0
+    expect claim_figure(ann, id, fox) fails e
+      and e.message == "Forest Friends isn't taking claims right now."
+
+    host.send(Server.listings.open(seen(host, id)))
+    wait(5s)
+    expect tab.texts(css(".offer button"))[0] == "Not by itself"
+    revise(host, id, it => { it.figures[0].price = 99 })
+    expect ann.send(Server.claims.make(id, fox, 89)) fails e
+      and e.message == "Fox now costs ¥99. Claim it again if you still want it."
+    expect ann.send(Server.claims.make(id, fox, 99)) fails e
+      and e.message == "You can't claim Fox alone while you have a claim waiting on Toad."
+  })
+}
+
 test "a confirmed claim on a partner doesn't stop a viewer from claiming alone" with scenarios {
   play(() => {
     Crowd { host, ann, cy, id, .. } = usual_sets(1)
