@@ -135,155 +135,98 @@ pub State is saved_state.Stored {
   staff_role = Role.host.rank()  // The lowest rank for an export that takes `Staff`.
 
   // This runs after every change, whichever mutation, job or sign-up made it. If a rule is broken,
-  // nothing is saved. `stet prove` shows that no mutation breaks one that has a `proved require`.
+  // nothing is saved, and the log names the first that was. `stet prove` shows that no mutation
+  // breaks one that has a `proved require`. rules.stet has each rule's test, in the same order.
   fn rules(before: State, after: State, edit tx: saved_state.Tx) {
-    State { names, listings, sets, stages, releases, addresses, sent_to } = after
-    is_host = tx.role >= Role.host.rank()
+    change = rules.Change(before, after, tx)
 
-    only_own_name = names.all_changes(before.names, (member_id, _, _) => member_id == tx.user_id)
-    tx.guard_rule("only a host can set someone else's name", only_own_name or is_host)
+    // Names
+    tx.guard_rule("only a host can set someone else's name", change.sets_own_name())
 
-    hosts_list = is_host
-      or listings.all_changes(before.listings, (_, was, now) => rules.only_claims_differ(was, now))
-    kept_hosts_list = tx.keeps_rule("only a host changes a listing", hosts_list)
-    proved require kept_hosts_list
+    // Listings
+    var kept = tx.keeps_rule("only a host changes a listing", change.only_host_edits())
+    proved require kept
+    kept =
+      tx.keeps_rule("a listing that has been on sale keeps its characters", change.keeps_lineup())
+    proved require kept
 
-    same_lineup =
-      listings.all_changes(before.listings, (_, was, now) => rules.keeps_lineup(was, now))
-    kept_lineup = tx.keeps_rule("a listing that has been on sale keeps its characters", same_lineup)
-    proved require kept_lineup
-
-    in_order = listings.all_changes(before.listings, (_, was, now) => rules.keeps_order(was, now))
-    kept_order = tx.keeps_rule("nobody jumps the line", in_order)
-    proved require kept_order
-
-    own_claims = listings.all_changes(
-      before.listings,
-      (_, was, now) => rules.adds_own_claims(was, now, tx.user_id, is_host),
+    // Claims
+    kept = tx.keeps_rule("nobody jumps the line", change.keeps_order())
+    proved require kept
+    kept = tx.keeps_rule(
+      "a claim is made in its maker's name, at the asking price",
+      change.adds_own_claims(),
     )
-    kept_own_claims =
-      tx.keeps_rule("a claim is made in its maker's name, at the asking price", own_claims)
-    proved require kept_own_claims
+    proved require kept
+    kept =
+      tx.keeps_rule("only its maker or a host can take a claim away", change.keeps_others_claims())
+    proved require kept
 
-    others_stay = is_host
-      or listings.all_changes(
-        before.listings,
-        (_, was, now) => rules.keeps_others_claims(was, now, tx.user_id),
-      )
-    kept_others = tx.keeps_rule("only its maker or a host can take a claim away", others_stay)
-    proved require kept_others
-
-    // These two share a pass while they both hold, since each `all_changes` copies the listing.
-    ties_hold = listings.all_changes(before.listings, (_, was, now) => {
-      rules.claims_whole_pairs(was, now)
-        and rules.removes_whole_pairs(was, now, is_host)
-        and rules.claims_alone_fairly(was, now)
-    })
-
-    fairly_alone = ties_hold
-      or listings.all_changes(before.listings, (_, was, now) => rules.claims_alone_fairly(was, now))
-    kept_alone =
-      tx.keeps_rule("nobody claims a tied figure alone while waiting on its partner", fairly_alone)
-    proved require kept_alone
-
-    kept_pairs = tx.keeps_rule("a pair is claimed whole, and withdrawn whole", ties_hold)
-    proved require kept_pairs
-
-    are_final = sets.all_old_rows(before.sets, _ => false)
-    kept_final = tx.keeps_rule("a confirmed set never changes", are_final)
-    proved require kept_final
-
-    are_full = sets.all_changes(before.sets, ((id, number), _, set) => {
-      is_host and rules.takes_first_claims(before.listings.get(id), listings.get(id), number, set)
-    })
-
-    kept_full =
-      tx.keeps_rule("a host confirms a set with the first claim on every figure", are_full)
-    proved require kept_full
-
-    tied_first =
-      sets.all_changes(before.sets, (key, _, set) => rules.orders_tied_first(before, key, set))
-    kept_tied_first = tx.keeps_rule("a partner is only ordered once its tied figure is", tied_first)
-    proved require kept_tied_first
-
-    are_counted = listings.all_changes(before.listings, (id, was, now) => {
-      (old_count, count) = (was?.queue.confirmed else 0, now?.queue.confirmed else 0)
-      count == old_count or (sets.has((id, count)) and not before.sets.has((id, count)))
-    })
-
-    kept_count = tx.keeps_rule("a set only counts as confirmed once it's recorded", are_counted)
-    proved require kept_count
-
-    // A viewer can change only their own claims, so the next four rules are for hosts. Skipping
-    // them keeps claiming fast, since each `all_changes` copies the listing.
-    claims_stay = not is_host
-      or listings.all_changes(before.listings, (_, was, now) => rules.edit_keeps_claims(was, now))
-    kept_claims = tx.keeps_rule("editing a listing moves no claim", claims_stay)
-    proved require kept_claims
-
-    are_told = not is_host
-      or listings.all_changes(
-        before.listings,
-        (_, was, now) => rules.tells_viewers(before, after, was, now, tx.user_id),
-      )
-    kept_told = tx.keeps_rule("a viewer is told when a host takes their claim away", are_told)
-    proved require kept_told
-
-    promotions_last = not is_host
-      or listings.all_changes(before.listings, (_, was, now) => rules.keeps_promotions(was, now))
-    kept_promotions =
-      tx.keeps_rule("a promotion lasts until the host ends it or the sale", promotions_last)
-    proved require kept_promotions
-
-    ties_last = not is_host
-      or listings.all_changes(before.listings, (_, was, now) => rules.keeps_ties(was, now))
-    kept_ties = tx.keeps_rule("a tie lasts until it's changed, and no partner is tied", ties_last)
-    proved require kept_ties
-
-    hosts_mark = stages.all_changes(before.stages, (_, _, _) => is_host)
-    kept_stages = tx.keeps_rule("only a host marks an order", hosts_mark)
-    proved require kept_stages
-
-    one_stage = stages.all_changes(before.stages, (_, was, now) => rules.moves_one_stage(was, now))
-    kept_one_stage = tx.keeps_rule("an order moves one stage at a time", one_stage)
-    proved require kept_one_stage
-
-    has_address = stages.all_changes(
-      before.stages,
-      ((_, _, viewer_id), _, now) => now != :sent or addresses.has(viewer_id),
+    // Ties and pairs. For speed, one pass tests both rules. Each is only tested by itself if that
+    // fails, to find which was broken.
+    both_hold = change.keeps_both_tie_rules()
+    kept = tx.keeps_rule(
+      "nobody claims a tied figure alone while waiting on its partner",
+      both_hold or change.claims_alone_fairly(),
     )
-    kept_has_address =
-      tx.keeps_rule("an order is only sent to a viewer with an address", has_address)
-    proved require kept_has_address
-
-    keeps_sent_to = stages.all_changes(
-      before.stages,
-      (key, _, _) => rules.keeps_sent_to(before, after, key),
+    proved require kept
+    kept = tx.keeps_rule(
+      "a pair is claimed whole, and withdrawn whole",
+      both_hold or change.keeps_pairs_whole(),
     )
-      and sent_to.all_changes(
-        before.sent_to,
-        (key, _, _) => rules.keeps_sent_to(before, after, key),
-      )
-    kept_sent_to = tx.keeps_rule(
+    proved require kept
+
+    // Confirmed sets
+    kept = tx.keeps_rule("a confirmed set never changes", change.keeps_sets())
+    proved require kept
+    kept = tx.keeps_rule(
+      "a host confirms a set with the first claim on every figure",
+      change.takes_first_claims(),
+    )
+    proved require kept
+    kept =
+      tx.keeps_rule("a partner is only ordered once its tied figure is", change.orders_tied_first())
+    proved require kept
+    kept = tx.keeps_rule("a set only counts as confirmed once it's recorded", change.records_sets())
+    proved require kept
+
+    // A host's changes to a listing
+    kept = tx.keeps_rule("editing a listing moves no claim", change.edit_keeps_claims())
+    proved require kept
+    kept =
+      tx.keeps_rule("a viewer is told when a host takes their claim away", change.tells_viewers())
+    proved require kept
+    kept = tx.keeps_rule(
+      "a promotion lasts until the host ends it or the sale",
+      change.keeps_promotions(),
+    )
+    proved require kept
+    kept =
+      tx.keeps_rule("a tie lasts until it's changed, and no partner is tied", change.keeps_ties())
+    proved require kept
+
+    // Orders
+    kept = tx.keeps_rule("only a host marks an order", change.only_host_marks())
+    proved require kept
+    kept = tx.keeps_rule("an order moves one stage at a time", change.moves_one_stage())
+    proved require kept
+    kept =
+      tx.keeps_rule("an order is only sent to a viewer with an address", change.sends_to_address())
+    proved require kept
+    kept = tx.keeps_rule(
       "an order keeps the address that it went to for as long as it's sent",
-      keeps_sent_to,
+      change.keeps_sent_to(),
     )
-    proved require kept_sent_to
+    proved require kept
 
-    own_news = releases.all_changes(before.releases, ((viewer_id, _), was, now) => {
-      if was is none { is_host } else { now is none and viewer_id == tx.user_id }
-    })
-
-    kept_news =
-      tx.keeps_rule("only a host announces a release, and only its viewer dismisses it", own_news)
-    proved require kept_news
-
-    own_address = addresses.all_changes(before.addresses, (id, _, now) => {
-      id == tx.user_id and (now is none or now?.owner == id)
-    })
-
-    kept_address = tx.keeps_rule("only its owner changes an address", own_address)
-    proved require kept_address
+    // A viewer's notices and address
+    kept = tx.keeps_rule(
+      "only a host announces a release, and only its viewer dismisses it",
+      change.keeps_notices(),
+    )
+    proved require kept
+    kept = tx.keeps_rule("only its owner changes an address", change.sets_own_address())
+    proved require kept
 
     // Testing this would mean comparing every waiting claim at each change, so it's only proved.
     if not tx.skips_proof {
