@@ -7,83 +7,16 @@ part claims/my_claims, claims/new_pairs, claims/partner_changes
 
 import calls
 import server/backend { User }
-import ../share/money { Price, yuan }
+import ../share/money { Price }
 import ./access
 import ./characters { Character }
 import ./pairs { OtherHalf }
 import ./promises
 import ./queue { Claim, Pair }
+import ./refusals
 import ./rules
 import ./saved_listing { Listing }
 import ./state { State }
-
-pub type Refusal = not_open | sold_out | at_limit
-
-// Returns why this user can't claim a figure, if they can't. The page's buttons go by this too.
-pub fn refusal(listing: Listing, position: Int, user: User) -> Refusal? {
-  // The rules would all hold if every claim were refused, so this says exactly when one isn't.
-  spec line = listing.queue.lines[position]
-  claim (result is none)
-    == (listing.status is :open
-      and listing.queue.confirmed + line.size < listing.details.stock
-      and line.count(waiting => waiting.taker == :viewer(user.id)) < listing.details.limit)
-
-  if listing.status is not :open { return :not_open }
-  if listing.is_sold_out(position) { return :sold_out }
-  own = listing.queue.lines[position].count(waiting => access.is_own(user, waiting.taker))
-  if own >= listing.details.limit { :at_limit } else { none }
-}
-
-// The positions of this figure's partners that the user has a claim waiting on. With any, they
-// can't claim it alone, since they could sell its partners out themselves and then withdraw.
-pub fn own_partners(listing: Listing, position: Int, user: User) -> List<Int> {
-  claim every other: Int {
-    result.has(other)
-      == (0 <= other < listing.queue.lines.size
-        and promises.waits_on_partner(listing, position, other, user.id))
-  }
-
-  ids = listing.partner_ids(position)
-  var found = List<Int>()
-  for other, line in listing.queue.lines {
-    if ids.has(listing.details.figures[other].id)
-        and line.any(it => access.is_own(user, it.taker)) {
-      found.push(other)
-    }
-  }
-
-  found
-}
-
-fn explain(refused: Refusal, listing: Listing, name: Str) -> Text {
-  match refused {
-    :not_open => "{listing.details.title} isn't taking claims right now."
-    :sold_out => "{name} has been claimed in every set that's in stock."
-    :at_limit =>
-      "You can have only {listing.details.limit.with_noun("claim", "claims")} waiting on {name}."
-  }
-}
-
-// Returns what a new claim on this figure costs, or else refuses it. `verb` is how to ask again.
-fn checked_price(
-  listing: Listing,
-  position: Int,
-  user: User,
-  shown_price: Price,
-  verb: Str = "Claim",
-) -> Price {
-  name = listing.details.figures[position].name
-  if refusal(listing, position, user) is some(refused) {
-    fail calls.invalid(explain(refused, listing, name))
-  }
-
-  price = listing.asking_price(position)
-  if price > shown_price {
-    fail calls.invalid("{name} now costs {yuan(price)}. {verb} it again if you still want it.")
-  }
-
-  price
-}
 
 // Returns the set that the claim falls into. `shown_price` is the most that it may cost.
 export mutation make(
@@ -116,25 +49,10 @@ export mutation make(
 
   var listing = access.listing(db, user, id)
   position = listing.position_of(figure_id)
-  price = checked_price(listing, position, user, shown_price)
-  check_may_be_alone(listing, position, user)
+  price = refusals.checked_price(listing, position, user, :alone, shown_price)
   set = listing.queue.join(position, :viewer(user.id), price)
   db.listings.put(id, listing)
   set
-}
-
-fn check_may_be_alone(listing: Listing, position: Int, user: User) {
-  figures = listing.details.figures
-  name = figures[position].name
-  if not listing.offered_partners(position).is_empty() {
-    fail calls.invalid("{name} comes with a partner. Pick one to claim with it.")
-  }
-
-  own = own_partners(listing, position, user)
-  if not own.is_empty() {
-    partners = own.map(at => copy figures[at].name).join(" or ")
-    fail calls.invalid("You can't claim {name} alone while you have a claim waiting on {partners}.")
-  }
 }
 
 // Takes out both halves of a pair, or else neither.

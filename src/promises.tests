@@ -12,6 +12,7 @@ import ./claims { change_to, claim_figure, claim_pair }
 import ./listings { forest, put_on_sale, revise, seen }
 import ./main { play }
 import ./sets { confirming }
+import ./refusals { Refusal }
 import ./releases
 import ./promotions
 import ./photos
@@ -124,6 +125,15 @@ fn Model.offered(self, figure: Int) -> List<Figure> {
 fn Model.partners_in_the_way(self, viewer: Viewer, figure: Int) -> List<Figure> {
   own = @waiting().filter(it => it.viewer == viewer)
   @partners[figure].filter(partner => own.any(it => it.figure == partner))
+}
+
+// What the viewer's button for claiming this figure alone goes by.
+fn Model.refusal(self, viewer: Viewer, figure: Int) -> Refusal? {
+  if @status is not :open { return :not_open }
+  if @first_gap(figure) > stock { return :sold_out }
+  if not @may_claim(viewer, Figure(figure)) { return :at_limit }
+  if not @offered(figure).is_empty() { return :needs_partner }
+  if @partners_in_the_way(viewer, figure).is_empty() { none } else { :waits_on_partner }
 }
 
 // The partners that a tied figure's viewer can pick from instead of the one that it has.
@@ -352,6 +362,7 @@ data Shown {
   status: Status,
   claims: List<(Int, Text, Int, Price, List<Text>)>,  // set, name, ticket, price and what it lacks
   offers: List<(Int, Price)>,  // where a new claim would fall, and its price
+  refusals: List<Refusal?>,  // why each figure can't be claimed alone
   partners: List<List<Int>>,  // what each figure comes with
   own_partners: List<List<Int>>,  // which of each figure's partners the viewer is waiting on
   other_halves: List<(Text, Int)?>,  // the name and the set of each claim's other half
@@ -371,6 +382,7 @@ fn Model.shown_to(self, viewer: Viewer) -> Shown {
       (@set_of(it), copy names[it.figure], it.ticket, it.price, @lacking(@set_of(it)))
     }),
     offers: [0, 1, 2].map(figure => (@first_gap(figure), @price(figure))),
+    refusals: [0, 1, 2].map(figure => @refusal(viewer, figure)),
     partners: [0, 1, 2].map(figure => @offered(figure).map(it => Int(it))),
     own_partners: [0, 1, 2].map(figure => @partners_in_the_way(viewer, figure).map(it => Int(it))),
     other_halves: own.filter(it => @set_of(it) > @confirmed).map(it => {
@@ -408,6 +420,7 @@ fn Stall.shown_to(self, viewer: Viewer) -> Shown {
       (it.set, copy it.character.name, it.ticket, it.price, copy it.lacking)
     }),
     offers: sale.offers.map(it => (it.set, it.price)),
+    refusals: sale.offers.map(it => it.refusal),
     partners: sale.offers.map(it => copy it.comes_with),
     own_partners: sale.offers.map(it => copy it.own_partners),
     other_halves: waiting.map(it => it.other_half.map(half => match half.standing {

@@ -4,14 +4,15 @@ import ../share/catalog { Promotion, Status }
 import ../share/money { Price }
 import ./access
 import ./characters { Character }
-import ./claims { Refusal }
 import ./promises
+import ./refusals { Refusal }
 import ./saved_listing { Listing }
 import ./state { State }
 
 // `set` is where a new claim would fall, and `gaps` is how many open sets lack the figure.
-// `tied_to` has the ids of its partners, and `comes_with` the positions of those that are offered.
-// `own_partners` has the positions of those that the reader has a claim waiting on.
+// `refusal` is why the reader can't claim it alone. `tied_to` has the ids of its partners, and
+// `comes_with` the positions of those that are offered. `own_partners` has the positions of those
+// that the reader has a claim waiting on.
 pub data Offer {
   character: Character,
   price: Price,
@@ -104,10 +105,10 @@ fn Offer.new(user: User, id: Str, listing: Listing, position: Int) -> Offer {
     waiting,
     set: listing.queue.set_for_new_claim(position),
     gaps: listing.queue.open_sets() - waiting,
-    refusal: claims.refusal(listing, position, user),
+    refusal: refusals.refusal(listing, position, user, :alone),
     tied_to: listing.partner_ids(position),
     comes_with: listing.offered_partners(position),
-    own_partners: claims.own_partners(listing, position, user),
+    own_partners: refusals.own_partners(listing, position, user),
   }
 }
 

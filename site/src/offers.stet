@@ -59,16 +59,12 @@ view PriceTag(offer: Offer) {
   </p>
 }
 
-// Whether all that stops the reader from claiming this alone is their own claims on its partners.
-fn is_blocked(offer: Offer) -> Bool {
-  offer.refusal is none and offer.comes_with.is_empty() and not offer.own_partners.is_empty()
-}
-
 view ComesWith(sale: Sale, offer: Offer) {
-  live partners = if is_blocked(offer) { offer.own_partners } else { offer.comes_with }
+  live is_blocked = offer.refusal == :waits_on_partner
+  live partners = if @is_blocked { offer.own_partners } else { offer.comes_with }
   live names = words.choices(@partners.map(at => copy sale.offers[at].character.name))
 
-  if is_blocked(offer) {
+  if @is_blocked {
     <p class="comes-with">
       "You can't claim this alone while you have a claim waiting on {@names}."
     </p>
@@ -84,19 +80,20 @@ view ClaimButton(id: Str, offer: Offer, on.pair, ...button) {
     toasts.show("Your claim on {offer.character.name} is in set {set}.", kind: :success)
   }
 
+  live may_press = offer.refusal is none | some(:needs_partner)
   live caption = match offer.refusal {
-    none if not offer.comes_with.is_empty() => "Pick a partner"
-    none if is_blocked(offer) => "Not by itself"
     none => "Claim in set {offer.set}"
     some(:not_open) => "Closed"
     some(:sold_out) => "All claimed"
     some(:at_limit) => "At your limit"
+    some(:needs_partner) => "Pick a partner"
+    some(:waits_on_partner) => "Not by itself"
   }
 
   <button
     aria-description={@caption}
-    disabled={offer.refusal is not none or is_blocked(offer)}
-    on.click={if offer.comes_with.is_empty() { await make_claim() } else { on.pair() }}
+    disabled={not @may_press}
+    on.click={if offer.refusal == :needs_partner { on.pair() } else { await make_claim() }}
     ...
   >
     {@caption}

@@ -40,9 +40,9 @@ export mutation make_pair(
   var listing = access.listing(db, user, id)
   (tied_at, partner_at) =
     (listing.position_of(tied.figure_id), listing.position_of(partner.figure_id))
-  tied_price = checked_price(listing, tied_at, user, tied.shown_price)
+  tied_price = refusals.checked_price(listing, tied_at, user, :in_pair, tied.shown_price)
   check_tied(listing, tied_at, partner_at)
-  partner_price = checked_price(listing, partner_at, user, partner.shown_price)
+  partner_price = refusals.checked_price(listing, partner_at, user, :in_pair, partner.shown_price)
   ticket = listing.queue.next_ticket
   as_tied = Pair { part: :tied, other_figure: partner_at, other_ticket: ticket + 1 }
   as_partner = Pair { part: :partner, other_figure: tied_at, other_ticket: ticket }

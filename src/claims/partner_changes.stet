@@ -107,7 +107,7 @@ export mutation change_partner(
   }
 
   check_tied(listing, tied_at, new_at)
-  price = checked_price(listing, new_at, user, partner.shown_price, verb: "Pick")
+  price = refusals.checked_price(listing, new_at, user, :in_pair, partner.shown_price, verb: "Pick")
 
   spec unchanged = listing
   listing.queue.leave(old_at, old_place)
