@@ -74,16 +74,8 @@ export mutation withdraw(user: User, edit db: State, id: Text, ticket: Int) {
 
   claim if succeeds { promises.changes_one_listing(old db, db, id) }
 
-  claim if succeeds { promises.gained_none(was, db.listings.row(id)) }
-  claim if succeeds { rules.removes_whole_pairs(was, db.listings.row(id), false) }
-
-  // Nobody else loses a claim.
   claim if succeeds and was is some(before) {
-    db.listings.row(id) is some(after) and every figure, line in before.queue.lines {
-      every waiting in line {
-        waiting.taker == :viewer(user.id) or after.queue.lines[figure].has(waiting)
-      }
-    }
+    promises.nobody_else_loses(before, db.listings.row(id), user.id)
   }
 
   // A viewer is never held to a claim that's still waiting, even while the sale is paused, unless
@@ -98,6 +90,10 @@ export mutation withdraw(user: User, edit db: State, id: Text, ticket: Int) {
       }
     }
   }
+
+  // These are only steps toward `State.rules`.
+  claim if succeeds { promises.gained_none(was, db.listings.row(id)) }
+  claim if succeeds { rules.removes_whole_pairs(was, db.listings.row(id), false) }
 
   var listing = access.listing(db, user, id)
   (position, place) = listing.queue.find(ticket) else fail not_waiting(db, user, id, ticket)

@@ -174,6 +174,16 @@ pub spec fn lost_only(before: Listing, after: Listing?, figure: Int, place: Int)
     }
 }
 
+// Whether every claim that was waiting, other than this viewer's, is still in its line.
+pub spec fn nobody_else_loses(before: Listing, after: Listing?, viewer_id: Str) -> Bool {
+  now = after else return false
+  every figure, line in before.queue.lines {
+    every waiting in line {
+      waiting.taker == :viewer(viewer_id) or now.queue.lines[figure].has(waiting)
+    }
+  }
+}
+
 // Whether every claim that's waiting was already in that line, and no ticket has been given out.
 pub spec fn gained_none(before: Listing?, after: Listing?) -> Bool {
   (some(was), some(now)) = (before?.queue, after?.queue) else return false

@@ -53,10 +53,6 @@ export mutation release(
   }
 
   claim if succeeds { db.listings.differs_only_at(old db.listings, id) }
-  claim if succeeds { promises.gained_none(was, db.listings.row(id)) }
-  claim if succeeds { rules.removes_whole_pairs(was, db.listings.row(id), true) }
-  claim if succeeds { rules.claims_whole_pairs(was, db.listings.row(id)) }
-  claim if succeeds { rules.claims_alone_fairly(was, db.listings.row(id)) }
 
   // No viewer loses a claim without being told of it.
   claim if succeeds and was is some(before) {
@@ -69,11 +65,16 @@ export mutation release(
     }
   }
 
+  claim identical(db.stages, old db.stages)
+
+  // These are only steps toward `State.rules`.
+  claim if succeeds { promises.gained_none(was, db.listings.row(id)) }
+  claim if succeeds { rules.removes_whole_pairs(was, db.listings.row(id), true) }
+  claim if succeeds { rules.claims_whole_pairs(was, db.listings.row(id)) }
+  claim if succeeds { rules.claims_alone_fairly(was, db.listings.row(id)) }
   claim if succeeds and was is some(before) and promises.tickets_differ(before) {
     db.listings.row(id) is some(after) and promises.tickets_differ(after)
   }
-
-  claim identical(db.stages, old db.stages)
 
   var listing = access.managed_listing(db, host, id)
   (position, place) =

@@ -63,16 +63,11 @@ export mutation change_partner(
     }
   }
 
-  // Nobody else loses a claim.
   claim if succeeds and was is some(before) {
-    db.listings.row(id) is some(after) and every figure, line in before.queue.lines {
-      every waiting in line {
-        waiting.taker == :viewer(user.id) or after.queue.lines[figure].has(waiting)
-      }
-    }
+    promises.nobody_else_loses(before, db.listings.row(id), user.id)
   }
 
-  // `State.rules` needs these.
+  // These are only steps toward `State.rules`.
   claim if succeeds { rules.keeps_order(was, db.listings.row(id)) }
   claim if succeeds {
     rules.adds_own_claims(was, db.listings.row(id), user.id, false)
