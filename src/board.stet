@@ -12,7 +12,7 @@ import ./saved_listing { Listing }
 import ./state { ConfirmedSet, State }
 
 // Other viewers are only ever given by their display names.
-pub type Holder = you | studio | viewer(name: Text)
+pub type ShownTaker = you | studio | viewer(name: Text)
 
 // What only the studio's screen is told about a viewer.
 pub data Buyer { code: Text, is_disabled: Bool }
@@ -21,8 +21,8 @@ pub data Buyer { code: Text, is_disabled: Bool }
 pub type Audience = viewers | hosts(accounts: Frozen<Members>)
 
 // Who has a slot. Only the studio's screen gets `buyer` and `other_half`.
-pub data Held { holder: Holder, ticket: Int, buyer: Buyer?, other_half: OtherHalf? }
-pub data Slot { character: Character, held: Held? }
+pub data Occupant { taker: ShownTaker, ticket: Int, buyer: Buyer?, other_half: OtherHalf? }
+pub data Slot { character: Character, occupant: Occupant? }
 pub data Tray { key number: Int, slots: List<Slot>, confirmed_at: Moment? = none }
 
 // Whether each slot shows the claim that's waiting for that figure in this set, or else a gap.
@@ -54,12 +54,12 @@ spec fn Tray.is_record_of(
 }
 
 spec fn Slot.shows(self, db: State, user: User, audience: Audience, claimed: Claim?) -> Bool {
-  taken = claimed else return @held is none
-  held = @held else return false
-  held.ticket == taken.ticket
-    and is_buyer_of(held.buyer, audience, taken)
-    and (audience is :hosts(_) or held.other_half is none)
-    and match (held.holder, taken.taker) {
+  taken = claimed else return @occupant is none
+  occupant = @occupant else return false
+  occupant.ticket == taken.ticket
+    and is_buyer_of(occupant.buyer, audience, taken)
+    and (audience is :hosts(_) or occupant.other_half is none)
+    and match (occupant.taker, taken.taker) {
       (:studio, :studio) => true
       (:you, :viewer(id)) => id == user.id
       (:viewer(name), :viewer(id)) => id != user.id and name == (db.names.row(id) else "")
@@ -102,7 +102,9 @@ export query trays(user: User, db: State, id: Text, shelf: Shelf, page: Int) -> 
   // Nobody is sent a buyer code here, or told who is disabled or which claims are pairs.
   claim if succeeds {
     every tray in result.trays {
-      every slot in tray.slots { slot.held?.buyer is none and slot.held?.other_half is none }
+      every slot in tray.slots {
+        slot.occupant?.buyer is none and slot.occupant?.other_half is none
+      }
     }
   }
 
@@ -162,8 +164,8 @@ pub fn open_tray(
   lineup = List.filled_by(listing.details.figures.size, at => Character(id, listing, at))
   slots = lineup.map(character => Slot {
     character,
-    held: listing.queue.claim_in(number, character.position)
-      .map(taken => Held(db, user, audience, id, listing, taken)),
+    occupant: listing.queue.claim_in(number, character.position)
+      .map(taken => Occupant(db, user, audience, id, listing, taken)),
   })
 
   Tray { number, slots }
@@ -187,21 +189,21 @@ fn confirmed_tray(
   lineup = List.filled_by(set.claims.size, at => Character(id, listing, at))
   slots = lineup.map(character => Slot {
     character,
-    held: Held(db, user, audience, id, listing, set.claims[character.position]),
+    occupant: Occupant(db, user, audience, id, listing, set.claims[character.position]),
   })
 
   Tray { number, slots, confirmed_at: set.at }
 }
 
-fn Held.new(
+fn Occupant.new(
   db: State,
   user: User,
   audience: Audience,
   listing_id: Str,
   listing: Listing,
   taken: Claim,
-) -> Held {
-  holder: Holder = match taken.taker {
+) -> Occupant {
+  taker: ShownTaker = match taken.taker {
     :studio => :studio
     :viewer(_) if access.is_own(user, taken.taker) => :you
     :viewer(id) => :viewer(account.name_of(db, id))
@@ -219,5 +221,5 @@ fn Held.new(
     none
   }
 
-  Held { holder, ticket: taken.ticket, buyer, other_half }
+  Occupant { taker, ticket: taken.ticket, buyer, other_half }
 }

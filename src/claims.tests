@@ -233,7 +233,7 @@ test "a partner that's sold out isn't offered, and with none left the figure is 
     Tied { host, bo, cy, di, id, .. } = tied_sale()
     revise(host, id, it => { it.stock = 2 })
     _ = claim_figure(bo, id, owl)
-    expect cy.send(Server.shop.sale(id)).offers[0].comes_with == [2]
+    expect cy.send(Server.shop.sale(id)).offers[0].offered_partner_positions == [2]
     expect claim_pair(cy, id, fox, owl) fails e
       and e.message == "Owl has been claimed in every set that's in stock."
 

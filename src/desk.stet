@@ -12,8 +12,8 @@ import ./state { ConfirmedSet, SetKey, State, database }
 
 pub data Tally { figures: Int = 0, value: Yuan = 0 }
 
-// The next set, once it's full. `takings` is what its orders will come to.
-pub data Ready { next: NextSet, tray: Tray, takings: Yuan, held: Tally }
+// The next set, once it's full. `owed` is what its orders will come to.
+pub data Ready { next: NextSet, tray: Tray, owed: Yuan, held: Tally }
 
 // The figures in a listing's confirmed sets. `held` is the partners that are waiting for their
 // tied figures, and `kept` is the studio's share.
@@ -72,8 +72,8 @@ fn Desk.new(db: State, host: Staff, audience: Audience, id: Str) -> Desk {
     claims = listing.queue.lines.map(line => copy line[0])
     held = Tally(pairs.to_hold(db.sets, id, claims))
     brought = pairs.held_for(db.sets, id, claims).sum(partner => partner.taken.price)
-    takings = viewers_share(claims).value - held.value + brought
-    desk.ready = Ready { next, tray, takings, held }
+    owed = viewers_share(claims).value - held.value + brought
+    desk.ready = Ready { next, tray, owed, held }
   }
 
   desk

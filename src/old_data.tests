@@ -73,7 +73,7 @@ test "a sale that was running before ties can have one, and its claims and order
     (host, cy) = (back_in("admin"), back_in("cy"))
     sale = copy cy.send(Server.shop.on_sale())[0]
     (id, fox, toad) = (copy sale.id, sale.offers[0].character.id, sale.offers[2].character.id)
-    expect sale.offers.all(offer => offer.tied_to.is_empty())
+    expect sale.offers.all(offer => offer.partner_ids.is_empty())
     tie(host, id, fox, [toad])
     expect claim_pair(cy, id, fox, toad) == (3, 2)
     ready = host.send(Server.desk.one(id)).ready else panic("set 2 is full")

@@ -421,14 +421,14 @@ fn Stall.shown_to(self, viewer: Viewer) -> Shown {
     }),
     offers: sale.offers.map(it => (it.set, it.price)),
     refusals: sale.offers.map(it => it.refusal),
-    partners: sale.offers.map(it => copy it.comes_with),
-    own_partners: sale.offers.map(it => copy it.own_partners),
+    partners: sale.offers.map(it => copy it.offered_partner_positions),
+    own_partners: sale.offers.map(it => copy it.own_partner_positions),
     other_halves: waiting.map(it => it.other_half.map(half => match half.standing {
       :waiting(set) | :confirmed(set, _) => (copy half.character.name, set)
       :released => (copy half.character.name, 0)
     })),
     changeable: waiting.filter_map(it => it.changeable.map(pair => (pair.tied, pair.partner))),
-    board: trays.map(tray => (tray.number, tray.slots.filter_map(slot => slot.held?.ticket))),
+    board: trays.map(tray => (tray.number, tray.slots.filter_map(slot => slot.occupant?.ticket))),
     notices: client.send(Server.releases.mine()).map(it => (copy it.names, it.kept.sorted())),
     orders: purchases.orders.sorted_by(it => it.set).map(order => {
       figures = order.figures.map(it => (it.set, copy it.character.name, it.price))

@@ -148,17 +148,18 @@ export mutation end_sale(
     fail calls.invalid("Another set has just filled. Confirm it, or end the sale again.")
   }
 
-  (waiting_for, held_for) = (names_by_viewer(listing), held_by_viewer(listing, held))
-  for viewer_id, names in waiting_for {
+  (waiting_names, held_names) =
+    (waiting_names_by_viewer(listing), held_names_by_viewer(listing, held))
+  for viewer_id, names in waiting_names {
     invariant every key: (Text, Text) {
       if (old db).releases.row(key) is some(earlier) { db.releases.row(key) == earlier }
     }
 
-    invariant every told_id, told_names in waiting_for {
+    invariant every told_id, told_names in waiting_names {
       _rest.has(told_id) or every name in told_names { promises.is_told(old db, db, told_id, name) }
     }
 
-    kept: List<Text> = held_for.get(viewer_id) else []
+    kept: List<Text> = held_names.get(viewer_id) else []
     release = Release { title: listing.details.title, names, reason: :sale_ended, kept }
     db.releases.insert((viewer_id, tx.new_id()), release)
   }
@@ -183,7 +184,7 @@ fn check_kept(held: [Placed], shown: Tally) {
 }
 
 // The characters that are being held for each viewer.
-fn held_by_viewer(listing: Listing, held: [Placed]) -> Map<Text, List<Text>> {
+fn held_names_by_viewer(listing: Listing, held: [Placed]) -> Map<Text, List<Text>> {
   var found = Map<Text, List<Text>>()
   for partner in held {
     :viewer(viewer_id) = partner.taken.taker else continue
@@ -196,7 +197,7 @@ fn held_by_viewer(listing: Listing, held: [Placed]) -> Map<Text, List<Text>> {
 }
 
 // The characters that each viewer is waiting for.
-fn names_by_viewer(listing: Listing) -> Map<Text, List<Text>> {
+fn waiting_names_by_viewer(listing: Listing) -> Map<Text, List<Text>> {
   // Nobody is left out, and nobody hears of a figure that they weren't waiting for.
   claim every position, line in listing.queue.lines {
     every waiting in line {

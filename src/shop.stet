@@ -10,9 +10,8 @@ import ./saved_listing { Listing }
 import ./state { State }
 
 // `set` is where a new claim would fall, and `gaps` is how many open sets lack the figure.
-// `refusal` is why the reader can't claim it alone. `tied_to` has the ids of its partners, and
-// `comes_with` the positions of those that are offered. `own_partners` has the positions of those
-// that the reader has a claim waiting on.
+// `refusal` is why the reader can't claim it alone. Of its partners, the offered ones aren't sold
+// out, and the reader's own are those that they have a claim waiting on.
 pub data Offer {
   character: Character,
   price: Price,
@@ -22,9 +21,9 @@ pub data Offer {
   set: Int,
   gaps: Int,
   refusal: Refusal?,
-  tied_to: List<Int>,
-  comes_with: List<Int>,
-  own_partners: List<Int>,
+  partner_ids: List<Int>,
+  offered_partner_positions: List<Int>,
+  own_partner_positions: List<Int>,
 }
 
 // The first set that has a gap.
@@ -66,7 +65,8 @@ pub spec fn Sale.is_true_of(self, listing: Listing) -> Bool {
         and offer.waiting == lines[position].size
         and offer.gaps == @open_sets - lines[position].size
         and every other in 0..lines.size {
-          offer.comes_with.has(other) == promises.is_offered_with(listing, position, other)
+          offer.offered_partner_positions.has(other)
+            == promises.is_offered_with(listing, position, other)
         }
     }
 }
@@ -106,9 +106,9 @@ fn Offer.new(user: User, id: Str, listing: Listing, position: Int) -> Offer {
     set: listing.queue.set_for_new_claim(position),
     gaps: listing.queue.open_sets() - waiting,
     refusal: refusals.refusal(listing, position, user, :alone),
-    tied_to: listing.partner_ids(position),
-    comes_with: listing.offered_partners(position),
-    own_partners: refusals.own_partners(listing, position, user),
+    partner_ids: listing.partner_ids(position),
+    offered_partner_positions: listing.offered_partners(position),
+    own_partner_positions: refusals.own_partners(listing, position, user),
   }
 }
 

@@ -12,12 +12,12 @@ import ./sets
 
 // Each character's partners.
 fn ties_of(host: TestClient, id: Str) -> List<List<Int>> {
-  host.send(Server.shop.sale(id)).offers.map(offer => copy offer.tied_to)
+  host.send(Server.shop.sale(id)).offers.map(offer => copy offer.partner_ids)
 }
 
 pub fn tie(host: TestClient, id: Str, figure_id: Int, partner_ids: List<Int>) {
   offers = host.send(Server.shop.sale(id)).offers
-  was: List<Int> = offers.first_where(it => it.character.id == figure_id)?.tied_to else []
+  was: List<Int> = offers.first_where(it => it.character.id == figure_id)?.partner_ids else []
   _ = host.send(Server.ties.set(id, figure_id, Edit.of(was, partner_ids)))
 }
 

@@ -58,7 +58,8 @@ view ReadySet(ready: Ready) {
       else => " {words.worth(ready.held)}, will be held until their tied figures are confirmed."
     }
 
-    terms = "Its takers will owe {yuan(ready.takings)}, and can't withdraw.{holding} This can't be undone."
+    terms =
+      "Its takers will owe {yuan(ready.owed)}, and can't withdraw.{holding} This can't be undone."
 
     // She's asked again if one of them is disabled while she decides.
     var warned_of = warnings(ready.tray)
@@ -78,7 +79,7 @@ view ReadySet(ready: Ready) {
   <div class="card stack ready">
     <div class="row">
       <h2>"Set {ready.next.number} is full"</h2>
-      <span class="takings muted">"{yuan(ready.takings)} from viewers"</span>
+      <span class="muted">"{yuan(ready.owed)} from viewers"</span>
       <button class="primary end" on.click={await confirm()}>
         "Confirm set {ready.next.number}"
       </button>
@@ -91,7 +92,7 @@ view ReadySet(ready: Ready) {
 fn warnings(tray: Tray) -> List<Text> {
   var found = List<Text>()
   for slot in tray.slots {
-    (some(:viewer(name)), some(buyer)) = (slot.held?.holder, slot.held?.buyer) else continue
+    (some(:viewer(name)), some(buyer)) = (slot.occupant?.taker, slot.occupant?.buyer) else continue
     warning = "@{direction.isolated(name)} ({buyer.code}) is disabled, and can't sign in to see their order."
     if buyer.is_disabled and not found.has(warning) { found.push(warning) }
   }

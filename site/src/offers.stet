@@ -60,17 +60,18 @@ view PriceTag(offer: Offer) {
 }
 
 view ComesWith(sale: Sale, offer: Offer) {
-  live is_blocked = offer.refusal == :waits_on_partner
-  live partners = if @is_blocked { offer.own_partners } else { offer.comes_with }
-  live names = words.choices(@partners.map(at => copy sale.offers[at].character.name))
-
-  if @is_blocked {
+  if offer.refusal == :waits_on_partner {
+    names = names_at(sale, offer.own_partner_positions)
     <p class="comes-with">
-      "You can't claim this alone while you have a claim waiting on {@names}."
+      "You can't claim this alone while you have a claim waiting on {names}."
     </p>
-  } else if not @partners.is_empty() {
-    <p class="comes-with">"Comes with {@names}"</p>
+  } else if not offer.offered_partner_positions.is_empty() {
+    <p class="comes-with">"Comes with {names_at(sale, offer.offered_partner_positions)}"</p>
   }
+}
+
+fn names_at(sale: Sale, positions: [Int]) -> Text {
+  words.choices(positions.map(at => copy sale.offers[at].character.name))
 }
 
 view ClaimButton(id: Str, offer: Offer, on.pair, ...button) {

@@ -10,7 +10,7 @@ pub view PairDialog(sale: Sale, position: Int, on.close) {
   // The sets follow the sale, but the partners and the prices stay as they were shown, so that the
   // total can't change just before a press.
   var tied = copy sale.offers[position]
-  var partners = sale.offers[position].comes_with.map(at => copy sale.offers[at])
+  var partners = sale.offers[position].offered_partner_positions.map(at => copy sale.offers[at])
   var picked_id = only_choice(@partners)
 
   live name = @tied.character.name
@@ -56,7 +56,7 @@ pub view PairDialog(sale: Sale, position: Int, on.close) {
 
 // `tied` is the claim as it was shown, so the change is refused if its pair has changed since.
 pub view ChangeDialog(sale: Sale, tied: WaitingClaim, on.close) {
-  var partners = sale.offers[tied.character.position].comes_with
+  var partners = sale.offers[tied.character.position].offered_partner_positions
     .filter(at => at != tied.other_half?.character.position)
     .map(at => copy sale.offers[at])
   var picked_id = only_choice(@partners)

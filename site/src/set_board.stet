@@ -5,7 +5,7 @@ import widgets/dialog
 import widgets/relative_time { RelativeTime }
 import widgets/tabs
 import ../../share/direction
-import ../../src/board { Held, Holder, Shelf, Slot, Tray, TrayPage }
+import ../../src/board { Occupant, Shelf, ShownTaker, Slot, Tray, TrayPage }
 import ../../src/desk { Tally }
 import ../../src/releases
 import ../../src/shop { Sale }
@@ -58,19 +58,19 @@ view StudioTrays(id: Text, shelf: Shelf, edit page: Int) {
   // She's asked again if the claim's partner has been held by the time that she answers, and it
   // may be another partner by then.
   fn release(take slot: Slot) {
-    var held = slot.held else return
+    var occupant = slot.occupant else return
     loop {
-      kept = match halves.held(held.other_half) {
+      kept = match halves.held(occupant.other_half) {
         none => Tally {}
         some((_, price)) => Tally { figures: 1, value: price }
       }
 
-      (question, detail, accept) = release_question(slot.character.name, held, kept)
+      (question, detail, accept) = release_question(slot.character.name, occupant, kept)
       is_sure = await dialog.confirm(question, detail, accept: accept, is_destructive: true)
       if not is_sure { return }
-      await Server.releases.release(id, held.ticket, kept) catch refusal {
+      await Server.releases.release(id, occupant.ticket, kept) catch refusal {
         if refusal.code != "keeps_more" { fail refusal }
-        held.other_half = await Server.desk.other_half(id, held.ticket)
+        occupant.other_half = await Server.desk.other_half(id, occupant.ticket)
         continue
       }
 
@@ -90,18 +90,18 @@ view StudioTrays(id: Text, shelf: Shelf, edit page: Int) {
 }
 
 // Returns the question, its detail, and the words on the button that accepts.
-fn release_question(name: Str, held: Held, kept: Tally) -> (Text, Text, Text) {
-  who = held.buyer.map(buyer => "The claim has the buyer code {buyer.code}. ") else ""
-  question = "Release {whose(held.holder)} claim on {name}?"
+fn release_question(name: Str, occupant: Occupant, kept: Tally) -> (Text, Text, Text) {
+  who = occupant.buyer.map(buyer => "The claim has the buyer code {buyer.code}. ") else ""
+  question = "Release {whose(occupant.taker)} claim on {name}?"
   terms = "The claims behind it will move forward, and it can't be put back."
-  match held.other_half {
+  match occupant.other_half {
     some(other) if kept.figures > 0 => {
       keeping =
         "Its partner, {other.character.name}, is held, so the studio will keep {words.worth(kept)}."
       (question, "{who}{keeping} {terms}", "Release it")
     }
     some(other) if other.standing is :waiting(_) => (
-      "Release {whose(held.holder)} claims on both {name} and {other.character.name}?",
+      "Release {whose(occupant.taker)} claims on both {name} and {other.character.name}?",
       "{who}They're a pair. The claims behind them will move forward, and they can't be put back.",
       "Release both",
     )
@@ -130,7 +130,7 @@ view Trays(
 }
 
 view TrayCard(tray: Tray, may_release: Bool, on.release: Slot) {
-  live gaps = tray.slots.count(slot => slot.held is none)
+  live gaps = tray.slots.count(slot => slot.occupant is none)
 
   <article class="card tray" id="set-{tray.number}">
     <div class="heading">
@@ -151,9 +151,9 @@ view TrayCard(tray: Tray, may_release: Bool, on.release: Slot) {
 pub view Slots(tray: Tray, may_release: Bool = false, on.release: Slot) {
   <ul class="slots" style.max-width="{tray.slots.size * 6}rem">
     for slot in tray.slots key slot.character.id {
-      <li class="slot" class.gap={slot.held is none} class.own={slot.held?.holder == :you}>
+      <li class="slot" class.gap={slot.occupant is none} class.own={slot.occupant?.taker == :you}>
         <SlotContents slot={slot} is_confirmed={tray.confirmed_at is not none}/>
-        if may_release and slot.held is not none {
+        if may_release and slot.occupant is not none {
           <button
             class="plain release"
             aria-label="Release {slot.character.name} from set {tray.number}"
@@ -168,16 +168,16 @@ pub view Slots(tray: Tray, may_release: Bool = false, on.release: Slot) {
 }
 
 view SlotContents(slot: Slot, is_confirmed: Bool) {
-  live taker = taker_label(slot.held?.holder)
+  live taker = taker_label(slot.occupant?.taker)
 
   <Portrait character={slot.character}/>
   <span class="name">{slot.character.name}</span>
-  <bdi class="taker" class.studio={slot.held?.holder == :studio} title={@taker}>{@taker}</bdi>
-  if slot.held?.buyer is some(buyer) {
+  <bdi class="taker" class.studio={slot.occupant?.taker == :studio} title={@taker}>{@taker}</bdi>
+  if slot.occupant?.buyer is some(buyer) {
     <span class="code">{buyer.code}</span>
     if buyer.is_disabled { <span class="badge danger">"Disabled"</span> }
   }
-  if slot.held?.other_half is some(other) {
+  if slot.occupant?.other_half is some(other) {
     <span class="other-half">{halves.whereabouts(other)}</span>
     if is_confirmed and other.part is :tied {
       match other.standing {
@@ -189,8 +189,8 @@ view SlotContents(slot: Slot, is_confirmed: Bool) {
   }
 }
 
-fn whose(holder: Holder) -> Text {
-  match holder {
+fn whose(taker: ShownTaker) -> Text {
+  match taker {
     :you => "your"
     :studio => "the studio's"
     :viewer(name) => "@{direction.isolated(name)}'s"
@@ -198,8 +198,8 @@ fn whose(holder: Holder) -> Text {
 }
 
 // Every name gets the mark, since there's no listing the ways to spell something like "You".
-fn taker_label(holder: Holder?) -> Text {
-  match holder {
+fn taker_label(taker: ShownTaker?) -> Text {
+  match taker {
     none => "No taker"
     some(:you) => "You"
     some(:studio) => "Studio"

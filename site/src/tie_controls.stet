@@ -8,9 +8,9 @@ import ./toy { Portrait }
 import ./words
 
 pub view Ties(sale: Sale) {
-  live tied = sale.offers.filter(offer => not offer.tied_to.is_empty())
+  live tied = sale.offers.filter(offer => not offer.partner_ids.is_empty())
   live untied = sale.offers.filter(offer => {
-    offer.tied_to.is_empty() and not @tied.any(it => it.tied_to.has(offer.character.id))
+    offer.partner_ids.is_empty() and not @tied.any(it => it.partner_ids.has(offer.character.id))
   })
 
   var editing_id: Int? = none
@@ -48,7 +48,7 @@ pub view Ties(sale: Sale) {
 }
 
 view TieRow(sale: Sale, offer: Offer, on.change) {
-  live partners = sale.offers.filter(it => offer.tied_to.has(it.character.id))
+  live partners = sale.offers.filter(it => offer.partner_ids.has(it.character.id))
 
   <li>
     <span class="thumb"><Portrait character={offer.character}/></span>
@@ -71,8 +71,8 @@ view TieRow(sale: Sale, offer: Offer, on.change) {
 view TieDialog(sale: Sale, offer: Offer, on.close) {
   live name = offer.character.name
   live candidates =
-    sale.offers.filter(it => it.tied_to.is_empty() and it.character.id != offer.character.id)
-  var draft = Draft.of(offer.tied_to)
+    sale.offers.filter(it => it.partner_ids.is_empty() and it.character.id != offer.character.id)
+  var draft = Draft.of(offer.partner_ids)
 
   <dialog.Dialog aria-label="Tie {@name}" on.close={on.close()}>
     <form
@@ -98,7 +98,7 @@ view TieDialog(sale: Sale, offer: Offer, on.close) {
       </fieldset>
       <footer>
         <button class="primary">"Save tie"</button>
-        if not offer.tied_to.is_empty() {
+        if not offer.partner_ids.is_empty() {
           <button on.click={@draft.set([])}>"Remove tie"</button>
         }
         <button type="button" on.click={on.close()}>"Cancel"</button>
