@@ -3,20 +3,21 @@ import server/scenarios { TestClient, anonymous }
 import server/two_worlds
 import ../share/catalog { Details, Title }
 import ./account { joined, signed_in }
-import ./addresses { home, moving_in }
 import ./board { Shelf }
-import ./claims { change_to, claim_figure, claim_pair }
-import ./listings { forest, fox, owl, put_on_sale, toad }
+import ./claims
+import ./helpers {
+  change_to, claim_figure, claim_pair, confirming, forest, fox, home, marking, moving_in, owl,
+  put_on_sale, rows_at, tie, toad,
+}
+import ./listings
 import ./main { play }
-import ./packing { marking, rows_at }
 import ./people { invited }
 import ./photos { picture }
 import ./promotions
 import ./releases
-import ./sets { confirming }
+import ./sets
 import ./shop { Crowd, crowd }
 import ./state { Address, Street }
-import ./ties { tie }
 
 // This fails if a user can see or change what's another's, or use what's only for hosts. It finds
 // each export by itself.

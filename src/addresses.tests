@@ -2,17 +2,8 @@ import test_tabs { css }
 import server/scenarios { anonymous }
 import server/two_worlds
 import ./account { joined }
+import ./helpers { home, moving_in }
 import ./main { play }
-
-pub const home = Address {
-  recipient: "林安",
-  phone: "138 0013 8000",
-  street: "杭州市西湖区文三路 9 号",
-}
-
-pub fn moving_in(address: Address = home) -> calls.ExportCall<Address?> {
-  Server.addresses.save(Edit.of(none, some(address)))
-}
 
 test "a viewer gives an address, and corrects it" with scenarios, test_tabs {
   play(() => {

@@ -2,12 +2,12 @@ import test_tabs { css }
 import server/scenarios { becomes_true }
 import ../share/catalog
 import ./account { joined, joined_as, signed_in }
-import ./claims { claim_figure }
+import ./claims
 import ./desk
-import ./releases
-import ./listings { forest, fox, put_on_sale, toad }
+import ./helpers { claim_figure, forest, fox, put_on_sale, toad }
 import ./main { play }
 import ./people { set_disabled_by }
+import ./releases
 import ./sets
 import ./shop { Crowd, crowd }
 

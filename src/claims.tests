@@ -1,52 +1,17 @@
 import tasks
-import server/scenarios { TestClient, anonymous, kill, start }
-import ../share/money { Price }
+import server/scenarios { anonymous, kill, start }
 import ./account { joined, signed_in }
-import ./listings { forest, fox, owl, put_on_sale, revise, seen, toad }
+import ./helpers {
+  change_to, claim_figure, claim_pair, confirming, forest, fox, line_sizes, orders_of, owl,
+  places_of, put_on_sale, revise, seen, takings_of, tie, toad,
+}
+import ./listings
 import ./main { play }
-import ./pairs { orders_of, takings_of }
-import ./releases
-import ./sets { confirming }
-import ./ties { Tied, tie, tied_sale, two_pairs }
-import ./shop
 import ./orders
-
-// Claims a figure at any price, and returns its set.
-pub fn claim_figure(viewer: TestClient, id: Str, figure_id: Int) -> Int {
-  viewer.send(Server.claims.make(id, figure_id, 99_999))
-}
-
-// Claims a pair at any prices, and returns the tied figure's set and then its partner's.
-pub fn claim_pair(viewer: TestClient, id: Str, figure_id: Int, partner_id: Int) -> (Int, Int) {
-  (tied, partner) = (
-    Wanted { figure_id, shown_price: 99_999 },
-    Wanted { figure_id: partner_id, shown_price: 99_999 },
-  )
-  sets = viewer.send(Server.claims.make_pair(id, tied, partner))
-  (sets.tied, sets.partner)
-}
-
-// Changes the partner of the pair that has these tickets, and returns the new one's set.
-pub fn change_to(
-  viewer: TestClient,
-  id: Str,
-  tickets: (Int, Int),
-  figure_id: Int,
-  shown_price: Price = 99_999,
-) -> Int {
-  shown = PairTickets { tied: tickets.0, partner: tickets.1 }
-  viewer.send(Server.claims.change_partner(id, shown, Wanted { figure_id, shown_price }))
-}
-
-// The figure, the set and the price of each of the viewer's waiting claims.
-pub fn places_of(viewer: TestClient) -> List<(Int, Int, Price)> {
-  viewer.send(Server.claims.mine()).map(it => (it.character.id, it.set, it.price))
-}
-
-// How many claims are waiting for the fox, the owl and the toad.
-pub fn line_sizes(viewer: TestClient, id: Str) -> List<Int> {
-  viewer.send(Server.shop.sale(id)).offers.map(offer => offer.waiting)
-}
+import ./releases
+import ./sets
+import ./shop
+import ./ties { Tied, tied_sale, two_pairs }
 
 test "each character's claims fill sets in the order that they came" with scenarios {
   play(() => {

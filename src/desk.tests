@@ -1,11 +1,11 @@
 import test_tabs { css }
 import server/scenarios { becomes_true, wait }
 import ../share/catalog { Details }
-import ./claims { claim_figure }
-import ./listings { forest, fox, owl, put_on_sale, revise, toad }
+import ./claims
+import ./helpers { claim_figure, forest, marking, put_on_sale, revise, rows_at, toad }
+import ./listings
 import ./main { play }
 import ./orders { two_sets_sold }
-import ./packing { marking, rows_at }
 import ./people { invited, set_disabled_by }
 import ./shop { Crowd, crowd }
 

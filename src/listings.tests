@@ -1,46 +1,10 @@
 import test_tabs { BrowserTab, css }
-import server/scenarios { TestClient, anonymous }
+import server/scenarios { anonymous }
 import ../share/catalog { Figure }
 import ./account { joined, signed_in }
 import ./desk
+import ./helpers { forest, fox, put_on_sale, revise, seen, toad }
 import ./main { play }
-
-pub const fox = 11
-pub const owl = 22
-pub const toad = 33
-
-// The ids aren't the positions and the prices all differ, so that a mix-up shows.
-pub fn forest() -> Details {
-  Details {
-    title: "Forest Friends",
-    note: "",
-    stock: 5,
-    limit: 2,
-    figures: [
-      Figure { id: fox, name: "Fox", price: 89, color: :orange },
-      Figure { id: owl, name: "Owl", price: 59.5, color: :brown },
-      Figure { id: toad, name: "Toad", price: 30, color: :green },
-    ],
-  }
-}
-
-pub fn seen(host: TestClient, id: Str) -> Seen<Listed> {
-  Seen.of(host.send(Server.listings.one(id)))
-}
-
-// Returns the listing's id.
-pub fn put_on_sale(host: TestClient, details: Details = forest()) -> Text {
-  id = host.send(Server.listings.add(details))
-  host.send(Server.listings.open(seen(host, id)))
-  id
-}
-
-pub fn revise(host: TestClient, id: Str, make_edit: fn(edit Details)) {
-  before = host.send(Server.listings.one(id)).details
-  var after = copy before
-  make_edit(edit after)
-  _ = host.send(Server.listings.update(id, Edit.of(before, after)))
-}
 
 test "only a host can list a set" with scenarios, test_tabs {
   play(() => {

@@ -2,17 +2,15 @@ import test_tabs { css }
 import server/scenarios { TestClient, anonymous, checkpoint }
 import ./account { joined, mailed_code, signed_in }
 import ./addresses
-import ./claims { claim_figure, claim_pair }
 import ./desk
-import ./listings { revise, seen }
+import ./helpers {
+  claim_figure, claim_pair, confirming, marking, orders_of, revise, rows_at, seen, takings_of, tie,
+}
+import ./listings
 import ./main { play_on }
-import ./packing { marking, rows_at }
-import ./pairs { orders_of, takings_of }
 import ./releases
 import ./reset
-import ./sets { confirming }
 import ./shop
-import ./ties { tie }
 
 // The build before write-offs and kept addresses saved this. Bo's order has been sent, he lives at
 // 1 Old Road, and Ann has been disabled.
@@ -92,7 +90,7 @@ test "a listing that was on sale with one name in two widths can still be edited
     revise(host, id, it => { it.stock = 6 })
     host.send(Server.listings.open(seen(host, id)))
     revise(host, id, it => { it.figures[1].price = 65 })
-    for figure in [listings.fox, listings.owl] { _ = claim_figure(ann, id, figure) }
+    for figure in [helpers.fox, helpers.owl] { _ = claim_figure(ann, id, figure) }
     host.send(confirming(id, 1, [1, 2]))
     expect orders_of(ann) == [(1, 154)]
   })

@@ -1,10 +1,9 @@
 import test_tabs { css }
 import server/scenarios { wait }
-import ./claims { claim_figure }
-import ./listings { put_on_sale, revise, toad }
+import ./helpers { claim_figure, confirming, put_on_sale, revise, toad }
 import ./main { play }
 import ./promotions
-import ./sets { confirming }
+import ./sets
 import ./shop { Crowd, crowd }
 
 // The crowd, an hour later. Cy has taken a toad on promotion, and set 2 has been confirmed.

@@ -5,25 +5,19 @@ import server/scenarios { TestClient, becomes_true, kill, start, wait }
 import ../share/catalog { Details, Title }
 import ../share/money { yuan }
 import ./account { joined, joined_as, signed_in }
-import ./addresses { home, moving_in }
-import ./claims { claim_figure }
-import ./listings { forest, fox, owl, put_on_sale, revise, toad }
+import ./addresses
+import ./board
+import ./helpers {
+  claim_figure, confirming, forest, fox, home, marking, moving_in, owl, put_on_sale, revise,
+  rows_at, toad,
+}
 import ./main { play }
 import ./orders { two_sets_sold }
 import ./pairs { toad_held }
-import ./sets { confirming }
 import ./people { invited }
+import ./sets
 import ./shop { Crowd, crowd }
 import ./ties { Tied }
-import ./board
-
-pub fn rows_at(host: TestClient, stage: Stage) -> List<OrderRow> {
-  host.send(Server.packing.list(stage, Query { page_size: 100 })).rows
-}
-
-pub fn marking(rows: [OrderRow], stage: Stage) -> calls.ExportCall<()> {
-  Server.packing.mark(Seen.of(rows.list()), stage)
-}
 
 fn tick_all(tab: BrowserTab) { tab.click(css("thead input[type=checkbox]")) }
 

@@ -1,33 +1,23 @@
 import calls { Seen }
 import test_tabs { css, role }
-import server/scenarios { TestClient, wait }
+import server/scenarios { wait }
 import ../share/catalog { Figure, Promotion }
-import ../share/money { Yuan }
 import ./account { joined }
-import ./claims { change_to, claim_figure, claim_pair, places_of }
+import ./claims
 import ./desk
-import ./listings { forest, fox, owl, put_on_sale, revise, seen, toad }
+import ./helpers {
+  change_to, claim_figure, claim_pair, confirming, forest, fox, marking, orders_of, owl, places_of,
+  put_on_sale, revise, rows_at, seen, takings_of, tie, toad,
+}
+import ./listings
 import ./main { play }
 import ./orders
-import ./packing { marking, rows_at, usual_sets }
+import ./packing { usual_sets }
 import ./promotions
 import ./releases
-import ./sets { confirming }
+import ./sets
 import ./shop { Crowd }
-import ./ties { Tied, tie, tied_sale, two_pairs }
-
-// Each of the viewer's orders, as its set and its total, with the oldest first.
-pub fn orders_of(viewer: TestClient) -> List<(Int, Yuan)> {
-  viewer.send(Server.orders.mine()).orders
-    .map(order => (order.set, order.total))
-    .sorted_by(it => it.0)
-}
-
-// What's sold, written off, held and kept.
-pub fn takings_of(host: TestClient, id: Str) -> List<(Int, Yuan)> {
-  shown = host.send(Server.desk.one(id)).takings
-  [shown.sold, shown.written_off, shown.held, shown.kept].map(it => (it.figures, it.value))
-}
+import ./ties { Tied, tied_sale, two_pairs }
 
 // Cy's toad is held for his fox. The tickets are in brackets.
 //

@@ -2,7 +2,8 @@ import codec
 import test_tabs { css }
 import server/scenarios { TestClient, anonymous, becomes_true }
 import ./account { joined, signed_in }
-import ./listings { forest, fox, owl, put_on_sale, revise, seen }
+import ./helpers { forest, fox, owl, put_on_sale, revise, seen }
+import ./listings
 import ./main { play }
 import ./sample_photos {
   ByteOrder, Extra, Format, Turn, camera_exif, exif_block, exif_of_only, extra_block, photo_with,

@@ -8,22 +8,23 @@ import server/scenarios { TestClient, kill, start }
 import ../share/catalog { Promotion, Status }
 import ../share/money { Price, Yuan }
 import ./account { joined, signed_in }
-import ./claims { change_to, claim_figure, claim_pair }
-import ./listings { forest, put_on_sale, revise, seen }
+import ./addresses
+import ./board
+import ./claims
+import ./desk { Tally }
+import ./helpers {
+  change_to, claim_figure, claim_pair, confirming, forest, home, marking, put_on_sale, revise,
+  rows_at, seen, takings_of, tie,
+}
+import ./listings
 import ./main { play }
-import ./sets { confirming }
+import ./orders
+import ./photos
+import ./promotions
 import ./refusals { Refusal }
 import ./releases
-import ./promotions
-import ./photos
+import ./sets
 import ./shop
-import ./board
-import ./orders
-import ./desk { Tally }
-import ./pairs { takings_of }
-import ./ties { tie }
-import ./packing { marking, rows_at }
-import ./addresses { home }
 import ./state { Address, Stage }
 
 type Viewer = ann | bo

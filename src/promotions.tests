@@ -1,7 +1,8 @@
 import test_tabs { css }
 import server/scenarios { becomes_true }
-import ./claims { claim_figure }
-import ./listings { fox, owl, revise, seen, toad }
+import ./claims
+import ./helpers { claim_figure, owl, revise, seen, toad }
+import ./listings
 import ./main { play }
 import ./shop { Crowd, crowd }
 

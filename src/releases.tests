@@ -1,15 +1,19 @@
 import test_tabs { css }
 import server/scenarios { becomes_true, kill, start, wait }
-import ./claims { change_to, claim_figure, claim_pair, line_sizes }
-import ./listings { fox, owl, seen, toad }
+import ./claims
+import ./helpers {
+  change_to, claim_figure, claim_pair, confirming, fox, line_sizes, orders_of, owl, seen,
+  takings_of, tie, toad,
+}
+import ./listings
 import ./main { play }
 import ./packing { usual_sets }
-import ./pairs { orders_of, takings_of, toad_held }
+import ./pairs { toad_held }
 import ./people { invited }
 import ./promotions
-import ./sets { confirming }
+import ./sets
 import ./shop { Crowd, crowd }
-import ./ties { Tied, tie, tied_sale }
+import ./ties { Tied, tied_sale }
 
 test "a host releases a claim, and only its viewer is told" with scenarios, test_tabs {
   play(() => {

@@ -1,13 +1,10 @@
 import tasks
 import server/scenarios { TestClient, kill, start }
 import ./account { joined, signed_in }
-import ./claims { claim_figure }
-import ./listings { fox, owl, put_on_sale, revise, seen, toad }
+import ./claims
+import ./helpers { claim_figure, confirming, fox, owl, put_on_sale, revise, seen, toad }
+import ./listings
 import ./main { play }
-
-pub fn confirming(id: Str, number: Int, tickets: List<Int>) -> calls.ExportCall<()> {
-  Server.sets.confirm(Seen.of(NextSet { listing_id: id, number, tickets }))
-}
 
 // Ann claims a whole set, with the tickets 1 to 3. Returns the host, Ann and the listing's id.
 fn one_full_set() -> (TestClient, TestClient, Text) {

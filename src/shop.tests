@@ -1,12 +1,15 @@
 import test_tabs { css, role }
 import server/scenarios { TestClient, becomes_true, wait }
 import ./account { joined, signed_in }
-import ./claims { claim_figure, line_sizes }
-import ./listings { forest, fox, owl, put_on_sale, revise, seen, toad }
+import ./claims
+import ./helpers {
+  claim_figure, confirming, forest, fox, line_sizes, owl, put_on_sale, revise, seen, tie, toad,
+}
+import ./listings
 import ./main { play }
 import ./promotions
-import ./sets { confirming }
-import ./ties { Tied, tie, tied_sale }
+import ./sets
+import ./ties { Tied, tied_sale }
 
 pub data Crowd { host: TestClient, ann: TestClient, bo: TestClient, cy: TestClient, id: Text }
 

@@ -2,13 +2,12 @@
 // would notice if a rule were weakened or removed.
 import ../share/catalog { Figure, Promotion, Status }
 import ../share/money { Price }
-import ./addresses { home }
-import ./listings { forest }
+import ./helpers { forest, fox, home, owl, toad }
 import ./queue { Pair }
 import ./saved_listing { Tie }
 
 const news = Release { title: "Pond Pals", names: ["Fox"], reason: :by_host }
-const fox_with_toad = Tie { figure_id: listings.fox, partner_id: listings.toad }
+const fox_with_toad = Tie { figure_id: fox, partner_id: toad }
 
 // Ann and then Bo have claimed the fox, and Bo the owl. The studio has taken the toad.
 // That's set 2, since Cy bought all of set 1.
@@ -66,7 +65,7 @@ test "only a host changes a listing" {
   expect broken_by("ann", db => db.listings.remove("draft")) == rule
   expect broken_in_listing("ann", it => { it.details.figures[0].price = 1 }) == rule
   expect broken_in_listing("ann", it => { it.status = :paused }) == rule
-  bargain = Promotion { figure_id: listings.fox, pitch: "Cheap!", price: 1 }
+  bargain = Promotion { figure_id: fox, pitch: "Cheap!", price: 1 }
   expect broken_in_listing("ann", it => it.promotions.push(bargain)) == rule
   expect broken_in_listing("ann", it => it.ties.push(fox_with_toad)) == rule
 }
@@ -197,7 +196,7 @@ test "a pair is claimed whole" {
 test "nobody claims a tied figure alone while waiting on its partner" {
   var before = sample_state()
   _ = before.listings.update("forest", it => {
-    it.ties = [fox_with_toad, Tie { ..fox_with_toad, partner_id: listings.owl }]
+    it.ties = [fox_with_toad, Tie { ..fox_with_toad, partner_id: owl }]
   })
 
   // Bo is waiting on the owl and the studio on the toad, and Cy's are confirmed.
@@ -280,10 +279,10 @@ test "changing a partner never moves the tied figure, or alters its price" {
 
 test "a pair never ends up with no partner or with two, and keeps one that's confirmed" {
   altered = "nobody jumps the line"
-  toad = Claim { ticket: 9, taker: :viewer("cy"), price: 30, pair: with_cys_fox }
+  old_toad = Claim { ticket: 9, taker: :viewer("cy"), price: 30, pair: with_cys_fox }
   expect broken_by_changing("cy", it => it.queue.leave(1, 1)) == altered
   expect broken_by_changing("cy", it => { it.queue.lines[0][2].pair = none }) == altered
-  expect broken_by_changing("cy", it => it.queue.lines[2].push(toad)) == altered
+  expect broken_by_changing("cy", it => it.queue.lines[2].push(old_toad)) == altered
   expect broken_by_changing("cy", _ => {}, is_held: true) == altered
 
   rule = "a pair is claimed whole, and withdrawn whole"
@@ -351,7 +350,7 @@ fn broken_while_promoting(make_edit: fn(edit Listing)) -> Text? {
   var before = sample_state()
   _ = before.listings.update("forest", it => {
     it.status = :paused
-    for figure_id in [listings.fox, listings.owl] {
+    for figure_id in [fox, owl] {
       it.promotions.push(Promotion { figure_id, pitch: "Cheap!", price: 1 })
     }
   })
@@ -385,7 +384,6 @@ fn broken_while_tied(make_edit: fn(edit Listing)) -> Text? {
 }
 
 test "a tie lasts until it's changed, and no partner is tied" {
-  (fox, owl, toad) = (listings.fox, listings.owl, listings.toad)
   expect broken_while_tied(it => it.ties.clear()) is none
   expect broken_while_tied(it => it.ties.push(Tie { figure_id: owl, partner_id: toad })) is none
 

@@ -2,23 +2,20 @@ import test_tabs { css }
 import server/scenarios { TestClient, kill, start, wait }
 import ../share/catalog { Figure }
 import ./account { joined, signed_in }
-import ./claims { claim_figure, claim_pair, line_sizes }
-import ./listings { forest, fox, owl, put_on_sale, revise, seen, toad }
+import ./claims
+import ./helpers {
+  claim_figure, claim_pair, forest, fox, line_sizes, owl, put_on_sale, revise, seen, tie, toad,
+}
+import ./listings
 import ./main { play }
 import ./packing { usual_sets }
 import ./releases
-import ./shop { Crowd }
 import ./sets
+import ./shop { Crowd }
 
 // Each character's partners.
 fn ties_of(host: TestClient, id: Str) -> List<List<Int>> {
   host.send(Server.shop.sale(id)).offers.map(offer => copy offer.partner_ids)
-}
-
-pub fn tie(host: TestClient, id: Str, figure_id: Int, partner_ids: List<Int>) {
-  offers = host.send(Server.shop.sale(id)).offers
-  was: List<Int> = offers.first_where(it => it.character.id == figure_id)?.partner_ids else []
-  _ = host.send(Server.ties.set(id, figure_id, Edit.of(was, partner_ids)))
 }
 
 pub data Tied {

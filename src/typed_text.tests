@@ -4,17 +4,17 @@ import random
 import test_tabs { BrowserTab, css }
 import server/scenarios { wait }
 import ./account { joined, joined_as, signed_in }
-import ./addresses { home, moving_in }
-import ./claims { claim_figure, claim_pair }
-import ./listings { fox, owl, put_on_sale, toad }
+import ./addresses
+import ./helpers {
+  claim_figure, claim_pair, confirming, fox, home, marking, moving_in, owl, put_on_sale, rows_at,
+  tie, toad,
+}
 import ./main { play }
-import ./packing { marking, rows_at }
+import ./orders
 import ./people { set_disabled_by }
-import ./sets { confirming }
+import ./sets
 import ./shop { Crowd }
 import ./state { Address, Phone, Street, UserName }
-import ./ties { tie }
-import ./orders
 
 // Ann has claimed the fox and Bo the owl, the host has tied the fox to the toad, and `cy`, whose
 // email address begins with "ev", has claimed that pair under this name.
