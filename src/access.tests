@@ -15,8 +15,8 @@ import ./people { invited }
 import ./photos { picture }
 import ./promotions
 import ./releases
+import ./scenes { Crowd, crowd }
 import ./sets
-import ./shop { Crowd, crowd }
 import ./state { Address, Street }
 
 // This fails if a user can see or change what's another's, or use what's only for hosts. It finds

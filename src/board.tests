@@ -8,8 +8,8 @@ import ./helpers { claim_figure, forest, fox, put_on_sale, toad }
 import ./main { play }
 import ./people { set_disabled_by }
 import ./releases
+import ./scenes { Crowd, crowd }
 import ./sets
-import ./shop { Crowd, crowd }
 
 test "each set shows who has each figure, and the gaps" with scenarios, test_tabs {
   play(() => {
@@ -54,7 +54,7 @@ test "a viewer's name doesn't pass for the reader, the studio or a gap" with sce
   play(() => {
     Crowd { cy, id, .. } = crowd()
     name: Text = each("You", "Studio", "No taker", "You\u{200b}")
-    _ = claim_figure(joined_as("di", name), id, toad)
+    _ = claim_figure(joined_as("ed", name), id, toad)
     expect cy.open_tab("/listings/{id}").texts(css("#set-2 .taker"))[2] == "@{name}"
   })
 }
@@ -63,7 +63,7 @@ test "a host who releases a viewer's claim isn't told that it's the studio's"
     with scenarios, test_tabs {
   play(() => {
     Crowd { host, id, .. } = crowd()
-    _ = claim_figure(joined_as("di", "the studio"), id, toad)
+    _ = claim_figure(joined_as("ed", "the studio"), id, toad)
     desk = host.open_tab("/studio/listings/{id}")
     desk.click("Release Toad from set 2")
     expect desk.is_visible("Release @\u{2068}the studio\u{2069}'s claim on Toad?")
@@ -75,7 +75,7 @@ test "a host tells two viewers of one name apart by their buyer codes" with scen
     Crowd { host, ann, bo, id, .. } = crowd()
     host.send(Server.releases.release(id, 6))
     host.send(Server.releases.release(id, 8))
-    namesake = joined_as("di", "ann")
+    namesake = joined_as("ed", "ann")
     expect claim_figure(namesake, id, fox) == 3
     codes = [ann, namesake].map(viewer => copy viewer.open_tab("/claims").texts(css(".code"))[0])
     expect codes[0] != codes[1]
@@ -83,7 +83,7 @@ test "a host tells two viewers of one name apart by their buyer codes" with scen
     (desk, people) = (host.open_tab("/studio/listings/{id}"), host.open_tab("/people"))
     for (set, email, code) in [
       (2, "ann@example.com", codes[0][..]),
-      (3, "di@example.com", codes[1][..]),
+      (3, "ed@example.com", codes[1][..]),
     ] {
       expect desk.texts(css("#set-{set} .slot:first-child :is(.taker, .code)")) == ["@ann", code]
       desk.click("Release Fox from set {set}")

@@ -9,9 +9,9 @@ import ./listings
 import ./main { play }
 import ./orders
 import ./releases
+import ./scenes { Crowd, tied_sale, two_pairs }
 import ./sets
 import ./shop
-import ./ties { Tied, tied_sale, two_pairs }
 
 test "each character's claims fill sets in the order that they came" with scenarios {
   play(() => {
@@ -131,7 +131,7 @@ test "the stock can't go below the last set that has a claim" with scenarios {
 
 test "a tied figure is claimed with a partner, and each joins its own line" with scenarios {
   play(() => {
-    Tied { cy, di, id, .. } = tied_sale()
+    Crowd { cy, di, id, .. } = tied_sale()
     expect claim_figure(cy, id, fox) fails e
       and e.message == "Fox comes with a partner. Pick one to claim with it."
     expect claim_pair(cy, id, fox, toad) == (2, 1) and claim_pair(cy, id, fox, owl) == (3, 2)
@@ -146,7 +146,7 @@ test "a tied figure is claimed with a partner, and each joins its own line" with
 test "a pair is refused whole if either claim would be, or its partner isn't offered"
     with scenarios {
   play(() => {
-    Tied { host, cy, id, .. } = tied_sale()
+    Crowd { host, cy, id, .. } = tied_sale()
     refusal: Str = match each(0..6) {
       0 => {
         // The total has fallen, but he pays no more for either than he was shown.
@@ -185,7 +185,7 @@ test "a pair is refused whole if either claim would be, or its partner isn't off
 
 test "a pair is only a tied figure and one of its own partners" with scenarios {
   play(() => {
-    Tied { cy, id, .. } = tied_sale()
+    Crowd { cy, id, .. } = tied_sale()
     for (first, second) in [(toad, fox), (fox, fox), (owl, toad)] {
       expect claim_pair(cy, id, first, second) fails e and e.kind is :invalid
     }
@@ -195,7 +195,7 @@ test "a pair is only a tied figure and one of its own partners" with scenarios {
 test "a partner that's sold out isn't offered, and with none left the figure is claimed alone"
     with scenarios {
   play(() => {
-    Tied { host, bo, cy, di, id, .. } = tied_sale()
+    Crowd { host, bo, cy, di, id, .. } = tied_sale()
     revise(host, id, it => { it.stock = 2 })
     _ = claim_figure(bo, id, owl)
     expect cy.send(Server.shop.sale(id)).offers[0].offered_partner_positions == [2]
@@ -215,7 +215,7 @@ test "a partner that's sold out isn't offered, and with none left the figure is 
 
 test "three viewers race for the last fox, and only its taker gets a toad" with scenarios {
   play(() => {
-    Tied { host, bo, cy, di, id, .. } = tied_sale()
+    Crowd { host, bo, cy, di, id, .. } = tied_sale()
     revise(host, id, it => { it.stock = 2 })
     viewers = [bo, cy, di]
     simulate(only: [], () => {
@@ -228,7 +228,7 @@ test "three viewers race for the last fox, and only its taker gets a toad" with 
 test "withdrawing either half of a pair takes out both, and later claims move forward"
     with scenarios {
   play(() => {
-    Tied { cy, di, id, .. } = tied_sale()
+    Crowd { cy, di, id, .. } = tied_sale()
     expect claim_pair(cy, id, fox, toad) == (2, 1) and claim_pair(di, id, fox, toad) == (3, 2)
     ticket = each(3, 4)
     expect di.send(Server.claims.withdraw(id, ticket)) fails e and e.kind is :forbidden
@@ -241,7 +241,7 @@ test "withdrawing either half of a pair takes out both, and later claims move fo
 
 test "once either half is confirmed, the other can't be withdrawn" with scenarios {
   play(() => {
-    Tied { host, ann, cy, di, id, .. } = tied_sale()
+    Crowd { host, ann, cy, di, id, .. } = tied_sale()
     if each(true, false) {
       _ = claim_pair(cy, id, fox, toad)
       host.send(confirming(id, 1, [1, 2, 4]))
@@ -261,7 +261,7 @@ test "once either half is confirmed, the other can't be withdrawn" with scenario
 
 test "a change of partner depends on the new one alone, and not on the tied figure" with scenarios {
   play(() => {
-    Tied { host, cy, di, id, .. } = two_pairs()
+    Crowd { host, cy, di, id, .. } = two_pairs()
     revise(host, id, it => { (it.stock, it.limit, it.figures[0].price) = (3, 1, 99) })
     tie(host, id, fox, [owl])
     expect change_to(cy, id, (3, 4), owl, 70) == 2
@@ -272,7 +272,7 @@ test "a change of partner depends on the new one alone, and not on the tied figu
 
 test "a change of partner that's refused leaves the pair as it was" with scenarios {
   play(() => {
-    Tied { host, bo, cy, di, id, .. } = two_pairs()
+    Crowd { host, bo, cy, di, id, .. } = two_pairs()
     refusal: Str = match each(0..5) {
       0 => {
         revise(host, id, it => { it.figures[1].price = 65 })
@@ -306,7 +306,7 @@ test "a change of partner that's refused leaves the pair as it was" with scenari
 
 test "only its viewer changes a pair, and only to another of its figure's partners" with scenarios {
   play(() => {
-    Tied { host, ann, cy, di, id, .. } = two_pairs()
+    Crowd { host, ann, cy, di, id, .. } = two_pairs()
     for other in [di, host] {
       expect change_to(other, id, (3, 4), owl) fails e and e.message == "That isn't your claim."
     }
@@ -324,7 +324,7 @@ test "only its viewer changes a pair, and only to another of its figure's partne
 
 test "a host changes her own pair's partner as any viewer would" with scenarios {
   play(() => {
-    Tied { host, id, .. } = two_pairs()
+    Crowd { host, id, .. } = two_pairs()
     expect claim_pair(host, id, fox, toad) == (4, 3) and change_to(host, id, (7, 8), owl) == 2
     expect places_of(host) == [(owl, 2, 59.5), (fox, 4, 89)]
     expect host.send(Server.releases.mine()).is_empty()
@@ -333,7 +333,7 @@ test "a host changes her own pair's partner as any viewer would" with scenarios 
 
 test "a pair that was changed and changed back isn't the one that was shown" with scenarios {
   play(() => {
-    Tied { cy, id, .. } = two_pairs()
+    Crowd { cy, id, .. } = two_pairs()
     expect change_to(cy, id, (3, 4), owl) == 2 and change_to(cy, id, (3, 7), toad) == 2
     expect change_to(cy, id, (3, 4), owl) fails e and e.message.starts_with("This pair has changed")
   })
@@ -341,7 +341,7 @@ test "a pair that was changed and changed back isn't the one that was shown" wit
 
 test "a held partner can't be changed, since its set is confirmed" with scenarios {
   play(() => {
-    Tied { host, cy, id, .. } = two_pairs()
+    Crowd { host, cy, id, .. } = two_pairs()
     host.send(confirming(id, 1, [1, 2, 4]))
     expect change_to(cy, id, (3, 4), owl) fails e
       and e.message == "Your Toad has been confirmed, so you can't change it."
@@ -351,7 +351,7 @@ test "a held partner can't be changed, since its set is confirmed" with scenario
 
 test "a change of partner is saved whole and once, even if the server crashes" with scenarios {
   play(() => {
-    Tied { cy, id, .. } = two_pairs()
+    Crowd { cy, id, .. } = two_pairs()
     same_call = cy.with_header("idempotency-key", "first-change")
     (shown, wanted) =
       (PairTickets { tied: 3, partner: 4 }, Wanted { figure_id: owl, shown_price: 59.5 })
@@ -364,7 +364,7 @@ test "a change of partner is saved whole and once, even if the server crashes" w
 
 test "a new partner lasts through a restart, and goes on its tied figure's order" with scenarios {
   play(() => {
-    Tied { host, ann, cy, di, id, .. } = two_pairs()
+    Crowd { host, ann, cy, di, id, .. } = two_pairs()
     ann.send(Server.claims.withdraw(id, 1))
     _ = change_to(di, id, (5, 6), owl)
     kill()
@@ -379,7 +379,7 @@ test "a new partner lasts through a restart, and goes on its tied figure's order
 
 test "a partner can't be changed once its tied figure is confirmed" with scenarios {
   play(() => {
-    Tied { host, ann, cy, di, id, .. } = two_pairs()
+    Crowd { host, ann, cy, di, id, .. } = two_pairs()
     ann.send(Server.claims.withdraw(id, 1))
     di.send(Server.claims.withdraw(id, 5))
     expect change_to(cy, id, (3, 4), owl) == 2

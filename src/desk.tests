@@ -5,9 +5,9 @@ import ./claims
 import ./helpers { claim_figure, forest, marking, put_on_sale, revise, rows_at, toad }
 import ./listings
 import ./main { play }
-import ./orders { two_sets_sold }
+import ./orders
 import ./people { invited, set_disabled_by }
-import ./shop { Crowd, crowd }
+import ./scenes { Crowd, crowd, two_sets_sold }
 
 test "the host sees what's holding things up, with the least wanted first"
     with scenarios, test_tabs {

@@ -1,24 +1,9 @@
 import test_tabs { css }
 import server/scenarios { wait }
-import ./helpers { claim_figure, confirming, put_on_sale, revise, toad }
+import ./helpers { confirming, put_on_sale, revise, toad }
 import ./main { play }
-import ./promotions
+import ./scenes { Crowd, crowd, two_sets_sold }
 import ./sets
-import ./shop { Crowd, crowd }
-
-// The crowd, an hour later. Cy has taken a toad on promotion, and set 2 has been confirmed.
-//
-//            Fox        Owl          Toad
-//     set 1  cy ¥89     cy ¥59.50    bo ¥30
-//     set 2  ann ¥89    bo ¥59.50    cy ¥20
-pub fn two_sets_sold() -> Crowd {
-  sale = crowd()
-  wait(1h)
-  sale.host.send(Server.promotions.start(sale.id, toad, "Last one!", 20))
-  _ = claim_figure(sale.cy, sale.id, toad)
-  sale.host.send(confirming(sale.id, 2, [4, 5, 9]))
-  sale
-}
 
 test "a viewer owes for their own confirmed figures, at the prices that they claimed"
     with scenarios, test_tabs {

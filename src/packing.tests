@@ -12,33 +12,14 @@ import ./helpers {
   rows_at, toad,
 }
 import ./main { play }
-import ./orders { two_sets_sold }
-import ./pairs { toad_held }
+import ./orders
 import ./people { invited }
-import ./sets
-import ./shop { Crowd, crowd }
-import ./ties { Tied }
+import ./scenes { Crowd, confirm_usual_set, crowd, toad_brought, two_sets_sold, usual_sets }
 
 fn tick_all(tab: BrowserTab) { tab.click(css("thead input[type=checkbox]")) }
 
 fn tick(tab: BrowserTab, row: Int) {
   tab.click(css("tbody tr:nth-child({row}) input[type=checkbox]"))
-}
-
-// Confirms this many sets, each with Ann's fox, Bo's owl and Cy's toad.
-pub fn usual_sets(count: Int) -> Crowd {
-  (host, ann, bo, cy) = (signed_in("admin"), joined("ann"), joined("bo"), joined("cy"))
-  id = put_on_sale(host, Details { ..forest(), stock: 50, limit: 3 })
-  sale = Crowd { host, ann, bo, cy, id }
-  for _ in 0..count { confirm_usual_set(sale) }
-  sale
-}
-
-pub fn confirm_usual_set(sale: Crowd) {
-  Crowd { host, ann, bo, cy, id } = sale
-  _ = (claim_figure(ann, id, fox), claim_figure(bo, id, owl))
-  set = claim_figure(cy, id, toad)
-  host.send(confirming(id, set, [3 * set - 2, 3 * set - 1, 3 * set]))
 }
 
 fn search_for(tab: BrowserTab, words: Str) {
@@ -543,7 +524,11 @@ test "buyers are listed in order whatever their case, and a set may have punctua
     (host, ann) = (signed_in("admin"), joined("ann"))
     (zoe, bo) = (joined_as("zoe", "Zoe"), joined_as("bo", "Bo"))
     id = put_on_sale(host, Details { ..forest(), stock: 50, limit: 3 })
-    for _ in 0..2 { confirm_usual_set(Crowd { host, ann: zoe, bo, cy: ann, id }) }
+    for set in 1..=2 {
+      _ = (claim_figure(zoe, id, fox), claim_figure(bo, id, owl), claim_figure(ann, id, toad))
+      host.send(confirming(id, set, [3 * set - 2, 3 * set - 1, 3 * set]))
+    }
+
     expect buyers_at(host, :to_pay) == ["ann", "ann", "Bo", "Bo", "Zoe", "Zoe"]
     for (search, set) in [("Set 01.", 1), ("(set 1)", 1), ("Friends, set 2", 2)] {
       expect found_by(host, search)
@@ -554,18 +539,9 @@ test "buyers are listed in order whatever their case, and a set may have punctua
   })
 }
 
-// Set 1 has Ann's fox, Bo's owl and Cy's held toad. Set 2 has Cy's fox, and the studio has the
-// rest.
-fn toad_brought() -> Tied {
-  sale = toad_held()
-  for figure in [owl, toad] { sale.host.send(Server.sets.fill_gap(sale.id, figure, 2, 99)) }
-  sale.host.send(confirming(sale.id, 2, [3, 5, 6]))
-  sale
-}
-
 test "a search for a set finds an order that has a partner from it" with scenarios {
   play(() => {
-    Tied { host, .. } = toad_brought()
+    Crowd { host, .. } = toad_brought()
     cys: Text = "cy: Forest Friends, set 2"
     expect found_by(host, "set 1")
       == ["ann: Forest Friends, set 1", "bo: Forest Friends, set 1", cys]
@@ -584,7 +560,7 @@ test "on every tab, a search finds the orders of its last set, and a row's own t
 ) with scenarios {
   set_time_limit(5m)
   play(() => {
-    Tied { host, ann, bo, cy, id, .. } = toad_brought()
+    Crowd { host, ann, bo, cy, id, .. } = toad_brought()
     var rng = random.new(seed)
     words = List.filled_by(1 + rng.below(4), _ => copy title_words[rng.below(title_words.size)])
     revise(host, id, it => { it.title = Title.of(words.join(" ")) else "Forest" })
@@ -637,7 +613,7 @@ test "nothing that a viewer has typed can reorder what's beside it on a host's s
   play(() => {
     Crowd { host, id, .. } = two_sets_sold()
     typed: state.UserName = "ئايگۈل"
-    viewer = joined_as("di", typed)
+    viewer = joined_as("ed", typed)
     _ = viewer.send(moving_in(state.Address { ..home, recipient: typed, street: "ئايگۈل" }))
     _ = (claim_figure(viewer, id, toad), claim_figure(viewer, id, toad))
     host.send(confirming(id, 3, [6, 7, 10]))

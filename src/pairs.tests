@@ -2,7 +2,6 @@ import calls { Seen }
 import test_tabs { css, role }
 import server/scenarios { wait }
 import ../share/catalog { Figure, Promotion }
-import ./account { joined }
 import ./claims
 import ./desk
 import ./helpers {
@@ -12,42 +11,14 @@ import ./helpers {
 import ./listings
 import ./main { play }
 import ./orders
-import ./packing { usual_sets }
 import ./promotions
 import ./releases
+import ./scenes { Crowd, fox_first, tied_sale, toad_held, two_pairs, usual_sets }
 import ./sets
-import ./shop { Crowd }
-import ./ties { Tied, tied_sale, two_pairs }
-
-// Cy's toad is held for his fox. The tickets are in brackets.
-//
-//            Fox       Owl       Toad
-//     set 1  ann (1)   bo (2)    cy (4)     confirmed
-//     set 2  cy (3)
-pub fn toad_held() -> Tied {
-  sale = tied_sale()
-  _ = claim_pair(sale.cy, sale.id, fox, toad)
-  sale.host.send(confirming(sale.id, 1, [1, 2, 4]))
-  sale
-}
-
-// Cy has got his fox, and his toad is waiting.
-//
-//            Fox       Owl       Toad
-//     set 1  cy (4)    bo (2)    di (3)     confirmed
-//     set 2                      cy (5)
-pub fn fox_first() -> Tied {
-  sale = tied_sale()
-  sale.ann.send(Server.claims.withdraw(sale.id, 1))
-  _ = claim_figure(sale.di, sale.id, toad)
-  expect claim_pair(sale.cy, sale.id, fox, toad) == (1, 2)
-  sale.host.send(confirming(sale.id, 1, [4, 2, 3]))
-  sale
-}
 
 test "a pair that's confirmed together is one order, and nothing is held" with scenarios {
   play(() => {
-    Tied { host, ann, cy, id, .. } = tied_sale()
+    Crowd { host, ann, cy, id, .. } = tied_sale()
     _ = claim_pair(cy, id, fox, toad)
     ann.send(Server.claims.withdraw(id, 1))
     expect cy.send(Server.claims.mine()).map(it => it.set) == [1, 1]
@@ -61,7 +32,7 @@ test "a pair that's confirmed together is one order, and nothing is held" with s
 test "a partner that's confirmed first is held, and then goes on its tied figure's order"
     with scenarios, test_tabs {
   play(() => {
-    Tied { host, bo, cy, id, .. } = tied_sale()
+    Crowd { host, bo, cy, id, .. } = tied_sale()
     _ = claim_pair(cy, id, fox, toad)
     tab = host.open_tab("/studio/listings/{id}")
     tab.click("Confirm set 1")
@@ -93,7 +64,7 @@ test "a partner that's confirmed first is held, and then goes on its tied figure
 
 test "two partners that are confirmed first are both held" with scenarios, test_tabs {
   play(() => {
-    (Crowd { host, ann, cy, id, .. }, di) = (usual_sets(0), joined("di"))
+    Crowd { host, ann, cy, di, id, .. } = usual_sets(0)
     _ = claim_figure(ann, id, fox)
     tie(host, id, fox, [owl, toad])
     _ = (claim_pair(cy, id, fox, toad), claim_pair(di, id, fox, owl))
@@ -110,7 +81,7 @@ test "two partners that are confirmed first are both held" with scenarios, test_
 
 test "a partner that's confirmed after its tied figure is an order of its own" with scenarios {
   play(() => {
-    Tied { host, cy, id, .. } = fox_first()
+    Crowd { host, cy, id, .. } = fox_first()
     expect orders_of(cy) == [(1, 89)]
     if each(true, false) {
       host.send(Server.sets.fill_gap(id, fox, 2, 89))
@@ -127,7 +98,7 @@ test "a partner that's confirmed after its tied figure is an order of its own" w
 test "a held partner stays off its viewer's order for the rest of that set"
     with scenarios, test_tabs {
   play(() => {
-    Tied { host, bo, cy, id, .. } = tied_sale()
+    Crowd { host, bo, cy, id, .. } = tied_sale()
     bo.send(Server.claims.withdraw(id, 2))
     _ = (claim_figure(cy, id, owl), claim_pair(cy, id, fox, toad))
     host.send(confirming(id, 1, [1, 3, 5]))
@@ -150,7 +121,7 @@ test "a held partner stays off its viewer's order for the rest of that set"
 test "each half shows the other and its set, and the viewer is asked about withdrawing both"
     with scenarios, test_tabs {
   play(() => {
-    Tied { host, cy, di, id, .. } = tied_sale()
+    Crowd { host, cy, di, id, .. } = tied_sale()
     _ = (claim_pair(cy, id, fox, toad), claim_pair(di, id, fox, toad))
     (tab, dis) = (cy.open_tab("/claims"), di.open_tab("/claims"))
     expect tab.texts(css(".waiting p")) == ["Toad · set 1 · ¥30", "Fox · set 2 · ¥89"]
@@ -172,7 +143,7 @@ test "each half shows the other and its set, and the viewer is asked about withd
 test "a viewer sees what a held partner is waiting for, and can't withdraw"
     with scenarios, test_tabs {
   play(() => {
-    Tied { host, cy, id, .. } = toad_held()
+    Crowd { host, cy, id, .. } = toad_held()
     tab = cy.open_tab(each("/claims", "/listings/{id}"))
     expect tab.texts(css(".waiting p")) == ["Fox · set 2 · ¥89", "Toad · set 1 · ¥30"]
     expect tab.texts(css(".waiting small")) == [
@@ -197,7 +168,7 @@ test "a viewer sees what a held partner is waiting for, and can't withdraw"
 test "an order shows where its figure's partner is, until a host releases that"
     with scenarios, test_tabs {
   play(() => {
-    Tied { host, cy, id, .. } = fox_first()
+    Crowd { host, cy, id, .. } = fox_first()
     tab = cy.open_tab("/claims")
     expect tab.is_visible("You owe ¥89") and tab.has_text(css("main"), "These come to ¥30,")
     expect tab.texts(css(".other-half"))
@@ -218,7 +189,7 @@ const change_fox = "Change partner of Fox in set 2"
 test "a viewer changes a partner and changes back, and the tied figure stays where it is"
     with scenarios, test_tabs {
   play(() => {
-    Tied { host, cy, di, id, .. } = two_pairs()
+    Crowd { host, cy, di, id, .. } = two_pairs()
     tab = cy.open_tab(each("/claims", "/listings/{id}"))
     expect tab.texts(css(".waiting small"))[2..] == ["Set 2 needs Owl", "With Toad, in set 1"]
     expect tab.texts(css(".waiting .change")) == ["Change partner"]
@@ -244,7 +215,7 @@ test "a viewer changes a partner and changes back, and the tied figure stays whe
 test "the new total has the tied figure's old price and the partner's asking price"
     with scenarios, test_tabs {
   play(() => {
-    Tied { host, cy, id, .. } = two_pairs()
+    Crowd { host, cy, id, .. } = two_pairs()
     revise(host, id, it => { it.figures[0].price = 99 })
     host.send(Server.promotions.start(id, owl, "Hoot!", 50))
     tab = cy.open_tab("/claims")
@@ -263,7 +234,7 @@ test "the new total has the tied figure's old price and the partner's asking pri
 
 test "a change that's out of date is refused in words" with scenarios, test_tabs {
   play(() => {
-    Tied { host, cy, id, .. } = two_pairs()
+    Crowd { host, cy, id, .. } = two_pairs()
     tab = cy.open_tab("/claims")
     tab.click(change_fox)
     refusal: Str = match each(0..4) {
@@ -294,7 +265,7 @@ test "a change that's out of date is refused in words" with scenarios, test_tabs
 
 test "a viewer who goes ahead on two screens makes one change" with scenarios, test_tabs {
   play(() => {
-    Tied { cy, id, .. } = two_pairs()
+    Crowd { cy, id, .. } = two_pairs()
     (first, second) = (cy.open_tab("/claims"), cy.open_tab("/listings/{id}"))
     first.click(change_fox)
     second.click(change_fox)
@@ -308,7 +279,7 @@ test "a viewer who goes ahead on two screens makes one change" with scenarios, t
 
 test "one press makes one change, whatever the network does" with scenarios, test_tabs {
   play(() => {
-    Tied { cy, .. } = two_pairs()
+    Crowd { cy, .. } = two_pairs()
     tab = cy.open_tab("/claims")
     tab.click(change_fox)
     tab.set_network(each(:lost_request(1), :lost_reply(1), :repeat(5s)))
@@ -322,7 +293,7 @@ test "one press makes one change, whatever the network does" with scenarios, tes
 test "there's no button without a waiting pair and another partner to pick"
     with scenarios, test_tabs {
   play(() => {
-    Tied { host, ann, bo, cy, id, .. } = two_pairs()
+    Crowd { host, ann, bo, cy, id, .. } = two_pairs()
     expect ann.open_tab("/claims").count(css(".change")) == 0
     tab = cy.open_tab("/claims")
     expect tab.is_visible(change_fox)
@@ -349,7 +320,7 @@ test "there's no button without a waiting pair and another partner to pick"
 test "a viewer picks among the other partners, and is told why one can't be had"
     with scenarios, test_tabs {
   play(() => {
-    Tied { host, cy, .. } = tied_sale()
+    Crowd { host, cy, .. } = tied_sale()
     var details = forest()
     details.figures.push(Figure { id: 44, name: "Newt", price: 9, color: :red })
     details.figures.push(Figure { id: 55, name: "Vole", price: 12, color: :gray })
@@ -376,7 +347,7 @@ test "a viewer picks among the other partners, and is told why one can't be had"
 
 test "a new partner is withdrawn or released with its tied figure" with scenarios, test_tabs {
   play(() => {
-    Tied { host, cy, di, id, .. } = two_pairs()
+    Crowd { host, cy, di, id, .. } = two_pairs()
     _ = change_to(cy, id, (3, 4), owl)
     tab = cy.open_tab("/claims")
     if each(true, false) {

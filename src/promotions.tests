@@ -4,7 +4,8 @@ import ./claims
 import ./helpers { claim_figure, owl, revise, seen, toad }
 import ./listings
 import ./main { play }
-import ./shop { Crowd, crowd }
+import ./scenes { Crowd, crowd }
+import ./shop
 
 test "a viewer sees a promotion, and keeps its price after it ends" with scenarios, test_tabs {
   play(() => {

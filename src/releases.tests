@@ -7,13 +7,11 @@ import ./helpers {
 }
 import ./listings
 import ./main { play }
-import ./packing { usual_sets }
-import ./pairs { toad_held }
 import ./people { invited }
 import ./promotions
+import ./scenes { Crowd, crowd, tied_sale, toad_held, usual_sets }
 import ./sets
-import ./shop { Crowd, crowd }
-import ./ties { Tied, tied_sale }
+import ./shop
 
 test "a host releases a claim, and only its viewer is told" with scenarios, test_tabs {
   play(() => {
@@ -116,7 +114,7 @@ test "a sale doesn't end on a full set that the host wasn't warned of" with scen
 
 test "releasing either half takes out both, even once the tie has gone" with scenarios, test_tabs {
   play(() => {
-    Tied { host, di, id, .. } = tied_sale()
+    Crowd { host, di, id, .. } = tied_sale()
     _ = claim_pair(di, id, fox, toad)
     tie(host, id, fox, [])
     (button, names) =
@@ -135,7 +133,7 @@ test "releasing either half takes out both, even once the tie has gone" with sce
 test "the studio keeps a held partner for good, and the host is asked again if there's a new one"
     with scenarios, test_tabs {
   play(() => {
-    Tied { host, cy, id, .. } = tied_sale()
+    Crowd { host, cy, id, .. } = tied_sale()
     (other_host, _) = invited("hua", :host)
     _ = claim_pair(cy, id, fox, toad)
     desk = host.open_tab("/studio/listings/{id}")
@@ -186,7 +184,7 @@ test "the studio keeps a held partner for good, and the host is asked again if t
 test "a host who is asked again is told of the partner that the pair has now"
     with scenarios, test_tabs {
   play(() => {
-    Tied { host, bo, cy, id, .. } = tied_sale()
+    Crowd { host, bo, cy, id, .. } = tied_sale()
     (other_host, _) = invited("hua", :host)
     _ = claim_pair(cy, id, fox, toad)
     desk = host.open_tab("/studio/listings/{id}")
@@ -208,7 +206,7 @@ test "a host who is asked again is told of the partner that the pair has now"
 
 test "the host is asked just once about a partner that was already held" with scenarios, test_tabs {
   play(() => {
-    Tied { host, id, .. } = toad_held()
+    Crowd { host, id, .. } = toad_held()
     desk = host.open_tab("/studio/listings/{id}")
     (button, accept) =
       each(("End sale", "Release and end"), ("Release Fox from set 2", "Release it"))
@@ -221,7 +219,7 @@ test "the host is asked just once about a partner that was already held" with sc
 
 test "the studio keeps no more figures than the host was told, and no more value" with scenarios {
   play(() => {
-    Tied { host, id, .. } = toad_held()
+    Crowd { host, id, .. } = toad_held()
     for shown in [Tally { figures: 0, value: 30 }, Tally { figures: 1, value: 29.99 }] {
       expect host.send(Server.releases.release(id, 3, shown)) fails e and e.code == "keeps_more"
       expect host.send(Server.releases.end_sale(seen(host, id), 0, shown)) fails e
@@ -235,7 +233,7 @@ test "the studio keeps no more figures than the host was told, and no more value
 test "a viewer gets one notice when a sale ends with two of their partners held"
     with scenarios, test_tabs {
   play(() => {
-    Crowd { host, ann, bo, cy, id } = usual_sets(0)
+    Crowd { host, ann, bo, cy, id, .. } = usual_sets(0)
     for _ in 0..2 { _ = (claim_figure(ann, id, fox), claim_figure(bo, id, owl)) }
     tie(host, id, fox, [toad])
     for _ in 0..2 { _ = claim_pair(cy, id, fox, toad) }

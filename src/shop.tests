@@ -1,5 +1,5 @@
 import test_tabs { css, role }
-import server/scenarios { TestClient, becomes_true, wait }
+import server/scenarios { becomes_true, wait }
 import ./account { joined, signed_in }
 import ./claims
 import ./helpers {
@@ -8,31 +8,12 @@ import ./helpers {
 import ./listings
 import ./main { play }
 import ./promotions
+import ./scenes { Crowd, crowd, tied_sale }
 import ./sets
-import ./ties { Tied, tied_sale }
-
-pub data Crowd { host: TestClient, ann: TestClient, bo: TestClient, cy: TestClient, id: Text }
-
-// A sale in full swing. The tickets are in brackets, and there are five sets in stock.
-//
-//            Fox       Owl       Toad
-//     set 1  cy (1)    cy (2)    bo (3)     confirmed
-//     set 2  ann (4)   bo (5)
-//     set 3  bo (6)    ann (7)
-//     set 4  ann (8)
-pub fn crowd() -> Crowd {
-  (host, ann, bo, cy) = (signed_in("admin"), joined("ann"), joined("bo"), joined("cy"))
-  id = put_on_sale(host)
-  _ = (claim_figure(cy, id, fox), claim_figure(cy, id, owl), claim_figure(bo, id, toad))
-  host.send(confirming(id, 1, [1, 2, 3]))
-  _ = (claim_figure(ann, id, fox), claim_figure(bo, id, owl))
-  _ = (claim_figure(bo, id, fox), claim_figure(ann, id, owl), claim_figure(ann, id, fox))
-  Crowd { host, ann, bo, cy, id }
-}
 
 test "the shop lists what's on sale, newest first, and what each needs" with scenarios, test_tabs {
   play(() => {
-    tab = joined("di").open_tab("/")
+    tab = joined("ed").open_tab("/")
     expect tab.has_text(css("main"), "Nothing is on sale right now.")
 
     Crowd { host, .. } = crowd()
@@ -171,7 +152,7 @@ test "no set is said to need figures once every set in stock is full" with scena
 test "a viewer picks a partner, and sees both prices, the total and both sets first"
     with scenarios, test_tabs {
   play(() => {
-    Tied { host, cy, id, .. } = tied_sale()
+    Crowd { host, cy, id, .. } = tied_sale()
     host.send(Server.promotions.start(id, fox, "Lovely!", none))
     tab = cy.open_tab("/listings/{id}")
     expect tab.texts(css(".comes-with")) == ["Comes with Owl or Toad", "Comes with Owl or Toad"]
@@ -193,7 +174,7 @@ test "a viewer picks a partner, and sees both prices, the total and both sets fi
 
 test "a pair that has changed since it was shown is refused in words" with scenarios, test_tabs {
   play(() => {
-    Tied { host, cy, id, .. } = tied_sale()
+    Crowd { host, cy, id, .. } = tied_sale()
     tab = cy.open_tab("/listings/{id}")
     tab.click("Claim Fox")
     tab.click(role(:radio, "Toad"))
@@ -220,7 +201,7 @@ test "a pair that has changed since it was shown is refused in words" with scena
 
 test "the listing offers just the partners that are left" with scenarios, test_tabs {
   play(() => {
-    Tied { host, bo, cy, di, id, .. } = tied_sale()
+    Crowd { host, bo, cy, di, id, .. } = tied_sale()
     revise(host, id, it => { it.stock = 2 })
     _ = claim_figure(bo, id, owl)
     tab = cy.open_tab("/listings/{id}")
@@ -238,7 +219,7 @@ test "the listing offers just the partners that are left" with scenarios, test_t
 
 test "a partner that the viewer has enough of can't be picked" with scenarios, test_tabs {
   play(() => {
-    Tied { cy, id, .. } = tied_sale()
+    Crowd { cy, id, .. } = tied_sale()
     _ = (claim_figure(cy, id, toad), claim_figure(cy, id, toad))
     tab = cy.open_tab("/listings/{id}")
     tab.click("Claim Fox")
@@ -249,7 +230,7 @@ test "a partner that the viewer has enough of can't be picked" with scenarios, t
 
 test "one press claims one pair, whatever the network does" with scenarios, test_tabs {
   play(() => {
-    Tied { host, cy, id, .. } = tied_sale()
+    Crowd { host, cy, id, .. } = tied_sale()
     tab = cy.open_tab("/listings/{id}")
     tab.click("Claim Fox")
     tab.click(role(:radio, "Toad"))
@@ -263,7 +244,7 @@ test "one press claims one pair, whatever the network does" with scenarios, test
 test "an open dialog follows the sets but keeps its prices, and closes if it's refused"
     with scenarios, test_tabs {
   play(() => {
-    Tied { host, cy, di, id, .. } = tied_sale()
+    Crowd { host, cy, di, id, .. } = tied_sale()
     revise(host, id, it => { (it.stock, it.limit) = (2, 3) })
     tab = cy.open_tab("/listings/{id}")
     tab.click("Claim Fox")

@@ -8,45 +8,14 @@ import ./helpers {
 }
 import ./listings
 import ./main { play }
-import ./packing { usual_sets }
 import ./releases
+import ./scenes { Crowd, tied_sale, usual_sets }
 import ./sets
-import ./shop { Crowd }
+import ./shop
 
 // Each character's partners.
 fn ties_of(host: TestClient, id: Str) -> List<List<Int>> {
   host.send(Server.shop.sale(id)).offers.map(offer => copy offer.partner_ids)
-}
-
-pub data Tied {
-  host: TestClient,
-  ann: TestClient,
-  bo: TestClient,
-  cy: TestClient,
-  di: TestClient,
-  id: Text,
-}
-
-// Ann has claimed the fox (ticket 1) and Bo the owl (2). The host has then tied the fox to the owl
-// and the toad.
-pub fn tied_sale() -> Tied {
-  (host, ann, bo) = (signed_in("admin"), joined("ann"), joined("bo"))
-  id = put_on_sale(host)
-  _ = (claim_figure(ann, id, fox), claim_figure(bo, id, owl))
-  tie(host, id, fox, [owl, toad])
-  Tied { host, ann, bo, cy: joined("cy"), di: joined("di"), id }
-}
-
-// Cy and then Di have claimed the fox with the toad. The tickets are in brackets.
-//
-//            Fox       Owl       Toad
-//     set 1  ann (1)   bo (2)    cy (4)
-//     set 2  cy (3)              di (6)
-//     set 3  di (5)
-pub fn two_pairs() -> Tied {
-  sale = tied_sale()
-  for viewer in [sale.cy, sale.di] { _ = claim_pair(viewer, sale.id, fox, toad) }
-  sale
 }
 
 test "no character is both tied and a partner, and only a host changes a tie" with scenarios {
@@ -204,7 +173,7 @@ test "a confirmed claim on a partner doesn't stop a viewer from claiming alone" 
 test "a claim on any partner counts, even as half of a pair, and the studio is unaffected"
     with scenarios {
   play(() => {
-    Tied { host, bo, cy, di, id, .. } = tied_sale()
+    Crowd { host, bo, cy, di, id, .. } = tied_sale()
     revise(host, id, it => { it.stock = 3 })
     _ = claim_pair(cy, id, fox, toad)
     for figure in [owl, owl, toad, toad] { _ = claim_figure(di, id, figure) }

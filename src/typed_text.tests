@@ -5,36 +5,22 @@ import test_tabs { BrowserTab, css }
 import server/scenarios { wait }
 import ./account { joined, joined_as, signed_in }
 import ./addresses
-import ./helpers {
-  claim_figure, claim_pair, confirming, fox, home, marking, moving_in, owl, put_on_sale, rows_at,
-  tie, toad,
-}
+import ./helpers { confirming, home, marking, moving_in, owl, rows_at, toad }
 import ./main { play }
 import ./orders
 import ./people { set_disabled_by }
+import ./scenes { Crowd, one_pair }
 import ./sets
-import ./shop { Crowd }
 import ./state { Address, Phone, Street, UserName }
-
-// Ann has claimed the fox and Bo the owl, the host has tied the fox to the toad, and `cy`, whose
-// email address begins with "ev", has claimed that pair under this name.
-fn pair_claimed_as(name: Str) -> Crowd {
-  (host, ann, bo, cy) = (signed_in("admin"), joined("ann"), joined("bo"), joined_as("ev", name))
-  id = put_on_sale(host)
-  _ = (claim_figure(ann, id, fox), claim_figure(bo, id, owl))
-  tie(host, id, fox, [toad])
-  _ = claim_pair(cy, id, fox, toad)
-  Crowd { host, ann, bo, cy, id }
-}
 
 // A browser lays out what's between U+2068 and U+2069 by itself, in its own direction.
 test "a viewer's name doesn't turn the host's questions backwards" with scenarios, test_tabs {
   play(() => {
     (name, shown): (Text, Text) =
       each(("ev\u{202e}", "ev"), ("ev\u{2069}\u{202e}", "ev"), ("ئايگۈل", "ئايگۈل"))
-    Crowd { host, cy, id, .. } = pair_claimed_as(name)
+    Crowd { host, cy, id, .. } = one_pair(cys_name: name)
     code = cy.send(Server.orders.mine()).buyer_code
-    set_disabled_by(host, "ev", true)
+    set_disabled_by(host, "cy", true)
     desk = host.open_tab("/studio/listings/{id}")
     desk.click("Release Fox from set 2")
     expect desk.is_visible("Release @\u{2068}{shown}\u{2069}'s claims on both Fox and Toad?")
@@ -121,13 +107,13 @@ test "nothing that a viewer types reorders any screen, question or message" (see
   set_time_limit(5m)
   play(() => {
     var rng = random.new(seed)
-    Crowd { host, ann, cy, id, .. } = pair_claimed_as(draw_text(edit rng))
-    host.send(Server.people.invite("Di", "ئא@example.com", :viewer))
+    Crowd { host, ann, cy, id, .. } = one_pair(cys_name: draw_text(edit rng))
+    host.send(Server.people.invite("Ed", "ئא@example.com", :viewer))
     expect_kept_apart(cy.open_tab("/account"), "main")
     expect_kept_apart(ann.open_tab("/listings/{id}"), ".board")
     expect_kept_apart(host.open_tab("/people"), "main")
 
-    set_disabled_by(host, "ev", true)
+    set_disabled_by(host, "cy", true)
     desk = host.open_tab("/studio/listings/{id}")
     for button in ["Release Fox from set 2", "Confirm set 1"] {
       desk.click(button)
@@ -147,8 +133,8 @@ test "nothing that a viewer types reorders any screen, question or message" (see
     expect orders.has_text(css("body"), "hasn't given an address yet.")
     expect_kept_apart(orders, "main")
 
-    set_disabled_by(host, "ev", false)
-    viewer = signed_in("ev")
+    set_disabled_by(host, "cy", false)
+    viewer = signed_in("cy")
     _ = viewer.send(moving_in(Address {
       recipient: UserName.of(draw_text(edit rng)) else panic("it's short"),
       phone: Phone.of("{draw_text(edit rng)}1380013") else panic("it's short"),
