@@ -2,7 +2,7 @@ import test_tabs { css }
 import server/scenarios { anonymous }
 import server/two_worlds
 import ./account { joined }
-import ./helpers { home, moving_in }
+import ./helpers { elsewhere, moving_in }
 import ./main { play }
 
 test "a viewer gives an address, and corrects it" with scenarios, test_tabs {
@@ -28,8 +28,7 @@ test "an address isn't overwritten from a screen that's out of date" with scenar
   play(() => {
     ann = joined("ann")
     _ = ann.send(moving_in())
-    expect ann.send(moving_in(Address { ..home, street: "Elsewhere" })) fails e
-      and e.code == "changed_elsewhere"
+    expect ann.send(moving_in(elsewhere)) fails e and e.code == "changed_elsewhere"
   })
 }
 

@@ -133,6 +133,11 @@ pub const home = Address {
   street: "杭州市西湖区文三路 9 号",
 }
 
-pub fn moving_in(address: Address = home) -> calls.ExportCall<Address?> {
-  Server.addresses.save(Edit.of(none, some(address)))
+pub const elsewhere = Address { ..home, street: "Elsewhere" }
+
+pub fn moving_in(address: Address = home) -> calls.ExportCall<Address?> { moving(none, address) }
+
+// `was` is the address that the viewer's screen shows.
+pub fn moving(was: Address?, now: Address?) -> calls.ExportCall<Address?> {
+  Server.addresses.save(Edit.of(was, now))
 }

@@ -8,8 +8,8 @@ import ./account { joined, joined_as, signed_in }
 import ./addresses
 import ./board
 import ./helpers {
-  claim_figure, confirming, forest, fox, home, marking, moving_in, owl, put_on_sale, revise,
-  rows_at, toad,
+  claim_figure, confirming, elsewhere, forest, fox, home, marking, moving, moving_in, owl,
+  put_on_sale, revise, rows_at, toad,
 }
 import ./main { play }
 import ./orders
@@ -88,11 +88,7 @@ test "an order isn't marked sent to an address that has since changed" with scen
     _ = ann.send(moving_in())
     host.send(marking(rows_at(host, :to_pay)[..1], :to_send))
     as_it_was = rows_at(host, :to_send)
-    _ = ann.send(
-      Server.addresses.save(
-        calls.Edit.of(some(home), some(state.Address { ..home, street: "Elsewhere" }))
-      )
-    )
+    _ = ann.send(moving(home, elsewhere))
     expect host.send(marking(as_it_was, :sent)) fails e and e.code == "changed_elsewhere"
   })
 }
@@ -105,11 +101,7 @@ test "a sent order keeps the address that it went to, until it's marked unsent"
     _ = bo.send(moving_in(old_road))
     host.send(marking(rows_at(host, :to_pay)[..1], :to_send))
     host.send(marking(rows_at(host, :to_send), :sent))
-    _ = bo.send(
-      Server.addresses.save(
-        calls.Edit.of(some(old_road), some(Address { ..home, street: "2 New Road" }))
-      )
-    )
+    _ = bo.send(moving(old_road, Address { ..home, street: "2 New Road" }))
     kill()
     start([])
 
@@ -299,8 +291,7 @@ test "an order that's out of sight isn't sent to an address that changed after i
     tab = host.open_tab("/orders?stage=to_send")
     tick(tab, 1)
     search_for(tab, "owl")
-    moved = Address { ..home, street: "Elsewhere" }
-    _ = ann.send(Server.addresses.save(calls.Edit.of(some(home), some(moved))))
+    _ = ann.send(moving(home, elsewhere))
 
     // Ticking the whole page doesn't tick hers afresh.
     search_for(tab, each("owl", ""))
@@ -438,12 +429,14 @@ test "an order that's sent as its viewer moves keeps the ticked address, or isn'
     _ = bo.send(moving_in())
     host.send(marking(rows_at(host, :to_pay)[..1], :to_send))
     sending = marking(rows_at(host, :to_send), :sent)
-    moving = Server.addresses.save(
-      calls.Edit.of(some(home), some(Address { ..home, street: "Elsewhere" }))
-    )
+    leaving = moving(home, elsewhere)
     simulate(only: [], () => {
-      replies =
-        tasks.map_index(2, i => if i == 0 { host.post_call(sending) } else { bo.post_call(moving) })
+      replies = tasks.map_index(2, i => if i == 0 {
+        host.post_call(sending)
+      } else {
+        bo.post_call(leaving)
+      })
+
       kept = bo.send(Server.orders.mine()).orders[0].sent_to
       expect kept == if replies[0].status() < 300 { some(home) } else { none }
     })

@@ -13,8 +13,8 @@ import ./board
 import ./claims
 import ./desk { Tally }
 import ./helpers {
-  change_to, claim_figure, claim_pair, confirming, forest, home, marking, put_on_sale, revise,
-  rows_at, seen, takings_of, tie,
+  change_to, claim_figure, claim_pair, confirming, elsewhere, forest, home, marking, moving,
+  put_on_sale, revise, rows_at, seen, takings_of, tie,
 }
 import ./listings
 import ./main { play }
@@ -343,9 +343,7 @@ fn Stall.send(self, step: Step) -> Int {
     }
     :move_to(viewer, address) => {
       client = @viewers[Int(viewer)]
-      _ = client.send(
-        Server.addresses.save(calls.Edit.of(client.send(Server.addresses.mine()), address))
-      )
+      _ = client.send(moving(client.send(Server.addresses.mine()), address))
     }
     :remove_photo => @host.send(Server.photos.remove(@id, "gone"))
     :restart => {
@@ -501,10 +499,7 @@ fn Model.draw_step(self, edit rng: random.Rng) -> Step {
       onward = moves.filter(move => move.0 == @stage(1, viewer))
       :mark(1, viewer, onward[rng.below(onward.size)].1)
     }
-    40..=42 => :move_to(
-      viewer,
-      copy [some(home), some(Address { ..home, street: "Elsewhere" }), none][rng.below(3)],
-    )
+    40..=42 => :move_to(viewer, copy [some(home), some(elsewhere), none][rng.below(3)])
     else => :restart
   }
 }
@@ -556,56 +551,45 @@ fn Stall.expect_as_modeled(self, edit model: Model, step: Step) {
   expect (step, takings_of(@host, @id)) == (step, model.takings())
 }
 
-test "a long sale goes as the model says" (seed: u32) with scenarios {
-  set_time_limit(5m)
+// Takes the opening steps and then 75 that are drawn, and compares the two after each.
+fn expect_long_sale(seed: u32, opening: [Step], draw: fn(Model, edit random.Rng) -> Step) {
   play(() => {
     (stall, first) = start_sale()
     var model = first, rng = random.new(seed)
+    for step in opening { stall.expect_as_modeled(edit model, step) }
     for _ in 0..75 {
-      step = model.draw_step(edit rng)
+      step = draw(model, edit rng)
       stall.expect_as_modeled(edit model, step)
     }
   })
 }
 
+test "a long sale goes as the model says" (seed: u32) with scenarios {
+  set_time_limit(5m)
+  expect_long_sale(seed, [], Model.draw_step)
+}
+
+// Bo's fox is in set 3 and his toad in set 2, which is full and next to be confirmed.
 test "a long sale with ties goes as the model says" (seed: u32) with scenarios {
   set_time_limit(5m)
-  play(() => {
-    (stall, first) = start_sale()
-    var model = first, rng = random.new(seed)
-
-    // Bo's fox is in set 3 and his toad in set 2, which is full and next to be confirmed.
-    opening: [Step] = [
-      :tie(0, [1, 2]),
-      :withdraw(:ann, 6),
-      :take_pair(:bo, 0, 2),
-      :confirm(1, [1, 2, 3]),
-    ]
-    for step in opening { stall.expect_as_modeled(edit model, step) }
-    for _ in 0..75 {
-      step = model.draw_tied_step(edit rng)
-      stall.expect_as_modeled(edit model, step)
-    }
-  })
+  opening: [Step] = [
+    :tie(0, [1, 2]),
+    :withdraw(:ann, 6),
+    :take_pair(:bo, 0, 2),
+    :confirm(1, [1, 2, 3]),
+  ]
+  expect_long_sale(seed, opening, Model.draw_tied_step)
 }
 
 test "a long sale in which partners are changed goes as the model says" (seed: u32) with scenarios {
   set_time_limit(5m)
-  play(() => {
-    (stall, first) = start_sale()
-    var model = first, rng = random.new(seed)
-    opening: [Step] = [
-      :tie(0, [1, 2]),
-      :withdraw(:ann, 6),
-      :take_pair(:bo, 0, 2),
-      :take_pair(:ann, 0, 2),
-    ]
-    for step in opening { stall.expect_as_modeled(edit model, step) }
-    for _ in 0..75 {
-      step = model.draw_changing_step(edit rng)
-      stall.expect_as_modeled(edit model, step)
-    }
-  })
+  opening: [Step] = [
+    :tie(0, [1, 2]),
+    :withdraw(:ann, 6),
+    :take_pair(:bo, 0, 2),
+    :take_pair(:ann, 0, 2),
+  ]
+  expect_long_sale(seed, opening, Model.draw_changing_step)
 }
 
 // Whether some order of these steps gives each its reply, and leaves the viewers with what they

@@ -2,7 +2,7 @@
 // would notice if a rule were weakened or removed.
 import ../share/catalog { Figure, Promotion, Status }
 import ../share/money { Price }
-import ./helpers { forest, fox, home, owl, toad }
+import ./helpers { elsewhere, forest, fox, home, owl, toad }
 import ./queue { Pair }
 import ./saved_listing { Tie }
 
@@ -570,7 +570,6 @@ fn broken_in_order(
 fn cys(address: Address) -> Private<Delivery> { Private("cy", Delivery { address }) }
 
 test "an order keeps the address that it went to for as long as it's sent" {
-  elsewhere = Address { ..home, street: "Elsewhere" }
   expect broken_in_order("cy", :sent, home, (db, _) => db.addresses.remove("cy")) is none
   expect broken_in_order("host", :sent, home, (db, key) => {
     db.stages.put(key, :to_send)

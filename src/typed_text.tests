@@ -1,11 +1,10 @@
 // What viewers type is shown among the shop's own words and prices, which it mustn't reorder.
-import calls { Edit }
 import random
 import test_tabs { BrowserTab, css }
 import server/scenarios { wait }
 import ./account { joined, joined_as, signed_in }
 import ./addresses
-import ./helpers { confirming, home, marking, moving_in, owl, rows_at, toad }
+import ./helpers { confirming, home, marking, moving, moving_in, owl, rows_at, toad }
 import ./main { play }
 import ./orders
 import ./people { set_disabled_by }
@@ -48,7 +47,7 @@ test "an address doesn't turn the notice that it has changed backwards" with sce
     tab.click("Change address")
     tab.type("Recipient", "Ann Lin")
     moved = Address { ..home, recipient: "ev\u{2069}\u{202e}" }
-    _ = ann.send(Server.addresses.save(Edit.of(some(home), some(moved))))
+    _ = ann.send(moving(home, moved))
     tab.click("Save")
     expect tab.has_text(css("form"), "This changed to “ev” while you were editing.")
     tab.click("Keep mine")
@@ -156,6 +155,6 @@ test "an address that's nothing but controls can still be opened and changed" wi
     saved = ann.send(moving_in(Address { ..home, recipient: "\u{202e}", street: "\u{2067}\n" }))
     expect saved == Address { ..home, recipient: "\u{fffd}", street: "\u{fffd}" }
     expect ann.send(Server.addresses.mine()) == saved
-    expect ann.send(Server.addresses.save(Edit.of(saved, some(home)))) == home
+    expect ann.send(moving(saved, home)) == home
   })
 }
