@@ -1,8 +1,9 @@
 // The sample listing, and short ways to make the calls that many tests need. One whose name ends in
 // "ing" returns its call, for a client to send.
 import calls { Edit, Seen }
+import test_tabs { BrowserTab, css }
 import extra/data_table { Query }
-import server/scenarios { TestClient }
+import server/scenarios { TestClient, wait }
 import ../share/catalog { Details, Figure }
 import ../share/money { Price, Yuan }
 import ./addresses
@@ -140,4 +141,30 @@ pub fn moving_in(address: Address = home) -> calls.ExportCall<Address?> { moving
 // `was` is the address that the viewer's screen shows.
 pub fn moving(was: Address?, now: Address?) -> calls.ExportCall<Address?> {
   Server.addresses.save(Edit.of(was, now))
+}
+
+// ## The host's table of orders
+
+pub fn tick_all(tab: BrowserTab) { tab.click(css("thead input[type=checkbox]")) }
+
+pub fn tick(tab: BrowserTab, row: Int) {
+  tab.click(css("tbody tr:nth-child({row}) input[type=checkbox]"))
+}
+
+pub fn search_for(tab: BrowserTab, words: Str) {
+  tab.type("Search orders", words)
+  wait(2s)
+}
+
+pub fn buyers_at(host: TestClient, stage: Stage) -> List<Text> {
+  rows_at(host, stage).map(row => copy row.buyer)
+}
+
+// A usual sale's orders differ in their buyers or their sets.
+pub fn label_of(row: OrderRow) -> Text { "{row.buyer}: {row.title}, set {row.set}" }
+
+// The labels of the table's rows that match a selector.
+pub fn labels_in(tab: BrowserTab, rows: Str) -> List<Text> {
+  (buyers, sets) = (tab.texts(css("{rows} .buyer b")), tab.texts(css("{rows} .figures small")))
+  List.filled_by(buyers.size, i => "{buyers[i]}: {sets[i]}")
 }

@@ -4,11 +4,11 @@ import test_tabs { BrowserTab, css }
 import server/scenarios { wait }
 import ./account { joined, joined_as, signed_in }
 import ./addresses
-import ./helpers { confirming, home, marking, moving, moving_in, owl, rows_at, toad }
+import ./helpers { claim_figure, confirming, home, marking, moving, moving_in, owl, rows_at, toad }
 import ./main { play }
 import ./orders
 import ./people { set_disabled_by }
-import ./scenes { Crowd, one_pair }
+import ./scenes { Crowd, one_pair, two_sets_sold }
 import ./sets
 import ./state { Address, Phone, Street, UserName }
 
@@ -53,6 +53,37 @@ test "an address doesn't turn the notice that it has changed backwards" with sce
     tab.click("Keep mine")
     tab.click("Save")
     expect ann.send(Server.addresses.mine())?.recipient == "Ann Lin"
+  })
+}
+
+// A browser orders digits by the letters before them, unless a <bdi> keeps those apart.
+test "a phone number isn't turned round by a name that's written from right to left"
+    with scenarios, test_tabs {
+  play(() => {
+    Crowd { host, ann, .. } = two_sets_sold()
+    _ = ann.send(moving_in(Address { ..home, recipient: "ئايگۈل" }))
+    host.send(marking(rows_at(host, :to_pay)[..1], :to_send))
+    tab = host.open_tab("/orders?stage=to_send")
+    expect tab.has_text(css(".address"), "ئايگۈل, 138 0013 8000")
+    expect tab.texts(css(".address bdi")).has("ئايگۈل")
+  })
+}
+
+test "nothing that a viewer has typed can reorder what's beside it on a host's screens"
+    with scenarios, test_tabs {
+  play(() => {
+    Crowd { host, id, .. } = two_sets_sold()
+    typed: UserName = "ئايگۈل"
+    viewer = joined_as("ed", typed)
+    _ = viewer.send(moving_in(Address { ..home, recipient: typed, street: "ئايگۈل" }))
+    _ = (claim_figure(viewer, id, toad), claim_figure(viewer, id, toad))
+    host.send(confirming(id, 3, [6, 7, 10]))
+    host.send(marking(rows_at(host, :to_pay), :to_send))
+
+    tab = host.open_tab(each("/orders?stage=to_send", "/people", "/studio/listings/{id}"))
+    shown = tab.texts(css("main"))[0].split_text(typed).list().size - 1
+    kept_apart = tab.texts(css("bdi")).count(text => text == typed or text == "@{typed}")
+    expect shown > 0 and kept_apart == shown
   })
 }
 
