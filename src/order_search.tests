@@ -13,6 +13,13 @@ import ./packing
 import ./scenes { Crowd, toad_brought, two_sets_sold, usual_sets }
 import ./state { Stage }
 
+test "every buyer code is recognized, and a phone number or a name isn't taken for one" (id: Text) {
+  expect is_buyer_code(orders.buyer_code(id)) and is_buyer_code(orders.buyer_code(id).lower_ascii())
+  for word in ["138-0013-8000", "8613800138000", "forest-friend", "310000", ""] {
+    expect not is_buyer_code(word)
+  }
+}
+
 test "a viewer who takes a buyer code as their name isn't marked paid with that buyer"
     with scenarios, test_tabs {
   play(() => {

@@ -81,7 +81,8 @@ fn bought_by(sets: Sets, key: OrderKey, listing: Listing, set: ConfirmedSet) -> 
   share_of(key.2, key.1, set).map(placed => Bought(sets, key.0, listing, placed))
 }
 
-fn share_of(viewer_id: Str, number: Int, set: ConfirmedSet) -> List<Placed> {
+// The figures that are on a viewer's order for this set.
+pub fn share_of(viewer_id: Str, number: Int, set: ConfirmedSet) -> List<Placed> {
   spec own = set.claims.filter(it => it.taker == :viewer(viewer_id) and not set.held.has(it))
   spec brought = set.brought.filter(it => it.taken.taker == :viewer(viewer_id))
   claim result.size == own.size + brought.size
@@ -113,12 +114,6 @@ fn share_of(viewer_id: Str, number: Int, set: ConfirmedSet) -> List<Placed> {
   found + set.brought.filter(partner => partner.taken.taker == :viewer(viewer_id))
 }
 
-// Every order has a figure from its own set, and one with a held partner has that from another.
-pub fn has_figure_from(db: State, user: User, key: OrderKey, number: Int) -> Bool {
-  set = access.confirmed_set(db, user, key.0, key.1)
-  share_of(key.2, key.1, set).any(placed => placed.set == number)
-}
-
 fn Bought.new(sets: Sets, id: Str, listing: Listing, placed: Placed) -> Bought {
   claim result.character.position == placed.figure
     and result.price == placed.taken.price
@@ -137,13 +132,6 @@ fn Bought.new(sets: Sets, id: Str, listing: Listing, placed: Placed) -> Bought {
 pub fn buyer_code(viewer_id: Str) -> Text {
   hash = sha256.sha256(viewer_id)
   "{codec.hex(hash[..3])}-{codec.hex(hash[3..6])}".upper_ascii()
-}
-
-// Whether this has the form of a whole buyer code, in either case.
-pub fn is_buyer_code(word: Str) -> Bool {
-  word.size == 13 and every i, byte in word.bytes {
-    if i == 6 { byte == '-' } else { byte.to_digit(16) is not none }
-  }
 }
 
 // `orders` has the newest first.

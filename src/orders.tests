@@ -58,10 +58,3 @@ test "nobody in a large audience shares a buyer code" {
 
 // People save their code in their payment app, so a new release mustn't give them another.
 expect buyer_code("m066497a3e6acf8dfcfd905eb3262930c") == "0D9FAF-19381E"
-
-test "every buyer code is recognized, and a phone number or a name isn't taken for one" (id: Text) {
-  expect is_buyer_code(buyer_code(id)) and is_buyer_code(buyer_code(id).lower_ascii())
-  for word in ["138-0013-8000", "8613800138000", "forest-friend", "310000", ""] {
-    expect not is_buyer_code(word)
-  }
-}

@@ -2,13 +2,13 @@
 import calls { Seen }
 import fields
 import text_search
-import extra/data_table { Query, ServerPage }
+import extra/data_table { Query, ServerPage, Sort }
 import server/backend { Staff, User }
 import ../share/direction
 import ../share/money { Yuan }
 import ./access
 import ./account
-import ./order_search { OrderSearch }
+import ./order_search
 import ./orders { Order }
 import ./state { Address, OrderKey, Stage, State }
 
@@ -30,7 +30,7 @@ pub data OrderRow {
 
 pub OrderRow is fields.Fields
 
-fn OrderRow.new(db: State, host: Staff, key: OrderKey) -> OrderRow {
+pub fn OrderRow.new(db: State, host: Staff, key: OrderKey) -> OrderRow {
   claim if succeeds {
     result.stage == (db.stages.row(key) else :to_pay)
       and (result.stage is not :to_send
@@ -73,25 +73,12 @@ export query counts(host: Staff, db: State) -> List<StageCount> {
 }
 
 export query list(host: Staff, db: State, stage: Stage, query: Query) -> ServerPage<OrderRow> {
-  OrderSearch { set, words } = OrderSearch(query.search)
-  var keys = access.orders_at(db, host, stage)
-  if set is some(number) {
-    keys = keys.filter(key => orders.has_figure_from(db, User.of_staff(host), key, number))
-  }
+  var rows = order_search.find(db, host, stage, query.search)
+  sort(edit rows, query.order("buyer"))
+  query.page_of(rows)
+}
 
-  var rows = keys.map(key => OrderRow(db, host, key))
-  rows.retain(row => {
-    address = row.address.map(it => "{it.recipient}, {it.phone} {it.street}") else ""
-    shops_text = "{row.buyer_code} {row.title},"
-    text = "{row.buyer} {shops_text} {row.figures} {address}"
-
-    // Anyone can put a buyer's code in their own name or address, to be marked paid with them.
-    words.all(word => {
-      text_search.contains(if orders.is_buyer_code(word) { shops_text } else { text }, word)
-    })
-  })
-
-  order = query.order("buyer")
+fn sort(edit rows: List<OrderRow>, order: Sort) {
   match order.field {
     "total" => rows.sort_by(row => row.total)
     "confirmed_at" => rows.sort_by(row => row.confirmed_at)
@@ -99,7 +86,6 @@ export query list(host: Staff, db: State, stage: Stage, query: Query) -> ServerP
   }
 
   if order.is_descending { rows.reverse() }
-  query.page_of(rows)
 }
 
 // Moves all of these orders one stage on or back, or else none of them.
