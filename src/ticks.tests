@@ -1,4 +1,4 @@
-// The host's ticks in her table of orders.
+// The host's ticks in her table of orders, which site/src/order_ticks.stet keeps.
 import random
 import test_tabs { BrowserTab, css }
 import server/scenarios { wait }

@@ -2,15 +2,14 @@
 import calls { Seen }
 import locale
 import extra/data_table { Query }
-import extra/data_table/selection
 import widgets/tabs
 import widgets/toasts
-import ../../share/direction
 import ../../share/money { yuan }
 import ../../src/packing { OrderRow }
 import ../../src/state { Stage }
 import ./address_card { AddressLines }
 import ./layout { Shell }
+import ./order_ticks { PageCheckbox, RowCheckbox, ticked_orders }
 import ./typed { Typed }
 
 view OrdersScreen(edit stage: Stage = :to_pay) at "/orders" in Shell {
@@ -72,14 +71,12 @@ fn columns(stage: Stage) -> List<data_table.Column> {
   shown
 }
 
-fn id_of(row: OrderRow) -> Text { "{row.listing_id}/{row.set}/{row.viewer_id}" }
-
 view OrderTable(stage: Stage) {
   var query = Query {}
   live found = Server.packing.list(stage, @query)
   live table = data_table.table(
     @found?.rows,
-    id_of,
+    order_ticks.id_of,
     columns(stage),
     @query,
     default_sort: "buyer",
@@ -87,20 +84,52 @@ view OrderTable(stage: Stage) {
     on.query: @query = value,
   )
 
-  // The table's own selection would drop each row that leaves its page, so the ticks are kept here.
-  var ticks = selection.empty<OrderRow>()
-  live ticked = @ticks.picked.values()
-  live shown = @table.page.map(row => (copy row.id, copy row.record))
-  live ticked_in_view = @shown.count(((id, _)) => @ticks.picked.has(id))
+  live ticks = ticked_orders(@table.page.map(row => (copy row.id, copy row.record)))
 
-  fn tick(id: Str, extend: Bool) {
-    @ticks.click(@shown, @shown.find_where(it => it.0 == id) else return, extend)
-  }
+  <div class="orders stack">
+    <div class="row">
+      <data_table.Search table={@table} label="Search orders"/>
+      <TickedSummary ticks={@ticks}/>
+      <MarkButtons stage={stage} ticks={@ticks}/>
+    </div>
+    <data_table.Table table={@table} label="Orders" empty="There are no orders here.">
+      view header(index, column) {
+        if column.field == "tick" {
+          <th class="table-select" scope="col"><PageCheckbox ticks={@ticks}/></th>
+        } else {
+          <data_table.Header table={@table} index={index} column={column}/>
+        }
+      }
+      view cell(row, field) {
+        if field == "tick" {
+          <RowCheckbox ticks={@ticks} row={row}/>
+        } else {
+          <Cell row={row} field={field}/>
+        }
+      }
+    </data_table.Table>
+    <data_table.Footer table={@table}/>
+  </div>
+}
 
+view TickedSummary(ticks: ticked_orders) {
+  live count = ticks.rows.size
+
+  <output class="end muted">
+    if @count == 0 {
+      "Tick orders to mark them"
+    } else {
+      "{@count} ticked, for {yuan(ticks.rows.sum(row => row.total))}"
+      if @count > ticks.in_view { " · {@count - ticks.in_view} not shown" }
+    }
+  </output>
+}
+
+view MarkButtons(stage: Stage, ticks: ticked_orders) {
   // The ticks are cleared first, so that a refused order is ticked afresh as it is now.
   fn mark(next: Stage) {
-    rows = copy @ticked
-    @ticks = selection.empty()
+    rows = copy ticks.rows
+    ticks.clear()
 
     // allow(unchecked-edit): These are the rows as they were when she ticked them.
     await Server.packing.mark(Seen.of(rows), next)
@@ -110,61 +139,18 @@ view OrderTable(stage: Stage) {
     )
   }
 
-  <div class="orders stack">
-    <div class="row">
-      <data_table.Search table={@table} label="Search orders"/>
-      <output class="end muted">
-        if @ticked.is_empty() {
-          "Tick orders to mark them"
-        } else {
-          "{@ticked.size} ticked, for {yuan(@ticked.sum(row => row.total))}"
-          if @ticked.size > @ticked_in_view { " · {@ticked.size - @ticked_in_view} not shown" }
-        }
-      </output>
-      for i, (label, next) in moves(stage) key i {
-        <button
-          class.primary={(stage, next) is (:to_pay, :to_send) | (:to_send, :sent)}
-          disabled={@ticked.is_empty()}
-          on.click={await mark(next)}
-        >
-          {label}
-        </button>
-      }
-      <button class="ghost" disabled={@ticked.is_empty()} on.click={@ticks = selection.empty()}>
-        "Clear ticks"
-      </button>
-    </div>
-    <data_table.Table table={@table} label="Orders" empty="There are no orders here.">
-      view header(index, column) {
-        if column.field == "tick" {
-          <th class="table-select" scope="col">
-            <input
-              type="checkbox"
-              aria-label="Select all rows shown"
-              checked={0 < @ticked_in_view == @shown.size}
-              indeterminate={0 < @ticked_in_view < @shown.size}
-              on.change={@ticks.set(@shown, checked)}
-            />
-          </th>
-        } else {
-          <data_table.Header table={@table} index={index} column={column}/>
-        }
-      }
-      view cell(row, field) {
-        if field == "tick" {
-          <input
-            type="checkbox"
-            aria-label="Select {direction.plain(row.buyer)}"
-            checked={@ticks.picked.has(id_of(row))}
-            on.click={tick(id_of(row), event.shift)}
-          />
-        } else {
-          <Cell row={row} field={field}/>
-        }
-      }
-    </data_table.Table>
-    <data_table.Footer table={@table}/>
-  </div>
+  for i, (label, next) in moves(stage) key i {
+    <button
+      class.primary={(stage, next) is (:to_pay, :to_send) | (:to_send, :sent)}
+      disabled={ticks.rows.is_empty()}
+      on.click={await mark(next)}
+    >
+      {label}
+    </button>
+  }
+  <button class="ghost" disabled={ticks.rows.is_empty()} on.click={ticks.clear()}>
+    "Clear ticks"
+  </button>
 }
 
 view Cell(row: OrderRow, field: Str) {
