@@ -6,52 +6,46 @@ import ../../src/claims { WaitingClaim, Wanted }
 import ../../src/shop { Offer, Sale }
 import ./toy { Portrait }
 
+// In both dialogs the sets follow the sale, but the partners and the prices stay as they were
+// shown, so that the total can't change just before a press.
+
 pub view PairDialog(sale: Sale, position: Int, on.close) {
-  // The sets follow the sale, but the partners and the prices stay as they were shown, so that the
-  // total can't change just before a press.
   var tied = copy sale.offers[position]
   var partners = sale.offers[position].offered_partner_positions.map(at => copy sale.offers[at])
-  var picked_id = only_choice(@partners)
 
   live name = @tied.character.name
-  live picked = @partners.first_where(it => it.character.id == @picked_id)
 
-  fn claim_both() {
-    partner = copy (@picked else return)
-    sets = await Server.claims.make_pair(sale.id, wanted(@tied), wanted(partner)) catch refusal {
-      if refusal.kind is not :invalid { fail refusal }
-      toasts.show(refusal.message, kind: :error)
-      await on.close()
-      return
-    }
-
+  fn claim_both(take partner: Offer) {
+    sets = await Server.claims.make_pair(sale.id, wanted(@tied), wanted(partner))
     toasts.show(
       "Your claim on {@name} is in set {sets.tied}, and {partner.character.name} is in set {sets.partner}.",
       kind: :success,
     )
-    await on.close()
   }
 
-  <dialog.Dialog aria-label="Claim {@name} with a partner" on.close={on.close()}>
-    <form class="pair" on.submit={await claim_both()}>
+  <PartnerDialog
+    label="Claim {@name} with a partner"
+    sale={sale}
+    partners={@partners}
+    only="Its partner"
+    on.accept={await claim_both(value)}
+    on.close={on.close()}
+  >
+    view heading() {
       <h2>"{@name} comes with a partner"</h2>
       <div class="half"><Half shown={@tied} now={sale.offers[position]}/></div>
-      <Partners sale={sale} partners={@partners} only="Its partner" picked_id={edit @picked_id}/>
-      <p class="terms muted">
-        "You can only withdraw the two together. Once either is confirmed, you can't withdraw the other. You only pay for the partner if you get {@name}."
-      </p>
-      <footer>
-        <button class="primary" disabled={@picked is none}>
-          if @picked is some(partner) {
-            "Claim both for {yuan(@tied.price + partner.price)}"
-          } else {
-            "Claim both"
-          }
-        </button>
-        <button type="button" on.click={on.close()}>"Cancel"</button>
-      </footer>
-    </form>
-  </dialog.Dialog>
+    }
+    view terms() {
+      "You can only withdraw the two together. Once either is confirmed, you can't withdraw the other. You only pay for the partner if you get {@name}."
+    }
+    view caption(picked) {
+      if picked is some(partner) {
+        "Claim both for {yuan(@tied.price + partner.price)}"
+      } else {
+        "Claim both"
+      }
+    }
+  </PartnerDialog>
 }
 
 // `tied` is the claim as it was shown, so the change is refused if its pair has changed since.
@@ -59,51 +53,78 @@ pub view ChangeDialog(sale: Sale, tied: WaitingClaim, on.close) {
   var partners = sale.offers[tied.character.position].offered_partner_positions
     .filter(at => at != tied.other_half?.character.position)
     .map(at => copy sale.offers[at])
-  var picked_id = only_choice(@partners)
 
   live name = tied.character.name
-  live picked = @partners.first_where(it => it.character.id == @picked_id)
 
-  fn change() {
-    (some(shown), some(partner)) = (tied.changeable, copy @picked) else return
-    set = await Server.claims.change_partner(sale.id, shown, wanted(partner)) catch refusal {
+  fn change(take partner: Offer) {
+    shown = tied.changeable else panic("only a pair that can be changed has the button")
+    set = await Server.claims.change_partner(sale.id, shown, wanted(partner))
+    toasts.show("Your {@name} is now with {partner.character.name}, in set {set}.", kind: :success)
+  }
+
+  <PartnerDialog
+    label="Change the partner of {@name}"
+    sale={sale}
+    partners={@partners}
+    only="Its new partner"
+    on.accept={await change(value)}
+    on.close={on.close()}
+  >
+    view heading() { <h2>"Change {@name}'s partner"</h2> }
+    view terms() {
+      "Your {@name} keeps its place, at {yuan(tied.price)}."
+      if tied.other_half is some(old_partner) {
+        " You'll lose your place in line for {old_partner.character.name}."
+      }
+    }
+    view caption(picked) {
+      if picked is some(partner) {
+        "Change, for {yuan(tied.price + partner.price)} in all"
+      } else {
+        "Change"
+      }
+    }
+  </PartnerDialog>
+}
+
+// `on.accept` makes the call for the partner that was picked, and `caption` is its button's words.
+view PartnerDialog(
+  label: Str,
+  sale: Sale,
+  partners: List<Offer>,
+  only: Str,
+  heading: view(),
+  terms: view(),
+  caption: view(Offer?),
+  on.accept: Offer,
+  on.close,
+) {
+  var picked_id = only_choice(partners)
+
+  live picked = partners.first_where(it => it.character.id == @picked_id)
+
+  // A refusal closes the dialog too, since what it shows is then out of date.
+  fn accept() {
+    partner = copy (@picked else return)
+    await on.accept(partner) catch refusal {
       if refusal.kind is not :invalid { fail refusal }
       toasts.show(refusal.message, kind: :error)
-      await on.close()
-      return
     }
 
-    toasts.show("Your {@name} is now with {partner.character.name}, in set {set}.", kind: :success)
     await on.close()
   }
 
-  <dialog.Dialog aria-label="Change the partner of {@name}" on.close={on.close()}>
-    <form class="pair" on.submit={await change()}>
-      <h2>"Change {@name}'s partner"</h2>
-      if @partners.is_empty() {
+  <dialog.Dialog aria-label={label} on.close={on.close()}>
+    <form class="pair" on.submit={await accept()}>
+      heading()
+      if partners.is_empty() {
         <p>"There's no other partner to pick now."</p>
       } else {
-        <Partners
-          sale={sale}
-          partners={@partners}
-          only="Its new partner"
-          picked_id={edit @picked_id}
-        />
+        <Partners sale={sale} partners={partners} only={only} picked_id={edit @picked_id}/>
       }
-      <p class="terms muted">
-        "Your {@name} keeps its place, at {yuan(tied.price)}."
-        if tied.other_half is some(old_partner) {
-          " You'll lose your place in line for {old_partner.character.name}."
-        }
-      </p>
+      <p class="terms muted">terms()</p>
       <footer>
-        <button class="primary" disabled={@picked is none}>
-          if @picked is some(partner) {
-            "Change, for {yuan(tied.price + partner.price)} in all"
-          } else {
-            "Change"
-          }
-        </button>
+        <button class="primary" disabled={@picked is none}>caption(@picked)</button>
         <button type="button" on.click={on.close()}>"Cancel"</button>
       </footer>
     </form>
