@@ -94,6 +94,8 @@ export mutation withdraw(user: User, edit db: State, id: Text, ticket: Int) {
   // These are only steps toward `State.rules`.
   claim if succeeds { promises.gained_none(was, db.listings.row(id)) }
   claim if succeeds { rules.removes_whole_pairs(was, db.listings.row(id), false) }
+  claim if succeeds { rules.claims_whole_pairs(was, db.listings.row(id)) }
+  claim if succeeds { rules.claims_alone_fairly(was, db.listings.row(id)) }
 
   var listing = access.listing(db, user, id)
   (position, place) = listing.queue.find(ticket) else fail not_waiting(db, user, id, ticket)
