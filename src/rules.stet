@@ -1,7 +1,7 @@
 // The tests that `State.rules` makes. Each rule has a method of `Change`, which says which rows it
-// looks at and who is let off. A function of the same name tests one row, where `was` is none for
-// a row that's being added, and `now` for one that's being removed. These call none of the code
-// that makes the changes, so that a mistake there can't be repeated here.
+// looks at and who is let off. If its test of one row is long, that's the function below it, where
+// `was` is none for a row that's being added, and `now` for one that's being removed. These call
+// none of the code that makes the changes, so that a mistake there can't be repeated here.
 import server/saved_state { Tx }
 import ../share/catalog { Status }
 import ./promises
